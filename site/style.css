@@ -7,6 +7,8 @@
   --radius: 10px;
 }
 
+.breadcrumb { font-size: .875rem; margin-bottom: -.75rem }
+.class-actions { justify-content: end; flex-wrap: nowrap }
 .single-form { max-width: 30rem }
 
 .sign-in { width: 100%; max-width: 24rem; margin-inline: auto }

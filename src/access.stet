@@ -1,13 +1,25 @@
 // Who may see and do what. Queries and mutations get their rows from these functions, and don't
 // test the user themselves. An export that takes `Staff` is only for secretaries and admins.
 import calls
-import server/backend { User }
+import server/backend { Staff, User }
 import ./roles { Role }
-import ./state { Show, State }
+import ./state { Class, Show, State }
 
 pub fn is_secretary(user: User) -> Bool { user.role >= Role.secretary.rank() }
 
 // Everyone who is signed in may see every show.
 pub fn show(db: State, id: Str) -> Show {
   db.shows.get(id) else fail calls.not_found("There's no such show.")
+}
+
+// A show's classes, with their ids. Only secretaries see the drafts.
+pub fn classes(db: State, user: User, show_id: Str) -> List<(Text, Class)> {
+  _ = show(db, show_id)
+  listed = db.classes.all_with_key(it => it.show, show_id).to_list()
+  listed.filter(((_, class)) => class.status is not :draft or is_secretary(user))
+}
+
+// Any secretary may change any class.
+pub fn class_to_manage(db: State, _: Staff, id: Str) -> Class {
+  db.classes.get(id) else fail calls.not_found("That class has been removed.")
 }

@@ -12,6 +12,7 @@ test "each route keeps users apart" with scenarios {
   access_test.run(play, set_up_users, [
     :shared("/_calls/account/join"),
     :shared("/_calls/reset/*"),
+    :shared("/_calls/classes/list"),
     :shared("/_calls/shows/list"),
     :shared("/_calls/shows/one"),
   ])
@@ -49,7 +50,11 @@ fn set_up_users(name: Str) -> Customer {
   Customer {
     people: [user],
     staff: [copy admin, copy clerk],  // They may see every user's data.
-    staff_only: ["/_calls/people/*", "/_calls/shows/* except /_calls/shows/list /_calls/shows/one"],
+    staff_only: [
+      "/_calls/people/*",
+      "/_calls/classes/* except /_calls/classes/list",
+      "/_calls/shows/* except /_calls/shows/list /_calls/shows/one",
+    ],
     refused: [(signed_out, "/_calls/account/my_name"), (clerk, only_for_admins)],
     leavers: [(leaver, admin.new_call(Server.people.set_disabled(leaver_id, true)))],
   }

@@ -4,6 +4,7 @@ import time
 import server/members
 import server/saved_state
 import server/store
+import ../share/requirement { Requirement }
 import ./roles { Role }
 
 // A form shows the message that follows each `where`.
@@ -17,10 +18,34 @@ pub type Venue = Text where it.char_count() <= 120, "Keep the venue to 120 chara
 
 pub data Show { title: Title, date: time.Date, venue: Venue }
 
+pub type ClassNumber = Int where 1 <= it <= 999, "Choose a number from 1 to 999."
+
+// Growers don't see a draft, and can only enter a class that's open.
+pub type Status = draft | open | closed
+
+pub data Class {
+  show_id: Text,
+  number: ClassNumber,
+  title: Title,
+  requirement: Requirement,
+  status: Status = :draft,
+  revision: Int = 0,
+}
+
+pub data ClassIndexes { show: store.Index<Text>, number: store.Index<(Text, Int)> }
+
+pub ClassIndexes is store.Indexes<Text, Class> {
+  fn add_keys(edit self, _id: Text, class: Class) {
+    @show.add(class.show_id)
+    @number.add_unique((class.show_id, class.number))
+  }
+}
+
 pub type State {
   // By user id. Show these to others, and not email addresses.
   pub names: store.Table<Text, UserName> = store.Table(),
-  pub shows: store.Table<Text, Show> = store.Table(),  // by id
+  pub shows: store.Table<Text, Show> = store.Table(),                                   // by id
+  pub classes: store.Table<Text, Class, store.InMemory, ClassIndexes> = store.Table(),  // by id
 }
 
 pub State is store.Tables
@@ -46,14 +71,16 @@ pub State is saved_state.Stored {
   // This runs after every change, whichever mutation, job or sign-up made it. If a rule is broken,
   // nothing is saved. state.tests breaks each one on purpose.
   fn rules(before: State, after: State, edit tx: saved_state.Tx) {
-    State { names, shows } = after
+    State { names, shows, classes } = after
     is_secretary = tx.role >= Role.secretary.rank()
 
     only_own_name = names.all_changes(before.names, (member_id, _, _) => member_id == tx.user_id)
     tx.guard_rule("only a secretary can set someone else's name", only_own_name or is_secretary)
 
-    shows_are_same = shows.all_changes(before.shows, (_, _, _) => false)
-    kept_shows = tx.keeps_rule("only a secretary sets up shows", is_secretary or shows_are_same)
-    proved require kept_shows
+    is_same_schedule = shows.all_changes(before.shows, (_, _, _) => false)
+      and classes.all_changes(before.classes, (_, _, _) => false)
+    kept_schedule =
+      tx.keeps_rule("only a secretary sets up shows and classes", is_secretary or is_same_schedule)
+    proved require kept_schedule
   }
 }

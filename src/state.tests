@@ -5,9 +5,15 @@ fn summer_show() -> Show {
   Show { title: "Summer", date: time.Date { year: 2027, month: 6, day: 19 }, venue: "" }
 }
 
+fn pair_class(number: Int, status: Status) -> Class {
+  requirement = Requirement { stems: 2, stage: :perfect, mix: :matching }
+  Class { show_id: "summer", number, title: "A pair", requirement, status }
+}
+
 fn sample_state() -> State {
   var sample = State {}
   sample.shows.insert("summer", summer_show())
+  sample.classes.insert("open", pair_class(1, :open))
   sample
 }
 
@@ -27,9 +33,11 @@ test "only a secretary can set someone else's name" {
     == "only a secretary can set someone else's name"
 }
 
-test "only a secretary sets up shows" {
+test "only a secretary sets up shows and classes" {
   expect broken_rule("sue", db => db.shows.put("autumn", summer_show())) is none
-  rule = "only a secretary sets up shows"
+  expect broken_rule("sue", db => db.classes.put("open", pair_class(1, :closed))) is none
+  rule = "only a secretary sets up shows and classes"
+  expect broken_rule("ann", db => db.classes.put("open", pair_class(1, :closed))) == rule
   expect broken_rule("ann", db => db.shows.put("autumn", summer_show())) == rule
   expect broken_rule("ann", db => db.shows.remove("summer")) == rule
 }

@@ -1,0 +1,27 @@
+// What one show's screens share.
+import icons { Icon }
+import locale
+import ../../src/account
+import ../../src/shows
+import ./layout { Frame, Layout, NavLink }
+
+pub view ShowLayout(show_id: Text, children: view()) at "/shows/{show_id}" in Layout {
+  live name = await Server.account.my_name()
+  live is_secretary = await Server.account.is_secretary()
+  live show = await Server.shows.one(show_id)
+
+  <Frame user_name={@name}>
+    view links() {
+      if @is_secretary {
+        <NavLink to="/shows/{show_id}/schedule">
+          <Icon name={icons.clipboard_list}/>"Schedule"
+        </NavLink>
+      }
+    }
+    <p class="breadcrumb muted">
+      <a href="/">"Shows"</a>
+      " › {@show.title} · {locale.date(@show.date)}"
+    </p>
+    children()
+  </Frame>
+}

@@ -1,0 +1,96 @@
+// A show's classes, which a secretary drafts, publishes and closes.
+import calls { Edit, Seen }
+import server/backend { Staff, Tx, User }
+import ../share/requirement { Requirement }
+import ./access
+import ./state { Class, ClassNumber, State, Title }
+
+pub type Status = state.Status
+
+pub data ClassDetails { number: ClassNumber, title: Title, requirement: Requirement }
+
+// `revision` counts its changes of status, so that a late Close can't undo a newer Reopen.
+pub data ShownClass { key id: Text, details: ClassDetails, status: Status, revision: Int }
+
+fn ClassDetails.new(class: Class) -> ClassDetails {
+  ClassDetails { number: class.number, title: class.title, requirement: class.requirement }
+}
+
+fn ShownClass.new(id: Str, class: Class) -> ShownClass {
+  ShownClass { id, details: ClassDetails(class), status: class.status, revision: class.revision }
+}
+
+// The classes that this user may see, in the order of their numbers.
+pub fn schedule(db: State, user: User, show_id: Str) -> List<ShownClass> {
+  classes = access.classes(db, user, show_id).map(((id, class)) => ShownClass(id, class))
+  classes.sorted_by(class => class.details.number)
+}
+
+export query list(user: User, db: State, show_id: Text) -> List<ShownClass> {
+  schedule(db, user, show_id)
+}
+
+// Adds a draft, and returns its id.
+export mutation add(
+  _: Staff,
+  edit db: State,
+  edit tx: Tx,
+  show_id: Text,
+  details: ClassDetails,
+) -> Text {
+  _ = access.show(db, show_id)
+  check_number_is_free(db, show_id, details.number)
+  ClassDetails { number, title, requirement } = details
+  id = tx.new_id()
+  db.classes.insert(id, Class { show_id, number, title, requirement })
+  id
+}
+
+export mutation update(
+  staff: Staff,
+  edit db: State,
+  class_id: Text,
+  change: Edit<ClassDetails>,
+) -> ClassDetails {
+  saved = access.class_to_manage(db, staff, class_id)
+  details = change.over(ClassDetails(saved))
+  ClassDetails { number, title, requirement } = details
+  if number != saved.number { check_number_is_free(db, saved.show_id, number) }
+  db.classes.put(class_id, Class { ..saved, number, title, requirement })
+  details
+}
+
+fn check_number_is_free(db: State, show_id: Str, number: Int) {
+  if db.classes.find(it => it.number, (Text(show_id), number)) is not none {
+    fail calls.invalid("This show already has a class {number}.", field: "number")
+  }
+}
+
+export mutation remove(staff: Staff, edit db: State, seen: Seen<ShownClass>) {
+  id = seen.value.id
+  seen.check_unchanged(ShownClass(id, access.class_to_manage(db, staff, id)))
+  db.classes.remove(id)
+}
+
+// Publishes, closes or reopens the classes that the secretary was looking at: all or none of them.
+export mutation set_status(
+  staff: Staff,
+  edit db: State,
+  seen: Seen<List<ShownClass>>,
+  status: Status,
+) {
+  ids = seen.value.map(class => class.id)
+  seen.check_unchanged(ids.map(id => ShownClass(id, access.class_to_manage(db, staff, id))))
+  for id in ids {
+    saved = access.class_to_manage(db, staff, id)
+    if status is :draft {
+      fail calls.invalid("A published class can't become a draft again.")
+    }
+
+    if saved.status is :draft and status is :closed {
+      fail calls.invalid("Class {saved.number} hasn't been published, so it can't be closed.")
+    }
+
+    db.classes.put(id, Class { ..saved, status, revision: saved.revision + 1 })
+  }
+}
