@@ -6,3 +6,12 @@ pub table Stage | label: Str   | hint: Str {
   full          | "Full bloom" | "Wide open, with fresh stamens"
   blown         | "Blown"      | "Past its best, so no class takes it"
 }
+
+// A color only helps a grower to spot a rose. No class asks for one.
+pub type Color = red | crimson | pink | apricot | yellow | white | mauve
+
+pub type Variety = Text
+  where not it.is_blank() and it.char_count() <= 60, "Name the variety, in up to 60 characters."
+
+// A grower writes `number` on the stem's tag. Her stems of one variety all spell it the same way.
+pub data Stem { key number: Int, variety: Variety, color: Color, stage: Stage }

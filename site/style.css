@@ -9,6 +9,23 @@
 
 .breadcrumb { font-size: .875rem; margin-bottom: -.75rem }
 .class-actions { justify-content: end; flex-wrap: nowrap }
+
+/* A stem's number, drawn like the paper tag that it's written on. */
+.tag {
+  flex: none;
+  min-width: 1.75rem;
+  padding: .1rem .4rem;
+  border: 1px solid #cdb98d;
+  border-radius: .25rem .7rem .7rem .25rem;
+  background: #f8efd8;
+  color: #4a3a16;
+  font-weight: 700;
+  font-variant-numeric: tabular-nums;
+  text-align: center;
+}
+
+.stages { display: flex; flex-wrap: nowrap }
+.stages button { flex: auto; padding-inline: .4rem; white-space: nowrap }
 .single-form { max-width: 30rem }
 
 .sign-in { width: 100%; max-width: 24rem; margin-inline: auto }

@@ -2,6 +2,8 @@
 // test the user themselves. An export that takes `Staff` is only for secretaries and admins.
 import calls
 import server/backend { Staff, User }
+import server/private_rows { Private }
+import ./bench { Bench }
 import ./roles { Role }
 import ./state { Class, Show, State }
 
@@ -22,4 +24,24 @@ pub fn classes(db: State, user: User, show_id: Str) -> List<(Text, Class)> {
 // Any secretary may change any class.
 pub fn class_to_manage(db: State, _: Staff, id: Str) -> Class {
   db.classes.get(id) else fail calls.not_found("That class has been removed.")
+}
+
+// The user's own bench, which starts out empty. Nobody may see another's, whatever their role.
+pub fn bench(db: State, user: User, show_id: Str) -> Bench {
+  _ = show(db, show_id)
+  stored = db.benches.get((show_id, user.id)) else return Bench {}
+  own(user, stored) else panic("a bench is saved under its owner's id")
+}
+
+pub fn put_bench(edit db: State, user: User, show_id: Str, take changed: Bench) {
+  db.benches.put((show_id, user.id), Private(user.id, changed))
+}
+
+// Returns none if the row is someone else's.
+pub fn own<T>(user: User, stored: Private<T>) -> read T? {
+  from stored
+
+  claim (result is not none) == (stored.owner == user.id)
+
+  stored.read(private_rows.read_as(user.id))
 }

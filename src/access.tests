@@ -2,8 +2,10 @@ import server/access_test { Customer }
 import server/scenarios { anonymous }
 import server/two_worlds
 import ./account { joined, signed_in }
+import ./classes { Office }
 import ./main { play }
 import ./people { invited }
+import ./stems { Grower }
 
 // This fails if a user can see or change what's another's, or use what's only for staff. It finds
 // each export by itself. What the app is meant to share is listed here.
@@ -15,6 +17,7 @@ test "each route keeps users apart" with scenarios {
     :shared("/_calls/classes/list"),
     :shared("/_calls/shows/list"),
     :shared("/_calls/shows/one"),
+    :shared_input("/_calls/stems/*", "show_id"),  // Every grower may come to every show.
   ])
 }
 
@@ -47,6 +50,9 @@ fn set_up_users(name: Str) -> Customer {
   expect signed_out.post("/_calls/sign_out", "").status() == 204
   ((clerk, _), (leaver, leaver_id)) =
     (invited("clerk-{name}", :secretary), invited("left-{name}", :secretary))
+  grower = Grower { client: copy user, show_id: Office().show_id }
+  grower.cut(2, "{name} rose")
+  grower.regrade(2, :full)
   Customer {
     people: [user],
     staff: [copy admin, copy clerk],  // They may see every user's data.

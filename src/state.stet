@@ -2,9 +2,11 @@
 // synced to a log on disk before the reply is sent.
 import time
 import server/members
+import server/private_rows { Private }
 import server/saved_state
 import server/store
 import ../share/requirement { Requirement }
+import ./bench { Bench }
 import ./roles { Role }
 
 // A form shows the message that follows each `where`.
@@ -46,6 +48,9 @@ pub type State {
   pub names: store.Table<Text, UserName> = store.Table(),
   pub shows: store.Table<Text, Show> = store.Table(),                                   // by id
   pub classes: store.Table<Text, Class, store.InMemory, ClassIndexes> = store.Table(),  // by id
+
+  // By show id and grower id.
+  pub benches: store.Table<(Text, Text), Private<Bench>> = store.Table(),
 }
 
 pub State is store.Tables
@@ -71,7 +76,7 @@ pub State is saved_state.Stored {
   // This runs after every change, whichever mutation, job or sign-up made it. If a rule is broken,
   // nothing is saved. state.tests breaks each one on purpose.
   fn rules(before: State, after: State, edit tx: saved_state.Tx) {
-    State { names, shows, classes } = after
+    State { names, shows, classes, benches } = after
     is_secretary = tx.role >= Role.secretary.rank()
 
     only_own_name = names.all_changes(before.names, (member_id, _, _) => member_id == tx.user_id)
@@ -82,5 +87,12 @@ pub State is saved_state.Stored {
     kept_schedule =
       tx.keeps_rule("only a secretary sets up shows and classes", is_secretary or is_same_schedule)
     proved require kept_schedule
+
+    only_own_bench = benches.all_changes(before.benches, ((_, grower_id), _, bench) => {
+      grower_id == tx.user_id and (bench is none or bench?.owner == tx.user_id)
+    })
+
+    kept_benches = tx.keeps_rule("only its grower can change a bench", only_own_bench)
+    proved require kept_benches
   }
 }

@@ -41,3 +41,11 @@ test "only a secretary sets up shows and classes" {
   expect broken_rule("ann", db => db.shows.put("autumn", summer_show())) == rule
   expect broken_rule("ann", db => db.shows.remove("summer")) == rule
 }
+
+test "only its grower can change a bench" {
+  expect broken_rule("ann", db => db.benches.put(("summer", "ann"), Private("ann", Bench {})))
+    is none
+  (user_id, owner) = each(("bo", "ann"), ("bo", "bo"), ("sue", "ann"), ("ann", "bo"))
+  expect broken_rule(user_id, db => db.benches.put(("summer", "ann"), Private(owner, Bench {})))
+    == "only its grower can change a bench"
+}

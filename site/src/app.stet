@@ -6,6 +6,7 @@ import ./layout { Layout }
 import ./account_screen
 import ./people_screen
 import ./reset_screens
+import ./roses_screen
 import ./schedule_screen
 import ./shows_screen
 import ./sign_in { SignInForm }

@@ -1,0 +1,9 @@
+.add-stems { display: grid; grid-template-columns: 1fr 8rem 6rem auto auto; align-items: end }
+.colors { display: flex; flex-wrap: wrap; gap: 2px; --bloom-size: 2rem }
+.colors button { display: grid; padding: 2px; border: 2px solid transparent; border-radius: var(--radius) }
+.colors [aria-pressed=true] { border-color: var(--primary); background: var(--muted) }
+
+@media (width < 60rem) {
+  .add-stems { grid-template-columns: 1fr 1fr }
+  .name, .colors, .add-stems > button { grid-column: 1 / -1 }
+}

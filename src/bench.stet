@@ -1,0 +1,56 @@
+// What one grower has brought to one show.
+import unicode
+import ../share/stem { Color, Stage, Stem, Variety }
+
+// This bounds the planner's work. It's several times what the keenest exhibitor cuts.
+pub const max_stems = 500
+
+// A discarded stem stays in `stems`, so that it can be brought back, and its number isn't reused.
+pub data Bench { stems: List<Stem> = [], discarded: List<Int> = [] }
+  where every i, stem in stems { stem.number == i + 1 }
+
+pub fn Bench.kept_stems(self) -> List<Stem> {
+  @stems.filter(stem => not @discarded.has(stem.number))
+}
+
+pub fn Bench.has_stem(self, number: Int) -> Bool { 1 <= number <= @stems.size }
+
+// "peace" and "Peace " are one variety, and a class of different ones mustn't get both.
+pub fn Bench.stems_of(self, variety: Str) -> List<Stem> {
+  wanted = unicode.name_key(tidy(variety))
+  @stems.filter(stem => unicode.name_key(stem.variety) == wanted)
+}
+
+// Leaves one space between words, and none around them.
+pub fn tidy(name: Str) -> Text {
+  unicode.trim(name)
+    .split(' ')
+    .list()
+    .filter(word => not word.is_empty())
+    .map(word => Text(word))
+    .join(" ")
+}
+
+// A variety that she already has keeps its spelling and its color.
+pub fn Bench.add_stems(edit self, variety: Variety, color: Color, stage: Stage, count: Int) {
+  like = @stems_of(variety).first() else Stem { number: 0, variety, color, stage }
+  for _ in 0..count { @stems.push(Stem { ..like, number: @stems.size + 1, stage }) }
+}
+
+pub fn Bench.regrade(edit self, number: Int, stage: Stage) {
+  require @has_stem(number)
+
+  @stems[number - 1].stage = stage
+}
+
+pub fn Bench.set_discarded(edit self, number: Int, is_discarded: Bool) {
+  @discarded.retain(other => other != number)
+  if is_discarded { @discarded.push(number) }
+}
+
+// Giving one variety another's name merges the two.
+pub fn Bench.rename(edit self, from: Str, to: Variety, color: Color) {
+  for stem in @stems_of(from) + @stems_of(to) {
+    @stems[stem.number - 1] = Stem { ..stem, variety: to, color }
+  }
+}

@@ -1,0 +1,115 @@
+import test_tabs { BrowserTab, css }
+import server/scenarios { TestClient, kill, start, wait }
+import ./account { joined }
+import ./classes { Office }
+import ./main { play }
+
+// Someone who has come to a show to compete.
+pub data Grower { client: TestClient, show_id: Text }
+
+pub fn Grower.new(name: Str, office: Office) -> Grower {
+  Grower { client: joined(name), show_id: office.show_id }
+}
+
+pub fn Grower.cut(self, count: Int, variety: Variety, stage: Stage = :perfect) {
+  _ = @client.send(Server.stems.add(@show_id, variety, :pink, stage, count))
+}
+
+pub fn Grower.regrade(self, number: Int, stage: Stage) {
+  @client.send(Server.stems.regrade(@show_id, number, stage))
+}
+
+pub fn Grower.discard(self, number: Int) {
+  @client.send(Server.stems.set_discarded(@show_id, number, true))
+}
+
+pub fn Grower.stems(self) -> List<Stem> { @client.send(Server.stems.mine(@show_id)).kept }
+
+pub fn Grower.open(self, screen: Str) -> BrowserTab {
+  @client.open_tab("/shows/{@show_id}{screen}")
+}
+
+test "a grower lists stems, and is told which numbers to tag them with" with scenarios, test_tabs {
+  play(() => {
+    ann = Grower("ann", Office())
+    ann.cut(1, "Peace")
+    tab = ann.open("/roses")
+    tab.type("Variety", "Alec's Red")
+    tab.type("How many", "3")
+    tab.type("Stage", "bud")
+    tab.click("Add stems")
+    expect tab.is_visible("Added. Tag them 2 to 4.") and tab.value("Variety") == ""
+    expect tab.texts(css(".variety h2")) == ["Alec's Red", "Peace"]
+    expect tab.texts(css(".stem .tag")) == ["2", "3", "4", "1"]
+    expect tab.texts(css(".stem [aria-pressed=true]")) == ["Bud", "Bud", "Bud", "Perfect"]
+    expect tab.count(css(".stem .bloom.bud.red")) == 3
+      and tab.count(css(".stem .perfect.pink")) == 1
+  })
+}
+
+test "she regrades a stem, discards it, and brings it back" with scenarios, test_tabs {
+  play(() => {
+    ann = Grower("ann", Office())
+    ann.cut(2, "Peace")
+    tab = ann.open("/roses")
+    tab.click("Grade stem 2 full bloom")
+    expect ann.stems().map(stem => stem.stage) == [:perfect, :full]
+    tab.click("Discard stem 1")
+    expect tab.texts(css(".stem .tag")) == ["2"]
+    tab.click("Discarded (1)")
+    tab.click("Bring back stem 1")
+    expect tab.texts(css(".stem .tag")) == ["1", "2"]
+  })
+}
+
+test "a variety is the same however it's typed, and a misspelled one can be merged"
+    with scenarios, test_tabs {
+  play(() => {
+    ann = Grower("ann", Office())
+    for typed in ["Just Joey", " JUST  joey\u{a0}", "Just Joy"] { ann.cut(1, typed) }
+    expect ann.stems().map(stem => stem.variety) == ["Just Joey", "Just Joey", "Just Joy"]
+
+    tab = ann.open("/roses")
+    tab.click("Correct Just Joy")
+    tab.type("Name", "just Joey")
+    tab.click("Save variety")
+    expect tab.texts(css(".variety h2")) == ["just Joey"] and tab.count(css(".stem")) == 3
+  })
+}
+
+test "a stem's number isn't reused, and means nothing to another grower or show" with scenarios {
+  play(() => {
+    office = Office()
+    (ann, bo) = (Grower("ann", office), Grower("bo", office))
+    ann.cut(2, "Peace")
+    ann.discard(2)
+    ann.cut(1, "Peace")
+    expect ann.stems().map(stem => stem.number) == [1, 3]
+    expect bo.stems().is_empty() and Grower { ..ann, show_id: Office().show_id }.stems().is_empty()
+    expect bo.regrade(1, :blown) fails e and e.message == "You have no stem 1."
+    expect ann.discard(each(0, -1, 4)) fails e and e.kind is :not_found
+  })
+}
+
+test "a bench holds 500 stems, and no more" with scenarios {
+  play(() => {
+    ann = Grower("ann", Office())
+    for _ in 0..10 { ann.cut(50, "Peace") }
+    expect ann.cut(1, "Peace") fails e and e.message.contains("up to 500 stems")
+  })
+}
+
+test "stems are added once whatever the network does, and outlast a restart"
+    with scenarios, test_tabs {
+  play(() => {
+    ann = Grower("ann", Office())
+    tab = ann.open("/roses")
+    tab.type("Variety", "Peace")
+    tab.set_network(each(:lost_request(1), :lost_reply(1), :repeat(5s)))
+    tab.click("Add stems")
+    wait(45s)
+    kill()
+    start([])
+    expect ann.stems().size == 1
+  })
+}
