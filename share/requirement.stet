@@ -22,13 +22,14 @@ pub fn Requirement.summary(self) -> Text {
 
 pub fn Requirement.is_met_by(self, vase: [Stem]) -> Bool {
   // The planner and the store's rules both rely on this function, so it's spelled out again here.
-  claim result == (vase.size == @stems
-    and vase.all_distinct(stem => stem.number)
-    and (every stem in vase { stem.stage == @stage })
-    and match @mix {
-      :matching => every stem in vase { stem.variety == vase[0].variety }
-      :different => vase.all_distinct(stem => stem.variety)
-    })
+  claim result
+    == (vase.size == @stems
+      and vase.all_distinct(stem => stem.number)
+      and (every stem in vase { stem.stage == @stage })
+      and match @mix {
+        :matching => every stem in vase { stem.variety == vase[0].variety }
+        :different => vase.all_distinct(stem => stem.variety)
+      })
 
   if vase.size != @stems { return false }
   for at, stem in vase {

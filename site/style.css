@@ -24,6 +24,20 @@
   text-align: center;
 }
 
+/* A class's place in a grower's ranking. */
+.rank {
+  display: grid;
+  flex: none;
+  place-items: center;
+  width: 1.75rem;
+  height: 1.75rem;
+  border-radius: 50%;
+  background: var(--primary);
+  color: var(--primary-foreground);
+  font-size: .85rem;
+  font-weight: 700;
+}
+
 .stages { display: flex; flex-wrap: nowrap }
 .stages button { flex: auto; padding-inline: .4rem; white-space: nowrap }
 .single-form { max-width: 30rem }

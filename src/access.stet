@@ -21,6 +21,12 @@ pub fn classes(db: State, user: User, show_id: Str) -> List<(Text, Class)> {
   listed.filter(((_, class)) => class.status is not :draft or is_secretary(user))
 }
 
+// To a grower, a draft is no different from a class that doesn't exist.
+pub fn published_class(db: State, id: Str) -> Class {
+  if db.classes.get(id) is some(class) and class.status is not :draft { return class }
+  fail calls.not_found("That class isn't on the schedule.")
+}
+
 // Any secretary may change any class.
 pub fn class_to_manage(db: State, _: Staff, id: Str) -> Class {
   db.classes.get(id) else fail calls.not_found("That class has been removed.")

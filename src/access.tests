@@ -1,11 +1,13 @@
+import calls { Edit }
 import server/access_test { Customer }
-import server/scenarios { anonymous }
+import server/scenarios { TestClient, anonymous }
 import server/two_worlds
 import ./account { joined, signed_in }
 import ./classes { Office }
 import ./main { play }
 import ./people { invited }
-import ./stems { Grower }
+import ./ranking { rank }
+import ./stems { Grower, VarietyDetails }
 
 // This fails if a user can see or change what's another's, or use what's only for staff. It finds
 // each export by itself. What the app is meant to share is listed here.
@@ -17,7 +19,12 @@ test "each route keeps users apart" with scenarios {
     :shared("/_calls/classes/list"),
     :shared("/_calls/shows/list"),
     :shared("/_calls/shows/one"),
-    :shared_input("/_calls/stems/*", "show_id"),  // Every grower may come to every show.
+
+    // Every grower may come to every show, and try for every class.
+    :shared_input("/_calls/stems/*", "show_id"),
+    :shared_input("/_calls/ranking/mine", "show_id"),
+    :shared_input("/_calls/ranking/* except /_calls/ranking/mine", "class_id"),
+    :shared_input("/_calls/ranking/move", "above"),
   ])
 }
 
@@ -50,9 +57,7 @@ fn set_up_users(name: Str) -> Customer {
   expect signed_out.post("/_calls/sign_out", "").status() == 204
   ((clerk, _), (leaver, leaver_id)) =
     (invited("clerk-{name}", :secretary), invited("left-{name}", :secretary))
-  grower = Grower { client: copy user, show_id: Office().show_id }
-  grower.cut(2, "{name} rose")
-  grower.regrade(2, :full)
+  compete(name, user)
   Customer {
     people: [user],
     staff: [copy admin, copy clerk],  // They may see every user's data.
@@ -64,4 +69,16 @@ fn set_up_users(name: Str) -> Customer {
     refused: [(signed_out, "/_calls/account/my_name"), (clerk, only_for_admins)],
     leavers: [(leaver, admin.new_call(Server.people.set_disabled(leaver_id, true)))],
   }
+}
+
+// Does one of everything that a grower can do.
+fn compete(name: Str, client: TestClient) {
+  office = Office()
+  grower = Grower { client: copy client, show_id: office.show_id }
+  grower.cut(4, "{name} rose")
+  grower.regrade(4, :full)
+  variety = VarietyDetails { name: "{name} rose", color: :pink }
+  correction = Edit.of(variety, VarietyDetails { ..variety, color: :red })
+  _ = client.send(Server.stems.correct_variety(office.show_id, 1, correction))
+  rank(grower, [1, 2].map(number => office.publish(number, 1, :perfect, :matching)))
 }

@@ -2,12 +2,16 @@
 import unicode
 import ../share/stem { Color, Stage, Stem, Variety }
 
-// This bounds the planner's work. It's several times what the keenest exhibitor cuts.
+// These bound the planner's work. Each is several times what the keenest exhibitor needs.
 pub const max_stems = 500
+pub const max_ranked = 100
 
-// A discarded stem stays in `stems`, so that it can be brought back, and its number isn't reused.
-pub data Bench { stems: List<Stem> = [], discarded: List<Int> = [] }
-  where every i, stem in stems { stem.number == i + 1 }
+pub data Bench {
+  // A discarded stem stays here, so that it can be brought back, and its number isn't reused.
+  stems: List<Stem> = [],
+  discarded: List<Int> = [],
+  ranking: List<Text> = [],  // class ids, with the dearest first
+} where every i, stem in stems { stem.number == i + 1 }
 
 pub fn Bench.kept_stems(self) -> List<Stem> {
   @stems.filter(stem => not @discarded.has(stem.number))
@@ -53,4 +57,14 @@ pub fn Bench.rename(edit self, from: Str, to: Variety, color: Color) {
   for stem in @stems_of(from) + @stems_of(to) {
     @stems[stem.number - 1] = Stem { ..stem, variety: to, color }
   }
+}
+
+// Puts a class just above another, or last. Returns false if either isn't ranked.
+pub fn Bench.move_class(edit self, class_id: Str, above: Text?) -> Bool {
+  if not @ranking.has(class_id) { return false }
+  var others = @ranking.filter(id => id != class_id)
+  at = if above is some(id) { others.find(id) else return false } else { others.size }
+  others.insert(at, class_id)
+  @ranking = others
+  true
 }

@@ -30,6 +30,7 @@ pub fn most_that_suit(requirement: Requirement, stems: [Stem]) -> List<Stem> {
     :matching => every stem in result { stem.variety == result[0].variety }
     :different => result.all_distinct(stem => stem.variety)
   }
+
   claim every vase: List<Stem> {
     if can_be_made(vase, requirement, stems) { vase.size <= result.size }
   }

@@ -5,6 +5,7 @@ import ./account
 import ./account_mail
 import ./classes
 import ./people
+import ./ranking
 import ./reset
 import ./shows
 import ./state { database }
@@ -22,6 +23,7 @@ pub fn add(edit router: backend.Router) {
   account.add_routes(edit router)
   classes.add_routes(edit router)
   people.add_routes(edit router)
+  ranking.add_routes(edit router)
   reset.add_routes(edit router)
   shows.add_routes(edit router)
   stems.add_routes(edit router)

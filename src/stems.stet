@@ -35,7 +35,7 @@ export mutation add(
   }
 
   own.add_stems(tidy_name(variety, field: "variety"), color, stage, count)
-  save(edit db, user, show_id, own)
+  access.put_bench(edit db, user, show_id, own)
   first_number
 }
 
@@ -43,7 +43,7 @@ export mutation regrade(user: User, edit db: State, show_id: Text, number: Int, 
   var own = access.bench(db, user, show_id)
   check_may_change(own, number)
   own.regrade(number, stage)
-  save(edit db, user, show_id, own)
+  access.put_bench(edit db, user, show_id, own)
 }
 
 export mutation set_discarded(
@@ -56,7 +56,7 @@ export mutation set_discarded(
   var own = access.bench(db, user, show_id)
   check_may_change(own, number)
   own.set_discarded(number, is_discarded)
-  save(edit db, user, show_id, own)
+  access.put_bench(edit db, user, show_id, own)
 }
 
 // Corrects the name or the color of every stem that's of the same variety as this one.
@@ -73,7 +73,7 @@ export mutation correct_variety(
   typed = change.over(VarietyDetails { name: stem.variety, color: stem.color })
   name = tidy_name(typed.name, field: "name")
   own.rename(stem.variety, name, typed.color)
-  save(edit db, user, show_id, own)
+  access.put_bench(edit db, user, show_id, own)
   VarietyDetails { name, color: typed.color }
 }
 
@@ -83,8 +83,4 @@ fn tidy_name(typed: Str, field: Str) -> Variety {
 
 fn check_may_change(own: Bench, number: Int) {
   if not own.has_stem(number) { fail calls.not_found("You have no stem {number}.") }
-}
-
-fn save(edit db: State, user: User, show_id: Str, own: Bench) {
-  access.put_bench(edit db, user, show_id, own)
 }

@@ -5,6 +5,7 @@ import site
 import ./layout { Layout }
 import ./account_screen
 import ./people_screen
+import ./ranking_screen
 import ./reset_screens
 import ./roses_screen
 import ./schedule_screen
