@@ -22,9 +22,13 @@ pub fn classes(db: State, user: User, show_id: Str) -> List<(Text, Class)> {
 }
 
 // To a grower, a draft is no different from a class that doesn't exist.
+pub fn find_published_class(db: State, id: Str) -> Class? {
+  class = try db.classes.get(id)
+  if class.status is :draft { none } else { class }
+}
+
 pub fn published_class(db: State, id: Str) -> Class {
-  if db.classes.get(id) is some(class) and class.status is not :draft { return class }
-  fail calls.not_found("That class isn't on the schedule.")
+  find_published_class(db, id) else fail calls.not_found("That class isn't on the schedule.")
 }
 
 // Any secretary may change any class.

@@ -22,6 +22,7 @@ test "each route keeps users apart" with scenarios {
 
     // Every grower may come to every show, and try for every class.
     :shared_input("/_calls/stems/*", "show_id"),
+    :shared_input("/_calls/vases/morning", "show_id"),
     :shared_input("/_calls/ranking/mine", "show_id"),
     :shared_input("/_calls/ranking/* except /_calls/ranking/mine", "class_id"),
     :shared_input("/_calls/ranking/move", "above"),

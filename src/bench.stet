@@ -14,6 +14,11 @@ pub data Bench {
 } where every i, stem in stems { stem.number == i + 1 }
 
 pub fn Bench.kept_stems(self) -> List<Stem> {
+  claim result.all_distinct(stem => stem.number)
+  claim every stem: Stem {
+    result.has(stem) == (@stems.has(stem) and not @discarded.has(stem.number))
+  }
+
   @stems.filter(stem => not @discarded.has(stem.number))
 }
 

@@ -16,7 +16,7 @@ fn ClassDetails.new(class: Class) -> ClassDetails {
   ClassDetails { number: class.number, title: class.title, requirement: class.requirement }
 }
 
-fn ShownClass.new(id: Str, class: Class) -> ShownClass {
+pub fn ShownClass.new(id: Str, class: Class) -> ShownClass {
   ShownClass { id, details: ClassDetails(class), status: class.status, revision: class.revision }
 }
 

@@ -2,7 +2,7 @@
 import calls
 import server/backend { User }
 import ./access
-import ./bench { max_ranked }
+import ./bench { Bench, max_ranked }
 import ./classes { ShownClass }
 import ./state { State }
 
@@ -13,9 +13,14 @@ export query mine(user: User, db: State, show_id: Text) -> Ranking {
   own = access.bench(db, user, show_id)
   published = classes.schedule(db, user, show_id).filter(class => class.status is not :draft)
   Ranking {
-    ranked: own.ranking.filter_map(id => published.first_where(class => class.id == id)),
+    ranked: ranked_classes(db, own),
     others: published.filter(class => not own.ranking.has(class.id)),
   }
+}
+
+// Leaves out any class that the secretary has removed.
+pub fn ranked_classes(db: State, own: Bench) -> List<ShownClass> {
+  own.ranking.filter_map(id => access.find_published_class(db, id).map(it => ShownClass(id, it)))
 }
 
 // Puts a class last in her ranking, unless it's there already.

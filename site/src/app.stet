@@ -11,6 +11,7 @@ import ./roses_screen
 import ./schedule_screen
 import ./shows_screen
 import ./sign_in { SignInForm }
+import ./vases_screen
 
 // The page's settings, which an ordinary app leaves as they are.
 const config = site.Config {}

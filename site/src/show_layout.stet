@@ -12,6 +12,7 @@ pub view ShowLayout(show_id: Text, children: view()) at "/shows/{show_id}" in La
 
   <Frame user_name={@name}>
     view links() {
+      <NavLink to="/shows/{show_id}"><Icon name={icons.amphora}/>"Vases"</NavLink>
       <NavLink to="/shows/{show_id}/roses"><Icon name={icons.flower_2}/>"Roses"</NavLink>
       <NavLink to="/shows/{show_id}/classes"><Icon name={icons.list_ordered}/>"Classes"</NavLink>
       if @is_secretary {

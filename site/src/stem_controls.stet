@@ -3,14 +3,17 @@ import widgets/toasts
 import ../../share/stem { Stage, Stem }
 import ../../src/stems
 
-pub view StagePicker(show_id: Text, stem: Stem) {
+pub view StagePicker(show_id: Text, stem: Stem, on.graded) {
   <div class="segmented stages" role="group" aria-label="Stage of stem {stem.number}">
     for stage in Stage.all {
       <button
         title={stage.hint}
         aria-label="Grade stem {stem.number} {stage.label.lower_ascii()}"
         aria-pressed={stage == stem.stage}
-        on.click={await Server.stems.regrade(show_id, stem.number, stage)}
+        on.click={
+          await Server.stems.regrade(show_id, stem.number, stage)
+          on.graded()
+        }
       >
         {stage.label}
       </button>

@@ -1,0 +1,80 @@
+// A grower's plan for the morning.
+import ../../src/classes { ShownClass }
+import ../../src/vases { Morning }
+import ./show_layout { ShowLayout }
+import ./stem_dialog { StemDialog }
+import ./vase_cards { ProposalCard, StemButtons }
+import ./vase_drawing { VaseDrawing }
+
+view VasesScreen(show_id: Text) at "/shows/{show_id}" in ShowLayout {
+  live morning = await Server.vases.morning(show_id)
+  live free = @morning.proposals.flat_map(proposal => proposal.stems) + @morning.spare
+  var chosen_number: Int? = none
+
+  <title>"Vases"</title>
+  <header>
+    <hgroup>
+      <h1>"Vases"</h1>
+      <p>"These are in the order of your ranking. Tap a stem if it has opened further."</p>
+    </hgroup>
+  </header>
+  if @morning.proposals.is_empty() and @morning.missed.is_empty() {
+    <HowToBegin show_id={show_id} has_stems={not @free.is_empty()}/>
+  } else {
+    <Tally morning={@morning}/>
+  }
+  <ul class="vases">
+    for proposal in @morning.proposals key proposal.class.id {
+      <ProposalCard proposal={proposal} on.choose={@chosen_number = value}/>
+    }
+  </ul>
+  if not @morning.spare.is_empty() {
+    <section class="spare">
+      <h2>"Spare stems"</h2>
+      <StemButtons stems={@morning.spare} on.choose={@chosen_number = value}/>
+    </section>
+  }
+  if not @morning.missed.is_empty() { <Missed classes={@morning.missed}/> }
+  if @free.first_where(stem => stem.number == @chosen_number) is some(stem) {
+    <StemDialog show_id={show_id} stem={stem} on.close={@chosen_number = none}/>
+  }
+}
+
+view Tally(morning: Morning) {
+  live ready = morning.proposals.count(proposal => proposal.shortfall is none)
+
+  <dl class="stats">
+    <div><dt>"Ready"</dt><dd>"{@ready}"</dd></div>
+    <div><dt>"Short"</dt><dd>"{morning.proposals.size - @ready}"</dd></div>
+    <div><dt>"Spare stems"</dt><dd>"{morning.spare.size}"</dd></div>
+  </dl>
+}
+
+view HowToBegin(show_id: Text, has_stems: Bool) {
+  <div class="empty">
+    <VaseDrawing stems={[]} wanted={3}/>
+    <p>"List the stems that you've cut and rank some classes, and your vases will be here."</p>
+    <div class="row">
+      <a class="button" class.primary={not has_stems} href="/shows/{show_id}/roses">
+        "List your roses"
+      </a>
+      <a class="button" class.primary={has_stems} href="/shows/{show_id}/classes">"Rank classes"</a>
+    </div>
+  </div>
+}
+
+view Missed(classes: List<ShownClass>) {
+  <section class="missed">
+    <h2>"Closed before you entered"</h2>
+    <ul class="list">
+      for class in classes {
+        <li>
+          <div>
+            <strong>"{class.details.number}. {class.details.title}"</strong>
+            <small>{class.details.requirement.summary()}</small>
+          </div>
+        </li>
+      }
+    </ul>
+  </section>
+}
