@@ -4,10 +4,11 @@
 
 :root {
   --font-heading: "Iowan Old Style", "Palatino Linotype", Palatino, Georgia, "Liberation Serif", serif;
+  --font-size: 15px;
   --radius: 10px;
 }
 
-.breadcrumb { font-size: .875rem; margin-bottom: -.75rem }
+.breadcrumb { margin-bottom: .375rem; font-size: .875rem }
 .class-actions { justify-content: end; flex-wrap: nowrap }
 
 /* A stem's number, drawn like the paper tag that it's written on. */
@@ -26,20 +27,22 @@
 
 /* A class's place in a grower's ranking. */
 .rank {
-  display: grid;
   flex: none;
-  place-items: center;
-  width: 1.75rem;
-  height: 1.75rem;
-  border-radius: 50%;
+  min-width: 2.5rem;
+  padding: .2rem .4rem;
+  border-radius: 1rem;
   background: var(--primary);
   color: var(--primary-foreground);
-  font-size: .85rem;
+  font-size: .8rem;
   font-weight: 700;
+  text-align: center;
 }
 
 .stages { display: flex; flex-wrap: nowrap }
 .stages button { flex: auto; padding-inline: .4rem; white-space: nowrap }
+main.flow section { border-top: 1px solid var(--border) }
+h2, h3 { font-family: var(--font-heading) }
+h2 { font-size: 1.3rem }
 .single-form { max-width: 30rem }
 
 .sign-in { width: 100%; max-width: 24rem; margin-inline: auto }

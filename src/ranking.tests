@@ -26,6 +26,7 @@ test "a grower picks classes, puts them in order and drops one" with scenarios, 
     expect tab.texts(css(".others strong")) == ["1. Cup 1", "2. Cup 2", "3. Cup 3"]
     for number in [3, 1, 2] { tab.click("Rank class {number}") }
     expect tab.texts(css(".ranked strong")) == ["3. Cup 3", "1. Cup 1", "2. Cup 2"]
+    expect tab.texts(css(".rank")) == ["1st", "2nd", "3rd"]
 
     tab.drag(css(".ranked strong", text: "2. Cup 2"), css(".ranked strong", text: "3. Cup 3"))
     expect ranked_numbers(ann) == [2, 3, 1]

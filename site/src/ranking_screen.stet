@@ -65,7 +65,7 @@ view RankedClasses(saved: List<ShownClass>) {
   >
     view row(class) {
       <div class="ranked-row">
-        <span class="rank">"{(@shown.find(class) else 0) + 1}"</span>
+        <span class="rank">{ordinal((@shown.find(class) else 0) + 1)}</span>
         <ClassText class={class}/>
         if class.status is :closed { <StatusBadge status={class.status}/> }
         <button
@@ -83,6 +83,16 @@ view RankedClasses(saved: List<ShownClass>) {
 fn move(edit order: List<ShownClass>, class_id: Str, above: Text?) {
   moved = order.remove(order.find_where(class => class.id == class_id) else return)
   order.insert(order.find_where(class => class.id == above) else order.size, moved)
+}
+
+fn ordinal(number: Int) -> Text {
+  if 11 <= number % 100 <= 13 { return "{number}th" }
+  match number % 10 {
+    1 => "{number}st"
+    2 => "{number}nd"
+    3 => "{number}rd"
+    else => "{number}th"
+  }
 }
 
 view OtherClass(class: ShownClass) {

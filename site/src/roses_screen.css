@@ -10,3 +10,13 @@
 .guide { grid-template-columns: repeat(auto-fit, minmax(9rem, 1fr)); --bloom-size: 5rem }
 .guide div, .guide dt { display: grid; align-content: start; justify-items: center; text-align: center }
 .guide dt { color: var(--foreground); font-weight: 600 }
+
+/* On a wide screen, a variety's name goes beside its stems. */
+@media (width >= 60rem) {
+  .variety { display: grid; grid-template-columns: 12rem 1fr; align-items: start; margin-top: 1.25rem }
+  .variety h2 { flex-basis: 100% }
+  .variety > .row { row-gap: 0 }
+  .variety > .stems { margin: 0 }
+}
+
+.variety h2 { min-width: 0; overflow-wrap: anywhere }

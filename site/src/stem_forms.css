@@ -1,4 +1,5 @@
-.add-stems { display: grid; grid-template-columns: 1fr 8rem 6rem auto auto; align-items: end }
+.add-stems { display: grid; grid-template-columns: 1fr 8rem 6rem auto auto; max-width: none }
+.add-stems > .colors, .add-stems > button { align-self: end }
 .colors { display: flex; flex-wrap: wrap; gap: 2px; --bloom-size: 2rem }
 .colors button { display: grid; padding: 2px; border: 2px solid transparent; border-radius: var(--radius) }
 .colors [aria-pressed=true] { border-color: var(--primary); background: var(--muted) }
