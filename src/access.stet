@@ -5,7 +5,7 @@ import server/backend { Staff, User }
 import server/private_rows { Private }
 import ./bench { Bench }
 import ./roles { Role }
-import ./state { Class, Show, State }
+import ./state { Class, Entry, Show, State }
 
 pub fn is_secretary(user: User) -> Bool { user.role >= Role.secretary.rank() }
 
@@ -45,6 +45,13 @@ pub fn bench(db: State, user: User, show_id: Str) -> Bench {
 
 pub fn put_bench(edit db: State, user: User, show_id: Str, take changed: Bench) {
   db.benches.put((show_id, user.id), Private(user.id, changed))
+}
+
+// The user's own entries in a show, each with its class's id.
+pub fn own_entries(db: State, user: User, show_id: Str) -> List<(Text, Entry)> {
+  db.entries.all().under((show_id, user.id)).to_list().map(((key, stored)) => {
+    (key.2, own(user, stored) else panic("an entry is saved under its owner's id"))
+  })
 }
 
 // Returns none if the row is someone else's.

@@ -4,6 +4,7 @@ import server/scenarios { TestClient, anonymous }
 import server/two_worlds
 import ./account { joined, signed_in }
 import ./classes { Office }
+import ./entries { enter_vase }
 import ./main { play }
 import ./people { invited }
 import ./ranking { rank }
@@ -81,5 +82,8 @@ fn compete(name: Str, client: TestClient) {
   variety = VarietyDetails { name: "{name} rose", color: :pink }
   correction = Edit.of(variety, VarietyDetails { ..variety, color: :red })
   _ = client.send(Server.stems.correct_variety(office.show_id, 1, correction))
-  rank(grower, [1, 2].map(number => office.publish(number, 1, :perfect, :matching)))
+  class_ids = [1, 2, 3].map(number => office.publish(number, 1, :perfect, :matching))
+  rank(grower, class_ids)
+  grower.cut(1, "{name} climber")
+  enter_vase(grower, class_ids[0])
 }

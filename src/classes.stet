@@ -56,6 +56,10 @@ export mutation update(
   details = change.over(ClassDetails(saved))
   ClassDetails { number, title, requirement } = details
   if number != saved.number { check_number_is_free(db, saved.show_id, number) }
+  if requirement != saved.requirement and db.has_entries(class_id) {
+    fail calls.invalid("Class {saved.number} has entries, so what it calls for can't change.")
+  }
+
   db.classes.put(class_id, Class { ..saved, number, title, requirement })
   details
 }
@@ -68,7 +72,12 @@ fn check_number_is_free(db: State, show_id: Str, number: Int) {
 
 export mutation remove(staff: Staff, edit db: State, seen: Seen<ShownClass>) {
   id = seen.value.id
-  seen.check_unchanged(ShownClass(id, access.class_to_manage(db, staff, id)))
+  saved = access.class_to_manage(db, staff, id)
+  seen.check_unchanged(ShownClass(id, saved))
+  if db.has_entries(id) {
+    fail calls.invalid("Class {saved.number} has entries, so it can't be removed.")
+  }
+
   db.classes.remove(id)
 }
 

@@ -15,19 +15,27 @@ pub type Shortfall =
   | lacks(Int)  // She'd need this many more stems, even if no other class had any.
 
 // Returns a proposal for each of these classes, which are in the order of her ranking.
-pub fn proposals(bench: Bench, wanted: [ShownClass]) -> List<Proposal> {
+pub fn proposals(bench: Bench, entered: [Stem], wanted: [ShownClass]) -> List<Proposal> {
   claim result.size == wanted.size
   claim every rank, proposal in result { proposal.class == wanted[rank] }
   claim every rank, proposal in result {
     planner.is_fair_share(
       proposal.stems,
       proposal.class.details.requirement,
-      bench.kept_stems(),
+      free_stems(bench, entered),
       higher: result[..rank].map(other => other.stems),
     )
   }
 
-  free = bench.kept_stems()
+  // Replanning never takes a stem out of an entered vase, or out of the compost.
+  claim every proposal in result {
+    every stem in proposal.stems {
+      not bench.discarded.has(stem.number)
+        and every other in entered { other.number != stem.number }
+    }
+  }
+
+  free = free_stems(bench, entered)
   ranked = wanted.map(class => class.details.requirement)
   vases = planner.propose(ranked, free, [])
   List.filled_by(wanted.size, rank => Proposal {
@@ -35,6 +43,16 @@ pub fn proposals(bench: Bench, wanted: [ShownClass]) -> List<Proposal> {
     stems: vases[rank],
     shortfall: if vases[rank].is_empty() { shortfall(ranked[rank], free) } else { none },
   })
+}
+
+pub fn free_stems(bench: Bench, entered: [Stem]) -> List<Stem> {
+  claim result.all_distinct(stem => stem.number)
+  claim every stem: Stem {
+    result.has(stem)
+      == (bench.kept_stems().has(stem) and every other in entered { other.number != stem.number })
+  }
+
+  bench.kept_stems().filter(stem => not entered.any(other => other.number == stem.number))
 }
 
 fn shortfall(requirement: Requirement, free: [Stem]) -> Shortfall {

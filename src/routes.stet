@@ -4,6 +4,7 @@ import server/http
 import ./account
 import ./account_mail
 import ./classes
+import ./entries
 import ./people
 import ./ranking
 import ./reset
@@ -23,6 +24,7 @@ pub fn config() -> http.Config {
 pub fn add(edit router: backend.Router) {
   account.add_routes(edit router)
   classes.add_routes(edit router)
+  entries.add_routes(edit router)
   people.add_routes(edit router)
   ranking.add_routes(edit router)
   reset.add_routes(edit router)

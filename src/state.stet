@@ -6,6 +6,7 @@ import server/private_rows { Private }
 import server/saved_state
 import server/store
 import ../share/requirement { Requirement }
+import ../share/stem { Stem }
 import ./bench { Bench }
 import ./roles { Role }
 
@@ -43,6 +44,18 @@ pub ClassIndexes is store.Indexes<Text, Class> {
   }
 }
 
+// The stems are copies, so that a secretary can see an entry without opening its grower's bench.
+pub data Entry { stems: List<Stem>, entered_at: Moment }
+
+// The ids of the show, the grower and the class. So a grower has at most one entry in a class.
+pub type EntryKey = (Text, Text, Text)
+
+pub data EntryIndexes { class: store.Index<Text> }
+
+pub EntryIndexes is store.Indexes<EntryKey, Private<Entry>> {
+  fn add_keys(edit self, key: EntryKey, _entry: Private<Entry>) { @class.add(key.2) }
+}
+
 pub type State {
   // By user id. Show these to others, and not email addresses.
   pub names: store.Table<Text, UserName> = store.Table(),
@@ -51,6 +64,7 @@ pub type State {
 
   // By show id and grower id.
   pub benches: store.Table<(Text, Text), Private<Bench>> = store.Table(),
+  pub entries: store.Table<EntryKey, Private<Entry>, store.InMemory, EntryIndexes> = store.Table(),
 }
 
 pub State is store.Tables
@@ -76,7 +90,7 @@ pub State is saved_state.Stored {
   // This runs after every change, whichever mutation, job or sign-up made it. If a rule is broken,
   // nothing is saved. state.tests breaks each one on purpose.
   fn rules(before: State, after: State, edit tx: saved_state.Tx) {
-    State { names, shows, classes, benches } = after
+    State { names, shows, classes, benches, entries } = after
     is_secretary = tx.role >= Role.secretary.rank()
 
     only_own_name = names.all_changes(before.names, (member_id, _, _) => member_id == tx.user_id)
@@ -94,5 +108,82 @@ pub State is saved_state.Stored {
 
     kept_benches = tx.keeps_rule("only its grower can change a bench", only_own_bench)
     proved require kept_benches
+
+    only_own_entries = entries.all_changes(before.entries, ((_, grower_id, _), _, entry) => {
+      grower_id == tx.user_id and (entry is none or entry?.owner == tx.user_id)
+    })
+
+    kept_owners = tx.keeps_rule("only its grower can enter or withdraw a vase", only_own_entries)
+    proved require kept_owners
+
+    never_edited = entries.all_changes(before.entries, (_, was, now) => was is none or now is none)
+    kept_entries = tx.keeps_rule("an entered vase is never changed", never_edited)
+    proved require kept_entries
+
+    only_while_open = entries.all_changes(before.entries, ((_, _, class_id), _, _) => {
+      before.classes.get(class_id)?.status == :open
+    })
+
+    kept_closing = tx.keeps_rule("entries only come and go while a class is open", only_while_open)
+    proved require kept_closing
   }
+
+  // These say how the rows agree with one another. A release also tests them on the rows that it
+  // starts with.
+  fn invariants(before: State, after: State, edit checks: saved_state.Checks) {
+    State { classes, benches, entries, .. } = after
+
+    entries_fit = entries.all_changes(before.entries, ((show_id, _, class_id), _, entry) => {
+      stored = entry else return true
+      class = classes.get(class_id) else return false
+      class.show_id == show_id and class.requirement.is_met_by(inside(stored).stems)
+    })
+
+    kept_fit = checks.keeps_rule("an entry meets its class's requirement", entries_fit)
+    proved require kept_fit
+
+    classes_hold = classes.all_changes(before.classes, (id, was, now) => {
+      was is none or not after.has_entries(id) or now?.requirement == was?.requirement
+    })
+
+    kept_classes = checks.keeps_rule("a class with entries keeps its requirement", classes_hold)
+    proved require kept_classes
+
+    stems_hold = benches.all_changes(before.benches, ((show_id, grower_id), _, _) => {
+      after.has_entered_stems(show_id, grower_id)
+    })
+      and entries.all_changes(before.entries, ((show_id, grower_id, _), _, _) => {
+        after.has_entered_stems(show_id, grower_id)
+      })
+
+    checks.guard_rule("an entered stem is on its grower's bench, as it was entered", stems_hold)
+
+    none_shared = entries.all_changes(before.entries, ((show_id, grower_id, _), _, _) => {
+      numbers = after.entered_stems(show_id, grower_id).map(stem => stem.number)
+      Set.of(numbers).size == numbers.size
+    })
+
+    checks.guard_rule("no stem is in two entries", none_shared)
+  }
+}
+
+pub fn State.has_entries(self, class_id: Str) -> Bool {
+  @entries.count_by(it => it.class, class_id) > 0
+}
+
+// Whether this grower's bench still has every stem that she has entered in this show.
+fn State.has_entered_stems(self, show_id: Str, grower_id: Str) -> Bool {
+  kept = @benches.get((show_id, grower_id)).map(stored => inside(stored).kept_stems()) else []
+  @entered_stems(show_id, grower_id).all(stem => kept.has(stem))
+}
+
+fn State.entered_stems(self, show_id: Str, grower_id: Str) -> List<Stem> {
+  @entries.all().under((show_id, grower_id)).values().flat_map(stored => inside(stored).stems)
+}
+
+// Only this file's rules can call this, and all that they give out is a yes or a no.
+fn inside<T>(stored: Private<T>) -> read T {
+  from stored
+
+  stored.read(private_rows.read_as(stored.owner)) else panic("an owner can read their own row")
 }

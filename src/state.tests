@@ -10,16 +10,36 @@ fn pair_class(number: Int, status: Status) -> Class {
   Class { show_id: "summer", number, title: "A pair", requirement, status }
 }
 
+fn peace(number: Int) -> Stem {
+  Stem { number, variety: "Peace", color: :yellow, stage: :perfect }
+}
+
+fn anns_bench() -> Bench { Bench { stems: List.filled_by(4, i => peace(i + 1)) } }
+
+fn put_bench(edit db: State, bench: Bench) {
+  db.benches.put(("summer", "ann"), Private("ann", bench))
+}
+
+fn put_entry(edit db: State, class_id: Str, numbers: [Int], owner: Str = "ann") {
+  entry = Entry { stems: numbers.map(peace), entered_at: Moment.epoch() }
+  db.entries.put(("summer", "ann", class_id), Private(owner, entry))
+}
+
+// Each class calls for a matching pair. Ann has four stems, and has entered the first two.
 fn sample_state() -> State {
   var sample = State {}
   sample.shows.insert("summer", summer_show())
   sample.classes.insert("open", pair_class(1, :open))
+  sample.classes.insert("entered", pair_class(2, :open))
+  sample.classes.insert("closed", pair_class(3, :closed))
+  sample.classes.insert("draft", pair_class(4, :draft))
+  put_bench(edit sample, anns_bench())
+  put_entry(edit sample, "entered", [1, 2])
   sample
 }
 
 // Returns the rule that stops this edit, if any. Sue is the secretary, and the rest are growers.
-fn broken_rule(user_id: Str, make_edit: fn(edit State)) -> Text? {
-  before = sample_state()
+fn broken_rule(user_id: Str, before: State = sample_state(), make_edit: fn(edit State)) -> Text? {
   role: Role = if user_id == "sue" { :secretary } else { :grower }
   var after = copy before, tx = saved_state.fake_tx(user_id, Moment.epoch(), role.rank())
   make_edit(edit after)
@@ -43,9 +63,65 @@ test "only a secretary sets up shows and classes" {
 }
 
 test "only its grower can change a bench" {
-  expect broken_rule("ann", db => db.benches.put(("summer", "ann"), Private("ann", Bench {})))
-    is none
+  changed = Bench { ..anns_bench(), ranking: ["open"] }
+  expect broken_rule("ann", db => put_bench(edit db, changed)) is none
   (user_id, owner) = each(("bo", "ann"), ("bo", "bo"), ("sue", "ann"), ("ann", "bo"))
-  expect broken_rule(user_id, db => db.benches.put(("summer", "ann"), Private(owner, Bench {})))
+  expect broken_rule(user_id, db => db.benches.put(("summer", "ann"), Private(owner, changed)))
     == "only its grower can change a bench"
+}
+
+test "only its grower can enter or withdraw a vase" {
+  expect broken_rule("ann", db => put_entry(edit db, "open", [3, 4])) is none
+  expect broken_rule("ann", db => db.entries.remove(("summer", "ann", "entered"))) is none
+  (rule, other) = ("only its grower can enter or withdraw a vase", each("bo", "sue"))
+  expect broken_rule(other, db => put_entry(edit db, "open", [3, 4])) == rule
+  expect broken_rule("ann", db => put_entry(edit db, "open", [3, 4], owner: other)) == rule
+  expect broken_rule(other, db => db.entries.remove(("summer", "ann", "entered"))) == rule
+}
+
+test "an entered vase is never changed" {
+  expect broken_rule("ann", db => put_entry(edit db, "entered", [1, 3]))
+    == "an entered vase is never changed"
+}
+
+test "entries only come and go while a class is open" {
+  rule = "entries only come and go while a class is open"
+  expect broken_rule("ann", db => put_entry(edit db, each("closed", "draft"), [3, 4])) == rule
+
+  var closed = sample_state()
+  closed.classes.put("entered", pair_class(2, :closed))
+  expect broken_rule("ann", closed, db => db.entries.remove(("summer", "ann", "entered"))) == rule
+}
+
+test "an entry meets its class's requirement" {
+  rule = "an entry meets its class's requirement"
+  expect broken_rule("ann", db => put_entry(edit db, "open", [3])) == rule
+}
+
+test "a class with entries keeps its requirement" {
+  rule = "a class with entries keeps its requirement"
+  buds = Class {
+    ..pair_class(2, :open),
+    requirement: Requirement { stems: 2, stage: :bud, mix: :matching },
+  }
+
+  expect broken_rule("sue", db => db.classes.put("entered", buds)) == rule
+  expect broken_rule("sue", db => db.classes.remove("entered")) == rule
+  expect broken_rule("sue", db => db.classes.remove("open")) is none
+}
+
+test "an entered stem is on its grower's bench, as it was entered" {
+  rule = "an entered stem is on its grower's bench, as it was entered"
+  var regraded = anns_bench()
+  regraded.regrade(2, :blown)
+  expect broken_rule("ann", db => put_bench(edit db, regraded)) == rule
+  expect broken_rule("ann", db => put_bench(edit db, Bench { ..anns_bench(), discarded: [1] }))
+    == rule
+  expect broken_rule("ann", db => put_entry(edit db, "open", [4, 5])) == rule
+  expect broken_rule("ann", db => put_bench(edit db, Bench { ..anns_bench(), discarded: [3] }))
+    is none
+}
+
+test "no stem is in two entries" {
+  expect broken_rule("ann", db => put_entry(edit db, "open", [2, 3])) == "no stem is in two entries"
 }

@@ -5,15 +5,30 @@ import ../share/stem { Color, Stage, Stem, Variety }
 import ./access
 import ./bench { Bench, max_stems }
 import ./state { State }
+import ./vases
 
 pub type Bunch = Int where 1 <= it <= 50, "Add 1 to 50 stems at a time."
-pub data Stems { kept: List<Stem>, discarded: List<Stem> }
 pub data VarietyDetails { name: Variety, color: Color }
+
+// A stem that's in a vase has the number of that vase's class.
+pub type Place = spare | proposed(Int) | entered(Int)
+pub data PlacedStem { stem: Stem, place: Place }
+pub data Stems { kept: List<PlacedStem>, discarded: List<Stem> }
 
 export query mine(user: User, db: State, show_id: Text) -> Stems {
   own = access.bench(db, user, show_id)
+  var places = Map<Int, Place>()
+  for vase in vases.proposals(db, user, show_id, own) {
+    for stem in vase.stems { places[stem.number] = :proposed(vase.class.details.number) }
+  }
+
+  for vase in vases.entered(db, user, show_id) {
+    for stem in vase.stems { places[stem.number] = :entered(vase.class.details.number) }
+  }
+
   Stems {
-    kept: own.kept_stems(),
+    kept: own.kept_stems()
+      .map(stem => PlacedStem { stem, place: places.get(stem.number) else :spare }),
     discarded: own.stems.filter(stem => own.discarded.has(stem.number)),
   }
 }
@@ -41,7 +56,7 @@ export mutation add(
 
 export mutation regrade(user: User, edit db: State, show_id: Text, number: Int, stage: Stage) {
   var own = access.bench(db, user, show_id)
-  check_may_change(own, number)
+  check_not_entered(db, user, show_id, [find_stem(own, number)])
   own.regrade(number, stage)
   access.put_bench(edit db, user, show_id, own)
 }
@@ -54,7 +69,7 @@ export mutation set_discarded(
   is_discarded: Bool,
 ) {
   var own = access.bench(db, user, show_id)
-  check_may_change(own, number)
+  check_not_entered(db, user, show_id, [find_stem(own, number)])
   own.set_discarded(number, is_discarded)
   access.put_bench(edit db, user, show_id, own)
 }
@@ -68,10 +83,10 @@ export mutation correct_variety(
   change: Edit<VarietyDetails>,
 ) -> VarietyDetails {
   var own = access.bench(db, user, show_id)
-  check_may_change(own, number)
-  stem = copy own.stems[number - 1]
+  stem = find_stem(own, number)
   typed = change.over(VarietyDetails { name: stem.variety, color: stem.color })
   name = tidy_name(typed.name, field: "name")
+  check_not_entered(db, user, show_id, own.stems_of(stem.variety) + own.stems_of(name))
   own.rename(stem.variety, name, typed.color)
   access.put_bench(edit db, user, show_id, own)
   VarietyDetails { name, color: typed.color }
@@ -81,6 +96,15 @@ fn tidy_name(typed: Str, field: Str) -> Variety {
   Variety.of(bench.tidy(typed)) else fail calls.invalid("Name the variety.", field: field)
 }
 
-fn check_may_change(own: Bench, number: Int) {
+fn find_stem(own: Bench, number: Int) -> Stem {
   if not own.has_stem(number) { fail calls.not_found("You have no stem {number}.") }
+  own.stems[number - 1]
+}
+
+fn check_not_entered(db: State, user: User, show_id: Str, stems: [Stem]) {
+  for vase in vases.entered(db, user, show_id) {
+    stem = vase.stems.first_where(it => stems.any(other => other.number == it.number)) else continue
+    place = "Stem {stem.number} is entered in class {vase.class.details.number}."
+    fail calls.invalid("{place} It can't be changed unless you withdraw that vase.")
+  }
 }

@@ -23,7 +23,9 @@ pub fn Grower.discard(self, number: Int) {
   @client.send(Server.stems.set_discarded(@show_id, number, true))
 }
 
-pub fn Grower.stems(self) -> List<Stem> { @client.send(Server.stems.mine(@show_id)).kept }
+pub fn Grower.stems(self) -> List<Stem> {
+  @client.send(Server.stems.mine(@show_id)).kept.map(it => it.stem)
+}
 
 pub fn Grower.open(self, screen: Str) -> BrowserTab {
   @client.open_tab("/shows/{@show_id}{screen}")

@@ -1,7 +1,8 @@
-// The vases that are proposed to a grower.
+// The vases that a grower has entered, and those that are proposed to her.
 import server/backend { User }
 import ../share/stem { Stem }
 import ./access
+import ./bench { Bench }
 import ./classes { ShownClass }
 import ./plan
 import ./ranking
@@ -10,20 +11,45 @@ import ./state { State }
 pub type Proposal = plan.Proposal
 pub type Shortfall = plan.Shortfall
 
+pub data EnteredVase { class: ShownClass, stems: List<Stem>, entered_at: Moment }
+
 pub data Morning {
   proposals: List<Proposal>,
-  missed: List<ShownClass>,  // She ranked these, but they've closed.
+  entered: List<EnteredVase>,
+  missed: List<ShownClass>,  // She ranked these, but they closed before she entered.
   spare: List<Stem>,
 }
 
 export query morning(user: User, db: State, show_id: Text) -> Morning {
   own = access.bench(db, user, show_id)
-  ranked = ranking.ranked_classes(db, own)
-  proposals = plan.proposals(own, ranked.filter(class => class.status is :open))
-  placed = Set.of(proposals.flat_map(proposal => proposal.stems.map(stem => stem.number)))
+  (planned, done) = (proposals(db, user, show_id, own), entered(db, user, show_id))
+  placed = planned.flat_map(vase => vase.stems) + done.flat_map(vase => vase.stems)
   Morning {
-    proposals,
-    missed: ranked.filter(class => class.status is :closed),
-    spare: own.kept_stems().filter(stem => not placed.has(stem.number)),
+    proposals: planned,
+    entered: done,
+    missed: not_entered(db, own, done).filter(class => class.status is :closed),
+    spare: plan.free_stems(own, placed),
   }
+}
+
+// Her entries, in the order of their classes' numbers.
+pub fn entered(db: State, user: User, show_id: Str) -> List<EnteredVase> {
+  vases = access.own_entries(db, user, show_id).map(((class_id, entry)) => EnteredVase {
+    class: ShownClass(class_id, access.published_class(db, class_id)),
+    stems: entry.stems,
+    entered_at: entry.entered_at,
+  })
+
+  vases.sorted_by(vase => vase.class.details.number)
+}
+
+// A proposal for each class that she has ranked and can still enter.
+pub fn proposals(db: State, user: User, show_id: Str, own: Bench) -> List<Proposal> {
+  done = entered(db, user, show_id)
+  wanted = not_entered(db, own, done).filter(class => class.status is :open)
+  plan.proposals(own, done.flat_map(vase => vase.stems), wanted)
+}
+
+fn not_entered(db: State, own: Bench, done: [EnteredVase]) -> List<ShownClass> {
+  ranking.ranked_classes(db, own).filter(class => not done.any(vase => vase.class.id == class.id))
 }

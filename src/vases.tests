@@ -38,7 +38,7 @@ test "the vases are shown in her order, with their stems and the spare ones"
     expect tab.texts(css("[data-class='1'] .name")) == ["Peace", "Elina", "Gemini"]
     expect tab.count(css("[data-class='1'] .drawing .bloom.perfect")) == 3
     expect tab.texts(css(".spare .tag")) == ["6"]
-    expect tab.texts(css(".stats dd")) == ["2", "0", "1"]
+    expect tab.texts(css(".stats dd")) == ["0", "2", "0", "1"]
   })
 }
 
@@ -50,7 +50,7 @@ test "when a bloom opens too far, the lower class gives up a stem, and says so"
     tab.click("Grade stem 2 blown")
     expect tags_in(tab, 2) == ["1", "3"] and tags_in(tab, 1).is_empty()
     expect tab.has_text(css("[data-class='1']"), "Your higher classes have the stems")
-    expect tab.texts(css(".stats dd")) == ["1", "1", "4"]
+    expect tab.texts(css(".stats dd")) == ["0", "1", "1", "4"]
 
     tab.click("Stem 6, Gemini")
     tab.click("Discard")

@@ -2,7 +2,7 @@
 import icons { Icon }
 import locale
 import ../../share/stem { Stage, Stem }
-import ../../src/stems
+import ../../src/stems { Place, PlacedStem }
 import ./bloom { BloomIcon }
 import ./show_layout { ShowLayout }
 import ./stem_controls { StagePicker }
@@ -19,15 +19,17 @@ view RosesScreen(show_id: Text) at "/shows/{show_id}/roses" in ShowLayout {
       <p>"List what you've cut, and regrade each bloom as it opens. Only you see this."</p>
     </hgroup>
   </header>
-  <AddStemsForm show_id={show_id} stems={@mine.kept}/>
+  <AddStemsForm show_id={show_id} stems={@mine.kept.map(it => it.stem)}/>
   if @varieties.is_empty() { <StageGuide/> }
-  for stems in @varieties key stems[0].variety { <VarietySection show_id={show_id} stems={stems}/> }
+  for stems in @varieties key stems[0].stem.variety {
+    <VarietySection show_id={show_id} stems={stems}/>
+  }
   if not @mine.discarded.is_empty() { <Discarded show_id={show_id} stems={@mine.discarded}/> }
 }
 
-fn by_variety(stems: [Stem]) -> List<List<Stem>> {
-  var groups = stems.group_by(stem => stem.variety).values()
-  locale.sort_by(edit groups, group => group[0].variety)
+fn by_variety(stems: [PlacedStem]) -> List<List<PlacedStem>> {
+  var groups = stems.group_by(it => it.stem.variety).values()
+  locale.sort_by(edit groups, group => group[0].stem.variety)
   groups
 }
 
@@ -45,10 +47,10 @@ view StageGuide() {
   </section>
 }
 
-view VarietySection(show_id: Text, stems: List<Stem>) {
+view VarietySection(show_id: Text, stems: List<PlacedStem>) {
   var is_editing = false
 
-  first = stems.first() else return
+  first = stems.first()?.stem else return
 
   <section class="variety">
     <div class="row">
@@ -63,7 +65,9 @@ view VarietySection(show_id: Text, stems: List<Stem>) {
       </button>
     </div>
     <ul class="stems">
-      for stem in stems { <StemCard show_id={show_id} stem={stem}/> }
+      for placed in stems key placed.stem.number {
+        <StemCard show_id={show_id} stem={placed.stem} place={placed.place}/>
+      }
     </ul>
     if @is_editing {
       <VarietyDialog
@@ -76,20 +80,27 @@ view VarietySection(show_id: Text, stems: List<Stem>) {
   </section>
 }
 
-view StemCard(show_id: Text, stem: Stem) {
+view StemCard(show_id: Text, stem: Stem, place: Place) {
   <li class="card stem">
     <div class="row">
       <BloomIcon stage={stem.stage} color={stem.color}/>
       <span class="tag">"{stem.number}"</span>
-      <button
-        class="ghost icon end"
-        aria-label="Discard stem {stem.number}"
-        on.click={stem_controls.discard(show_id, stem.number)}
-      >
-        <Icon name={icons.trash_2}/>
-      </button>
+      match place {
+        :spare => <span class="badge">"Spare"</span>
+        :proposed(class) => <span class="badge primary">"For class {class}"</span>
+        :entered(class) => <span class="badge success">"Entered in class {class}"</span>
+      }
+      if place is not :entered(_) {
+        <button
+          class="ghost icon end"
+          aria-label="Discard stem {stem.number}"
+          on.click={stem_controls.discard(show_id, stem.number)}
+        >
+          <Icon name={icons.trash_2}/>
+        </button>
+      }
     </div>
-    <StagePicker show_id={show_id} stem={stem}/>
+    <StagePicker show_id={show_id} stem={stem} is_locked={place is :entered(_)}/>
   </li>
 }
 

@@ -3,13 +3,14 @@ import widgets/toasts
 import ../../share/stem { Stage, Stem }
 import ../../src/stems
 
-pub view StagePicker(show_id: Text, stem: Stem, on.graded) {
+pub view StagePicker(show_id: Text, stem: Stem, is_locked: Bool = false, on.graded) {
   <div class="segmented stages" role="group" aria-label="Stage of stem {stem.number}">
     for stage in Stage.all {
       <button
         title={stage.hint}
         aria-label="Grade stem {stem.number} {stage.label.lower_ascii()}"
         aria-pressed={stage == stem.stage}
+        disabled={is_locked}
         on.click={
           await Server.stems.regrade(show_id, stem.number, stage)
           on.graded()

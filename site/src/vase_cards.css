@@ -7,3 +7,7 @@
 .stem-buttons { display: flex; flex-wrap: wrap; gap: .375rem; --bloom-size: 1.5rem }
 .stem-buttons button { max-width: 100%; gap: .375rem; padding-inline: .375rem; font-weight: 400 }
 .name { overflow: hidden; text-overflow: ellipsis; white-space: nowrap }
+
+.stem-names { display: flex; flex-wrap: wrap; gap: .5rem 1rem; padding: 0 }
+.stem-names li { display: flex; align-items: center; gap: .375rem; max-width: 100%; margin: 0 }
+.last { margin-top: auto }

@@ -1,20 +1,76 @@
 // The card for each of a grower's vases.
+import calls
+import icons { Icon }
+import locale
+import widgets/dialog
+import widgets/toasts
 import ../../share/requirement { Requirement }
 import ../../share/stem { Stage, Stem }
 import ../../src/classes { ShownClass }
-import ../../src/vases { Proposal, Shortfall }
+import ../../src/entries
+import ../../src/vases { EnteredVase, Proposal, Shortfall }
 import ./bloom { BloomIcon }
 import ./vase_drawing { VaseDrawing }
 
 pub view ProposalCard(proposal: Proposal, on.choose: Int) {
   live class = proposal.class
+  live decision = calls.deciding_on(proposal)
 
   <VaseCard class={@class} stems={proposal.stems}>
     if proposal.shortfall is some(shortfall) {
       <p class="shortfall">{explain(shortfall, @class.details.requirement)}</p>
     } else {
       <StemButtons stems={proposal.stems} on.choose={on.choose(value)}/>
+      <button
+        class="primary last"
+        aria-label="Enter class {@class.details.number}"
+        on.click={
+          number = @class.details.number
+          await Server.entries.enter(@decision.seen)
+          toasts.show("You've entered class {number}.", kind: :success)
+        }
+      >
+        "Enter this vase"
+      </button>
     }
+  </VaseCard>
+}
+
+pub view EnteredCard(vase: EnteredVase) {
+  live number = vase.class.details.number
+  live decision = calls.deciding_on(vase)
+
+  action withdraw() {
+    skip if running
+
+    detail = "Its stems will be free again, and a higher class may take them."
+    if await dialog.confirm("Withdraw from class {@number}?", detail, accept: "Withdraw vase") {
+      await Server.entries.withdraw(@decision.seen)
+    }
+  }
+
+  <VaseCard class={vase.class} stems={vase.stems}>
+    <ul class="stem-names">
+      for stem in vase.stems {
+        <li><span class="tag">"{stem.number}"</span><span class="name">{stem.variety}</span></li>
+      }
+    </ul>
+    <div class="row last">
+      <span class="badge success">
+        <Icon name={icons.check}/>"Entered {locale.date_time(vase.entered_at)}"
+      </span>
+      if vase.class.status is :open {
+        <button
+          class="ghost small end"
+          aria-label="Withdraw from class {@number}"
+          on.click={withdraw()}
+        >
+          "Withdraw"
+        </button>
+      } else {
+        <span class="muted end">"Closed"</span>
+      }
+    </div>
   </VaseCard>
 }
 

@@ -3,7 +3,7 @@ import ../../src/classes { ShownClass }
 import ../../src/vases { Morning }
 import ./show_layout { ShowLayout }
 import ./stem_dialog { StemDialog }
-import ./vase_cards { ProposalCard, StemButtons }
+import ./vase_cards { EnteredCard, ProposalCard, StemButtons }
 import ./vase_drawing { VaseDrawing }
 
 view VasesScreen(show_id: Text) at "/shows/{show_id}" in ShowLayout {
@@ -18,7 +18,7 @@ view VasesScreen(show_id: Text) at "/shows/{show_id}" in ShowLayout {
       <p>"These are in the order of your ranking. Tap a stem if it has opened further."</p>
     </hgroup>
   </header>
-  if @morning.proposals.is_empty() and @morning.missed.is_empty() {
+  if @morning.proposals.is_empty() and @morning.entered.is_empty() and @morning.missed.is_empty() {
     <HowToBegin show_id={show_id} has_stems={not @free.is_empty()}/>
   } else {
     <Tally morning={@morning}/>
@@ -34,6 +34,14 @@ view VasesScreen(show_id: Text) at "/shows/{show_id}" in ShowLayout {
       <StemButtons stems={@morning.spare} on.choose={@chosen_number = value}/>
     </section>
   }
+  if not @morning.entered.is_empty() {
+    <section class="entered">
+      <h2>"Entered"</h2>
+      <ul class="vases">
+        for vase in @morning.entered key vase.class.id { <EnteredCard vase={vase}/> }
+      </ul>
+    </section>
+  }
   if not @morning.missed.is_empty() { <Missed classes={@morning.missed}/> }
   if @free.first_where(stem => stem.number == @chosen_number) is some(stem) {
     <StemDialog show_id={show_id} stem={stem} on.close={@chosen_number = none}/>
@@ -44,6 +52,7 @@ view Tally(morning: Morning) {
   live ready = morning.proposals.count(proposal => proposal.shortfall is none)
 
   <dl class="stats">
+    <div><dt>"Entered"</dt><dd>"{morning.entered.size}"</dd></div>
     <div><dt>"Ready"</dt><dd>"{@ready}"</dd></div>
     <div><dt>"Short"</dt><dd>"{morning.proposals.size - @ready}"</dd></div>
     <div><dt>"Spare stems"</dt><dd>"{morning.spare.size}"</dd></div>

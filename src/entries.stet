@@ -1,0 +1,46 @@
+// A grower enters a vase when it's ready, and can withdraw it until its class closes.
+import calls { Seen }
+import server/backend { Now, User }
+import server/private_rows { Private }
+import ./access
+import ./plan { Proposal }
+import ./state { Class, Entry, State }
+import ./vases { EnteredVase }
+
+// `seen` is only compared, so what's saved is the server's own proposal.
+export mutation enter(user: User, edit db: State, now: Now, seen: Seen<Proposal>) {
+  class_id = seen.value.class.id
+  class = access.published_class(db, class_id)
+  check_is_open(class, "your vase wasn't entered")
+  key = (class.show_id, user.id, class_id)
+  if db.entries.has(key) {
+    fail calls.invalid("You've already entered class {class.number}.")
+  }
+
+  proposals = vases.proposals(db, user, class.show_id, access.bench(db, user, class.show_id))
+  proposal = proposals.first_where(it => it.class.id == class_id)
+    else fail calls.invalid("Class {class.number} isn't in your ranking.")
+  seen.check_unchanged(proposal, "That vase has been replanned. Look it over, and enter it again.")
+  if not class.requirement.is_met_by(proposal.stems) {
+    fail calls.invalid("You haven't the stems for class {class.number}.")
+  }
+
+  db.entries.insert(key, Private(user.id, Entry { stems: proposal.stems, entered_at: now }))
+}
+
+export mutation withdraw(user: User, edit db: State, seen: Seen<EnteredVase>) {
+  class_id = seen.value.class.id
+  class = access.published_class(db, class_id)
+  entered = vases.entered(db, user, class.show_id)
+  current = entered.first_where(it => it.class.id == class_id)
+    else fail calls.not_found("You have no entry in class {class.number}.")
+  check_is_open(class, "your vase stays in it")
+  seen.check_unchanged(current)
+  db.entries.remove((class.show_id, user.id, class_id))
+}
+
+fn check_is_open(class: Class, outcome: Str) {
+  if class.status is not :open {
+    fail calls.invalid("The secretary has closed class {class.number}, so {outcome}.")
+  }
+}

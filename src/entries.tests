@@ -1,0 +1,183 @@
+import calls { Edit, ExportCall }
+import tasks
+import test_tabs { css }
+import server/scenarios { becomes_true, kill, start, wait }
+import ./classes { ClassDetails, Office }
+import ./main { play }
+import ./ranking { rank }
+import ./stems { Grower, VarietyDetails }
+import ./vases { ann_with_two_vases, proposed, tags_in }
+
+// The call that enters the vase which is proposed for this class now.
+pub fn entering(grower: Grower, class_id: Str) -> ExportCall<()> {
+  proposals = grower.client.send(Server.vases.morning(grower.show_id)).proposals
+  proposal = proposals.first_where(it => it.class.id == class_id) else panic("it isn't proposed")
+  Server.entries.enter(Seen.of(proposal))
+}
+
+pub fn enter_vase(grower: Grower, class_id: Str) { grower.client.send(entering(grower, class_id)) }
+
+fn entered(grower: Grower) -> List<EnteredVase> {
+  grower.client.send(Server.vases.morning(grower.show_id)).entered
+}
+
+fn entered_numbers(grower: Grower) -> List<List<Int>> {
+  entered(grower).map(vase => vase.stems.map(stem => stem.number))
+}
+
+test "a grower enters a vase, and withdraws it" with scenarios, test_tabs {
+  play(() => {
+    tab = ann_with_two_vases(Office()).0.open("")
+    tab.click("Enter class 1")
+    expect tab.texts(css(".entered h3")) == ["1. Cup 1"] and tags_in(tab, 1) == ["3", "4", "5"]
+    expect tab.texts(css(".stats dd")) == ["1", "1", "0", "1"]
+    tab.click("Withdraw from class 1")
+    tab.click("Withdraw vase")
+    expect tab.count(css(".entered")) == 0 and tab.texts(css(".stats dd")) == ["0", "2", "0", "1"]
+  })
+}
+
+test "replanning leaves an entered vase alone, even for a higher class" with scenarios {
+  play(() => {
+    (ann, _, trio) = ann_with_two_vases(Office())
+    enter_vase(ann, trio)
+    ann.regrade(1, :blown)
+    expect proposed(ann) == [(2, [])] and entered_numbers(ann) == [[3, 4, 5]]
+
+    ann.client.send(Server.ranking.remove(trio))
+    expect proposed(ann) == [(2, [])] and entered_numbers(ann) == [[3, 4, 5]]
+  })
+}
+
+test "an entered stem can't be regraded, discarded or renamed" with scenarios, test_tabs {
+  play(() => {
+    (ann, _, trio) = ann_with_two_vases(Office())
+    enter_vase(ann, trio)
+    tab = ann.open("/roses")
+    expect tab.is_disabled("Grade stem 3 blown") and not tab.is_visible("Discard stem 3")
+    expect not tab.is_disabled("Grade stem 2 blown")
+    (first, second) = ("Entered in class 1", "For class 2")
+    expect tab.texts(css(".stem .badge")) == [first, first, "Spare", second, second, first]
+
+    refusal = "Stem 3 is entered in class 1. It can't be changed unless you withdraw that vase."
+    expect ann.regrade(3, :blown) fails e and e.message == refusal
+    expect ann.discard(3) fails e and e.message == refusal
+
+    // The first would rename stem 3, and the second would respell it.
+    ann.cut(1, "Piece")
+    (number, from, to) = each((1, "Peace", "War"), (7, "Piece", "PEACE"))
+    change = Edit.of(
+      VarietyDetails { name: from, color: :pink },
+      VarietyDetails { name: to, color: :pink },
+    )
+    expect ann.client.send(Server.stems.correct_variety(ann.show_id, number, change)) fails e
+      and e.message == refusal
+  })
+}
+
+test "an entry that arrives just after its class has closed is refused" with scenarios, test_tabs {
+  play(() => {
+    office = Office()
+    (ann, pair, _) = ann_with_two_vases(office)
+    tab = ann.open("")
+    tab.set_network(:late_request(2s))
+    tab.click("Enter class 2")
+    office.set_status(pair, :closed)
+    refusal = "The secretary has closed class 2, so your vase wasn't entered."
+    expect becomes_true(10s, () => tab.has_text(css("body"), refusal))
+    expect entered(ann).is_empty()
+
+    office.set_status(pair, :open)
+    enter_vase(ann, pair)
+  })
+}
+
+test "a vase can't be withdrawn once its class has closed" with scenarios, test_tabs {
+  play(() => {
+    office = Office()
+    (ann, pair, _) = ann_with_two_vases(office)
+    enter_vase(ann, pair)
+    withdrawing = Server.entries.withdraw(Seen.of(entered(ann)[0]))
+    office.set_status(pair, :closed)
+    expect ann.client.send(withdrawing) fails e
+      and e.message == "The secretary has closed class 2, so your vase stays in it."
+    tab = ann.open("")
+    expect not tab.is_visible("Withdraw from class 2") and tab.count(css(".missed")) == 0
+  })
+}
+
+test "only the secretary closes a class, and the show's date passing doesn't" with scenarios {
+  play(() => {
+    (ann, pair, _) = ann_with_two_vases(Office())
+    wait(30h)
+    enter_vase(ann, pair)
+  })
+}
+
+test "a stale, repeated, forged or empty vase is refused" with scenarios {
+  play(() => {
+    office = Office()
+    (ann, pair, trio) = ann_with_two_vases(office)
+    stale = entering(ann, pair)
+    ann.regrade(1, :full)
+    expect ann.client.send(stale) fails e and e.message.contains("has been replanned")
+    expect enter_vase(ann, trio) fails e and e.message == "You haven't the stems for class 1."
+
+    bo = Grower("bo", office)
+    expect bo.client.send(entering(ann, pair)) fails e and e.message.contains("isn't in your")
+    rank(bo, [pair])
+    expect bo.client.send(entering(ann, pair)) fails e and e.code == "changed_elsewhere"
+
+    fresh = entering(ann, pair)
+    ann.client.send(fresh)
+    expect ann.client.send(fresh) fails e and e.message == "You've already entered class 2."
+    expect bo.client.send(Server.entries.withdraw(Seen.of(entered(ann)[0]))) fails e
+      and e.kind is :not_found
+  })
+}
+
+test "a class with an entry can be renamed, but not changed or removed" with scenarios {
+  play(() => {
+    office = Office()
+    (ann, pair, trio) = ann_with_two_vases(office)
+    enter_vase(ann, pair)
+    was = office.class(pair).details
+    stricter = ClassDetails { ..was, requirement: office.class(trio).details.requirement }
+    expect office.secretary.send(Server.classes.update(pair, Edit.of(was, stricter))) fails e
+      and e.message.contains("has entries")
+    expect office.secretary.send(Server.classes.remove(Seen.of(office.class(pair)))) fails e
+      and e.message.contains("has entries")
+
+    renamed = ClassDetails { ..was, title: "Shield" }
+    _ = office.secretary.send(Server.classes.update(pair, Edit.of(was, renamed)))
+    expect entered(ann)[0].class.details.title == "Shield"
+  })
+}
+
+test "two devices that were each shown a stem in a different vase can't both enter it"
+    with scenarios {
+  play(() => {
+    simulate(only: [], () => {
+      (ann, pair, trio) = ann_with_two_vases(Office())
+      ann.discard(3)
+      on_phone = entering(ann, pair)
+      ann.client.send(Server.ranking.move(trio, pair))
+      racing = [on_phone, entering(ann, trio), Server.ranking.move(trio, none)]
+      replies = tasks.map_index(3, i => ann.client.post_call(racing[i]))
+      expect replies.all(reply => reply.status() < 500)
+      expect entered(ann).size == replies[..2].count(reply => reply.status() == 200) <= 1
+    })
+  })
+}
+
+test "an entry is saved once, even if the server crashes or its disk fails" with scenarios {
+  play(() => {
+    (ann, pair, _) = ann_with_two_vases(Office())
+    (same_call, call) = (ann.client.with_header("idempotency-key", "pair"), entering(ann, pair))
+    _ = simulate(() => same_call.post_call(call))
+    same_call.send(call)
+    kill()
+    start([])
+    expect entered_numbers(ann) == [[1, 2]]
+  })
+}
