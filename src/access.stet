@@ -14,11 +14,19 @@ pub fn show(db: State, id: Str) -> Show {
   db.shows.get(id) else fail calls.not_found("There's no such show.")
 }
 
-// A show's classes, with their ids. Only secretaries see the drafts.
-pub fn classes(db: State, user: User, show_id: Str) -> List<(Text, Class)> {
+// All of a show's classes, with their ids.
+pub fn classes_to_manage(db: State, _: Staff, show_id: Str) -> List<(Text, Class)> {
+  classes(db, show_id)
+}
+
+// Only secretaries see the drafts.
+pub fn published_classes(db: State, show_id: Str) -> List<(Text, Class)> {
+  classes(db, show_id).filter(((_, class)) => class.status is not :draft)
+}
+
+fn classes(db: State, show_id: Str) -> List<(Text, Class)> {
   _ = show(db, show_id)
-  listed = db.classes.all_with_key(it => it.show, show_id).to_list()
-  listed.filter(((_, class)) => class.status is not :draft or is_secretary(user))
+  db.classes.all_with_key(it => it.show, show_id).to_list()
 }
 
 // To a grower, a draft is no different from a class that doesn't exist.
@@ -51,6 +59,14 @@ pub fn put_bench(edit db: State, user: User, show_id: Str, take changed: Bench) 
 pub fn own_entries(db: State, user: User, show_id: Str) -> List<(Text, Entry)> {
   db.entries.all().under((show_id, user.id)).to_list().map(((key, stored)) => {
     (key.2, own(user, stored) else panic("an entry is saved under its owner's id"))
+  })
+}
+
+// Everyone's entries in a class, each with its grower's id. Only a secretary has a Staff.
+pub fn entries_in(db: State, _: Staff, class_id: Str) -> List<(Text, Entry)> {
+  db.entries.all_with_key(it => it.class, class_id).values().map(stored => {
+    entry = stored.read(private_rows.read_as(stored.owner)) else panic("an owner can read it")
+    (stored.owner, entry)
   })
 }
 

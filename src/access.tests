@@ -17,7 +17,6 @@ test "each route keeps users apart" with scenarios {
   access_test.run(play, set_up_users, [
     :shared("/_calls/account/join"),
     :shared("/_calls/reset/*"),
-    :shared("/_calls/classes/list"),
     :shared("/_calls/shows/list"),
     :shared("/_calls/shows/one"),
 
@@ -65,7 +64,8 @@ fn set_up_users(name: Str) -> Customer {
     staff: [copy admin, copy clerk],  // They may see every user's data.
     staff_only: [
       "/_calls/people/*",
-      "/_calls/classes/* except /_calls/classes/list",
+      "/_calls/classes/*",
+      "/_calls/entry_book/*",
       "/_calls/shows/* except /_calls/shows/list /_calls/shows/one",
     ],
     refused: [(signed_out, "/_calls/account/my_name"), (clerk, only_for_admins)],

@@ -1,6 +1,6 @@
 // A show's classes, which a secretary drafts, publishes and closes.
 import calls { Edit, Seen }
-import server/backend { Staff, Tx, User }
+import server/backend { Staff, Tx }
 import ../share/requirement { Requirement }
 import ./access
 import ./state { Class, ClassNumber, State, Title }
@@ -20,14 +20,17 @@ pub fn ShownClass.new(id: Str, class: Class) -> ShownClass {
   ShownClass { id, details: ClassDetails(class), status: class.status, revision: class.revision }
 }
 
-// The classes that this user may see, in the order of their numbers.
-pub fn schedule(db: State, user: User, show_id: Str) -> List<ShownClass> {
-  classes = access.classes(db, user, show_id).map(((id, class)) => ShownClass(id, class))
-  classes.sorted_by(class => class.details.number)
+fn in_order(classes: [(Text, Class)]) -> List<ShownClass> {
+  classes.map(((id, class)) => ShownClass(id, class)).sorted_by(class => class.details.number)
 }
 
-export query list(user: User, db: State, show_id: Text) -> List<ShownClass> {
-  schedule(db, user, show_id)
+pub fn published(db: State, show_id: Str) -> List<ShownClass> {
+  in_order(access.published_classes(db, show_id))
+}
+
+// The whole schedule, with its drafts.
+export query list(staff: Staff, db: State, show_id: Text) -> List<ShownClass> {
+  in_order(access.classes_to_manage(db, staff, show_id))
 }
 
 // Adds a draft, and returns its id.

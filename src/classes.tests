@@ -7,6 +7,7 @@ import ./account { joined, signed_in }
 import ./main { play }
 import ./people { invited }
 import ./shows { add_show }
+import ./ranking
 
 // A show as its secretary sees it.
 pub data Office { secretary: TestClient, show_id: Text }
@@ -92,7 +93,8 @@ test "a grower sees no draft, and can't change a class" with scenarios {
     (office, ann) = (Office(), joined("ann"))
     _ = office.draft(1, 1, :bud, :matching)
     class = office.class(office.publish(2, 1, :bud, :matching))
-    expect ann.send(Server.classes.list(office.show_id)) == [class]
+    expect ann.send(Server.ranking.mine(office.show_id)).others == [class]
+    expect ann.send(Server.classes.list(office.show_id)) fails e and e.kind is :forbidden
 
     expect ann.send(Server.classes.add(office.show_id, class.details)) fails e
       and e.kind is :forbidden

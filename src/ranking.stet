@@ -11,10 +11,9 @@ pub data Ranking { ranked: List<ShownClass>, others: List<ShownClass> }
 
 export query mine(user: User, db: State, show_id: Text) -> Ranking {
   own = access.bench(db, user, show_id)
-  published = classes.schedule(db, user, show_id).filter(class => class.status is not :draft)
   Ranking {
     ranked: ranked_classes(db, own),
-    others: published.filter(class => not own.ranking.has(class.id)),
+    others: classes.published(db, show_id).filter(class => not own.ranking.has(class.id)),
   }
 }
 

@@ -5,6 +5,7 @@ import ./account
 import ./account_mail
 import ./classes
 import ./entries
+import ./entry_book
 import ./people
 import ./ranking
 import ./reset
@@ -25,6 +26,7 @@ pub fn add(edit router: backend.Router) {
   account.add_routes(edit router)
   classes.add_routes(edit router)
   entries.add_routes(edit router)
+  entry_book.add_routes(edit router)
   people.add_routes(edit router)
   ranking.add_routes(edit router)
   reset.add_routes(edit router)

@@ -19,6 +19,7 @@ pub view ShowLayout(show_id: Text, children: view()) at "/shows/{show_id}" in La
         <NavLink to="/shows/{show_id}/schedule">
           <Icon name={icons.clipboard_list}/>"Schedule"
         </NavLink>
+        <NavLink to="/shows/{show_id}/entries"><Icon name={icons.award}/>"Entries"</NavLink>
       }
     }
     <p class="breadcrumb muted">

@@ -1,0 +1,46 @@
+import test_tabs { css }
+import server/scenarios { becomes_true, wait }
+import ./classes { Office }
+import ./entries { enter_vase }
+import ./main { play }
+import ./ranking { rank }
+import ./stems { Grower }
+import ./vases { ann_with_two_vases }
+
+test "the secretary sees entries by class as they come in, and closes one"
+    with scenarios, test_tabs {
+  play(() => {
+    office = Office()
+    (ann, pair, trio) = ann_with_two_vases(office)
+    (_, _) = (office.publish(3, 1, :full, :matching), office.draft(4, 1, :bud, :matching))
+    tab = office.secretary.open_tab("/shows/{office.show_id}/entries")
+    expect tab.texts(css(".class-entries h2")) == ["1. Cup 1", "2. Cup 2", "3. Cup 3"]
+    expect tab.texts(css(".stats dd")) == ["0", "0", "3 of 3"]
+
+    bo = Grower("bo", office)
+    bo.cut(2, "Pascali")
+    rank(bo, [pair])
+    enter_vase(bo, pair)
+    wait(1m)
+    for class_id in [copy pair, trio] { enter_vase(ann, class_id) }
+    expect becomes_true(15s, () => tab.texts(css(".stats dd")) == ["3", "2", "3 of 3"])
+    expect tab.texts(css("[data-class='2'] .grower")) == ["bo", "ann"]
+    expect tab.texts(css("[data-class='2'] .exhibit")) == ["Pascali × 2", "Peace × 2"]
+    expect tab.texts(css("[data-class='1'] .exhibit")) == ["Elina", "Gemini", "Peace"]
+    expect tab.texts(css(".count")) == ["1 entry", "2 entries", "No entries"]
+
+    tab.click("Close class 2")
+    expect tab.texts(css(".stats dd")) == ["3", "2", "2 of 3"]
+    expect office.class(pair).status is :closed
+  })
+}
+
+test "a grower can't open the entries or the schedule" with scenarios, test_tabs {
+  play(() => {
+    ann = Grower("ann", Office())
+    expect ann.client.send(Server.entry_book.by_class(ann.show_id)) fails e and e.kind is :forbidden
+    tab = ann.open(each("/entries", "/schedule"))
+    expect tab.is_visible("Go to the shows")
+      and tab.texts(css("nav a")) == ["Vases", "Roses", "Classes"]
+  })
+}
