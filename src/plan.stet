@@ -5,6 +5,7 @@ import ../share/stem { Stem }
 import ./bench { Bench }
 import ./classes { ShownClass }
 import ./filling
+import ./lookahead
 import ./planner
 
 // `stems` is empty if the class has to go without, and `shortfall` then says why.
@@ -37,7 +38,7 @@ pub fn proposals(bench: Bench, entered: [Stem], wanted: [ShownClass]) -> List<Pr
 
   free = free_stems(bench, entered)
   ranked = wanted.map(class => class.details.requirement)
-  vases = planner.propose(ranked, free, [])
+  vases = planner.propose(ranked, free, lookahead.suggest(ranked, free))
   List.filled_by(wanted.size, rank => Proposal {
     class: wanted[rank],
     stems: vases[rank],

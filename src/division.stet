@@ -1,0 +1,79 @@
+// Looks for a way to fill several vases at once, from stems that are all at one stage.
+//
+// Only the number of stems of each variety matters. Giving varieties to the matching vases is a
+// kind of bin packing, so that's a search. The vases of different varieties then need none.
+import ../share/requirement { Requirement }
+import ../share/stem { Stem }
+
+// A search gives up after about this many steps, so that no bench can hold up the server.
+const max_steps = 200_000
+
+// Returns a vase for each requirement, or none if it finds no way to fill them all.
+pub fn divide(requirements: [Requirement], stems: [Stem]) -> List<List<Stem>>? {
+  if requirements.sum(it => Int(it.stems)) > stems.size { return none }
+
+  var varieties = stems.group_by(stem => stem.variety).values()
+  largest_first = List.filled_by(requirements.size, i => i).sorted_by(i => -requirements[i].stems)
+  matching = largest_first.filter(i => needs_one_variety(requirements[i]))
+  different = largest_first.filter(i => not needs_one_variety(requirements[i]))
+  var search = Search {
+    counts: varieties.map(variety => Int(variety.size)),
+    different_sizes: different.map(i => Int(requirements[i].stems)),
+  }
+
+  chosen = try search.choose_varieties(matching.map(i => Int(requirements[i].stems)))
+
+  var vases = List.filled(requirements.size, List<Stem>())
+  for at, i in matching {
+    for _ in 0..requirements[i].stems { vases[i].push(varieties[chosen[at]].remove(0)) }
+  }
+
+  // Taking from the most plentiful varieties never spoils a later vase (Ryser's theorem).
+  for i in different {
+    varieties.sort_by(variety => -variety.size)
+    for at in 0..requirements[i].stems { vases[i].push(varieties[at].remove(0)) }
+  }
+
+  vases
+}
+
+// Any variety will do for a single stem, so there's nothing to search for.
+fn needs_one_variety(requirement: Requirement) -> Bool {
+  requirement.mix is :matching and requirement.stems > 1
+}
+
+type Search {
+  counts: List<Int>,           // how many stems are left of each variety
+  different_sizes: List<Int>,  // largest first
+  steps: Int = 0,
+}
+
+// Returns a variety for each matching vase, such that the other vases can still be filled.
+fn Search.choose_varieties(edit self, sizes: [Int]) -> List<Int>? {
+  @steps += @counts.size * (1 + @different_sizes.size)
+  if @steps > max_steps or not @has_enough_varieties() { return none }
+  size = sizes.first() else return some([])
+
+  // Two varieties with the same count are as good as each other, so only one is tried.
+  for count in Set.of(@counts.filter(it => it >= size).sorted()) {
+    variety = @counts.find(count) else panic("each try puts its stems back")
+    @counts[variety] -= size
+    rest = @choose_varieties(sizes[1..])
+    @counts[variety] += size
+    if rest is some(others) { return [variety] + others }
+  }
+
+  none
+}
+
+// A variety can give at most one stem to each vase of different varieties. They can all be filled
+// exactly if that leaves enough for the largest, the largest two, and so on (Gale and Ryser).
+fn Search.has_enough_varieties(self) -> Bool {
+  var needed = 0
+  for at, size in @different_sizes {
+    needed += size
+    if @counts.sum(count => min(count, at + 1)) < needed { return false }
+  }
+
+  true
+}
