@@ -11,6 +11,10 @@ pub data Bench {
   stems: List<Stem> = [],
   discarded: List<Int> = [],
   ranking: List<Text> = [],  // class ids, with the dearest first
+
+  // By class id, the numbers of the stems that she was first told to put in its vase, or has since
+  // agreed to. A plan stays as close to this as it can, and she's told where it doesn't.
+  arranged: Map<Text, List<Int>> = Map(),
 } where every i, stem in stems { stem.number == i + 1 }
 
 pub fn Bench.kept_stems(self) -> List<Stem> {
@@ -20,6 +24,16 @@ pub fn Bench.kept_stems(self) -> List<Stem> {
   }
 
   @stems.filter(stem => not @discarded.has(stem.number))
+}
+
+// These stems are as they are now, so some may have been regraded or discarded.
+pub fn Bench.arranged_for(self, class_id: Str) -> List<Stem> {
+  numbers = @arranged.get(class_id) else return []
+  numbers.map(number => @stems[number - 1])
+}
+
+pub fn Bench.arrange(edit self, class_id: Str, vase: [Stem]) {
+  @arranged[class_id] = vase.map(stem => stem.number)
 }
 
 pub fn Bench.has_stem(self, number: Int) -> Bool { 1 <= number <= @stems.size }

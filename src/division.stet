@@ -50,6 +50,8 @@ type Search {
 
 // Returns a variety for each matching vase, such that the other vases can still be filled.
 fn Search.choose_varieties(edit self, sizes: [Int]) -> List<Int>? {
+  claim terminates
+
   @steps += @counts.size * (1 + @different_sizes.size)
   if @steps > max_steps or not @has_enough_varieties() { return none }
   size = sizes.first() else return some([])

@@ -17,7 +17,8 @@ export mutation enter(user: User, edit db: State, now: Now, seen: Seen<Proposal>
     fail calls.invalid("You've already entered class {class.number}.")
   }
 
-  proposals = vases.proposals(db, user, class.show_id, access.bench(db, user, class.show_id))
+  own = access.bench(db, user, class.show_id)
+  proposals = vases.proposals(db, user, class.show_id, own)
   proposal = proposals.first_where(it => it.class.id == class_id)
     else fail calls.invalid("Class {class.number} isn't in your ranking.")
   seen.check_unchanged(proposal, "That vase has been replanned. Look it over, and enter it again.")
@@ -25,6 +26,7 @@ export mutation enter(user: User, edit db: State, now: Now, seen: Seen<Proposal>
     fail calls.invalid("You haven't the stems for class {class.number}.")
   }
 
+  vases.save_bench(edit db, user, class.show_id, own)
   db.entries.insert(key, Private(user.id, Entry { stems: proposal.stems, entered_at: now }))
 }
 
@@ -37,6 +39,11 @@ export mutation withdraw(user: User, edit db: State, seen: Seen<EnteredVase>) {
   check_is_open(class, "your vase stays in it")
   seen.check_unchanged(current)
   db.entries.remove((class.show_id, user.id, class_id))
+
+  // Its stems are still in the vase, so the next plan starts from there.
+  var own = access.bench(db, user, class.show_id)
+  own.arrange(class_id, current.stems)
+  access.put_bench(edit db, user, class.show_id, own)
 }
 
 fn check_is_open(class: Class, outcome: Str) {

@@ -3,16 +3,23 @@
 import ../share/requirement { Requirement }
 import ../share/stem { Stage, Stem }
 import ./division
+import ./settling
 
 // Returns a vase for each requirement, which is empty if it would cost a higher class its own.
-pub fn suggest(ranked: [Requirement], free: [Stem]) -> List<List<Stem>> {
+// `earlier` has what she was last told to put in each.
+pub fn suggest(ranked: [Requirement], free: [Stem], earlier: [List<Stem>]) -> List<List<Stem>> {
+  proved require free.all_distinct(stem => stem.number)
+  require earlier.size == ranked.size
+
   var vases = List.filled(ranked.size, List<Stem>())
 
   // Classes only compete for stems if they call for the same stage.
   for stage in Stage.all {
     ranks = List.filled_by(ranked.size, i => i).filter(rank => ranked[rank].stage == stage)
     stems = free.filter(stem => stem.stage == stage)
-    for at, vase in fill_most(ranks.map(rank => ranked[rank]), stems) {
+    rivals = ranks.map(rank => ranked[rank])
+    filled = fill_most(rivals, stems)
+    for at, vase in settling.settle(rivals, stems, filled, ranks.map(rank => earlier[rank])) {
       vases[ranks[at]] = vase.sorted_by(stem => stem.number)
     }
   }

@@ -1,7 +1,13 @@
 import ./planner { different, matching, numbers, propose, stems_like }
 
-fn plan(ranked: [Requirement], free: [Stem]) -> List<List<Int>> {
-  numbers(propose(ranked, free, suggest(ranked, free)))
+pub fn plan(ranked: [Requirement], free: [Stem]) -> List<List<Int>> {
+  replan(ranked, free, List.filled(ranked.size, List<Int>()))
+}
+
+// `earlier` has the numbers of the stems that were in each vase.
+pub fn replan(ranked: [Requirement], free: [Stem], earlier: [List<Int>]) -> List<List<Int>> {
+  vases = earlier.map(vase => free.filter(stem => vase.has(stem.number)))
+  numbers(propose(ranked, free, suggest(ranked, free, vases)))
 }
 
 test "a single stem doesn't break up the only three that match" {

@@ -38,7 +38,8 @@ pub fn proposals(bench: Bench, entered: [Stem], wanted: [ShownClass]) -> List<Pr
 
   free = free_stems(bench, entered)
   ranked = wanted.map(class => class.details.requirement)
-  vases = planner.propose(ranked, free, lookahead.suggest(ranked, free))
+  earlier = wanted.map(class => bench.arranged_for(class.id))
+  vases = planner.propose(ranked, free, lookahead.suggest(ranked, free, earlier))
   List.filled_by(wanted.size, rank => Proposal {
     class: wanted[rank],
     stems: vases[rank],

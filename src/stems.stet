@@ -50,7 +50,7 @@ export mutation add(
   }
 
   own.add_stems(tidy_name(variety, field: "variety"), color, stage, count)
-  access.put_bench(edit db, user, show_id, own)
+  vases.save_bench(edit db, user, show_id, own)
   first_number
 }
 
@@ -58,7 +58,7 @@ export mutation regrade(user: User, edit db: State, show_id: Text, number: Int, 
   var own = access.bench(db, user, show_id)
   check_not_entered(db, user, show_id, [find_stem(own, number)])
   own.regrade(number, stage)
-  access.put_bench(edit db, user, show_id, own)
+  vases.save_bench(edit db, user, show_id, own)
 }
 
 export mutation set_discarded(
@@ -71,7 +71,7 @@ export mutation set_discarded(
   var own = access.bench(db, user, show_id)
   check_not_entered(db, user, show_id, [find_stem(own, number)])
   own.set_discarded(number, is_discarded)
-  access.put_bench(edit db, user, show_id, own)
+  vases.save_bench(edit db, user, show_id, own)
 }
 
 // Corrects the name or the color of every stem that's of the same variety as this one.
@@ -88,7 +88,7 @@ export mutation correct_variety(
   name = tidy_name(typed.name, field: "name")
   check_not_entered(db, user, show_id, own.stems_of(stem.variety) + own.stems_of(name))
   own.rename(stem.variety, name, typed.color)
-  access.put_bench(edit db, user, show_id, own)
+  vases.save_bench(edit db, user, show_id, own)
   VarietyDetails { name, color: typed.color }
 }
 

@@ -50,6 +50,25 @@ pub fn proposals(db: State, user: User, show_id: Str, own: Bench) -> List<Propos
   plan.proposals(own, done.flat_map(vase => vase.stems), wanted)
 }
 
+// Saves a change to her bench, and remembers each vase that she may have been shown, so that a
+// later plan can stay close to it. The plan from before the change counts too, since a secretary's
+// closing a class may have added to it.
+pub fn save_bench(edit db: State, user: User, show_id: Str, take changed: Bench) {
+  remember_new(edit changed, proposals(db, user, show_id, access.bench(db, user, show_id)))
+  planned = proposals(db, user, show_id, changed)
+  remember_new(edit changed, planned)
+  changed.arranged.retain((class_id, _) => planned.any(proposal => proposal.class.id == class_id))
+  access.put_bench(edit db, user, show_id, changed)
+}
+
+fn remember_new(edit own: Bench, planned: [Proposal]) {
+  for proposal in planned {
+    if own.arranged_for(proposal.class.id).is_empty() {
+      own.arrange(proposal.class.id, proposal.stems)
+    }
+  }
+}
+
 fn not_entered(db: State, own: Bench, done: [EnteredVase]) -> List<ShownClass> {
   ranking.ranked_classes(db, own).filter(class => not done.any(vase => vase.class.id == class.id))
 }

@@ -93,3 +93,17 @@ test "a newcomer is told how to begin" with scenarios, test_tabs {
     expect tab.address().ends_with("/roses")
   })
 }
+
+test "a regrade moves only the stem that it has to, and undoing it puts that back" with scenarios {
+  play(() => {
+    (ann, pair, _) = ann_with_two_vases(Office())
+    ann.cut(1, "Peace")
+    ann.regrade(1, :full)
+    expect proposed(ann) == [(2, [2, 7]), (1, [3, 4, 5])]
+    ann.regrade(1, :perfect)
+    expect proposed(ann) == [(2, [1, 2]), (1, [3, 4, 5])]
+
+    ann.client.send(Server.ranking.move(pair, none))
+    expect proposed(ann) == [(1, [3, 4, 5]), (2, [1, 2])]
+  })
+}

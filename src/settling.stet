@@ -1,0 +1,74 @@
+// Keeps stems where a grower has already put them, as far as that costs no class its vase.
+import ../share/requirement { Requirement }
+import ../share/stem { Stem }
+import ./division
+import ./filling { can_be_made, fill }
+
+// Returns vases for the same classes that `vases` fills, but more like the `earlier` ones.
+pub fn settle(
+  ranked: [Requirement],
+  stems: [Stem],
+  vases: [List<Stem>],
+  earlier: [List<Stem>],
+) -> List<List<Stem>> {
+  proved require stems.all_distinct(stem => stem.number)
+
+  unsettled = List.filled_by(ranked.size, i => i).filter(rank => not vases[rank].is_empty())
+  var state = Settling { ranked: ranked.list(), vases: vases.list(), unsettled, left: stems.list() }
+
+  // The vases that are still good go first, so that a spoiled one doesn't raid them needlessly.
+  for rank in unsettled { _ = state.try_vase(rank, earlier[rank]) }
+  for rank in copy state.unsettled { state.repair(rank, earlier) }
+
+  state.vases
+}
+
+// `vases` is always one way to fill the classes. The unsettled ones have stems from `left`.
+type Settling {
+  ranked: List<Requirement>,
+  vases: List<List<Stem>>,
+  unsettled: List<Int>,
+  left: List<Stem>,
+}
+  claim @left.all_distinct(stem => stem.number)
+
+// Settles a class on this vase, unless it's wrong or the other classes then couldn't be filled.
+fn Settling.try_vase(edit self, rank: Int, vase: [Stem]) -> Bool {
+  if not can_be_made(vase, @ranked[rank], @left) { return false }
+
+  others = @unsettled.filter(other => other != rank)
+  left = @left.filter(stem => not vase.has(stem))
+  if others.any(other => @vases[other].any(stem => vase.has(stem))) {
+    found = division.divide(others.map(other => @ranked[other]), left) else return false
+    for at, other in others { @vases[other] = found[at] }
+  }
+
+  @vases[rank] = vase.list()
+  @unsettled = others
+  @left = left
+  true
+}
+
+// Tries the vases that would move the fewest stems first.
+fn Settling.repair(edit self, rank: Int, earlier: [List<Stem>]) {
+  (own, fallback) = (earlier[rank], copy @vases[rank])
+  is_claimed = Set.of(@unsettled.filter(other => other != rank).flat_map(other => earlier[other]))
+  nearest = @left.sorted_by(stem => (not own.has(stem), is_claimed.has(stem)))
+  proof permutation_distinct(nearest, @left, stem => stem.number)
+
+  unclaimed = nearest.filter(stem => own.has(stem) or not is_claimed.has(stem))
+  requirement = @ranked[rank]
+  choices = [
+    fill(requirement, unclaimed.filter(stem => has_variety(own, stem))),
+    fill(requirement, unclaimed),
+    fill(requirement, nearest),
+    fill(requirement, nearest.filter(stem => has_variety(fallback, stem))),
+    fallback,
+  ]
+
+  for vase in choices {
+    if @try_vase(rank, vase) { return }
+  }
+}
+
+fn has_variety(vase: [Stem], stem: Stem) -> Bool { vase.any(it => it.variety == stem.variety) }
