@@ -1,4 +1,4 @@
-import calls { Edit }
+import calls { Edit, Seen }
 import server/access_test { Customer }
 import server/scenarios { TestClient, anonymous }
 import server/two_worlds
@@ -9,6 +9,7 @@ import ./main { play }
 import ./people { invited }
 import ./ranking { rank }
 import ./stems { Grower, VarietyDetails }
+import ./replanning
 
 // This fails if a user can see or change what's another's, or use what's only for staff. It finds
 // each export by itself. What the app is meant to share is listed here.
@@ -23,6 +24,7 @@ test "each route keeps users apart" with scenarios {
     // Every grower may come to every show, and try for every class.
     :shared_input("/_calls/stems/*", "show_id"),
     :shared_input("/_calls/vases/morning", "show_id"),
+    :shared_input("/_calls/replanning/*", "show_id"),
     :shared_input("/_calls/ranking/mine", "show_id"),
     :shared_input("/_calls/ranking/* except /_calls/ranking/mine", "class_id"),
     :shared_input("/_calls/ranking/move", "above"),
@@ -86,4 +88,8 @@ fn compete(name: Str, client: TestClient) {
   rank(grower, class_ids)
   grower.cut(1, "{name} climber")
   enter_vase(grower, class_ids[0])
+  grower.discard(2)
+  changes = client.send(Server.replanning.changes(office.show_id))
+  client.send(Server.replanning.confirm(office.show_id, Seen.of(changes)))
+  grower.discard(3)
 }

@@ -49,6 +49,7 @@ type Search {
 }
 
 // Returns a variety for each matching vase, such that the other vases can still be filled.
+// allow(deep-input): it goes one call deeper for each class, and a ranking has at most 100.
 fn Search.choose_varieties(edit self, sizes: [Int]) -> List<Int>? {
   claim terminates
 

@@ -8,6 +8,7 @@ import ./entries
 import ./entry_book
 import ./people
 import ./ranking
+import ./replanning
 import ./reset
 import ./shows
 import ./state { database }
@@ -29,6 +30,7 @@ pub fn add(edit router: backend.Router) {
   entry_book.add_routes(edit router)
   people.add_routes(edit router)
   ranking.add_routes(edit router)
+  replanning.add_routes(edit router)
   reset.add_routes(edit router)
   shows.add_routes(edit router)
   stems.add_routes(edit router)

@@ -52,11 +52,12 @@ fn Settling.try_vase(edit self, rank: Int, vase: [Stem]) -> Bool {
 // Tries the vases that would move the fewest stems first.
 fn Settling.repair(edit self, rank: Int, earlier: [List<Stem>]) {
   (own, fallback) = (earlier[rank], copy @vases[rank])
-  is_claimed = Set.of(@unsettled.filter(other => other != rank).flat_map(other => earlier[other]))
-  nearest = @left.sorted_by(stem => (not own.has(stem), is_claimed.has(stem)))
+  claimed = Set.of(@unsettled.filter(other => other != rank).flat_map(other => earlier[other]))
+  was_placed = Set.of(earlier.flatten())
+  nearest = @left.sorted_by(stem => (not own.has(stem), claimed.has(stem), was_placed.has(stem)))
   proof permutation_distinct(nearest, @left, stem => stem.number)
 
-  unclaimed = nearest.filter(stem => own.has(stem) or not is_claimed.has(stem))
+  unclaimed = nearest.filter(stem => own.has(stem) or not claimed.has(stem))
   requirement = @ranked[rank]
   choices = [
     fill(requirement, unclaimed.filter(stem => has_variety(own, stem))),

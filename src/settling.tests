@@ -8,6 +8,10 @@ test "a spoiled vase takes a spare stem, and leaves a lower vase alone" {
   expect replan(ranked, stems_like("aAAAA"), [[1, 2], [3, 4]]) == [[2, 5], [3, 4]]
 }
 
+test "a spare stem is used before one from a vase that's being given up" {
+  expect replan([matching(2), different(2)], stems_like("aAAbA"), [[1, 2], [3, 4]]) == [[2, 5], []]
+}
+
 test "a spoiled vase keeps its variety, though another is more plentiful" {
   expect replan([matching(2)], stems_like("aAABBB"), [[1, 2]]) == [[2, 3]]
 }

@@ -2,6 +2,7 @@
 import icons { Icon }
 import locale
 import ../../src/account
+import ../../src/replanning
 import ../../src/shows
 import ./layout { Frame, Layout, NavLink }
 
@@ -9,10 +10,17 @@ pub view ShowLayout(show_id: Text, children: view()) at "/shows/{show_id}" in La
   live name = await Server.account.my_name()
   live is_secretary = await Server.account.is_secretary()
   live show = await Server.shows.one(show_id)
+  live changes = await Server.replanning.changes(show_id)
 
   <Frame user_name={@name}>
     view links() {
-      <NavLink to="/shows/{show_id}"><Icon name={icons.amphora}/>"Vases"</NavLink>
+      <NavLink to="/shows/{show_id}">
+        <Icon name={icons.amphora}/>
+        "Vases"
+        if not @changes.is_empty() {
+          <span class="badge warning" title="Replanned">"{@changes.size}"</span>
+        }
+      </NavLink>
       <NavLink to="/shows/{show_id}/roses"><Icon name={icons.flower_2}/>"Roses"</NavLink>
       <NavLink to="/shows/{show_id}/classes"><Icon name={icons.list_ordered}/>"Classes"</NavLink>
       if @is_secretary {

@@ -1,6 +1,8 @@
 // A grower's plan for the morning.
 import ../../src/classes { ShownClass }
+import ../../src/replanning
 import ../../src/vases { Morning }
+import ./replan_notice { ReplanNotice }
 import ./show_layout { ShowLayout }
 import ./stem_dialog { StemDialog }
 import ./vase_cards { EnteredCard, ProposalCard, StemButtons }
@@ -8,6 +10,7 @@ import ./vase_drawing { VaseDrawing }
 
 view VasesScreen(show_id: Text) at "/shows/{show_id}" in ShowLayout {
   live morning = await Server.vases.morning(show_id)
+  live changes = await Server.replanning.changes(show_id)
   live free = @morning.proposals.flat_map(proposal => proposal.stems) + @morning.spare
   var chosen_number: Int? = none
 
@@ -23,6 +26,7 @@ view VasesScreen(show_id: Text) at "/shows/{show_id}" in ShowLayout {
   } else {
     <Tally morning={@morning}/>
   }
+  if not @changes.is_empty() { <ReplanNotice show_id={show_id} changes={@changes}/> }
   <ul class="vases">
     for proposal in @morning.proposals key proposal.class.id {
       <ProposalCard proposal={proposal} on.choose={@chosen_number = value}/>

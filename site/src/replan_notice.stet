@@ -1,0 +1,39 @@
+// Tells a grower which stems to move.
+import calls
+import icons { Icon }
+import locale
+import ../../share/stem { Stem }
+import ../../src/replanning { Change }
+
+pub view ReplanNotice(show_id: Text, changes: List<Change>) {
+  live decision = calls.deciding_on(changes)
+
+  <div class="alert warning replanned" role="status">
+    <Icon name={icons.shuffle}/>
+    <div class="stack">
+      <strong>"Your vases have been replanned"</strong>
+      <ul>
+        for change in changes key change.class.id {
+          <li><b>"Class {change.class.details.number}: "</b>"{instruction(change)}."</li>
+        }
+      </ul>
+      <div>
+        <button on.click={await Server.replanning.confirm(show_id, @decision.seen)}>
+          "I've moved them"
+        </button>
+      </div>
+    </div>
+  </div>
+}
+
+fn instruction(change: Change) -> Text {
+  (take_out, put_in) = ("take out {names(change.take_out)}", "put in {names(change.put_in)}")
+  if not change.is_left { return "this can't be filled now, so {take_out}" }
+  if change.put_in.is_empty() { return take_out }
+  if change.take_out.is_empty() { return put_in }
+  "{take_out}, and {put_in}"
+}
+
+fn names(stems: [Stem]) -> Text {
+  locale.list(stems.map(stem => "{stem.number} ({stem.variety})"))
+}

@@ -1,0 +1,43 @@
+// Tells a grower which stems to move after a replan.
+import calls { Seen }
+import server/backend { User }
+import ../share/stem { Stem }
+import ./access
+import ./bench { Bench }
+import ./classes { ShownClass }
+import ./plan { Proposal }
+import ./state { State }
+import ./vases
+
+// How a vase differs from the one that she has arranged. If nothing `is_left`, it goes without.
+pub data Change { class: ShownClass, take_out: List<Stem>, put_in: List<Stem>, is_left: Bool }
+
+export query changes(user: User, db: State, show_id: Text) -> List<Change> {
+  own = access.bench(db, user, show_id)
+  changes_in(own, vases.proposals(db, user, show_id, own))
+}
+
+// She has moved the stems, so later replans start from here.
+export mutation confirm(user: User, edit db: State, show_id: Text, seen: Seen<List<Change>>) {
+  var own = access.bench(db, user, show_id)
+  planned = vases.proposals(db, user, show_id, own)
+  seen.check_unchanged(changes_in(own, planned), "There's been another replan. Look it over first.")
+  for proposal in planned { own.arrange(proposal.class.id, proposal.stems) }
+  access.put_bench(edit db, user, show_id, own)
+}
+
+fn changes_in(own: Bench, planned: [Proposal]) -> List<Change> {
+  planned.filter_map(proposal => {
+    arranged = own.arranged_for(proposal.class.id)
+    if arranged.is_empty() { return none }
+
+    change = Change {
+      class: proposal.class,
+      take_out: arranged.filter(stem => not proposal.stems.has(stem)),
+      put_in: proposal.stems.filter(stem => not arranged.has(stem)),
+      is_left: not proposal.stems.is_empty(),
+    }
+
+    if change.take_out.is_empty() and change.put_in.is_empty() { none } else { some(change) }
+  })
+}

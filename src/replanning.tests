@@ -1,0 +1,81 @@
+import calls { Edit }
+import test_tabs { css }
+import server/scenarios { becomes_true }
+import ./classes { Office }
+import ./entries { enter_vase }
+import ./main { play }
+import ./stems { Grower }
+import ./vases { ann_with_two_vases, proposed }
+
+fn changes_for(grower: Grower) -> List<Change> {
+  grower.client.send(Server.replanning.changes(grower.show_id))
+}
+
+test "she's told every stem to move, until she says that she has" with scenarios, test_tabs {
+  play(() => {
+    (ann, _, _) = ann_with_two_vases(Office())
+    ann.cut(1, "Peace")
+    tab = ann.open("/roses")
+    expect tab.count(css("nav .badge")) == 0
+    tab.click("Grade stem 1 full bloom")
+    tab.click("Discard stem 4")
+    expect tab.texts(css("nav .badge")) == ["2"]
+
+    tab.click(css("nav a:first-child"))
+    expect tab.texts(css(".replanned li")) == [
+      "Class 2: take out 1 (Peace), and put in 7 (Peace).",
+      "Class 1: this can't be filled now, so take out 3 (Peace), 4 (Elina), and 5 (Gemini).",
+    ]
+    tab.click("I've moved them")
+    expect tab.count(css(".replanned")) == 0 and tab.count(css("nav .badge")) == 0
+
+    // Stem 7 is in the vase now, so stem 1 doesn't get its place back.
+    ann.regrade(1, :perfect)
+    expect proposed(ann) == [(2, [2, 7]), (1, [])] and changes_for(ann).is_empty()
+  })
+}
+
+test "a vase that a closing class made possible is followed too" with scenarios {
+  play(() => {
+    office = Office()
+    (ann, pair, _) = ann_with_two_vases(office)
+    ann.discard(3)
+    ann.client.send(Server.replanning.confirm(ann.show_id, Seen.of(changes_for(ann))))
+    office.set_status(pair, :closed)
+    expect proposed(ann) == [(1, [1, 4, 5])] and changes_for(ann).is_empty()
+
+    ann.regrade(1, :blown)
+    [change] = changes_for(ann) else panic("one vase has changed")
+    expect change.take_out.map(it => it.number) == [1] and change.put_in.map(it => it.number) == [2]
+  })
+}
+
+test "she's told when the secretary changes what a class calls for" with scenarios, test_tabs {
+  play(() => {
+    office = Office()
+    (ann, _, trio) = ann_with_two_vases(office)
+    tab = ann.open("")
+    was = office.class(trio).details
+    var smaller = copy was
+    smaller.requirement.stems = 2
+    _ = office.secretary.send(Server.classes.update(trio, Edit.of(was, smaller)))
+    expect becomes_true(
+      15s,
+      () => tab.texts(css(".replanned li")) == ["Class 1: take out 5 (Gemini)."],
+    )
+  })
+}
+
+test "she can't confirm a replan that she hasn't seen, and entering a vase settles it"
+    with scenarios {
+  play(() => {
+    (ann, pair, _) = ann_with_two_vases(Office())
+    ann.cut(2, "Peace")
+    ann.discard(1)
+    stale = Server.replanning.confirm(ann.show_id, Seen.of(changes_for(ann)))
+    ann.discard(2)
+    expect ann.client.send(stale) fails e and e.message.contains("another replan")
+    enter_vase(ann, pair)
+    expect changes_for(ann).is_empty()
+  })
+}
