@@ -3,6 +3,7 @@ import server/access_test { Customer }
 import server/scenarios { TestClient, anonymous }
 import server/two_worlds
 import ./account { joined, signed_in }
+import ./choosing
 import ./classes { Office }
 import ./entries { enter_vase }
 import ./main { play }
@@ -25,6 +26,7 @@ test "each route keeps users apart" with scenarios {
     :shared_input("/_calls/stems/*", "show_id"),
     :shared_input("/_calls/vases/morning", "show_id"),
     :shared_input("/_calls/replanning/*", "show_id"),
+    :shared_input("/_calls/choosing/*", "class_id"),
     :shared_input("/_calls/ranking/mine", "show_id"),
     :shared_input("/_calls/ranking/* except /_calls/ranking/mine", "class_id"),
     :shared_input("/_calls/ranking/move", "above"),
@@ -92,4 +94,5 @@ fn compete(name: Str, client: TestClient) {
   changes = client.send(Server.replanning.changes(office.show_id))
   client.send(Server.replanning.confirm(office.show_id, Seen.of(changes)))
   grower.discard(3)
+  client.send(Server.choosing.set_stems(class_ids[1], [5]))
 }

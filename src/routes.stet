@@ -3,6 +3,7 @@ import server/backend
 import server/http
 import ./account
 import ./account_mail
+import ./choosing
 import ./classes
 import ./entries
 import ./entry_book
@@ -25,6 +26,7 @@ pub fn config() -> http.Config {
 // A file's add_routes serves its queries and mutations.
 pub fn add(edit router: backend.Router) {
   account.add_routes(edit router)
+  choosing.add_routes(edit router)
   classes.add_routes(edit router)
   entries.add_routes(edit router)
   entry_book.add_routes(edit router)

@@ -21,6 +21,10 @@ pub data Morning {
 }
 
 export query morning(user: User, db: State, show_id: Text) -> Morning {
+  morning_for(db, user, show_id)
+}
+
+pub fn morning_for(db: State, user: User, show_id: Str) -> Morning {
   own = access.bench(db, user, show_id)
   (planned, done) = (proposals(db, user, show_id, own), entered(db, user, show_id))
   placed = planned.flat_map(vase => vase.stems) + done.flat_map(vase => vase.stems)

@@ -11,3 +11,4 @@
 .stem-names { display: flex; flex-wrap: wrap; gap: .5rem 1rem; padding: 0 }
 .stem-names li { display: flex; align-items: center; gap: .375rem; max-width: 100%; margin: 0 }
 .last { margin-top: auto }
+.enter { flex: 1 }

@@ -10,30 +10,53 @@ import ../../src/classes { ShownClass }
 import ../../src/entries
 import ../../src/vases { EnteredVase, Proposal, Shortfall }
 import ./bloom { BloomIcon }
+import ./choose_dialog { ChooseDialog, candidates }
 import ./vase_drawing { VaseDrawing }
 
-pub view ProposalCard(proposal: Proposal, on.choose: Int) {
+pub view ProposalCard(proposal: Proposal, spare: List<Stem>, on.choose: Int) {
   live class = proposal.class
-  live decision = calls.deciding_on(proposal)
 
   <VaseCard class={@class} stems={proposal.stems}>
     if proposal.shortfall is some(shortfall) {
       <p class="shortfall">{explain(shortfall, @class.details.requirement)}</p>
     } else {
       <StemButtons stems={proposal.stems} on.choose={on.choose(value)}/>
+    }
+    <ProposalButtons proposal={proposal} spare={spare}/>
+  </VaseCard>
+}
+
+view ProposalButtons(proposal: Proposal, spare: List<Stem>) {
+  live number = proposal.class.details.number
+  live decision = calls.deciding_on(proposal)
+  var is_choosing = false
+
+  if proposal.stems.is_empty() { return }
+  <div class="row last">
+    <button
+      class="primary enter"
+      aria-label="Enter class {@number}"
+      on.click={
+        done = "You've entered class {@number}."
+        await Server.entries.enter(@decision.seen)
+        toasts.show(done, kind: :success)
+      }
+    >
+      "Enter this vase"
+    </button>
+    if candidates(proposal, spare).size > proposal.stems.size {
       <button
-        class="primary last"
-        aria-label="Enter class {@class.details.number}"
-        on.click={
-          number = @class.details.number
-          await Server.entries.enter(@decision.seen)
-          toasts.show("You've entered class {number}.", kind: :success)
-        }
+        class="ghost"
+        aria-label="Choose stems for class {@number}"
+        on.click={@is_choosing = true}
       >
-        "Enter this vase"
+        "Choose stems"
       </button>
     }
-  </VaseCard>
+  </div>
+  if @is_choosing {
+    <ChooseDialog proposal={proposal} spare={spare} on.close={@is_choosing = false}/>
+  }
 }
 
 pub view EnteredCard(vase: EnteredVase) {
