@@ -4,12 +4,13 @@ import server/scenarios { TestClient, anonymous }
 import server/two_worlds
 import ./account { joined, signed_in }
 import ./choosing
-import ./classes { Office }
-import ./entries { enter_vase }
+import ./classes { ClassDetails, Office }
+import ./entries { enter_vase, entering }
 import ./main { play }
 import ./people { invited }
 import ./ranking { rank }
 import ./stems { Grower, VarietyDetails }
+import ./vases { ann_with_two_vases }
 import ./replanning
 
 // This fails if a user can see or change what's another's, or use what's only for staff. It finds
@@ -33,10 +34,68 @@ test "each route keeps users apart" with scenarios {
   ])
 }
 
-// The test above lets a `:shared` route send anything. This one plays a scene twice, changing only
-// a secret, and fails if any route then sends an outsider something different. Copy it for each
-// thing that your app hides, such as a private title or a bid.
-test "only staff can tell what a member's email address is" with scenarios {
+// The test above lets a `:shared` route send anything. Each of these plays a scene twice, changing
+// only a secret, and fails if any route then sends an outsider something different.
+test "neither a rival nor the secretary can tell what a grower has brought or ranked"
+    with scenarios {
+  set_time_limit(5m)
+  two_worlds.run(play, worlds => {
+    office = Office()
+    (ann, pair, trio) = ann_with_two_vases(office)
+    bo = rival(office, [copy pair, copy trio])
+    _ = worlds.secretly(owner: ann.client, outsiders: [bo.client, office.secretary], () => {
+      ann.cut(2, "Secret Weapon")
+      ann.regrade(1, :blown)
+      ann.discard(4)
+      ann.client.post_call(Server.ranking.remove(trio))
+    })
+
+    use_the_rest(bo, pair)
+    was = office.class(trio).details
+    _ = office.secretary.send(Server.classes.update(trio, Edit.of(was, ClassDetails {
+      ..was,
+      title: "Shield",
+    })))
+  })
+}
+
+test "a rival can't tell that a grower has entered" with scenarios {
+  set_time_limit(5m)
+  two_worlds.run(play, worlds => {
+    office = Office()
+    (ann, pair, trio) = ann_with_two_vases(office)
+    (bo, call) = (rival(office, [copy pair, trio]), entering(ann, pair))
+    _ = worlds.secretly(
+      owner: ann.client,
+      outsiders: [bo.client, anonymous()],
+      () => ann.client.post_call(call),
+    )
+    use_the_rest(bo, pair)
+  })
+}
+
+fn rival(office: Office, class_ids: [Text]) -> Grower {
+  bo = Grower("bo", office)
+  bo.cut(3, "Pascali")
+  rank(bo, class_ids)
+  bo
+}
+
+// Makes the calls that only work with what a grower has been shown, which two_worlds can't make up.
+fn use_the_rest(bo: Grower, pair: Str) {
+  variety = VarietyDetails { name: "Pascali", color: :pink }
+  correction = Edit.of(variety, VarietyDetails { name: "Secret weapon", color: :red })
+  _ = bo.client.send(Server.stems.correct_variety(bo.show_id, 1, correction))
+  bo.client.send(Server.choosing.set_stems(pair, [2, 3]))
+  bo.discard(2)
+  changes = bo.client.send(Server.replanning.changes(bo.show_id))
+  bo.client.send(Server.replanning.confirm(bo.show_id, Seen.of(changes)))
+  enter_vase(bo, pair)
+  entered = bo.client.send(Server.vases.morning(bo.show_id)).entered
+  bo.client.send(Server.entries.withdraw(Seen.of(entered[0])))
+}
+
+test "only a secretary can tell what a grower's email address is" with scenarios {
   set_time_limit(5m)
   two_worlds.run(play, worlds => {
     (admin, (bo, _)) = (signed_in("admin"), invited("bo"))
