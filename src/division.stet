@@ -5,11 +5,9 @@
 import ../share/requirement { Requirement }
 import ../share/stem { Stem }
 
-// A search gives up after about this many steps, so that no bench can hold up the server.
-const max_steps = 200_000
-
-// Returns a vase for each requirement, or none if it finds no way to fill them all.
-pub fn divide(requirements: [Requirement], stems: [Stem]) -> List<List<Stem>>? {
+// Returns a vase for each requirement, or none if it finds no way to fill them all within about
+// `max_steps`.
+pub fn divide(requirements: [Requirement], stems: [Stem], max_steps: Int) -> List<List<Stem>>? {
   if requirements.sum(it => Int(it.stems)) > stems.size { return none }
 
   var varieties = stems.group_by(stem => stem.variety).values()
@@ -19,6 +17,7 @@ pub fn divide(requirements: [Requirement], stems: [Stem]) -> List<List<Stem>>? {
   var search = Search {
     counts: varieties.map(variety => Int(variety.size)),
     different_sizes: different.map(i => Int(requirements[i].stems)),
+    steps_left: max_steps,
   }
 
   chosen = try search.choose_varieties(matching.map(i => Int(requirements[i].stems)))
@@ -45,7 +44,7 @@ fn needs_one_variety(requirement: Requirement) -> Bool {
 type Search {
   counts: List<Int>,           // how many stems are left of each variety
   different_sizes: List<Int>,  // largest first
-  steps: Int = 0,
+  steps_left: Int,
 }
 
 // Returns a variety for each matching vase, such that the other vases can still be filled.
@@ -53,8 +52,8 @@ type Search {
 fn Search.choose_varieties(edit self, sizes: [Int]) -> List<Int>? {
   claim terminates
 
-  @steps += @counts.size * (1 + @different_sizes.size)
-  if @steps > max_steps or not @has_enough_varieties() { return none }
+  @steps_left -= @counts.size * (1 + @different_sizes.size)
+  if @steps_left < 0 or not @has_enough_varieties() { return none }
   size = sizes.first() else return some([])
 
   // Two varieties with the same count are as good as each other, so only one is tried.

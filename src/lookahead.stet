@@ -3,13 +3,39 @@
 import ../share/requirement { Requirement }
 import ../share/stem { Stage, Stem }
 import ./division
+import ./planner
 import ./settling
+
+// Each search gives up after this, so that no bench can hold up the server.
+const usual_max_steps = 200_000
 
 // Returns a vase for each requirement, which is empty if it would cost a higher class its own.
 // `earlier` has what she was last told to put in each.
-pub fn suggest(ranked: [Requirement], free: [Stem], earlier: [List<Stem>]) -> List<List<Stem>> {
+pub fn suggest(
+  ranked: [Requirement],
+  free: [Stem],
+  earlier: [List<Stem>],
+  max_steps: Int = usual_max_steps,
+) -> List<List<Stem>> {
   proved require free.all_distinct(stem => stem.number)
   require earlier.size == ranked.size
+
+  // A search that gave up may have moved stems for nothing, so a plan that's still good has to be
+  // beaten before it's replaced.
+  found = planner.propose(ranked, free, search(ranked, free, earlier, max_steps))
+  is_still_good = planner.propose(ranked, free, earlier) == earlier
+  if is_still_good and are_filled(earlier) >= are_filled(found) { earlier.list() } else { found }
+}
+
+fn are_filled(vases: [List<Stem>]) -> List<Bool> { vases.map(vase => not vase.is_empty()) }
+
+fn search(
+  ranked: [Requirement],
+  free: [Stem],
+  earlier: [List<Stem>],
+  max_steps: Int,
+) -> List<List<Stem>> {
+  proved require free.all_distinct(stem => stem.number)
 
   var vases = List.filled(ranked.size, List<Stem>())
 
@@ -18,21 +44,20 @@ pub fn suggest(ranked: [Requirement], free: [Stem], earlier: [List<Stem>]) -> Li
     ranks = List.filled_by(ranked.size, i => i).filter(rank => ranked[rank].stage == stage)
     stems = free.filter(stem => stem.stage == stage)
     rivals = ranks.map(rank => ranked[rank])
-    filled = fill_most(rivals, stems)
-    for at, vase in settling.settle(rivals, stems, filled, ranks.map(rank => earlier[rank])) {
-      vases[ranks[at]] = vase.sorted_by(stem => stem.number)
-    }
+    filled = fill_most(rivals, stems, max_steps)
+    settled = settling.settle(rivals, stems, filled, ranks.map(rank => earlier[rank]), max_steps)
+    for at, vase in settled { vases[ranks[at]] = vase.sorted_by(stem => stem.number) }
   }
 
   vases
 }
 
 // Goes down the ranking, and takes each class that can be filled along with those already taken.
-fn fill_most(ranked: [Requirement], stems: [Stem]) -> List<List<Stem>> {
+fn fill_most(ranked: [Requirement], stems: [Stem], max_steps: Int) -> List<List<Stem>> {
   var taken = List<Int>(), vases = List.filled(ranked.size, List<Stem>())
   for rank in 0..ranked.size {
     trying = taken + [rank]
-    found = division.divide(trying.map(it => ranked[it]), stems) else continue
+    found = division.divide(trying.map(it => ranked[it]), stems, max_steps) else continue
     for at, vase in found { vases[trying[at]] = vase }
     taken = trying
   }

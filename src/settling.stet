@@ -10,11 +10,18 @@ pub fn settle(
   stems: [Stem],
   vases: [List<Stem>],
   earlier: [List<Stem>],
+  max_steps: Int,
 ) -> List<List<Stem>> {
   proved require stems.all_distinct(stem => stem.number)
 
   unsettled = List.filled_by(ranked.size, i => i).filter(rank => not vases[rank].is_empty())
-  var state = Settling { ranked: ranked.list(), vases: vases.list(), unsettled, left: stems.list() }
+  var state = Settling {
+    ranked: ranked.list(),
+    vases: vases.list(),
+    unsettled,
+    left: stems.list(),
+    max_steps,
+  }
 
   // The vases that are still good go first, so that a spoiled one doesn't raid them needlessly.
   for rank in unsettled { _ = state.try_vase(rank, earlier[rank]) }
@@ -29,6 +36,7 @@ type Settling {
   vases: List<List<Stem>>,
   unsettled: List<Int>,
   left: List<Stem>,
+  max_steps: Int,
 }
   claim @left.all_distinct(stem => stem.number)
 
@@ -39,7 +47,7 @@ fn Settling.try_vase(edit self, rank: Int, vase: [Stem]) -> Bool {
   others = @unsettled.filter(other => other != rank)
   left = @left.filter(stem => not vase.has(stem))
   if others.any(other => @vases[other].any(stem => vase.has(stem))) {
-    found = division.divide(others.map(other => @ranked[other]), left) else return false
+    found = division.divide(others.map(other => @ranked[other]), left, @max_steps) else return false
     for at, other in others { @vases[other] = found[at] }
   }
 

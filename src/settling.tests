@@ -1,3 +1,4 @@
+import random
 import ./lookahead {
   SmallClass, SmallStem, best_possible, plan, replan, small_bench, small_ranking,
 }
@@ -46,4 +47,19 @@ test "discarding a spare stem moves nothing" (classes: [SmallClass], stems: [Sma
   for spare in free.filter(stem => not vases.flatten().has(stem.number)) {
     expect replan(ranked, free.filter(stem => stem != spare), vases) == vases
   }
+}
+
+test "when the search gives up, stems still only move to fill a higher class" {
+  set_time_limit(3m)
+  var rng = random.new(each(0..20))
+  ranked = List.filled_by(40, i => {
+    stems = 3 + rng.below(6)
+    if i % 10 == 0 { different(stems) } else { matching(stems) }
+  })
+
+  free = stems_like(List.filled_by(200, _ => "{Char(u8('A' + rng.below(20)))}").join(""))
+  nothing = List.filled(ranked.size, List<Stem>())
+  first = lookahead.suggest(ranked, free, nothing, max_steps: 1_500)
+  second = lookahead.suggest(ranked, free, first, max_steps: 1_500)
+  expect second == first or second.map(it => not it.is_empty()) > first.map(it => not it.is_empty())
 }

@@ -1,0 +1,87 @@
+#!/usr/bin/env python3
+"""Plans the largest benches that the server allows, with the built program.
+
+Each has 500 stems and 100 ranked classes that all compete for them. Most of the classes are
+matching ones, which are what the lookahead has to search for.
+"""
+import contextlib
+import http.cookiejar
+import json
+import os
+import random
+import subprocess
+import time
+import urllib.request
+
+URL = os.environ["URL"]
+EMAIL, PASSWORD = "admin@example.com", "a-long-test-password"
+MAX_SECONDS = 2  # for one plan, with room to spare for a slow machine
+
+opener = urllib.request.build_opener(
+    urllib.request.ProxyHandler({}),
+    urllib.request.HTTPCookieProcessor(http.cookiejar.CookieJar()),
+)
+
+
+def call(name, **arguments):
+    headers = {"content-type": "application/json", "origin": URL}
+    request = urllib.request.Request(f"{URL}/_calls/{name}", json.dumps(arguments).encode(), headers)
+    with opener.open(request, timeout=30) as reply:
+        return json.loads(reply.read() or "null")
+
+
+def wait_for_server():
+    for _ in range(300):
+        with contextlib.suppress(OSError):
+            return opener.open(f"{URL}/healthz", timeout=5).close()
+        time.sleep(0.1)
+    raise SystemExit("The server didn't start.")
+
+
+def set_up_show(varieties):
+    draw = random.Random(varieties)
+    show_id = call("shows/add", details={"title": "Big", "date": "2027-06-19", "venue": ""})
+    for number in range(1, 101):
+        mix = "different" if number % 4 == 0 else "matching"
+        requirement = {"stems": draw.randint(2, 12), "stage": "perfect", "mix": mix}
+        details = {"number": number, "title": "Cup", "requirement": requirement}
+        call("classes/add", show_id=show_id, details=details)
+    classes = call("classes/list", show_id=show_id)
+    call("classes/set_status", seen=classes, status="open")
+
+    counts = [1] * varieties
+    while sum(counts) < 500:
+        variety = draw.randrange(varieties)
+        counts[variety] = min(50, counts[variety] + 1)
+    for variety, count in enumerate(counts):
+        name = f"Rose {variety}"
+        call("stems/add", show_id=show_id, variety=name, color="red", stage="perfect", count=count)
+    for listed in classes:
+        call("ranking/add", class_id=listed["id"])
+    return show_id
+
+
+def check_plan(show_id):
+    started = time.monotonic()
+    morning = call("vases/morning", show_id=show_id)
+    seconds = time.monotonic() - started
+    placed = [stem["number"] for vase in morning["proposals"] for stem in vase["stems"]]
+    spare = [stem["number"] for stem in morning["spare"]]
+    print(f"{len(placed)} stems placed in {seconds * 1000:.0f} ms")
+    assert placed and sorted(placed + spare) == list(range(1, 501))
+    assert seconds < MAX_SECONDS
+
+
+settings = {"ADMIN_EMAIL": EMAIL, "ADMIN_PASSWORD": PASSWORD, "SMTP": "log"}
+server = subprocess.Popen([os.environ["PROGRAM"]], env=os.environ | settings, stderr=subprocess.DEVNULL)
+try:
+    wait_for_server()
+    call("account/sign_in", email=EMAIL, password=PASSWORD)
+    for varieties in [12, 60, 500]:
+        show_id = set_up_show(varieties)
+        check_plan(show_id)
+        call("stems/regrade", show_id=show_id, number=1, stage="blown")
+        check_plan(show_id)
+finally:
+    server.terminate()
+    server.wait()
