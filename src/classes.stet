@@ -4,6 +4,7 @@ import server/backend { Staff, Tx }
 import ../share/requirement { Requirement }
 import ./access
 import ./state { Class, ClassNumber, State, Title }
+import ./usual_classes { usual_classes }
 
 pub type Status = state.Status
 
@@ -47,6 +48,18 @@ export mutation add(
   id = tx.new_id()
   db.classes.insert(id, Class { show_id, number, title, requirement })
   id
+}
+
+// Starts an empty schedule off with drafts of the usual classes.
+export mutation add_usual(staff: Staff, edit db: State, edit tx: Tx, show_id: Text) {
+  if not access.classes_to_manage(db, staff, show_id).is_empty() {
+    fail calls.invalid("This show already has classes.")
+  }
+
+  for at, usual in usual_classes {
+    class = Class { show_id, number: at + 1, title: usual.title, requirement: usual.requirement }
+    db.classes.insert(tx.new_id(), class)
+  }
 }
 
 export mutation update(

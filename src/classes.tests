@@ -73,6 +73,18 @@ test "a secretary drafts, corrects, publishes, closes and removes a class"
   })
 }
 
+test "a secretary can start from the usual classes, but only once" with scenarios, test_tabs {
+  play(() => {
+    office = Office()
+    tab = office.secretary.open_tab("/")
+    tab.click("Spring Show")
+    tab.click("Draft the usual classes")
+    expect tab.is_visible("Publish 8 drafts") and tab.is_visible("2. Three of a Kind")
+    expect office.secretary.send(Server.classes.add_usual(office.show_id)) fails e
+      and e.message == "This show already has classes."
+  })
+}
+
 test "publishing or closing them all changes only the classes that it names"
     with scenarios, test_tabs {
   play(() => {

@@ -25,6 +25,7 @@ test "a secretary adds a show and corrects it, and a grower can do neither"
     office.type("Title", "Sumer Show")
     office.type("Date", "2027-06-19")
     office.click("Save show")
+    expect office.address().ends_with("/schedule")
     office.visit("/")
     office.click("Edit Sumer Show")
     office.type("Title", "Summer Show")

@@ -41,7 +41,10 @@ view ScheduleScreen(show_id: Text) at "/shows/{show_id}/schedule" in ShowLayout 
     </div>
   </header>
   if @schedule.is_empty() {
-    <p class="empty">"This show has no classes yet."</p>
+    <div class="empty">
+      <p>"This show has no classes yet. Add your own, or adapt the ones that most shows have."</p>
+      <button on.click={await Server.classes.add_usual(show_id)}>"Draft the usual classes"</button>
+    </div>
   } else {
     <ScheduleTable schedule={@schedule}/>
   }

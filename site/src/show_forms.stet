@@ -1,5 +1,6 @@
 // The dialogs in which a secretary adds a show, and corrects one.
 import editing { Draft }
+import router
 import widgets/dialog
 import ../../src/shows { ListedShow, ShowDetails }
 import ./layout { Field }
@@ -12,8 +13,8 @@ pub view NewShowDialog(on.close) {
       edits={edit @draft}
       key={1}
       on.submit={
-        _ = await Server.shows.add(form)
-        await on.close()
+        id = await Server.shows.add(form)
+        router.push("/shows/{id}/schedule")
       }
     >
       <h2>"New show"</h2>

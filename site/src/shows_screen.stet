@@ -16,7 +16,7 @@ view ShowsScreen() at "/" in HomeLayout {
 
   <title>"Shows"</title>
   <header>
-    <hgroup><h1>"Shows"</h1><p>"Choose the show that you're cutting for."</p></hgroup>
+    <hgroup><h1>"Shows"</h1><p>"Each show has its own classes, stems and entries."</p></hgroup>
     if @is_secretary {
       <button class="primary" on.click={@is_adding = true}>
         <Icon name={icons.plus}/>"New show"
@@ -42,6 +42,7 @@ view ShowsScreen() at "/" in HomeLayout {
 
 view ShowCard(show: ListedShow, may_edit: Bool) {
   live details = show.details
+  live first_screen: Href = if may_edit { "/shows/{show.id}/schedule" } else { "/shows/{show.id}" }
   var is_editing = false
 
   <li class="card show">
@@ -50,7 +51,7 @@ view ShowCard(show: ListedShow, may_edit: Bool) {
       "{@details.date.day}"
     </div>
     <div class="about">
-      <h3><a href="/shows/{show.id}">{@details.title}</a></h3>
+      <h3><a href={@first_screen}>{@details.title}</a></h3>
       <p class="muted">{locale.date(@details.date, :full)}</p>
       <p class="muted">{@details.venue}</p>
     </div>
