@@ -1,4 +1,4 @@
-.drawing { display: block; width: 100%; height: 11rem }
+.drawing { display: block; width: 100%; height: var(--drawing-height, 11rem) }
 .stalk { fill: none; stroke: #4f7f45; stroke-width: 2.5; stroke-linecap: round }
 .leaf { fill: #5f9353; stroke: #3c6635; stroke-width: .8 }
 .pot { fill: light-dark(#27473a, #6f9a87) }
