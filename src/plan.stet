@@ -11,9 +11,9 @@ import ./planner
 // `stems` is empty if the class has to go without, and `shortfall` then says why.
 pub data Proposal { class: ShownClass, stems: List<Stem>, shortfall: Shortfall? }
 
-pub type Shortfall =
-  | outranked   // She has the stems, but higher classes have some of them.
-  | lacks(Int)  // She'd need this many more stems, even if no other class had any.
+// `missing` is how many more stems would fill it, beside those that higher classes leave. It
+// `is_outranked` if ranking it first would do instead.
+pub data Shortfall { missing: Int, is_outranked: Bool }
 
 // Returns a proposal for each of these classes, which are in the order of her ranking.
 pub fn proposals(bench: Bench, entered: [Stem], wanted: [ShownClass]) -> List<Proposal> {
@@ -28,7 +28,7 @@ pub fn proposals(bench: Bench, entered: [Stem], wanted: [ShownClass]) -> List<Pr
     )
   }
 
-  // Replanning never takes a stem out of an entered vase, or out of the compost.
+  // Replanning never uses a stem that's entered or discarded.
   claim every proposal in result {
     every stem in proposal.stems {
       not bench.discarded.has(stem.number)
@@ -43,7 +43,11 @@ pub fn proposals(bench: Bench, entered: [Stem], wanted: [ShownClass]) -> List<Pr
   List.filled_by(wanted.size, rank => Proposal {
     class: wanted[rank],
     stems: vases[rank],
-    shortfall: if vases[rank].is_empty() { shortfall(ranked[rank], free) } else { none },
+    shortfall: if vases[rank].is_empty() {
+      shortfall(ranked[rank], free, vases[..rank])
+    } else {
+      none
+    },
   })
 }
 
@@ -57,9 +61,12 @@ pub fn free_stems(bench: Bench, entered: [Stem]) -> List<Stem> {
   bench.kept_stems().filter(stem => not entered.any(other => other.number == stem.number))
 }
 
-fn shortfall(requirement: Requirement, free: [Stem]) -> Shortfall {
+fn shortfall(requirement: Requirement, free: [Stem], higher: [List<Stem>]) -> Shortfall {
   proved require free.all_distinct(stem => stem.number)
 
-  missing = requirement.stems - filling.most_that_suit(requirement, free).size
-  if missing > 0 { :lacks(missing) } else { :outranked }
+  left = free.filter(stem => not higher.any(vase => vase.has(stem)))
+  Shortfall {
+    missing: requirement.stems - filling.most_that_suit(requirement, left).size,
+    is_outranked: not filling.fill(requirement, free).is_empty(),
+  }
 }

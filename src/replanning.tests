@@ -23,8 +23,8 @@ test "she's told every stem to move, until she says that she has" with scenarios
 
     tab.click(css("nav a:first-child"))
     expect tab.texts(css(".replanned li")) == [
-      "Class 2: take out 1 (Peace), and put in 7 (Peace).",
-      "Class 1: this can't be filled now, so take out 3 (Peace), 4 (Elina), and 5 (Gemini).",
+      "Class 2: take out Peace #1, and put in Peace #7.",
+      "Class 1: this can't be filled now, so take out Peace #3, Elina #4, and Gemini #5.",
     ]
     tab.click("I've moved them")
     expect tab.count(css(".replanned")) == 0 and tab.count(css("nav .badge")) == 0
@@ -61,7 +61,7 @@ test "she's told when the secretary changes what a class calls for" with scenari
     _ = office.secretary.send(Server.classes.update(trio, Edit.of(was, smaller)))
     expect becomes_true(
       15s,
-      () => tab.texts(css(".replanned li")) == ["Class 1: take out 5 (Gemini)."],
+      () => tab.texts(css(".replanned li")) == ["Class 1: take out Gemini #5."],
     )
   })
 }

@@ -49,7 +49,8 @@ test "when a bloom opens too far, the lower class gives up a stem, and says so"
     tab.click("Stem 2, Peace")
     tab.click("Grade stem 2 blown")
     expect tags_in(tab, 2) == ["1", "3"] and tags_in(tab, 1).is_empty()
-    expect tab.has_text(css("[data-class='1']"), "Your higher classes have the stems")
+    expect tab.texts(css(".shortfall"))
+      == ["You need 1 more variety at the perfect stage, or to rank this class higher."]
     expect tab.texts(css(".stats dd")) == ["0", "1", "1", "4"]
 
     tab.click("Stem 6, Gemini")
@@ -58,14 +59,15 @@ test "when a bloom opens too far, the lower class gives up a stem, and says so"
   })
 }
 
-test "a class that she hasn't the stems for says how many it lacks" with scenarios, test_tabs {
+test "a class that she hasn't the stems for says how many more would fill it"
+    with scenarios, test_tabs {
   play(() => {
     office = Office()
     (ann, _, _) = ann_with_two_vases(office)
     rank(ann, [office.publish(3, 5, :perfect, :matching), office.publish(4, 2, :bud, :different)])
     rank(ann, [office.publish(5, 1, :full, :matching)])
     expect ann.open("").texts(css(".shortfall")) == [
-      "You need 2 more perfect stems of one variety.",
+      "You need 5 more perfect stems of one variety.",
       "You need 1 more variety in bud.",
       "You need 1 more full bloom.",
     ]

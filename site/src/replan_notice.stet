@@ -10,7 +10,7 @@ pub view ReplanNotice(show_id: Text, changes: List<Change>) {
 
   <div class="alert warning replanned" role="status">
     <Icon name={icons.shuffle}/>
-    <div class="stack">
+    <div class="stack" style.--gap=".5rem">
       <strong>"Your vases have been replanned"</strong>
       <ul>
         for change in changes key change.class.id {
@@ -35,5 +35,5 @@ fn instruction(change: Change) -> Text {
 }
 
 fn names(stems: [Stem]) -> Text {
-  locale.list(stems.map(stem => "{stem.number} ({stem.variety})"))
+  locale.list(stems.map(stem => "{stem.variety} #{stem.number}"))
 }

@@ -123,16 +123,16 @@ pub view StemButtons(stems: List<Stem>, on.choose: Int) {
 }
 
 fn explain(shortfall: Shortfall, requirement: Requirement) -> Text {
-  :lacks(count) = shortfall
-    else return "Your higher classes have the stems that this needs. Rank it above them to fill it."
+  need = "You need {shortfall.missing} more {what_is_missing(shortfall.missing, requirement)}"
+  if shortfall.is_outranked { "{need}, or to rank this class higher." } else { "{need}." }
+}
 
+fn what_is_missing(count: Int, requirement: Requirement) -> Text {
   (one, several, state) = words_for(requirement.stage)
-  stems = if count == 1 { one } else { several }
-  if requirement.stems == 1 { return "You need 1 more {one}." }
+  if requirement.stems == 1 { return one }
   match requirement.mix {
-    :matching => "You need {count} more {stems} of one variety."
-    :different =>
-      "You need {count} more {if count == 1 { "variety" } else { "varieties" }} {state}."
+    :matching => "{if count == 1 { one } else { several }} of one variety"
+    :different => "{if count == 1 { "variety" } else { "varieties" }} {state}"
   }
 }
 
