@@ -8,13 +8,25 @@
   --radius: 10px;
 }
 
+h2, h3 { font-family: var(--font-heading) }
+h2 { font-size: 1.3rem }
+main.flow section { border-top: 1px solid var(--border) }
+main.flow > header { scroll-margin-top: 8rem }
+nav .badge { background: var(--primary); color: var(--primary-foreground) }
 .breadcrumb { margin-bottom: .375rem; font-size: .875rem }
+.empty { gap: .75rem }
+.single-form { max-width: 30rem }
+.person { flex-basis: 20rem }
 .class-actions { justify-content: end; flex-wrap: nowrap }
+
+/* The figures stay in one row on a phone. */
+.stats { display: grid; grid-auto-flow: column; grid-template-columns: none; grid-auto-columns: 1fr; column-gap: 1rem }
+.stats dt, .stats dd { white-space: nowrap }
 
 /* A stem's number, drawn like the paper tag that it's written on. */
 .tag {
   flex: none;
-  min-width: 1.75rem;
+  min-width: 2.1rem;
   padding: .1rem .4rem;
   border: 1px solid #cdb98d;
   border-radius: .25rem .7rem .7rem .25rem;
@@ -40,10 +52,6 @@
 
 .stages { display: flex; flex-wrap: nowrap }
 .stages button { flex: auto; padding-inline: .4rem; white-space: nowrap }
-main.flow section { border-top: 1px solid var(--border) }
-h2, h3 { font-family: var(--font-heading) }
-h2 { font-size: 1.3rem }
-.single-form { max-width: 30rem }
 
 .sign-in { width: 100%; max-width: 24rem; margin-inline: auto }
 .signed-out { visibility: hidden }

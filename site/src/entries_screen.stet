@@ -45,15 +45,17 @@ view ClassEntries(page: BookPage) {
         <h2>"{@details.number}. {@details.title}"</h2>
         <p>{@details.requirement.summary()}</p>
       </hgroup>
-      <span class="count muted end">
-        if page.entries.is_empty() {
-          "No entries"
-        } else {
-          {page.entries.size.with_noun("entry", "entries")}
-        }
-      </span>
-      <StatusBadge status={page.class.status}/>
-      <span class="screen-only"><StatusButton class={page.class}/></span>
+      <div class="row">
+        <span class="count muted">
+          if page.entries.is_empty() {
+            "No entries"
+          } else {
+            {page.entries.size.with_noun("entry", "entries")}
+          }
+        </span>
+        <StatusBadge status={page.class.status}/>
+        <span class="screen-only"><StatusButton class={page.class}/></span>
+      </div>
     </div>
     if not page.entries.is_empty() {
       <ul class="list">

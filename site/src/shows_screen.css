@@ -9,6 +9,7 @@
 .show { position: relative; display: flex; align-items: start; gap: 1rem; margin: 0 }
 .show:has(a:hover) { border-color: var(--primary) }
 .about { flex: 1; min-width: 0; overflow-wrap: anywhere }
+.about p { margin: .125rem 0 0 }
 h3 { font-size: 1.25rem }
 h3 a { color: inherit; text-decoration: none }
 

@@ -4,6 +4,10 @@
 .colors button { display: grid; padding: 2px; border: 2px solid transparent; border-radius: var(--radius) }
 .colors [aria-pressed=true] { border-color: var(--primary); background: var(--muted) }
 
+@media (width >= 60rem) {
+  .add-stems > button { margin-bottom: 3px }
+}
+
 @media (width < 60rem) {
   .add-stems { grid-template-columns: 1fr 1fr }
   .name, .colors, .add-stems > button { grid-column: 1 / -1 }

@@ -59,7 +59,7 @@ view Tally(morning: Morning) {
     <div><dt>"Entered"</dt><dd>"{morning.entered.size}"</dd></div>
     <div><dt>"Ready"</dt><dd>"{@ready}"</dd></div>
     <div><dt>"Short"</dt><dd>"{morning.proposals.size - @ready}"</dd></div>
-    <div><dt>"Spare stems"</dt><dd>"{morning.spare.size}"</dd></div>
+    <div><dt>"Spare"</dt><dd>"{morning.spare.size}"</dd></div>
   </dl>
 }
 

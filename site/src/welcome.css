@@ -11,4 +11,5 @@
 }
 
 .pitch { display: grid; gap: .75rem; text-align: center; --drawing-height: clamp(9rem, 24vw, 18rem) }
+.pitch > * { margin: 0 }
 h1 { font-size: clamp(1.6rem, 4vw, 2.25rem) }
