@@ -40,8 +40,13 @@ pub fn Bench.has_stem(self, number: Int) -> Bool { 1 <= number <= @stems.size }
 
 // "peace" and "Peace " are one variety, and a class of different ones mustn't get both.
 pub fn Bench.stems_of(self, variety: Str) -> List<Stem> {
-  wanted = unicode.name_key(tidy(variety))
-  @stems.filter(stem => unicode.name_key(stem.variety) == wanted)
+  wanted = variety_key(variety)
+  @stems.filter(stem => variety_key(stem.variety) == wanted)
+}
+
+// A phone types a curly apostrophe where a laptop types a straight one, and many people type none.
+fn variety_key(name: Str) -> Text {
+  unicode.name_key(tidy(name.replace("’", "").replace("‘", "").replace("'", "")))
 }
 
 // Leaves one space between words, and none around them.

@@ -58,6 +58,9 @@ test "she regrades a stem, discards it, and brings it back" with scenarios, test
     expect ann.stems().map(stem => stem.stage) == [:perfect, :full]
     tab.click("Discard stem 1")
     expect tab.texts(css(".stem .tag")) == ["2"]
+    tab.click("Undo")
+    expect tab.texts(css(".stem .tag")) == ["1", "2"]
+    tab.click("Discard stem 1")
     tab.click("Discarded (1)")
     tab.click("Bring back stem 1")
     expect tab.texts(css(".stem .tag")) == ["1", "2"]
@@ -76,6 +79,14 @@ test "a variety is the same however it's typed, and a misspelled one can be merg
     tab.type("Name", "just Joey")
     tab.click("Save variety")
     expect tab.texts(css(".variety h2")) == ["just Joey"] and tab.count(css(".stem")) == 3
+  })
+}
+
+test "an apostrophe doesn't make a different variety" with scenarios {
+  play(() => {
+    ann = Grower("ann", Office())
+    for typed in ["Alec's Red", "Alec’s Red", "alecs red", "‘Alec’s Red’"] { ann.cut(1, typed) }
+    expect ann.stems().all(stem => stem.variety == "Alec's Red")
   })
 }
 
