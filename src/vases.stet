@@ -25,14 +25,34 @@ export query morning(user: User, db: State, show_id: Text) -> Morning {
 }
 
 pub fn morning_for(db: State, user: User, show_id: Str) -> Morning {
-  own = access.bench(db, user, show_id)
-  (planned, done) = (proposals(db, user, show_id, own), entered(db, user, show_id))
+  // What the page is sent meets each class's requirement, and proposes no stem that's entered.
+  claim if succeeds {
+    every proposal in result.proposals {
+      (proposal.stems.is_empty() or proposal.class.details.requirement.is_met_by(proposal.stems))
+        and every vase in result.entered { are_apart(proposal.stems, vase.stems) }
+    }
+  }
+
+  claim if succeeds {
+    every later, proposal in result.proposals {
+      every earlier in 0..later { are_apart(proposal.stems, result.proposals[earlier].stems) }
+    }
+  }
+
+  (own, done) = (access.bench(db, user, show_id), entered(db, user, show_id))
+  planned = proposals_beside(db, own, done)
   placed = planned.flat_map(vase => vase.stems) + done.flat_map(vase => vase.stems)
   Morning {
     proposals: planned,
     entered: done,
     missed: not_entered(db, own, done).filter(class => class.status is :closed),
     spare: plan.free_stems(own, placed),
+  }
+}
+
+spec fn are_apart(one: [Stem], other: [Stem]) -> Bool {
+  every a in one {
+    every b in other { a.number != b.number }
   }
 }
 
@@ -49,9 +69,21 @@ pub fn entered(db: State, user: User, show_id: Str) -> List<EnteredVase> {
 
 // A proposal for each class that she has ranked and can still enter.
 pub fn proposals(db: State, user: User, show_id: Str, own: Bench) -> List<Proposal> {
-  done = entered(db, user, show_id)
+  proposals_beside(db, own, entered(db, user, show_id))
+}
+
+fn proposals_beside(db: State, own: Bench, done: [EnteredVase]) -> List<Proposal> {
+  claim every proposal in result {
+    every vase in done { are_apart(proposal.stems, vase.stems) }
+  }
+
   wanted = not_entered(db, own, done).filter(class => class.status is :open)
-  plan.proposals(own, done.flat_map(vase => vase.stems), wanted)
+  entered_stems = done.flat_map(vase => vase.stems)
+  prove every vase in done {
+    every stem in vase.stems { entered_stems.has(stem) }
+  }
+
+  plan.proposals(own, entered_stems, wanted)
 }
 
 // Saves a change to her bench, and remembers each vase that she may have been shown, so that a
