@@ -63,6 +63,9 @@ view ScheduleTable(schedule: List<ShownClass>) {
   live lines = schedule.map(class => Line(class))
   live table = data_table.table(@lines, line => line.id, @columns, is_paged: false)
 
+  // The dialog isn't drawn in its row, which may be scrolled away, and whose styles it would get.
+  var edited_id: Text? = none
+
   <data_table.Table table={@table} label="Classes">
     view cell(line, field) {
       class = schedule.first_where(it => it.id == line.id) else return
@@ -70,16 +73,18 @@ view ScheduleTable(schedule: List<ShownClass>) {
         "title" => <strong>"{line.number}. {line.title}"</strong>
         "calls_for" => <span class="calls-for">{line.calls_for}</span>
         "status" => <StatusBadge status={class.status}/>
-        else => <ClassActions class={class}/>
+        else => <ClassActions class={class} on.open_editor={@edited_id = class.id}/>
       }
     }
   </data_table.Table>
+  if schedule.first_where(class => class.id == @edited_id) is some(class) {
+    <EditClassDialog class={class} key={class.id} on.close={@edited_id = none}/>
+  }
 }
 
-view ClassActions(class: ShownClass) {
+view ClassActions(class: ShownClass, on.open_editor) {
   live number = class.details.number
   live decision = calls.deciding_on(class)
-  var is_editing = false
 
   action remove() {
     skip if running
@@ -95,11 +100,8 @@ view ClassActions(class: ShownClass) {
     <StatusButton class={class}/>
     <menus.Menu class="ghost icon small" aria-label="More for class {@number}">
       view label() { <Icon name={icons.ellipsis}/> }
-      <menus.MenuItem on.click={@is_editing = true}>"Edit"</menus.MenuItem>
+      <menus.MenuItem on.click={on.open_editor()}>"Edit"</menus.MenuItem>
       <menus.MenuItem on.click={remove()}>"Remove"</menus.MenuItem>
     </menus.Menu>
   </div>
-  if @is_editing {
-    <EditClassDialog class={class} on.close={@is_editing = false}/>
-  }
 }
