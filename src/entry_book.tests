@@ -1,7 +1,9 @@
+import calls { Seen }
+import tasks
 import test_tabs { css }
 import server/scenarios { becomes_true, wait }
 import ./classes { Office }
-import ./entries { enter_vase }
+import ./entries { enter_vase, entering }
 import ./main { play }
 import ./ranking { rank }
 import ./stems { Grower }
@@ -42,5 +44,34 @@ test "a grower can't open the entries or the schedule" with scenarios, test_tabs
     tab = ann.open(each("/entries", "/schedule"))
     expect tab.is_visible("Go to the shows")
       and tab.texts(css("nav a")) == ["Vases", "Roses", "Classes"]
+  })
+}
+
+test "when growers race the secretary's Close, she sees just the entries that were accepted"
+    with scenarios {
+  play(() => {
+    simulate(only: [], () => {
+      office = Office()
+      class_id = office.publish(1, 1, :perfect, :matching)
+      names: List<Text> = ["ann", "bo", "cy"]
+      var racers = names.map(name => {
+        grower = Grower(name, office)
+        grower.cut(1, "Peace")
+        rank(grower, [class_id])
+        (grower.client, entering(grower, class_id))
+      })
+
+      closing = Server.classes.set_status(Seen.of([office.class(class_id)].list()), :closed)
+      racers.push((office.secretary, closing))
+
+      replies = tasks.map_index(racers.size, i => racers[i].0.post_call(racers[i].1))
+      book = office.secretary.send(Server.entry_book.by_class(office.show_id))
+      expect book[0].class.status is :closed
+      for i, name in names {
+        is_entered = book[0].entries.any(entry => entry.grower == name)
+        expect is_entered == (replies[i].status() == 200)
+        expect is_entered or replies[i].contains("The secretary has closed class 1")
+      }
+    })
   })
 }
