@@ -2,6 +2,7 @@ import calls { Edit, ExportCall }
 import tasks
 import test_tabs { css }
 import server/scenarios { becomes_true, kill, start, wait }
+import ./choosing
 import ./classes { ClassDetails, Office }
 import ./main { play }
 import ./ranking { rank }
@@ -34,6 +35,24 @@ test "a grower enters a vase, and withdraws it" with scenarios, test_tabs {
     tab.click("Withdraw from class 1")
     tab.click("Withdraw vase")
     expect tab.count(css(".entered")) == 0 and tab.texts(css(".stats dd")) == ["0", "2", "0", "1"]
+  })
+}
+
+test "a withdrawn vase keeps its stems, and a stale withdrawal doesn't take a newer entry"
+    with scenarios {
+  play(() => {
+    (ann, pair, _) = ann_with_two_vases(Office())
+    ann.cut(2, "Pascali")
+    ann.client.send(Server.choosing.set_stems(pair, [7, 8]))
+    enter_vase(ann, pair)
+    ann.discard(6)
+    withdrawing = Server.entries.withdraw(Seen.of(entered(ann)[0]))
+    ann.client.send(withdrawing)
+    expect proposed(ann) == [(2, [7, 8]), (1, [3, 4, 5])]
+
+    wait(1m)
+    enter_vase(ann, pair)
+    expect ann.client.send(withdrawing) fails e and e.code == "changed_elsewhere"
   })
 }
 

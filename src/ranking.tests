@@ -36,6 +36,22 @@ test "a grower picks classes, puts them in order and drops one" with scenarios, 
   })
 }
 
+test "a dragged class stays where it's dropped while the move is on its way"
+    with scenarios, test_tabs {
+  play(() => {
+    office = Office()
+    (ids, ann) = (three_classes(office), Grower("ann", office))
+    rank(ann, ids)
+    tab = ann.open("/classes")
+    tab.set_network(:late_request(20s))
+    tab.drag(css(".ranked strong", text: "1. Cup 1"), css(".ranked strong", text: "3. Cup 3"))
+    expect tab.texts(css(".ranked strong")) == ["2. Cup 2", "3. Cup 3", "1. Cup 1"]
+    expect ranked_numbers(ann) == [1, 2, 3]
+    scenarios.wait(30s)
+    expect ranked_numbers(ann) == [2, 3, 1]
+  })
+}
+
 test "a class is ranked once, and a move from a stale screen is refused" with scenarios {
   play(() => {
     office = Office()

@@ -4,6 +4,7 @@ import server/scenarios { becomes_true }
 import ./classes { Office }
 import ./entries { enter_vase }
 import ./main { play }
+import ./ranking { rank }
 import ./stems { Grower }
 import ./vases { ann_with_two_vases, proposed }
 
@@ -47,6 +48,21 @@ test "a vase that a closing class made possible is followed too" with scenarios 
     ann.regrade(1, :blown)
     [change] = changes_for(ann) else panic("one vase has changed")
     expect change.take_out.map(it => it.number) == [1] and change.put_in.map(it => it.number) == [2]
+  })
+}
+
+test "she's told when a reopened class takes back its stems" with scenarios {
+  play(() => {
+    office = Office()
+    (ann, pair, _) = ann_with_two_vases(office)
+    bud = office.publish(3, 1, :bud, :matching)
+    rank(ann, [bud])
+    ann.discard(3)
+    ann.client.send(Server.replanning.confirm(ann.show_id, Seen.of(changes_for(ann))))
+    office.set_status(pair, :closed)
+    enter_vase(ann, bud)
+    office.set_status(pair, :open)
+    expect changes_for(ann).map(change => change.take_out.map(it => it.number)) == [[1, 4, 5]]
   })
 }
 

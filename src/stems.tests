@@ -42,6 +42,7 @@ test "a grower lists stems, and is told which numbers to tag them with" with sce
     tab.click("Add stems")
     expect tab.is_visible("Added. Tag them 2 to 4.") and tab.value("Variety") == ""
     expect tab.texts(css(".variety h2")) == ["Alec's Red", "Peace"]
+    expect tab.texts(css(".variety > .row > .muted")) == ["3 stems", "1 stem"]
     expect tab.texts(css(".stem .tag")) == ["2", "3", "4", "1"]
     expect tab.texts(css(".stem [aria-pressed=true]")) == ["Bud", "Bud", "Bud", "Perfect"]
     expect tab.count(css(".stem .bloom.bud.red")) == 3

@@ -74,6 +74,20 @@ test "a class that she hasn't the stems for says how many more would fill it"
   })
 }
 
+test "a vase is drawn with its own blooms, or with an outline for each that it wants"
+    with scenarios, test_tabs {
+  play(() => {
+    office = Office()
+    (ann, _, _) = ann_with_two_vases(office)
+    _ = ann.client.send(Server.stems.add(ann.show_id, "Pascali", :white, :bud, 1))
+    rank(ann, [office.publish(3, 2, :bud, :different), office.publish(4, 24, :full, :matching)])
+    tab = ann.open("")
+    expect tab.count(css("[data-class='3'] .drawing .bloom")) == 2
+    expect tab.count(css("[data-class='3'] .drawing .bud.{each("pink", "white")}")) == 1
+    expect tab.count(css("[data-class='4'] .outline")) == 24
+  })
+}
+
 test "when a class closes, its stems go to the next one" with scenarios, test_tabs {
   play(() => {
     office = Office()
