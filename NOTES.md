@@ -17,6 +17,21 @@ The brief is silent on these. Each has been decided as it says here.
 6. A grower can't see or change another's stems, ranking, vases or entries. A secretary sees entries, and none of the rest.
 7. Only a secretary sets up shows and classes, and a class's requirement can't change while it has entries.
 
+## Other rules that a user would notice
+- A class calls for 1 to 24 stems at exactly one stage: bud, perfect or full bloom. No class takes a blown rose. For a single stem, any variety will do.
+- A class's number is from 1 to 999, and is unique in its show. A class begins as a draft, and can't become one again once it's published.
+- A class can be removed until it has entries. A show can't be removed.
+- A grower has at most one entry in a class. It stays entered if she drops the class from her ranking.
+- Each show has its own stems, numbered from 1 for each grower. A discarded stem can be brought back, and its number isn't reused.
+- A grower can list 500 stems for one show, counting discarded ones, and up to 50 at a time. She can rank 100 classes, but can't add one that has closed.
+- Two names are one variety if they differ only in capitals, extra spaces or apostrophes. New stems take the spelling and the color that the variety already has.
+- Renaming a variety to another's name merges the two. That's refused while a stem of either is entered.
+- When a class closes before she has entered, its stems are free for her other classes.
+- A replan stays close to the vases that she was first shown, or last chose or confirmed. A vase that's still good only changes if that lets her fill a class that she otherwise couldn't, or another vase needs its stems.
+- She can choose a proposed vase's stems herself, from its own and her spare ones. A later replan may still change them.
+- Entering is refused if the vase has been replanned since she saw it.
+- A secretary sees each entry's grower, varieties and time, but not its stems' numbers.
+
 ## Who may do what
 - **A visitor** can only join or sign in. Whoever joins is a grower.
 - **A grower** sees every show and its published classes. She lists, grades and discards her own stems, ranks classes, and enters and withdraws her own vases.
