@@ -176,12 +176,12 @@ test "a class with an entry can be renamed, but not changed or removed" with sce
 test "two devices that were each shown a stem in a different vase can't both enter it"
     with scenarios {
   play(() => {
+    (ann, pair, trio) = ann_with_two_vases(Office())
+    ann.discard(3)
+    on_phone = entering(ann, pair)
+    ann.client.send(Server.ranking.move(trio, pair))
+    racing = [on_phone, entering(ann, trio), Server.ranking.move(trio, none)]
     simulate(only: [], () => {
-      (ann, pair, trio) = ann_with_two_vases(Office())
-      ann.discard(3)
-      on_phone = entering(ann, pair)
-      ann.client.send(Server.ranking.move(trio, pair))
-      racing = [on_phone, entering(ann, trio), Server.ranking.move(trio, none)]
       replies = tasks.map_index(3, i => ann.client.post_call(racing[i]))
       expect replies.all(reply => reply.status() < 500)
       expect entered(ann).size == replies[..2].count(reply => reply.status() == 200) <= 1

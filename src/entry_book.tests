@@ -50,20 +50,20 @@ test "a grower can't open the entries or the schedule" with scenarios, test_tabs
 test "when growers race the secretary's Close, she sees just the entries that were accepted"
     with scenarios {
   play(() => {
+    office = Office()
+    class_id = office.publish(1, 1, :perfect, :matching)
+    names: List<Text> = ["ann", "bo", "cy"]
+    var racers = names.map(name => {
+      grower = Grower(name, office)
+      grower.cut(1, "Peace")
+      rank(grower, [class_id])
+      (grower.client, entering(grower, class_id))
+    })
+
+    closing = Server.classes.set_status(Seen.of([office.class(class_id)].list()), :closed)
+    racers.push((office.secretary, closing))
+
     simulate(only: [], () => {
-      office = Office()
-      class_id = office.publish(1, 1, :perfect, :matching)
-      names: List<Text> = ["ann", "bo", "cy"]
-      var racers = names.map(name => {
-        grower = Grower(name, office)
-        grower.cut(1, "Peace")
-        rank(grower, [class_id])
-        (grower.client, entering(grower, class_id))
-      })
-
-      closing = Server.classes.set_status(Seen.of([office.class(class_id)].list()), :closed)
-      racers.push((office.secretary, closing))
-
       replies = tasks.map_index(racers.size, i => racers[i].0.post_call(racers[i].1))
       book = office.secretary.send(Server.entry_book.by_class(office.show_id))
       expect book[0].class.status is :closed
