@@ -1,6 +1,9 @@
 import test_tabs { BrowserTab, css }
 import server/scenarios { becomes_true }
+import ../share/requirement { Mix }
+import ../share/stem { Variety }
 import ./classes { Office }
+import ./entries { enter_vase }
 import ./main { play }
 import ./ranking { rank }
 import ./stems { Grower }
@@ -121,5 +124,87 @@ test "a regrade moves only the stem that it has to, and undoing it puts that bac
 
     ann.client.send(Server.ranking.move(pair, none))
     expect proposed(ann) == [(1, [3, 4, 5]), (2, [1, 2])]
+  })
+}
+
+// ## What a short vase's card asks for
+
+// Ann cuts these perfect stems, and ranks a class of perfect ones for each of `classes`, in order.
+fn ann_with(stems: [(Int, Variety)], classes: [(Int, Mix)]) -> (Grower, List<Text>) {
+  office = Office()
+  ann = Grower("ann", office)
+  for (count, variety) in stems { ann.cut(count, variety) }
+  ids = List.filled_by(classes.size, i => {
+    office.publish(i + 1, classes[i].0, :perfect, classes[i].1)
+  })
+
+  rank(ann, ids)
+  (ann, ids)
+}
+
+fn asked_of(grower: Grower) -> List<Text> { grower.open("").texts(css(".shortfall")) }
+
+test "a card asks for one stem, if rearranging the higher vases would free the rest"
+    with scenarios, test_tabs {
+  play(() => {
+    (ann, _) = ann_with(
+      [(2, "Elina"), (5, "Peace"), (4, "Gemini"), (3, "Pascali")],
+      [(1, :matching), (3, :matching), (3, :different), (6, :matching)],
+    )
+
+    expect asked_of(ann) == ["You need 1 more perfect stem of Peace."]
+    ann.cut(1, "Peace")
+    expect proposed(ann).map(((_, stems)) => stems.size) == [1, 3, 3, 6]
+  })
+}
+
+test "a card counts on a higher vase's stem, until that's entered" with scenarios, test_tabs {
+  play(() => {
+    (ann, ids) = ann_with([(3, "Peace"), (1, "Elina")], [(1, :matching), (4, :matching)])
+    expect proposed(ann) == [(1, [1]), (2, [])]
+    expect asked_of(ann) == ["You need 1 more perfect stem of Peace."]
+    enter_vase(ann, ids[0])
+    expect asked_of(ann) == ["You need 2 more perfect stems of Peace."]
+  })
+}
+
+test "a card for different varieties asks for the fewest new ones" with scenarios, test_tabs {
+  play(() => {
+    (ann, _) = ann_with(
+      [(1, "Elina"), (3, "Peace"), (4, "Gemini"), (3, "Pascali"), (4, "Alexander")],
+      [(3, :different), (6, :different)],
+    )
+
+    expect asked_of(ann) == ["You need 1 more variety at the perfect stage."]
+  })
+}
+
+test "a card may ask for a variety that goes in a higher vase" with scenarios, test_tabs {
+  play(() => {
+    (ann, _) = ann_with([(6, "Peace"), (2, "Elina")], [(3, :matching), (6, :matching)])
+    expect asked_of(ann) == ["You need 1 more perfect stem of Elina, or to rank this class higher."]
+    ann.cut(1, "Elina")
+    expect proposed(ann) == [(1, [7, 8, 9]), (2, [1, 2, 3, 4, 5, 6])]
+  })
+}
+
+test "a card names the first variety that would do, and ignores a higher class that goes without"
+    with scenarios, test_tabs {
+  play(() => {
+    (ann, _) = ann_with([(2, "Peace"), (2, "Elina")], [(3, :matching), (3, :matching)])
+    expect asked_of(ann) == List.filled(2, Text("You need 1 more perfect stem of Elina."))
+    ann.cut(1, "Elina")
+    expect proposed(ann) == [(1, [3, 4, 5]), (2, [])]
+    expect asked_of(ann) == ["You need 1 more perfect stem of Peace, or to rank this class higher."]
+  })
+}
+
+test "a card that asks for a whole vase names no variety" with scenarios, test_tabs {
+  play(() => {
+    office = Office()
+    ann = Grower("ann", office)
+    ann.cut(3, "Peace")
+    rank(ann, [office.publish(1, 2, :bud, :matching)])
+    expect asked_of(ann) == ["You need 2 more buds of one variety."]
   })
 }
