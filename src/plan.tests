@@ -1,0 +1,112 @@
+import random
+import ../share/requirement { Mix }
+import ../share/stem { Stage }
+import ./classes { ClassDetails }
+
+// A grower's stems, those of them that she has entered, and what her open classes call for.
+data Situation { bench: Bench, entered: List<Stem>, ranked: List<Requirement> }
+
+// These are in alphabetical order.
+const names: List<Text> = ["Alexander", "Elina", "Gemini", "Just Joey", "Pascali", "Peace"]
+
+// Most stems and classes are perfect, so that they compete.
+fn drawn(seed: u32, most_stems: Int, most_classes: Int) -> Situation {
+  var rng = random.new(seed), own = Bench {}, entered = List<Stem>()
+  varieties = 1 + rng.below(names.size)
+  for number in 1..=rng.below(most_stems + 1) {
+    stage: Stage = if rng.below(8) == 0 { :bud } else { :perfect }
+    own.add_stems(names[rng.below(varieties)], :pink, stage, 1)
+    match rng.below(16) {
+      0 => own.set_discarded(number, true)
+      1 => entered.push(own.stems[number - 1])
+      else => {}
+    }
+  }
+
+  ranked = List.filled_by(1 + rng.below(most_classes), _ => Requirement {
+    stems: 1 + rng.below(6),
+    stage: if rng.below(8) == 0 { :bud } else { :perfect },
+    mix: if rng.below(2) == 0 { :matching } else { :different },
+  })
+
+  Situation { bench: own, entered, ranked }
+}
+
+fn Situation.cards(self) -> List<Proposal> {
+  wanted = List.filled_by(@ranked.size, rank => ShownClass {
+    id: "{rank}",
+    details: ClassDetails { number: rank + 1, title: "Cup", requirement: @ranked[rank] },
+    status: :open,
+    revision: 0,
+  })
+
+  proposals(@bench, @entered, wanted)
+}
+
+// ## Against a slow, plain model
+
+// Tries every choice of varieties for every class. `counts` has the stems of each variety.
+fn can_all_be_filled(classes: [Requirement], counts: [Int]) -> Bool {
+  var outcomes = Set.of([counts.sorted()])
+  for class in classes {
+    var next = Set<List<Int>>()
+    for before in outcomes {
+      for after in ways_to_take(class.stems, class.mix, before) { next.add(after.sorted()) }
+    }
+
+    outcomes = next
+  }
+
+  outcomes.size > 0
+}
+
+// Returns the counts that each possible vase would leave.
+fn ways_to_take(stems: Int, mix: Mix, counts: [Int]) -> List<List<Int>> {
+  if stems == 0 { return [counts.list()] }
+  first = counts.first() else return []
+  share = if mix is :matching { stems } else { 1 }
+  skipping = ways_to_take(stems, mix, counts[1..]).map(rest => [first] + rest)
+  if first < share { return skipping }
+  skipping + ways_to_take(stems - share, mix, counts[1..]).map(rest => [first - share] + rest)
+}
+
+// Tries one new stem, then two, and so on, of each variety in turn.
+fn fewest_possible(situation: Situation, class: Requirement, higher: [Proposal]) -> Int {
+  rivals = higher.filter(it => not it.stems.is_empty()).map(it => it.class.details.requirement)
+  classes = rivals.filter(it => it.stage == class.stage) + [class]
+  usable = situation.bench.stems.filter(stem => {
+    not situation.bench.discarded.has(stem.number) and not situation.entered.has(stem)
+  })
+
+  counts =
+    names.map(name => Int(usable.count(it => it.variety == name and it.stage == class.stage)))
+  for added in 0..=class.stems {
+    if class.mix is :different {
+      if can_all_be_filled(classes, counts + List.filled(added, 1)) { return added }
+      continue
+    }
+
+    for at in 0..names.size {
+      var more = copy counts
+      more[at] += added
+      if can_all_be_filled(classes, more) { return added }
+    }
+
+    if can_all_be_filled(classes, counts + [added]) { return added }
+  }
+
+  panic("a whole vase of new stems always does")
+}
+
+test "each card asks for the fewest stems that would fill its class and the higher vases" (
+  seed: u32,
+) {
+  set_time_limit(3m)
+  situation = drawn(seed, most_stems: 24, most_classes: 7)
+  cards = situation.cards()
+  for rank, card in cards {
+    expect (card.shortfall is not none) == card.stems.is_empty()
+    asked = card.shortfall else continue
+    expect asked.missing == fewest_possible(situation, situation.ranked[rank], cards[..rank])
+  }
+}
