@@ -7,6 +7,9 @@ The brief is silent on these. Each has been decided as it says here.
 - **Should a higher class get just any stems?** No. Where several vases would do for it, the app picks one that leaves her lower classes fillable. It never gives up a higher class for lower ones.
 - **May a secretary compete?** Yes. She then sees her rivals' entries, as she would on paper, and still can't see their other stems.
 - **Do classes close at a set time?** No. Only a secretary closes one, even after the show's date, and she can reopen it.
+- **Which varieties are hers, for a short vase's card to name?** Those of her stems that aren't entered or discarded, at any stage. So a card may ask for a perfect stem of a variety that she has only in bud.
+- **What if a higher class that goes without could use the stems that a card asks for?** It gets them, by rule 3, and the lower card then asks again. The ticket's case 6 has it so, though read strictly, its "enough to fill its class" doesn't.
+- **Should a card say so when only a new variety would do?** The ticket keeps the words "of one variety" there, so it doesn't. That many stems of a variety that she has wouldn't be enough.
 
 ## Rules that must always hold
 1. No stem is ever in two vases, whether they're proposed or entered.
@@ -16,6 +19,8 @@ The brief is silent on these. Each has been decided as it says here.
 5. An entry is refused once the secretary has closed its class, and so is a withdrawal.
 6. A grower can't see or change another's stems, ranking, vases or entries. A secretary sees entries, and none of the rest.
 7. Only a secretary sets up shows and classes, and a class's requirement can't change while it has entries.
+8. The stems that a short vase's card asks for are enough to fill its class, along with every higher class that now has a vase.
+9. On an ordinary bench, one stem fewer wouldn't do. README.md gives the limit.
 
 ## Other rules that a user would notice
 - A class calls for 1 to 24 stems at exactly one stage: bud, perfect or full bloom. No class takes a blown rose. For a single stem, any variety will do.
@@ -28,6 +33,9 @@ The brief is silent on these. Each has been decided as it says here.
 - Renaming a variety to another's name merges the two. That's refused while a stem of either is entered.
 - When a class closes before she has entered, its stems are free for her other classes.
 - A replan stays close to the vases that she was first shown, or last chose or confirmed. A vase that's still good only changes if that lets her fill a class that she otherwise couldn't, or another vase needs its stems.
+- A short vase's card allows for rearranging the higher vases. It ignores entered and discarded stems, lower classes, and higher ones that go without.
+- For a matching class, the card asks for stems of one variety, and names the first of hers that would do, alphabetically and ignoring capitals and accents. It says "of one variety" if she needs the whole vase or none of hers would do. For a class of different varieties, it counts new varieties, with one stem of each.
+- The card adds "or to rank this class higher" if her free stems could fill that class by itself.
 - She can choose a proposed vase's stems herself, from its own and her spare ones. A later replan may still change them.
 - Entering is refused if the vase has been replanned since she saw it.
 - A secretary sees each entry's grower, varieties and time, but not its stems' numbers.

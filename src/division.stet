@@ -11,16 +11,8 @@ pub fn divide(requirements: [Requirement], stems: [Stem], max_steps: Int) -> Lis
   if requirements.sum(it => Int(it.stems)) > stems.size { return none }
 
   var varieties = stems.group_by(stem => stem.variety).values()
-  largest_first = List.filled_by(requirements.size, i => i).sorted_by(i => -requirements[i].stems)
-  matching = largest_first.filter(i => needs_one_variety(requirements[i]))
-  different = largest_first.filter(i => not needs_one_variety(requirements[i]))
-  var search = Search {
-    counts: varieties.map(variety => Int(variety.size)),
-    different_sizes: different.map(i => Int(requirements[i].stems)),
-    steps_left: max_steps,
-  }
-
-  chosen = try search.choose_varieties(matching.map(i => Int(requirements[i].stems)))
+  chosen = try search(requirements, varieties.map(variety => Int(variety.size)), max_steps)
+  (matching, different) = largest_first(requirements)
 
   var vases = List.filled(requirements.size, List<Stem>())
   for at, i in matching {
@@ -34,6 +26,33 @@ pub fn divide(requirements: [Requirement], stems: [Stem], max_steps: Int) -> Lis
   }
 
   vases
+}
+
+// Whether `divide` would fill the vases, given this many stems of each variety.
+pub fn can_divide(requirements: [Requirement], counts: [Int], max_steps: Int) -> Bool {
+  requirements.sum(it => Int(it.stems)) <= counts.sum()
+    and search(requirements, counts.filter(count => count > 0), max_steps) is not none
+}
+
+// Returns a variety for each matching vase, from the largest down.
+fn search(requirements: [Requirement], take counts: List<Int>, max_steps: Int) -> List<Int>? {
+  (matching, different) = largest_first(requirements)
+  var state = Search {
+    counts,
+    different_sizes: different.map(i => Int(requirements[i].stems)),
+    steps_left: max_steps,
+  }
+
+  state.choose_varieties(matching.map(i => Int(requirements[i].stems)))
+}
+
+// Returns the positions of the vases that need one variety, and those of the rest.
+fn largest_first(requirements: [Requirement]) -> (List<Int>, List<Int>) {
+  order = List.filled_by(requirements.size, i => i).sorted_by(i => -requirements[i].stems)
+  (
+    order.filter(i => needs_one_variety(requirements[i])),
+    order.filter(i => not needs_one_variety(requirements[i])),
+  )
 }
 
 // Any variety will do for a single stem, so there's nothing to search for.

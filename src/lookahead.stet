@@ -7,7 +7,7 @@ import ./planner
 import ./settling
 
 // Each search gives up after this, so that no bench can hold up the server.
-const usual_max_steps = 200_000
+pub const usual_max_steps = 200_000
 
 // Returns a vase for each requirement, which is empty if it would cost a higher class its own.
 // `earlier` has what she was last told to put in each.

@@ -1,19 +1,14 @@
 // A grower's plan for one show. It's worked out afresh whenever it's asked for, so it can't fall
 // behind her stems, her ranking or the schedule.
-import ../share/requirement { Requirement }
 import ../share/stem { Stem }
 import ./bench { Bench }
 import ./classes { ShownClass }
-import ./filling
 import ./lookahead
 import ./planner
+import ./shortfall { Shortfall, shortfalls }
 
 // `stems` is empty if the class has to go without, and `shortfall` then says why.
 pub data Proposal { class: ShownClass, stems: List<Stem>, shortfall: Shortfall? }
-
-// `missing` is how many more stems would fill it, beside those that higher classes leave. It
-// `is_outranked` if ranking it first would do instead.
-pub data Shortfall { missing: Int, is_outranked: Bool }
 
 // Returns a proposal for each of these classes, which are in the order of her ranking.
 pub fn proposals(bench: Bench, entered: [Stem], wanted: [ShownClass]) -> List<Proposal> {
@@ -40,14 +35,11 @@ pub fn proposals(bench: Bench, entered: [Stem], wanted: [ShownClass]) -> List<Pr
   ranked = wanted.map(class => class.details.requirement)
   earlier = wanted.map(class => bench.arranged_for(class.id))
   vases = planner.propose(ranked, free, lookahead.suggest(ranked, free, earlier))
+  lacking = shortfalls(ranked, free, vases)
   List.filled_by(wanted.size, rank => Proposal {
     class: wanted[rank],
     stems: vases[rank],
-    shortfall: if vases[rank].is_empty() {
-      shortfall(ranked[rank], free, vases[..rank])
-    } else {
-      none
-    },
+    shortfall: lacking[rank],
   })
 }
 
@@ -59,14 +51,4 @@ pub fn free_stems(bench: Bench, entered: [Stem]) -> List<Stem> {
   }
 
   bench.kept_stems().filter(stem => not entered.any(other => other.number == stem.number))
-}
-
-fn shortfall(requirement: Requirement, free: [Stem], higher: [List<Stem>]) -> Shortfall {
-  proved require free.all_distinct(stem => stem.number)
-
-  left = free.filter(stem => not higher.any(vase => vase.has(stem)))
-  Shortfall {
-    missing: requirement.stems - filling.most_that_suit(requirement, left).size,
-    is_outranked: not filling.fill(requirement, free).is_empty(),
-  }
 }

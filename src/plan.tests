@@ -1,12 +1,11 @@
 import random
-import ../share/requirement { Mix }
+import ../share/requirement { Mix, Requirement }
 import ../share/stem { Stage }
 import ./classes { ClassDetails }
 
 // A grower's stems, those of them that she has entered, and what her open classes call for.
 data Situation { bench: Bench, entered: List<Stem>, ranked: List<Requirement> }
 
-// These are in alphabetical order.
 const names: List<Text> = ["Alexander", "Elina", "Gemini", "Just Joey", "Pascali", "Peace"]
 
 // Most stems and classes are perfect, so that they compete.
@@ -70,43 +69,87 @@ fn ways_to_take(stems: Int, mix: Mix, counts: [Int]) -> List<List<Int>> {
   skipping + ways_to_take(stems - share, mix, counts[1..]).map(rest => [first - share] + rest)
 }
 
-// Tries one new stem, then two, and so on, of each variety in turn.
-fn fewest_possible(situation: Situation, class: Requirement, higher: [Proposal]) -> Int {
+// Tries one new stem, then two, and so on, of each of her varieties in turn and then of a new one.
+fn fewest_possible(situation: Situation, class: Requirement, higher: [Proposal]) -> (Int, Text?) {
   rivals = higher.filter(it => not it.stems.is_empty()).map(it => it.class.details.requirement)
   classes = rivals.filter(it => it.stage == class.stage) + [class]
   usable = situation.bench.stems.filter(stem => {
     not situation.bench.discarded.has(stem.number) and not situation.entered.has(stem)
   })
 
-  counts =
-    names.map(name => Int(usable.count(it => it.variety == name and it.stage == class.stage)))
-  for added in 0..=class.stems {
+  hers = usable.group_by(stem => stem.variety).keys().sorted()
+  counts = hers.map(name => Int(usable.count(it => it.variety == name and it.stage == class.stage)))
+  for added in 0..class.stems {
     if class.mix is :different {
-      if can_all_be_filled(classes, counts + List.filled(added, 1)) { return added }
+      if can_all_be_filled(classes, counts + List.filled(added, 1)) { return (added, none) }
       continue
     }
 
-    for at in 0..names.size {
+    for at, name in hers {
       var more = copy counts
       more[at] += added
-      if can_all_be_filled(classes, more) { return added }
+      if can_all_be_filled(classes, more) { return (added, name) }
     }
 
-    if can_all_be_filled(classes, counts + [added]) { return added }
+    if can_all_be_filled(classes, counts + [added]) { return (added, none) }
   }
 
-  panic("a whole vase of new stems always does")
+  (class.stems, none)
 }
 
 test "each card asks for the fewest stems that would fill its class and the higher vases" (
   seed: u32,
 ) {
   set_time_limit(3m)
-  situation = drawn(seed, most_stems: 24, most_classes: 7)
+  situation = drawn(seed, most_stems: 30, most_classes: 8)
   cards = situation.cards()
   for rank, card in cards {
     expect (card.shortfall is not none) == card.stems.is_empty()
     asked = card.shortfall else continue
-    expect asked.missing == fewest_possible(situation, situation.ranked[rank], cards[..rank])
+    (missing, variety) = fewest_possible(situation, situation.ranked[rank], cards[..rank])
+    expect asked.missing == missing and asked.variety == variety
+  }
+}
+
+// ## When she does as a card says
+
+fn Situation.cut(edit self, asked: Shortfall, class: Requirement) {
+  for i in 0..asked.missing {
+    new_variety = if class.mix is :matching { "New" } else { "New {i}" }
+    @bench.add_stems(asked.variety else new_variety, :pink, class.stage, 1)
+  }
+}
+
+test "the stems that a card asks for fill its class, and every higher vase stays filled" (
+  seed: u32,
+) {
+  set_time_limit(3m)
+  situation = drawn(seed, most_stems: 60, most_classes: 20)
+  cards = situation.cards()
+  for rank, card in cards {
+    asked = card.shortfall else continue
+
+    // A higher class that goes without would have first call on the new stems, so she drops those.
+    kept = cards[..rank].filter(it => not it.stems.is_empty()) + cards[rank..]
+    var later = Situation { ..situation, ranked: kept.map(it => it.class.details.requirement) }
+    later.cut(asked, situation.ranked[rank])
+    higher = cards[..rank].count(it => not it.stems.is_empty())
+    expect later.cards()[..higher + 1].all(it => not it.stems.is_empty())
+  }
+}
+
+test "a search that gives up may ask for too many stems, but they're always enough" (seed: u32) {
+  set_time_limit(3m)
+  situation = drawn(seed, most_stems: 24, most_classes: 7)
+  cards = situation.cards()
+  free = free_stems(situation.bench, situation.entered)
+  vases = cards.map(card => card.stems)
+  for max_steps in [0, 100, 1_000] {
+    for rank, hurried in shortfalls(situation.ranked, free, vases, max_steps: max_steps) {
+      asked = hurried else continue
+      var later = copy situation
+      later.cut(asked, situation.ranked[rank])
+      expect fewest_possible(later, situation.ranked[rank], cards[..rank]).0 == 0
+    }
   }
 }

@@ -6,10 +6,11 @@ import ./bench { Bench }
 import ./classes { ShownClass }
 import ./plan
 import ./ranking
+import ./shortfall
 import ./state { State }
 
 pub type Proposal = plan.Proposal
-pub type Shortfall = plan.Shortfall
+pub type Shortfall = shortfall.Shortfall
 
 pub data EnteredVase { class: ShownClass, stems: List<Stem>, entered_at: Moment }
 

@@ -123,15 +123,16 @@ pub view StemButtons(stems: List<Stem>, on.choose: Int) {
 }
 
 fn explain(shortfall: Shortfall, requirement: Requirement) -> Text {
-  need = "You need {shortfall.missing} more {what_is_missing(shortfall.missing, requirement)}"
+  need = "You need {shortfall.missing} more {what_is_missing(shortfall, requirement)}"
   if shortfall.is_outranked { "{need}, or to rank this class higher." } else { "{need}." }
 }
 
-fn what_is_missing(count: Int, requirement: Requirement) -> Text {
+fn what_is_missing(shortfall: Shortfall, requirement: Requirement) -> Text {
+  (count, variety) = (shortfall.missing, shortfall.variety else "one variety")
   (one, several, state) = words_for(requirement.stage)
   if requirement.stems == 1 { return one }
   match requirement.mix {
-    :matching => "{if count == 1 { one } else { several }} of one variety"
+    :matching => "{if count == 1 { one } else { several }} of {variety}"
     :different => "{if count == 1 { "variety" } else { "varieties" }} {state}"
   }
 }
