@@ -8,11 +8,12 @@ import ./vases
 // She can choose among the vase's own stems and the spare ones. Later replans stay close to this.
 export mutation set_stems(user: User, edit db: State, class_id: Text, numbers: List<Int>) {
   class = access.published_class(db, class_id)
-  morning = vases.morning_for(db, user, class.show_id)
-  proposal = morning.proposals.first_where(it => it.class.id == class_id)
+  var own = access.bench(db, user, class.show_id)
+  planned = vases.proposals(db, user, class.show_id, own)
+  proposal = planned.first_where(it => it.class.id == class_id)
     else fail calls.invalid("You have no vase waiting for class {class.number}.")
 
-  offered = proposal.stems + morning.spare
+  offered = proposal.stems + vases.spare(own, planned, vases.entered(db, user, class.show_id))
   chosen = numbers.sorted().map(number => {
     offered.first_where(stem => stem.number == number)
       else fail calls.invalid("Stem {number} isn't spare.")
@@ -22,7 +23,6 @@ export mutation set_stems(user: User, edit db: State, class_id: Text, numbers: L
     fail calls.invalid("Class {class.number} calls for {class.requirement.summary()}.")
   }
 
-  var own = access.bench(db, user, class.show_id)
   own.arrange(class_id, chosen)
 
   // The lookahead's search is bounded, so on a huge bench it may not see that these fit.

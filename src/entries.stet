@@ -21,7 +21,10 @@ export mutation enter(user: User, edit db: State, now: Now, seen: Seen<Proposal>
   proposals = vases.proposals(db, user, class.show_id, own)
   proposal = proposals.first_where(it => it.class.id == class_id)
     else fail calls.invalid("Class {class.number} isn't in your ranking.")
-  seen.check_unchanged(proposal, "That vase has been replanned. Look it over, and enter it again.")
+
+  // A shortfall is only advice, so it isn't worked out again to be compared.
+  current = Proposal { ..seen.value, class: proposal.class, stems: proposal.stems }
+  seen.check_unchanged(current, "That vase has been replanned. Look it over, and enter it again.")
   if not class.requirement.is_met_by(proposal.stems) {
     fail calls.invalid("You haven't the stems for class {class.number}.")
   }

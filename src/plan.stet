@@ -7,11 +7,14 @@ import ./lookahead
 import ./planner
 import ./shortfall { Shortfall, shortfalls }
 
-// `stems` is empty if the class has to go without, and `shortfall` then says why.
+// `stems` is empty if the class has to go without.
+pub data PlannedVase { class: ShownClass, stems: List<Stem> }
+
+// A planned vase as she's shown it. If it has no stems, `shortfall` says why.
 pub data Proposal { class: ShownClass, stems: List<Stem>, shortfall: Shortfall? }
 
-// Returns a proposal for each of these classes, which are in the order of her ranking.
-pub fn proposals(bench: Bench, entered: [Stem], wanted: [ShownClass]) -> List<Proposal> {
+// Returns a vase for each of these classes, which are in the order of her ranking.
+pub fn proposals(bench: Bench, entered: [Stem], wanted: [ShownClass]) -> List<PlannedVase> {
   claim result.size == wanted.size
   claim every rank, proposal in result { proposal.class == wanted[rank] }
   claim every rank, proposal in result {
@@ -35,10 +38,21 @@ pub fn proposals(bench: Bench, entered: [Stem], wanted: [ShownClass]) -> List<Pr
   ranked = wanted.map(class => class.details.requirement)
   earlier = wanted.map(class => bench.arranged_for(class.id))
   vases = planner.propose(ranked, free, lookahead.suggest(ranked, free, earlier))
-  lacking = shortfalls(ranked, free, vases)
-  List.filled_by(wanted.size, rank => Proposal {
-    class: wanted[rank],
-    stems: vases[rank],
+  List.filled_by(wanted.size, rank => PlannedVase { class: wanted[rank], stems: vases[rank] })
+}
+
+// Adds what each short vase lacks. That takes more searches, so it's only done for her cards.
+pub fn explain(bench: Bench, entered: [Stem], planned: [PlannedVase]) -> List<Proposal> {
+  claim result.size == planned.size
+  claim every rank, proposal in result {
+    proposal.class == planned[rank].class and proposal.stems == planned[rank].stems
+  }
+
+  ranked = planned.map(vase => vase.class.details.requirement)
+  lacking = shortfalls(ranked, free_stems(bench, entered), planned.map(vase => vase.stems))
+  List.filled_by(planned.size, rank => Proposal {
+    class: planned[rank].class,
+    stems: planned[rank].stems,
     shortfall: lacking[rank],
   })
 }

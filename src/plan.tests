@@ -39,7 +39,7 @@ fn Situation.cards(self) -> List<Proposal> {
     revision: 0,
   })
 
-  proposals(@bench, @entered, wanted)
+  explain(@bench, @entered, proposals(@bench, @entered, wanted))
 }
 
 // ## Against a slow, plain model

@@ -5,7 +5,7 @@ import ../share/stem { Stem }
 import ./access
 import ./bench { Bench }
 import ./classes { ShownClass }
-import ./plan { Proposal }
+import ./plan { PlannedVase }
 import ./state { State }
 import ./vases
 
@@ -26,7 +26,7 @@ export mutation confirm(user: User, edit db: State, show_id: Text, seen: Seen<Li
   access.put_bench(edit db, user, show_id, own)
 }
 
-fn changes_in(own: Bench, planned: [Proposal]) -> List<Change> {
+fn changes_in(own: Bench, planned: [PlannedVase]) -> List<Change> {
   planned.filter_map(proposal => {
     arranged = own.arranged_for(proposal.class.id)
     if arranged.is_empty() { return none }

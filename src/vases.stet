@@ -4,7 +4,7 @@ import ../share/stem { Stem }
 import ./access
 import ./bench { Bench }
 import ./classes { ShownClass }
-import ./plan
+import ./plan { PlannedVase }
 import ./ranking
 import ./shortfall
 import ./state { State }
@@ -25,7 +25,7 @@ export query morning(user: User, db: State, show_id: Text) -> Morning {
   morning_for(db, user, show_id)
 }
 
-pub fn morning_for(db: State, user: User, show_id: Str) -> Morning {
+fn morning_for(db: State, user: User, show_id: Str) -> Morning {
   // What the page is sent meets each class's requirement, and proposes no stem that's entered.
   claim if succeeds {
     every proposal in result.proposals {
@@ -42,13 +42,16 @@ pub fn morning_for(db: State, user: User, show_id: Str) -> Morning {
 
   (own, done) = (access.bench(db, user, show_id), entered(db, user, show_id))
   planned = proposals_beside(db, own, done)
-  placed = planned.flat_map(vase => vase.stems) + done.flat_map(vase => vase.stems)
   Morning {
-    proposals: planned,
+    proposals: plan.explain(own, done.flat_map(vase => vase.stems), planned),
     entered: done,
     missed: not_entered(db, own, done).filter(class => class.status is :closed),
-    spare: plan.free_stems(own, placed),
+    spare: spare(own, planned, done),
   }
+}
+
+pub fn spare(own: Bench, planned: [PlannedVase], done: [EnteredVase]) -> List<Stem> {
+  plan.free_stems(own, planned.flat_map(vase => vase.stems) + done.flat_map(vase => vase.stems))
 }
 
 spec fn are_apart(one: [Stem], other: [Stem]) -> Bool {
@@ -69,11 +72,11 @@ pub fn entered(db: State, user: User, show_id: Str) -> List<EnteredVase> {
 }
 
 // A proposal for each class that she has ranked and can still enter.
-pub fn proposals(db: State, user: User, show_id: Str, own: Bench) -> List<Proposal> {
+pub fn proposals(db: State, user: User, show_id: Str, own: Bench) -> List<PlannedVase> {
   proposals_beside(db, own, entered(db, user, show_id))
 }
 
-fn proposals_beside(db: State, own: Bench, done: [EnteredVase]) -> List<Proposal> {
+fn proposals_beside(db: State, own: Bench, done: [EnteredVase]) -> List<PlannedVase> {
   claim every proposal in result {
     every vase in done { are_apart(proposal.stems, vase.stems) }
   }
@@ -98,7 +101,7 @@ pub fn save_bench(edit db: State, user: User, show_id: Str, take changed: Bench)
   access.put_bench(edit db, user, show_id, changed)
 }
 
-fn remember_new(edit own: Bench, planned: [Proposal]) {
+fn remember_new(edit own: Bench, planned: [PlannedVase]) {
   for proposal in planned {
     if own.arranged_for(proposal.class.id).is_empty() {
       own.arrange(proposal.class.id, proposal.stems)
