@@ -2,7 +2,9 @@
 .vase h3 { font-size: 1.2rem; overflow-wrap: anywhere }
 .vase hgroup p { font-size: .875rem }
 .short { border-style: dashed; background: none; box-shadow: none }
-.shortfall { color: var(--muted-foreground); text-align: center; text-wrap: balance }
+.shortfall {
+  color: var(--muted-foreground); text-align: center; text-wrap: balance; overflow-wrap: anywhere;
+}
 
 .stem-buttons { display: flex; flex-wrap: wrap; gap: .375rem; --bloom-size: 1.5rem }
 .stem-buttons button { max-width: 100%; gap: .375rem; padding-inline: .375rem; font-weight: 400 }
