@@ -16,6 +16,7 @@ import urllib.request
 URL = os.environ["URL"]
 EMAIL, PASSWORD = "admin@example.com", "a-long-test-password"
 MAX_SECONDS = 2  # for one plan, with room to spare for a slow machine
+MAX_REGRADE_SECONDS = 1
 
 opener = urllib.request.build_opener(
     urllib.request.ProxyHandler({}),
@@ -38,11 +39,11 @@ def wait_for_server():
     raise SystemExit("The server didn't start.")
 
 
-def set_up_show(varieties):
+def set_up_show(varieties, is_all_matching):
     draw = random.Random(varieties)
     show_id = call("shows/add", details={"title": "Big", "date": "2027-06-19", "venue": ""})
     for number in range(1, 101):
-        mix = "different" if number % 4 == 0 else "matching"
+        mix = "different" if number % 4 == 0 and not is_all_matching else "matching"
         requirement = {"stems": draw.randint(2, 12), "stage": "perfect", "mix": mix}
         details = {"number": number, "title": "Cup", "requirement": requirement}
         call("classes/add", show_id=show_id, details=details)
@@ -70,6 +71,25 @@ def check_plan(show_id):
     print(f"{len(placed)} stems placed in {seconds * 1000:.0f} ms")
     assert placed and sorted(placed + spare) == list(range(1, 501))
     assert seconds < MAX_SECONDS
+    check_cards(morning["proposals"])
+
+
+def check_cards(proposals):
+    """A card asks for at least the stems that its class and the higher vases lack in all."""
+    placed = 0
+    for vase in proposals:
+        if not vase["stems"]:
+            wanted = vase["class"]["details"]["requirement"]["stems"]
+            assert max(1, placed + wanted - 500) <= vase["shortfall"]["missing"] <= wanted
+        placed += len(vase["stems"])
+
+
+def check_regrade(show_id):
+    started = time.monotonic()
+    call("stems/regrade", show_id=show_id, number=1, stage="blown")
+    seconds = time.monotonic() - started
+    print(f"regraded in {seconds * 1000:.0f} ms")
+    assert seconds < MAX_REGRADE_SECONDS
 
 
 settings = {"ADMIN_EMAIL": EMAIL, "ADMIN_PASSWORD": PASSWORD, "SMTP": "log"}
@@ -77,10 +97,10 @@ server = subprocess.Popen([os.environ["PROGRAM"]], env=os.environ | settings, st
 try:
     wait_for_server()
     call("account/sign_in", email=EMAIL, password=PASSWORD)
-    for varieties in [12, 60, 500]:
-        show_id = set_up_show(varieties)
+    for varieties, is_all_matching in [(12, False), (60, False), (500, False), (30, True)]:
+        show_id = set_up_show(varieties, is_all_matching)
         check_plan(show_id)
-        call("stems/regrade", show_id=show_id, number=1, stage="blown")
+        check_regrade(show_id)
         check_plan(show_id)
 finally:
     server.terminate()
