@@ -9,6 +9,7 @@ The brief is silent on these. Each has been decided as it says here.
 - **Do classes close at a set time?** No. Only a secretary closes one, even after the show's date, and she can reopen it.
 - **Which varieties are hers, for a short vase's card to name?** Those of her stems that aren't entered or discarded, at any stage. So a card may ask for a perfect stem of a variety that she has only in bud.
 - **What if a higher class that goes without could use the stems that a card asks for?** It gets them, by rule 3, and the lower card then asks again. The ticket's case 6 has it so, though read strictly, its "enough to fill its class" doesn't.
+- **Should the planner change, so that it always finds the way that a card counts on?** The ticket keeps the proposed vases as they are, so it hasn't. On a very large bench it may miss that way after she adds the stems, as README.md says.
 - **Should a card say so when only a new variety would do?** The ticket keeps the words "of one variety" there, so it doesn't. That many stems of a variety that she has wouldn't be enough.
 
 ## Rules that must always hold

@@ -29,13 +29,16 @@ NOTES.md has the rules, and what was decided where SPEC.md is silent.
 **Only tested:**
 - Nobody learns of another's stems or ranking, and only secretaries learn of entries. The compiler lets just three functions open those rows, and tests compare an outsider's replies with a secret and without it.
 - The plan fills the best classes that any plan could. That's compared with trying every plan, on small benches. The search is bounded, so on a very large bench it may miss a way to fit in a lower class.
+- A short vase's card asks for the fewest stems that would do, and names the right variety. That's compared with trying every way to fill the vases, on small benches. The limit is below.
 - A replan moves few stems, though not always the fewest, and she's told of each move.
 - A vase that's right is accepted, once, through lost replies, races and crashes.
 - Everything about the page and about accounts.
 
+**The limit on a card's number.** It's the fewest unless a search gives up. Each search has at most 200,000 steps, and all of a plan's cards share 20 million. What uses them up is many classes at one stage, and matching ones most of all. In a trial by hand against an exhaustive search, every card was exact on 4,000 drawn benches of up to 60 stems and 15 classes at one stage. With 20 classes, 2 benches in 2,000 had a card that wasn't. Past the limit, the number may be too high, or the variety not the first, but the number is never too low: there's always a way to fill the vases with those stems. The planner's own search is bounded too, so on such a bench it may miss that way. With 400 stems and 100 classes, it did about one time in nine.
+
 ## Finding your way
 - src/state.stet has the saved data and its rules, and src/access.stet says who may see what.
-- A plan is never saved, but is worked out for each query, by src/plan.stet. lookahead.stet suggests vases, with the help of division.stet and settling.stet. planner.stet and filling.stet, which are proved, decide.
+- A plan is never saved, but is worked out for each query, by src/plan.stet. lookahead.stet suggests vases, with the help of division.stet and settling.stet. planner.stet and filling.stet, which are proved, decide. shortfall.stet works out what a short vase's card asks for.
 - The other files in src/ export what the screens in site/src/ call, and share/ has the types that both sides use.
 - After a change to the saved types, run `stet accept`. `stet release` writes the server, with the page in it, to out/.
 
