@@ -48,6 +48,16 @@ pub fn explain(bench: Bench, entered: [Stem], planned: [PlannedVase]) -> List<Pr
     proposal.class == planned[rank].class and proposal.stems == planned[rank].stems
   }
 
+  claim every proposal in result {
+    (proposal.shortfall is not none) == proposal.stems.is_empty()
+  }
+
+  claim every proposal in result {
+    if proposal.shortfall is some(card) {
+      card.suits(proposal.class.details.requirement, free_stems(bench, entered))
+    }
+  }
+
   ranked = planned.map(vase => vase.class.details.requirement)
   lacking = shortfalls(ranked, free_stems(bench, entered), planned.map(vase => vase.stems))
   List.filled_by(planned.size, rank => Proposal {
@@ -65,4 +75,20 @@ pub fn free_stems(bench: Bench, entered: [Stem]) -> List<Stem> {
   }
 
   bench.kept_stems().filter(stem => not entered.any(other => other.number == stem.number))
+}
+
+// A card never has her reorder her classes for nothing, and never hides that it would help: it says
+// "or to rank this class higher" just when any plan that has this class first would fill it.
+pub proof fn ranking_first_does_as_the_card_says(
+  bench: Bench,
+  entered: [Stem],
+  card: Shortfall,
+  reranked: [ShownClass],
+) {
+  require reranked.size > 0
+  require card.suits(reranked[0].details.requirement, free_stems(bench, entered))
+
+  claim if proposals(bench, entered, reranked) returns replanned {
+    card.is_outranked == (replanned[0].stems.size > 0)
+  }
 }

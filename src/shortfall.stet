@@ -15,6 +15,17 @@ const usual_max_steps = 20_000_000
 // `is_outranked` if ranking it first would do instead.
 pub data Shortfall { missing: StemCount, variety: Variety?, is_outranked: Bool }
 
+// What's sure of a card, even if its searches gave up. That its number is enough is only tested.
+pub spec fn Shortfall.suits(self, class: Requirement, free: [Stem]) -> Bool {
+  @missing <= class.stems
+    and @is_outranked == (any vase: List<Stem> { filling.can_be_made(vase, class, free) })
+    and if @variety is some(name) {
+      class.mix is :matching
+        and @missing < class.stems
+        and any stem in free { stem.variety == name }
+    }
+}
+
 // Returns a shortfall for each vase that's empty. If a search gives up, its number may be too high.
 pub fn shortfalls(
   ranked: [Requirement],
@@ -24,6 +35,11 @@ pub fn shortfalls(
 ) -> List<Shortfall?> {
   proved require free.all_distinct(stem => stem.number)
   require vases.size == ranked.size
+  claim result.size == ranked.size
+  claim every rank, lacking in result { (lacking is not none) == vases[rank].is_empty() }
+  claim every rank, lacking in result {
+    if lacking is some(card) { card.suits(ranked[rank], free) }
+  }
 
   var varieties = free.group_by(stem => stem.variety).keys()
   text_order.sort_by(edit varieties, variety => variety)
@@ -44,6 +60,11 @@ fn shortfall(
   max_steps: Int,
 ) -> Shortfall {
   proved require free.all_distinct(stem => stem.number)
+  proved require every name in varieties {
+    any stem in free { stem.variety == name }
+  }
+
+  claim result.suits(class, free)
 
   ranks = List.filled_by(higher.size, i => i)
   rivals = ranks.filter(rank => higher[rank].stage == class.stage and not vases[rank].is_empty())
@@ -93,6 +114,8 @@ fn Supply.would_do_with(self, added: [Int]) -> Bool { @would_do(@counts + added)
 
 // Returns how many stems, and the position of the first of her varieties that they could be.
 fn Supply.fewest_stems(self, size: StemCount) -> (StemCount, Int?) {
+  claim result.0 <= size and (result.1 is none or result.0 < size)
+
   var fewest = size, variety: Int? = none
   var searched = Set<Int>()
   for at, count in @counts {
@@ -118,6 +141,8 @@ fn Supply.with_more(self, variety: Int, added: Int) -> List<Int> {
 }
 
 fn Supply.fewest_varieties(self, size: StemCount) -> StemCount {
+  claim result <= size
+
   var fewest = size - @left.count(count => count > 0)
   while fewest > 1 and @would_do_with(List.filled(fewest - 1, 1)) { fewest -= 1 }
 
