@@ -28,7 +28,21 @@ fn drawn(seed: u32, most_stems: Int, most_classes: Int) -> Situation {
     mix: if rng.below(2) == 0 { :matching } else { :different },
   })
 
-  Situation { bench: own, entered, ranked }
+  // On half of the benches she has arranged her vases, and a bloom has since opened too far.
+  var situation = Situation { bench: own, entered, ranked }
+  if rng.below(2) == 0 {
+    for card in situation.cards() { situation.bench.arrange(card.class.id, card.stems) }
+    usable = situation.usable_stems()
+    if not usable.is_empty() {
+      situation.bench.regrade(usable[rng.below(usable.size)].number, :blown)
+    }
+  }
+
+  situation
+}
+
+fn Situation.usable_stems(self) -> List<Stem> {
+  @bench.stems.filter(stem => not @bench.discarded.has(stem.number) and not @entered.has(stem))
 }
 
 fn Situation.cards(self) -> List<Proposal> {
@@ -73,10 +87,7 @@ fn ways_to_take(stems: Int, mix: Mix, counts: [Int]) -> List<List<Int>> {
 fn fewest_possible(situation: Situation, class: Requirement, higher: [Proposal]) -> (Int, Text?) {
   rivals = higher.filter(it => not it.stems.is_empty()).map(it => it.class.details.requirement)
   classes = rivals.filter(it => it.stage == class.stage) + [class]
-  usable = situation.bench.stems.filter(stem => {
-    not situation.bench.discarded.has(stem.number) and not situation.entered.has(stem)
-  })
-
+  usable = situation.usable_stems()
   hers = usable.group_by(stem => stem.variety).keys().sorted()
   counts = hers.map(name => Int(usable.count(it => it.variety == name and it.stage == class.stage)))
   for added in 0..class.stems {
@@ -108,6 +119,9 @@ test "each card asks for the fewest stems that would fill its class and the high
     asked = card.shortfall else continue
     (missing, variety) = fewest_possible(situation, situation.ranked[rank], cards[..rank])
     expect asked.missing == missing and asked.variety == variety
+
+    needs_none_alone = fewest_possible(situation, situation.ranked[rank], []).0 == 0
+    expect asked.is_outranked == needs_none_alone
   }
 }
 
@@ -135,6 +149,17 @@ test "the stems that a card asks for fill its class, and every higher vase stays
     later.cut(asked, situation.ranked[rank])
     higher = cards[..rank].count(it => not it.stems.is_empty())
     expect later.cards()[..higher + 1].all(it => not it.stems.is_empty())
+  }
+}
+
+test "ranking a short class first fills it just when its card says that would help" (seed: u32) {
+  set_time_limit(3m)
+  situation = drawn(seed, most_stems: 30, most_classes: 8)
+  for rank, card in situation.cards() {
+    asked = card.shortfall else continue
+    var later = copy situation
+    later.ranked.insert(0, later.ranked.remove(rank))
+    expect asked.is_outranked == (later.cards()[0].shortfall is none)
   }
 }
 
