@@ -46,6 +46,8 @@ pub fn class_to_manage(db: State, _: Staff, id: Str) -> Class {
 
 // The user's own bench, which starts out empty. Nobody may see another's, whatever their role.
 pub fn bench(db: State, user: User, show_id: Str) -> Bench {
+  claim if succeeds { identical(result, db.saved_bench(show_id, user.id)) }
+
   _ = show(db, show_id)
   stored = db.benches.get((show_id, user.id)) else return Bench {}
   own(user, stored) else panic("a bench is saved under its owner's id")
@@ -57,6 +59,17 @@ pub fn put_bench(edit db: State, user: User, show_id: Str, take changed: Bench) 
 
 // The user's own entries in a show, each with its class's id.
 pub fn own_entries(db: State, user: User, show_id: Str) -> List<(Text, Entry)> {
+  claim every (class_id, entry) in result {
+    db.entries.row((show_id, user.id, class_id)) is not none
+      and entry.stems == db.saved_vase((show_id, user.id, class_id))
+  }
+
+  claim every class_id: Text {
+    if db.entries.row((show_id, user.id, class_id)) is not none {
+      any found in result { found.0 == class_id }
+    }
+  }
+
   db.entries.all().under((show_id, user.id)).to_list().map(((key, stored)) => {
     (key.2, own(user, stored) else panic("an entry is saved under its owner's id"))
   })

@@ -17,11 +17,19 @@ pub data Bench {
   arranged: Map<Text, List<Int>> = Map(),
 } where every i, stem in stems { stem.number == i + 1 }
 
+pub spec fn are_apart(one: [Stem], other: [Stem]) -> Bool {
+  every a in one {
+    every b in other { a.number != b.number }
+  }
+}
+
+pub spec fn Bench.keeps(self, stem: Stem) -> Bool {
+  @stems.has(stem) and not @discarded.has(stem.number)
+}
+
 pub fn Bench.kept_stems(self) -> List<Stem> {
   claim result.all_distinct(stem => stem.number)
-  claim every stem: Stem {
-    result.has(stem) == (@stems.has(stem) and not @discarded.has(stem.number))
-  }
+  claim every stem: Stem { result.has(stem) == @keeps(stem) }
 
   @stems.filter(stem => not @discarded.has(stem.number))
 }
@@ -61,6 +69,9 @@ pub fn tidy(name: Str) -> Text {
 
 // A variety that she already has keeps its spelling and its color.
 pub fn Bench.add_stems(edit self, variety: Variety, color: Color, stage: Stage, count: Int) {
+  claim every stem in old @stems { @stems.has(stem) }
+  claim identical(self, Bench { ..old self, stems: @stems })
+
   like = @stems_of(variety).first() else Stem { number: 0, variety, color, stage }
   for _ in 0..count { @stems.push(Stem { ..like, number: @stems.size + 1, stage }) }
 }
@@ -78,6 +89,10 @@ pub fn Bench.set_discarded(edit self, number: Int, is_discarded: Bool) {
 
 // Giving one variety another's name merges the two.
 pub fn Bench.rename(edit self, from: Str, to: Variety, color: Color) {
+  spec renamed = (old self).stems_of(from) + (old self).stems_of(to)
+  claim every stem in old @stems { renamed.has(stem) or @stems.has(stem) }
+  claim identical(self, Bench { ..old self, stems: @stems })
+
   for stem in @stems_of(from) + @stems_of(to) {
     @stems[stem.number - 1] = Stem { ..stem, variety: to, color }
   }

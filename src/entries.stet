@@ -4,7 +4,7 @@ import server/backend { Now, User }
 import server/private_rows { Private }
 import ./access
 import ./plan { Proposal }
-import ./state { Class, Entry, State }
+import ./state { Class, Entry, EntryKey, State }
 import ./vases { EnteredVase }
 
 // `seen` is only compared, so what's saved is the server's own proposal.
@@ -30,7 +30,19 @@ export mutation enter(user: User, edit db: State, now: Now, seen: Seen<Proposal>
   }
 
   vases.save_bench(edit db, user, class.show_id, own)
-  db.entries.insert(key, Private(user.id, Entry { stems: proposal.stems, entered_at: now }))
+  add_entry(edit db, key, Entry { stems: proposal.stems, entered_at: now })
+}
+
+fn add_entry(edit db: State, key: EntryKey, entry: Entry) {
+  proved require db.has_entered_none_of(entry.stems, key.0, key.1)
+  claim identical(db.saved_vase(key), entry.stems)
+  claim every other: EntryKey {
+    other == key or identical(db.saved_vase(other), (old db).saved_vase(other))
+  }
+
+  claim if (old db).has_no_stem_in_two_entries() { db.has_no_stem_in_two_entries() }
+
+  db.entries.insert(key, Private(key.1, entry))
 }
 
 export mutation withdraw(user: User, edit db: State, seen: Seen<EnteredVase>) {

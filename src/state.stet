@@ -7,7 +7,7 @@ import server/saved_state
 import server/store
 import ../share/requirement { Requirement }
 import ../share/stem { Stem }
-import ./bench { Bench }
+import ./bench { Bench, are_apart }
 import ./roles { Role }
 
 // A form shows the message that follows each `where`.
@@ -126,6 +126,12 @@ pub State is saved_state.Stored {
 
     kept_closing = tx.keeps_rule("entries only come and go while a class is open", only_while_open)
     proved require kept_closing
+
+    // `invariants` guards these two. This proves that no change even tries to break them.
+    if not tx.skips_proof {
+      proved require if before.keeps_entered_stems() { after.keeps_entered_stems() }
+      proved require if before.has_no_stem_in_two_entries() { after.has_no_stem_in_two_entries() }
+    }
   }
 
   // These say how the rows agree with one another. A release also tests them on the rows that it
@@ -181,9 +187,48 @@ fn State.entered_stems(self, show_id: Str, grower_id: Str) -> List<Stem> {
   @entries.all().under((show_id, grower_id)).values().flat_map(stored => inside(stored).stems)
 }
 
-// Only this file's rules can call this, and all that they give out is a yes or a no.
+// Only this file's rules and specs can call this, and all that a rule gives out is a yes or a no.
 fn inside<T>(stored: Private<T>) -> read T {
   from stored
 
   stored.read(private_rows.read_as(stored.owner)) else panic("an owner can read their own row")
+}
+
+// ## What the claims say of the rows
+
+pub spec fn State.saved_bench(self, show_id: Text, grower_id: Text) -> Bench {
+  if @benches.row((show_id, grower_id)) is some(stored) { inside(stored) } else { Bench {} }
+}
+
+// The stems that are entered under this key, if any are.
+pub spec fn State.saved_vase(self, key: EntryKey) -> [Stem] {
+  if @entries.row(key) is some(stored) { inside(stored).stems } else { [] }
+}
+
+pub spec fn State.has_entered_none_of(self, stems: [Stem], show_id: Text, grower_id: Text) -> Bool {
+  every class_id: Text {
+    are_apart(stems, @saved_vase((show_id, grower_id, class_id)))
+  }
+}
+
+// Each entered stem is on its grower's bench just as it was entered, and isn't discarded.
+pub spec fn State.keeps_entered_stems(self) -> Bool {
+  every key: EntryKey {
+    every stem in @saved_vase(key) { @saved_bench(key.0, key.1).keeps(stem) }
+  }
+}
+
+// A stem is known by its show, its grower and its number.
+pub spec fn State.has_no_stem_in_two_entries(self) -> Bool {
+  every one: EntryKey {
+    every other: EntryKey {
+      if one.0 == other.0 and one.1 == other.1 and one.2 != other.2 {
+        are_apart(@saved_vase(one), @saved_vase(other))
+      }
+    }
+  }
+}
+
+pub proof fn a_new_store_keeps_the_rules() {
+  claim State {}.keeps_entered_stems() and State {}.has_no_stem_in_two_entries()
 }

@@ -87,6 +87,14 @@ export mutation correct_variety(
   typed = change.over(VarietyDetails { name: stem.variety, color: stem.color })
   name = tidy_name(typed.name, field: "name")
   check_not_entered(db, user, show_id, own.stems_of(stem.variety) + own.stems_of(name))
+
+  // For the proof that no change touches an entered stem, in state.stet.
+  prove every class_id: Text {
+    every entered in db.saved_vase((show_id, user.id, class_id)) {
+      not (own.stems_of(stem.variety) + own.stems_of(name)).has(entered)
+    }
+  }
+
   own.rename(stem.variety, name, typed.color)
   vases.save_bench(edit db, user, show_id, own)
   VarietyDetails { name, color: typed.color }
@@ -102,6 +110,8 @@ fn find_stem(own: Bench, number: Int) -> Stem {
 }
 
 fn check_not_entered(db: State, user: User, show_id: Str, stems: [Stem]) {
+  claim if succeeds { db.has_entered_none_of(stems, show_id, user.id) }
+
   for vase in vases.entered(db, user, show_id) {
     stem = vase.stems.first_where(it => stems.any(other => other.number == it.number)) else continue
     place = "Stem {stem.number} is entered in class {vase.class.details.number}."

@@ -2,7 +2,7 @@
 import server/backend { User }
 import ../share/stem { Stem }
 import ./access
-import ./bench { Bench }
+import ./bench { Bench, are_apart }
 import ./classes { ShownClass }
 import ./plan { PlannedVase }
 import ./ranking
@@ -54,14 +54,10 @@ pub fn spare(own: Bench, planned: [PlannedVase], done: [EnteredVase]) -> List<St
   plan.free_stems(own, planned.flat_map(vase => vase.stems) + done.flat_map(vase => vase.stems))
 }
 
-spec fn are_apart(one: [Stem], other: [Stem]) -> Bool {
-  every a in one {
-    every b in other { a.number != b.number }
-  }
-}
-
 // Her entries, in the order of their classes' numbers.
 pub fn entered(db: State, user: User, show_id: Str) -> List<EnteredVase> {
+  claim if succeeds { are_her_entries(result, db, show_id, user.id) }
+
   vases = access.own_entries(db, user, show_id).map(((class_id, entry)) => EnteredVase {
     class: ShownClass(class_id, access.published_class(db, class_id)),
     stems: entry.stems,
@@ -71,8 +67,33 @@ pub fn entered(db: State, user: User, show_id: Str) -> List<EnteredVase> {
   vases.sorted_by(vase => vase.class.details.number)
 }
 
+// Each of these is one of this grower's saved entries in this show, and none is left out.
+pub spec fn are_her_entries(
+  done: [EnteredVase],
+  db: State,
+  show_id: Text,
+  grower_id: Text,
+) -> Bool {
+  (every vase in done {
+    db.entries.row((show_id, grower_id, vase.class.id)) is not none
+      and vase.stems == db.saved_vase((show_id, grower_id, vase.class.id))
+  })
+    and every class_id: Text {
+      if db.entries.row((show_id, grower_id, class_id)) is not none {
+        any vase in done { vase.class.id == class_id }
+      }
+    }
+}
+
 // A proposal for each class that she has ranked and can still enter.
 pub fn proposals(db: State, user: User, show_id: Str, own: Bench) -> List<PlannedVase> {
+  claim if succeeds {
+    every proposal in result {
+      (every stem in proposal.stems { own.keeps(stem) })
+        and db.has_entered_none_of(proposal.stems, show_id, user.id)
+    }
+  }
+
   proposals_beside(db, own, entered(db, user, show_id))
 }
 
@@ -94,6 +115,17 @@ fn proposals_beside(db: State, own: Bench, done: [EnteredVase]) -> List<PlannedV
 // later plan can stay close to it. The plan from before the change counts too, since a secretary's
 // closing a class may have added to it.
 pub fn save_bench(edit db: State, user: User, show_id: Str, take changed: Bench) {
+  claim identical(db, State { ..old db, benches: db.benches })
+  claim if succeeds {
+    db.benches.differs_only_at(old db.benches, (show_id, user.id))
+  }
+
+  claim if succeeds { db.benches.row((show_id, user.id))?.owner == user.id }
+  claim if succeeds {
+    saved = db.saved_bench(show_id, user.id)
+    identical(saved, Bench { ..old changed, arranged: saved.arranged })
+  }
+
   remember_new(edit changed, proposals(db, user, show_id, access.bench(db, user, show_id)))
   planned = proposals(db, user, show_id, changed)
   remember_new(edit changed, planned)
@@ -102,6 +134,8 @@ pub fn save_bench(edit db: State, user: User, show_id: Str, take changed: Bench)
 }
 
 fn remember_new(edit own: Bench, planned: [PlannedVase]) {
+  claim identical(own, Bench { ..old own, arranged: own.arranged })
+
   for proposal in planned {
     if own.arranged_for(proposal.class.id).is_empty() {
       own.arrange(proposal.class.id, proposal.stems)
