@@ -1,5 +1,7 @@
 // What the server saves, and the rules that it follows. Rows are held in memory, and each change is
 // synced to a log on disk before the reply is sent.
+part entered_stems
+
 import time
 import server/members
 import server/private_rows { Private }
@@ -165,11 +167,18 @@ pub State is saved_state.Stored {
     checks.guard_rule("an entered stem is on its grower's bench, as it was entered", stems_hold)
 
     none_shared = entries.all_changes(before.entries, ((show_id, grower_id, _), _, _) => {
-      numbers = after.entered_stems(show_id, grower_id).map(stem => stem.number)
-      Set.of(numbers).size == numbers.size
+      after.has_separate_entries(show_id, grower_id)
     })
 
     checks.guard_rule("no stem is in two entries", none_shared)
+
+    // The proofs in `rules` need those two to hold when the server starts. The guards above see to
+    // that, but a proof can only follow a plain loop over the rows.
+    starts_well = before.entries.size() > 0 or after.has_only_sound_entries()
+    checks.guard_rule("the entries that the server starts with are sound", starts_well)
+    proved require if before.entries.size() == 0 and checks.have_passed() {
+      after.keeps_entered_stems() and after.has_no_stem_in_two_entries()
+    }
   }
 }
 
@@ -177,17 +186,7 @@ pub fn State.has_entries(self, class_id: Str) -> Bool {
   @entries.count_by(it => it.class, class_id) > 0
 }
 
-// Whether this grower's bench still has every stem that she has entered in this show.
-fn State.has_entered_stems(self, show_id: Str, grower_id: Str) -> Bool {
-  kept = @benches.get((show_id, grower_id)).map(stored => inside(stored).kept_stems()) else []
-  @entered_stems(show_id, grower_id).all(stem => kept.has(stem))
-}
-
-fn State.entered_stems(self, show_id: Str, grower_id: Str) -> List<Stem> {
-  @entries.all().under((show_id, grower_id)).values().flat_map(stored => inside(stored).stems)
-}
-
-// Only this file's rules and specs can call this, and all that a rule gives out is a yes or a no.
+// Only this module's rules and specs can call this, and all that a rule gives out is a yes or a no.
 fn inside<T>(stored: Private<T>) -> read T {
   from stored
 
@@ -203,32 +202,4 @@ pub spec fn State.saved_bench(self, show_id: Text, grower_id: Text) -> Bench {
 // The stems that are entered under this key, if any are.
 pub spec fn State.saved_vase(self, key: EntryKey) -> [Stem] {
   if @entries.row(key) is some(stored) { inside(stored).stems } else { [] }
-}
-
-pub spec fn State.has_entered_none_of(self, stems: [Stem], show_id: Text, grower_id: Text) -> Bool {
-  every class_id: Text {
-    are_apart(stems, @saved_vase((show_id, grower_id, class_id)))
-  }
-}
-
-// Each entered stem is on its grower's bench just as it was entered, and isn't discarded.
-pub spec fn State.keeps_entered_stems(self) -> Bool {
-  every key: EntryKey {
-    every stem in @saved_vase(key) { @saved_bench(key.0, key.1).keeps(stem) }
-  }
-}
-
-// A stem is known by its show, its grower and its number.
-pub spec fn State.has_no_stem_in_two_entries(self) -> Bool {
-  every one: EntryKey {
-    every other: EntryKey {
-      if one.0 == other.0 and one.1 == other.1 and one.2 != other.2 {
-        are_apart(@saved_vase(one), @saved_vase(other))
-      }
-    }
-  }
-}
-
-pub proof fn a_new_store_keeps_the_rules() {
-  claim State {}.keeps_entered_stems() and State {}.has_no_stem_in_two_entries()
 }

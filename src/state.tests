@@ -125,3 +125,22 @@ test "an entered stem is on its grower's bench, as it was entered" {
 test "no stem is in two entries" {
   expect broken_rule("ann", db => put_entry(edit db, "open", [2, 3])) == "no stem is in two entries"
 }
+
+// The two guards above always refuse such rows first, so this asks the start's own check.
+test "the entries that the server starts with are sound" {
+  var rows = sample_state()
+  put_entry(edit rows, "open", [3, 4])
+  expect rows.has_only_sound_entries()
+  put_entry(edit rows, "open", each([2, 3], [4, 5], [3, 3]))
+  expect not rows.has_only_sound_entries()
+}
+
+test "another grower's stem, or one at another show, may have an entered stem's number" {
+  (show_id, grower_id) = each(("summer", "anna"), ("summer", "an"), ("autumn", "ann"))
+  var before = sample_state()
+  before.classes.put("open", Class { ..pair_class(1, :open), show_id })
+  before.benches.put((show_id, grower_id), Private(grower_id, anns_bench()))
+  entry = Private(grower_id, Entry { stems: [peace(1), peace(2)], entered_at: Moment.epoch() })
+  expect broken_rule(grower_id, before, db => db.entries.put((show_id, grower_id, "open"), entry))
+    is none
+}
