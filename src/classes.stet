@@ -21,6 +21,10 @@ pub fn ShownClass.new(id: Str, class: Class) -> ShownClass {
   ShownClass { id, details: ClassDetails(class), status: class.status, revision: class.revision }
 }
 
+pub spec fn ShownClass.has_saved_requirement(self, db: State) -> Bool {
+  db.classes.row(@id) is some(saved) and saved.requirement == @details.requirement
+}
+
 fn in_order(classes: [(Text, Class)]) -> List<ShownClass> {
   classes.map(((id, class)) => ShownClass(id, class)).sorted_by(class => class.details.number)
 }

@@ -9,6 +9,16 @@ import ./vases { EnteredVase }
 
 // `seen` is only compared, so what's saved is the server's own proposal.
 export mutation enter(user: User, edit db: State, now: Now, seen: Seen<Proposal>) {
+  spec shown = seen.value
+
+  // What's entered is the vase that she saw, in the class as she saw it, and nothing else.
+  claim if succeeds {
+    db.classes.row(shown.class.id) is some(saved)
+      and saved.requirement == shown.class.details.requirement
+      and db.saved_vase((saved.show_id, user.id, shown.class.id)) == shown.stems
+      and db.entries.differs_only_at(old db.entries, (saved.show_id, user.id, shown.class.id))
+  }
+
   class_id = seen.value.class.id
   class = access.published_class(db, class_id)
   check_is_open(class, "your vase wasn't entered")
@@ -46,6 +56,16 @@ fn add_entry(edit db: State, key: EntryKey, entry: Entry) {
 }
 
 export mutation withdraw(user: User, edit db: State, seen: Seen<EnteredVase>) {
+  spec shown = seen.value
+
+  // What's withdrawn is the vase that she saw, and nothing else.
+  claim if succeeds {
+    db.classes.row(shown.class.id) is some(saved)
+      and (old db).saved_vase((saved.show_id, user.id, shown.class.id)) == shown.stems
+      and db.entries.row((saved.show_id, user.id, shown.class.id)) is none
+      and db.entries.differs_only_at(old db.entries, (saved.show_id, user.id, shown.class.id))
+  }
+
   class_id = seen.value.class.id
   class = access.published_class(db, class_id)
   entered = vases.entered(db, user, class.show_id)

@@ -88,6 +88,10 @@ pub spec fn are_her_entries(
 // A proposal for each class that she has ranked and can still enter.
 pub fn proposals(db: State, user: User, show_id: Str, own: Bench) -> List<PlannedVase> {
   claim if succeeds {
+    every proposal in result { proposal.class.has_saved_requirement(db) }
+  }
+
+  claim if succeeds {
     every proposal in result {
       (every stem in proposal.stems { own.keeps(stem) })
         and db.has_entered_none_of(proposal.stems, show_id, user.id)
