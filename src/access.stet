@@ -54,6 +54,12 @@ pub fn bench(db: State, user: User, show_id: Str) -> Bench {
 }
 
 pub fn put_bench(edit db: State, user: User, show_id: Str, take changed: Bench) {
+  claim identical(db.saved_bench(show_id, user.id), changed)
+  claim if (old db).keeps_entered_stems()
+      and (old db).loses_no_entered_stem(changed, show_id, user.id) {
+    db.keeps_entered_stems()
+  }
+
   db.benches.put((show_id, user.id), Private(user.id, changed))
 }
 

@@ -10,9 +10,23 @@ pub spec fn State.has_entered_none_of(self, stems: [Stem], show_id: Text, grower
 }
 
 // Each entered stem is on its grower's bench just as it was entered, and isn't discarded.
-spec fn State.keeps_entered_stems(self) -> Bool {
+pub spec fn State.keeps_entered_stems(self) -> Bool {
   every key: EntryKey {
     every stem in @saved_vase(key) { @saved_bench(key.0, key.1).keeps(stem) }
+  }
+}
+
+// Whether `changed` keeps each entered stem that her saved bench does.
+pub spec fn State.loses_no_entered_stem(
+  self,
+  changed: Bench,
+  show_id: Text,
+  grower_id: Text,
+) -> Bool {
+  every class_id: Text {
+    every stem in @saved_vase((show_id, grower_id, class_id)) {
+      if @saved_bench(show_id, grower_id).keeps(stem) { changed.keeps(stem) }
+    }
   }
 }
 

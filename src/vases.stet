@@ -5,6 +5,7 @@ import ./access
 import ./bench { Bench, are_apart }
 import ./classes { ShownClass }
 import ./plan { PlannedVase }
+import ./planner
 import ./ranking
 import ./shortfall
 import ./state { State }
@@ -40,18 +41,90 @@ fn morning_for(db: State, user: User, show_id: Str) -> Morning {
     }
   }
 
+  claim if succeeds { are_her_entries(result.entered, db, show_id, user.id) }
+
+  // There's a card for each open class that she has ranked and not entered, in her order.
+  claim if succeeds {
+    result.proposals.map(proposal => proposal.class.id) == waiting_classes(db, show_id, user.id)
+  }
+
+  claim if succeeds {
+    every proposal in result.proposals { proposal.class.has_saved_requirement(db) }
+  }
+
+  // A class goes without only if no vase for it could be made of what the higher ones leave.
+  claim if succeeds {
+    every rank, proposal in result.proposals {
+      planner.is_fair_share(
+        proposal.stems,
+        proposal.class.details.requirement,
+        free_in_store(db, show_id, user.id),
+        higher: result.proposals[..rank].map(other => other.stems),
+      )
+    }
+  }
+
+  // Just the empty vases have a shortfall.
+  claim if succeeds {
+    every proposal in result.proposals {
+      (proposal.shortfall is not none) == proposal.stems.is_empty()
+    }
+  }
+
+  // "Or to rank this class higher" is said just when her free stems could fill that class alone.
+  claim if succeeds {
+    every proposal in result.proposals {
+      if proposal.shortfall is some(card) {
+        card.suits(proposal.class.details.requirement, free_in_store(db, show_id, user.id))
+      }
+    }
+  }
+
   (own, done) = (access.bench(db, user, show_id), entered(db, user, show_id))
   planned = proposals_beside(db, own, done)
+  cards = plan.explain(own, stems_in(done), planned)
+  proof her_entries_leave_the_free_stems(db, show_id, user.id, done, stems_in(done))
+  prove every id: Text {
+    has_entry(done, id) == (db.entries.row((show_id, user.id, id)) is not none)
+  }
+
+  prove own.ranking.filter(id => is_waiting(db, done, id)) == waiting_classes(db, show_id, user.id)
+  prove cards.map(card => card.class.id) == planned.map(vase => vase.class.id)
+  prove every rank in 0..cards.size {
+    identical(cards[..rank].map(card => card.stems), planned[..rank].map(vase => vase.stems))
+  }
+
   Morning {
-    proposals: plan.explain(own, done.flat_map(vase => vase.stems), planned),
+    proposals: cards,
     entered: done,
-    missed: not_entered(db, own, done).filter(class => class.status is :closed),
+    missed: missed(db, own, done),
     spare: spare(own, planned, done),
   }
 }
 
+// The ids in her saved ranking whose classes are open, and have no entry of hers.
+spec fn waiting_classes(db: State, show_id: Text, grower_id: Text) -> [Text] {
+  db.saved_bench(show_id, grower_id).ranking.filter(id => {
+    db.classes.row(id)?.status == :open and db.entries.row((show_id, grower_id, id)) is none
+  })
+}
+
+// Her saved stems that are neither discarded nor in any saved entry.
+spec fn free_in_store(db: State, show_id: Text, grower_id: Text) -> [Stem] {
+  kept = db.saved_bench(show_id, grower_id).kept_stems()
+  kept.filter(stem => db.has_entered_none_of([stem], show_id, grower_id))
+}
+
 pub fn spare(own: Bench, planned: [PlannedVase], done: [EnteredVase]) -> List<Stem> {
-  plan.free_stems(own, planned.flat_map(vase => vase.stems) + done.flat_map(vase => vase.stems))
+  plan.free_stems(own, planned.flat_map(vase => vase.stems) + stems_in(done))
+}
+
+fn stems_in(done: [EnteredVase]) -> List<Stem> {
+  claim every stem: Stem {
+    result.has(stem) == any vase in done { vase.stems.has(stem) }
+  }
+
+  done.flat_map(vase => vase.stems)
 }
 
 // Her entries, in the order of their classes' numbers.
@@ -102,17 +175,23 @@ pub fn proposals(db: State, user: User, show_id: Str, own: Bench) -> List<Planne
 }
 
 fn proposals_beside(db: State, own: Bench, done: [EnteredVase]) -> List<PlannedVase> {
+  claim result.map(proposal => proposal.class.id)
+    == own.ranking.filter(id => is_waiting(db, done, id))
+  claim every proposal in result { proposal.class.has_saved_requirement(db) }
+  claim every rank, proposal in result {
+    planner.is_fair_share(
+      proposal.stems,
+      proposal.class.details.requirement,
+      plan.free_stems(own, stems_in(done)),
+      higher: result[..rank].map(other => other.stems),
+    )
+  }
+
   claim every proposal in result {
     every vase in done { are_apart(proposal.stems, vase.stems) }
   }
 
-  wanted = not_entered(db, own, done).filter(class => class.status is :open)
-  entered_stems = done.flat_map(vase => vase.stems)
-  prove every vase in done {
-    every stem in vase.stems { entered_stems.has(stem) }
-  }
-
-  plan.proposals(own, entered_stems, wanted)
+  plan.proposals(own, stems_in(done), still_open(db, own, done))
 }
 
 // Saves a change to her bench, and remembers each vase that she may have been shown, so that a
@@ -128,6 +207,12 @@ pub fn save_bench(edit db: State, user: User, show_id: Str, take changed: Bench)
   claim if succeeds {
     saved = db.saved_bench(show_id, user.id)
     identical(saved, Bench { ..old changed, arranged: saved.arranged })
+  }
+
+  claim if succeeds
+      and (old db).keeps_entered_stems()
+      and (old db).loses_no_entered_stem(old changed, show_id, user.id) {
+    db.keeps_entered_stems()
   }
 
   remember_new(edit changed, proposals(db, user, show_id, access.bench(db, user, show_id)))
@@ -147,6 +232,55 @@ fn remember_new(edit own: Bench, planned: [PlannedVase]) {
   }
 }
 
-fn not_entered(db: State, own: Bench, done: [EnteredVase]) -> List<ShownClass> {
-  ranking.ranked_classes(db, own).filter(class => not done.any(vase => vase.class.id == class.id))
+fn missed(db: State, own: Bench, done: [EnteredVase]) -> List<ShownClass> {
+  ranked = ranking.ranked_classes(db, own)
+  ranked.filter(class => class.status is :closed and not has_entry(done, class.id))
+}
+
+fn has_entry(done: [EnteredVase], class_id: Str) -> Bool {
+  done.any(vase => vase.class.id == class_id)
+}
+
+fn still_open(db: State, own: Bench, done: [EnteredVase]) -> List<ShownClass> {
+  claim result.map(class => class.id) == own.ranking.filter(id => is_waiting(db, done, id))
+  claim every class in result { class.has_saved_requirement(db) }
+
+  own.ranking.filter_map(id => {
+    class = try access.find_published_class(db, id)
+    if class.status is not :open or has_entry(done, id) { return none }
+    ShownClass(id, class)
+  })
+}
+
+spec fn is_waiting(db: State, done: [EnteredVase], class_id: Text) -> Bool {
+  db.classes.row(class_id)?.status == :open and not has_entry(done, class_id)
+}
+
+proof fn her_entries_leave_the_free_stems(
+  db: State,
+  show_id: Text,
+  grower_id: Text,
+  done: [EnteredVase],
+  stems: List<Stem>,
+) {
+  require are_her_entries(done, db, show_id, grower_id)
+  require every stem: Stem {
+    stems.has(stem) == any vase in done { vase.stems.has(stem) }
+  }
+
+  claim identical(
+    plan.free_stems(db.saved_bench(show_id, grower_id), stems),
+    free_in_store(db, show_id, grower_id),
+  )
+
+  prove every stem: Stem {
+    db.has_entered_none_of([stem], show_id, grower_id)
+      == (not stems.any(other => other.number == stem.number))
+  }
+
+  filter_same(
+    db.saved_bench(show_id, grower_id).kept_stems(),
+    stem => db.has_entered_none_of([stem], show_id, grower_id),
+    stem => not stems.any(other => other.number == stem.number),
+  )
 }
