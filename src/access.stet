@@ -76,7 +76,16 @@ pub fn own_entries(db: State, user: User, show_id: Str) -> List<(Text, Entry)> {
     }
   }
 
-  db.entries.all().under((show_id, user.id)).to_list().map(((key, stored)) => {
+  claim every (class_id, entry) in result {
+    identical(db.saved_entry((show_id, user.id, class_id)), some(entry))
+  }
+
+  claim every i in 1..result.size { result[i - 1].0 < result[i].0 }
+
+  rows = db.entries.all().under((show_id, user.id)).to_list()
+  prove every row in rows { row.0.0 == show_id and row.0.1 == user.id }
+  prove every i in 1..rows.size { rows[i - 1].0 < rows[i].0 }
+  rows.map(((key, stored)) => {
     (key.2, own(user, stored) else panic("an entry is saved under its owner's id"))
   })
 }

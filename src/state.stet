@@ -199,6 +199,10 @@ pub spec fn State.saved_bench(self, show_id: Text, grower_id: Text) -> Bench {
   if @benches.row((show_id, grower_id)) is some(stored) { inside(stored) } else { Bench {} }
 }
 
+pub spec fn State.saved_entry(self, key: EntryKey) -> Entry? {
+  if @entries.row(key) is some(stored) { inside(stored) } else { none }
+}
+
 // The stems that are entered under this key, if any are.
 pub spec fn State.saved_vase(self, key: EntryKey) -> [Stem] {
   if @entries.row(key) is some(stored) { inside(stored).stems } else { [] }

@@ -4,8 +4,9 @@ import server/backend { User }
 import ../share/stem { Color, Stage, Stem, Variety }
 import ./access
 import ./bench { Bench, max_stems }
+import ./plan { PlannedVase }
 import ./state { State }
-import ./vases
+import ./vases { EnteredVase }
 
 pub type Bunch = Int where 1 <= it <= 50, "Add 1 to 50 stems at a time."
 pub data VarietyDetails { name: Variety, color: Color }
@@ -17,12 +18,16 @@ pub data Stems { kept: List<PlacedStem>, discarded: List<Stem> }
 
 export query mine(user: User, db: State, show_id: Text) -> Stems {
   own = access.bench(db, user, show_id)
+  with_places(own, vases.proposals(db, user, show_id, own), vases.entered(db, user, show_id))
+}
+
+fn with_places(own: Bench, planned: [PlannedVase], done: [EnteredVase]) -> Stems {
   var places = Map<Int, Place>()
-  for vase in vases.proposals(db, user, show_id, own) {
+  for vase in planned {
     for stem in vase.stems { places[stem.number] = :proposed(vase.class.details.number) }
   }
 
-  for vase in vases.entered(db, user, show_id) {
+  for vase in done {
     for stem in vase.stems { places[stem.number] = :entered(vase.class.details.number) }
   }
 

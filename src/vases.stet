@@ -174,7 +174,7 @@ pub fn proposals(db: State, user: User, show_id: Str, own: Bench) -> List<Planne
   proposals_beside(db, own, entered(db, user, show_id))
 }
 
-fn proposals_beside(db: State, own: Bench, done: [EnteredVase]) -> List<PlannedVase> {
+pub fn proposals_beside(db: State, own: Bench, done: [EnteredVase]) -> List<PlannedVase> {
   claim result.map(proposal => proposal.class.id)
     == own.ranking.filter(id => is_waiting(db, done, id))
   claim every proposal in result { proposal.class.has_saved_requirement(db) }
@@ -232,7 +232,7 @@ fn remember_new(edit own: Bench, planned: [PlannedVase]) {
   }
 }
 
-fn missed(db: State, own: Bench, done: [EnteredVase]) -> List<ShownClass> {
+pub fn missed(db: State, own: Bench, done: [EnteredVase]) -> List<ShownClass> {
   ranked = ranking.ranked_classes(db, own)
   ranked.filter(class => class.status is :closed and not has_entry(done, class.id))
 }
