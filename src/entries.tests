@@ -1,10 +1,9 @@
 import calls { Edit, ExportCall }
-import tasks
 import test_tabs { css }
 import server/scenarios { becomes_true, kill, start, wait }
 import ./choosing
 import ./classes { ClassDetails, Office }
-import ./main { play }
+import ./main { each_order, play, race }
 import ./ranking { rank }
 import ./stems { Grower, VarietyDetails }
 import ./vases { ann_with_two_vases, proposed, tags_in }
@@ -173,19 +172,68 @@ test "a class with an entry can be renamed, but not changed or removed" with sce
   })
 }
 
+// Her phone showed stem 1 in the pair, and after a change of ranking, her laptop in the trio.
+fn calls_from_two_devices() -> (Grower, List<ExportCall<()>>) {
+  (ann, pair, trio) = ann_with_two_vases(Office())
+  ann.discard(3)
+  on_phone = entering(ann, pair)
+  ann.client.send(Server.ranking.move(trio, pair))
+  (ann, [on_phone, entering(ann, trio), Server.ranking.move(trio, none)])
+}
+
 test "two devices that were each shown a stem in a different vase can't both enter it"
     with scenarios {
+  set_time_limit(3m)
+  order = each_order(3)
   play(() => {
-    (ann, pair, trio) = ann_with_two_vases(Office())
-    ann.discard(3)
-    on_phone = entering(ann, pair)
-    ann.client.send(Server.ranking.move(trio, pair))
-    racing = [on_phone, entering(ann, trio), Server.ranking.move(trio, none)]
+    (ann, racing) = calls_from_two_devices()
     simulate(only: [], () => {
-      replies = tasks.map_index(3, i => ann.client.post_call(racing[i]))
+      replies = race(order, i => ann.client.post_call(racing[i]))
       expect replies.all(reply => reply.status() < 500)
       expect entered(ann).size == replies[..2].count(reply => reply.status() == 200) <= 1
     })
+  })
+}
+
+test "in every order of those calls, a vase is entered just if it's still the proposed one"
+    with scenarios {
+  // 0 enters the pair, 1 enters the trio, and 2 ranks the pair first again.
+  (order, expected): (List<Int>, List<List<Int>>) = each(
+    ([0, 1, 2], [[1, 4, 5]]),
+    ([1, 0, 2], [[1, 4, 5]]),
+    ([1, 2, 0], [[1, 4, 5]]),
+    ([0, 2, 1], []),
+    ([2, 0, 1], [[1, 2]]),
+    ([2, 1, 0], [[1, 2]]),
+  )
+  play(() => {
+    (ann, racing) = calls_from_two_devices()
+    for i in order { expect ann.client.post_call(racing[i]).status() < 500 }
+    expect entered_numbers(ann) == expected
+  })
+}
+
+test "when an entry races a regrade and a discard of its stems, either it or they are refused"
+    with scenarios {
+  set_time_limit(3m)
+  order = each_order(3)
+  play(() => {
+    (ann, pair, _) = ann_with_two_vases(Office())
+    racing = [
+      entering(ann, pair),
+      Server.stems.regrade(ann.show_id, 1, :blown),
+      Server.stems.set_discarded(ann.show_id, 2, true),
+    ]
+
+    replies = simulate(only: [], () => race(order, i => ann.client.post_call(racing[i])))
+    statuses = replies.map(reply => reply.status())
+    grades = ann.stems().filter(stem => stem.number <= 2).map(stem => stem.stage)
+    if entered(ann).is_empty() {
+      expect statuses == [400, 200, 200] and grades == [:blown]
+    } else {
+      expect statuses == [200, 400, 400] and grades == [:perfect, :perfect]
+      expect entered_numbers(ann) == [[1, 2]]
+    }
   })
 }
 

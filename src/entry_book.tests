@@ -1,10 +1,9 @@
-import calls { Seen }
-import tasks
+import calls { ExportCall, Seen }
 import test_tabs { css }
-import server/scenarios { becomes_true, wait }
+import server/scenarios { TestClient, becomes_true, wait }
 import ./classes { Office }
 import ./entries { enter_vase, entering }
-import ./main { play }
+import ./main { each_order, play, race }
 import ./ranking { rank }
 import ./stems { Grower }
 import ./vases { ann_with_two_vases }
@@ -47,24 +46,32 @@ test "a grower can't open the entries or the schedule" with scenarios, test_tabs
   })
 }
 
+const names: List<Text> = ["ann", "bo", "cy"]
+
+// Each grower's call to enter class 1, and then the secretary's to close it. None is sent yet.
+fn growers_and_close(office: Office) -> List<(TestClient, ExportCall<()>)> {
+  class_id = office.publish(1, 1, :perfect, :matching)
+  var racers = names.map(name => {
+    grower = Grower(name, office)
+    grower.cut(1, "Peace")
+    rank(grower, [class_id])
+    (grower.client, entering(grower, class_id))
+  })
+
+  closing = Server.classes.set_status(Seen.of([office.class(class_id)].list()), :closed)
+  racers.push((office.secretary, closing))
+  racers
+}
+
 test "when growers race the secretary's Close, she sees just the entries that were accepted"
     with scenarios {
+  set_time_limit(3m)
+  order = each_order(4)
   play(() => {
     office = Office()
-    class_id = office.publish(1, 1, :perfect, :matching)
-    names: List<Text> = ["ann", "bo", "cy"]
-    var racers = names.map(name => {
-      grower = Grower(name, office)
-      grower.cut(1, "Peace")
-      rank(grower, [class_id])
-      (grower.client, entering(grower, class_id))
-    })
-
-    closing = Server.classes.set_status(Seen.of([office.class(class_id)].list()), :closed)
-    racers.push((office.secretary, closing))
-
+    racers = growers_and_close(office)
     simulate(only: [], () => {
-      replies = tasks.map_index(racers.size, i => racers[i].0.post_call(racers[i].1))
+      replies = race(order, i => racers[i].0.post_call(racers[i].1))
       book = office.secretary.send(Server.entry_book.by_class(office.show_id))
       expect book[0].class.status is :closed
       for i, name in names {
@@ -73,5 +80,27 @@ test "when growers race the secretary's Close, she sees just the entries that we
         expect is_entered or replies[i].contains("The secretary has closed class 1")
       }
     })
+  })
+}
+
+// A simulation only samples the orders. Changes take effect one at a time, so this tries all 24.
+test "in every order of three entries and a Close, just those before the Close are accepted"
+    with scenarios {
+  set_time_limit(3m)
+  order = each_order(4)
+  play(() => {
+    office = Office()
+    racers = growers_and_close(office)
+    for at, racer in order {
+      reply = racers[racer].0.post_call(racers[racer].1)
+      is_late = order[..at].has(3)
+      expect (reply.status() == 200) == (not is_late)
+      expect reply.contains("The secretary has closed class 1") == is_late
+      wait(1s)  // The book goes by the time of each entry.
+    }
+
+    book = office.secretary.send(Server.entry_book.by_class(office.show_id))
+    in_time = order[..order.find(3) else panic("the Close is in every order")]
+    expect book[0].entries.map(entry => entry.grower) == in_time.map(racer => names[racer])
   })
 }
