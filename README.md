@@ -14,30 +14,43 @@ Sign in as that admin, add a show, and draft and publish its classes. Anyone can
 NOTES.md has the rules, and what was decided where SPEC.md is silent.
 
 ## How sure each rule is
-**Proved of every plan:**
-- No stem is in two proposed vases, or in both a proposed vase and one of the entries that are shown with it. Finding her entries in the store is only tested.
-- Every proposed vase has the number of stems, the stage and the matching or different varieties that its class calls for. It has no discarded or blown stem. Varieties are compared by their saved names, and that two ways of typing one get the same name is only tested.
-- A class goes without only if the stems that her entries and her higher vases leave can't fill it. That the planner is given her open classes in her order is only tested.
+The proofs take it that Stet's store works as it says, and that signing in finds the right person. They say nothing of a call that panics.
 
-**Proved of every change to the saved data,** given that Stet's store works as it says:
+**Proved of the vases that a grower is sent,** from the saved rows to the reply (src/vases.stet):
+- She's sent all of her entries in the show. She has a card for each open class that she has ranked and not entered, in her order.
+- No stem is in two proposed vases, or in both a proposed vase and one of her entries.
+- Every proposed vase has the number of stems, the stage and the matching or different varieties that its class calls for. Its stems are hers, and none is discarded or blown. Varieties are compared by their saved names, and that two ways of typing one get the same name is only tested.
+- A class goes without only if the stems that her entries and her higher vases leave can't fill it.
+- A card asks for more stems exactly when its vase has none, and never for more than a whole vase. It names a variety only for a matching class, and only one of hers.
+- A card is marked "or to rank this class higher" exactly when her free stems could fill that class alone, and a plan that has the class first then does fill it.
+
+**Proved of every change to the saved data,** and checked on every save as well (src/state.stet):
+- No stem is in two entries, and an entered stem isn't regraded, renamed or discarded. A start tests rows that another build saved, and it's proved that rows which pass keep these two rules.
 - An entry is only made or withdrawn while its class is open, and only by its grower. It's never edited.
 - An entry meets its class's requirement, and a class that has entries keeps its requirement and isn't removed. Entering tests the vase once more before saving it, and the proof rests on that.
 - Only its grower changes her stems and her ranking, and only a secretary changes shows and classes.
 
-**Checked on every save, and not proved:** no stem is in two entries, and an entered stem isn't regraded, renamed or discarded.
+**Proved of entering and withdrawing** (src/entries.stet): what's saved or removed is the vase that her page says she saw, and no other entry changes. An entry's class still calls for what she saw. That the page sends the vase which it showed is only tested.
+
+**Proved of the queries about shows** (src/privacy.stet):
+- Other people's stems, rankings, vases and entries make no difference to the shows, vases, stems, ranking or replans that a grower is sent, or to how those queries are refused.
+- Nobody's unentered stems, ranking or proposed vases make any difference to the secretary's entry book or schedule.
+- That covers just the queries which that file lists. It leaves out mutations, the queries about accounts, how long a reply takes, and when a page is told to refresh.
 
 **Only tested:**
-- Nobody learns of another's stems or ranking, and only secretaries learn of entries. The compiler lets just three functions open those rows, and tests compare an outsider's replies with a secret and without it.
+- A mutation's reply or refusal tells nobody of another's stems or ranking, and tells only secretaries of entries. The compiler lets just three functions open those rows, and tests compare an outsider's replies with a secret and without it.
+- A grower can't open the entry book, and the book leaves out stems' numbers.
 - The plan fills the best classes that any plan could. That's compared with trying every plan, on small benches. The search is bounded, so on a very large bench it may miss a way to fit in a lower class.
-- A short vase's card asks for the fewest stems that would do, and names the right variety. That's compared with trying every way to fill the vases, on small benches. The limit is below.
+- The stems that a short vase's card asks for are enough, are the fewest that would do, and are of the right variety. That's compared with trying every way to fill the vases, on small benches, both fresh and after a regrade. The limit is below.
+- Adding, regrading and ranking save what she asked for, and her spare stems and missed classes are listed rightly.
 - A replan moves few stems, though not always the fewest, and she's told of each move.
-- A vase that's right is accepted, once, through lost replies, races and crashes.
+- A fair request isn't refused. A vase that's right is accepted, once, through lost replies, races and crashes. Each race is started in every order of its calls, and from each start the simulator samples about 15 orders of the server's tasks.
 - Everything about the page and about accounts.
 
 **The limit on a card's number.** It's the fewest unless a search gives up. Each search has at most 200,000 steps, and all of a plan's cards share 20 million. What uses them up is many classes at one stage, and matching ones most of all. In a trial by hand against an exhaustive search, every card was exact on 4,000 drawn benches of up to 60 stems and 15 classes at one stage. With 20 classes, 2 benches in 2,000 had a card that wasn't. Past the limit, the number may be too high, or the variety not the first, but the number is never too low: there's always a way to fill the vases with those stems. The planner's own search is bounded too, so on such a bench it may miss that way. With 400 stems and 100 classes, it did about one time in nine.
 
 ## Finding your way
-- src/state.stet has the saved data and its rules, and src/access.stet says who may see what.
+- src/state.stet has the saved data and its rules, with those about entered stems in entered_stems.stet. access.stet says who may see what, and privacy.stet proves that the queries keep to it.
 - A plan is never saved, but is worked out for each query, by src/plan.stet. lookahead.stet suggests vases, with the help of division.stet and settling.stet. planner.stet and filling.stet, which are proved, decide. shortfall.stet works out what a short vase's card asks for.
 - The other files in src/ export what the screens in site/src/ call, and share/ has the types that both sides use.
 - After a change to the saved types, run `stet accept`. `stet release` writes the server, with the page in it, to out/.
