@@ -51,6 +51,23 @@ test "a vase that a closing class made possible is followed too" with scenarios 
   })
 }
 
+test "she's told when one closing class gives her a vase, and when the next one changes it"
+    with scenarios, test_tabs {
+  play(() => {
+    office = Office()
+    ids = [1, 2, 3].map(number => office.publish(number, 2, :perfect, :matching))
+    ann = Grower("ann", office)
+    for variety in ["Peace", "Elina"] { ann.cut(2, variety) }
+    rank(ann, ids)
+    office.set_status(ids[1], :closed)
+    expect proposed(ann) == [(1, [1, 2]), (3, [3, 4])]
+
+    office.set_status(ids[0], :closed)
+    expect proposed(ann) == [(3, [1, 2])]
+    expect ann.open("").texts(css(".replanned li")) == ["Class 3: put in Peace #1 and Peace #2."]
+  })
+}
+
 test "she's told when a reopened class takes back its stems" with scenarios {
   play(() => {
     office = Office()
