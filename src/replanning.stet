@@ -27,6 +27,22 @@ export mutation confirm(user: User, edit db: State, show_id: Text, seen: Seen<Li
 }
 
 fn changes_in(own: Bench, planned: [PlannedVase]) -> List<Change> {
+  // She's told to put in each proposed stem that isn't on record as being in its vase already.
+  claim every vase in planned {
+    every stem in vase.stems {
+      own.arranged_for(vase.class.id).has(stem)
+        or any change in result { change.class == vase.class and change.put_in.has(stem) }
+    }
+  }
+
+  // She's told to take out each stem that's on record as being in a vase where it isn't proposed.
+  claim every vase in planned {
+    every stem in own.arranged_for(vase.class.id) {
+      vase.stems.has(stem)
+        or any change in result { change.class == vase.class and change.take_out.has(stem) }
+    }
+  }
+
   planned.filter_map(proposal => {
     arranged = own.arranged_for(proposal.class.id)
     if arranged.is_empty() { return none }

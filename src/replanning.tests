@@ -1,4 +1,5 @@
 import calls { Edit }
+import random
 import test_tabs { css }
 import server/scenarios { becomes_true }
 import ./classes { Office }
@@ -111,4 +112,97 @@ test "she can't confirm a replan that she hasn't seen, and entering a vase settl
     enter_vase(ann, pair)
     expect changes_for(ann).is_empty()
   })
+}
+
+// ## A grower who does just as she's told
+
+// By class id, the numbers of the stems that are really standing in each of her vases.
+data Trestle { vases: Map<Text, List<Int>> = Map() }
+
+fn Trestle.holding(self, class_id: Str) -> List<Int> { (@vases.get(class_id) else []).sorted() }
+
+fn Trestle.take_out(edit self, class_id: Str, stems: [Stem]) {
+  for stem in stems {
+    expect @holding(class_id).has(stem.number)
+    @vases[class_id].retain(number => number != stem.number)
+  }
+}
+
+// She fetches each stem from wherever it is.
+fn Trestle.put_in(edit self, class_id: Str, stems: [Stem]) {
+  for stem in stems {
+    expect not @holding(class_id).has(stem.number)
+    for id in @vases.keys() { @vases[id].retain(number => number != stem.number) }
+    @vases.get_or_insert(class_id, []).push(stem.number)
+  }
+}
+
+// She follows the notice, and fills any vase that's still empty as its card shows. She never looks
+// at the cards of the others, so the notice has to be enough to keep those right.
+fn Trestle.follow(edit self, grower: Grower) {
+  told = changes_for(grower)
+  for change in told { @take_out(change.class.id, change.take_out) }
+  for change in told { @put_in(change.class.id, change.put_in) }
+  if not told.is_empty() {
+    grower.client.send(Server.replanning.confirm(grower.show_id, Seen.of(told)))
+  }
+
+  cards = grower.client.send(Server.vases.morning(grower.show_id)).proposals
+  for card in cards {
+    if @holding(card.class.id).is_empty() { @put_in(card.class.id, card.stems) }
+  }
+
+  for card in cards {
+    expect @holding(card.class.id) == card.stems.map(stem => stem.number)
+  }
+}
+
+type Event = cut | regrade | rank_last | enter | withdraw | close | resize
+
+// The secretary's changes come up more often, since it's a run of those that's hard to follow.
+const events: List<Event> = Event.all.list() + [:close, :close, :resize, :resize]
+
+test "whoever changes the plan, a grower who follows the notices has the vases on her cards"
+    with scenarios {
+  set_time_limit(5m)
+  seed = each(0..60)
+  play(() => {
+    var rng = random.new(seed), trestle = Trestle {}
+    office = Office()
+    ids = [1, 2, 3, 4, 5].map(number => office.publish(number, 2, :perfect, :matching))
+    ann = Grower("ann", office)
+    for (count, variety) in [(3, "Peace"), (3, "Elina")] { ann.cut(count, variety) }
+    rank(ann, ids)
+    trestle.follow(ann)
+
+    for _ in 0..12 {
+      (event, id) = (events[rng.below(events.size)], ids[rng.below(ids.size)])
+      bring_about(event, id, rng.below(6), ann, office) catch e { expect e.kind is :invalid }
+      trestle.follow(ann)
+    }
+  })
+}
+
+// `pick` is from 0 to 5.
+fn bring_about(event: Event, class_id: Str, pick: Int, ann: Grower, office: Office) {
+  morning = ann.client.send(Server.vases.morning(ann.show_id))
+  match event {
+    :cut => ann.cut(1, if pick < 3 { "Elina" } else { "Gemini" })
+    :regrade =>
+      ann.regrade(pick + 1, if ann.stems()[pick].stage is :full { :perfect } else { :full })
+    :rank_last => ann.client.send(Server.ranking.move(class_id, none))
+    :enter => {
+      card = morning.proposals.first_where(it => it.class.id == class_id) else return
+      ann.client.send(Server.entries.enter(Seen.of(card)))
+    }
+    :withdraw =>
+      ann.client.send(Server.entries.withdraw(Seen.of(morning.entered.first() else return)))
+    :close => office.set_status(class_id, :closed)
+    :resize => {
+      was = office.class(class_id).details
+      var resized = copy was
+      resized.requirement.stems = 1 + pick % 3
+      _ = office.secretary.send(Server.classes.update(class_id, Edit.of(was, resized)))
+    }
+  }
 }
