@@ -34,6 +34,7 @@ The brief is silent on these. Each has been decided as it says here.
 - Renaming a variety to another's name merges the two. That's refused while a stem of either is entered.
 - When a class closes before she has entered, its stems are free for her other classes.
 - A replan stays close to the vases that she was first shown, or last chose or confirmed. A vase that's still good only changes if that lets her fill a class that she otherwise couldn't, or another vase needs its stems.
+- A vase that her own change to her stems or ranking makes possible just appears. One that comes about in any other way, as when a class closes, is in the replan notice, with the stems to put in.
 - A short vase's card allows for rearranging the higher vases. It ignores entered and discarded stems, lower classes, and higher ones that go without.
 - For a matching class, the card asks for stems of one variety, and names the first of hers that would do, alphabetically and ignoring capitals and accents. It says "of one variety" if she needs the whole vase or none of hers would do. For a class of different varieties, it counts new varieties, with one stem of each.
 - The card adds "or to rank this class higher" if her free stems could fill that class by itself.

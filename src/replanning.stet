@@ -45,8 +45,6 @@ fn changes_in(own: Bench, planned: [PlannedVase]) -> List<Change> {
 
   planned.filter_map(proposal => {
     arranged = own.arranged_for(proposal.class.id)
-    if arranged.is_empty() { return none }
-
     change = Change {
       class: proposal.class,
       take_out: arranged.filter(stem => not proposal.stems.has(stem)),

@@ -13,6 +13,17 @@ fn changes_for(grower: Grower) -> List<Change> {
   grower.client.send(Server.replanning.changes(grower.show_id))
 }
 
+// Each changed vase's class number, and the numbers of the stems to take out and to put in.
+fn moves_for(grower: Grower) -> List<(Int, List<Int>, List<Int>)> {
+  changes_for(grower).map(
+    change => (
+      Int(change.class.details.number),
+      change.take_out.map(stem => stem.number),
+      change.put_in.map(stem => stem.number),
+    )
+  )
+}
+
 test "she's told every stem to move, until she says that she has" with scenarios, test_tabs {
   play(() => {
     (ann, _, _) = ann_with_two_vases(Office())
@@ -44,7 +55,7 @@ test "a vase that a closing class made possible is followed too" with scenarios 
     ann.discard(3)
     ann.client.send(Server.replanning.confirm(ann.show_id, Seen.of(changes_for(ann))))
     office.set_status(pair, :closed)
-    expect proposed(ann) == [(1, [1, 4, 5])] and changes_for(ann).is_empty()
+    expect proposed(ann) == [(1, [1, 4, 5])] and moves_for(ann) == [(1, [], [1, 4, 5])]
 
     ann.regrade(1, :blown)
     [change] = changes_for(ann) else panic("one vase has changed")
@@ -80,7 +91,7 @@ test "she's told when a reopened class takes back its stems" with scenarios {
     office.set_status(pair, :closed)
     enter_vase(ann, bud)
     office.set_status(pair, :open)
-    expect changes_for(ann).map(change => change.take_out.map(it => it.number)) == [[1, 4, 5]]
+    expect moves_for(ann) == [(2, [], [1, 2]), (1, [1, 4, 5], [])]
   })
 }
 
