@@ -26,6 +26,19 @@ test "a grower puts her finest pair in place of the proposed one, and a replan r
   })
 }
 
+test "her choice outlasts the class's being closed and reopened" with scenarios {
+  play(() => {
+    office = Office()
+    (ann, pair, _) = ann_with_two_vases(office)
+    ann.cut(2, "Pascali")
+    ann.client.send(Server.choosing.set_stems(pair, [7, 8]))
+    office.set_status(pair, :closed)
+    ann.regrade(6, :full)
+    office.set_status(pair, :open)
+    expect proposed(ann) == [(2, [7, 8]), (1, [3, 4, 5])]
+  })
+}
+
 test "she can't choose a stem that's in another vase, or a vase that breaks the class's rule"
     with scenarios {
   play(() => {
