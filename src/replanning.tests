@@ -168,10 +168,10 @@ fn Trestle.follow(edit self, grower: Grower) {
   }
 }
 
-type Event = cut | regrade | rank_last | enter | withdraw | close | resize
+type Event = cut | regrade | rank_last | enter | withdraw | close | reopen | resize
 
 // The secretary's changes come up more often, since it's a run of those that's hard to follow.
-const events: List<Event> = Event.all.list() + [:close, :close, :resize, :resize]
+const events: List<Event> = Event.all.list() + [:close, :close, :reopen, :resize]
 
 test "whoever changes the plan, a grower who follows the notices has the vases on her cards"
     with scenarios {
@@ -186,7 +186,7 @@ test "whoever changes the plan, a grower who follows the notices has the vases o
     rank(ann, ids)
     trestle.follow(ann)
 
-    for _ in 0..12 {
+    for _ in 0..20 {
       (event, id) = (events[rng.below(events.size)], ids[rng.below(ids.size)])
       bring_about(event, id, rng.below(6), ann, office) catch e { expect e.kind is :invalid }
       trestle.follow(ann)
@@ -209,6 +209,7 @@ fn bring_about(event: Event, class_id: Str, pick: Int, ann: Grower, office: Offi
     :withdraw =>
       ann.client.send(Server.entries.withdraw(Seen.of(morning.entered.first() else return)))
     :close => office.set_status(class_id, :closed)
+    :reopen => office.set_status((morning.missed.first() else return).id, :open)
     :resize => {
       was = office.class(class_id).details
       var resized = copy was
