@@ -32,7 +32,7 @@ The brief is silent on these. Each has been decided as it says here.
 - A grower can list 500 stems for one show, counting discarded ones, and up to 50 at a time. She can rank 100 classes, but can't add one that has closed.
 - Two names are one variety if they differ only in capitals, extra spaces or apostrophes. New stems take the spelling and the color that the variety already has.
 - Renaming a variety to another's name merges the two. That's refused while a stem of either is entered.
-- When a class closes before she has entered, its stems are free for her other classes.
+- When a class closes before she has entered, its stems are free for her other classes. If it's reopened, the plan starts from those that she has left in its vase.
 - A replan stays close to the vases that she was first shown, or last chose or confirmed. A vase that's still good only changes if that lets her fill a class that she otherwise couldn't, or another vase needs its stems.
 - A vase that her own change to her stems or ranking makes possible just appears. One that comes about in any other way, as when a class closes, is in the replan notice, with the stems to put in.
 - A short vase's card allows for rearranging the higher vases. It ignores entered and discarded stems, lower classes, and higher ones that go without.

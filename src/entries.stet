@@ -27,7 +27,7 @@ export mutation enter(user: User, edit db: State, now: Now, seen: Seen<Proposal>
     fail calls.invalid("You've already entered class {class.number}.")
   }
 
-  own = access.bench(db, user, class.show_id)
+  var own = access.bench(db, user, class.show_id)
   proposals = vases.proposals(db, user, class.show_id, own)
   proposal = proposals.first_where(it => it.class.id == class_id)
     else fail calls.invalid("Class {class.number} isn't in your ranking.")
@@ -39,6 +39,8 @@ export mutation enter(user: User, edit db: State, now: Now, seen: Seen<Proposal>
     fail calls.invalid("You haven't the stems for class {class.number}.")
   }
 
+  // She has moved these stems here, even if she hasn't confirmed the replan that said to.
+  own.arrange(class_id, proposal.stems)
   vases.save_bench(edit db, user, class.show_id, own)
   add_entry(edit db, key, Entry { stems: proposal.stems, entered_at: now })
 }

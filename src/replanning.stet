@@ -23,7 +23,7 @@ export mutation confirm(user: User, edit db: State, show_id: Text, seen: Seen<Li
   planned = vases.proposals(db, user, show_id, own)
   seen.check_unchanged(changes_in(own, planned), "There's been another replan. Look it over first.")
   for proposal in planned { own.arrange(proposal.class.id, proposal.stems) }
-  access.put_bench(edit db, user, show_id, own)
+  vases.save_bench(edit db, user, show_id, own)
 }
 
 fn changes_in(own: Bench, planned: [PlannedVase]) -> List<Change> {

@@ -91,7 +91,22 @@ test "she's told when a reopened class takes back its stems" with scenarios {
     office.set_status(pair, :closed)
     enter_vase(ann, bud)
     office.set_status(pair, :open)
-    expect moves_for(ann) == [(2, [], [1, 2]), (1, [1, 4, 5], [])]
+    expect moves_for(ann) == [(2, [], [1]), (1, [1, 4, 5], [])]
+  })
+}
+
+test "a reopened class's vase has lost a stem that she entered without confirming the replan"
+    with scenarios {
+  play(() => {
+    office = Office()
+    (ann, pair, trio) = ann_with_two_vases(office)
+    office.set_status(pair, :closed)
+    ann.discard(3)
+    expect moves_for(ann) == [(1, [3], [1])]
+    enter_vase(ann, trio)
+    ann.cut(1, "Peace")
+    office.set_status(pair, :open)
+    expect moves_for(ann) == [(2, [], [7])]
   })
 }
 

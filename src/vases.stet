@@ -218,7 +218,7 @@ pub fn save_bench(edit db: State, user: User, show_id: Str, take changed: Bench)
   remember_new(edit changed, proposals(db, user, show_id, access.bench(db, user, show_id)))
   planned = proposals(db, user, show_id, changed)
   remember_new(edit changed, planned)
-  changed.arranged.retain((class_id, _) => planned.any(proposal => proposal.class.id == class_id))
+  forget_dismantled(edit changed, planned, missed(db, changed, entered(db, user, show_id)))
   access.put_bench(edit db, user, show_id, changed)
 }
 
@@ -229,6 +229,20 @@ fn remember_new(edit own: Bench, planned: [PlannedVase]) {
     if own.arranged_for(proposal.class.id).is_empty() {
       own.arrange(proposal.class.id, proposal.stems)
     }
+  }
+}
+
+// A closed class may be reopened, so its vase stays on record, less the stems that she has moved to
+// other vases.
+fn forget_dismantled(edit own: Bench, planned: [PlannedVase], closed: [ShownClass]) {
+  claim identical(own, Bench { ..old own, arranged: own.arranged })
+
+  ids = planned.map(vase => vase.class.id) + closed.map(class => class.id)
+  own.arranged.retain((class_id, _) => ids.has(class_id))
+
+  moved = planned.flat_map(vase => own.arranged_for(vase.class.id).filter(it => vase.stems.has(it)))
+  for class in closed {
+    own.arrange(class.id, own.arranged_for(class.id).filter(stem => not moved.has(stem)))
   }
 }
 
