@@ -140,6 +140,16 @@ test "she can't confirm a replan that she hasn't seen, and entering a vase settl
   })
 }
 
+test "once she has entered a stem, she isn't told to take it out of a vase" with scenarios {
+  play(() => {
+    (ann, pair, _) = ann_with_two_vases(Office())
+    ann.regrade(1, :blown)
+    expect moves_for(ann) == [(2, [1], [3]), (1, [3, 4, 5], [])]
+    enter_vase(ann, pair)
+    expect moves_for(ann) == [(1, [4, 5], [])]
+  })
+}
+
 // ## A grower who does just as she's told
 
 // By class id, the numbers of the stems that are really standing in each of her vases.
