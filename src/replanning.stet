@@ -13,6 +13,14 @@ import ./vases
 pub data Change { class: ShownClass, take_out: List<Stem>, put_in: List<Stem>, is_left: Bool }
 
 export query changes(user: User, db: State, show_id: Text) -> List<Change> {
+  // She's never told to move a stem that she has entered.
+  claim if succeeds {
+    every change in result {
+      db.has_entered_none_of(change.take_out, show_id, user.id)
+        and db.has_entered_none_of(change.put_in, show_id, user.id)
+    }
+  }
+
   own = access.bench(db, user, show_id)
   changes_in(own, vases.proposals(db, user, show_id, own))
 }
