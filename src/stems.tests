@@ -91,6 +91,16 @@ test "an apostrophe doesn't make a different variety" with scenarios {
   })
 }
 
+test "nor does a no-break space, an accent key's apostrophe, or a mark that came with a paste"
+    with scenarios {
+  play(() => {
+    ann = Grower("ann", Office())
+    ann.cut(1, "Alec's Red")
+    ann.cut(1, each("Alec's\u{a0}Red", "Alec´s Red", "Alec`s Red", "\u{200e}Alec's Red"))
+    expect ann.stems().map(stem => stem.variety) == ["Alec's Red", "Alec's Red"]
+  })
+}
+
 test "a stem's number isn't reused, and means nothing to another grower or show" with scenarios {
   play(() => {
     office = Office()
