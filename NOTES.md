@@ -30,7 +30,7 @@ The brief is silent on these. Each has been decided as it says here.
 - A grower has at most one entry in a class. It stays entered if she drops the class from her ranking.
 - Each show has its own stems, numbered from 1 for each grower. A discarded stem can be brought back, and its number isn't reused.
 - A grower can list 500 stems for one show, counting discarded ones, and up to 50 at a time. She can rank 100 classes, but can't add one that has closed.
-- Two names are one variety if they differ only in capitals, extra spaces or apostrophes. New stems take the spelling and the color that the variety already has.
+- Two names are one variety if they differ only in capitals, apostrophes, invisible characters, or the number or kind of spaces between their words. New stems take the spelling and the color that the variety already has.
 - Renaming a variety to another's name merges the two. That's refused while a stem of either is entered.
 - When a class closes before she has entered, its stems are free for her other classes. If it's reopened, the plan starts from those that she has left in its vase.
 - A replan stays close to the vases that she was first shown, or last chose or confirmed. A vase that's still good only changes if that lets her fill a class that she otherwise couldn't, or another vase needs its stems.

@@ -53,18 +53,25 @@ pub fn Bench.stems_of(self, variety: Str) -> List<Stem> {
 }
 
 // A phone types a curly apostrophe where a laptop types a straight one, and many people type none.
+const apostrophe_marks = "'’‘‛ʼʻ′`´＇"
+
+// A name that's pasted can bring invisible characters with it.
 fn variety_key(name: Str) -> Text {
-  unicode.name_key(tidy(name.replace("’", "").replace("‘", "").replace("'", "")))
+  var plain = ""
+  for c in name.chars {
+    if not apostrophe_marks.chars.has(c) and not unicode.is_default_ignorable(c) {
+      plain.push_char(c)
+    }
+  }
+
+  unicode.name_key(tidy(plain))
 }
 
-// Leaves one space between words, and none around them.
+// Leaves one ordinary space between words, and none around them.
 pub fn tidy(name: Str) -> Text {
-  unicode.trim(name)
-    .split(' ')
-    .list()
-    .filter(word => not word.is_empty())
-    .map(word => Text(word))
-    .join(" ")
+  // `unicode.words` would also split a word at a byte order mark, which can't be seen.
+  words = unicode.split_where(unicode.trim(name), c => c.is_space())
+  words.filter(word => not word.is_empty()).join(" ")
 }
 
 // A variety that she already has keeps its spelling and its color.

@@ -96,7 +96,7 @@ test "nor does a no-break space, an accent key's apostrophe, or a mark that came
   play(() => {
     ann = Grower("ann", Office())
     ann.cut(1, "Alec's Red")
-    ann.cut(1, each("Alec's\u{a0}Red", "Alec´s Red", "Alec`s Red", "\u{200e}Alec's Red"))
+    ann.cut(1, each("Alec's\u{a0}Red", "Alec´s Red", "Alec`s Red", "\u{200e}Alec's R\u{feff}ed"))
     expect ann.stems().map(stem => stem.variety) == ["Alec's Red", "Alec's Red"]
   })
 }
