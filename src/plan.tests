@@ -178,3 +178,44 @@ test "a search that gives up may ask for too many stems, but they're always enou
     }
   }
 }
+
+// ## On benches where some searches give up
+
+// `counts` has her perfect stems of each variety. In `classes`, "4d" is four different roses, and
+// "9m" is nine matching ones. She has arranged the vases that she was shown.
+fn crowded(counts: [Int], classes: Str) -> Situation {
+  var own = Bench {}
+  for at, count in counts { own.add_stems("Rose {at}", :pink, :perfect, count) }
+  ranked = classes.words().list().map(word => Requirement {
+    stems: word[..word.size - 1].to_int() else panic("it begins with a number"),
+    stage: :perfect,
+    mix: if word.ends_with("m") { :matching } else { :different },
+  })
+
+  var situation = Situation { bench: own, entered: [], ranked }
+  for card in situation.cards() { situation.bench.arrange(card.class.id, card.stems) }
+  situation
+}
+
+test "on a crowded bench, the stems that a card asks for fill its class" {
+  set_time_limit(3m)
+  var situation = crowded(
+    [15, 9, 12, 12, 12, 10, 13, 13, 22, 12, 10, 10],
+    "4d 6d 9m 9m 5d 9d 8m 11d 9m 5d 7d 2d 12d 8m 8d 10m 9m 10m 7m 12m 9m 2m 10d 4m 3m 10m 10m 6m 11m 10m 11d 9m 8m 12m 7m",
+  )
+
+  situation.cut(situation.cards()[19].shortfall else panic("it's short"), situation.ranked[19])
+  expect situation.cards()[..20].all(card => not card.stems.is_empty())
+}
+
+test "on a crowded bench, a bloom that opens in the lowest vase costs no higher class its own" {
+  set_time_limit(3m)
+  var situation = crowded(
+    [5, 14, 20, 10, 13, 11, 12, 17, 9, 13, 16, 10],
+    "9m 10m 7m 7d 9m 7d 8m 7m 7d 10d 12m 7d 8m 4m 6m 7m 7m 12m 11m 8m 5m 4d 10m 9d 10m 3m 2m",
+  )
+
+  before = situation.cards()
+  situation.bench.regrade(before[26].stems[0].number, :blown)
+  for rank, card in situation.cards()[..26] { expect card.stems.size >= before[rank].stems.size }
+}
