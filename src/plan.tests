@@ -219,3 +219,52 @@ test "on a crowded bench, a bloom that opens in the lowest vase costs no higher 
   situation.bench.regrade(before[26].stems[0].number, :blown)
   for rank, card in situation.cards()[..26] { expect card.stems.size >= before[rank].stems.size }
 }
+
+// With few steps, searches give up on a small bench just as they do on a crowded one.
+const hurried_steps: List<Int> = [0, 20, 60, 200]
+
+fn Situation.hurried_vases(self, max_steps: Int) -> List<List<Stem>> {
+  free = free_stems(@bench, @entered)
+  earlier = List.filled_by(@ranked.size, rank => @bench.arranged_for("{rank}"))
+  planner.propose(@ranked, free, lookahead.suggest(@ranked, free, earlier, max_steps: max_steps))
+}
+
+fn Situation.arrange(edit self, vases: [List<Stem>]) {
+  for rank, vase in vases { @bench.arrange("{rank}", vase) }
+}
+
+test "however soon the searches give up, a vase that's still good is only lost to a higher class" (
+  seed: u32,
+) {
+  set_time_limit(3m)
+  for max_steps in hurried_steps {
+    var situation = drawn(seed, most_stems: 40, most_classes: 12), rng = random.new(seed)
+    before = situation.cards().map(card => card.stems)
+    situation.arrange(before)
+    situation.bench.add_stems(names[rng.below(names.size)], :pink, :perfect, 1)
+    placed = before.flatten()
+    if placed.is_empty() { continue }
+    opened = placed[rng.below(placed.size)]
+    situation.bench.regrade(opened.number, :blown)
+
+    // Lists compare by their first difference, which here is the highest class.
+    are_good = before.map(vase => not vase.is_empty() and not vase.has(opened))
+    expect situation.hurried_vases(max_steps).map(vase => not vase.is_empty()) >= are_good
+  }
+}
+
+test "however soon the searches give up, the stems that the first card asks for fill its class" (
+  seed: u32,
+) {
+  set_time_limit(3m)
+  for max_steps in hurried_steps {
+    var situation = drawn(seed, most_stems: 40, most_classes: 12)
+    vases = situation.hurried_vases(max_steps)
+    situation.arrange(vases)
+    rank = vases.find_where(vase => vase.is_empty()) else continue
+    free = free_stems(situation.bench, situation.entered)
+    asked = shortfalls(situation.ranked, free, vases, max_steps: max_steps)[rank]
+    situation.cut(asked else panic("it's short"), situation.ranked[rank])
+    expect situation.hurried_vases(max_steps)[..rank + 1].all(vase => not vase.is_empty())
+  }
+}
