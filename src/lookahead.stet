@@ -22,17 +22,19 @@ pub fn suggest(
 
   // A search that gave up may have moved stems for nothing, so a plan that's still good has to be
   // beaten before it's replaced.
-  found = planner.propose(ranked, free, search(ranked, free, earlier, max_steps))
-  is_still_good = planner.propose(ranked, free, earlier) == earlier
-  if is_still_good and are_filled(earlier) >= are_filled(found) { earlier.list() } else { found }
+  patched = planner.propose(ranked, free, earlier)
+  found = planner.propose(ranked, free, search(ranked, free, earlier, patched, max_steps))
+  if patched == earlier and are_filled(patched) >= are_filled(found) { patched } else { found }
 }
 
 fn are_filled(vases: [List<Stem>]) -> List<Bool> { vases.map(vase => not vase.is_empty()) }
 
+// `patched` is the plan that keeps each earlier vase that it can, and doesn't look ahead.
 fn search(
   ranked: [Requirement],
   free: [Stem],
   earlier: [List<Stem>],
+  patched: [List<Stem>],
   max_steps: Int,
 ) -> List<List<Stem>> {
   proved require free.all_distinct(stem => stem.number)
@@ -44,7 +46,7 @@ fn search(
     ranks = List.filled_by(ranked.size, i => i).filter(rank => ranked[rank].stage == stage)
     stems = free.filter(stem => stem.stage == stage)
     rivals = ranks.map(rank => ranked[rank])
-    filled = fill_most(rivals, stems, max_steps)
+    filled = fill_most(rivals, stems, ranks.map(rank => patched[rank]), max_steps)
     settled = settling.settle(rivals, stems, filled, ranks.map(rank => earlier[rank]), max_steps)
     for at, vase in settled { vases[ranks[at]] = vase.sorted_by(stem => stem.number) }
   }
@@ -53,11 +55,19 @@ fn search(
 }
 
 // Goes down the ranking, and takes each class that can be filled along with those already taken.
-fn fill_most(ranked: [Requirement], stems: [Stem], max_steps: Int) -> List<List<Stem>> {
+// Where a search gives up, the `known` vases may still show that they can.
+fn fill_most(
+  ranked: [Requirement],
+  stems: [Stem],
+  known: [List<Stem>],
+  max_steps: Int,
+) -> List<List<Stem>> {
   var taken = List<Int>(), vases = List.filled(ranked.size, List<Stem>())
   for rank in 0..ranked.size {
     trying = taken + [rank]
-    found = division.divide(trying.map(it => ranked[it]), stems, max_steps) else continue
+    found = division.divide(trying.map(it => ranked[it]), stems, max_steps)
+      else trying.map(it => known[it])
+    if found.any(vase => vase.is_empty()) { continue }
     for at, vase in found { vases[trying[at]] = vase }
     taken = trying
   }
