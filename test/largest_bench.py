@@ -39,27 +39,35 @@ def wait_for_server():
     raise SystemExit("The server didn't start.")
 
 
-def set_up_show(varieties, is_all_matching):
-    draw = random.Random(varieties)
+def set_up_show(wanted, bunches):
+    """`wanted` has each class's size and mix, and `bunches` has varieties and their counts."""
     show_id = call("shows/add", details={"title": "Big", "date": "2027-06-19", "venue": ""})
-    for number in range(1, 101):
-        mix = "different" if number % 4 == 0 and not is_all_matching else "matching"
-        requirement = {"stems": draw.randint(2, 12), "stage": "perfect", "mix": mix}
+    for number, (stems, mix) in enumerate(wanted, 1):
+        requirement = {"stems": stems, "stage": "perfect", "mix": mix}
         details = {"number": number, "title": "Cup", "requirement": requirement}
         call("classes/add", show_id=show_id, details=details)
     classes = call("classes/list", show_id=show_id)
     call("classes/set_status", seen=classes, status="open")
 
-    counts = [1] * varieties
-    while sum(counts) < 500:
-        variety = draw.randrange(varieties)
-        counts[variety] = min(50, counts[variety] + 1)
-    for variety, count in enumerate(counts):
-        name = f"Rose {variety}"
+    for name, count in bunches:
         call("stems/add", show_id=show_id, variety=name, color="red", stage="perfect", count=count)
     for listed in classes:
         call("ranking/add", class_id=listed["id"])
     return show_id
+
+
+def set_up_drawn_show(varieties, is_all_matching):
+    draw = random.Random(varieties)
+    wanted = [
+        (draw.randint(2, 12), "different" if number % 4 == 0 and not is_all_matching else "matching")
+        for number in range(1, 101)
+    ]
+
+    counts = [1] * varieties
+    while sum(counts) < 500:
+        variety = draw.randrange(varieties)
+        counts[variety] = min(50, counts[variety] + 1)
+    return set_up_show(wanted, [(f"Rose {variety}", count) for variety, count in enumerate(counts)])
 
 
 def check_plan(show_id):
@@ -84,12 +92,21 @@ def check_cards(proposals):
         placed += len(vase["stems"])
 
 
-def check_regrade(show_id):
-    started = time.monotonic()
-    call("stems/regrade", show_id=show_id, number=1, stage="blown")
-    seconds = time.monotonic() - started
-    print(f"regraded in {seconds * 1000:.0f} ms")
-    assert seconds < MAX_REGRADE_SECONDS
+def check_regrade(show_id, numbers):
+    slowest = 0
+    for number in numbers:
+        started = time.monotonic()
+        call("stems/regrade", show_id=show_id, number=number, stage="blown")
+        slowest = max(slowest, time.monotonic() - started)
+        assert slowest < MAX_REGRADE_SECONDS, f"stem {number} took {slowest:.2f} s"
+    print(f"regraded in {slowest * 1000:.0f} ms")
+
+
+def check_hot_morning(show_id):
+    """A bloom opens in one vase after another, and she confirms none of the replans."""
+    vases = [vase["stems"] for vase in call("vases/morning", show_id=show_id)["proposals"]]
+    check_regrade(show_id, [stems[0]["number"] for stems in vases if stems][:50])
+    check_plan(show_id)
 
 
 settings = {"ADMIN_EMAIL": EMAIL, "ADMIN_PASSWORD": PASSWORD, "SMTP": "log"}
@@ -98,10 +115,11 @@ try:
     wait_for_server()
     call("account/sign_in", email=EMAIL, password=PASSWORD)
     for varieties, is_all_matching in [(12, False), (60, False), (500, False), (30, True)]:
-        show_id = set_up_show(varieties, is_all_matching)
+        show_id = set_up_drawn_show(varieties, is_all_matching)
         check_plan(show_id)
-        check_regrade(show_id)
+        check_regrade(show_id, [1])
         check_plan(show_id)
+    check_hot_morning(set_up_show([(2, "matching")] * 100, [("Souvenir de la Malmaison", 50)] * 10))
 finally:
     server.terminate()
     server.wait()
