@@ -2,7 +2,8 @@
 """Plans the largest benches that the server allows, with the built program.
 
 Each has 500 stems and 100 ranked classes that all compete for them. Most of the classes are
-matching ones, which are what the lookahead has to search for.
+matching ones, which are what the lookahead has to search for. The stems go from being all of one
+variety to being all different.
 """
 import contextlib
 import http.cookiejar
@@ -70,6 +71,14 @@ def set_up_drawn_show(varieties, is_all_matching):
     return set_up_show(wanted, [(f"Rose {variety}", count) for variety, count in enumerate(counts)])
 
 
+def set_up_even_show(varieties):
+    """Has the most vases that can be filled, and names that take the longest to tell apart."""
+    names = [f"{'🌹' * 57}{variety:03}" for variety in range(varieties)]
+    count = min(50, 500 // varieties)
+    bunches = [(names[at % varieties], count) for at in range(500 // count)]
+    return set_up_show([(min(2, count), "matching")] * 100, bunches)
+
+
 def check_plan(show_id):
     started = time.monotonic()
     morning = call("vases/morning", show_id=show_id)
@@ -119,7 +128,8 @@ try:
         check_plan(show_id)
         check_regrade(show_id, [1])
         check_plan(show_id)
-    check_hot_morning(set_up_show([(2, "matching")] * 100, [("Souvenir de la Malmaison", 50)] * 10))
+    for varieties in [1, 50, 500]:
+        check_hot_morning(set_up_even_show(varieties))
 finally:
     server.terminate()
     server.wait()
