@@ -69,8 +69,7 @@ fn largest_variety(stems: [Stem]) -> List<Stem> {
   claim every stem in stems { of_variety(stems, stem.variety).size <= result.size }
 
   var largest = List<Stem>()
-  for stem in stems {
-    same = of_variety(stems, stem.variety)
+  for _, same in stems.group_by(stem => stem.variety) {
     if same.size > largest.size { largest = same }
   }
 
