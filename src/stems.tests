@@ -68,6 +68,18 @@ test "she regrades a stem, discards it, and brings it back" with scenarios, test
   })
 }
 
+test "she can find out what a stage means with the keyboard alone" with scenarios, test_tabs {
+  play(() => {
+    ann = Grower("ann", Office())
+    ann.cut(1, "Peace")
+    tab = ann.open("/roses")
+    tab.press_in("Grade stem 1 perfect", "tab")
+    wait(1s)
+    expect tab.is_focused("Grade stem 1 full bloom")
+    expect tab.is_visible("Wide open, with fresh stamens")
+  })
+}
+
 test "a variety is the same however it's typed, and a misspelled one can be merged"
     with scenarios, test_tabs {
   play(() => {
