@@ -55,7 +55,7 @@ The proofs take it that Stet's store works as it says, and that signing in finds
 - The other files in src/ export what the screens in site/src/ call, and share/ has the types that both sides use.
 - After a change to the saved types, run `stet accept`. `stet release` writes the server, with the page in it, to out/.
 
-The page uses Stet's data table for the schedule, its sortable list for the ranking, and its dialogs, menus, toasts and combobox. Two parts that might have fitted were left. The entries aren't in a grouped data table, since a class with no entries would have no group, and the secretary still needs its Close button. A show's screens are links and not tabs, so that each has an address. Stems and vases are cards, and People is the starter's list.
+The page uses Stet's data table for the schedule, its sortable list for the ranking, and its dialogs, menus, toasts, tooltips and combobox. Two parts that might have fitted were left. The entries aren't in a grouped data table, since a class with no entries would have no group, and the secretary still needs its Close button. A show's screens are links and not tabs, so that each has an address. Stems and vases are cards, and People is the starter's list.
 
 ## Putting it online
 Stet's pages are experimental, and `stet doc KNOWN.pages` lists their known bugs.

@@ -7,7 +7,7 @@ pub view StagePicker(show_id: Text, stem: Stem, is_locked: Bool = false, on.grad
   <div class="segmented stages" role="group" aria-label="Stage of stem {stem.number}">
     for stage in Stage.all {
       <button
-        title={stage.hint}
+        data-tip={stage.hint}
         aria-label="Grade stem {stem.number} {stage.label.lower_ascii()}"
         aria-pressed={stage == stem.stage}
         disabled={is_locked}

@@ -124,7 +124,7 @@ view ColorPicker(chosen: Color, on.choose: Color) {
       <button
         type="button"
         class="plain"
-        title={color.name}
+        data-tip={color.name}
         aria-label={color.name}
         aria-pressed={color == chosen}
         on.click={on.choose(color)}
