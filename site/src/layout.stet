@@ -3,6 +3,7 @@ import avatar { Avatar }
 import icons { Icon }
 import router
 import widgets/dialog
+import widgets/floating
 import widgets/toasts
 import widgets/tooltips
 import ../../src/account
@@ -18,7 +19,9 @@ pub view Layout(children: view()) {
     children()
     <dialog.ConfirmDialog/>
     <toasts.ToastList/>
-    <tooltips.Tooltips/>
+
+    // Below a stage's button, a tooltip would cover Discard.
+    <tooltips.Tooltips placement={floating.Placement { side: :top, align: :center }}/>
   </div>
 
   // The last title wins, and the screen's may be private.
