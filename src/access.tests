@@ -1,14 +1,17 @@
 import calls { Edit, Seen }
 import server/access_test { Customer }
-import server/scenarios { TestClient, anonymous }
+import server/scenarios { TestClient, anonymous, checkpoint }
 import server/two_worlds
-import ./account { joined, signed_in }
+import ../share/requirement { Requirement }
+import ../share/stem { Stage }
+import ./account { joined, mailed_code, signed_in }
 import ./choosing
 import ./classes { ClassDetails, Office }
 import ./entries { enter_vase, entering }
 import ./main { play }
 import ./people { invited }
 import ./ranking { rank }
+import ./reset
 import ./stems { Grower, VarietyDetails }
 import ./vases { ann_with_two_vases }
 import ./replanning
@@ -51,11 +54,7 @@ test "neither a rival nor the secretary can tell what a grower has brought or ra
     })
 
     use_the_rest(bo, pair)
-    was = office.class(trio).details
-    _ = office.secretary.send(Server.classes.update(trio, Edit.of(was, ClassDetails {
-      ..was,
-      title: "Shield",
-    })))
+    change_class(office, trio)
   })
 }
 
@@ -86,13 +85,30 @@ fn use_the_rest(bo: Grower, pair: Str) {
   variety = VarietyDetails { name: "Pascali", color: :pink }
   correction = Edit.of(variety, VarietyDetails { name: "Secret weapon", color: :red })
   _ = bo.client.send(Server.stems.correct_variety(bo.show_id, 1, correction))
+  bo.client.send(Server.ranking.move(pair, none))
   bo.client.send(Server.choosing.set_stems(pair, [2, 3]))
   bo.discard(2)
   changes = bo.client.send(Server.replanning.changes(bo.show_id))
   bo.client.send(Server.replanning.confirm(bo.show_id, Seen.of(changes)))
-  enter_vase(bo, pair)
-  entered = bo.client.send(Server.vases.morning(bo.show_id)).entered
-  bo.client.send(Server.entries.withdraw(Seen.of(entered[0])))
+  enter_and_withdraw(bo, pair)
+
+  since = checkpoint()
+  bo.client.send(Server.reset.send_link("bo@example.com"))
+  bo.client.send(Server.reset.set_password(mailed_code("bo", since), "a-password"))
+  bo.client.send(Server.account.sign_in("bo@example.com", "a-password"))
+}
+
+fn enter_and_withdraw(grower: Grower, class_id: Str) {
+  enter_vase(grower, class_id)
+  entered = grower.client.send(Server.vases.morning(grower.show_id)).entered
+  grower.client.send(Server.entries.withdraw(Seen.of(entered[0])))
+}
+
+fn change_class(office: Office, id: Str, stage: Stage = :perfect) {
+  was = office.class(id).details
+  requirement = Requirement { stems: 2, stage, mix: :different }
+  changed = ClassDetails { ..was, title: "Shield", requirement }
+  _ = office.secretary.send(Server.classes.update(id, Edit.of(was, changed)))
 }
 
 test "only a secretary can tell what a grower's email address is" with scenarios {
@@ -105,6 +121,15 @@ test "only a secretary can tell what a grower's email address is" with scenarios
       () => admin.post_call(Server.people.invite("Ann", "ann@example.com", :grower)),
       () => admin.post_call(Server.people.invite("Ann", "amy@example.com", :grower)),
     )
+
+    office = Office()
+    pair = office.publish(1, 1, :bud, :matching)
+    change_class(office, pair)
+    grower = Grower { client: copy bo, show_id: office.show_id }
+    for variety in ["Pascali", "Peace"] { grower.cut(1, variety) }
+    rank(grower, [copy pair])
+    bo.send(Server.choosing.set_stems(pair, [1, 2]))
+    enter_and_withdraw(grower, pair)
   })
 }
 
@@ -154,4 +179,12 @@ fn compete(name: Str, client: TestClient) {
   client.send(Server.replanning.confirm(office.show_id, Seen.of(changes)))
   grower.discard(3)
   client.send(Server.choosing.set_stems(class_ids[1], [5]))
+
+  pair = office.publish(4, 1, :bud, :matching)
+  change_class(office, pair)
+  change_class(office, pair, stage: :full)
+  grower.cut(1, "{name} shrub", :full)
+  rank(grower, [copy pair])
+  client.send(Server.choosing.set_stems(pair, [4, 6]))
+  office.set_status(class_ids[2], :closed)
 }
