@@ -9,8 +9,8 @@ The brief is silent on these. Each has been decided as it says here.
 - **Do classes close at a set time?** No. Only a secretary closes one, even after the show's date, and she can reopen it.
 - **Which varieties are hers, for a short vase's card to name?** Those of her stems that aren't entered or discarded, at any stage. So a card may ask for a perfect stem of a variety that she has only in bud.
 - **What if a higher class that goes without could use the stems that a card asks for?** It gets them, by rule 3, and the lower card then asks again. The ticket's case 6 has it so, though read strictly, its "enough to fill its class" doesn't.
-- **Should the planner change, so that it always finds the way that a card counts on?** The ticket keeps the proposed vases as they are, so it hasn't. On a very large bench it may miss that way after she adds the stems, as README.md says.
-- **Should a card say so when only a new variety would do?** The ticket keeps the words "of one variety" there, so it doesn't. That many stems of a variety that she has wouldn't be enough.
+- **Should the app remember a replan that she hasn't confirmed?** It doesn't, since it can't tell whether she has moved the stems. So if she moves them and doesn't say so, the next notice starts from her older vases. And on a crowded bench, the stems that a card asks for may then not fill its class, against rule 8, as README.md says. Remembering it would mean saving a second set of vases.
+- **Should a card say so when only a new variety would do?** The ticket keeps the words "of one variety" there, so it doesn't, and she may cut roses for nothing. With 1 Alexander, 5 Peace and 3 Elina, and classes for 2 matching, 2 different, 3 different and 4 matching, the last asks for 2 more "of one variety", and 2 more Peace leave it short. "Of a new variety" would be true.
 
 ## Rules that must always hold
 1. No stem is ever in two vases, whether they're proposed or entered.

@@ -32,6 +32,8 @@ The proofs take it that Stet's store works as it says, and that signing in finds
 
 **Proved of entering and withdrawing** (src/entries.stet): what's saved or removed is the vase that her page says she saw, and no other entry changes. An entry's class still calls for what she saw. That the page sends the vase which it showed is only tested.
 
+**Proved of the replan notice** (src/replanning.stet): it never has her move a stem that she has entered. Apart from those, it names every stem by which a proposed vase differs from the one on record for that class, and each move is toward the proposed vase. That the record is what she has really arranged is only tested.
+
 **Proved of the queries about shows** (src/privacy.stet):
 - Other people's stems, rankings, vases and entries make no difference to the shows, vases, stems, ranking or replans that a grower is sent, or to how those queries are refused.
 - Nobody's unentered stems, ranking or proposed vases make any difference to the secretary's entry book or schedule.
@@ -43,11 +45,12 @@ The proofs take it that Stet's store works as it says, and that signing in finds
 - The plan fills the best classes that any plan could. That's compared with trying every plan, on small benches. The search is bounded, so on a very large bench it may miss a way to fit in a lower class.
 - The stems that a short vase's card asks for are enough, are the fewest that would do, and are of the right variety. That's compared with trying every way to fill the vases, on small benches, both fresh and after a regrade. The limit is below.
 - Adding, regrading and ranking save what she asked for, and her spare stems and missed classes are listed rightly.
-- A replan moves few stems, though not always the fewest, and she's told of each move.
+- A replan moves few stems, though not always the fewest. A grower who follows and confirms each notice has the vases that her cards show, whether she or the secretary changed the plan.
+- Even when the searches give up, a good vase that's on record is only lost to a higher class.
 - A fair request isn't refused. A vase that's right is accepted, once, through lost replies, races and crashes. Each race is started in every order of its calls, and from each start the simulator samples about 15 orders of the server's tasks.
 - Everything about the page and about accounts.
 
-**The limit on a card's number.** It's the fewest unless a search gives up. Each search has at most 200,000 steps, and all of a plan's cards share 20 million. What uses them up is many classes at one stage, and matching ones most of all. In a trial by hand against an exhaustive search, every card was exact on 4,000 drawn benches of up to 60 stems and 15 classes at one stage. With 20 classes, 2 benches in 2,000 had a card that wasn't. Past the limit, the number may be too high, or the variety not the first, but the number is never too low: there's always a way to fill the vases with those stems. The planner's own search is bounded too, so on such a bench it may miss that way. With 400 stems and 100 classes, it did about one time in nine.
+**The limit on a card's number.** It's the fewest unless a search gives up. Each search has at most 200,000 steps, and all of a plan's cards share 20 million. What uses them up is many classes at one stage, and matching ones most of all. In a trial by hand against an exhaustive search, every card was exact on 4,000 drawn benches of up to 60 stems and 15 classes at one stage. With 20 classes, 2 benches in 2,000 had a card that wasn't. Past the limit, the number may be too high, or the variety not the first, but the number is never too low: there's always a way to fill the vases with those stems. The planner's own search is bounded too, but it also has the vases on record to go by. So it finds that way for her highest short class, as long as she has confirmed her last replan. If she hasn't, it may miss it on a crowded bench. In a trial by hand with 100 to 400 stems and 25 to 100 classes at one stage, it missed none of 1,160 such cards when she confirmed each replan, and 29 when she didn't.
 
 ## Finding your way
 - src/state.stet has the saved data and its rules, with those about entered stems in entered_stems.stet. access.stet says who may see what, and privacy.stet proves that the queries keep to it.

@@ -13,7 +13,8 @@ pub data Bench {
   ranking: List<Text> = [],  // class ids, with the dearest first
 
   // By class id, the numbers of the stems that she was first told to put in its vase, or has since
-  // agreed to. A plan stays as close to this as it can, and she's told where it doesn't.
+  // agreed to. Such a vase is "on record". A plan stays as close to this as it can, and she's told
+  // where it doesn't.
   arranged: Map<Text, List<Int>> = Map(),
 } where every i, stem in stems { stem.number == i + 1 }
 

@@ -20,10 +20,11 @@ pub fn suggest(
   proved require free.all_distinct(stem => stem.number)
   require earlier.size == ranked.size
 
-  // A search that gave up may have moved stems for nothing, so a plan that's still good has to be
-  // beaten before it's replaced.
   patched = planner.propose(ranked, free, earlier)
   found = planner.propose(ranked, free, search(ranked, free, earlier, patched, max_steps))
+
+  // A search that gave up may have moved stems for nothing, so a plan that's still good has to be
+  // beaten before it's replaced.
   if patched == earlier and are_filled(patched) >= are_filled(found) { patched } else { found }
 }
 
