@@ -3,12 +3,6 @@
 ## Open questions
 The brief is silent on these. Each has been decided as it says here.
 
-- **May a grower take back an entry?** Yes, until its class closes. It's always her own act, and never the planner's.
-- **Should a higher class get just any stems?** No. Where several vases would do for it, the app picks one that leaves her lower classes fillable. It never gives up a higher class for lower ones.
-- **May a secretary compete?** Yes. She then sees her rivals' entries, as she would on paper, and still can't see their other stems.
-- **Do classes close at a set time?** No. Only a secretary closes one, even after the show's date, and she can reopen it.
-- **Which varieties are hers, for a short vase's card to name?** Those of her stems that aren't entered or discarded, at any stage. So a card may ask for a perfect stem of a variety that she has only in bud.
-- **What if a higher class that goes without could use the stems that a card asks for?** It gets them, by rule 3, and the lower card then asks again. The ticket's case 6 has it so, though read strictly, its "enough to fill its class" doesn't.
 - **Should the app remember a replan that she hasn't confirmed?** It doesn't, since it can't tell whether she has moved the stems. So if she moves them and doesn't say so, the next notice starts from her older vases. And on a crowded bench, the stems that a card asks for may then not fill its class, against rule 8, as README.md says. Remembering it would mean saving a second set of vases.
 - **Should a card say so when only a new variety would do?** The ticket keeps the words "of one variety" there, so it doesn't, and she may cut roses for nothing. With 1 Alexander, 5 Peace and 3 Elina, and classes for 2 matching, 2 different, 3 different and 4 matching, the last asks for 2 more "of one variety", and 2 more Peace leave it short. "Of a new variety" would be true.
 
@@ -26,17 +20,22 @@ The brief is silent on these. Each has been decided as it says here.
 ## Other rules that a user would notice
 - A class calls for 1 to 24 stems at exactly one stage: bud, perfect or full bloom. No class takes a blown rose. For a single stem, any variety will do.
 - A class's number is from 1 to 999, and is unique in its show. A class begins as a draft, and can't become one again once it's published.
+- No class closes at a set time. Only a secretary closes one, even after the show's date, and she can reopen it.
 - A class can be removed until it has entries. A show can't be removed.
 - A grower has at most one entry in a class. It stays entered if she drops the class from her ranking.
+- A grower may take back an entry until its class closes. That's always her own act, and never the planner's.
 - Each show has its own stems, numbered from 1 for each grower. A discarded stem can be brought back, and its number isn't reused.
 - A grower can list 500 stems for one show, counting discarded ones, and up to 50 at a time. She can rank 100 classes, but can't add one that has closed.
 - Two names are one variety if they differ only in capitals, apostrophes, invisible characters, or the number or kind of spaces between their words. New stems take the spelling and the color that the variety already has.
 - Renaming a variety to another's name merges the two. That's refused while a stem of either is entered.
+- Where several vases would do for a class, the app picks one that leaves her lower classes fillable. It never gives up a higher class for lower ones.
 - When a class closes before she has entered, its stems are free for her other classes. If it's reopened, the plan starts from those that she has left in its vase.
 - A replan stays close to the vases that she was first shown, or last chose or confirmed. A vase that's still good only changes if that lets her fill a class that she otherwise couldn't, or another vase needs its stems.
 - A vase that her own change to her stems or ranking makes possible just appears. One that comes about in any other way, as when a class closes, is in the replan notice, with the stems to put in.
 - A short vase's card allows for rearranging the higher vases. It ignores entered and discarded stems, lower classes, and higher ones that go without.
+- If a higher class that goes without could use the stems that a card asks for, it gets them, by rule 3, and the lower card then asks again.
 - For a matching class, the card asks for stems of one variety, and names the first of hers that would do, alphabetically and ignoring capitals and accents. It says "of one variety" if she needs the whole vase or none of hers would do. For a class of different varieties, it counts new varieties, with one stem of each.
+- Her varieties, for a card to name, are those of her stems that aren't entered or discarded, at any stage. So a card may ask for a perfect stem of a variety that she has only in bud.
 - The card adds "or to rank this class higher" if her free stems could fill that class by itself.
 - She can choose a proposed vase's stems herself, from its own and her spare ones. A later replan may still change them.
 - Entering is refused if the vase has been replanned since she saw it.
@@ -45,5 +44,5 @@ The brief is silent on these. Each has been decided as it says here.
 ## Who may do what
 - **A visitor** can only join or sign in. Whoever joins is a grower.
 - **A grower** sees every show and its published classes. She lists, grades and discards her own stems, ranks classes, and enters and withdraws her own vases.
-- **A secretary** can do all that. In every show she also drafts, publishes, closes and reopens classes, and sees the entries by class. She can invite and disable growers.
+- **A secretary** can do all that. In every show she also drafts, publishes, closes and reopens classes, and sees the entries by class. She can invite and disable growers. She may compete, and then sees her rivals' entries, as she would on paper, but not their other stems.
 - **An admin** is a secretary who also gives out roles.
