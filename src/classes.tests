@@ -4,10 +4,12 @@ import server/scenarios { TestClient }
 import ../share/requirement { Mix }
 import ../share/stem { Stage }
 import ./account { joined, signed_in }
+import ./entries { enter_vase }
 import ./main { play }
 import ./people { invited }
 import ./shows { add_show }
 import ./ranking
+import ./vases { ann_with_two_vases }
 
 // A show as its secretary sees it.
 pub data Office { secretary: TestClient, show_id: Text }
@@ -137,6 +139,22 @@ test "a draft can't be closed, and a published class can't become a draft" with 
     expect office.set_status(id, :closed) fails e and e.message.contains("hasn't been published")
     office.set_status(id, :open)
     expect office.set_status(id, :draft) fails e and e.message.contains("a draft again")
+  })
+}
+
+test "a closed class can't become a draft, and its entrant still sees her entry"
+    with scenarios, test_tabs {
+  has_entry = each(true, false)
+  play(() => {
+    office = Office()
+    (ann, pair, _) = ann_with_two_vases(office)
+    if has_entry { enter_vase(ann, pair) }
+    office.set_status(pair, :closed)
+    expect office.set_status(pair, :draft) fails e
+      and e.message == "A published class can't become a draft again."
+    expect office.class(pair).status is :closed
+    expect ann.open("").texts(css(if has_entry { ".entered h3" } else { ".missed strong" }))
+      == ["2. Cup 2"]
   })
 }
 
