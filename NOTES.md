@@ -16,10 +16,11 @@ The brief is silent on these. Each has been decided as it says here.
 7. Only a secretary sets up shows and classes, and a class's requirement can't change while it has entries.
 8. The stems that a short vase's card asks for are enough to fill its class, along with every higher class that now has a vase.
 9. On an ordinary bench, one stem fewer wouldn't do. README.md gives the limit.
+10. A published class never becomes a draft.
 
 ## Other rules that a user would notice
 - A class calls for 1 to 24 stems at exactly one stage: bud, perfect or full bloom. No class takes a blown rose. For a single stem, any variety will do.
-- A class's number is from 1 to 999, and is unique in its show. A class begins as a draft, and can't become one again once it's published.
+- A class's number is from 1 to 999, and is unique in its show. A class begins as a draft.
 - No class closes at a set time. Only a secretary closes one, even after the show's date, and she can reopen it.
 - A class can be removed until it has entries. A show can't be removed.
 - A grower has at most one entry in a class. It stays entered if she drops the class from her ranking.

@@ -28,6 +28,7 @@ The proofs take it that Stet's store works as it says, and that signing in finds
 - No stem is in two entries, and an entered stem isn't regraded, renamed or discarded. A start tests rows that another build saved, and it's proved that rows which pass keep these two rules.
 - An entry is only made or withdrawn while its class is open, and only by its grower. It's never edited.
 - An entry meets its class's requirement, and a class that has entries keeps its requirement and isn't removed. Entering tests the vase once more before saving it, and the proof rests on that.
+- A published class never becomes a draft.
 - Only its grower changes her stems and her ranking, and only a secretary changes shows and classes.
 
 **Proved of entering and withdrawing** (src/entries.stet): what's saved or removed is the vase that her page says she saw, and no other entry changes. An entry's class still calls for what she saw. That the page sends the vase which it showed is only tested.

@@ -104,6 +104,13 @@ pub State is saved_state.Stored {
       tx.keeps_rule("only a secretary sets up shows and classes", is_secretary or is_same_schedule)
     proved require kept_schedule
 
+    stay_published = classes.all_changes(before.classes, (_, was, now) => {
+      was is none or was?.status == :draft or now?.status != :draft
+    })
+
+    kept_published = tx.keeps_rule("a published class never becomes a draft", stay_published)
+    proved require kept_published
+
     only_own_bench = benches.all_changes(before.benches, ((_, grower_id), _, bench) => {
       grower_id == tx.user_id and (bench is none or bench?.owner == tx.user_id)
     })

@@ -62,6 +62,17 @@ test "only a secretary sets up shows and classes" {
   expect broken_rule("ann", db => db.shows.remove("summer")) == rule
 }
 
+test "a published class never becomes a draft" {
+  (id, status) = (each("open", "entered", "closed", "draft"), each(Status.draft, :open, :closed))
+  saved = sample_state().classes.get(id) else panic("it's in the sample")
+  broken = broken_rule("sue", db => db.classes.put(id, Class { ..saved, status }))
+  if status is :draft and id != "draft" {
+    expect broken == "a published class never becomes a draft"
+  } else {
+    expect broken is none
+  }
+}
+
 test "only its grower can change a bench" {
   changed = Bench { ..anns_bench(), ranking: ["open"] }
   expect broken_rule("ann", db => put_bench(edit db, changed)) is none
