@@ -208,3 +208,25 @@ test "a card that asks for a whole vase names no variety" with scenarios, test_t
     expect asked_of(ann) == ["You need 2 more buds of one variety."]
   })
 }
+
+test "a card says so when only a new variety would do" with scenarios, test_tabs {
+  play(() => {
+    (ann, _) = ann_with(
+      [(1, "Alexander"), (5, "Peace"), (3, "Elina")],
+      [(2, :matching), (2, :different), (3, :different), (4, :matching)],
+    )
+
+    expect asked_of(ann)
+      == ["You need 2 more perfect stems of a new variety, or to rank this class higher."]
+    ann.cut(2, "Gemini")
+    expect proposed(ann).map(((_, stems)) => stems.size) == [2, 2, 3, 4]
+  })
+}
+
+test "a card that asks for a whole vase doesn't ask for a new variety" with scenarios, test_tabs {
+  play(() => {
+    (ann, _) = ann_with([(3, "Peace")], [(3, :matching), (3, :matching)])
+    expect asked_of(ann)
+      == ["You need 3 more perfect stems of one variety, or to rank this class higher."]
+  })
+}
