@@ -1,7 +1,11 @@
 import random
+import test_tabs
+import server/scenarios
 import ../share/requirement { Mix, Requirement }
 import ../share/stem { Stage }
 import ./classes { ClassDetails }
+import ./main { play }
+import ./vases { ann_with, asked_of }
 
 // A grower's stems, those of them that she has entered, and what her open classes call for.
 data Situation { bench: Bench, entered: List<Stem>, ranked: List<Requirement> }
@@ -177,6 +181,61 @@ test "a search that gives up may ask for too many stems, but they're always enou
       expect fewest_possible(later, situation.ranked[rank], cards[..rank]).0 == 0
     }
   }
+}
+
+// ## When she goes by a card's words
+
+// What the model says that a matching class lacks. Few benches lack a variety that isn't hers.
+type Lack = whole_vase | her_variety | another_variety
+
+// Draws benches until the last class, which is a matching one, has this lack and no other is short.
+fn drawn_with(lack: Lack, seed: Int) -> Situation {
+  var rng = random.new(seed)
+  loop {
+    var own = Bench {}
+    for name in names[..3] { own.add_stems(name, :pink, :perfect, 1 + rng.below(6)) }
+    ranked = List.filled_by(4, rank => Requirement {
+      stems: 2 + rng.below(if rank == 3 { 4 } else { 2 }),
+      stage: :perfect,
+      mix: if rank == 3 or rng.below(3) == 0 { :matching } else { :different },
+    })
+
+    situation = Situation { bench: own, entered: [], ranked }
+    cards = situation.cards()
+    if cards.find_where(card => card.stems.is_empty()) != 3 { continue }
+    found: Lack = match fewest_possible(situation, ranked[3], cards[..3]) {
+      (_, some(_)) => :her_variety
+      (missing, none) => if missing == ranked[3].stems { :whole_vase } else { :another_variety }
+    }
+
+    if found == lack { return situation }
+  }
+}
+
+test "whichever stems she cuts that fit a card's words, they're enough" with scenarios, test_tabs {
+  set_time_limit(3m)
+  situation = drawn_with(each(Lack.all), each(0..5))
+  play(() => {
+    (ann, _) = ann_with(
+      situation.bench.stems.map(stem => (1, stem.variety)),
+      situation.ranked.map(class => (Int(class.stems), class.mix)),
+    )
+
+    [words] = asked_of(ann) else panic("one class is short")
+    count = words.words().list()[2].to_int() else panic("it begins \"You need 2\"")
+    fitting = (names[..3].list() + ["Pascali"]).filter(name => {
+      words.contains("of {name}")
+        or words.contains("of one variety")
+        or (words.contains("of a new variety") and name == "Pascali")
+    })
+
+    expect not fitting.is_empty()
+    for name in fitting {
+      var later = copy situation
+      later.bench.add_stems(name, :pink, :perfect, count)
+      expect later.cards().all(card => not card.stems.is_empty())
+    }
+  })
 }
 
 // ## On benches where some searches give up

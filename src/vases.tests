@@ -130,7 +130,7 @@ test "a regrade moves only the stem that it has to, and undoing it puts that bac
 // ## What a short vase's card asks for
 
 // Ann cuts these perfect stems, and ranks a class of perfect ones for each of `classes`, in order.
-fn ann_with(stems: [(Int, Variety)], classes: [(Int, Mix)]) -> (Grower, List<Text>) {
+pub fn ann_with(stems: [(Int, Variety)], classes: [(Int, Mix)]) -> (Grower, List<Text>) {
   office = Office()
   ann = Grower("ann", office)
   for (count, variety) in stems { ann.cut(count, variety) }
@@ -142,7 +142,7 @@ fn ann_with(stems: [(Int, Variety)], classes: [(Int, Mix)]) -> (Grower, List<Tex
   (ann, ids)
 }
 
-fn asked_of(grower: Grower) -> List<Text> { grower.open("").texts(css(".shortfall")) }
+pub fn asked_of(grower: Grower) -> List<Text> { grower.open("").texts(css(".shortfall")) }
 
 test "a card asks for one stem, if rearranging the higher vases would free the rest"
     with scenarios, test_tabs {
