@@ -4,7 +4,6 @@
 The brief is silent on these. Each has been decided as it says here.
 
 - **Should the app remember a replan that she hasn't confirmed?** It doesn't, since it can't tell whether she has moved the stems. So if she moves them and doesn't say so, the next notice starts from her older vases. And on a crowded bench, the stems that a card asks for may then not fill its class, against rule 8, as README.md says. Remembering it would mean saving a second set of vases.
-- **Should a card say so when only a new variety would do?** The ticket keeps the words "of one variety" there, so it doesn't, and she may cut roses for nothing. With 1 Alexander, 5 Peace and 3 Elina, and classes for 2 matching, 2 different, 3 different and 4 matching, the last asks for 2 more "of one variety", and 2 more Peace leave it short. "Of a new variety" would be true.
 
 ## Rules that must always hold
 1. No stem is ever in two vases, whether they're proposed or entered.
@@ -35,7 +34,7 @@ The brief is silent on these. Each has been decided as it says here.
 - A vase that her own change to her stems or ranking makes possible just appears. One that comes about in any other way, as when a class closes, is in the replan notice, with the stems to put in.
 - A short vase's card allows for rearranging the higher vases. It ignores entered and discarded stems, lower classes, and higher ones that go without.
 - If a higher class that goes without could use the stems that a card asks for, it gets them, by rule 3, and the lower card then asks again.
-- For a matching class, the card asks for stems of one variety, and names the first of hers that would do, alphabetically and ignoring capitals and accents. It says "of one variety" if she needs the whole vase or none of hers would do. For a class of different varieties, it counts new varieties, with one stem of each.
+- For a matching class, the card asks for stems of one variety, and names the first of hers that would do, alphabetically and ignoring capitals and accents. It says "of one variety" if she needs the whole vase, and "of a new variety" if she needs less and none of hers would do. For a class of different varieties, it counts new varieties, with one stem of each.
 - Her varieties, for a card to name, are those of her stems that aren't entered or discarded, at any stage. So a card may ask for a perfect stem of a variety that she has only in bud.
 - The card adds "or to rank this class higher" if her free stems could fill that class by itself.
 - She can choose a proposed vase's stems herself, from its own and her spare ones. A later replan may still change them.

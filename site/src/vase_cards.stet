@@ -128,7 +128,11 @@ fn explain(shortfall: Shortfall, requirement: Requirement) -> Text {
 }
 
 fn what_is_missing(shortfall: Shortfall, requirement: Requirement) -> Text {
-  (count, variety) = (shortfall.missing, shortfall.variety else "one variety")
+  count = shortfall.missing
+
+  // Any variety will do for a whole vase. For less, one of hers is named if any of them would do.
+  unnamed = if count == requirement.stems { "one variety" } else { "a new variety" }
+  variety = shortfall.variety else unnamed
   (one, several, state) = words_for(requirement.stage)
   if requirement.stems == 1 { return one }
   match requirement.mix {
