@@ -1,13 +1,13 @@
 import calls { Edit }
 import random
 import test_tabs { css }
-import server/scenarios { becomes_true }
+import server/scenarios { becomes_true, kill, start }
 import ./classes { Office }
 import ./entries { enter_vase }
 import ./main { play }
 import ./ranking { rank }
 import ./stems { Grower }
-import ./vases { ann_with_two_vases, proposed }
+import ./vases { ann_with, ann_with_two_vases, proposed }
 
 fn changes_for(grower: Grower) -> List<Change> {
   grower.client.send(Server.replanning.changes(grower.show_id))
@@ -22,6 +22,10 @@ fn moves_for(grower: Grower) -> List<(Int, List<Int>, List<Int>)> {
       change.put_in.map(stem => stem.number),
     )
   )
+}
+
+fn confirm_notice(grower: Grower) {
+  grower.client.send(Server.replanning.confirm(grower.show_id, Seen.of(changes_for(grower))))
 }
 
 test "she's told every stem to move, until she says that she has" with scenarios, test_tabs {
@@ -53,7 +57,7 @@ test "a vase that a closing class made possible is followed too" with scenarios 
     office = Office()
     (ann, pair, _) = ann_with_two_vases(office)
     ann.discard(3)
-    ann.client.send(Server.replanning.confirm(ann.show_id, Seen.of(changes_for(ann))))
+    confirm_notice(ann)
     office.set_status(pair, :closed)
     expect proposed(ann) == [(1, [1, 4, 5])] and moves_for(ann) == [(1, [], [1, 4, 5])]
 
@@ -87,7 +91,7 @@ test "she's told when a reopened class takes back its stems" with scenarios {
     bud = office.publish(3, 1, :bud, :matching)
     rank(ann, [bud])
     ann.discard(3)
-    ann.client.send(Server.replanning.confirm(ann.show_id, Seen.of(changes_for(ann))))
+    confirm_notice(ann)
     office.set_status(pair, :closed)
     enter_vase(ann, bud)
     office.set_status(pair, :open)
@@ -147,6 +151,68 @@ test "once she has entered a stem, she isn't told to take it out of a vase" with
     expect moves_for(ann) == [(2, [1], [3]), (1, [3, 4, 5], [])]
     enter_vase(ann, pair)
     expect moves_for(ann) == [(1, [4, 5], [])]
+  })
+}
+
+// ## Replans that she hasn't confirmed
+
+const caution = "You may have made some of these moves already."
+
+// The notice's lines, and any sentence that follows them.
+fn notice_for(grower: Grower) -> List<Text> {
+  grower.open("").texts(css(".replanned li, .replanned p"))
+}
+
+test "a second notice undoes the moves of the first, in case she made them"
+    with scenarios, test_tabs {
+  play(() => {
+    (ann, _) = ann_with([(4, "Peace")], [(3, :matching), (1, :matching)])
+    ann.regrade(1, :blown)
+    expect moves_for(ann) == [(1, [1], [4]), (2, [4], [])]
+    ann.cut(1, "Peace")
+    expect proposed(ann) == [(1, [2, 3, 5]), (2, [4])]
+    expect notice_for(ann) == [
+      "Class 1: take out Peace #1 and Peace #4, and put in Peace #5.",
+      "Class 2: put in Peace #4.",
+      caution,
+    ]
+  })
+}
+
+test "a notice covers the replans since she last confirmed, even after a restart"
+    with scenarios, test_tabs {
+  confirms = each(false, true)
+  play(() => {
+    (ann, _) = ann_with([(5, "Peace")], [(3, :matching)])
+    ann.regrade(1, :blown)
+    expect notice_for(ann) == ["Class 1: take out Peace #1, and put in Peace #4."]
+    if confirms { confirm_notice(ann) }
+    ann.regrade(4, :blown)
+    expected: List<Text> = if confirms {
+      ["Class 1: take out Peace #4, and put in Peace #5."]
+    } else {
+      ["Class 1: take out Peace #1 and Peace #4, and put in Peace #5.", caution]
+    }
+
+    expect notice_for(ann) == expected
+    kill()
+    start([])
+    expect notice_for(ann) == expected
+  })
+}
+
+test "a vase that changed and changed back has a line, until she confirms or enters it"
+    with scenarios, test_tabs {
+  button = each("I've moved them", "Enter class 1")
+  play(() => {
+    (ann, _) = ann_with([(4, "Peace")], [(3, :matching)])
+    ann.regrade(1, :blown)
+    ann.regrade(1, :perfect)
+    expect proposed(ann) == [(1, [1, 2, 3])]
+    expect notice_for(ann) == ["Class 1: take out Peace #4, and put in Peace #1.", caution]
+    tab = ann.open("")
+    tab.click(button)
+    expect tab.count(css(".replanned")) == 0 and changes_for(ann).is_empty()
   })
 }
 
