@@ -2,8 +2,10 @@ import calls { Edit }
 import random
 import test_tabs { css }
 import server/scenarios { becomes_true, kill, start }
+import ./choosing
 import ./classes { Office }
 import ./entries { enter_vase }
+import ./filling
 import ./main { play }
 import ./ranking { rank }
 import ./stems { Grower }
@@ -22,6 +24,10 @@ fn moves_for(grower: Grower) -> List<(Int, List<Int>, List<Int>)> {
       change.put_in.map(stem => stem.number),
     )
   )
+}
+
+fn cards_for(grower: Grower) -> List<vases.Proposal> {
+  grower.client.send(Server.vases.morning(grower.show_id)).proposals
 }
 
 fn confirm_notice(grower: Grower) {
@@ -230,13 +236,17 @@ fn Trestle.take_out(edit self, class_id: Str, stems: [Stem]) {
   }
 }
 
-// She fetches each stem from wherever it is.
 fn Trestle.put_in(edit self, class_id: Str, stems: [Stem]) {
   for stem in stems {
     expect not @holding(class_id).has(stem.number)
-    for id in @vases.keys() { @vases[id].retain(number => number != stem.number) }
-    @vases.get_or_insert(class_id, []).push(stem.number)
+    @move_to(class_id, stem)
   }
+}
+
+// She fetches the stem from wherever it is.
+fn Trestle.move_to(edit self, class_id: Str, stem: Stem) {
+  for id in @vases.keys() { @vases[id].retain(number => number != stem.number) }
+  @vases.get_or_insert(class_id, []).push(stem.number)
 }
 
 // She follows the notice, and fills any vase that's still empty as its card shows. She never looks
@@ -249,7 +259,7 @@ fn Trestle.follow(edit self, grower: Grower) {
     grower.client.send(Server.replanning.confirm(grower.show_id, Seen.of(told)))
   }
 
-  cards = grower.client.send(Server.vases.morning(grower.show_id)).proposals
+  cards = cards_for(grower)
   for card in cards {
     if @holding(card.class.id).is_empty() { @put_in(card.class.id, card.stems) }
   }
@@ -261,6 +271,15 @@ fn Trestle.follow(edit self, grower: Grower) {
 
 type Event = cut | regrade | rank_last | enter | withdraw | close | reopen | resize
 
+// Ann has six stems for five classes, each of which calls for a matching pair.
+fn ann_with_five_classes(office: Office) -> (Grower, List<Text>) {
+  ids = [1, 2, 3, 4, 5].map(number => office.publish(number, 2, :perfect, :matching))
+  ann = Grower("ann", office)
+  for (count, variety) in [(3, "Peace"), (3, "Elina")] { ann.cut(count, variety) }
+  rank(ann, ids)
+  (ann, ids)
+}
+
 // The secretary's changes come up more often, since it's a run of those that's hard to follow.
 const events: List<Event> = Event.all.list() + [:close, :close, :reopen, :resize]
 
@@ -271,22 +290,26 @@ test "whoever changes the plan, a grower who follows the notices has the vases o
   play(() => {
     var rng = random.new(seed), trestle = Trestle {}
     office = Office()
-    ids = [1, 2, 3, 4, 5].map(number => office.publish(number, 2, :perfect, :matching))
-    ann = Grower("ann", office)
-    for (count, variety) in [(3, "Peace"), (3, "Elina")] { ann.cut(count, variety) }
-    rank(ann, ids)
+    (ann, ids) = ann_with_five_classes(office)
     trestle.follow(ann)
 
     for _ in 0..20 {
       (event, id) = (events[rng.below(events.size)], ids[rng.below(ids.size)])
-      bring_about(event, id, rng.below(6), ann, office) catch e { expect e.kind is :invalid }
+      _ = try_event(event, id, rng.below(6), ann, office)
       trestle.follow(ann)
     }
   })
 }
 
-// `pick` is from 0 to 5.
-fn bring_about(event: Event, class_id: Str, pick: Int, ann: Grower, office: Office) {
+// Returns false if the event is refused, or doesn't apply. `pick` is from 0 to 5.
+fn try_event(event: Event, class_id: Str, pick: Int, ann: Grower, office: Office) -> Bool {
+  bring_about(event, class_id, pick, ann, office) catch e {
+    expect e.kind is :invalid
+    false
+  }
+}
+
+fn bring_about(event: Event, class_id: Str, pick: Int, ann: Grower, office: Office) -> Bool {
   morning = ann.client.send(Server.vases.morning(ann.show_id))
   match event {
     :cut => ann.cut(1, if pick < 3 { "Elina" } else { "Gemini" })
@@ -294,13 +317,13 @@ fn bring_about(event: Event, class_id: Str, pick: Int, ann: Grower, office: Offi
       ann.regrade(pick + 1, if ann.stems()[pick].stage is :full { :perfect } else { :full })
     :rank_last => ann.client.send(Server.ranking.move(class_id, none))
     :enter => {
-      card = morning.proposals.first_where(it => it.class.id == class_id) else return
+      card = morning.proposals.first_where(it => it.class.id == class_id) else return false
       ann.client.send(Server.entries.enter(Seen.of(card)))
     }
     :withdraw =>
-      ann.client.send(Server.entries.withdraw(Seen.of(morning.entered.first() else return)))
+      ann.client.send(Server.entries.withdraw(Seen.of(morning.entered.first() else return false)))
     :close => office.set_status(class_id, :closed)
-    :reopen => office.set_status((morning.missed.first() else return).id, :open)
+    :reopen => office.set_status((morning.missed.first() else return false).id, :open)
     :resize => {
       was = office.class(class_id).details
       var resized = copy was
@@ -308,4 +331,96 @@ fn bring_about(event: Event, class_id: Str, pick: Int, ann: Grower, office: Offi
       _ = office.secretary.send(Server.classes.update(class_id, Edit.of(was, resized)))
     }
   }
+
+  true
+}
+
+// ## A grower who makes some of the moves, and seldom confirms
+
+// She makes each move with this chance. One that she has made already does nothing.
+fn Trestle.make_moves(edit self, told: [Change], percent: Int, seed: Int) {
+  var rng = random.new(seed)
+  for change in told {
+    for stem in change.take_out {
+      if rng.below(100) >= percent { continue }
+      @vases.get_or_insert(change.class.id, []).retain(number => number != stem.number)
+    }
+
+    for stem in change.put_in {
+      if rng.below(100) < percent { @move_to(change.class.id, stem) }
+    }
+  }
+}
+
+fn Trestle.fill(edit self, class_id: Str, stems: [Stem]) {
+  @vases[class_id] = []
+  for stem in stems { @move_to(class_id, stem) }
+}
+
+// She picks her newest stems that would do, if there are any. Returns the vase that she chose.
+fn choose_for(ann: Grower, class_id: Str) -> List<Stem>? {
+  morning = ann.client.send(Server.vases.morning(ann.show_id))
+  card = try morning.proposals.first_where(it => it.class.id == class_id)
+  offered = (card.stems + morning.spare).sorted_by(stem => -stem.number)
+  chosen = filling.fill(card.class.details.requirement, offered)
+  ann.client.send(Server.choosing.set_stems(class_id, chosen.map(stem => stem.number))) catch e {
+    expect e.kind is :invalid
+    return none
+  }
+
+  chosen
+}
+
+test "whichever moves she has made, the latest notice leaves her with the vases on her cards"
+    with scenarios {
+  set_time_limit(5m)
+  seed = each(0..60)
+  play(() => {
+    var rng = random.new(seed), trestle = Trestle {}, was_secretary = false
+    office = Office()
+    (ann, ids) = ann_with_five_classes(office)
+    trestle.follow(ann)
+
+    for _ in 0..25 {
+      (event, id) = (Event.all[rng.below(Event.all.size)], ids[rng.below(ids.size)])
+      (shown, told_before) = (cards_for(ann), changes_for(ann))
+      is_secretary = event is :close | :reopen | :resize
+
+      // The plan between two of the secretary's changes only counts if Ann makes one between them.
+      if is_secretary and was_secretary { ann.cut(1, "Pascali", :bud) }
+      if not try_event(event, id, rng.below(6), ann, office) { continue }
+      was_secretary = is_secretary
+      (cards, told) = (cards_for(ann), changes_for(ann))
+
+      // She only goes by a card to enter its vase, or when her own change has made a new one
+      // appear.
+      for card in shown {
+        if event is :enter and card.class.id == id { trestle.fill(id, card.stems) }
+        is_told = (told_before + told).any(change => change.class.id == card.class.id)
+        if event is :cut | :regrade | :rank_last and card.stems.is_empty() and not is_told {
+          now = cards.first_where(it => it.class == card.class) else panic("it's still open")
+          trestle.put_in(card.class.id, now.stems)
+        }
+      }
+
+      var finished = copy trestle
+      finished.make_moves(told, 100, 0)
+      for card in cards {
+        expect finished.holding(card.class.id) == card.stems.map(stem => stem.number)
+      }
+
+      trestle.make_moves(told, [0, 50, 100][rng.below(3)], rng.below(1000))
+      match rng.below(8) {
+        0 => {
+          confirm_notice(ann)
+          (trestle, was_secretary) = (finished, false)
+        }
+        1 => if choose_for(ann, id) is some(chosen) {
+          trestle.fill(id, chosen)
+          was_secretary = false
+        }
+        else => {}
+      }
+    }
+  })
 }
