@@ -3,7 +3,7 @@
 ## Open questions
 The brief is silent on these. Each has been decided as it says here.
 
-- **Should the app remember a replan that she hasn't confirmed?** It doesn't, since it can't tell whether she has moved the stems. So if she moves them and doesn't say so, the next notice starts from her older vases. And on a crowded bench, the stems that a card asks for may then not fill its class, against rule 8, as README.md says. Remembering it would mean saving a second set of vases.
+- **Should the planner remember a replan that she hasn't confirmed?** It doesn't. On a crowded bench, the stems that a card asks for may then not fill its class, against rule 8, as README.md says. Remembering it would mean saving a second set of vases.
 
 ## Rules that must always hold
 1. No stem is ever in two vases, whether they're proposed or entered.
@@ -15,7 +15,8 @@ The brief is silent on these. Each has been decided as it says here.
 7. Only a secretary sets up shows and classes, and a class's requirement can't change while it has entries.
 8. The stems that a short vase's card asks for are enough to fill its class, along with every higher class that now has a vase.
 9. On an ordinary bench, one stem fewer wouldn't do. README.md gives the limit.
-10. A published class never becomes a draft.
+10. If she does as the latest replan notice says, her vases are those on her cards, whichever earlier unconfirmed moves she had made. README.md gives the limit.
+11. A published class never becomes a draft.
 
 ## Other rules that a user would notice
 - A class calls for 1 to 24 stems at exactly one stage: bud, perfect or full bloom. No class takes a blown rose. For a single stem, any variety will do.
@@ -29,9 +30,11 @@ The brief is silent on these. Each has been decided as it says here.
 - Two names are one variety if they differ only in capitals, apostrophes, invisible characters, or the number or kind of spaces between their words. New stems take the spelling and the color that the variety already has.
 - Renaming a variety to another's name merges the two. That's refused while a stem of either is entered.
 - Where several vases would do for a class, the app picks one that leaves her lower classes fillable. It never gives up a higher class for lower ones.
-- When a class closes before she has entered, its stems are free for her other classes. If it's reopened, the plan starts from those that she has left in its vase.
+- When a class closes before she has entered, its stems are free for her other classes. If it's reopened, the plan starts from those that she has left in its vase, and the notice allows for her having moved any that were proposed elsewhere meanwhile.
 - A replan stays close to the vases that she was first shown, or last chose or confirmed. A vase that's still good only changes if that lets her fill a class that she otherwise couldn't, or another vase needs its stems.
-- A vase that her own change to her stems or ranking makes possible just appears. One that comes about in any other way, as when a class closes, is in the replan notice, with the stems to put in.
+- The replan notice counts every form that a vase has had since she last confirmed, chose or withdrew it, or since it appeared. Going without is a form with no stems. "Take out" names each stem that was in any of them and is neither proposed there now nor entered, and "put in" names each proposed stem that was missing from any. Confirming clears the notice, and entering a vase clears its line.
+- The notice adds "You may have made some of these moves already." when its lines come from more than one replan, even if each vase changed only once.
+- A vase that her own change to her stems or ranking makes possible just appears, if none of those forms had any stems. One that comes about in any other way, as when a class closes, is in the replan notice, with the stems to put in.
 - A short vase's card allows for rearranging the higher vases. It ignores entered and discarded stems, lower classes, and higher ones that go without.
 - If a higher class that goes without could use the stems that a card asks for, it gets them, by rule 3, and the lower card then asks again.
 - For a matching class, the card asks for stems of one variety, and names the first of hers that would do, alphabetically and ignoring capitals and accents. It says "of one variety" if she needs the whole vase, and "of a new variety" if she needs less and none of hers would do. For a class of different varieties, it counts new varieties, with one stem of each.

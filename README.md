@@ -33,7 +33,7 @@ The proofs take it that Stet's store works as it says, and that signing in finds
 
 **Proved of entering and withdrawing** (src/entries.stet): what's saved or removed is the vase that her page says she saw, and no other entry changes. An entry's class still calls for what she saw. That the page sends the vase which it showed is only tested.
 
-**Proved of the replan notice** (src/replanning.stet): it never has her move a stem that she has entered. Apart from those, it names every stem by which a proposed vase differs from the one on record for that class, and each move is toward the proposed vase. That the record is what she has really arranged is only tested.
+**Proved of the replan notice** (src/replanning.stet): it never has her move a stem that she has entered. Apart from those, it names every stem by which a proposed vase differs from any form in that vase's saved history, and each move is toward the proposed vase. Adding a form to a history forgets no earlier one (src/history.stet). That the history has every form that she has been shown is only tested.
 
 **Proved of the queries about shows** (src/privacy.stet):
 - Other people's stems, rankings, vases and entries make no difference to the shows, vases, stems, ranking or replans that a grower is sent, or to how those queries are refused.
@@ -46,16 +46,19 @@ The proofs take it that Stet's store works as it says, and that signing in finds
 - The plan fills the best classes that any plan could. That's compared with trying every plan, on small benches. The search is bounded, so on a very large bench it may miss a way to fit in a lower class.
 - The stems that a short vase's card asks for are enough, are the fewest that would do, and are of the right variety. That's compared with trying every way to fill the vases, on small benches, both fresh and after a regrade. The limit is below.
 - Adding, regrading and ranking save what she asked for, and her spare stems and missed classes are listed rightly.
-- A replan moves few stems, though not always the fewest. A grower who follows and confirms each notice has the vases that her cards show, whether she or the secretary changed the plan.
+- A replan moves few stems, though not always the fewest. A grower who does as the latest notice says has the vases that her cards show, whether she or the secretary changed the plan, and whichever earlier moves she had made without confirming them. The notice has no other moves, and says when it covers several replans.
 - Even when the searches give up, a good vase that's on record is only lost to a higher class.
 - A fair request isn't refused. A vase that's right is accepted, once, through lost replies, races and crashes. Each race is started in every order of its calls, and from each start the simulator samples about 15 orders of the server's tasks.
 - Everything about the page and about accounts.
+
+**The limit on the notice.** A plan is only noted when the grower changes something, or confirms a notice. So if a secretary makes two changes with none of the grower's between them, the plan between those two is left out, and a later notice doesn't undo moves that she made for it.
 
 **The limit on a card's number.** It's the fewest unless a search gives up. Each search has at most 200,000 steps, and all of a plan's cards share 20 million. What uses them up is many classes at one stage, and matching ones most of all. In a trial by hand against an exhaustive search, every card was exact on 4,000 drawn benches of up to 60 stems and 15 classes at one stage. With 20 classes, 2 benches in 2,000 had a card that wasn't. Past the limit, the number may be too high, or the variety not the first, but the number is never too low: there's always a way to fill the vases with those stems. The planner's own search is bounded too, but it also has the vases on record to go by. So it finds that way for her highest short class, as long as she has confirmed her last replan. If she hasn't, it may miss it on a crowded bench. In a trial by hand with 100 to 400 stems and 25 to 100 classes at one stage, it missed none of 1,160 such cards when she confirmed each replan, and 29 when she didn't.
 
 ## Finding your way
 - src/state.stet has the saved data and its rules, with those about entered stems in entered_stems.stet. access.stet says who may see what, and privacy.stet proves that the queries keep to it.
 - A plan is never saved, but is worked out for each query, by src/plan.stet. lookahead.stet suggests vases, with the help of division.stet and settling.stet. planner.stet and filling.stet, which are proved, decide. shortfall.stet works out what a short vase's card asks for.
+- record.stet notes the plans that she has been shown, history.stet sums up each vase's forms, and replanning.stet makes the notice from those.
 - The other files in src/ export what the screens in site/src/ call, and share/ has the types that both sides use.
 - After a change to the saved types, run `stet accept`. `stet release` writes the server, with the page in it, to out/.
 

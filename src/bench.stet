@@ -1,6 +1,7 @@
 // What one grower has brought to one show.
 import unicode
 import ../share/stem { Color, Stage, Stem, Variety }
+import ./history { History }
 
 // These bound the planner's work. Each is several times what the keenest exhibitor needs.
 pub const max_stems = 500
@@ -13,9 +14,11 @@ pub data Bench {
   ranking: List<Text> = [],  // class ids, with the dearest first
 
   // By class id, the numbers of the stems that she was first told to put in its vase, or has since
-  // agreed to. Such a vase is "on record". A plan stays as close to this as it can, and she's told
-  // where it doesn't.
+  // agreed to. Such a vase is "on record", and a plan stays as close to it as it can.
   arranged: Map<Text, List<Int>> = Map(),
+
+  // By class id, what may really be in its vase. The replan notice starts from this.
+  histories: Map<Text, History> = Map(),
 } where every i, stem in stems { stem.number == i + 1 }
 
 pub spec fn are_apart(one: [Stem], other: [Stem]) -> Bool {
@@ -35,14 +38,30 @@ pub fn Bench.kept_stems(self) -> List<Stem> {
   @stems.filter(stem => not @discarded.has(stem.number))
 }
 
+pub fn numbers_of(stems: [Stem]) -> List<Int> { stems.map(stem => stem.number) }
+
 // These stems are as they are now, so some may have been regraded or discarded.
-pub fn Bench.arranged_for(self, class_id: Str) -> List<Stem> {
-  numbers = @arranged.get(class_id) else return []
+pub fn Bench.numbered(self, numbers: [Int]) -> List<Stem> {
   numbers.map(number => @stems[number - 1])
 }
 
+pub fn Bench.arranged_for(self, class_id: Str) -> List<Stem> {
+  @numbered(@arranged.get(class_id) else return [])
+}
+
+// She has this vase in place, whatever forms it had before.
 pub fn Bench.arrange(edit self, class_id: Str, vase: [Stem]) {
-  @arranged[class_id] = vase.map(stem => stem.number)
+  @arranged[class_id] = numbers_of(vase)
+  @histories[class_id] = History(numbers_of(vase))
+}
+
+// A bench from an earlier release has no histories, and only the vases on record to go by.
+pub fn Bench.history_of(self, class_id: Str) -> History {
+  @histories.get(class_id) else History(@arranged.get(class_id) else [])
+}
+
+pub fn Bench.next_replan(self) -> Int {
+  1 + (@histories.map((_, history) => history.last_replan).max() else 0)
 }
 
 pub fn Bench.has_stem(self, number: Int) -> Bool { 1 <= number <= @stems.size }

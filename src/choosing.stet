@@ -2,13 +2,14 @@
 import calls
 import server/backend { User }
 import ./access
+import ./plan { PlannedVase }
 import ./state { State }
 import ./vases
 
 // She can choose among the vase's own stems and the spare ones. Later replans stay close to this.
 export mutation set_stems(user: User, edit db: State, class_id: Text, numbers: List<Int>) {
   class = access.published_class(db, class_id)
-  var own = access.bench(db, user, class.show_id)
+  own = access.bench(db, user, class.show_id)
   planned = vases.proposals(db, user, class.show_id, own)
   proposal = planned.first_where(it => it.class.id == class_id)
     else fail calls.invalid("You have no vase waiting for class {class.number}.")
@@ -23,13 +24,12 @@ export mutation set_stems(user: User, edit db: State, class_id: Text, numbers: L
     fail calls.invalid("Class {class.number} calls for {class.requirement.summary()}.")
   }
 
-  own.arrange(class_id, chosen)
+  in_place = PlannedVase { class: proposal.class, stems: chosen }
+  vases.save_arranged(edit db, user, class.show_id, planned, [in_place])
 
   // The lookahead's search is bounded, so on a huge bench it may not see that these fit.
-  replanned = vases.proposals(db, user, class.show_id, own)
+  replanned = vases.proposals(db, user, class.show_id, access.bench(db, user, class.show_id))
   if not replanned.any(it => it.class.id == class_id and it.stems == chosen) {
     fail calls.invalid("Those stems couldn't be fitted in with your other vases.")
   }
-
-  vases.save_bench(edit db, user, class.show_id, own)
 }

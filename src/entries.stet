@@ -3,7 +3,7 @@ import calls { Seen }
 import server/backend { Now, User }
 import server/private_rows { Private }
 import ./access
-import ./plan { Proposal }
+import ./plan { PlannedVase, Proposal }
 import ./state { Class, Entry, EntryKey, State }
 import ./vases { EnteredVase }
 
@@ -27,8 +27,7 @@ export mutation enter(user: User, edit db: State, now: Now, seen: Seen<Proposal>
     fail calls.invalid("You've already entered class {class.number}.")
   }
 
-  var own = access.bench(db, user, class.show_id)
-  proposals = vases.proposals(db, user, class.show_id, own)
+  proposals = vases.proposals(db, user, class.show_id, access.bench(db, user, class.show_id))
   proposal = proposals.first_where(it => it.class.id == class_id)
     else fail calls.invalid("Class {class.number} isn't in your ranking.")
 
@@ -39,10 +38,10 @@ export mutation enter(user: User, edit db: State, now: Now, seen: Seen<Proposal>
     fail calls.invalid("You haven't the stems for class {class.number}.")
   }
 
-  // She has moved these stems here, even if she hasn't confirmed the replan that said to.
-  own.arrange(class_id, proposal.stems)
-  vases.save_bench(edit db, user, class.show_id, own)
   add_entry(edit db, key, Entry { stems: proposal.stems, entered_at: now })
+
+  // She has moved these stems here, even if she hasn't confirmed the replan that said to.
+  vases.save_arranged(edit db, user, class.show_id, proposals, [proposal])
 }
 
 fn add_entry(edit db: State, key: EntryKey, entry: Entry) {
@@ -75,12 +74,12 @@ export mutation withdraw(user: User, edit db: State, seen: Seen<EnteredVase>) {
     else fail calls.not_found("You have no entry in class {class.number}.")
   check_is_open(class, "your vase stays in it")
   seen.check_unchanged(current)
+  proposals = vases.proposals(db, user, class.show_id, access.bench(db, user, class.show_id))
   db.entries.remove((class.show_id, user.id, class_id))
 
   // Its stems are still in the vase, so the next plan starts from there.
-  var own = access.bench(db, user, class.show_id)
-  own.arrange(class_id, current.stems)
-  access.put_bench(edit db, user, class.show_id, own)
+  withdrawn = PlannedVase { class: current.class, stems: current.stems }
+  vases.save_arranged(edit db, user, class.show_id, proposals, [withdrawn])
 }
 
 fn check_is_open(class: Class, outcome: Str) {

@@ -3,14 +3,21 @@ import calls { Seen }
 import server/backend { User }
 import ../share/stem { Stem }
 import ./access
-import ./bench { Bench }
+import ./bench { Bench, are_apart, numbers_of }
 import ./classes { ShownClass }
 import ./plan { PlannedVase }
 import ./state { State }
 import ./vases { EnteredVase }
 
-// How a vase differs from the one that she has arranged. If nothing `is_left`, it goes without.
-pub data Change { class: ShownClass, take_out: List<Stem>, put_in: List<Stem>, is_left: Bool }
+// The moves that make a vase the proposed one, from any form that it may be in. If nothing
+// `is_left`, it goes without. It `may_be_begun` if it dates from before the notice's last replan.
+pub data Change {
+  class: ShownClass,
+  take_out: List<Stem>,
+  put_in: List<Stem>,
+  is_left: Bool,
+  may_be_begun: Bool = false,
+}
 
 export query changes(user: User, db: State, show_id: Text) -> List<Change> {
   // She's never told to move a stem that she has entered.
@@ -27,27 +34,26 @@ export query changes(user: User, db: State, show_id: Text) -> List<Change> {
 
 // She has moved the stems, so later replans start from here.
 export mutation confirm(user: User, edit db: State, show_id: Text, seen: Seen<List<Change>>) {
-  var own = access.bench(db, user, show_id)
+  own = access.bench(db, user, show_id)
   planned = vases.proposals(db, user, show_id, own)
   current = changes_in(own, planned, vases.entered(db, user, show_id))
   seen.check_unchanged(current, "There's been another replan. Look it over first.")
-  for proposal in planned { own.arrange(proposal.class.id, proposal.stems) }
-  vases.save_bench(edit db, user, show_id, own)
+  vases.save_arranged(edit db, user, show_id, planned, in_place: planned)
 }
 
 fn changes_in(own: Bench, planned: [PlannedVase], done: [EnteredVase]) -> List<Change> {
-  // She's told to put in each proposed stem that isn't on record as being in its vase already.
+  // She's told to put in each proposed stem that was missing from any of its vase's forms.
   claim every vase in planned {
     every stem in vase.stems {
-      own.arranged_for(vase.class.id).has(stem)
+      own.history_of(vase.class.id).in_all.has(stem.number)
         or any change in result { change.class == vase.class and change.put_in.has(stem) }
     }
   }
 
-  // She's told to take out each stem that's on record as being in a vase where it isn't proposed,
+  // She's told to take out each stem that was in any of a vase's forms and isn't proposed there,
   // unless she has entered it.
   claim every vase in planned {
-    every stem in own.arranged_for(vase.class.id) {
+    every stem in own.numbered(own.history_of(vase.class.id).in_any) {
       vase.stems.has(stem)
         or is_entered(stem, done)
         or any change in result { change.class == vase.class and change.take_out.has(stem) }
@@ -63,18 +69,28 @@ fn changes_in(own: Bench, planned: [PlannedVase], done: [EnteredVase]) -> List<C
     }
   }
 
-  planned.filter_map(proposal => {
-    arranged = own.arranged_for(proposal.class.id)
+  claim every change in result {
+    every vase in done { are_apart(change.take_out, vase.stems) }
+  }
+
+  replan = own.next_replan()
+  lines = planned.filter_map(proposal => {
+    history = own.history_of(proposal.class.id)
     change = Change {
       class: proposal.class,
-      take_out: arranged.filter(
-        stem => not proposal.stems.has(stem) and not is_entered(stem, done)
-      ),
-      put_in: proposal.stems.filter(stem => not arranged.has(stem)),
+      take_out: own.numbered(history.in_any)
+        .filter(stem => not proposal.stems.has(stem) and not is_entered(stem, done)),
+      put_in: proposal.stems.filter(stem => not history.in_all.has(stem.number)),
       is_left: not proposal.stems.is_empty(),
     }
 
-    if change.take_out.is_empty() and change.put_in.is_empty() { none } else { some(change) }
+    if change.take_out.is_empty() and change.put_in.is_empty() { return none }
+    (change, history.followed_by(numbers_of(proposal.stems), replan))
+  })
+
+  lines.map(((change, history)) => Change {
+    ..change,
+    may_be_begun: lines.any(((_, other)) => other.last_replan > history.first_replan),
   })
 }
 

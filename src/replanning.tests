@@ -7,6 +7,7 @@ import ./classes { Office }
 import ./entries { enter_vase }
 import ./filling
 import ./main { play }
+import ./planner
 import ./ranking { rank }
 import ./stems { Grower }
 import ./vases { ann_with, ann_with_two_vases, proposed }
@@ -67,9 +68,9 @@ test "a vase that a closing class made possible is followed too" with scenarios 
     office.set_status(pair, :closed)
     expect proposed(ann) == [(1, [1, 4, 5])] and moves_for(ann) == [(1, [], [1, 4, 5])]
 
+    // She may not have filled it yet.
     ann.regrade(1, :blown)
-    [change] = changes_for(ann) else panic("one vase has changed")
-    expect change.take_out.map(it => it.number) == [1] and change.put_in.map(it => it.number) == [2]
+    expect moves_for(ann) == [(1, [1], [2, 4, 5])]
   })
 }
 
@@ -220,6 +221,45 @@ test "a vase that changed and changed back has a line, until she confirms or ent
     tab.click(button)
     expect tab.count(css(".replanned")) == 0 and changes_for(ann).is_empty()
   })
+}
+
+test "replans of two different vases add the sentence, until she enters one of them"
+    with scenarios, test_tabs {
+  play(() => {
+    (ann, ids) = ann_with([(5, "Peace")], [(1, :matching), (1, :matching)])
+    ann.regrade(1, :blown)
+    ann.cut(1, "Peace")
+    first = "Class 1: take out Peace #1, and put in Peace #3."
+    expect notice_for(ann) == [first]
+    ann.regrade(2, :blown)
+    expect notice_for(ann) == [first, "Class 2: take out Peace #2, and put in Peace #4.", caution]
+    enter_vase(ann, ids[1])
+    expect notice_for(ann) == [first]
+  })
+}
+
+test "a reopened class is told to take back a stem that she may have moved out of it"
+    with scenarios {
+  play(() => {
+    office = Office()
+    (ann, pair, _) = ann_with_two_vases(office)
+    office.set_status(pair, :closed)
+    ann.regrade(3, :full)
+    expect moves_for(ann) == [(1, [3], [1])]
+    ann.regrade(3, :perfect)
+    office.set_status(pair, :open)
+    expect moves_for(ann) == [(2, [], [1]), (1, [1], [3])]
+  })
+}
+
+test "a bench that was saved with no histories has its notice from the vases on record" {
+  var own = Bench { arranged: Map.of([0], _ => (Text("cup"), [1, 2].list())) }
+  own.add_stems("Peace", :pink, :perfect, 3)
+  details = classes.ClassDetails { number: 1, title: "Cup", requirement: planner.matching(2) }
+  class = ShownClass { id: "cup", details, status: :open, revision: 0 }
+  expect changes_in(own, [PlannedVase { class, stems: own.numbered([1, 2]) }], []).is_empty()
+  expect changes_in(own, [PlannedVase { class, stems: own.numbered([2, 3]) }], [])
+    == [Change { class, take_out: own.numbered([1]), put_in: own.numbered([3]), is_left: true }]
 }
 
 // ## A grower who does just as she's told
@@ -421,6 +461,59 @@ test "whichever moves she has made, the latest notice leaves her with the vases 
         }
         else => {}
       }
+    }
+  })
+}
+
+// ## Against a plain list of each vase's forms
+
+// `step` says which of her changes gave the vase these stems.
+data Form { numbers: List<Int>, step: Int }
+
+fn form_of(card: vases.Proposal, step: Int) -> Form {
+  Form { numbers: card.stems.map(stem => stem.number), step }
+}
+
+test "a notice has just the moves that its vases' forms call for" with scenarios {
+  set_time_limit(5m)
+  seed = each(0..30)
+  play(() => {
+    var rng = random.new(seed), forms = Map<Text, List<Form>>()
+    office = Office()
+    (ann, ids) = ann_with_five_classes(office)
+    for step in 0..25 {
+      if step == 0 or rng.below(8) == 0 {
+        confirm_notice(ann)
+        for card in cards_for(ann) { forms[card.class.id] = [form_of(card, step)] }
+      }
+
+      event = [Event.cut, :regrade, :regrade, :rank_last, :enter, :withdraw][rng.below(6)]
+      _ = try_event(event, ids[rng.below(ids.size)], rng.below(6), ann, office)
+      morning = ann.client.send(Server.vases.morning(ann.show_id))
+      entered = morning.entered.flat_map(vase => vase.stems.map(stem => stem.number))
+      for vase in morning.entered {
+        forms[vase.class.id] = [Form { numbers: vase.stems.map(stem => stem.number), step }]
+      }
+
+      var expected = List<(Int, List<Int>, List<Int>)>(), replans = Set<Int>()
+      for card in morning.proposals {
+        now = form_of(card, step)
+        edit had = forms.get_or_insert(card.class.id, [])
+        if event is not :enter | :withdraw and had.all(it => it.numbers.is_empty()) { had.clear() }
+        if had.last()?.numbers != now.numbers { had.push(now) }
+
+        take_out = List.filled_by(40, i => Int(i)).filter(number => {
+          had.any(it => it.numbers.has(number)) and not (now.numbers + entered).has(number)
+        })
+
+        put_in = now.numbers.filter(number => had.any(it => not it.numbers.has(number)))
+        if take_out.is_empty() and put_in.is_empty() { continue }
+        expected.push((card.class.details.number, take_out, put_in))
+        for form in had[1..] { replans.add(form.step) }
+      }
+
+      expect moves_for(ann) == expected
+      expect changes_for(ann).any(change => change.may_be_begun) == (replans.size > 1)
     }
   })
 }

@@ -7,6 +7,7 @@ import ./classes { ShownClass }
 import ./plan { PlannedVase }
 import ./planner
 import ./ranking
+import ./record
 import ./shortfall
 import ./state { State }
 
@@ -194,9 +195,7 @@ pub fn proposals_beside(db: State, own: Bench, done: [EnteredVase]) -> List<Plan
   plan.proposals(own, stems_in(done), still_open(db, own, done))
 }
 
-// Saves a change to her bench, and remembers each vase that she may have been shown, so that a
-// later plan can stay close to it. The plan from before the change counts too, since a secretary's
-// closing a class may have added to it.
+// Saves a change to her stems or ranking, along with the plans from before and after it.
 pub fn save_bench(edit db: State, user: User, show_id: Str, take changed: Bench) {
   claim identical(db, State { ..old db, benches: db.benches })
   claim if succeeds {
@@ -205,8 +204,7 @@ pub fn save_bench(edit db: State, user: User, show_id: Str, take changed: Bench)
 
   claim if succeeds { db.benches.row((show_id, user.id))?.owner == user.id }
   claim if succeeds {
-    saved = db.saved_bench(show_id, user.id)
-    identical(saved, Bench { ..old changed, arranged: saved.arranged })
+    record.differ_only_in_record(db.saved_bench(show_id, user.id), old changed)
   }
 
   claim if succeeds
@@ -215,35 +213,44 @@ pub fn save_bench(edit db: State, user: User, show_id: Str, take changed: Bench)
     db.keeps_entered_stems()
   }
 
-  remember_new(edit changed, proposals(db, user, show_id, access.bench(db, user, show_id)))
-  planned = proposals(db, user, show_id, changed)
-  remember_new(edit changed, planned)
-  forget_dismantled(edit changed, planned, missed(db, changed, entered(db, user, show_id)))
+  done = entered(db, user, show_id)
+  record.note_plan_before(edit changed, proposals_beside(db, access.bench(db, user, show_id), done))
+
+  // A vase that this change makes possible just appears. Having it on record can change the rest of
+  // the plan, and what's noted has to be what she'll be shown.
+  var planned = proposals_beside(db, changed, done)
+  if record.note_new_vases(edit changed, planned) { planned = proposals_beside(db, changed, done) }
+
+  closed = missed(db, changed, done)
+  record.keep_only(edit changed, planned.map(vase => vase.class.id) + closed.map(class => class.id))
+  record.note_plan_after(edit changed, planned, stems_in(done), closed)
   access.put_bench(edit db, user, show_id, changed)
 }
 
-fn remember_new(edit own: Bench, planned: [PlannedVase]) {
-  claim identical(own, Bench { ..old own, arranged: own.arranged })
-
-  for proposal in planned {
-    if own.arranged_for(proposal.class.id).is_empty() {
-      own.arrange(proposal.class.id, proposal.stems)
-    }
+// Saves that she has some vases `in_place`, having confirmed, chosen, entered or withdrawn them.
+// `shown` is the plan from before she did so, and any entry has been added or removed already.
+pub fn save_arranged(
+  edit db: State,
+  user: User,
+  show_id: Str,
+  shown: [PlannedVase],
+  in_place: [PlannedVase],
+) {
+  claim identical(db, State { ..old db, benches: db.benches })
+  claim if succeeds {
+    db.benches.differs_only_at(old db.benches, (show_id, user.id))
   }
-}
 
-// A closed class may be reopened, so its vase stays on record, less the stems that she has moved to
-// other vases.
-fn forget_dismantled(edit own: Bench, planned: [PlannedVase], closed: [ShownClass]) {
-  claim identical(own, Bench { ..old own, arranged: own.arranged })
+  claim if succeeds { db.benches.row((show_id, user.id))?.owner == user.id }
+  claim if succeeds and (old db).keeps_entered_stems() { db.keeps_entered_stems() }
 
-  ids = planned.map(vase => vase.class.id) + closed.map(class => class.id)
-  own.arranged.retain((class_id, _) => ids.has(class_id))
-
-  moved = planned.flat_map(vase => own.arranged_for(vase.class.id).filter(it => vase.stems.has(it)))
-  for class in closed {
-    own.arrange(class.id, own.arranged_for(class.id).filter(stem => not moved.has(stem)))
-  }
+  var own = access.bench(db, user, show_id)
+  record.note_plan_before(edit own, shown)
+  record.note_in_place(edit own, in_place)
+  done = entered(db, user, show_id)
+  planned = proposals_beside(db, own, done)
+  record.note_plan_after(edit own, planned, stems_in(done), missed(db, own, done))
+  access.put_bench(edit db, user, show_id, own)
 }
 
 pub fn missed(db: State, own: Bench, done: [EnteredVase]) -> List<ShownClass> {

@@ -17,6 +17,9 @@ pub view ReplanNotice(show_id: Text, changes: List<Change>) {
           <li><b>"Class {change.class.details.number}: "</b>"{instruction(change)}."</li>
         }
       </ul>
+      if changes.any(change => change.may_be_begun) {
+        <p>"You may have made some of these moves already."</p>
+      }
       <div>
         <button on.click={await Server.replanning.confirm(show_id, @decision.seen)}>
           "I've moved them"

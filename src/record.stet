@@ -1,0 +1,100 @@
+// Keeps a bench's record of the plans that its grower has been shown.
+import ../share/stem { Stem }
+import ./bench { Bench, numbers_of }
+import ./classes { ShownClass }
+import ./plan { PlannedVase }
+
+// Whether two benches have the same stems and ranking, whatever their records say.
+pub spec fn differ_only_in_record(one: Bench, other: Bench) -> Bool {
+  identical(one, Bench { ..other, arranged: one.arranged, histories: one.histories })
+}
+
+// Notes the plan that she had in front of her as she made a change. It isn't on record yet if the
+// secretary brought it about.
+pub fn note_plan_before(edit own: Bench, shown: [PlannedVase]) {
+  claim differ_only_in_record(own, old own)
+
+  extend_histories(edit own, shown)
+  _ = note_new_vases(edit own, shown)
+}
+
+// Notes the plan that her change has led to, since the secretary may change it before she next
+// does.
+pub fn note_plan_after(
+  edit own: Bench,
+  planned: [PlannedVase],
+  entered: [Stem],
+  closed: [ShownClass],
+) {
+  claim differ_only_in_record(own, old own)
+
+  extend_histories(edit own, planned)
+  forget_dismantled(edit own, planned, entered, closed)
+}
+
+pub fn note_in_place(edit own: Bench, vases: [PlannedVase]) {
+  claim differ_only_in_record(own, old own)
+
+  for vase in vases { own.arrange(vase.class.id, vase.stems) }
+}
+
+// Later plans stay close to a class's first vase. Its history begins with that vase too, unless a
+// notice has already had stems for it. Returns whether there were any such vases.
+pub fn note_new_vases(edit own: Bench, planned: [PlannedVase]) -> Bool {
+  claim differ_only_in_record(own, old own)
+
+  new = planned.filter(it => not it.stems.is_empty() and own.arranged_for(it.class.id).is_empty())
+  for vase in new {
+    history = copy own.history_of(vase.class.id)
+    own.arrange(vase.class.id, vase.stems)
+    if not history.in_any.is_empty() { own.histories[vase.class.id] = history }
+  }
+
+  not new.is_empty()
+}
+
+// A vase that's out of the plan, as when its class has closed, may come back into it. Meanwhile it
+// gives up any stem that's proposed for another.
+fn extend_histories(edit own: Bench, planned: [PlannedVase]) {
+  claim differ_only_in_record(own, old own)
+
+  forms = Map.of(planned, vase => (vase.class.id, numbers_of(vase.stems)))
+  (proposed, replan) = (Set.of(forms.values().flatten()), own.next_replan())
+  for class_id in Set.of(own.arranged.keys() + own.histories.keys() + forms.keys()) {
+    history = own.history_of(class_id)
+    form = forms.get(class_id) else history.latest.filter(number => not proposed.has(number))
+    own.histories[class_id] = history.followed_by(form, replan)
+  }
+}
+
+// A vase that's out of the plan stays on record, less the stems that she has moved to other vases.
+fn forget_dismantled(
+  edit own: Bench,
+  planned: [PlannedVase],
+  entered: [Stem],
+  closed: [ShownClass],
+) {
+  claim differ_only_in_record(own, old own)
+
+  moved = planned.flat_map(vase => own.arranged_for(vase.class.id).filter(it => vase.stems.has(it)))
+  for class in closed {
+    left = own.arranged_for(class.id).filter(stem => not moved.has(stem) and not entered.has(stem))
+    own.arranged[class.id] = numbers_of(left)
+  }
+
+  // A notice can only rely on the moves that she's sure to have made.
+  placed = planned.flat_map(vase => own.history_of(vase.class.id).in_all)
+  elsewhere = Set.of(placed + numbers_of(entered))
+  for class_id in own.histories.keys() {
+    if planned.any(vase => vase.class.id == class_id) { continue }
+    own.histories[class_id] = own.history_of(class_id).without(elsewhere)
+  }
+}
+
+// Forgets the vases of the classes that she has entered or dropped.
+pub fn keep_only(edit own: Bench, class_ids: [Text]) {
+  claim differ_only_in_record(own, old own)
+
+  own.arranged.retain((class_id, _) => class_ids.has(class_id))
+  own.histories.retain((class_id, _) => class_ids.has(class_id))
+}
