@@ -240,18 +240,20 @@ test "whichever stems she cuts that fit a card's words, they're enough" with sce
 
 // ## On benches where some searches give up
 
-// `counts` has her perfect stems of each variety. In `classes`, "4d" is four different roses, and
-// "9m" is nine matching ones. She has arranged the vases that she was shown.
-fn crowded(counts: [Int], classes: Str) -> Situation {
-  var own = Bench {}
-  for at, count in counts { own.add_stems("Rose {at}", :pink, :perfect, count) }
-  ranked = classes.words().list().map(word => Requirement {
+// "4d" is a class for four different roses, and "9m" is for nine matching ones.
+pub fn classes_like(words: Str) -> List<Requirement> {
+  words.words().list().map(word => Requirement {
     stems: word[..word.size - 1].to_int() else panic("it begins with a number"),
     stage: :perfect,
     mix: if word.ends_with("m") { :matching } else { :different },
   })
+}
 
-  var situation = Situation { bench: own, entered: [], ranked }
+// `counts` has her perfect stems of each variety. She has arranged the vases that she was shown.
+fn crowded(counts: [Int], classes: Str) -> Situation {
+  var own = Bench {}
+  for at, count in counts { own.add_stems("Rose {at}", :pink, :perfect, count) }
+  var situation = Situation { bench: own, entered: [], ranked: classes_like(classes) }
   for card in situation.cards() { situation.bench.arrange(card.class.id, card.stems) }
   situation
 }

@@ -230,3 +230,22 @@ test "a card that asks for a whole vase doesn't ask for a new variety" with scen
       == ["You need 3 more perfect stems of one variety, or to rank this class higher."]
   })
 }
+
+test "on a crowded bench, a card's stems fill its class though she has confirmed no replan"
+    with scenarios {
+  set_time_limit(5m)
+  play(() => {
+    counts = [14, 19, 12, 18, 15, 13, 16, 15, 11, 17]
+    classes = "4m 6d 7m 4m 11m 4m 8m 12m 9m 5m 11m 12m 4m 5m 9d 3d 7m 9m 12m 6m 8m"
+    (ann, _) = ann_with(
+      List.filled_by(counts.size, at => (counts[at], Variety("Rose {Char(u8('A' + at))}"))),
+      plan.classes_like(classes).map(class => (Int(class.stems), class.mix)),
+    )
+
+    cards = ann.client.send(Server.vases.morning(ann.show_id)).proposals
+    highest = cards.find_where(card => card.stems.is_empty()) else panic("one is short")
+    asked = cards[highest].shortfall else panic("it's short")
+    ann.cut(asked.missing, asked.variety else "Gemini")
+    expect proposed(ann)[..highest + 1].all(((_, stems)) => not stems.is_empty())
+  })
+}
