@@ -10,7 +10,7 @@ import ./main { play }
 import ./planner
 import ./ranking { rank }
 import ./stems { Grower }
-import ./vases { ann_with, ann_with_two_vases, proposed }
+import ./vases { ann_with, ann_with_two_vases, cards_for, proposed }
 
 fn changes_for(grower: Grower) -> List<Change> {
   grower.client.send(Server.replanning.changes(grower.show_id))
@@ -27,11 +27,7 @@ fn moves_for(grower: Grower) -> List<(Int, List<Int>, List<Int>)> {
   )
 }
 
-fn cards_for(grower: Grower) -> List<vases.Proposal> {
-  grower.client.send(Server.vases.morning(grower.show_id)).proposals
-}
-
-fn confirm_notice(grower: Grower) {
+pub fn confirm_notice(grower: Grower) {
   grower.client.send(Server.replanning.confirm(grower.show_id, Seen.of(changes_for(grower))))
 }
 

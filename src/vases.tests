@@ -1,3 +1,4 @@
+import random
 import test_tabs { BrowserTab, css }
 import server/scenarios { becomes_true }
 import ../share/requirement { Mix }
@@ -6,12 +7,16 @@ import ./classes { Office }
 import ./entries { enter_vase }
 import ./main { play }
 import ./ranking { rank }
+import ./replanning { confirm_notice }
 import ./stems { Grower }
+
+pub fn cards_for(grower: Grower) -> List<Proposal> {
+  grower.client.send(Server.vases.morning(grower.show_id)).proposals
+}
 
 // Each proposed vase's class number, and its stems' numbers.
 pub fn proposed(grower: Grower) -> List<(Int, List<Int>)> {
-  morning = grower.client.send(Server.vases.morning(grower.show_id))
-  morning.proposals.map(it => (Int(it.class.details.number), it.stems.map(stem => stem.number)))
+  cards_for(grower).map(it => (Int(it.class.details.number), it.stems.map(stem => stem.number)))
 }
 
 pub fn tags_in(tab: BrowserTab, class_number: Int) -> List<Text> {
@@ -231,6 +236,8 @@ test "a card that asks for a whole vase doesn't ask for a new variety" with scen
   })
 }
 
+// ## On benches where some searches give up
+
 test "on a crowded bench, a card's stems fill its class though she has confirmed no replan"
     with scenarios {
   set_time_limit(5m)
@@ -242,10 +249,49 @@ test "on a crowded bench, a card's stems fill its class though she has confirmed
       plan.classes_like(classes).map(class => (Int(class.stems), class.mix)),
     )
 
-    cards = ann.client.send(Server.vases.morning(ann.show_id)).proposals
+    cards = cards_for(ann)
     highest = cards.find_where(card => card.stems.is_empty()) else panic("one is short")
     asked = cards[highest].shortfall else panic("it's short")
     ann.cut(asked.missing, asked.variety else "Gemini")
     expect proposed(ann)[..highest + 1].all(((_, stems)) => not stems.is_empty())
+  })
+}
+
+// Lists compare by their first difference, so the greater of two is the better in her order.
+fn are_filled(grower: Grower) -> List<Bool> {
+  cards_for(grower).map(card => not card.stems.is_empty())
+}
+
+test "adding stems never makes her plan worse, and the highest short card's stems fill its class"
+    with scenarios {
+  set_time_limit(10m)
+  seed = each(0..20)
+  play(() => {
+    var rng = random.new(seed)
+    (ann, _) = ann_with(
+      List.filled_by(10, at => (10 + rng.below(10), Variety("Rose {at}"))),
+      List.filled_by(25, _ => {
+        (3 + rng.below(10), if rng.below(5) == 0 { Mix.different } else { :matching })
+      }),
+    )
+
+    for round in 0..6 {
+      if rng.below(6) == 0 { confirm_notice(ann) }
+      cards = cards_for(ann)
+      highest = cards.find_where(card => card.stems.is_empty()) else break
+      asked = cards[highest].shortfall else panic("it's short")
+      is_matching = cards[highest].class.details.requirement.mix is :matching
+
+      // She lists them one by one, so the plan has every chance to change meanwhile.
+      var before = are_filled(ann)
+      for stem in 0..asked.missing {
+        ann.cut(1, asked.variety else Variety("New {round}.{if is_matching { 0 } else { stem }}"))
+        after = are_filled(ann)
+        expect after >= before
+        before = after
+      }
+
+      expect before[..highest + 1].all(is_filled => is_filled)
+    }
   })
 }
