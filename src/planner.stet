@@ -13,14 +13,20 @@ pub fn propose(ranked: [Requirement], free: [Stem], suggested: [List<Stem>]) -> 
     is_fair_share(vase, ranked[rank], free, higher: result[..rank])
   }
 
-  var vases = List<List<Stem>>()
+  var vases = List<List<Stem>>(), left = free.list()
   for rank, requirement in ranked {
-    left = free.filter(stem => not is_in_any(vases, stem))
-    if suggested.get(rank) is some(vase) and can_be_made(vase, requirement, left) {
-      vases.push(vase)
+    invariant vases.size == rank and left.all_distinct(stem => stem.number)
+    invariant every stem: Stem { left.has(stem) == is_left(stem, free, vases) }
+    invariant every at, vase in vases { is_fair_share(vase, ranked[at], free, higher: vases[..at]) }
+
+    vase = if suggested.get(rank) is some(wish) and can_be_made(wish, requirement, left) {
+      copy wish
     } else {
-      vases.push(fill(requirement, left))
+      fill(requirement, left)
     }
+
+    left.retain(stem => not vase.any(other => other.number == stem.number))
+    vases.push(vase)
   }
 
   vases
@@ -47,15 +53,13 @@ pub spec fn is_possible(
   free: [Stem],
   higher: [List<Stem>],
 ) -> Bool {
-  requirement.is_met_by(vase) and every stem in vase {
-    free.has(stem) and every taken in higher {
-      every other in taken { other.number != stem.number }
-    }
-  }
+  requirement.is_met_by(vase) and every stem in vase { is_left(stem, free, higher) }
 }
 
-fn is_in_any(vases: [List<Stem>], stem: Stem) -> Bool {
-  vases.any(vase => vase.any(other => other.number == stem.number))
+spec fn is_left(stem: Stem, free: [Stem], higher: [List<Stem>]) -> Bool {
+  free.has(stem) and every taken in higher {
+    every other in taken { other.number != stem.number }
+  }
 }
 
 // These are the two harms that a grower fears, in her words and not the planner's.
