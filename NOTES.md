@@ -1,9 +1,7 @@
 # Notes
 
 ## Open questions
-The brief is silent on these. Each has been decided as it says here.
-
-- **Should the planner remember a replan that she hasn't confirmed?** It doesn't. On a crowded bench, the stems that a card asks for may then not fill its class, against rule 8, as README.md says. Remembering it would mean saving a second set of vases.
+None.
 
 ## Rules that must always hold
 1. No stem is ever in two vases, whether they're proposed or entered.
@@ -13,10 +11,11 @@ The brief is silent on these. Each has been decided as it says here.
 5. An entry is refused once the secretary has closed its class, and so is a withdrawal.
 6. A grower can't see or change another's stems, ranking, vases or entries. A secretary sees entries, and none of the rest.
 7. Only a secretary sets up shows and classes, and a class's requirement can't change while it has entries.
-8. The stems that a short vase's card asks for are enough to fill its class, along with every higher class that now has a vase.
+8. The stems that a short vase's card asks for are enough to fill its class, along with every higher class that now has a vase, whether or not she has confirmed her replans. README.md gives the limit.
 9. On an ordinary bench, one stem fewer wouldn't do. README.md gives the limit.
 10. If she does as the latest replan notice says, her vases are those on her cards, whichever earlier unconfirmed moves she had made. README.md gives the limit.
-11. A published class never becomes a draft.
+11. Adding stems never makes her plan worse in her order.
+12. A published class never becomes a draft.
 
 ## Other rules that a user would notice
 - A class calls for 1 to 24 stems at exactly one stage: bud, perfect or full bloom. No class takes a blown rose. For a single stem, any variety will do.

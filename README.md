@@ -44,16 +44,16 @@ The proofs take it that Stet's store works as it says, and that signing in finds
 - A mutation's reply or refusal tells nobody of another's stems or ranking, and tells only secretaries of entries. The compiler lets just three functions open those rows, and tests compare an outsider's replies with a secret and without it.
 - A grower can't open the entry book, and the book leaves out stems' numbers.
 - The plan fills the best classes that any plan could. That's compared with trying every plan, on small benches. The search is bounded, so on a very large bench it may miss a way to fit in a lower class.
-- The stems that a short vase's card asks for are enough, are the fewest that would do, and are of the right variety. That's compared with trying every way to fill the vases, on small benches, both fresh and after a regrade. The limit is below.
+- The stems that a short vase's card asks for are enough, are the fewest that would do, and are of the right variety. That's compared with trying every way to fill the vases, on small benches, both fresh and after a regrade, and by cutting what the card's words ask for. The limit is below.
 - Adding, regrading and ranking save what she asked for, and her spare stems and missed classes are listed rightly.
 - A replan moves few stems, though not always the fewest. A grower who does as the latest notice says has the vases that her cards show, whether she or the secretary changed the plan, and whichever earlier moves she had made without confirming them. The notice has no other moves, and says when it covers several replans.
-- Even when the searches give up, a good vase that's on record is only lost to a higher class.
+- Even when the searches give up, a good vase that's on record is only lost to a higher class, and adding stems never makes her plan worse in her order.
 - A fair request isn't refused. A vase that's right is accepted, once, through lost replies, races and crashes. Each race is started in every order of its calls, and from each start the simulator samples about 15 orders of the server's tasks.
 - Everything about the page and about accounts.
 
 **The limit on the notice.** A plan is only noted when the grower changes something, or confirms a notice. So if a secretary makes two changes with none of the grower's between them, the plan between those two is left out, and a later notice doesn't undo moves that she made for it.
 
-**The limit on a card's number.** It's the fewest unless a search gives up. Each search has at most 200,000 steps, and all of a plan's cards share 20 million. What uses them up is many classes at one stage, and matching ones most of all. In a trial by hand against an exhaustive search, every card was exact on 4,000 drawn benches of up to 60 stems and 15 classes at one stage. With 20 classes, 2 benches in 2,000 had a card that wasn't. Past the limit, the number may be too high, or the variety not the first, but the number is never too low: there's always a way to fill the vases with those stems. The planner's own search is bounded too, but it also has the vases on record to go by. So it finds that way for her highest short class, as long as she has confirmed her last replan. If she hasn't, it may miss it on a crowded bench. In a trial by hand with 100 to 400 stems and 25 to 100 classes at one stage, it missed none of 1,160 such cards when she confirmed each replan, and 29 when she didn't.
+**The limit on a card's number.** It's the fewest unless a search gives up. Each search has at most 200,000 steps, and all of a plan's cards share 20 million. What uses them up is many classes at one stage, and matching ones most of all. In a trial by hand against an exhaustive search, every card was exact on 4,000 drawn benches of up to 60 stems and 15 classes at one stage. With 20 classes, 2 benches in 2,000 had a card that wasn't. Past the limit, the number may be too high, or the variety not the first, but the number is never too low: there's always a way to fill the vases with those stems. The planner's own search is bounded too, but it also goes by the plans that she has been shown, confirmed or not. So it finds that way for her highest short class, even if she lists the stems one at a time. It keeps 24 such plans, and only the latest once she regrades, discards, renames or reranks. So on a crowded bench, a card that she read before such a change, or over 24 replans ago, may no longer hold. In a trial by hand with 100 to 400 stems and 28 or 70 classes at one stage, it missed none of 10,373 such cards.
 
 ## Finding your way
 - src/state.stet has the saved data and its rules, with those about entered stems in entered_stems.stet. access.stet says who may see what, and privacy.stet proves that the queries keep to it.

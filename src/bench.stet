@@ -7,6 +7,9 @@ import ./history { History }
 pub const max_stems = 500
 pub const max_ranked = 100
 
+// A card asks for at most 24 stems, and she may list them one at a time.
+const max_shown = 24
+
 pub data Bench {
   // A discarded stem stays here, so that it can be brought back, and its number isn't reused.
   stems: List<Stem> = [],
@@ -19,6 +22,10 @@ pub data Bench {
 
   // By class id, what may really be in its vase. The replan notice starts from this.
   histories: Map<Text, History> = Map(),
+
+  // The plans from before her last few changes, with the newest first, and their vases by class id.
+  // Her cards have counted on these, and a search that gives up wouldn't find them again.
+  shown: List<Map<Text, List<Int>>> = [],
 } where every i, stem in stems { stem.number == i + 1 }
 
 pub spec fn are_apart(one: [Stem], other: [Stem]) -> Bool {
@@ -62,6 +69,18 @@ pub fn Bench.history_of(self, class_id: Str) -> History {
 
 pub fn Bench.next_replan(self) -> Int {
   1 + (@histories.map((_, history) => history.last_replan).max() else 0)
+}
+
+// Each plan has a vase for each of these classes.
+pub fn Bench.shown_plans(self, class_ids: [Text]) -> List<List<List<Stem>>> {
+  @shown.map(plan => class_ids.map(id => @numbered(plan.get(id) else [])))
+}
+
+// An older plan isn't needed if this one has all of its vases.
+pub fn Bench.add_shown(edit self, plan: Map<Text, List<Int>>) {
+  @shown.retain(older => older.any((id, vase) => not vase.is_empty() and plan.get(id) != vase))
+  @shown.insert(0, plan)
+  @shown.truncate(max_shown)
 }
 
 pub fn Bench.has_stem(self, number: Int) -> Bool { 1 <= number <= @stems.size }

@@ -10,27 +10,49 @@ import ./settling
 pub const usual_max_steps = 200_000
 
 // Returns a vase for each requirement, which is empty if it would cost a higher class its own.
-// `earlier` has what she was last told to put in each.
+// `earlier` has the vase that's on record for each. `shown` has some plans that she has seen, with
+// the newest first, and those only count where a search gives up and they do better.
 pub fn suggest(
   ranked: [Requirement],
   free: [Stem],
   earlier: [List<Stem>],
+  shown: [List<List<Stem>>] = [],
   max_steps: Int = usual_max_steps,
 ) -> List<List<Stem>> {
   proved require free.all_distinct(stem => stem.number)
   require earlier.size == ranked.size
 
-  patched = planner.propose(ranked, free, earlier)
+  var best = build_on(earlier, ranked, free, earlier, max_steps)
+  for plan in shown {
+    if plan != earlier and are_filled(planner.propose(ranked, free, plan)) > are_filled(best) {
+      best = build_on(plan, ranked, free, earlier, max_steps)
+    }
+  }
+
+  best
+}
+
+// Returns a plan that's at least as good as `start` is now, and is close to the `earlier` vases.
+fn build_on(
+  start: [List<Stem>],
+  ranked: [Requirement],
+  free: [Stem],
+  earlier: [List<Stem>],
+  max_steps: Int,
+) -> List<List<Stem>> {
+  proved require free.all_distinct(stem => stem.number)
+
+  patched = planner.propose(ranked, free, start)
   found = planner.propose(ranked, free, search(ranked, free, earlier, patched, max_steps))
 
   // A search that gave up may have moved stems for nothing, so a plan that's still good has to be
   // beaten before it's replaced.
-  if patched == earlier and are_filled(patched) >= are_filled(found) { patched } else { found }
+  if patched == start and are_filled(patched) >= are_filled(found) { patched } else { found }
 }
 
 fn are_filled(vases: [List<Stem>]) -> List<Bool> { vases.map(vase => not vase.is_empty()) }
 
-// `patched` is the plan that keeps each earlier vase that it can, and doesn't look ahead.
+// `patched` is a plan that keeps each vase that it can of another, and doesn't look ahead.
 fn search(
   ranked: [Requirement],
   free: [Stem],

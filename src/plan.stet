@@ -37,7 +37,8 @@ pub fn proposals(bench: Bench, entered: [Stem], wanted: [ShownClass]) -> List<Pl
   free = free_stems(bench, entered)
   ranked = wanted.map(class => class.details.requirement)
   earlier = wanted.map(class => bench.arranged_for(class.id))
-  vases = planner.propose(ranked, free, lookahead.suggest(ranked, free, earlier))
+  shown = bench.shown_plans(wanted.map(class => class.id))
+  vases = planner.propose(ranked, free, lookahead.suggest(ranked, free, earlier, shown: shown))
   List.filled_by(wanted.size, rank => PlannedVase { class: wanted[rank], stems: vases[rank] })
 }
 

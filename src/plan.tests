@@ -286,8 +286,10 @@ const hurried_steps: List<Int> = [0, 20, 60, 200]
 
 fn Situation.hurried_vases(self, max_steps: Int) -> List<List<Stem>> {
   free = free_stems(@bench, @entered)
-  earlier = List.filled_by(@ranked.size, rank => @bench.arranged_for("{rank}"))
-  planner.propose(@ranked, free, lookahead.suggest(@ranked, free, earlier, max_steps: max_steps))
+  ids = List.filled_by(@ranked.size, rank => "{rank}")
+  (earlier, shown) = (ids.map(id => @bench.arranged_for(id)), @bench.shown_plans(ids))
+  suggested = lookahead.suggest(@ranked, free, earlier, shown: shown, max_steps: max_steps)
+  planner.propose(@ranked, free, suggested)
 }
 
 fn Situation.arrange(edit self, vases: [List<Stem>]) {
@@ -327,5 +329,39 @@ test "however soon the searches give up, the stems that the first card asks for 
     asked = shortfalls(situation.ranked, free, vases, max_steps: max_steps)[rank]
     situation.cut(asked else panic("it's short"), situation.ranked[rank])
     expect situation.hurried_vases(max_steps)[..rank + 1].all(vase => not vase.is_empty())
+  }
+}
+
+fn Situation.note_shown(edit self, vases: [List<Stem>]) {
+  ranks = List.filled_by(vases.size, rank => rank)
+  @bench.add_shown(Map.of(ranks, rank => ("{rank}", vases[rank].map(stem => stem.number))))
+}
+
+test "however soon the searches give up, those stems fill it one by one, with no replan confirmed" (
+  seed: u32,
+) {
+  set_time_limit(3m)
+  for max_steps in hurried_steps {
+    var situation = drawn(seed, most_stems: 40, most_classes: 12)
+    var vases = situation.hurried_vases(max_steps)
+    rank = vases.find_where(vase => vase.is_empty()) else continue
+    (class, free) = (situation.ranked[rank], free_stems(situation.bench, situation.entered))
+    asked =
+      shortfalls(situation.ranked, free, vases, max_steps: max_steps)[rank] else panic("it's short")
+    for i in 0..asked.missing {
+      situation.note_shown(vases)
+      new_variety = if class.mix is :matching { "New" } else { "New {i}" }
+      situation.bench.add_stems(asked.variety else new_variety, :pink, class.stage, 1)
+      replanned = situation.hurried_vases(max_steps)
+      expect replanned.map(vase => not vase.is_empty()) >= vases.map(vase => not vase.is_empty())
+      vases = replanned
+    }
+
+    expect vases[..rank + 1].all(vase => not vase.is_empty())
+
+    // Having been shown a plan is no reason to move its stems.
+    situation.note_shown(vases)
+    again = situation.hurried_vases(max_steps)
+    expect again == vases or again.map(it => not it.is_empty()) > vases.map(it => not it.is_empty())
   }
 }

@@ -6,7 +6,12 @@ import ./plan { PlannedVase }
 
 // Whether two benches have the same stems and ranking, whatever their records say.
 pub spec fn differ_only_in_record(one: Bench, other: Bench) -> Bool {
-  identical(one, Bench { ..other, arranged: one.arranged, histories: one.histories })
+  identical(one, Bench {
+    ..other,
+    arranged: one.arranged,
+    histories: one.histories,
+    shown: one.shown,
+  })
 }
 
 // Notes the plan that she had in front of her as she made a change. It isn't on record yet if the
@@ -16,6 +21,7 @@ pub fn note_plan_before(edit own: Bench, shown: [PlannedVase]) {
 
   extend_histories(edit own, shown)
   _ = note_new_vases(edit own, shown)
+  own.add_shown(by_class(shown))
 }
 
 // Notes the plan that her change has led to, since the secretary may change it before she next
@@ -32,10 +38,17 @@ pub fn note_plan_after(
   forget_dismantled(edit own, planned, entered, closed)
 }
 
-pub fn note_in_place(edit own: Bench, vases: [PlannedVase]) {
+// She has put these `vases` in place of those that were `shown` for their classes.
+pub fn note_in_place(edit own: Bench, shown: [PlannedVase], vases: [PlannedVase]) {
   claim differ_only_in_record(own, old own)
 
-  for vase in vases { own.arrange(vase.class.id, vase.stems) }
+  var plan = by_class(shown)
+  for vase in vases {
+    own.arrange(vase.class.id, vase.stems)
+    plan[vase.class.id] = numbers_of(vase.stems)
+  }
+
+  own.add_shown(plan)
 }
 
 // Later plans stay close to a class's first vase. Its history begins with that vase too, unless a
@@ -58,7 +71,7 @@ pub fn note_new_vases(edit own: Bench, planned: [PlannedVase]) -> Bool {
 fn extend_histories(edit own: Bench, planned: [PlannedVase]) {
   claim differ_only_in_record(own, old own)
 
-  forms = Map.of(planned, vase => (vase.class.id, numbers_of(vase.stems)))
+  forms = by_class(planned)
   (proposed, replan) = (Set.of(forms.values().flatten()), own.next_replan())
   for class_id in Set.of(own.arranged.keys() + own.histories.keys() + forms.keys()) {
     history = own.history_of(class_id)
@@ -97,4 +110,8 @@ pub fn keep_only(edit own: Bench, class_ids: [Text]) {
 
   own.arranged.retain((class_id, _) => class_ids.has(class_id))
   own.histories.retain((class_id, _) => class_ids.has(class_id))
+}
+
+fn by_class(planned: [PlannedVase]) -> Map<Text, List<Int>> {
+  Map.of(planned, vase => (vase.class.id, numbers_of(vase.stems)))
 }

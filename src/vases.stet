@@ -213,8 +213,11 @@ pub fn save_bench(edit db: State, user: User, show_id: Str, take changed: Bench)
     db.keeps_entered_stems()
   }
 
-  done = entered(db, user, show_id)
-  record.note_plan_before(edit changed, proposals_beside(db, access.bench(db, user, show_id), done))
+  (saved, done) = (access.bench(db, user, show_id), entered(db, user, show_id))
+
+  // What an older plan's cards asked for only has to hold for as long as she's adding stems.
+  if changed.stems.size == saved.stems.size { changed.shown.clear() }
+  record.note_plan_before(edit changed, proposals_beside(db, saved, done))
 
   // A vase that this change makes possible just appears. Having it on record can change the rest of
   // the plan, and what's noted has to be what she'll be shown.
@@ -246,7 +249,7 @@ pub fn save_arranged(
 
   var own = access.bench(db, user, show_id)
   record.note_plan_before(edit own, shown)
-  record.note_in_place(edit own, in_place)
+  record.note_in_place(edit own, shown, in_place)
   done = entered(db, user, show_id)
   planned = proposals_beside(db, own, done)
   record.note_plan_after(edit own, planned, stems_in(done), missed(db, own, done))
