@@ -12,6 +12,7 @@ import os
 import random
 import subprocess
 import time
+import urllib.error
 import urllib.request
 
 URL = os.environ["URL"]
@@ -118,6 +119,34 @@ def check_hot_morning(show_id):
     check_plan(show_id)
 
 
+def check_long_notice():
+    """She lists her last stems one at a time, and confirms all of those replans at once."""
+    draw = random.Random(30)
+    names = [f"{'🌹' * 57}{variety:03}" for variety in range(30)]
+    wanted = [(draw.randint(2, 12), "matching") for _ in range(100)]
+    show_id = set_up_show(wanted, [(name, 10 + at % 10) for at, name in enumerate(names)])
+    for _ in range(65):
+        started = time.monotonic()
+        variety = draw.choice(names)
+        call("stems/add", show_id=show_id, variety=variety, color="red", stage="perfect", count=1)
+        assert time.monotonic() - started < MAX_SECONDS
+    check_plan(show_id)
+
+    notice = call("replanning/changes", show_id=show_id)
+    print(f"{sum(len(line['take_out']) for line in notice)} stems to take out")
+
+    # The longest that a notice could be has every stem on every line. It's read, and found stale.
+    stems = [{"number": 500, "variety": "x" + "\1" * 59, "color": "apricot", "stage": "perfect"}] * 500
+    try:
+        call("replanning/confirm", show_id=show_id, seen=[notice[0] | {"take_out": stems}] * 100)
+        raise SystemExit("A notice that she wasn't shown was confirmed.")
+    except urllib.error.HTTPError as refusal:
+        assert "another replan" in refusal.read().decode(), refusal
+
+    call("replanning/confirm", show_id=show_id, seen=notice)
+    assert call("replanning/changes", show_id=show_id) == []
+
+
 settings = {"ADMIN_EMAIL": EMAIL, "ADMIN_PASSWORD": PASSWORD, "SMTP": "log"}
 server = subprocess.Popen([os.environ["PROGRAM"]], env=os.environ | settings, stderr=subprocess.DEVNULL)
 try:
@@ -130,6 +159,7 @@ try:
         check_plan(show_id)
     for varieties in [1, 50, 500]:
         check_hot_morning(set_up_even_show(varieties))
+    check_long_notice()
 finally:
     server.terminate()
     server.wait()
