@@ -51,7 +51,7 @@ The proofs take it that Stet's store works as it says, and that signing in finds
 - A fair request isn't refused. A vase that's right is accepted, once, through lost replies, races and crashes. Each race is started in every order of its calls, and from each start the simulator samples about 15 orders of the server's tasks.
 - Everything about the page and about accounts.
 
-**The limit on the notice.** A plan is only noted when the grower changes something, or confirms a notice. So if a secretary makes two changes with none of the grower's between them, the plan between those two is left out, and a later notice doesn't undo moves that she made for it.
+**The limit on the notice.** A plan is only noted when the grower changes something, or confirms a notice. So if a secretary makes two changes with none of the grower's between them, the plan between those two is left out, and a later notice doesn't undo moves that she made for it. A vase that her own change makes possible has no line, and she fills that one from its card.
 
 **The limit on a card's number.** It's the fewest unless a search gives up. Each search has at most 200,000 steps, and all of a plan's cards share 20 million. What uses them up is many classes at one stage, and matching ones most of all. In a trial by hand against an exhaustive search, every card was exact on 4,000 drawn benches of up to 60 stems and 15 classes at one stage. With 20 classes, 2 benches in 2,000 had a card that wasn't. Past the limit, the number may be too high, or the variety not the first, but the number is never too low: there's always a way to fill the vases with those stems. The planner's own search is bounded too, but it also goes by the plans that she has been shown, confirmed or not. So it finds that way for her highest short class, even if she lists the stems one at a time. It keeps 24 such plans, and only the latest once she regrades, discards, renames or reranks. So on a crowded bench, a card that she read before such a change, or over 24 replans ago, may no longer hold. In a trial by hand with 100 to 400 stems and 28 or 70 classes at one stage, it missed none of 10,373 such cards.
 

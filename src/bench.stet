@@ -62,7 +62,7 @@ pub fn Bench.arrange(edit self, class_id: Str, vase: [Stem]) {
   @histories[class_id] = History(numbers_of(vase))
 }
 
-// A bench from an earlier release has no histories, and only the vases on record to go by.
+// With no history, as on a bench from an earlier release, there's only the vase on record to go by.
 pub fn Bench.history_of(self, class_id: Str) -> History {
   @histories.get(class_id) else History(@arranged.get(class_id) else [])
 }
