@@ -7,7 +7,7 @@ None.
 1. No stem is ever in two vases, whether they're proposed or entered.
 2. Every vase that's proposed or entered has what its class calls for: the number of stems, the stage of bloom, and matching or different varieties.
 3. Vases are proposed in the grower's order. A class goes without only if the stems that her entries and her higher classes leave can't fill it.
-4. Replanning never touches an entered vase. Its stems can't be regraded, discarded or proposed again while it's entered.
+4. Replanning never touches an entered vase. Its stems can't be regraded, given another quality, discarded or proposed again while it's entered.
 5. An entry is refused once the secretary has closed its class, and so is a withdrawal.
 6. A grower can't see or change another's stems, ranking, vases or entries. A secretary sees entries, and none of the rest.
 7. Only a secretary sets up shows and classes, and a class's requirement can't change while it has entries.
@@ -16,6 +16,9 @@ None.
 10. If she does as the latest replan notice says, her vases are those on her cards, whichever earlier unconfirmed moves she had made. README.md gives the limit.
 11. Adding stems never makes her plan worse in her order.
 12. A published class never becomes a draft.
+13. Changing a stem's quality never costs her a class, and never changes a vase that she has chosen or entered.
+14. On any bench, no proposed vase that isn't her choice could be made finer by trading one stem for a spare one, or for one in a lower proposed vase that isn't her choice, with both vases still right.
+15. Nobody else learns her qualities or choices, not even a secretary from her entries.
 
 ## Other rules that a user would notice
 - A class calls for 1 to 24 stems at exactly one stage: bud, perfect or full bloom. No class takes a blown rose. For a single stem, any variety will do.
@@ -28,20 +31,25 @@ None.
 - A grower can list 500 stems for one show, counting discarded ones, and up to 50 at a time. She can rank 100 classes, but can't add one that has closed.
 - Two names are one variety if they differ only in capitals, apostrophes, invisible characters, or the number or kind of spaces between their words. New stems take the spelling and the color that the variety already has.
 - Renaming a variety to another's name merges the two. That's refused while a stem of either is entered.
-- Where several vases would do for a class, the app picks one that leaves her lower classes fillable. It never gives up a higher class for lower ones.
+- A stem is Outstanding, Good or Fair, and is Good unless she says otherwise. Outstanding and Fair stems are marked in words wherever they're named, even in the notice. One vase is finer than another if it has fewer Fair stems, or as few and more Outstanding ones.
+- A plan is made in three steps, each of which only settles the ties that the one before leaves. First, going down her ranking, each class gets a vase if it can, and keeps her choice if it can, whatever the qualities. Then her first class's vase is as fine as it can be, then her second's, and so on. Last, it stays close to the vases that she has. README.md gives the limit.
 - When a class closes before she has entered, its stems are free for her other classes. If it's reopened, the plan starts from those that she has left in its vase, and the notice allows for her having moved any that were proposed elsewhere meanwhile.
-- A replan stays close to the vases that she was first shown, or last chose or confirmed. A vase that's still good only changes if that lets her fill a class that she otherwise couldn't, or another vase needs its stems.
-- The replan notice counts every form that a vase has had since she last confirmed, chose or withdrew it, or since it appeared. Going without is a form with no stems. "Take out" names each stem that was in any of them and is neither proposed there now nor entered, and "put in" names each proposed stem that was missing from any. Confirming clears the notice, and entering a vase clears its line.
+- A replan stays close to the vases that she was first shown, or last chose or confirmed. A vase that's still good only changes if that lets her fill a class that she otherwise couldn't, or makes it finer, or another vase needs its stems.
+- The replan notice counts every form that a vase has had since she last confirmed it, chose its stems or withdrew it, or since it appeared. Going without is a form with no stems. "Take out" names each stem that was in any of them and is neither proposed there now nor entered, and "put in" names each proposed stem that was missing from any. Confirming clears the notice, and entering a vase clears its line.
+- Confirming is refused if the notice's classes or moves have changed since she saw it. Stems are compared by their numbers, so a new name, stage or quality that changes no move doesn't make it stale.
 - The notice adds "You may have made some of these moves already." when its lines come from more than one replan, even if each vase changed only once.
 - A vase that her own change to her stems or ranking makes possible just appears, if none of those forms had any stems. One that comes about in any other way, as when a class closes, is in the replan notice, with the stems to put in.
-- A short vase's card allows for rearranging the higher vases. It ignores entered and discarded stems, lower classes, and higher ones that go without.
+- A short vase's card never asks for a quality, and allows for rearranging the higher vases that aren't her choice. It ignores entered and discarded stems, lower classes, and higher ones that go without.
 - If a higher class that goes without could use the stems that a card asks for, it gets them, by rule 3, and the lower card then asks again.
 - For a matching class, the card asks for stems of one variety, and names the first of hers that would do, alphabetically and ignoring capitals and accents. It says "of one variety" if she needs the whole vase, and "of a new variety" if she needs less and none of hers would do. For a class of different varieties, it counts new varieties, with one stem of each.
 - Her varieties, for a card to name, are those of her stems that aren't entered or discarded, at any stage. So a card may ask for a perfect stem of a variety that she has only in bud.
 - The card adds "or to rank this class higher" if her free stems could fill that class by itself.
-- She can choose a proposed vase's stems herself, from its own and her spare ones. A later replan may still change them.
-- Entering is refused if the vase has been replanned since she saw it.
-- A secretary sees each entry's grower, varieties and time, but not its stems' numbers.
+- The card of a vase that isn't her choice says "A finer vase would cost you a lower class." exactly when the stems that her entries, her choices and her higher vases leave could make a finer one.
+- She can choose a proposed vase's stems herself, from its own and her spare ones, or press "Keep this vase". Either marks it "Your choice", and confirming a notice doesn't. Keeping a vase doesn't say that she has made its moves, so its line stays in the notice.
+- Her choice gives way only when it no longer meets its class, or a higher class would otherwise go without. It's an ordinary vase from then on, even if she undoes the cause. "Let the app choose", entering the vase and dropping the class also end it.
+- A closed class holds no stems, even if they were her choice. If it's reopened, they're her choice again, unless one has gone to a vase that she has since confirmed, chosen, kept or entered, or that has just appeared.
+- Entering a vase, keeping it and letting the app choose are refused if it has been replanned since she saw it.
+- A secretary sees each entry's grower, varieties and time, but not its stems' numbers or qualities.
 
 ## Who may do what
 - **A visitor** can only join or sign in. Whoever joins is a grower.
