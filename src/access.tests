@@ -14,7 +14,7 @@ import ./ranking { rank }
 import ./reset
 import ./stems { Grower, VarietyDetails }
 import ./vases { ann_with_two_vases }
-import ./replanning
+import ./replanning { confirm_notice }
 
 // This fails if a user can see or change what's another's, or use what's only for staff. It finds
 // each export by itself. What the app is meant to share is listed here.
@@ -88,8 +88,7 @@ fn use_the_rest(bo: Grower, pair: Str) {
   bo.client.send(Server.ranking.move(pair, none))
   bo.client.send(Server.choosing.set_stems(pair, [2, 3]))
   bo.discard(2)
-  changes = bo.client.send(Server.replanning.changes(bo.show_id))
-  bo.client.send(Server.replanning.confirm(bo.show_id, Seen.of(changes)))
+  confirm_notice(bo)
   enter_and_withdraw(bo, pair)
 
   since = checkpoint()
@@ -175,8 +174,7 @@ fn compete(name: Str, client: TestClient) {
   grower.cut(1, "{name} climber")
   enter_vase(grower, class_ids[0])
   grower.discard(2)
-  changes = client.send(Server.replanning.changes(office.show_id))
-  client.send(Server.replanning.confirm(office.show_id, Seen.of(changes)))
+  confirm_notice(grower)
   grower.discard(3)
   client.send(Server.choosing.set_stems(class_ids[1], [5]))
 

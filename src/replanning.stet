@@ -19,6 +19,27 @@ pub data Change {
   may_be_begun: Bool = false,
 }
 
+// A change as it's sent back to be confirmed. After many replans each line can name every stem, and
+// with only their numbers that comes to under 300 KB.
+pub data BriefChange {
+  class: ShownClass,
+  take_out: List<Int>,
+  put_in: List<Int>,
+  is_left: Bool,
+  may_be_begun: Bool,
+}
+
+fn in_brief(change: Change) -> BriefChange {
+  Change { class, take_out, put_in, is_left, may_be_begun } = change
+  BriefChange {
+    class,
+    take_out: numbers_of(take_out),
+    put_in: numbers_of(put_in),
+    is_left,
+    may_be_begun,
+  }
+}
+
 export query changes(user: User, db: State, show_id: Text) -> List<Change> {
   // She's never told to move a stem that she has entered.
   claim if succeeds {
@@ -33,11 +54,11 @@ export query changes(user: User, db: State, show_id: Text) -> List<Change> {
 }
 
 // She has moved the stems, so later replans start from here.
-export mutation confirm(user: User, edit db: State, show_id: Text, seen: Seen<List<Change>>) {
+export mutation confirm(user: User, edit db: State, show_id: Text, seen: Seen<List<BriefChange>>) {
   own = access.bench(db, user, show_id)
   planned = vases.proposals(db, user, show_id, own)
   current = changes_in(own, planned, vases.entered(db, user, show_id))
-  seen.check_unchanged(current, "There's been another replan. Look it over first.")
+  seen.check_unchanged(current.map(in_brief), "There's been another replan. Look it over first.")
   vases.save_arranged(edit db, user, show_id, planned, in_place: planned)
 }
 

@@ -27,8 +27,12 @@ fn moves_for(grower: Grower) -> List<(Int, List<Int>, List<Int>)> {
   )
 }
 
+fn confirming(grower: Grower, notice: [Change]) -> calls.ExportCall<()> {
+  Server.replanning.confirm(grower.show_id, Seen.of(notice.map(in_brief)))
+}
+
 pub fn confirm_notice(grower: Grower) {
-  grower.client.send(Server.replanning.confirm(grower.show_id, Seen.of(changes_for(grower))))
+  grower.client.send(confirming(grower, changes_for(grower)))
 }
 
 test "she's told every stem to move, until she says that she has" with scenarios, test_tabs {
@@ -139,7 +143,7 @@ test "she can't confirm a replan that she hasn't seen, and entering a vase settl
     (ann, pair, _) = ann_with_two_vases(Office())
     ann.cut(2, "Peace")
     ann.discard(1)
-    stale = Server.replanning.confirm(ann.show_id, Seen.of(changes_for(ann)))
+    stale = confirming(ann, changes_for(ann))
     ann.discard(2)
     expect ann.client.send(stale) fails e and e.message.contains("another replan")
     enter_vase(ann, pair)
@@ -291,9 +295,7 @@ fn Trestle.follow(edit self, grower: Grower) {
   told = changes_for(grower)
   for change in told { @take_out(change.class.id, change.take_out) }
   for change in told { @put_in(change.class.id, change.put_in) }
-  if not told.is_empty() {
-    grower.client.send(Server.replanning.confirm(grower.show_id, Seen.of(told)))
-  }
+  if not told.is_empty() { grower.client.send(confirming(grower, told)) }
 
   cards = cards_for(grower)
   for card in cards {

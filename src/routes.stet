@@ -3,7 +3,6 @@ import server/backend
 import server/http
 import ./account
 import ./account_mail
-import ./bench
 import ./choosing
 import ./classes
 import ./entries
@@ -24,10 +23,6 @@ pub fn config() -> http.Config {
   }
 }
 
-// Confirming a notice sends it back, and after many replans each of its lines can name every stem.
-// A stem takes under 450 bytes.
-const longest_notice = bench.max_ranked * bench.max_stems * 450
-
 // A file's add_routes serves its queries and mutations.
 pub fn add(edit router: backend.Router) {
   account.add_routes(edit router)
@@ -37,7 +32,7 @@ pub fn add(edit router: backend.Router) {
   entry_book.add_routes(edit router)
   people.add_routes(edit router)
   ranking.add_routes(edit router)
-  router.with(http.Options { max_body: longest_notice }, group => replanning.add_routes(edit group))
+  replanning.add_routes(edit router)
   reset.add_routes(edit router)
   shows.add_routes(edit router)
   stems.add_routes(edit router)

@@ -136,14 +136,39 @@ def check_long_notice():
     print(f"{sum(len(line['take_out']) for line in notice)} stems to take out")
 
     # The longest that a notice could be has every stem on every line. It's read, and found stale.
-    stems = [{"number": 500, "variety": "x" + "\1" * 59, "color": "apricot", "stage": "perfect"}] * 500
-    try:
-        call("replanning/confirm", show_id=show_id, seen=[notice[0] | {"take_out": stems}] * 100)
-        raise SystemExit("A notice that she wasn't shown was confirmed.")
-    except urllib.error.HTTPError as refusal:
-        assert "another replan" in refusal.read().decode(), refusal
+    longest = in_brief(notice[0]) | {"take_out": [500] * 500, "put_in": [500] * 24}
+    longest["class"]["details"]["title"] = "x" + "\1" * 79
+    assert "another replan" in refusal_of(show_id, [longest] * 100).read().decode()
+    check_body_limit("replanning/confirm")
+    check_body_limit("replanning/changes")
+    confirm_notice(show_id)
 
-    call("replanning/confirm", show_id=show_id, seen=notice)
+
+def refusal_of(show_id, seen):
+    try:
+        call("replanning/confirm", show_id=show_id, seen=seen)
+    except urllib.error.HTTPError as refusal:
+        return refusal
+    raise SystemExit("A notice that she wasn't shown was confirmed.")
+
+
+def check_body_limit(name):
+    """A body of over 2 MB is refused by its length alone, so none is sent."""
+    headers = {"content-type": "application/json", "origin": URL, "content-length": "2000001"}
+    try:
+        opener.open(urllib.request.Request(f"{URL}/_calls/{name}", b"", headers), timeout=30)
+        raise SystemExit(f"{name} took a body of over 2 MB.")
+    except urllib.error.HTTPError as refusal:
+        assert refusal.code == 413, refusal
+
+
+def in_brief(line):
+    return line | {moves: [stem["number"] for stem in line[moves]] for moves in ["take_out", "put_in"]}
+
+
+def confirm_notice(show_id):
+    notice = call("replanning/changes", show_id=show_id)
+    call("replanning/confirm", show_id=show_id, seen=[in_brief(line) for line in notice])
     assert call("replanning/changes", show_id=show_id) == []
 
 

@@ -3,10 +3,10 @@ import calls
 import icons { Icon }
 import locale
 import ../../share/stem { Stem }
-import ../../src/replanning { Change }
+import ../../src/replanning { BriefChange, Change }
 
 pub view ReplanNotice(show_id: Text, changes: List<Change>) {
-  live decision = calls.deciding_on(changes)
+  live decision = calls.deciding_on(changes.map(in_brief))
 
   <div class="alert warning replanned" role="status">
     <Icon name={icons.shuffle}/>
@@ -27,6 +27,16 @@ pub view ReplanNotice(show_id: Text, changes: List<Change>) {
       </div>
     </div>
   </div>
+}
+
+fn in_brief(change: Change) -> BriefChange {
+  BriefChange {
+    class: change.class,
+    take_out: change.take_out.map(stem => stem.number),
+    put_in: change.put_in.map(stem => stem.number),
+    is_left: change.is_left,
+    may_be_begun: change.may_be_begun,
+  }
 }
 
 fn instruction(change: Change) -> Text {
