@@ -7,6 +7,13 @@ pub table Stage | label: Str   | hint: Str {
   blown         | "Blown"      | "Past its best, so no class takes it"
 }
 
+// How a grower rates a bloom. These are in order, with the finest first.
+pub table Quality | label: Str {
+  outstanding     | "Outstanding"
+  good            | "Good"
+  fair            | "Fair"
+}
+
 // A color only helps a grower to spot a rose. No class asks for one.
 pub type Color = red | crimson | pink | apricot | yellow | white | mauve
 
@@ -14,4 +21,10 @@ pub type Variety = Text
   where not it.is_blank() and it.char_count() <= 60, "Name the variety, in up to 60 characters."
 
 // A grower writes `number` on the stem's tag. Her stems of one variety all spell it the same way.
-pub data Stem { key number: Int, variety: Variety, color: Color, stage: Stage }
+pub data Stem {
+  key number: Int,
+  variety: Variety,
+  color: Color,
+  stage: Stage,
+  quality: Quality = :good,
+}

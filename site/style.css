@@ -50,8 +50,8 @@ nav .badge { background: var(--primary); color: var(--primary-foreground) }
   text-align: center;
 }
 
-.stages { display: flex; flex-wrap: nowrap }
-.stages button { flex: auto; padding-inline: .4rem; white-space: nowrap }
+.stages, .qualities { display: flex; flex-wrap: nowrap }
+.stages button, .qualities button { flex: auto; padding-inline: .4rem; white-space: nowrap }
 
 .sign-in { width: 100%; max-width: 24rem; margin-inline: auto }
 .signed-out { visibility: hidden }

@@ -73,6 +73,24 @@ test "a rival can't tell that a grower has entered" with scenarios {
   })
 }
 
+test "nobody else can tell a grower's qualities, not even a secretary from her entries"
+    with scenarios {
+  set_time_limit(5m)
+  two_worlds.run(play, worlds => {
+    office = Office()
+    (ann, pair, trio) = ann_with_two_vases(office)
+    bo = rival(office, [copy pair, copy trio])
+    _ = worlds.secretly(owner: ann.client, outsiders: [bo.client, office.secretary], () => {
+      ann.mark(4, :fair)
+      ann.client.post_call(Server.stems.set_quality(ann.show_id, 3, :outstanding))
+    })
+
+    enter_vase(ann, trio)
+    use_the_rest(bo, pair)
+    change_class(office, pair)
+  })
+}
+
 fn rival(office: Office, class_ids: [Text]) -> Grower {
   bo = Grower("bo", office)
   bo.cut(3, "Pascali")
@@ -166,6 +184,7 @@ fn compete(name: Str, client: TestClient) {
   grower = Grower { client: copy client, show_id: office.show_id }
   grower.cut(4, "{name} rose")
   grower.regrade(4, :full)
+  grower.mark(4, :outstanding)
   variety = VarietyDetails { name: "{name} rose", color: :pink }
   correction = Edit.of(variety, VarietyDetails { ..variety, color: :red })
   _ = client.send(Server.stems.correct_variety(office.show_id, 1, correction))

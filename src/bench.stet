@@ -1,6 +1,6 @@
 // What one grower has brought to one show.
 import unicode
-import ../share/stem { Color, Stage, Stem, Variety }
+import ../share/stem { Color, Quality, Stage, Stem, Variety }
 import ./history { History }
 
 // These bound the planner's work. Each is several times what the keenest exhibitor needs.
@@ -114,18 +114,33 @@ pub fn tidy(name: Str) -> Text {
 }
 
 // A variety that she already has keeps its spelling and its color.
-pub fn Bench.add_stems(edit self, variety: Variety, color: Color, stage: Stage, count: Int) {
+pub fn Bench.add_stems(
+  edit self,
+  variety: Variety,
+  color: Color,
+  stage: Stage,
+  count: Int,
+  quality: Quality = :good,
+) {
   claim every stem in old @stems { @stems.has(stem) }
   claim identical(self, Bench { ..old self, stems: @stems })
 
   like = @stems_of(variety).first() else Stem { number: 0, variety, color, stage }
-  for _ in 0..count { @stems.push(Stem { ..like, number: @stems.size + 1, stage }) }
+  for _ in 0..count {
+    @stems.push(Stem { ..like, number: @stems.size + 1, stage, quality })
+  }
 }
 
 pub fn Bench.regrade(edit self, number: Int, stage: Stage) {
   require @has_stem(number)
 
   @stems[number - 1].stage = stage
+}
+
+pub fn Bench.set_quality(edit self, number: Int, quality: Quality) {
+  require @has_stem(number)
+
+  @stems[number - 1].quality = quality
 }
 
 pub fn Bench.set_discarded(edit self, number: Int, is_discarded: Bool) {

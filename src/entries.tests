@@ -79,6 +79,8 @@ test "an entered stem can't be regraded, discarded or renamed" with scenarios, t
 
     refusal = "Stem 3 is entered in class 1. It can't be changed unless you withdraw that vase."
     expect ann.regrade(3, :blown) fails e and e.message == refusal
+    expect tab.is_disabled("Mark stem 3 Fair") and not tab.is_disabled("Mark stem 2 Fair")
+    expect ann.mark(3, :fair) fails e and e.message == refusal
     expect ann.discard(3) fails e and e.message == refusal
 
     // The first would rename stem 3, and the second would respell it.

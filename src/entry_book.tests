@@ -36,6 +36,31 @@ test "the secretary sees entries by class as they come in, and closes one"
   })
 }
 
+test "an entry stays as it is for a finer stem, and the secretary isn't sent its quality"
+    with scenarios, test_tabs {
+  play(() => {
+    office = Office()
+    single = office.publish(1, 1, :perfect, :matching)
+    (ann, bo) = (Grower("ann", office), Grower("bo", office))
+    ann.cut(1, "Peace")
+    bo.cut(1, "Peace", quality: :outstanding)
+    for grower in [copy ann, bo] {
+      rank(grower, [single])
+      enter_vase(grower, single)
+    }
+
+    ann.cut(1, "Peace", quality: :outstanding)
+    entered = ann.client.send(Server.vases.morning(ann.show_id)).entered
+    expect entered.flat_map(vase => vase.stems.map(stem => stem.number)) == [1]
+    expect ann.mark(1, :fair) fails e and e.message.starts_with("Stem 1 is entered in class 1.")
+
+    tab = office.secretary.open_tab("/shows/{office.show_id}/entries")
+    expect tab.texts(css(".exhibit")) == ["Peace", "Peace"]
+    reply = office.secretary.post_call(Server.entry_book.by_class(office.show_id))
+    expect reply.contains("Peace") and not reply.contains(each("quality", "outstanding", "good"))
+  })
+}
+
 test "a grower can't open the entries or the schedule" with scenarios, test_tabs {
   play(() => {
     ann = Grower("ann", Office())

@@ -126,6 +126,9 @@ test "an entered stem is on its grower's bench, as it was entered" {
   var regraded = anns_bench()
   regraded.regrade(2, :blown)
   expect broken_rule("ann", db => put_bench(edit db, regraded)) == rule
+  var marked = anns_bench()
+  marked.set_quality(2, :fair)
+  expect broken_rule("ann", db => put_bench(edit db, marked)) == rule
   expect broken_rule("ann", db => put_bench(edit db, Bench { ..anns_bench(), discarded: [1] }))
     == rule
   expect broken_rule("ann", db => put_entry(edit db, "open", [4, 5])) == rule

@@ -1,7 +1,7 @@
 // A grower lists her stems, grades them and discards them.
 import calls { Edit }
 import server/backend { User }
-import ../share/stem { Color, Stage, Stem, Variety }
+import ../share/stem { Color, Quality, Stage, Stem, Variety }
 import ./access
 import ./bench { Bench, max_stems }
 import ./plan { PlannedVase }
@@ -47,6 +47,7 @@ export mutation add(
   color: Color,
   stage: Stage,
   count: Bunch,
+  quality: Quality = :good,
 ) -> Int {
   var own = access.bench(db, user, show_id)
   first_number = own.stems.size + 1
@@ -54,7 +55,7 @@ export mutation add(
     fail calls.invalid("You can list up to {max_stems} stems for one show.", field: "count")
   }
 
-  own.add_stems(tidy_name(variety, field: "variety"), color, stage, count)
+  own.add_stems(tidy_name(variety, field: "variety"), color, stage, count, quality: quality)
   vases.save_bench(edit db, user, show_id, own)
   first_number
 }
@@ -63,6 +64,19 @@ export mutation regrade(user: User, edit db: State, show_id: Text, number: Int, 
   var own = access.bench(db, user, show_id)
   check_not_entered(db, user, show_id, [find_stem(own, number)])
   own.regrade(number, stage)
+  vases.save_bench(edit db, user, show_id, own)
+}
+
+export mutation set_quality(
+  user: User,
+  edit db: State,
+  show_id: Text,
+  number: Int,
+  quality: Quality,
+) {
+  var own = access.bench(db, user, show_id)
+  check_not_entered(db, user, show_id, [find_stem(own, number)])
+  own.set_quality(number, quality)
   vases.save_bench(edit db, user, show_id, own)
 }
 

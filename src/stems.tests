@@ -3,6 +3,7 @@ import server/scenarios { TestClient, kill, start, wait }
 import ./account { joined }
 import ./classes { Office }
 import ./main { play }
+import ./vases { ann_with }
 
 // Someone who has come to a show to compete.
 pub data Grower { client: TestClient, show_id: Text }
@@ -11,12 +12,22 @@ pub fn Grower.new(name: Str, office: Office) -> Grower {
   Grower { client: joined(name), show_id: office.show_id }
 }
 
-pub fn Grower.cut(self, count: Int, variety: Variety, stage: Stage = :perfect) {
-  _ = @client.send(Server.stems.add(@show_id, variety, :pink, stage, count))
+pub fn Grower.cut(
+  self,
+  count: Int,
+  variety: Variety,
+  stage: Stage = :perfect,
+  quality: Quality = :good,
+) {
+  _ = @client.send(Server.stems.add(@show_id, variety, :pink, stage, count, quality: quality))
 }
 
 pub fn Grower.regrade(self, number: Int, stage: Stage) {
   @client.send(Server.stems.regrade(@show_id, number, stage))
+}
+
+pub fn Grower.mark(self, number: Int, quality: Quality) {
+  @client.send(Server.stems.set_quality(@show_id, number, quality))
 }
 
 pub fn Grower.discard(self, number: Int) {
@@ -44,7 +55,8 @@ test "a grower lists stems, and is told which numbers to tag them with" with sce
     expect tab.texts(css(".variety h2")) == ["Alec's Red", "Peace"]
     expect tab.texts(css(".variety > .row > .muted")) == ["3 stems", "1 stem"]
     expect tab.texts(css(".stem .tag")) == ["2", "3", "4", "1"]
-    expect tab.texts(css(".stem [aria-pressed=true]")) == ["Bud", "Bud", "Bud", "Perfect"]
+    expect tab.texts(css(".stages [aria-pressed=true]")) == ["Bud", "Bud", "Bud", "Perfect"]
+    expect tab.texts(css(".qualities [aria-pressed=true]")) == ["Good", "Good", "Good", "Good"]
     expect tab.count(css(".stem .bloom.bud.red")) == 3
       and tab.count(css(".stem .perfect.pink")) == 1
   })
@@ -65,6 +77,56 @@ test "she regrades a stem, discards it, and brings it back" with scenarios, test
     tab.click("Discarded (1)")
     tab.click("Bring back stem 1")
     expect tab.texts(css(".stem .tag")) == ["1", "2"]
+  })
+}
+
+test "she gives a quality as she adds stems, and can change it" with scenarios, test_tabs {
+  play(() => {
+    ann = Grower("ann", Office())
+    tab = ann.open("/roses")
+    tab.type("Variety", "Peace")
+    tab.type("How many", "2")
+    tab.type("Quality", "outstanding")
+    tab.click("Add stems")
+    ann.cut(1, "Peace")
+    tab.click("Mark stem 2 Fair")
+    expect tab.texts(css(".qualities [aria-pressed=true]")) == ["Outstanding", "Fair", "Good"]
+    expect tab.texts(css(".stem .quality")) == ["Outstanding", "Fair"]
+    kill()
+    start([])
+    expect ann.stems().map(stem => stem.quality) == [:outstanding, :fair, :good]
+  })
+}
+
+test "Outstanding and Fair stems are marked in words wherever she sees them"
+    with scenarios, test_tabs {
+  play(() => {
+    (ann, _) = ann_with([(3, "Peace"), (1, "Elina")], [(3, :matching)])
+    ann.mark(1, :outstanding)
+    ann.mark(4, :fair)
+    tab = ann.open("")
+    tab.click("Stem 3, Peace")
+    tab.click("Mark stem 3 Fair")
+    expect tab.texts(css(".vase .quality")) == ["Outstanding", "Fair"]
+    expect tab.texts(css(".spare .quality")) == ["Fair"]
+
+    tab.click("Choose stems for class 1")
+    expect tab.texts(css("dialog .quality")) == ["Outstanding", "Fair", "Fair"]
+    expect tab.is_checked("Use stem 1 (Outstanding)")
+    tab.click("Cancel")
+
+    tab.click("Stem 1, Peace (Outstanding)")
+    expect tab.texts(css("dialog .quality")) == ["Outstanding"]
+    tab.click("Discard")
+    expect tab.has_text(css(".replanned"), "Peace #1 (Outstanding), Peace #2, and Peace #3 (Fair).")
+
+    roses = ann.open("/roses")
+    roses.click("Discarded (1)")
+    expect roses.texts(css("details .quality")) == ["Outstanding"]
+    roses.click("Bring back stem 1")
+    tab.reload()
+    tab.click("Enter class 1")
+    expect tab.texts(css(".entered .quality")) == ["Outstanding", "Fair"]
   })
 }
 

@@ -5,6 +5,7 @@ import ../../share/stem { Stem }
 import ../../src/choosing
 import ../../src/vases { Proposal }
 import ./bloom { BloomIcon }
+import ./quality_mark { QualityMark, in_words }
 
 // The stems that could go in this vase without being taken from another.
 pub fn candidates(proposal: Proposal, spare: [Stem]) -> List<Stem> {
@@ -40,13 +41,14 @@ pub view ChooseDialog(proposal: Proposal, spare: List<Stem>, on.close) {
           <label>
             <input
               type="checkbox"
-              aria-label="Use stem {stem.number}"
+              aria-label="Use stem {stem.number}{in_words(stem.quality)}"
               checked={@numbers.has(stem.number)}
               on.change={set_chosen(stem.number, checked)}
             />
             <span class="tag">"{stem.number}"</span>
             <BloomIcon stage={stem.stage} color={stem.color}/>
             <span>{stem.variety}</span>
+            <QualityMark quality={stem.quality}/>
           </label>
         }
       </div>

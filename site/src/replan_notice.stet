@@ -4,6 +4,7 @@ import icons { Icon }
 import locale
 import ../../share/stem { Stem }
 import ../../src/replanning { BriefChange, Change }
+import ./quality_mark { in_words }
 
 pub view ReplanNotice(show_id: Text, changes: List<Change>) {
   live decision = calls.deciding_on(changes.map(in_brief))
@@ -48,5 +49,5 @@ fn instruction(change: Change) -> Text {
 }
 
 fn names(stems: [Stem]) -> Text {
-  locale.list(stems.map(stem => "{stem.variety} #{stem.number}"))
+  locale.list(stems.map(stem => "{stem.variety} #{stem.number}{in_words(stem.quality)}"))
 }

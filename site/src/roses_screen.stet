@@ -5,7 +5,8 @@ import ../../share/stem { Stage, Stem }
 import ../../src/stems { Place, PlacedStem }
 import ./bloom { BloomIcon }
 import ./show_layout { ShowLayout }
-import ./stem_controls { StagePicker }
+import ./quality_mark { QualityMark }
+import ./stem_controls { QualityPicker, StagePicker }
 import ./stem_forms { AddStemsForm, VarietyDialog }
 
 view RosesScreen(show_id: Text) at "/shows/{show_id}/roses" in ShowLayout {
@@ -85,11 +86,14 @@ view StemCard(show_id: Text, stem: Stem, place: Place) {
     <div class="row">
       <BloomIcon stage={stem.stage} color={stem.color}/>
       <span class="tag">"{stem.number}"</span>
-      match place {
-        :spare => <span class="badge">"Spare"</span>
-        :proposed(class) => <span class="badge primary">"For class {class}"</span>
-        :entered(class) => <span class="badge success">"Entered in class {class}"</span>
-      }
+      <div class="row" style.--gap=".25rem">
+        <QualityMark quality={stem.quality}/>
+        match place {
+          :spare => <span class="badge">"Spare"</span>
+          :proposed(class) => <span class="badge primary">"For class {class}"</span>
+          :entered(class) => <span class="badge success">"Entered in class {class}"</span>
+        }
+      </div>
       if place is not :entered(_) {
         <button
           class="ghost icon end"
@@ -101,6 +105,7 @@ view StemCard(show_id: Text, stem: Stem, place: Place) {
       }
     </div>
     <StagePicker show_id={show_id} stem={stem} is_locked={place is :entered(_)}/>
+    <QualityPicker show_id={show_id} stem={stem} is_locked={place is :entered(_)}/>
   </li>
 }
 
@@ -112,6 +117,7 @@ view Discarded(show_id: Text, stems: List<Stem>) {
         <li>
           <span class="tag">"{stem.number}"</span>
           <div>{stem.variety}<small>{stem.stage.label}</small></div>
+          <QualityMark quality={stem.quality}/>
           <button
             class="small"
             aria-label="Bring back stem {stem.number}"

@@ -1,6 +1,6 @@
 // What a grower can do to one stem, wherever it's shown.
 import widgets/toasts
-import ../../share/stem { Stage, Stem }
+import ../../share/stem { Quality, Stage, Stem }
 import ../../src/stems
 
 pub view StagePicker(show_id: Text, stem: Stem, is_locked: Bool = false, on.graded) {
@@ -17,6 +17,24 @@ pub view StagePicker(show_id: Text, stem: Stem, is_locked: Bool = false, on.grad
         }
       >
         {stage.label}
+      </button>
+    }
+  </div>
+}
+
+pub view QualityPicker(show_id: Text, stem: Stem, is_locked: Bool = false, on.graded) {
+  <div class="segmented qualities" role="group" aria-label="Quality of stem {stem.number}">
+    for quality in Quality.all {
+      <button
+        aria-label="Mark stem {stem.number} {quality.label}"
+        aria-pressed={quality == stem.quality}
+        disabled={is_locked}
+        on.click={
+          await Server.stems.set_quality(show_id, stem.number, quality)
+          on.graded()
+        }
+      >
+        {quality.label}
       </button>
     }
   </div>

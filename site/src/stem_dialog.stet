@@ -3,7 +3,8 @@ import icons { Icon }
 import widgets/dialog
 import ../../share/stem { Stem }
 import ./bloom { BloomIcon }
-import ./stem_controls { StagePicker }
+import ./quality_mark { QualityMark }
+import ./stem_controls { QualityPicker, StagePicker }
 
 pub view StemDialog(show_id: Text, stem: Stem, on.close) {
   <dialog.Dialog aria-label="Stem {stem.number}" on.close={on.close()}>
@@ -12,9 +13,12 @@ pub view StemDialog(show_id: Text, stem: Stem, on.close) {
         <BloomIcon stage={stem.stage} color={stem.color}/>
         <span class="tag">"{stem.number}"</span>
         <h2>{stem.variety}</h2>
+        <QualityMark quality={stem.quality}/>
       </div>
       <p class="muted">"Has it opened further? Regrade it, and your vases are replanned."</p>
       <StagePicker show_id={show_id} stem={stem} on.graded={on.close()}/>
+      <p class="muted">"How fine is it? Your finest blooms go to your dearest classes."</p>
+      <QualityPicker show_id={show_id} stem={stem} on.graded={on.close()}/>
       <div class="row">
         <button
           on.click={

@@ -1,4 +1,4 @@
-.add-stems { display: grid; grid-template-columns: 1fr 8rem 6rem auto auto; max-width: none }
+.add-stems { display: grid; grid-template-columns: 1fr 8rem 9rem 6rem auto auto; max-width: none }
 .add-stems > .colors, .add-stems > button { align-self: end }
 .colors { display: flex; flex-wrap: wrap; gap: 2px; --bloom-size: 2rem }
 .colors button { display: grid; padding: 2px; border: 2px solid transparent; border-radius: var(--radius) }

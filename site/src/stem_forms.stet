@@ -4,7 +4,7 @@ import text_search
 import widgets/combobox
 import widgets/dialog
 import widgets/toasts
-import ../../share/stem { Color, Stage, Stem, Variety }
+import ../../share/stem { Color, Quality, Stage, Stem, Variety }
 import ../../src/stems { Bunch, VarietyDetails }
 import ./bloom { BloomIcon }
 import ./layout { Field }
@@ -48,10 +48,10 @@ pub view AddStemsForm(show_id: Text, stems: List<Stem>) {
     }
   }
 
-  action add(variety: Variety, stage: Stage, count: Bunch) {
+  action add(variety: Variety, stage: Stage, quality: Quality, count: Bunch) {
     skip if running
 
-    first = await Server.stems.add(show_id, variety, @color, stage, count)
+    first = await Server.stems.add(show_id, variety, @color, stage, count, quality: quality)
     tags = if count == 1 { "it {first}" } else { "them {first} to {first + count - 1}" }
     toasts.show("Added. Tag {tags}.", kind: :success, duration: 10s)
     @typed = ""
@@ -82,6 +82,14 @@ pub view AddStemsForm(show_id: Text, stems: List<Stem>) {
       <select name="stage" value="perfect">
         for stage in Stage.all if stage is not :blown {
           <option value={stage.name}>{stage.label}</option>
+        }
+      </select>
+    </label>
+    <label>
+      "Quality"
+      <select name="quality" value="good">
+        for quality in Quality.all {
+          <option value={quality.name}>{quality.label}</option>
         }
       </select>
     </label>

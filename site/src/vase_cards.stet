@@ -11,6 +11,7 @@ import ../../src/entries
 import ../../src/vases { EnteredVase, Proposal, Shortfall }
 import ./bloom { BloomIcon }
 import ./choose_dialog { ChooseDialog, candidates }
+import ./quality_mark { QualityMark, in_words }
 import ./vase_drawing { VaseDrawing }
 
 pub view ProposalCard(proposal: Proposal, spare: List<Stem>, on.choose: Int) {
@@ -75,7 +76,11 @@ pub view EnteredCard(vase: EnteredVase) {
   <VaseCard class={vase.class} stems={vase.stems}>
     <ul class="stem-names">
       for stem in vase.stems {
-        <li><span class="tag">"{stem.number}"</span><span class="name">{stem.variety}</span></li>
+        <li>
+          <span class="tag">"{stem.number}"</span>
+          <span class="name">{stem.variety}</span>
+          <QualityMark quality={stem.quality}/>
+        </li>
       }
     </ul>
     <div class="row last">
@@ -113,10 +118,14 @@ view VaseCard(class: ShownClass, stems: List<Stem>, children: view()) {
 pub view StemButtons(stems: List<Stem>, on.choose: Int) {
   <div class="stem-buttons">
     for stem in stems {
-      <button aria-label="Stem {stem.number}, {stem.variety}" on.click={on.choose(stem.number)}>
+      <button
+        aria-label="Stem {stem.number}, {stem.variety}{in_words(stem.quality)}"
+        on.click={on.choose(stem.number)}
+      >
         <span class="tag">"{stem.number}"</span>
         <span class="name">{stem.variety}</span>
         <BloomIcon stage={stem.stage} color={stem.color}/>
+        <QualityMark quality={stem.quality}/>
       </button>
     }
   </div>
