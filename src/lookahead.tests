@@ -23,6 +23,27 @@ test "one higher class is worth more than any number of lower ones" {
   expect plan([matching(3), matching(1), matching(1)], stems_like("AAA")) == [[1, 2, 3], [], []]
 }
 
+// `choices` has the stems that she has chosen for each class.
+fn plan_around(ranked: [Requirement], free: [Stem], choices: [List<Int>]) -> List<List<Int>> {
+  vases = choices.map(vase => free.filter(stem => vase.has(stem.number)))
+  numbers(propose(ranked, free, suggest(ranked, free, vases, chosen: Choices { vases })))
+}
+
+test "her choice stays, even if a lower class goes without" {
+  expect plan_around([matching(1), matching(2)], stems_like("ABA"), [[1], []]) == [[1], []]
+}
+
+test "a higher class only takes from her choice if it would otherwise go without" {
+  ranked = [matching(2), matching(1), matching(2)]
+  expect plan_around(ranked, stems_like("AABBC"), [[], [1], []]) == [[3, 4], [1], []]
+  expect plan_around(ranked, stems_like("AABC"), [[], [1], []]) == [[1, 2], [3], []]
+}
+
+test "when one of two choices has to give way, it's the lower" {
+  ranked = [matching(1), matching(1), matching(1)]
+  expect plan_around(ranked, stems_like("AA"), [[], [1], [2]]) == [[2], [1], []]
+}
+
 // ## Against a slow, plain model
 
 pub type Few = Int where 0 <= it <= 3

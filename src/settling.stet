@@ -1,25 +1,28 @@
 // Keeps stems where a grower has already put them, as far as that costs no class its vase.
 import ../share/requirement { Requirement }
 import ../share/stem { Stem }
+import ./choices { Choices }
 import ./division
 import ./filling { can_be_made, fill }
 
-// Returns vases for the same classes that `vases` fills, but more like the `earlier` ones.
+// Returns vases for the same classes that `vases` fills, but more like the `earlier` ones. Those
+// that are her choice stay as they are.
 pub fn settle(
   ranked: [Requirement],
   stems: [Stem],
   vases: [List<Stem>],
   earlier: [List<Stem>],
+  chosen: Choices,
   max_steps: Int,
 ) -> List<List<Stem>> {
   proved require stems.all_distinct(stem => stem.number)
 
-  unsettled = List.filled_by(ranked.size, i => i).filter(rank => not vases[rank].is_empty())
+  unsettled = chosen.movable(vases)
   var state = Settling {
     ranked: ranked.list(),
     vases: vases.list(),
     unsettled,
-    left: stems.list(),
+    left: chosen.leave(stems, vases),
     max_steps,
   }
 
