@@ -5,7 +5,7 @@ import server/two_worlds
 import ../share/requirement { Requirement }
 import ../share/stem { Stage }
 import ./account { joined, mailed_code, signed_in }
-import ./choosing
+import ./choosing { keep_vase, let_app_choose }
 import ./classes { ClassDetails, Office }
 import ./entries { enter_vase, entering }
 import ./main { play }
@@ -73,14 +73,14 @@ test "a rival can't tell that a grower has entered" with scenarios {
   })
 }
 
-test "nobody else can tell a grower's qualities, not even a secretary from her entries"
-    with scenarios {
+test "nobody else can tell a grower's qualities or choices, even from her entries" with scenarios {
   set_time_limit(5m)
   two_worlds.run(play, worlds => {
     office = Office()
     (ann, pair, trio) = ann_with_two_vases(office)
     bo = rival(office, [copy pair, copy trio])
     _ = worlds.secretly(owner: ann.client, outsiders: [bo.client, office.secretary], () => {
+      for class_id in [copy pair, copy trio] { keep_vase(ann, class_id) }
       ann.mark(4, :fair)
       ann.client.post_call(Server.stems.set_quality(ann.show_id, 3, :outstanding))
     })
@@ -107,7 +107,7 @@ fn use_the_rest(bo: Grower, pair: Str) {
   bo.client.send(Server.choosing.set_stems(pair, [2, 3]))
   bo.discard(2)
   confirm_notice(bo)
-  enter_and_withdraw(bo, pair)
+  keep_enter_and_withdraw(bo, pair)
 
   since = checkpoint()
   bo.client.send(Server.reset.send_link("bo@example.com"))
@@ -115,7 +115,9 @@ fn use_the_rest(bo: Grower, pair: Str) {
   bo.client.send(Server.account.sign_in("bo@example.com", "a-password"))
 }
 
-fn enter_and_withdraw(grower: Grower, class_id: Str) {
+fn keep_enter_and_withdraw(grower: Grower, class_id: Str) {
+  keep_vase(grower, class_id)
+  let_app_choose(grower, class_id)
   enter_vase(grower, class_id)
   entered = grower.client.send(Server.vases.morning(grower.show_id)).entered
   grower.client.send(Server.entries.withdraw(Seen.of(entered[0])))
@@ -146,7 +148,7 @@ test "only a secretary can tell what a grower's email address is" with scenarios
     for variety in ["Pascali", "Peace"] { grower.cut(1, variety) }
     rank(grower, [copy pair])
     bo.send(Server.choosing.set_stems(pair, [1, 2]))
-    enter_and_withdraw(grower, pair)
+    keep_enter_and_withdraw(grower, pair)
   })
 }
 
@@ -196,6 +198,8 @@ fn compete(name: Str, client: TestClient) {
   confirm_notice(grower)
   grower.discard(3)
   client.send(Server.choosing.set_stems(class_ids[1], [5]))
+  let_app_choose(grower, class_ids[1])
+  keep_vase(grower, class_ids[1])
 
   pair = office.publish(4, 1, :bud, :matching)
   change_class(office, pair)

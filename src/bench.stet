@@ -1,6 +1,7 @@
 // What one grower has brought to one show.
 import unicode
 import ../share/stem { Color, Quality, Stage, Stem, Variety }
+import ./choices { Choices }
 import ./history { History }
 
 // These bound the planner's work. Each is several times what the keenest exhibitor needs.
@@ -26,6 +27,9 @@ pub data Bench {
   // The plans from before her last few changes, with the newest first, and their vases by class id.
   // Her cards have counted on these, and a search that gives up wouldn't find them again.
   shown: List<Map<Text, List<Int>>> = [],
+
+  // The ids of the classes whose vases on record are her own choice.
+  chosen: List<Text> = [],
 } where every i, stem in stems { stem.number == i + 1 }
 
 pub spec fn are_apart(one: [Stem], other: [Stem]) -> Bool {
@@ -55,6 +59,19 @@ pub fn Bench.numbered(self, numbers: [Int]) -> List<Stem> {
 pub fn Bench.arranged_for(self, class_id: Str) -> List<Stem> {
   @numbered(@arranged.get(class_id) else return [])
 }
+
+pub fn Bench.choices(self, class_ids: [Text]) -> Choices {
+  Choices {
+    vases: class_ids.map(id => if @chosen.has(id) { @arranged_for(id) } else { List<Stem>() }),
+  }
+}
+
+pub fn Bench.choose(edit self, class_id: Str, vase: [Stem]) {
+  @arranged[class_id] = numbers_of(vase)
+  if not @chosen.has(class_id) { @chosen.push(class_id) }
+}
+
+pub fn Bench.end_choice(edit self, class_id: Str) { @chosen.retain(id => id != class_id) }
 
 // She has this vase in place, whatever forms it had before.
 pub fn Bench.arrange(edit self, class_id: Str, vase: [Stem]) {

@@ -20,6 +20,7 @@ pub fn Choices.leave(self, stems: [Stem], vases: [List<Stem>]) -> List<Stem> {
 
 // The ranks of the vases that have stems, and that the app may rearrange.
 pub fn Choices.movable(self, vases: [List<Stem>]) -> List<Int> {
-  List.filled_by(vases.size, i => Int(i))
+  List
+    .filled_by(vases.size, i => Int(i))
     .filter(rank => not vases[rank].is_empty() and not @has(rank, vases[rank]))
 }

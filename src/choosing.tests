@@ -1,9 +1,29 @@
 import test_tabs { css }
-import server/scenarios
+import server/scenarios { kill, start }
 import ./classes { Office }
 import ./entries { enter_vase }
-import ./main { play }
-import ./vases { ann_with_two_vases, proposed, tags_in }
+import ./main { each_order, play, race }
+import ./ranking { rank }
+import ./replanning { confirm_notice, moves_for }
+import ./stems { Grower }
+import ./vases { ann_with, ann_with_two_vases, asked_of, cards_for, proposed, tags_in }
+
+pub fn seen_card(grower: Grower, class_id: Str) -> Seen<Proposal> {
+  Seen.of(cards_for(grower).first_where(it => it.class.id == class_id) else panic("it's ranked"))
+}
+
+pub fn keep_vase(grower: Grower, class_id: Str) {
+  grower.client.send(Server.choosing.keep(seen_card(grower, class_id)))
+}
+
+pub fn let_app_choose(grower: Grower, class_id: Str) {
+  grower.client.send(Server.choosing.leave_to_app(seen_card(grower, class_id)))
+}
+
+// The numbers of the classes whose vases are her choice.
+pub fn choices_of(grower: Grower) -> List<Int> {
+  cards_for(grower).filter(card => card.is_her_choice).map(card => Int(card.class.details.number))
+}
 
 test "a grower puts her finest pair in place of the proposed one, and a replan respects that"
     with scenarios, test_tabs {
@@ -20,9 +40,10 @@ test "a grower puts her finest pair in place of the proposed one, and a replan r
     tab.click("Use stem 8")
     tab.click("Use these stems")
     expect tags_in(tab, 2) == ["8", "9"] and tab.count(css(".replanned")) == 0
+    expect tab.texts(css("[data-class='2'] .choice")) == ["Your choice"]
 
     ann.regrade(9, :full)
-    expect proposed(ann) == [(2, [7, 8]), (1, [3, 4, 5])]
+    expect proposed(ann) == [(2, [7, 8]), (1, [3, 4, 5])] and choices_of(ann).is_empty()
   })
 }
 
@@ -35,7 +56,7 @@ test "her choice outlasts the class's being closed and reopened" with scenarios 
     office.set_status(pair, :closed)
     ann.regrade(6, :full)
     office.set_status(pair, :open)
-    expect proposed(ann) == [(2, [7, 8]), (1, [3, 4, 5])]
+    expect proposed(ann) == [(2, [7, 8]), (1, [3, 4, 5])] and choices_of(ann) == [2]
   })
 }
 
@@ -56,5 +77,126 @@ test "she can't choose a stem that's in another vase, or a vase that breaks the 
     expect ann.client.send(Server.choosing.set_stems(trio, [3, 4, 7])) fails e
       and e.message == "You have no vase waiting for class 1."
     expect proposed(ann) == [(2, [1, 2])]
+  })
+}
+
+test "a vase that she keeps stays though a lower class goes without, until she lets the app choose"
+    with scenarios, test_tabs {
+  play(() => {
+    (ann, _) = ann_with([(1, "Peace"), (1, "Elina")], [(1, :matching), (2, :matching)])
+    ann.open("").click("Keep this vase for class 1")
+    ann.cut(1, "Peace")
+    kill()
+    start([])
+    expect proposed(ann) == [(1, [1]), (2, [])]
+    expect asked_of(ann) == ["You need 1 more perfect stem of Elina, or to rank this class higher."]
+
+    tab = ann.open("")
+    expect tab.texts(css(".choice")) == ["Your choice"]
+    expect not tab.is_visible("Keep this vase for class {each(1, 2)}")
+    tab.click("Let the app choose for class 1")
+    expect proposed(ann) == [(1, [2]), (2, [1, 3])] and tab.count(css(".choice")) == 0
+    expect moves_for(ann) == [(1, [1], [2]), (2, [], [1, 3])]
+  })
+}
+
+test "confirming a notice makes no choice and ends none, and keeping a vase leaves its line"
+    with scenarios {
+  play(() => {
+    (ann, ids) = ann_with([(4, "Peace")], [(1, :matching), (1, :matching)])
+    for number in [1, 2] { ann.discard(number) }
+    keep_vase(ann, ids[1])
+    expect moves_for(ann) == [(1, [1], [3]), (2, [2], [4])]
+    confirm_notice(ann)
+    expect choices_of(ann) == [2] and moves_for(ann).is_empty()
+  })
+}
+
+type Ending = spoiled | outranked | entered | dropped
+
+test "a choice that has ended doesn't come back when she undoes the cause" with scenarios {
+  ending = each(Ending.all)
+  play(() => {
+    (ann, ids) = ann_with([(2, "Peace")], [(1, :matching), (1, :matching)])
+    keep_vase(ann, ids[1])
+    match ending {
+      :spoiled | :outranked => {
+        number = if ending is :spoiled { 2 } else { 1 }
+        ann.regrade(number, :blown)
+        ann.regrade(number, :perfect)
+      }
+      :entered => {
+        enter_vase(ann, ids[1])
+        entry = ann.client.send(Server.vases.morning(ann.show_id)).entered[0]
+        ann.client.send(Server.entries.withdraw(Seen.of(entry)))
+      }
+      :dropped => {
+        ann.client.send(Server.ranking.remove(ids[1]))
+        rank(ann, ids[1..])
+      }
+    }
+
+    expect proposed(ann) == [(1, [1]), (2, [2])] and choices_of(ann).is_empty()
+  })
+}
+
+test "a closed class holds no stems, and once she has moved them they're no longer her choice"
+    with scenarios {
+  confirms = each(false, true)
+  play(() => {
+    office = Office()
+    (ann, pair, _) = ann_with_two_vases(office)
+    keep_vase(ann, pair)
+    office.set_status(pair, :closed)
+    ann.discard(3)
+    expect proposed(ann) == [(1, [1, 4, 5])]
+    if confirms { confirm_notice(ann) }
+    office.set_status(pair, :open)
+    expect proposed(ann) == [(2, [1, 2]), (1, [])] and choices_of(ann).is_empty() == confirms
+  })
+}
+
+test "a choice that a reopened class took stays ended when she finds that class other stems"
+    with scenarios {
+  play(() => {
+    office = Office()
+    (ann, pair, trio) = ann_with_two_vases(office)
+    office.set_status(pair, :closed)
+    ann.discard(3)
+    keep_vase(ann, trio)
+    office.set_status(pair, :open)
+    expect proposed(ann) == [(2, [1, 2]), (1, [])]
+    ann.cut(1, "Peace")
+    expect proposed(ann) == [(2, [2, 7]), (1, [1, 4, 5])] and choices_of(ann).is_empty()
+  })
+}
+
+test "she can't keep an empty vase, or decide on one that has since been replanned" with scenarios {
+  play(() => {
+    (ann, ids) = ann_with([(2, "Peace")], [(1, :matching), (1, :matching)])
+    stale = seen_card(ann, ids[0])
+    ann.discard(1)
+    keep_vase(ann, ids[0])
+    for call in [Server.choosing.keep(stale), Server.choosing.leave_to_app(stale)] {
+      expect ann.client.send(call) fails e and e.message.contains("has been replanned")
+    }
+
+    expect keep_vase(ann, ids[1]) fails e and e.message == "You haven't the stems for class 2."
+    expect choices_of(ann) == [1]
+  })
+}
+
+test "when keeping a vase races a discard of its stem, no other stem becomes her choice"
+    with scenarios {
+  order = each_order(2)
+  play(() => {
+    (ann, ids) = ann_with([(2, "Peace")], [(1, :matching)])
+    racing = [
+      Server.choosing.keep(seen_card(ann, ids[0])),
+      Server.stems.set_discarded(ann.show_id, 1, true),
+    ]
+
+    _ = simulate(only: [], () => race(order, i => ann.client.post_call(racing[i])))
+    expect proposed(ann) == [(1, [2])] and choices_of(ann).is_empty()
   })
 }

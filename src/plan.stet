@@ -8,10 +8,15 @@ import ./planner
 import ./shortfall { Shortfall, shortfalls }
 
 // `stems` is empty if the class has to go without.
-pub data PlannedVase { class: ShownClass, stems: List<Stem> }
+pub data PlannedVase { class: ShownClass, stems: List<Stem>, is_her_choice: Bool = false }
 
 // A planned vase as she's shown it. If it has no stems, `shortfall` says why.
-pub data Proposal { class: ShownClass, stems: List<Stem>, shortfall: Shortfall? }
+pub data Proposal {
+  class: ShownClass,
+  stems: List<Stem>,
+  shortfall: Shortfall?,
+  is_her_choice: Bool = false,
+}
 
 // Returns a vase for each of these classes, which are in the order of her ranking.
 pub fn proposals(bench: Bench, entered: [Stem], wanted: [ShownClass]) -> List<PlannedVase> {
@@ -37,9 +42,15 @@ pub fn proposals(bench: Bench, entered: [Stem], wanted: [ShownClass]) -> List<Pl
   free = free_stems(bench, entered)
   ranked = wanted.map(class => class.details.requirement)
   earlier = wanted.map(class => bench.arranged_for(class.id))
-  shown = bench.shown_plans(wanted.map(class => class.id))
-  vases = planner.propose(ranked, free, lookahead.suggest(ranked, free, earlier, shown: shown))
-  List.filled_by(wanted.size, rank => PlannedVase { class: wanted[rank], stems: vases[rank] })
+  ids = wanted.map(class => class.id)
+  (shown, chosen) = (bench.shown_plans(ids), bench.choices(ids))
+  suggested = lookahead.suggest(ranked, free, earlier, shown: shown, chosen: chosen)
+  vases = planner.propose(ranked, free, suggested)
+  List.filled_by(wanted.size, rank => PlannedVase {
+    class: wanted[rank],
+    stems: vases[rank],
+    is_her_choice: chosen.has(rank, vases[rank]),
+  })
 }
 
 // Adds what each short vase lacks. That takes more searches, so it's only done for her cards.
@@ -60,11 +71,14 @@ pub fn explain(bench: Bench, entered: [Stem], planned: [PlannedVase]) -> List<Pr
   }
 
   ranked = planned.map(vase => vase.class.details.requirement)
-  lacking = shortfalls(ranked, free_stems(bench, entered), planned.map(vase => vase.stems))
+  (free, vases) = (free_stems(bench, entered), planned.map(vase => vase.stems))
+  chosen = bench.choices(planned.map(vase => vase.class.id))
+  lacking = shortfalls(ranked, free, vases, chosen: chosen)
   List.filled_by(planned.size, rank => Proposal {
     class: planned[rank].class,
     stems: planned[rank].stems,
     shortfall: lacking[rank],
+    is_her_choice: planned[rank].is_her_choice,
   })
 }
 

@@ -11,6 +11,7 @@ pub spec fn differ_only_in_record(one: Bench, other: Bench) -> Bool {
     arranged: one.arranged,
     histories: one.histories,
     shown: one.shown,
+    chosen: one.chosen,
   })
 }
 
@@ -20,6 +21,7 @@ pub fn note_plan_before(edit own: Bench, shown: [PlannedVase]) {
   claim differ_only_in_record(own, old own)
 
   extend_histories(edit own, shown)
+  note_choices(edit own, shown)
   _ = note_new_vases(edit own, shown)
   own.add_shown(by_class(shown))
 }
@@ -36,6 +38,24 @@ pub fn note_plan_after(
 
   extend_histories(edit own, planned)
   forget_dismantled(edit own, planned, entered, closed)
+  note_choices(edit own, planned)
+
+  // Entering or dropping a class ends her choice too.
+  waiting = planned.map(vase => vase.class.id) + closed.map(class => class.id)
+  own.chosen.retain(class_id => waiting.has(class_id))
+}
+
+// Once a replan has changed her choice, it's an ordinary vase.
+fn note_choices(edit own: Bench, planned: [PlannedVase]) {
+  claim differ_only_in_record(own, old own)
+
+  for vase in planned {
+    if vase.is_her_choice {
+      own.choose(vase.class.id, vase.stems)
+    } else {
+      own.end_choice(vase.class.id)
+    }
+  }
 }
 
 // She has put these `vases` in place of those that were `shown` for their classes.
@@ -48,6 +68,7 @@ pub fn note_in_place(edit own: Bench, shown: [PlannedVase], vases: [PlannedVase]
     plan[vase.class.id] = numbers_of(vase.stems)
   }
 
+  note_choices(edit own, vases)
   own.add_shown(plan)
 }
 
@@ -81,6 +102,7 @@ fn extend_histories(edit own: Bench, planned: [PlannedVase]) {
 }
 
 // A vase that's out of the plan stays on record, less the stems that she has moved to other vases.
+// If it has lost any, it's no longer her choice.
 fn forget_dismantled(
   edit own: Bench,
   planned: [PlannedVase],
@@ -92,6 +114,7 @@ fn forget_dismantled(
   moved = planned.flat_map(vase => own.arranged_for(vase.class.id).filter(it => vase.stems.has(it)))
   for class in closed {
     left = own.arranged_for(class.id).filter(stem => not moved.has(stem) and not entered.has(stem))
+    if left != own.arranged_for(class.id) { own.end_choice(class.id) }
     own.arranged[class.id] = numbers_of(left)
   }
 

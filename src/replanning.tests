@@ -17,7 +17,7 @@ fn changes_for(grower: Grower) -> List<Change> {
 }
 
 // Each changed vase's class number, and the numbers of the stems to take out and to put in.
-fn moves_for(grower: Grower) -> List<(Int, List<Int>, List<Int>)> {
+pub fn moves_for(grower: Grower) -> List<(Int, List<Int>, List<Int>)> {
   changes_for(grower).map(
     change => (
       Int(change.class.details.number),

@@ -1,8 +1,9 @@
 // Works out the fewest new stems with which a class that goes without could be filled, along with
-// every higher class that has a vase. Those vases may be rearranged.
+// every higher class that has a vase. Those vases may be rearranged, unless they're her choice.
 import extra/text_order
 import ../share/requirement { Requirement, StemCount }
 import ../share/stem { Stem, Variety }
+import ./choices { Choices }
 import ./division
 import ./filling
 import ./lookahead
@@ -31,6 +32,7 @@ pub fn shortfalls(
   ranked: [Requirement],
   free: [Stem],
   vases: [List<Stem>],
+  chosen: Choices = Choices {},
   max_steps: Int = usual_max_steps,
 ) -> List<Shortfall?> {
   proved require free.all_distinct(stem => stem.number)
@@ -46,7 +48,15 @@ pub fn shortfalls(
   short_count = vases.count(vase => vase.is_empty())
   List.filled_by(ranked.size, rank => {
     if not vases[rank].is_empty() { return none }
-    shortfall(ranked[rank], ranked[..rank], vases[..rank], free, varieties, max_steps / short_count)
+    shortfall(
+      ranked[rank],
+      ranked[..rank],
+      vases[..rank],
+      chosen,
+      free,
+      varieties,
+      max_steps / short_count,
+    )
   })
 }
 
@@ -55,6 +65,7 @@ fn shortfall(
   class: Requirement,
   higher: [Requirement],
   vases: [List<Stem>],
+  chosen: Choices,
   free: [Stem],
   varieties: [Variety],
   max_steps: Int,
@@ -66,9 +77,8 @@ fn shortfall(
 
   claim result.suits(class, free)
 
-  ranks = List.filled_by(higher.size, i => i)
-  rivals = ranks.filter(rank => higher[rank].stage == class.stage and not vases[rank].is_empty())
-  stems = free.filter(stem => stem.stage == class.stage)
+  rivals = chosen.movable(vases).filter(rank => higher[rank].stage == class.stage)
+  stems = chosen.leave(free, vases).filter(stem => stem.stage == class.stage)
   counts = count_each(varieties, stems)
 
   // At most one search fails for each count, and each that succeeds saves a stem.
@@ -100,7 +110,7 @@ fn count_each(varieties: [Variety], stems: [Stem]) -> List<Int> {
 // What she has at one stage, for a short class and the higher vases that compete with it.
 type Supply {
   classes: List<Requirement>,
-  counts: List<Int>,  // her free stems of each variety, in alphabetical order
+  counts: List<Int>,  // her free stems of each variety, alphabetically, less her higher choices
   left: List<Int>,    // those of them that aren't in a higher vase
   max_steps: Int,     // for each search, and no more than the lookahead will have to repeat it
 }

@@ -232,6 +232,7 @@ pub fn save_bench(edit db: State, user: User, show_id: Str, take changed: Bench)
 
 // Saves that she has some vases `in_place`, having confirmed, chosen, entered or withdrawn them.
 // `shown` is the plan from before she did so, and any entry has been added or removed already.
+// Both lists say which of their vases are her choice from now on.
 pub fn save_arranged(
   edit db: State,
   user: User,

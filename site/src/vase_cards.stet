@@ -6,6 +6,7 @@ import widgets/dialog
 import widgets/toasts
 import ../../share/requirement { Requirement }
 import ../../share/stem { Stage, Stem }
+import ../../src/choosing
 import ../../src/classes { ShownClass }
 import ../../src/entries
 import ../../src/vases { EnteredVase, Proposal, Shortfall }
@@ -34,6 +35,26 @@ view ProposalButtons(proposal: Proposal, spare: List<Stem>) {
 
   if proposal.stems.is_empty() { return }
   <div class="row last">
+    if proposal.is_her_choice {
+      <span class="badge primary choice"><Icon name={icons.pin}/>"Your choice"</span>
+      <button
+        class="ghost small end"
+        aria-label="Let the app choose for class {@number}"
+        on.click={await Server.choosing.leave_to_app(@decision.seen)}
+      >
+        "Let the app choose"
+      </button>
+    } else {
+      <button
+        class="ghost small end"
+        aria-label="Keep this vase for class {@number}"
+        on.click={await Server.choosing.keep(@decision.seen)}
+      >
+        <Icon name={icons.pin}/>"Keep this vase"
+      </button>
+    }
+  </div>
+  <div class="row">
     <button
       class="primary enter"
       aria-label="Enter class {@number}"
