@@ -6,6 +6,7 @@ import ./classes { ShownClass }
 import ./lookahead
 import ./planner
 import ./shortfall { Shortfall, shortfalls }
+import ./trading
 
 // `stems` is empty if the class has to go without.
 pub data PlannedVase { class: ShownClass, stems: List<Stem>, is_her_choice: Bool = false }
@@ -45,7 +46,7 @@ pub fn proposals(bench: Bench, entered: [Stem], wanted: [ShownClass]) -> List<Pl
   ids = wanted.map(class => class.id)
   (shown, chosen) = (bench.shown_plans(ids), bench.choices(ids))
   suggested = lookahead.suggest(ranked, free, earlier, shown: shown, chosen: chosen)
-  vases = planner.propose(ranked, free, suggested)
+  vases = trading.propose(ranked, free, suggested, chosen)
   List.filled_by(wanted.size, rank => PlannedVase {
     class: wanted[rank],
     stems: vases[rank],

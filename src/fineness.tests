@@ -1,0 +1,69 @@
+import test_tabs { css }
+import server/scenarios
+import ../share/requirement { Mix }
+import ./choosing { choices_of }
+import ./classes { Office }
+import ./main { play }
+import ./ranking { rank }
+import ./replanning { confirm_notice, moves_for }
+import ./stems { Grower }
+import ./trading { graded_like }
+import ./vases { proposed }
+
+// Ann lists these stems, as in "P+PE-" for an Outstanding Peace, a Good one and a Fair Elina. Then
+// she ranks a class for each of `classes`, and confirms each notice.
+fn ann_having(marked: Str, classes: [(Int, Mix)]) -> (Grower, List<Text>) {
+  office = Office()
+  ann = Grower("ann", office)
+  names: List<Text> = ["Alexander", "Elina", "Peace"]
+  for stem in graded_like(marked) {
+    name = names.first_where(it => it.starts_with(stem.variety)) else panic("it's an initial")
+    ann.cut(1, name, quality: stem.quality)
+  }
+
+  ids = List.filled_by(
+    classes.size,
+    i => office.publish(i + 1, classes[i].0, :perfect, classes[i].1),
+  )
+  for id in ids {
+    rank(ann, [id])
+    confirm_notice(ann)
+  }
+
+  (ann, ids)
+}
+
+test "her best bloom goes to her first class, and a Fair one gives way to a spare"
+    with scenarios, test_tabs {
+  play(() => {
+    (ann, _) = ann_having("PPPP", [(1, :matching), (3, :matching)])
+    expect proposed(ann) == [(1, [1]), (2, [2, 3, 4])]
+    ann.mark(3, :outstanding)
+    expect ann.open("").texts(css(".replanned li")) == [
+      "Class 1: take out Peace #1, and put in Peace #3 (Outstanding).",
+      "Class 2: take out Peace #3 (Outstanding), and put in Peace #1.",
+    ]
+
+    confirm_notice(ann)
+    ann.cut(1, "Peace")
+    expect moves_for(ann).is_empty()
+    ann.mark(1, :fair)
+    expect moves_for(ann) == [(2, [1], [5])]
+  })
+}
+
+test "her choice stays whatever the qualities, until a higher class would go without"
+    with scenarios, test_tabs {
+  play(() => {
+    (ann, _) = ann_having("PP", [(1, :matching), (1, :matching)])
+    ann.open("").click("Keep this vase for class 2")
+    ann.mark(2, :outstanding)
+    expect proposed(ann) == [(1, [1]), (2, [2])] and moves_for(ann).is_empty()
+
+    ann.discard(1)
+    expect proposed(ann) == [(1, [2]), (2, [])]
+    confirm_notice(ann)
+    ann.client.send(Server.stems.set_discarded(ann.show_id, 1, false))
+    expect proposed(ann) == [(1, [2]), (2, [1])] and choices_of(ann).is_empty()
+  })
+}
