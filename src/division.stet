@@ -11,7 +11,8 @@ pub fn divide(requirements: [Requirement], stems: [Stem], max_steps: Int) -> Lis
   if requirements.sum(it => Int(it.stems)) > stems.size { return none }
 
   var varieties = stems.group_by(stem => stem.variety).values()
-  chosen = try search(requirements, varieties.map(variety => Int(variety.size)), max_steps)
+  var steps_left = max_steps
+  chosen = try search(requirements, varieties.map(variety => Int(variety.size)), edit steps_left)
   (matching, different) = largest_first(requirements)
 
   var vases = List.filled(requirements.size, List<Stem>())
@@ -30,20 +31,27 @@ pub fn divide(requirements: [Requirement], stems: [Stem], max_steps: Int) -> Lis
 
 // Whether `divide` would fill the vases, given this many stems of each variety.
 pub fn can_divide(requirements: [Requirement], counts: [Int], max_steps: Int) -> Bool {
+  var steps_left = max_steps
+  can_divide_within(requirements, counts, edit steps_left)
+}
+
+pub fn can_divide_within(requirements: [Requirement], counts: [Int], edit steps_left: Int) -> Bool {
   requirements.sum(it => Int(it.stems)) <= counts.sum()
-    and search(requirements, counts.filter(count => count > 0), max_steps) is not none
+    and search(requirements, counts.filter(count => count > 0), edit steps_left) is not none
 }
 
 // Returns a variety for each matching vase, from the largest down.
-fn search(requirements: [Requirement], take counts: List<Int>, max_steps: Int) -> List<Int>? {
+fn search(requirements: [Requirement], take counts: List<Int>, edit steps_left: Int) -> List<Int>? {
   (matching, different) = largest_first(requirements)
   var state = Search {
     counts,
     different_sizes: different.map(i => Int(requirements[i].stems)),
-    steps_left: max_steps,
+    steps_left,
   }
 
-  state.choose_varieties(matching.map(i => Int(requirements[i].stems)))
+  chosen = state.choose_varieties(matching.map(i => Int(requirements[i].stems)))
+  steps_left = state.steps_left
+  chosen
 }
 
 // Returns the positions of the vases that need one variety, and those of the rest.
@@ -56,7 +64,7 @@ fn largest_first(requirements: [Requirement]) -> (List<Int>, List<Int>) {
 }
 
 // Any variety will do for a single stem, so there's nothing to search for.
-fn needs_one_variety(requirement: Requirement) -> Bool {
+pub fn needs_one_variety(requirement: Requirement) -> Bool {
   requirement.mix is :matching and requirement.stems > 1
 }
 

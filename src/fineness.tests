@@ -67,3 +67,19 @@ test "her choice stays whatever the qualities, until a higher class would go wit
     expect proposed(ann) == [(1, [2]), (2, [1])] and choices_of(ann).is_empty()
   })
 }
+
+test "no number of Outstanding stems makes up for a Fair one" with scenarios {
+  play(() => {
+    (ann, _) = ann_having("P+P+P-EEE", [(3, :matching)])
+    expect proposed(ann) == [(1, [4, 5, 6])]
+    ann.mark(3, :good)
+    expect proposed(ann) == [(1, [1, 2, 3])]
+  })
+}
+
+test "between equally fine vases, she gets the one that serves her lower classes" with scenarios {
+  play(() => {
+    (ann, _) = ann_having("P+P+E+A+EE", [(2, :different), (2, :matching)])
+    expect proposed(ann) == [(1, [3, 4]), (2, [1, 2])]
+  })
+}

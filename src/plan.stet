@@ -5,6 +5,7 @@ import ./bench { Bench }
 import ./classes { ShownClass }
 import ./lookahead
 import ./planner
+import ./refining
 import ./shortfall { Shortfall, shortfalls }
 import ./trading
 
@@ -45,7 +46,8 @@ pub fn proposals(bench: Bench, entered: [Stem], wanted: [ShownClass]) -> List<Pl
   earlier = wanted.map(class => bench.arranged_for(class.id))
   ids = wanted.map(class => class.id)
   (shown, chosen) = (bench.shown_plans(ids), bench.choices(ids))
-  suggested = lookahead.suggest(ranked, free, earlier, shown: shown, chosen: chosen)
+  filled = lookahead.suggest(ranked, free, earlier, shown: shown, chosen: chosen)
+  suggested = refining.refine(ranked, free, filled, chosen)
   vases = trading.propose(ranked, free, suggested, chosen)
   List.filled_by(wanted.size, rank => PlannedVase {
     class: wanted[rank],

@@ -8,12 +8,12 @@ import ./main { play }
 import ./vases { ann_with, asked_of }
 
 // A grower's stems, those of them that she has entered, and what her open classes call for.
-data Situation { bench: Bench, entered: List<Stem>, ranked: List<Requirement> }
+pub data Situation { bench: Bench, entered: List<Stem>, ranked: List<Requirement> }
 
 const names: List<Text> = ["Alexander", "Elina", "Gemini", "Just Joey", "Pascali", "Peace"]
 
 // Most stems and classes are perfect, so that they compete.
-fn drawn(seed: u32, most_stems: Int, most_classes: Int) -> Situation {
+pub fn drawn(seed: u32, most_stems: Int, most_classes: Int) -> Situation {
   var rng = random.new(seed), own = Bench {}, entered = List<Stem>()
   varieties = 1 + rng.below(names.size)
   for number in 1..=rng.below(most_stems + 1) {
@@ -45,11 +45,11 @@ fn drawn(seed: u32, most_stems: Int, most_classes: Int) -> Situation {
   situation
 }
 
-fn Situation.usable_stems(self) -> List<Stem> {
+pub fn Situation.usable_stems(self) -> List<Stem> {
   @bench.stems.filter(stem => not @bench.discarded.has(stem.number) and not @entered.has(stem))
 }
 
-fn Situation.cards(self) -> List<Proposal> {
+pub fn Situation.cards(self) -> List<Proposal> {
   wanted = List.filled_by(@ranked.size, rank => ShownClass {
     id: "{rank}",
     details: ClassDetails { number: rank + 1, title: "Cup", requirement: @ranked[rank] },
@@ -63,7 +63,7 @@ fn Situation.cards(self) -> List<Proposal> {
 // ## Against a slow, plain model
 
 // Tries every choice of varieties for every class. `counts` has the stems of each variety.
-fn can_all_be_filled(classes: [Requirement], counts: [Int]) -> Bool {
+pub fn can_all_be_filled(classes: [Requirement], counts: [Int]) -> Bool {
   var outcomes = Set.of([counts.sorted()])
   for class in classes {
     var next = Set<List<Int>>()

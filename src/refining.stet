@@ -1,0 +1,60 @@
+// Gives her finest blooms to her dearest classes, once the lookahead has said which classes get
+// vases. Like that, this only suggests.
+import ../share/requirement { Requirement }
+import ../share/stem { Stage, Stem }
+import ./choices { Choices }
+import ./fineness { fineness_of }
+import ./finest
+import ./trading
+
+// Up to these sizes at one stage, the searches never give up.
+const exact_stems = 30
+const exact_classes = 8
+
+// Beyond them, finding the finest vases may take this.
+const usual_max_steps = 10_000_000
+
+// Returns vases for the same classes that `vases` fills, with her choices as they are. The rest are
+// as fine as they can be, in order.
+pub fn refine(
+  ranked: [Requirement],
+  free: [Stem],
+  vases: [List<Stem>],
+  chosen: Choices,
+  max_steps: Int = usual_max_steps,
+) -> List<List<Stem>> {
+  proved require free.all_distinct(stem => stem.number)
+
+  var refined = vases.list()
+  (movable, left) = (chosen.movable(vases), chosen.leave(free, vases))
+  for stage in Stage.all {
+    ranks = movable.filter(rank => ranked[rank].stage == stage)
+    stems = left.filter(stem => stem.stage == stage)
+    if stems.all(stem => stem.quality == stems[0].quality) { continue }
+
+    is_small = stems.size <= exact_stems and ranks.size <= exact_classes
+    steps = if is_small { Int.max_value() } else { max_steps }
+    rivals = ranks.map(rank => ranked[rank])
+    best = finest_of(rivals, stems, ranks.map(rank => vases[rank]), steps)
+    for at, vase in best { refined[ranks[at]] = vase.sorted_by(stem => stem.number) }
+  }
+
+  refined
+}
+
+// The search doesn't start from her vases, and has to beat them. So even if it gives up, it has
+// nothing more to offer once she has made its moves.
+fn finest_of(
+  ranked: [Requirement],
+  stems: [Stem],
+  vases: [List<Stem>],
+  max_steps: Int,
+) -> List<List<Stem>> {
+  proved require stems.all_distinct(stem => stem.number)
+
+  traded = trading.propose(ranked, stems, vases, Choices {})
+  var steps_left = max_steps
+  found = finest.divide(ranked, stems, edit steps_left) else return traded
+  if found.map(fineness_of) <= traded.map(fineness_of) { return traded }
+  trading.propose(ranked, stems, found, Choices {})
+}

@@ -1,0 +1,134 @@
+import random
+import ../share/stem { Quality }
+import ./bench { Bench }
+import ./filling
+import ./plan { Situation, can_all_be_filled }
+
+// Most classes are small, so that many of them get vases. Some vases are her choice, and those may
+// overlap or have been spoiled, as they can after a change of the secretary's.
+pub fn drawn_with_qualities(seed: u32, most_stems: Int, most_classes: Int) -> Situation {
+  var rng = random.new(seed), own = Bench {}
+  (varieties, odds) = (2 + rng.below(most_stems / 5), 3 + rng.below(4))
+  for _ in 0..most_stems - rng.below(most_stems / 2) {
+    stage: Stage = if rng.below(12) == 0 { :bud } else { :perfect }
+    quality = Quality.all.get(rng.below(odds)) else :good
+    own.add_stems(
+      "Rose {Char(u8('A' + rng.below(varieties) % 26))}",
+      :pink,
+      stage,
+      1,
+      quality: quality,
+    )
+  }
+
+  ranked = List.filled_by(most_classes - rng.below(most_classes / 2), _ => Requirement {
+    stems: 1 + rng.below(5),
+    stage: if rng.below(12) == 0 { :bud } else { :perfect },
+    mix: if rng.below(2) == 0 { :matching } else { :different },
+  })
+
+  for rank, class in ranked {
+    var shuffled = copy own.stems
+    rng.shuffle(edit shuffled)
+    if rng.below(6) == 0 {
+      own.choose("{rank}", filling.fill(class, shuffled).sorted_by(stem => stem.number))
+    }
+  }
+
+  if rng.below(2) == 0 { own.set_discarded(1 + rng.below(own.stems.size), true) }
+  Situation { bench: own, entered: [], ranked }
+}
+
+// ## Against a slow, plain model
+
+// Stems of one kind are as good as each other.
+type Kind = (Text, Int, Int)
+
+fn kind_of(stem: Stem) -> Kind { (stem.variety, Int(stem.stage), Int(stem.quality)) }
+
+fn are_fillable(classes: [Requirement], stems: [Stem]) -> Bool {
+  Stage.all.all(stage => {
+    groups = stems.filter(stem => stem.stage == stage).group_by(stem => stem.variety)
+    can_all_be_filled(classes.filter(it => it.stage == stage), groups.map((_, it) => Int(it.size)))
+  })
+}
+
+// The ticket's first step. Returns the ranks that keep her choice, the others that get a vase, and
+// the stems that those have to share.
+fn first_step(situation: Situation) -> (List<Int>, List<Int>, List<Stem>) {
+  var kept = List<Int>(), filled = List<Int>(), left = situation.usable_stems()
+  for rank, class in situation.ranked {
+    (higher, hers) =
+      (filled.map(it => situation.ranked[it]), situation.bench.arranged_for("{rank}"))
+    rest = left.filter(stem => not hers.has(stem))
+    if situation.bench.chosen.has("{rank}")
+        and class.is_met_by(hers)
+        and hers.all(stem => left.has(stem))
+        and are_fillable(higher, rest) {
+      kept.push(rank)
+      left = rest
+    } else if are_fillable(higher + [class], left) {
+      filled.push(rank)
+    }
+  }
+
+  (kept, filled, left)
+}
+
+// Every way to finish a vase, from stems that are sorted by their kinds.
+fn every_vase(class: Requirement, begun: [Stem], stems: [Stem]) -> List<List<Stem>> {
+  if begun.size == class.stems { return [begun.list()] }
+  var vases = List<List<Stem>>()
+  for at, stem in stems {
+    if at > 0 and kind_of(stems[at - 1]) == kind_of(stem) { continue }
+    longer = begun.list() + [stem]
+    if Requirement { ..class, stems: longer.size }.is_met_by(longer) {
+      vases.append(every_vase(class, longer, stems[at + 1..]))
+    }
+  }
+
+  vases
+}
+
+// How many stems are Fair, and how many aren't Outstanding. So the lesser is the finer.
+fn faults_in(vase: [Stem]) -> (Int, Int) {
+  (vase.count(it => it.quality == :fair), vase.count(it => it.quality != :outstanding))
+}
+
+// The second step. For each class in turn, it tries every vase with all that the best higher vases
+// could have left.
+fn fewest_faults(classes: [Requirement], stems: [Stem]) -> List<(Int, Int)> {
+  var fewest = List<(Int, Int)>(), leavings: List<List<Stem>> = [stems.sorted_by(kind_of)]
+  for at, class in classes {
+    var least = (99, 99), next = Map<List<Kind>, List<Stem>>()
+    for left in leavings {
+      for vase in every_vase(class, [], left).sorted_by(vase => faults_in(vase)) {
+        if faults_in(vase) > least { break }
+        rest = left.filter(stem => not vase.has(stem))
+        if not are_fillable(classes[at + 1..], rest) { continue }
+        if faults_in(vase) < least { next.clear() }
+        least = faults_in(vase)
+        next[rest.map(kind_of)] = copy rest
+      }
+    }
+
+    fewest.push(least)
+    leavings = next.values()
+  }
+
+  fewest
+}
+
+test "on up to 30 stems and 8 classes, the plan is the best that there is" (seed: u32) {
+  set_time_limit(5m)
+  situation = drawn_with_qualities(seed, most_stems: 30, most_classes: 8)
+  cards = situation.cards()
+  (kept, filled, left) = first_step(situation)
+  for rank, card in cards {
+    expect card.is_her_choice == kept.has(rank)
+    expect card.stems.is_empty() == (not kept.has(rank) and not filled.has(rank))
+  }
+
+  expect filled.map(rank => faults_in(cards[rank].stems))
+    == fewest_faults(filled.map(rank => situation.ranked[rank]), left)
+}
