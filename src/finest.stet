@@ -34,7 +34,7 @@ fn search(
   goal: [Fineness],
   edit steps_left: Int,
 ) -> List<List<Stem>>? {
-  if steps_left <= 0 { return none }
+  if steps_left <= stems.size * steps_per_stem { return none }
   groups = stems.group_by(stem => stem.variety).values()
   var varieties = groups.map(group => group.sorted_by(stem => Int(stem.quality)))
   var state = Search {
@@ -120,7 +120,7 @@ fn Search.is_over(self) -> Bool {
   @steps_left <= 0 or (@is_goal_fixed and @best.size == @ranked.size)
 }
 
-// allow(deep-input): it goes a few calls deeper for each stem, and a bench has at most 500.
+// allow(may-not-terminate): it takes a stem for every few calls deeper, and a bench has at most 500.
 fn Search.fill_from(edit self, rank: Int) {
   class = copy (@ranked.get(rank) else return)
   varieties = List.filled_by(@left.size, i => Int(i)).filter(variety => @left[variety].size() > 0)

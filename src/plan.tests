@@ -88,7 +88,11 @@ fn ways_to_take(stems: Int, mix: Mix, counts: [Int]) -> List<List<Int>> {
 }
 
 // Tries one new stem, then two, and so on, of each of her varieties in turn and then of a new one.
-fn fewest_possible(situation: Situation, class: Requirement, higher: [Proposal]) -> (Int, Text?) {
+pub fn fewest_possible(
+  situation: Situation,
+  class: Requirement,
+  higher: [Proposal],
+) -> (Int, Text?) {
   rivals = higher.filter(it => not it.stems.is_empty()).map(it => it.class.details.requirement)
   classes = rivals.filter(it => it.stage == class.stage) + [class]
   usable = situation.usable_stems()

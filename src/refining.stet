@@ -5,21 +5,23 @@ import ../share/stem { Stage, Stem }
 import ./choices { Choices }
 import ./fineness { fineness_of }
 import ./finest
+import ./resettling
 import ./trading
 
 // Up to these sizes at one stage, the searches never give up.
 const exact_stems = 30
 const exact_classes = 8
 
-// Beyond them, finding the finest vases may take this.
+// Beyond them, finding the finest vases may take this, and so may keeping them close to hers.
 const usual_max_steps = 10_000_000
 
 // Returns vases for the same classes that `vases` fills, with her choices as they are. The rest are
-// as fine as they can be, in order.
+// as fine as they can be, in order, and then like the `earlier` ones.
 pub fn refine(
   ranked: [Requirement],
   free: [Stem],
   vases: [List<Stem>],
+  earlier: [List<Stem>],
   chosen: Choices,
   max_steps: Int = usual_max_steps,
 ) -> List<List<Stem>> {
@@ -36,7 +38,8 @@ pub fn refine(
     steps = if is_small { Int.max_value() } else { max_steps }
     rivals = ranks.map(rank => ranked[rank])
     best = finest_of(rivals, stems, ranks.map(rank => vases[rank]), steps)
-    for at, vase in best { refined[ranks[at]] = vase.sorted_by(stem => stem.number) }
+    settled = resettling.resettle(rivals, stems, best, ranks.map(rank => earlier[rank]), steps)
+    for at, vase in settled { refined[ranks[at]] = vase.sorted_by(stem => stem.number) }
   }
 
   refined

@@ -1,8 +1,10 @@
 import random
 import ../share/stem { Quality }
-import ./bench { Bench }
+import ./bench { Bench, numbers_of }
 import ./filling
-import ./plan { Situation, can_all_be_filled }
+import ./plan { Proposal, Situation, can_all_be_filled }
+import ./record
+import ./trading { has_a_trade }
 
 // Most classes are small, so that many of them get vases. Some vases are her choice, and those may
 // overlap or have been spoiled, as they can after a change of the secretary's.
@@ -37,6 +39,24 @@ pub fn drawn_with_qualities(seed: u32, most_stems: Int, most_classes: Int) -> Si
 
   if rng.below(2) == 0 { own.set_discarded(1 + rng.below(own.stems.size), true) }
   Situation { bench: own, entered: [], ranked }
+}
+
+// She puts the proposed vases in place, and they're noted as the server would note them.
+fn confirm(edit situation: Situation) {
+  planned = situation.cards().map(card => plan.PlannedVase {
+    class: card.class,
+    stems: card.stems,
+    is_her_choice: card.is_her_choice,
+  })
+
+  record.note_in_place(edit situation.bench, planned, planned)
+}
+
+// Gives a stem another quality.
+fn mark_one(edit situation: Situation, seed: u32) {
+  var rng = random.new(seed)
+  stem = copy situation.bench.stems[rng.below(situation.bench.stems.size)]
+  situation.bench.set_quality(stem.number, Quality.all[(Int(stem.quality) + 1 + rng.below(2)) % 3])
 }
 
 // ## Against a slow, plain model
@@ -121,7 +141,12 @@ fn fewest_faults(classes: [Requirement], stems: [Stem]) -> List<(Int, Int)> {
 
 test "on up to 30 stems and 8 classes, the plan is the best that there is" (seed: u32) {
   set_time_limit(5m)
-  situation = drawn_with_qualities(seed, most_stems: 30, most_classes: 8)
+  var situation = drawn_with_qualities(seed, most_stems: 30, most_classes: 8)
+  if seed % 2 == 0 {
+    confirm(edit situation)
+    mark_one(edit situation, seed)
+  }
+
   cards = situation.cards()
   (kept, filled, left) = first_step(situation)
   for rank, card in cards {
@@ -131,4 +156,71 @@ test "on up to 30 stems and 8 classes, the plan is the best that there is" (seed
 
   expect filled.map(rank => faults_in(cards[rank].stems))
     == fewest_faults(filled.map(rank => situation.ranked[rank]), left)
+}
+
+// ## When a stem's quality changes
+
+fn numbers_in(cards: [Proposal]) -> List<List<Int>> { cards.map(card => numbers_of(card.stems)) }
+
+// The searches for the finest plan give up on the larger benches.
+const sizes: List<(Int, Int)> = [(30, 8), (120, 30)]
+
+test "a new quality costs no class and changes no choice, and leaves no trade to make" (seed: u32) {
+  set_time_limit(5m)
+  for (most_stems, most_classes) in sizes {
+    var situation = drawn_with_qualities(seed, most_stems, most_classes)
+    confirm(edit situation)
+    before = situation.cards()
+    mark_one(edit situation, seed)
+    after = situation.cards()
+    for rank, card in after {
+      expect card.stems.size == before[rank].stems.size
+      expect card.is_her_choice == before[rank].is_her_choice
+      expect not card.is_her_choice or numbers_of(card.stems) == numbers_of(before[rank].stems)
+    }
+
+    (vases, is_hers) = (after.map(card => card.stems), after.map(card => card.is_her_choice))
+    expect not has_a_trade(situation.ranked, situation.usable_stems(), vases, is_hers)
+
+    // Confirming the notice doesn't bring on another.
+    confirm(edit situation)
+    expect numbers_in(situation.cards()) == numbers_in(after)
+  }
+}
+
+test "stems only move for a finer plan, and never just swap with their like" (seed: u32) {
+  set_time_limit(5m)
+  for (most_stems, most_classes) in sizes {
+    var situation = drawn_with_qualities(seed, most_stems, most_classes)
+    confirm(edit situation)
+    numbers = numbers_in(situation.cards())
+    mark_one(edit situation, seed)
+    before = numbers.map(vase => situation.bench.numbered(vase))
+    after = situation.cards().map(card => card.stems)
+    expect after == before or after.map(it => faults_in(it)) < before.map(it => faults_in(it))
+    for rank, vase in after {
+      put_in = vase.filter(stem => not before[rank].has(stem)).map(kind_of)
+      expect before[rank].all(stem => vase.has(stem) or not put_in.has(kind_of(stem)))
+    }
+  }
+}
+
+test "a short card's number allows for rearranging just the higher vases that aren't her choice" (
+  seed: u32,
+) {
+  set_time_limit(5m)
+  situation = drawn_with_qualities(seed, most_stems: 20, most_classes: 8)
+  cards = situation.cards()
+  for rank, card in cards {
+    asked = card.shortfall else continue
+    (class, higher) = (situation.ranked[rank], cards[..rank])
+    held = higher.filter(it => it.is_her_choice).flat_map(it => it.stems)
+
+    // As blown stems, those are no use to any class, but the card may still name their varieties.
+    var without_held = copy situation
+    for stem in held { without_held.bench.regrade(stem.number, :blown) }
+    (missing, variety) =
+      plan.fewest_possible(without_held, class, higher.filter(it => not it.is_her_choice))
+    expect asked.missing == missing and asked.variety == variety
+  }
 }

@@ -1,6 +1,7 @@
 // Keeps stems where a grower has already put them, as far as that costs no class its vase.
 import ../share/requirement { Requirement }
 import ../share/stem { Stem }
+import ./bench { numbers_of }
 import ./choices { Choices }
 import ./division
 import ./filling { can_be_made, fill }
@@ -63,12 +64,7 @@ fn Settling.try_vase(edit self, rank: Int, vase: [Stem]) -> Bool {
 // Tries the vases that would move the fewest stems first.
 fn Settling.repair(edit self, rank: Int, earlier: [List<Stem>]) {
   (own, fallback) = (earlier[rank], copy @vases[rank])
-  claimed = Set.of(@unsettled.filter(other => other != rank).flat_map(other => earlier[other]))
-  was_placed = Set.of(earlier.flatten())
-  nearest = @left.sorted_by(stem => (not own.has(stem), claimed.has(stem), was_placed.has(stem)))
-  proof permutation_distinct(nearest, @left, stem => stem.number)
-
-  unclaimed = nearest.filter(stem => own.has(stem) or not claimed.has(stem))
+  (nearest, unclaimed) = nearest_first(@left, rank, @unsettled, earlier)
   requirement = @ranked[rank]
   choices = [
     fill(requirement, unclaimed.filter(stem => has_variety(own, stem))),
@@ -83,4 +79,28 @@ fn Settling.repair(edit self, rank: Int, earlier: [List<Stem>]) {
   }
 }
 
-fn has_variety(vase: [Stem], stem: Stem) -> Bool { vase.any(it => it.variety == stem.variety) }
+// Returns these stems with the handiest for this class first, and then the same without any that
+// another `unsettled` class had.
+pub fn nearest_first(
+  stems: [Stem],
+  rank: Int,
+  unsettled: [Int],
+  earlier: [List<Stem>],
+) -> (List<Stem>, List<Stem>) {
+  proved require stems.all_distinct(stem => stem.number)
+  claim result.0.all_distinct(stem => stem.number) and result.1.all_distinct(stem => stem.number)
+
+  own = earlier[rank]
+  claimed =
+    Set.of(unsettled.filter(other => other != rank).flat_map(other => numbers_of(earlier[other])))
+  was_placed = Set.of(earlier.flat_map(vase => numbers_of(vase)))
+  nearest = stems.sorted_by(
+    stem => (not own.has(stem), claimed.has(stem.number), was_placed.has(stem.number))
+  )
+  proof permutation_distinct(nearest, stems, stem => stem.number)
+
+  unclaimed = nearest.filter(stem => own.has(stem) or not claimed.has(stem.number))
+  (nearest, unclaimed)
+}
+
+pub fn has_variety(vase: [Stem], stem: Stem) -> Bool { vase.any(it => it.variety == stem.variety) }
