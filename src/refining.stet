@@ -5,6 +5,7 @@ import ../share/stem { Stage, Stem }
 import ./choices { Choices }
 import ./fineness { fineness_of }
 import ./finest
+import ./planner
 import ./resettling
 import ./trading
 
@@ -16,12 +17,14 @@ const exact_classes = 8
 const usual_max_steps = 10_000_000
 
 // Returns vases for the same classes that `vases` fills, with her choices as they are. The rest are
-// as fine as they can be, in order, and then like the `earlier` ones.
+// as fine as they can be, in order, and then like the `earlier` ones. `shown` is the last plan
+// that she saw, which only counts where a search gives up and it does better.
 pub fn refine(
   ranked: [Requirement],
   free: [Stem],
   vases: [List<Stem>],
   earlier: [List<Stem>],
+  shown: [List<Stem>],
   chosen: Choices,
   max_steps: Int = usual_max_steps,
 ) -> List<List<Stem>> {
@@ -37,12 +40,20 @@ pub fn refine(
     is_small = stems.size <= exact_stems and ranks.size <= exact_classes
     steps = if is_small { Int.max_value() } else { max_steps }
     rivals = ranks.map(rank => ranked[rank])
-    best = finest_of(rivals, stems, ranks.map(rank => vases[rank]), steps)
+    best = finest_of(
+      rivals,
+      stems,
+      ranks.map(rank => vases[rank]),
+      ranks.map(rank => shown[rank]),
+      steps,
+    )
     settled = resettling.resettle(rivals, stems, best, ranks.map(rank => earlier[rank]), steps)
     for at, vase in settled { refined[ranks[at]] = vase.sorted_by(stem => stem.number) }
   }
 
-  refined
+  // Where the lookahead gave up on a class, these vases may happen to leave enough for it. It would
+  // then take a lower class's stems, and qualities would have cost her that class.
+  if planner.propose(ranked, free, refined) == refined { refined } else { vases.list() }
 }
 
 // The search doesn't start from her vases, and has to beat them. So even if it gives up, it has
@@ -51,13 +62,18 @@ fn finest_of(
   ranked: [Requirement],
   stems: [Stem],
   vases: [List<Stem>],
+  shown: [List<Stem>],
   max_steps: Int,
 ) -> List<List<Stem>> {
   proved require stems.all_distinct(stem => stem.number)
 
-  traded = trading.propose(ranked, stems, vases, Choices {})
-  var steps_left = max_steps
-  found = finest.divide(ranked, stems, edit steps_left) else return traded
-  if found.map(fineness_of) <= traded.map(fineness_of) { return traded }
-  trading.propose(ranked, stems, found, Choices {})
+  var best = trading.propose(ranked, stems, vases, Choices {}), steps_left = max_steps
+  found = finest.divide(ranked, stems, edit steps_left) else vases.list()
+  for plan in [shown.list(), found] {
+    traded = trading.propose(ranked, stems, plan, Choices {})
+    if traded.any(vase => vase.is_empty()) { continue }
+    if traded.map(fineness_of) > best.map(fineness_of) { best = traded }
+  }
+
+  best
 }

@@ -2,6 +2,7 @@ import random
 import ../share/stem { Quality }
 import ./bench { Bench, numbers_of }
 import ./filling
+import ./lookahead
 import ./plan { Proposal, Situation, can_all_be_filled }
 import ./record
 import ./trading { has_a_trade }
@@ -222,5 +223,35 @@ test "a short card's number allows for rearranging just the higher vases that ar
     (missing, variety) =
       plan.fewest_possible(without_held, class, higher.filter(it => not it.is_her_choice))
     expect asked.missing == missing and asked.variety == variety
+  }
+}
+
+// ## Where searches give up
+
+test "a search for a finer plan fills just the classes that the lookahead did" (seed: u32) {
+  set_time_limit(5m)
+  situation = drawn_with_qualities(seed, most_stems: 30, most_classes: 12)
+  (ranked, free) = (situation.ranked, situation.usable_stems())
+  nothing = List.filled(ranked.size, List<Stem>())
+  hurried = lookahead.suggest(ranked, free, nothing, max_steps: 0)
+  refined = refine(ranked, free, hurried, nothing, nothing, Choices {})
+  sizes_before = hurried.map(vase => vase.size)
+  expect planner.propose(ranked, free, refined).map(vase => vase.size) == sizes_before
+
+  // A trade may still leave enough for a class that the lookahead gave up on (see NOTES.md).
+  expect trading.propose(ranked, free, refined, Choices {}).map(vase => vase.size) >= sizes_before
+}
+
+test "a search that gives up leaves a plan as fine as the last that she was shown" (seed: u32) {
+  set_time_limit(5m)
+  situation = drawn_with_qualities(seed, most_stems: 80, most_classes: 12)
+  (ranked, free) = (situation.ranked, situation.usable_stems())
+  nothing = List.filled(ranked.size, List<Stem>())
+  filled = lookahead.suggest(ranked, free, nothing)
+  shown = refine(ranked, free, filled, nothing, nothing, Choices {})
+  for max_steps in [0, 50_000] {
+    hurried = refine(ranked, free, filled, nothing, shown, Choices {}, max_steps: max_steps)
+    expect hurried.map(vase => vase.size) == shown.map(vase => vase.size)
+    expect hurried.map(vase => faults_in(vase)) <= shown.map(vase => faults_in(vase))
   }
 }
