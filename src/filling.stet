@@ -76,7 +76,7 @@ fn largest_variety(stems: [Stem]) -> List<Stem> {
   largest
 }
 
-fn one_of_each_variety(stems: [Stem]) -> List<Stem> {
+pub fn one_of_each_variety(stems: [Stem]) -> List<Stem> {
   claim result.all_distinct(stem => stem.variety)
   claim every stem in result { stems.has(stem) }
   claim every stem in stems { result.any(other => other.variety == stem.variety) }

@@ -1,5 +1,5 @@
 import test_tabs { css }
-import server/scenarios
+import server/scenarios { kill, start }
 import ../share/requirement { Mix }
 import ./choosing { choices_of }
 import ./classes { Office }
@@ -33,6 +33,14 @@ fn ann_having(marked: Str, classes: [(Int, Mix)]) -> (Grower, List<Text>) {
   (ann, ids)
 }
 
+const costly = "A finer vase would cost you a lower class."
+
+// What a class's card says of her choice, or of a finer vase.
+fn remarks_on(grower: Grower, class_number: Int) -> List<Text> {
+  card = "[data-class='{class_number}']"
+  grower.open("").texts(css("{card} .finer, {card} .choice"))
+}
+
 test "her best bloom goes to her first class, and a Fair one gives way to a spare"
     with scenarios, test_tabs {
   play(() => {
@@ -59,6 +67,7 @@ test "her choice stays whatever the qualities, until a higher class would go wit
     ann.open("").click("Keep this vase for class 2")
     ann.mark(2, :outstanding)
     expect proposed(ann) == [(1, [1]), (2, [2])] and moves_for(ann).is_empty()
+    expect remarks_on(ann, 1).is_empty()
 
     ann.discard(1)
     expect proposed(ann) == [(1, [2]), (2, [])]
@@ -81,5 +90,35 @@ test "between equally fine vases, she gets the one that serves her lower classes
   play(() => {
     (ann, _) = ann_having("P+P+E+A+EE", [(2, :different), (2, :matching)])
     expect proposed(ann) == [(1, [3, 4]), (2, [1, 2])]
+  })
+}
+
+test "a card says when a finer vase would cost her a lower class" with scenarios, test_tabs {
+  play(() => {
+    (ann, _) = ann_having("P+PPE", [(1, :matching), (3, :matching)])
+    expect proposed(ann) == [(1, [4]), (2, [1, 2, 3])]
+    expect remarks_on(ann, 1) == [costly] and remarks_on(ann, 2).is_empty()
+    ann.cut(1, "Peace")
+    expect proposed(ann) == [(1, [1]), (2, [2, 3, 5])] and remarks_on(ann, 1).is_empty()
+  })
+}
+
+test "she may choose a Fair stem, and it stays until she lets the app choose"
+    with scenarios, test_tabs {
+  play(() => {
+    (ann, ids) = ann_having("P+PP-", [(1, :matching), (1, :matching)])
+    expect proposed(ann) == [(1, [1]), (2, [2])]
+    ann.client.send(Server.choosing.set_stems(ids[0], [3]))
+    expect remarks_on(ann, 1) == ["Your choice"] and moves_for(ann) == [(2, [2], [1])]
+
+    confirm_notice(ann)
+    ann.cut(1, "Peace", quality: :outstanding)
+    expect moves_for(ann).is_empty()
+    kill()
+    start([])
+    expect moves_for(ann).is_empty() and proposed(ann) == [(1, [3]), (2, [1])]
+
+    ann.open("").click("Let the app choose for class 1")
+    expect moves_for(ann) == [(1, [3], [4])]
   })
 }

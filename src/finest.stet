@@ -6,7 +6,7 @@
 import ../share/requirement { Requirement }
 import ../share/stem { Stem }
 import ./division
-import ./fineness { Fineness }
+import ./fineness { Fineness, finest_first }
 import ./lookahead
 
 // Returns a vase for each requirement, with the first as fine as it can be, then the second, and so
@@ -36,7 +36,7 @@ fn search(
 ) -> List<List<Stem>>? {
   if steps_left <= stems.size * steps_per_stem { return none }
   groups = stems.group_by(stem => stem.variety).values()
-  var varieties = groups.map(group => group.sorted_by(stem => Int(stem.quality)))
+  var varieties = groups.map(group => finest_first(group))
   var state = Search {
     ranked: ranked.list(),
     left: varieties.map(variety => Tally(variety)),

@@ -3,6 +3,7 @@
 import ../share/stem { Stem }
 import ./bench { Bench }
 import ./classes { ShownClass }
+import ./fineness
 import ./lookahead
 import ./planner
 import ./refining
@@ -18,6 +19,7 @@ pub data Proposal {
   stems: List<Stem>,
   shortfall: Shortfall?,
   is_her_choice: Bool = false,
+  could_be_finer: Bool = false,  // at the cost of a lower class
 }
 
 // Returns a vase for each of these classes, which are in the order of her ranking.
@@ -82,7 +84,22 @@ pub fn explain(bench: Bench, entered: [Stem], planned: [PlannedVase]) -> List<Pr
     stems: planned[rank].stems,
     shortfall: lacking[rank],
     is_her_choice: planned[rank].is_her_choice,
+    could_be_finer: could_be_finer(planned, rank, free),
   })
+}
+
+fn could_be_finer(planned: [PlannedVase], rank: Int, free: [Stem]) -> Bool {
+  vase = planned[rank]
+  if vase.is_her_choice or vase.stems.is_empty() { return false }
+
+  var held = Set<Int>()
+  for at, other in planned {
+    if at >= rank and not other.is_her_choice { continue }
+    for stem in other.stems { held.add(stem.number) }
+  }
+
+  left = free.filter(stem => not held.has(stem.number))
+  fineness.could_be_finer(vase.stems, vase.class.details.requirement, left)
 }
 
 pub fn free_stems(bench: Bench, entered: [Stem]) -> List<Stem> {

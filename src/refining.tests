@@ -5,7 +5,7 @@ import ./filling
 import ./lookahead
 import ./plan { Proposal, Situation, can_all_be_filled }
 import ./record
-import ./trading { has_a_trade }
+import ./trading { beats, has_a_trade }
 
 // Most classes are small, so that many of them get vases. Some vases are her choice, and those may
 // overlap or have been spoiled, as they can after a change of the secretary's.
@@ -157,6 +157,19 @@ test "on up to 30 stems and 8 classes, the plan is the best that there is" (seed
 
   expect filled.map(rank => faults_in(cards[rank].stems))
     == fewest_faults(filled.map(rank => situation.ranked[rank]), left)
+}
+
+test "a card speaks of a finer vase just when her choices and higher vases leave one" (seed: u32) {
+  set_time_limit(5m)
+  var situation = drawn_with_qualities(seed, most_stems: 24, most_classes: 8)
+  situation.entered = situation.bench.stems[..2].list()
+  cards = situation.cards()
+  for rank, card in cards {
+    held = (cards[..rank].list() + cards.filter(it => it.is_her_choice)).flat_map(it => it.stems)
+    left = situation.usable_stems().filter(stem => not held.has(stem)).sorted_by(kind_of)
+    has_finer = every_vase(situation.ranked[rank], [], left).any(vase => beats(vase, card.stems))
+    expect card.could_be_finer == (has_finer and not card.is_her_choice)
+  }
 }
 
 // ## When a stem's quality changes

@@ -24,6 +24,9 @@ pub view ProposalCard(proposal: Proposal, spare: List<Stem>, on.choose: Int) {
     } else {
       <StemButtons stems={proposal.stems} on.choose={on.choose(value)}/>
     }
+    if proposal.could_be_finer {
+      <p class="finer muted">"A finer vase would cost you a lower class."</p>
+    }
     <ProposalButtons proposal={proposal} spare={spare}/>
   </VaseCard>
 }
