@@ -172,19 +172,26 @@ def confirm_notice(show_id):
     assert call("replanning/changes", show_id=show_id) == []
 
 
-settings = {"ADMIN_EMAIL": EMAIL, "ADMIN_PASSWORD": PASSWORD, "SMTP": "log"}
-server = subprocess.Popen([os.environ["PROGRAM"]], env=os.environ | settings, stderr=subprocess.DEVNULL)
-try:
-    wait_for_server()
-    call("account/sign_in", email=EMAIL, password=PASSWORD)
-    for varieties, is_all_matching in [(12, False), (60, False), (500, False), (30, True)]:
-        show_id = set_up_drawn_show(varieties, is_all_matching)
-        check_plan(show_id)
-        check_regrade(show_id, [1])
-        check_plan(show_id)
-    for varieties in [1, 50, 500]:
-        check_hot_morning(set_up_even_show(varieties))
-    check_long_notice()
-finally:
-    server.terminate()
-    server.wait()
+@contextlib.contextmanager
+def signed_in_to_server():
+    settings = {"ADMIN_EMAIL": EMAIL, "ADMIN_PASSWORD": PASSWORD, "SMTP": "log"}
+    server = subprocess.Popen([os.environ["PROGRAM"]], env=os.environ | settings, stderr=subprocess.DEVNULL)
+    try:
+        wait_for_server()
+        call("account/sign_in", email=EMAIL, password=PASSWORD)
+        yield
+    finally:
+        server.terminate()
+        server.wait()
+
+
+if __name__ == "__main__":
+    with signed_in_to_server():
+        for varieties, is_all_matching in [(12, False), (60, False), (500, False), (30, True)]:
+            show_id = set_up_drawn_show(varieties, is_all_matching)
+            check_plan(show_id)
+            check_regrade(show_id, [1])
+            check_plan(show_id)
+        for varieties in [1, 50, 500]:
+            check_hot_morning(set_up_even_show(varieties))
+        check_long_notice()

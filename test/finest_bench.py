@@ -1,0 +1,83 @@
+#!/usr/bin/env python3
+"""Changes qualities and choices on the largest benches, with the built program.
+
+Each change has to take under a second, as it does on the small bench that's hardest to plan exactly.
+"""
+import random
+import time
+
+from largest_bench import call, check_plan, confirm_notice, set_up_show, signed_in_to_server
+
+QUALITIES = {"o": "outstanding", "g": "good", "f": "fair"}
+MAX_SECONDS = 1
+
+
+def set_up_graded_show(wanted, varieties):
+    """Each of `varieties` has a letter for each of its stems' qualities."""
+    show_id = set_up_show(wanted, [])
+    for at, letters in enumerate(varieties):
+        for letter in sorted(set(letters)):
+            bunch = {"quality": QUALITIES[letter], "count": letters.count(letter), "color": "red"}
+            timed("stems/add", show_id=show_id, variety=f"{'🌹' * 57}{at:03}", stage="perfect", **bunch)
+    return show_id
+
+
+def timed(name, **arguments):
+    started = time.monotonic()
+    call(name, **arguments)
+    seconds = time.monotonic() - started
+    assert seconds < MAX_SECONDS, f"{name} took {seconds:.2f} s"
+    return seconds
+
+
+def cards_in(show_id):
+    return call("vases/morning", show_id=show_id)["proposals"]
+
+
+def numbers_in(card):
+    return [stem["number"] for stem in card["stems"]]
+
+
+def classes_and_choices(show_id):
+    return [numbers_in(card) if card["is_her_choice"] else len(card["stems"]) for card in cards_in(show_id)]
+
+
+def check_changes(show_id, stem_count, draw):
+    seconds = []
+    for quality in QUALITIES.values():
+        card = draw.choice([card for card in cards_in(show_id) if card["stems"]])
+        seconds.append(timed("choosing/keep", seen=card))
+        before = classes_and_choices(show_id)
+        assert numbers_in(card) in before
+
+        number = draw.randint(1, stem_count)
+        seconds.append(timed("stems/set_quality", show_id=show_id, number=number, quality=quality))
+        assert classes_and_choices(show_id) == before
+
+    seconds.append(timed("choosing/set_stems", class_id=card["class"]["id"], numbers=numbers_in(card)))
+    seconds.append(timed("choosing/leave_to_app", seen=card))
+    confirm_notice(show_id)
+    print(f"changed in {max(seconds) * 1000:.0f} ms")
+
+
+if __name__ == "__main__":
+    with signed_in_to_server():
+        for variety_count, different_share in [(12, 0), (30, 0.25), (60, 0.5)]:
+            draw = random.Random(variety_count)
+            wanted = [
+                (draw.randint(2, 12), "different" if draw.random() < different_share else "matching")
+                for _ in range(100)
+            ]
+
+            varieties = [""] * variety_count
+            for _ in range(500):
+                varieties[draw.randrange(variety_count)] += draw.choice("oggf")
+            show_id = set_up_graded_show(wanted, varieties)
+            check_changes(show_id, 500, draw)
+            check_plan(show_id)
+
+        # A search for the slowest bench of 30 stems and 8 classes found this one.
+        wanted = [(3, "different"), (2, "matching"), (3, "different"), (3, "different")]
+        wanted += [(4, "different"), (3, "different"), (3, "matching"), (4, "different")]
+        varieties = "oogg oog ooff oof o ooo oogf oo of o og o".split()
+        check_changes(set_up_graded_show(wanted, varieties), 30, random.Random(0))
