@@ -88,6 +88,7 @@ test "she gives a quality as she adds stems, and can change it" with scenarios, 
     tab.type("How many", "2")
     tab.type("Quality", "outstanding")
     tab.click("Add stems")
+    expect tab.value("Quality") == "good"
     ann.cut(1, "Peace")
     tab.click("Mark stem 2 Fair")
     expect tab.texts(css(".qualities [aria-pressed=true]")) == ["Outstanding", "Fair", "Good"]

@@ -47,8 +47,10 @@ pub view ChooseDialog(proposal: Proposal, spare: List<Stem>, on.close) {
             />
             <span class="tag">"{stem.number}"</span>
             <BloomIcon stage={stem.stage} color={stem.color}/>
-            <span>{stem.variety}</span>
-            <QualityMark quality={stem.quality}/>
+            <span class="row" style.--gap=".25rem">
+              <span>{stem.variety}</span>
+              <QualityMark quality={stem.quality}/>
+            </span>
           </label>
         }
       </div>

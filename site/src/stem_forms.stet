@@ -38,6 +38,7 @@ fn suggestions(stems: [Stem]) -> List<VarietyDetails> {
 pub view AddStemsForm(show_id: Text, stems: List<Stem>) {
   var typed = ""
   var color = Color.pink
+  var quality = Quality.good
   live known = suggestions(stems)
   live matches = @known.filter(variety => text_search.contains(variety.name, @typed))
 
@@ -48,13 +49,14 @@ pub view AddStemsForm(show_id: Text, stems: List<Stem>) {
     }
   }
 
-  action add(variety: Variety, stage: Stage, quality: Quality, count: Bunch) {
+  action add(variety: Variety, stage: Stage, count: Bunch) {
     skip if running
 
-    first = await Server.stems.add(show_id, variety, @color, stage, count, quality: quality)
+    first = await Server.stems.add(show_id, variety, @color, stage, count, quality: @quality)
     tags = if count == 1 { "it {first}" } else { "them {first} to {first + count - 1}" }
     toasts.show("Added. Tag {tags}.", kind: :success, duration: 10s)
     @typed = ""
+    @quality = :good
   }
 
   <form class="card add-stems" aria-label="New stems" on.submit={add(form)}>
@@ -87,9 +89,9 @@ pub view AddStemsForm(show_id: Text, stems: List<Stem>) {
     </label>
     <label>
       "Quality"
-      <select name="quality" value="good">
-        for quality in Quality.all {
-          <option value={quality.name}>{quality.label}</option>
+      <select value={edit @quality}>
+        for choice in Quality.all {
+          <option value={choice.name}>{choice.label}</option>
         }
       </select>
     </label>
