@@ -2,7 +2,8 @@ import calls { Edit }
 import random
 import test_tabs { css }
 import server/scenarios { becomes_true, kill, start }
-import ./choosing
+import ../share/stem { Quality }
+import ./choosing { keep_vase, let_app_choose }
 import ./classes { Office }
 import ./entries { enter_vase }
 import ./filling
@@ -307,7 +308,18 @@ fn Trestle.follow(edit self, grower: Grower) {
   }
 }
 
-type Event = cut | regrade | rank_last | enter | withdraw | close | reopen | resize
+type Event =
+  | cut
+  | regrade
+  | mark
+  | keep
+  | let_go
+  | rank_last
+  | enter
+  | withdraw
+  | close
+  | reopen
+  | resize
 
 // Ann has six stems for five classes, each of which calls for a matching pair.
 fn ann_with_five_classes(office: Office) -> (Grower, List<Text>) {
@@ -331,7 +343,7 @@ test "whoever changes the plan, a grower who follows the notices has the vases o
     (ann, ids) = ann_with_five_classes(office)
     trestle.follow(ann)
 
-    for _ in 0..20 {
+    for _ in 0..25 {
       (event, id) = (events[rng.below(events.size)], ids[rng.below(ids.size)])
       _ = try_event(event, id, rng.below(6), ann, office)
       trestle.follow(ann)
@@ -353,6 +365,12 @@ fn bring_about(event: Event, class_id: Str, pick: Int, ann: Grower, office: Offi
     :cut => ann.cut(1, if pick < 3 { "Elina" } else { "Gemini" })
     :regrade =>
       ann.regrade(pick + 1, if ann.stems()[pick].stage is :full { :perfect } else { :full })
+    :mark => ann.mark(pick + 1, Quality.all[(Int(ann.stems()[pick].quality) + 1 + pick % 2) % 3])
+    :keep => keep_vase(ann, (morning.proposals.get(pick % 3) else return false).class.id)
+    :let_go => {
+      card = morning.proposals.first_where(it => it.is_her_choice) else return false
+      let_app_choose(ann, card.class.id)
+    }
     :rank_last => ann.client.send(Server.ranking.move(class_id, none))
     :enter => {
       card = morning.proposals.first_where(it => it.class.id == class_id) else return false
@@ -419,7 +437,7 @@ test "whichever moves she has made, the latest notice leaves her with the vases 
     (ann, ids) = ann_with_five_classes(office)
     trestle.follow(ann)
 
-    for _ in 0..25 {
+    for _ in 0..35 {
       (event, id) = (Event.all[rng.below(Event.all.size)], ids[rng.below(ids.size)])
       (shown, told_before) = (cards_for(ann), changes_for(ann))
       is_secretary = event is :close | :reopen | :resize
@@ -435,7 +453,7 @@ test "whichever moves she has made, the latest notice leaves her with the vases 
       for card in shown {
         if event is :enter and card.class.id == id { trestle.fill(id, card.stems) }
         is_told = (told_before + told).any(change => change.class.id == card.class.id)
-        if event is :cut | :regrade | :rank_last and card.stems.is_empty() and not is_told {
+        if event is :cut | :regrade | :mark | :rank_last and card.stems.is_empty() and not is_told {
           now = cards.first_where(it => it.class == card.class) else panic("it's still open")
           trestle.put_in(card.class.id, now.stems)
         }
@@ -472,6 +490,10 @@ fn form_of(card: vases.Proposal, step: Int) -> Form {
   Form { numbers: card.stems.map(stem => stem.number), step }
 }
 
+const her_events: List<Event> = [
+  :cut, :regrade, :regrade, :mark, :keep, :let_go, :rank_last, :enter, :withdraw,
+]
+
 test "a notice has just the moves that its vases' forms call for" with scenarios {
   set_time_limit(5m)
   seed = each(0..30)
@@ -479,13 +501,13 @@ test "a notice has just the moves that its vases' forms call for" with scenarios
     var rng = random.new(seed), forms = Map<Text, List<Form>>()
     office = Office()
     (ann, ids) = ann_with_five_classes(office)
-    for step in 0..25 {
+    for step in 0..38 {
       if step == 0 or rng.below(8) == 0 {
         confirm_notice(ann)
         for card in cards_for(ann) { forms[card.class.id] = [form_of(card, step)] }
       }
 
-      event = [Event.cut, :regrade, :regrade, :rank_last, :enter, :withdraw][rng.below(6)]
+      event = her_events[rng.below(her_events.size)]
       _ = try_event(event, ids[rng.below(ids.size)], rng.below(6), ann, office)
       morning = ann.client.send(Server.vases.morning(ann.show_id))
       entered = morning.entered.flat_map(vase => vase.stems.map(stem => stem.number))
@@ -497,7 +519,10 @@ test "a notice has just the moves that its vases' forms call for" with scenarios
       for card in morning.proposals {
         now = form_of(card, step)
         edit had = forms.get_or_insert(card.class.id, [])
-        if event is not :enter | :withdraw and had.all(it => it.numbers.is_empty()) { had.clear() }
+        if event is not :enter | :withdraw | :let_go and had.all(it => it.numbers.is_empty()) {
+          had.clear()
+        }
+
         if had.last()?.numbers != now.numbers { had.push(now) }
 
         take_out = List.filled_by(40, i => Int(i)).filter(number => {
