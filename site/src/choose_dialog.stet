@@ -47,7 +47,7 @@ pub view ChooseDialog(proposal: Proposal, spare: List<Stem>, on.close) {
             />
             <span class="tag">"{stem.number}"</span>
             <BloomIcon stage={stem.stage} color={stem.color}/>
-            <span class="row" style.--gap=".25rem">
+            <span class="described">
               <span>{stem.variety}</span>
               <QualityMark quality={stem.quality}/>
             </span>
