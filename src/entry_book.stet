@@ -33,8 +33,19 @@ export query by_class(staff: Staff, db: State, show_id: Text) -> List<BookPage> 
 }
 
 fn exhibits(stems: [Stem]) -> List<Exhibit> {
-  groups = stems.group_by(stem => stem.variety)
+  singles = stems.map(stem => Exhibit { variety: stem.variety, color: stem.color, count: 1 })
+  groups = singles.group_by(single => single.variety)
   groups
     .map((variety, same) => Exhibit { variety, color: same[0].color, count: same.size })
     .sorted_by(exhibit => exhibit.variety[..])
+}
+
+// An entry keeps its stems' qualities for its grower to see. They make no difference here.
+pub proof fn exhibits_hide_qualities(one: [Stem], other: [Stem]) {
+  require one.size == other.size
+  require every i, stem in one {
+    identical(other[i], Stem { ..stem, quality: other[i].quality })
+  }
+
+  claim exhibits(one) == exhibits(other)
 }

@@ -35,6 +35,15 @@ pub fn proposals(bench: Bench, entered: [Stem], wanted: [ShownClass]) -> List<Pl
     )
   }
 
+  spec hers = bench.choices(wanted.map(class => class.id))
+  claim every rank, proposal in result { proposal.is_her_choice == hers.has(rank, proposal.stems) }
+  claim trading.leaves_no_trade(
+    wanted.map(class => class.details.requirement),
+    free_stems(bench, entered),
+    result.map(proposal => proposal.stems),
+    hers,
+  )
+
   // Replanning never uses a stem that's entered or discarded.
   claim every proposal in result {
     every stem in proposal.stems {
