@@ -1,7 +1,7 @@
 # Notes
 
 ## Open questions
-None.
+- Which of rules 13 and 14 should give way where they clash? On a crowded bench the search may give up on a class that could be filled. A trade that rule 14 calls for may then leave enough stems for that class, so that rule 3 fills it, perhaps with a lower vase's stems, even a chosen one's. For now the trade is made, since she gains a dearer class than any that she loses. It can't happen within README.md's exact limit.
 
 ## Rules that must always hold
 1. No stem is ever in two vases, whether they're proposed or entered.
@@ -16,7 +16,7 @@ None.
 10. If she does as the latest replan notice says, her vases are those on her cards, whichever earlier unconfirmed moves she had made. README.md gives the limit.
 11. Adding stems never makes her plan worse in her order.
 12. A published class never becomes a draft.
-13. Changing a stem's quality never costs her a class, and never changes a vase that she has chosen or entered.
+13. Changing a stem's quality never costs her a class, and never changes a vase that she has chosen or entered. The open question has the exception.
 14. On any bench, no proposed vase that isn't her choice could be made finer by trading one stem for a spare one, or for one in a lower proposed vase that isn't her choice, with both vases still right.
 15. Nobody else learns her qualities or choices, not even a secretary from her entries.
 

@@ -1,6 +1,6 @@
 # Rose Show Morning Guide
 
-A web app for a rose society's shows. The secretary publishes classes. A grower lists her stems, grades them and ranks the classes that she cares about, and the app divides her stems among vases in that order. When a bloom opens too far, it replans, and tells her which stems to move. She enters each vase when it's ready, and the secretary sees the entries by class.
+A web app for a rose society's shows. The secretary publishes classes. A grower lists her stems, grades them and ranks the classes that she cares about, and the app divides her stems among vases in that order, with her finest blooms in her dearest classes. She can make any vase her own choice. When a bloom opens too far, it replans, and tells her which stems to move. She enters each vase when it's ready, and the secretary sees the entries by class.
 
 ## Starting it
 It's written in Stet. Its tests and `stet run --watch` need Node 22.15 or later.
@@ -24,26 +24,32 @@ The proofs take it that Stet's store works as it says, and that signing in finds
 - A card asks for more stems exactly when its vase has none, and never for more than a whole vase. It names a variety only for a matching class, and only one of hers.
 - A card is marked "or to rank this class higher" exactly when her free stems could fill that class alone, and a plan that has the class first then does fill it.
 
+**Proved of each plan** (src/plan.stet), on any bench: no vase that isn't her choice could be made finer by trading one stem for a spare one, or for one in a lower vase that isn't her choice, with both vases still right. A vase counts as her choice exactly when it has the stems that her bench lists as chosen for its class. That this list is kept rightly, and that her cards show such a plan with those marks, is only tested.
+
 **Proved of every change to the saved data,** and checked on every save as well (src/state.stet):
-- No stem is in two entries, and an entered stem isn't regraded, renamed or discarded. A start tests rows that another build saved, and it's proved that rows which pass keep these two rules.
+- No stem is in two entries, and an entered stem isn't regraded, given another quality, renamed or discarded. A start tests rows that another build saved, and it's proved that rows which pass keep these two rules.
 - An entry is only made or withdrawn while its class is open, and only by its grower. It's never edited.
 - An entry meets its class's requirement, and a class that has entries keeps its requirement and isn't removed. Entering tests the vase once more before saving it, and the proof rests on that.
 - A published class never becomes a draft.
-- Only its grower changes her stems and her ranking, and only a secretary changes shows and classes.
+- Only its grower changes her stems, her ranking and her choices, and only a secretary changes shows and classes.
 
 **Proved of entering and withdrawing** (src/entries.stet): what's saved or removed is the vase that her page says she saw, and no other entry changes. An entry's class still calls for what she saw. That the page sends the vase which it showed is only tested.
 
 **Proved of the replan notice** (src/replanning.stet): it never has her move a stem that she has entered. Apart from those, it names every stem by which a proposed vase differs from any form in that vase's saved history, and each move is toward the proposed vase. Adding a form to a history forgets no earlier one (src/history.stet). That the history has every form that she has been shown is only tested.
 
 **Proved of the queries about shows** (src/privacy.stet):
-- Other people's stems, rankings, vases and entries make no difference to the shows, vases, stems, ranking or replans that a grower is sent, or to how those queries are refused.
-- Nobody's unentered stems, ranking or proposed vases make any difference to the secretary's entry book or schedule.
+- Other people's stems, qualities, choices, rankings, vases and entries make no difference to the shows, vases, stems, ranking or replans that a grower is sent, or to how those queries are refused.
+- Nobody's unentered stems, ranking, choices or proposed vases make any difference to the secretary's entry book or schedule. An entry's qualities make none to the varieties, colors and counts that the book lists for it (src/entry_book.stet).
 - That covers just the queries which that file lists. It leaves out mutations, the queries about accounts, how long a reply takes, and when a page is told to refresh.
 
 **Only tested:**
 - A mutation's reply or refusal tells nobody of another's stems or ranking, and tells only secretaries of entries. The compiler lets just three functions open those rows, and tests compare an outsider's replies with a secret and without it.
-- A grower can't open the entry book, and the book leaves out stems' numbers.
+- A grower can't open the entry book, and the book leaves out stems' numbers. Nothing else that a secretary is sent gives an entry's qualities.
 - The plan fills the best classes that any plan could. That's compared with trying every plan, on small benches. The search is bounded, so on a very large bench it may miss a way to fit in a lower class.
+- The plan keeps each choice that it can, and its vases are then as fine as they can be, in her order. That's compared with a model that tries every vase, on up to 30 stems and 8 classes. The limit is below.
+- Changing a quality costs her no class and changes none of her choices. A choice begins and ends as NOTES.md says.
+- A card says "A finer vase would cost you a lower class." exactly when the stems that her entries, choices and higher vases leave could make a finer one. That needs no search, so it has no limit.
+- The longest notice can be confirmed within the 2 MB limit on a call, and a stale one is refused.
 - The stems that a short vase's card asks for are enough, are the fewest that would do, and are of the right variety. That's compared with trying every way to fill the vases, on small benches, both fresh and after a regrade, and by cutting what the card's words ask for. The limit is below.
 - Adding, regrading and ranking save what she asked for, and her spare stems and missed classes are listed rightly.
 - A replan moves few stems, though not always the fewest. A grower who does as the latest notice says has the vases that her cards show, whether she or the secretary changed the plan, and whichever earlier moves she had made without confirming them. The notice has no other moves, and says when it covers several replans.
@@ -51,13 +57,19 @@ The proofs take it that Stet's store works as it says, and that signing in finds
 - A fair request isn't refused. A vase that's right is accepted, once, through lost replies, races and crashes. Each race is started in every order of its calls, and from each start the simulator samples about 15 orders of the server's tasks.
 - Everything about the page and about accounts.
 
-**The limit on the notice.** A plan is only noted when the grower changes something, or confirms a notice. So if a secretary makes two changes with none of the grower's between them, the plan between those two is left out, and a later notice doesn't undo moves that she made for it. A vase that her own change makes possible has no line, and she fills that one from its card.
+**The limit on the notice.** A plan is only noted when the grower changes something, or confirms a notice. So if a secretary makes two changes with none of the grower's between them, the plan between those two is left out, and a later notice doesn't undo moves that she made for it. Nor does that plan end a choice, so if the second change undoes the first, her choice is back. A vase that her own change to her stems or ranking makes possible has no line, and she fills that one from its card.
 
-**The limit on a card's number.** It's the fewest unless a search gives up. Each search has at most 200,000 steps, and all of a plan's cards share 20 million. What uses them up is many classes at one stage, and matching ones most of all. In a trial by hand against an exhaustive search, every card was exact on 4,000 drawn benches of up to 60 stems and 15 classes at one stage. With 20 classes, 2 benches in 2,000 had a card that wasn't. Past the limit, the number may be too high, or the variety not the first, but the number is never too low: there's always a way to fill the vases with those stems. The planner's own search is bounded too, but it also goes by the plans that she has been shown, confirmed or not. So it finds that way for her highest short class, even if she lists the stems one at a time. It keeps 24 such plans, and only the latest once she regrades, discards, renames or reranks. So on a crowded bench, a card that she read before such a change, or over 24 replans ago, may no longer hold. In a trial by hand with 100 to 400 stems and 28 or 70 classes at one stage, it missed none of 10,373 such cards.
+**The limit on the plan.** Which classes get vases, which choices stay, and how fine each vase is are exact for up to 30 stems and 8 ranked classes. Beyond that the searches are bounded, so that a change takes under a second on 500 stems and 100 classes.
+- Each search for a way to fill a class, or to keep a choice, has 200,000 steps. In a trial by hand, no bench of 30 stems and 8 classes needed over 25,000. Where one gives up, a class may go without, or a choice give way, when it needn't.
+- On a larger bench, the search for the finest vases has 10 million steps at each stage, and starts with her first class. Where it gives up, a finer plan may exist, though none that one trade would reach. In a trial by hand, ten times the steps found a finer plan on 4 of 40 benches of 60 stems and 15 classes at one stage, and on 22 of 40 with twice those, but never for the first three classes. Any later change may come upon such a plan, and move many stems for it.
+- Keeping those vases close to hers has 10 million steps too, and 200,000 for each try at one vase.
+- If the first search gave up on a class, a trade may happen to leave enough for it. It's then filled, even at the cost of a lower class (NOTES.md's open question). In a trial by hand on crowded benches, none of 19,200 changes of quality did that.
+
+**The limit on a card's number.** It's the fewest unless a search gives up. Each search has at most 200,000 steps, and all of a plan's cards share 20 million. What uses them up is many classes at one stage, and matching ones most of all. In a trial by hand against an exhaustive search, every card was exact on 4,000 drawn benches of up to 60 stems and 15 classes at one stage. With 20 classes, 2 benches in 2,000 had a card that wasn't. Past the limit, the number may be too high, or the variety not the first, but the number is never too low: there's always a way to fill the vases with those stems. The planner's own search is bounded too, but it also goes by the plans that she has been shown, confirmed or not. So it finds that way for her highest short class, even if she lists the stems one at a time. It keeps 24 such plans, and only the latest once she regrades, changes a quality, discards, renames or reranks. So on a crowded bench, a card that she read before such a change, or over 24 replans ago, may no longer hold. In a trial by hand with 100 to 400 stems and 28 or 70 classes at one stage, it missed none of 10,373 such cards.
 
 ## Finding your way
 - src/state.stet has the saved data and its rules, with those about entered stems in entered_stems.stet. access.stet says who may see what, and privacy.stet proves that the queries keep to it.
-- A plan is never saved, but is worked out for each query, by src/plan.stet. lookahead.stet suggests vases, with the help of division.stet and settling.stet. planner.stet and filling.stet, which are proved, decide. shortfall.stet works out what a short vase's card asks for.
+- A plan is never saved, but is worked out for each query, by src/plan.stet. lookahead.stet suggests vases, with the help of division.stet and settling.stet. refining.stet makes them finer, with the help of finest.stet and resettling.stet. planner.stet, filling.stet and trading.stet, which are proved, decide. shortfall.stet works out what a short vase's card asks for.
 - record.stet notes the plans that she has been shown, history.stet sums up each vase's forms, and replanning.stet makes the notice from those.
 - The other files in src/ export what the screens in site/src/ call, and share/ has the types that both sides use.
 - After a change to the saved types, run `stet accept`. `stet release` writes the server, with the page in it, to out/.
