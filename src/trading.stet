@@ -100,6 +100,7 @@ fn after_trades(
   var vases = before.list(), spare = free.filter(stem => not placed.has(stem.number))
   var has_traded = false
   spec spare_before = spare
+  prove every stem in free { is_placed(stem, before) or spare.has(stem) }
   for rank in 0..before.size {
     invariant has_traded
       or (identical(vases, before)

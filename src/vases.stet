@@ -192,7 +192,14 @@ pub fn proposals_beside(db: State, own: Bench, done: [EnteredVase]) -> List<Plan
     every vase in done { are_apart(proposal.stems, vase.stems) }
   }
 
-  plan.proposals(own, stems_in(done), still_open(db, own, done))
+  taken = stems_in(done)
+  prove every vase in done {
+    every stem in vase.stems { taken.has(stem) }
+  }
+
+  planned = plan.proposals(own, taken, still_open(db, own, done))
+  prove every proposal in planned { are_apart(proposal.stems, taken) }
+  planned
 }
 
 // Saves a change to her stems or ranking, along with the plans from before and after it.
