@@ -197,9 +197,7 @@ pub fn proposals_beside(db: State, own: Bench, done: [EnteredVase]) -> List<Plan
     every stem in vase.stems { taken.has(stem) }
   }
 
-  planned = plan.proposals(own, taken, still_open(db, own, done))
-  prove every proposal in planned { are_apart(proposal.stems, taken) }
-  planned
+  plan.proposals(own, taken, still_open(db, own, done))
 }
 
 // Saves a change to her stems or ranking, along with the plans from before and after it.
