@@ -61,7 +61,7 @@ The proofs take it that Stet's store works as it says, and that signing in finds
 
 **The limit on the plan.** Which classes get vases, which choices stay, and how fine each vase is are exact for up to 30 stems and 8 ranked classes. Beyond that the searches are bounded, so that a change takes under a second on 500 stems and 100 classes.
 - Each search for a way to fill a class, or to keep a choice, has 200,000 steps. In a trial by hand, no bench of 30 stems and 8 classes needed over 25,000. Where one gives up, a class may go without, or a choice give way, when it needn't.
-- On a larger bench, the search for the finest vases has 10 million steps at each stage, and starts with her first class. Where it gives up, a finer plan may exist, though none that one trade would reach. In a trial by hand, ten times the steps found a finer plan on 4 of 40 benches of 60 stems and 15 classes at one stage, and on 22 of 40 with twice those, but never for the first three classes. Any later change may come upon such a plan, and move many stems for it.
+- On a larger bench, the search for the finest vases has 10 million steps at each stage, and starts with her first class. Where it gives up, a finer plan may exist, though none that one trade would reach. In a trial by hand, ten times the steps found a finer plan on 3 of 40 benches of 60 stems and 15 classes at one stage, and on 26 of 40 with twice those. On just 2 of the 80 was that for one of the first three classes. Any later change may come upon such a plan, and move many stems for it.
 - Keeping those vases close to hers has 10 million steps too, and 200,000 for each try at one vase.
 - If the first search gave up on a class, a trade may happen to leave enough for it. It's then filled, even at the cost of a lower class (NOTES.md's open question). In a trial by hand on crowded benches, none of 19,200 changes of quality did that.
 

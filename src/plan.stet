@@ -58,7 +58,8 @@ pub fn proposals(bench: Bench, entered: [Stem], wanted: [ShownClass]) -> List<Pl
   ids = wanted.map(class => class.id)
   (shown, chosen) = (bench.shown_plans(ids), bench.choices(ids))
   filled = lookahead.suggest(ranked, free, earlier, shown: shown, chosen: chosen)
-  suggested = refining.refine(ranked, free, filled, earlier, shown.first() else earlier, chosen)
+  refined = refining.refine(ranked, free, filled, earlier, shown.first() else earlier, chosen)
+  suggested = refining.finish(ranked, free, refined, earlier, chosen)
   vases = trading.propose(ranked, free, suggested, chosen)
   List.filled_by(wanted.size, rank => PlannedVase {
     class: wanted[rank],

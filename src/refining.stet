@@ -56,6 +56,21 @@ pub fn refine(
   if planner.propose(ranked, free, refined) == refined { refined } else { vases.list() }
 }
 
+// If a search gave up, `vases` may leave some trades to make, and stems may have moved for nothing.
+pub fn finish(
+  ranked: [Requirement],
+  free: [Stem],
+  vases: [List<Stem>],
+  earlier: [List<Stem>],
+  chosen: Choices,
+) -> List<List<Stem>> {
+  proved require free.all_distinct(stem => stem.number)
+
+  if free.all(stem => stem.quality is :good) { return vases.list() }
+  traded = trading.propose(ranked, free, vases, chosen)
+  resettling.without_idle_swaps(traded, earlier.map(vase => vase.filter(stem => free.has(stem))))
+}
+
 // The search doesn't start from her vases, and has to beat them. So even if it gives up, it has
 // nothing more to offer once she has made its moves.
 fn finest_of(

@@ -202,8 +202,7 @@ test "a new quality costs no class and changes no choice, and leaves no trade to
   }
 }
 
-test "stems only move for a finer plan, and never just swap with their like" (seed: u32) {
-  set_time_limit(5m)
+fn check_moves_after_marking(seed: u32) {
   for (most_stems, most_classes) in sizes {
     var situation = drawn_with_qualities(seed, most_stems, most_classes)
     confirm(edit situation)
@@ -217,6 +216,15 @@ test "stems only move for a finer plan, and never just swap with their like" (se
       expect before[rank].all(stem => vase.has(stem) or not put_in.has(kind_of(stem)))
     }
   }
+}
+
+test "stems only move for a finer plan, and never just swap with their like" (seed: u32) {
+  set_time_limit(5m)
+  check_moves_after_marking(seed)
+}
+
+test "nor do they on three benches where they once did" {
+  check_moves_after_marking(u32(each(20, 343, 458852)))
 }
 
 test "a short card's number allows for rearranging just the higher vases that aren't her choice" (

@@ -32,6 +32,31 @@ pub fn resettle(
   state.vases
 }
 
+// No vase need give up a stem for one just like it. Undoing that takes no search, so it works on
+// any bench. The stems in `earlier` have to be free.
+pub fn without_idle_swaps(
+  take settled: List<List<Stem>>,
+  earlier: [List<Stem>],
+) -> List<List<Stem>> {
+  var vases = settled
+  for rank, own in earlier {
+    for lost in own.filter(stem => not vases[rank].has(stem)) {
+      holder = vases.find_where(vase => vase.has(lost))
+      at = vases[rank].find_where(
+        stem => not own.has(stem) and Stem { ..stem, number: lost.number } == lost
+      ) else continue
+      if holder is some(other) and earlier[other].has(lost) { continue }
+
+      like = replace(edit vases[rank][at], lost)
+      if holder is some(other) {
+        vases[other] = vases[other].map(stem => if stem == lost { like } else { stem })
+      }
+    }
+  }
+
+  vases.map(vase => vase.sorted_by(stem => stem.number))
+}
+
 // `vases` is always one way to fill the classes as finely. The unsettled ones have stems from
 // `left`.
 type Resettling {
