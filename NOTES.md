@@ -1,7 +1,7 @@
 # Notes
 
 ## Open questions
-- Which of rules 13 and 14 should give way where they clash? On a crowded bench the search may give up on a class that could be filled. A trade that rule 14 calls for may then leave enough stems for that class, so that rule 3 fills it, perhaps with a lower vase's stems, even a chosen one's. For now the trade is made, since she gains a dearer class than any that she loses. It can't happen within README.md's exact limit.
+None.
 
 ## Rules that must always hold
 1. No stem is ever in two vases, whether they're proposed or entered.
@@ -16,9 +16,11 @@
 10. If she does as the latest replan notice says, her vases are those on her cards, whichever earlier unconfirmed moves she had made. README.md gives the limit.
 11. Adding stems never makes her plan worse in her order.
 12. A published class never becomes a draft.
-13. Changing a stem's quality never costs her a class, and never changes a vase that she has chosen or entered. The open question has the exception.
+13. Changing a stem's quality never costs her a class, and never changes a vase that she has chosen or entered. The one exception is beyond README.md's exact limit: a trade that rule 14 calls for is made even if rule 3 then fills a dearer class with a lower vase's stems.
 14. On any bench, no proposed vase that isn't her choice could be made finer by trading one stem for a spare one, or for one in a lower proposed vase that isn't her choice, with both vases still right.
 15. Nobody else learns her qualities or choices, not even a secretary from her entries.
+16. The chooser's label for a stem names the class whose card has it.
+17. A choice that's canceled or refused changes nothing.
 
 ## Other rules that a user would notice
 - A class calls for 1 to 24 stems at exactly one stage: bud, perfect or full bloom. No class takes a blown rose. For a single stem, any variety will do.
@@ -28,6 +30,7 @@
 - A grower has at most one entry in a class. It stays entered if she drops the class from her ranking.
 - A grower may take back an entry until its class closes. That's always her own act, and never the planner's.
 - Each show has its own stems, numbered from 1 for each grower. A discarded stem can be brought back, and its number isn't reused.
+- A blown stem isn't counted or labeled as spare. The Vases screen lists it under "Blown stems", where she can still tap it.
 - A grower can list 500 stems for one show, counting discarded ones, and up to 50 at a time. She can rank 100 classes, but can't add one that has closed.
 - Two names are one variety if they differ only in capitals, apostrophes, invisible characters, or the number or kind of spaces between their words. New stems take the spelling and the color that the variety already has.
 - Renaming a variety to another's name merges the two. That's refused while a stem of either is entered.
@@ -45,8 +48,11 @@
 - Her varieties, for a card to name, are those of her stems that aren't entered or discarded, at any stage. So a card may ask for a perfect stem of a variety that she has only in bud.
 - The card adds "or to rank this class higher" if her free stems could fill that class by itself.
 - The card of a vase that isn't her choice says "A finer vase would cost you a lower class." exactly when the stems that her entries, her choices and her higher vases leave could make a finer one.
-- She can choose a proposed vase's stems herself, from its own and her spare ones, or press "Keep this vase". Either marks it "Your choice", and confirming a notice doesn't. Keeping a vase doesn't say that she has made its moves, so its line stays in the notice.
-- Her choice gives way only when it no longer meets its class, or a higher class would otherwise go without. It's an ordinary vase from then on, even if she undoes the cause. "Let the app choose", entering the vase and dropping the class also end it.
+- A proposed vase has "Choose stems" whenever there's another stem to offer, and a short card never has. The chooser offers the vase's own stems, and those at its class's stage that are spare or proposed for her other classes, which are labeled as in "For class 2". They go by variety, alphabetically and ignoring capitals and accents, and then by number. Its status line and buttons stay in view however long the list is.
+- She may take several stems at once, from any of her proposed vases, even one that's her choice. The vase that she chose has no line in the notice, and the rest is replanned. The stems that she took no longer count as part of the vases that a replan stays close to.
+- A choice is refused if a higher class would go without, or could only be filled by undoing a higher choice that she took no stem from. The chooser then stays open, and names that class. A lower class may go without.
+- Choosing a vase's stems or pressing "Keep this vase" marks it "Your choice", and confirming a notice doesn't. Keeping a vase doesn't say that she has made its moves, so its line stays in the notice.
+- Her choice gives way only when it no longer meets its class, or a higher class would otherwise go without. It's an ordinary vase from then on, even if she undoes the cause. "Let the app choose", choosing one of its stems for another class, entering the vase and dropping the class also end it.
 - A closed class holds no stems, even if they were her choice. If it's reopened, they're her choice again, unless one has gone to a vase that she has since confirmed, chosen, kept or entered, or that has just appeared.
 - Entering a vase, keeping it and letting the app choose are refused if it has been replanned since she saw it.
 - A secretary sees each entry's grower, varieties and time, but not its stems' numbers or qualities.

@@ -63,7 +63,7 @@ The proofs take it that Stet's store works as it says, and that signing in finds
 - Each search for a way to fill a class, or to keep a choice, has 200,000 steps. In a trial by hand, no bench of 30 stems and 8 classes needed over 25,000. Where one gives up, a class may go without, or a choice give way, when it needn't.
 - On a larger bench, the search for the finest vases has 10 million steps at each stage, and starts with her first class. Where it gives up, a finer plan may exist, though none that one trade would reach. In a trial by hand, ten times the steps found a finer plan on 3 of 40 benches of 60 stems and 15 classes at one stage, and on 26 of 40 with twice those. On just 2 of the 80 was that for one of the first three classes. Any later change may come upon such a plan, and move many stems for it.
 - Keeping those vases close to hers has 10 million steps too, and 200,000 for each try at one vase.
-- If the first search gave up on a class, a trade may happen to leave enough for it. It's then filled, even at the cost of a lower class (NOTES.md's open question). In a trial by hand on crowded benches, none of 19,200 changes of quality did that.
+- If the first search gave up on a class, a trade may happen to leave enough for it. It's then filled, even at the cost of a lower class, since she gains the dearer one. In a trial by hand on crowded benches, none of 19,200 changes of quality did that.
 
 **The limit on a card's number.** It's the fewest unless a search gives up. Each search has at most 200,000 steps, and all of a plan's cards share 20 million. What uses them up is many classes at one stage, and matching ones most of all. In a trial by hand against an exhaustive search, every card was exact on 4,000 drawn benches of up to 60 stems and 15 classes at one stage. With 20 classes, 2 benches in 2,000 had a card that wasn't. Past the limit, the number may be too high, or the variety not the first, but the number is never too low: there's always a way to fill the vases with those stems. The planner's own search is bounded too, but it also goes by the plans that she has been shown, confirmed or not. So it finds that way for her highest short class, even if she lists the stems one at a time. It keeps 24 such plans, and only the latest once she regrades, changes a quality, discards, renames or reranks. So on a crowded bench, a card that she read before such a change, or over 24 replans ago, may no longer hold. In a trial by hand with 100 to 400 stems and 28 or 70 classes at one stage, it missed none of 10,373 such cards.
 
