@@ -20,7 +20,7 @@ pub data Morning {
   proposals: List<Proposal>,
   entered: List<EnteredVase>,
   missed: List<ShownClass>,  // She ranked these, but they closed before she entered.
-  spare: List<Stem>,
+  spare: List<Stem>,         // These are in no vase. The page lists the blown ones apart.
 }
 
 export query morning(user: User, db: State, show_id: Text) -> Morning {

@@ -59,11 +59,34 @@ test "when a bloom opens too far, the lower class gives up a stem, and says so"
     expect tags_in(tab, 2) == ["1", "3"] and tags_in(tab, 1).is_empty()
     expect tab.texts(css(".shortfall"))
       == ["You need 1 more variety at the perfect stage, or to rank this class higher."]
-    expect tab.texts(css(".stats dd")) == ["0", "1", "1", "4"]
+    expect tab.texts(css(".stats dd")) == ["0", "1", "1", "3"]
 
     tab.click("Stem 6, Gemini")
     tab.click("Discard")
-    expect tab.texts(css(".spare .tag")) == ["2", "4", "5"]
+    expect tab.texts(css(".spare .tag")) == ["4", "5"]
+      and tab.texts(css(".blown-stems .tag")) == ["2"]
+  })
+}
+
+test "a blown stem isn't spare, and she can still tap it" with scenarios, test_tabs {
+  play(() => {
+    (ann, _) = ann_with([(3, "Peace")], [(1, :matching)])
+    ann.regrade(3, :blown)
+    roses = ann.open("/roses")
+    expect roses.texts(css(".stem .badge")) == ["For class 1", "Spare"]
+    expect roses.texts(css(".stem:nth-child(2) .badge")) == ["Spare"]
+
+    tab = ann.open("")
+    expect tab.texts(css(".stats dd")) == ["0", "1", "0", "1"]
+    expect tab.texts(css("section h2")) == ["Spare stems", "Blown stems"]
+    expect tab.texts(css(".spare .tag")) == ["2"] and tab.texts(css(".blown-stems .tag")) == ["3"]
+    tab.click("Stem 3, Peace")
+    tab.click("Grade stem 3 perfect")
+    expect tab.texts(css(".stats dd")) == ["0", "1", "0", "2"]
+    expect tab.texts(css("section h2")) == ["Spare stems"]
+
+    for number in [2, 3] { ann.regrade(number, :blown) }
+    expect ann.open("").texts(css("section h2")) == ["Blown stems"]
   })
 }
 

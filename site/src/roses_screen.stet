@@ -89,6 +89,7 @@ view StemCard(show_id: Text, stem: Stem, place: Place) {
       <div class="row" style.--gap=".25rem">
         <QualityMark quality={stem.quality}/>
         match place {
+          :spare if stem.stage is :blown => {}
           :spare => <span class="badge">"Spare"</span>
           :proposed(class) => <span class="badge primary">"For class {class}"</span>
           :entered(class) => <span class="badge success">"Entered in class {class}"</span>

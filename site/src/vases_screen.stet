@@ -12,6 +12,8 @@ view VasesScreen(show_id: Text) at "/shows/{show_id}" in ShowLayout {
   live morning = await Server.vases.morning(show_id)
   live changes = await Server.replanning.changes(show_id)
   live free = @morning.proposals.flat_map(proposal => proposal.stems) + @morning.spare
+  live spare = @morning.spare.filter(stem => stem.stage is not :blown)
+  live blown = @morning.spare.filter(stem => stem.stage is :blown)
   var chosen_number: Int? = none
 
   <title>"Vases"</title>
@@ -24,7 +26,7 @@ view VasesScreen(show_id: Text) at "/shows/{show_id}" in ShowLayout {
   if @morning.proposals.is_empty() and @morning.entered.is_empty() and @morning.missed.is_empty() {
     <HowToBegin show_id={show_id} has_stems={not @free.is_empty()}/>
   } else {
-    <Tally morning={@morning}/>
+    <Tally morning={@morning} spare_count={@spare.size}/>
   }
   if not @changes.is_empty() { <ReplanNotice show_id={show_id} changes={@changes}/> }
   <ul class="vases">
@@ -32,10 +34,16 @@ view VasesScreen(show_id: Text) at "/shows/{show_id}" in ShowLayout {
       <ProposalCard proposal={proposal} spare={@morning.spare} on.choose={@chosen_number = value}/>
     }
   </ul>
-  if not @morning.spare.is_empty() {
+  if not @spare.is_empty() {
     <section class="spare">
       <h2>"Spare stems"</h2>
-      <StemButtons stems={@morning.spare} on.choose={@chosen_number = value}/>
+      <StemButtons stems={@spare} on.choose={@chosen_number = value}/>
+    </section>
+  }
+  if not @blown.is_empty() {
+    <section class="blown-stems">
+      <h2>"Blown stems"</h2>
+      <StemButtons stems={@blown} on.choose={@chosen_number = value}/>
     </section>
   }
   if not @morning.entered.is_empty() {
@@ -52,14 +60,14 @@ view VasesScreen(show_id: Text) at "/shows/{show_id}" in ShowLayout {
   }
 }
 
-view Tally(morning: Morning) {
+view Tally(morning: Morning, spare_count: Int) {
   live ready = morning.proposals.count(proposal => proposal.shortfall is none)
 
   <dl class="stats">
     <div><dt>"Entered"</dt><dd>"{morning.entered.size}"</dd></div>
     <div><dt>"Ready"</dt><dd>"{@ready}"</dd></div>
     <div><dt>"Short"</dt><dd>"{morning.proposals.size - @ready}"</dd></div>
-    <div><dt>"Spare"</dt><dd>"{morning.spare.size}"</dd></div>
+    <div><dt>"Spare"</dt><dd>"{spare_count}"</dd></div>
   </dl>
 }
 
