@@ -73,6 +73,13 @@ pub fn Bench.choose(edit self, class_id: Str, vase: [Stem]) {
 
 pub fn Bench.end_choice(edit self, class_id: Str) { @chosen.retain(id => id != class_id) }
 
+// A vase that loses a stem is no longer her choice.
+pub fn Bench.take_from(edit self, class_id: Str, stems: [Stem]) {
+  left = @arranged_for(class_id).filter(stem => not stems.has(stem))
+  if left != @arranged_for(class_id) { @end_choice(class_id) }
+  @arranged[class_id] = numbers_of(left)
+}
+
 // She has this vase in place, whatever forms it had before.
 pub fn Bench.arrange(edit self, class_id: Str, vase: [Stem]) {
   @arranged[class_id] = numbers_of(vase)

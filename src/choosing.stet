@@ -6,17 +6,18 @@ import ./plan { PlannedVase, Proposal }
 import ./state { Class, State }
 import ./vases
 
-// She can choose among the vase's own stems and the spare ones.
+// She can choose any stems that are spare or in a proposed vase, and the rest is replanned.
 export mutation set_stems(user: User, edit db: State, class_id: Text, numbers: List<Int>) {
   class = access.published_class(db, class_id)
   own = access.bench(db, user, class.show_id)
   planned = vases.proposals(db, user, class.show_id, own)
   proposal = vase_for(planned, class_id, class)
 
-  offered = proposal.stems + vases.spare(own, planned, vases.entered(db, user, class.show_id))
+  offered = vases.spare(own, planned, vases.entered(db, user, class.show_id))
+    + planned.flat_map(vase => vase.stems)
   chosen = numbers.sorted().map(number => {
     offered.first_where(stem => stem.number == number)
-      else fail calls.invalid("Stem {number} isn't spare.")
+      else fail calls.invalid("Stem {number} isn't free. It may have been entered or discarded.")
   })
 
   if not class.requirement.is_met_by(chosen) {
@@ -26,7 +27,7 @@ export mutation set_stems(user: User, edit db: State, class_id: Text, numbers: L
   in_place = PlannedVase { class: proposal.class, stems: chosen, is_her_choice: true }
   vases.save_arranged(edit db, user, class.show_id, planned, [in_place])
 
-  // The lookahead's search is bounded, so on a huge bench it may not see that these fit.
+  // A higher class may need these stems. Failing undoes the save.
   replanned = vases.proposals(db, user, class.show_id, access.bench(db, user, class.show_id))
   if not replanned.any(it => it.class.id == class_id and it.stems == chosen) {
     fail calls.invalid("Those stems couldn't be fitted in with your other vases.")

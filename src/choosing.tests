@@ -12,6 +12,10 @@ pub fn seen_card(grower: Grower, class_id: Str) -> Seen<Proposal> {
   Seen.of(cards_for(grower).first_where(it => it.class.id == class_id) else panic("it's ranked"))
 }
 
+pub fn choose(grower: Grower, class_id: Str, numbers: [Int]) {
+  grower.client.send(Server.choosing.set_stems(class_id, numbers))
+}
+
 pub fn keep_vase(grower: Grower, class_id: Str) {
   grower.client.send(Server.choosing.keep(seen_card(grower, class_id)))
 }
@@ -60,13 +64,11 @@ test "her choice outlasts the class's being closed and reopened" with scenarios 
   })
 }
 
-test "she can't choose a stem that's in another vase, or a vase that breaks the class's rule"
+test "she can't choose a stem that isn't free, or a vase that breaks the class's rule"
     with scenarios {
   play(() => {
     (ann, pair, trio) = ann_with_two_vases(Office())
     ann.cut(1, "Pascali")
-    expect ann.client.send(Server.choosing.set_stems(pair, [1, each(3, 99)])) fails e
-      and e.message.contains("isn't spare")
     wrong: List<List<Int>> = [[], [1], [1, 1], [1, 6], [1, 7], [1, 2, 7]]
     for numbers in wrong {
       expect ann.client.send(Server.choosing.set_stems(pair, numbers)) fails e
@@ -76,6 +78,9 @@ test "she can't choose a stem that's in another vase, or a vase that breaks the 
     enter_vase(ann, trio)
     expect ann.client.send(Server.choosing.set_stems(trio, [3, 4, 7])) fails e
       and e.message == "You have no vase waiting for class 1."
+    ann.cut(1, "Peace")
+    ann.discard(8)
+    expect choose(ann, pair, [1, each(3, 8, 99)]) fails e and e.message.contains("isn't free")
     expect proposed(ann) == [(2, [1, 2])]
   })
 }
@@ -198,5 +203,52 @@ test "when keeping a vase races a discard of its stem, no other stem becomes her
 
     _ = simulate(only: [], () => race(order, i => ann.client.post_call(racing[i])))
     expect proposed(ann) == [(1, [2])] and choices_of(ann).is_empty()
+  })
+}
+
+// ## Taking stems from her other vases
+
+test "she can take a stem from a vase that's her choice, which is then an ordinary one"
+    with scenarios {
+  taker = each(0, 1)
+  play(() => {
+    (ann, ids) = ann_with([(2, "Peace")], [(1, :matching), (1, :matching)])
+    for id in ids { keep_vase(ann, id) }
+    choose(ann, ids[taker], [2 - taker])
+    expect proposed(ann) == [(1, [2]), (2, [1])] and choices_of(ann) == [taker + 1]
+    expect moves_for(ann) == [(2 - taker, [2 - taker], [1 + taker])]
+  })
+}
+
+test "a stem that she has taken doesn't drift back, though she hasn't confirmed the notice"
+    with scenarios {
+  play(() => {
+    (ann, ids) = ann_with([(2, "Peace")], [(1, :matching), (1, :matching)])
+    choose(ann, ids[1], [1])
+    let_app_choose(ann, ids[1])
+    expect proposed(ann) == [(1, [2]), (2, [1])] and moves_for(ann) == [(1, [1], [2])]
+  })
+}
+
+test "when two of her choices race for a stem, it goes to just one, and the other is replanned"
+    with scenarios {
+  order = each_order(2)
+  play(() => {
+    (ann, ids) = ann_with([(3, "Peace")], [(1, :matching), (1, :matching), (1, :matching)])
+    racing = ids[..2].map(id => Server.choosing.set_stems(id, [3]))
+    _ = simulate(only: [], () => race(order, i => ann.client.post_call(racing[i])))
+    [winner] = choices_of(ann) else panic("just one is her choice")
+    expect proposed(ann)[winner - 1].1 == [3]
+    expect proposed(ann).flat_map(((_, stems)) => stems).sorted() == [1, 2, 3]
+  })
+}
+
+test "when taking a stem races entering its vase, just one of them is done" with scenarios {
+  order = each_order(2)
+  play(() => {
+    (ann, ids) = ann_with([(2, "Peace")], [(1, :matching), (1, :matching)])
+    racing = [Server.choosing.set_stems(ids[0], [2]), Server.entries.enter(seen_card(ann, ids[1]))]
+    _ = simulate(only: [], () => race(order, i => ann.client.post_call(racing[i])))
+    expect proposed(ann) == if choices_of(ann) == [1] { [(1, [2]), (2, [1])] } else { [(1, [1])] }
   })
 }

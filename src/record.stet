@@ -62,6 +62,12 @@ fn note_choices(edit own: Bench, planned: [PlannedVase]) {
 pub fn note_in_place(edit own: Bench, shown: [PlannedVase], vases: [PlannedVase]) {
   claim differ_only_in_record(own, old own)
 
+  // If she has taken stems from her other vases, no replan should try to put them back.
+  others = shown.filter(other => not vases.any(vase => vase.class.id == other.class.id))
+  placed = vases.flat_map(vase => vase.stems)
+  taken = others.flat_map(other => other.stems).filter(stem => placed.has(stem))
+  for other in others { own.take_from(other.class.id, taken) }
+
   var plan = by_class(shown)
   for vase in vases {
     own.arrange(vase.class.id, vase.stems)
@@ -112,11 +118,8 @@ fn forget_dismantled(
   claim differ_only_in_record(own, old own)
 
   moved = planned.flat_map(vase => own.arranged_for(vase.class.id).filter(it => vase.stems.has(it)))
-  for class in closed {
-    left = own.arranged_for(class.id).filter(stem => not moved.has(stem) and not entered.has(stem))
-    if left != own.arranged_for(class.id) { own.end_choice(class.id) }
-    own.arranged[class.id] = numbers_of(left)
-  }
+  gone = moved + entered
+  for class in closed { own.take_from(class.id, gone) }
 
   // A notice can only rely on the moves that she's sure to have made.
   placed = planned.flat_map(vase => own.history_of(vase.class.id).in_all)

@@ -413,11 +413,13 @@ fn Trestle.fill(edit self, class_id: Str, stems: [Stem]) {
   for stem in stems { @move_to(class_id, stem) }
 }
 
-// She picks her newest stems that would do, if there are any. Returns the vase that she chose.
-fn choose_for(ann: Grower, class_id: Str) -> List<Stem>? {
+// She picks her newest stems that would do, if there are any, and `may_take` them from her other
+// vases. Returns the vase that she chose.
+fn choose_for(ann: Grower, class_id: Str, may_take: Bool) -> List<Stem>? {
   morning = ann.client.send(Server.vases.morning(ann.show_id))
   card = try morning.proposals.first_where(it => it.class.id == class_id)
-  offered = (card.stems + morning.spare).sorted_by(stem => -stem.number)
+  sources = morning.proposals.filter(it => may_take or it == card)
+  offered = (sources.flat_map(it => it.stems) + morning.spare).sorted_by(stem => -stem.number)
   chosen = filling.fill(card.class.details.requirement, offered)
   ann.client.send(Server.choosing.set_stems(class_id, chosen.map(stem => stem.number))) catch e {
     expect e.kind is :invalid
@@ -471,7 +473,7 @@ test "whichever moves she has made, the latest notice leaves her with the vases 
           confirm_notice(ann)
           (trestle, was_secretary) = (finished, false)
         }
-        1 => if choose_for(ann, id) is some(chosen) {
+        1..=3 => if choose_for(ann, id, may_take: rng.below(3) > 0) is some(chosen) {
           trestle.fill(id, chosen)
           was_secretary = false
         }
