@@ -1,7 +1,9 @@
 // A grower may make a vase her own choice, which replans then leave alone if they can.
 import calls { Seen }
 import server/backend { User }
+import ../share/stem { Stem }
 import ./access
+import ./bench { Bench }
 import ./plan { PlannedVase, Proposal }
 import ./state { Class, State }
 import ./vases
@@ -13,8 +15,8 @@ export mutation set_stems(user: User, edit db: State, class_id: Text, numbers: L
   planned = vases.proposals(db, user, class.show_id, own)
   proposal = vase_for(planned, class_id, class)
 
-  offered = vases.spare(own, planned, vases.entered(db, user, class.show_id))
-    + planned.flat_map(vase => vase.stems)
+  entered = vases.entered(db, user, class.show_id).flat_map(vase => vase.stems)
+  offered = plan.free_stems(own, entered)
   chosen = numbers.sorted().map(number => {
     offered.first_where(stem => stem.number == number)
       else fail calls.invalid("Stem {number} isn't free. It may have been entered or discarded.")
@@ -28,10 +30,30 @@ export mutation set_stems(user: User, edit db: State, class_id: Text, numbers: L
   vases.save_arranged(edit db, user, class.show_id, planned, [in_place])
 
   // A higher class may need these stems. Failing undoes the save.
-  replanned = vases.proposals(db, user, class.show_id, access.bench(db, user, class.show_id))
-  if not replanned.any(it => it.class.id == class_id and it.stems == chosen) {
-    fail calls.invalid("Those stems couldn't be fitted in with your other vases.")
+  saved = access.bench(db, user, class.show_id)
+  replanned = vases.proposals(db, user, class.show_id, saved)
+  if not replanned.has(in_place) {
+    fail calls.invalid(why_refused(saved, replanned, in_place, entered))
   }
+}
+
+// Plans the higher classes without the stems that she `wanted`, and names the first that suffers.
+fn why_refused(own: Bench, planned: [PlannedVase], wanted: PlannedVase, entered: [Stem]) -> Text {
+  rank = planned.find_where(it => it.class == wanted.class) else panic("it's still in her plan")
+  higher = planned[..rank].map(vase => vase.class)
+  for at, without in plan.proposals(own, entered + wanted.stems, higher) {
+    number = without.class.details.number
+    if without.stems.is_empty() and not planned[at].stems.is_empty() {
+      return "Class {number} would go without, and you've ranked it higher."
+    }
+
+    if planned[at].is_her_choice and not without.is_her_choice {
+      return "That would undo your choice for class {number}, and you've ranked it higher."
+    }
+  }
+
+  // The lookahead's search is bounded, so on a huge bench it may not see that these fit.
+  "Those stems couldn't be fitted in with your other vases."
 }
 
 // Makes the vase that she saw her choice. She may not have made its moves yet, so any line that it

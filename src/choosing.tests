@@ -1,9 +1,16 @@
+import random
 import test_tabs { css }
 import server/scenarios { kill, start }
+import ../share/requirement { Mix }
+import ../share/stem { Quality }
+import ./bench { numbers_of }
 import ./classes { Office }
 import ./entries { enter_vase }
+import ./filling
 import ./main { each_order, play, race }
+import ./plan { Situation }
 import ./ranking { rank }
+import ./refining { first_step }
 import ./replanning { confirm_notice, moves_for }
 import ./stems { Grower }
 import ./vases { ann_with, ann_with_two_vases, asked_of, cards_for, proposed, tags_in }
@@ -230,6 +237,52 @@ test "a stem that she has taken doesn't drift back, though she hasn't confirmed 
   })
 }
 
+// Her cards and her notice.
+fn all_shown(grower: Grower) -> (List<Proposal>, List<(Int, List<Int>, List<Int>)>) {
+  (cards_for(grower), moves_for(grower))
+}
+
+test "a choice is refused if a higher class would go without, even one that she has chosen"
+    with scenarios {
+  is_kept = each(false, true)
+  play(() => {
+    (ann, ids) = ann_with([(3, "Peace"), (1, "Elina")], [(3, :matching), (1, :matching)])
+    if is_kept { keep_vase(ann, ids[0]) }
+    before = all_shown(ann)
+    expect choose(ann, ids[1], [2]) fails e
+      and e.message == "Class 1 would go without, and you've ranked it higher."
+    kill()
+    start([])
+    expect all_shown(ann) == before
+  })
+}
+
+test "a choice is refused if it would undo a higher one that she took nothing from" with scenarios {
+  play(() => {
+    classes: List<(Int, Mix)> = [(2, :matching), (1, :matching), (1, :matching)]
+    (ann, ids) = ann_with([(3, "Peace"), (1, "Elina")], classes)
+    choose(ann, ids[1], [3])
+    before = all_shown(ann)
+    expect choose(ann, ids[2], [1]) fails e
+      and e.message == "That would undo your choice for class 2, and you've ranked it higher."
+    expect all_shown(ann) == before
+
+    let_app_choose(ann, ids[1])
+    choose(ann, ids[2], [1])
+    expect proposed(ann) == [(1, [2, 3]), (2, [4]), (3, [1])]
+  })
+}
+
+test "a lower choice gives way when the vase that she took from needs its stem" with scenarios {
+  play(() => {
+    classes: List<(Int, Mix)> = [(2, :matching), (1, :matching), (1, :matching)]
+    (ann, ids) = ann_with([(3, "Peace"), (1, "Elina")], classes)
+    choose(ann, ids[2], [3])
+    choose(ann, ids[1], [1])
+    expect proposed(ann) == [(1, [2, 3]), (2, [1]), (3, [4])] and choices_of(ann) == [2]
+  })
+}
+
 test "when two of her choices race for a stem, it goes to just one, and the other is replanned"
     with scenarios {
   order = each_order(2)
@@ -250,5 +303,71 @@ test "when taking a stem races entering its vase, just one of them is done" with
     racing = [Server.choosing.set_stems(ids[0], [2]), Server.entries.enter(seen_card(ann, ids[1]))]
     _ = simulate(only: [], () => race(order, i => ann.client.post_call(racing[i])))
     expect proposed(ann) == if choices_of(ann) == [1] { [(1, [2]), (2, [1])] } else { [(1, [1])] }
+  })
+}
+
+// ## Against a slow, plain model
+
+// Her bench as it would be with this choice, in place of any that it takes a stem from.
+fn with_choice(stems: [Stem], cards: [Proposal], rank: Int, wish: [Stem]) -> Situation {
+  var own = Bench {}
+  for stem in stems {
+    own.add_stems(stem.variety, :pink, stem.stage, 1, quality: stem.quality)
+  }
+
+  for at, card in cards {
+    if card.is_her_choice and not card.stems.any(it => wish.has(it)) {
+      own.choose("{at}", card.stems)
+    }
+  }
+
+  own.choose("{rank}", wish)
+  Situation { bench: own, entered: [], ranked: cards.map(card => card.class.details.requirement) }
+}
+
+test "a choice is made just when the best plan has it, and otherwise changes nothing"
+    with scenarios {
+  set_time_limit(5m)
+  seed = each(0..40)
+  play(() => {
+    var rng = random.new(seed)
+    (ann, ids) = ann_with([], List.filled_by(5, _ => (1 + rng.below(3), Mix.all[rng.below(2)])))
+    for _ in 0..8 + rng.below(5) {
+      quality = Quality.all.get(rng.below(3 + seed)) else :good
+      ann.cut(1, "Rose {rng.below(4)}", quality: quality)
+    }
+
+    var stems = ann.stems()
+    for _ in 0..20 {
+      if rng.below(3) == 0 { confirm_notice(ann) }
+      (at, before) = (rng.below(ids.size), all_shown(ann))
+      rng.shuffle(edit stems)
+      wish = filling.fill(before.0[at].class.details.requirement, stems).sorted_by(it => it.number)
+      if before.0[at].stems.is_empty() { continue }
+
+      (kept, filled, _) = first_step(with_choice(ann.stems(), before.0, at, wish))
+      if not kept.has(at) {
+        expect choose(ann, ids[at], numbers_of(wish)) fails e and e.message.contains("ranked it")
+        expect all_shown(ann) == before
+        continue
+      }
+
+      choose(ann, ids[at], numbers_of(wish))
+      (cards, moves) = all_shown(ann)
+      expect cards[at].stems == wish and choices_of(ann) == kept.map(it => it + 1)
+      for other, card in cards {
+        expect card.stems.is_empty() == not (kept + filled).has(other)
+        has_line = moves.any(line => line.0 == other + 1)
+        expect if other == at {
+          not has_line
+        } else {
+          has_line or card.stems == before.0[other].stems
+        }
+      }
+
+      // The plan has settled, so a change that has nothing to do with it moves no stem.
+      if rng.below(2) == 0 { ann.cut(1, "Pascali", :bud) }
+      expect all_shown(ann).1 == moves
+    }
   })
 }

@@ -62,12 +62,6 @@ fn note_choices(edit own: Bench, planned: [PlannedVase]) {
 pub fn note_in_place(edit own: Bench, shown: [PlannedVase], vases: [PlannedVase]) {
   claim differ_only_in_record(own, old own)
 
-  // If she has taken stems from her other vases, no replan should try to put them back.
-  others = shown.filter(other => not vases.any(vase => vase.class.id == other.class.id))
-  placed = vases.flat_map(vase => vase.stems)
-  taken = others.flat_map(other => other.stems).filter(stem => placed.has(stem))
-  for other in others { own.take_from(other.class.id, taken) }
-
   var plan = by_class(shown)
   for vase in vases {
     own.arrange(vase.class.id, vase.stems)
@@ -76,6 +70,28 @@ pub fn note_in_place(edit own: Bench, shown: [PlannedVase], vases: [PlannedVase]
 
   note_choices(edit own, vases)
   own.add_shown(plan)
+}
+
+// If she has taken stems for these `vases` from others that were `shown`, no replan should try to
+// put them back. Returns whether she has.
+pub fn note_taken(edit own: Bench, shown: [PlannedVase], vases: [PlannedVase]) -> Bool {
+  claim differ_only_in_record(own, old own)
+
+  others = shown.filter(other => not vases.any(vase => vase.class.id == other.class.id))
+  placed = vases.flat_map(vase => vase.stems)
+  taken = others.flat_map(other => other.stems).filter(stem => placed.has(stem))
+  for other in others { own.take_from(other.class.id, taken) }
+  not taken.is_empty()
+}
+
+// Does as `note_new_vases`, for vases that she's to hear of in the notice.
+pub fn note_new_in_notice(edit own: Bench, planned: [PlannedVase]) -> Bool {
+  claim differ_only_in_record(own, old own)
+
+  histories = copy own.histories
+  has_new = note_new_vases(edit own, planned)
+  own.histories = histories
+  has_new
 }
 
 // Later plans stay close to a class's first vase. Its history begins with that vase too, unless a

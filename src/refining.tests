@@ -76,7 +76,7 @@ fn are_fillable(classes: [Requirement], stems: [Stem]) -> Bool {
 
 // The ticket's first step. Returns the ranks that keep her choice, the others that get a vase, and
 // the stems that those have to share.
-fn first_step(situation: Situation) -> (List<Int>, List<Int>, List<Stem>) {
+pub fn first_step(situation: Situation) -> (List<Int>, List<Int>, List<Stem>) {
   var kept = List<Int>(), filled = List<Int>(), left = situation.usable_stems()
   for rank, class in situation.ranked {
     (higher, hers) =

@@ -116,7 +116,7 @@ spec fn free_in_store(db: State, show_id: Text, grower_id: Text) -> [Stem] {
   kept.filter(stem => db.has_entered_none_of([stem], show_id, grower_id))
 }
 
-pub fn spare(own: Bench, planned: [PlannedVase], done: [EnteredVase]) -> List<Stem> {
+fn spare(own: Bench, planned: [PlannedVase], done: [EnteredVase]) -> List<Stem> {
   plan.free_stems(own, planned.flat_map(vase => vase.stems) + stems_in(done))
 }
 
@@ -256,8 +256,16 @@ pub fn save_arranged(
   var own = access.bench(db, user, show_id)
   record.note_plan_before(edit own, shown)
   record.note_in_place(edit own, shown, in_place)
+  has_taken = record.note_taken(edit own, shown, in_place)
   done = entered(db, user, show_id)
-  planned = proposals_beside(db, own, done)
+
+  // Taking stems can give a class a whole new vase. That goes on record now, as in `save_bench`, or
+  // else her next change would put it there, and might move other stems for nothing.
+  var planned = proposals_beside(db, own, done)
+  if has_taken and record.note_new_in_notice(edit own, planned) {
+    planned = proposals_beside(db, own, done)
+  }
+
   record.note_plan_after(edit own, planned, stems_in(done), missed(db, own, done))
   access.put_bench(edit db, user, show_id, own)
 }
