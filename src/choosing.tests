@@ -1,17 +1,18 @@
 import random
-import test_tabs { css }
-import server/scenarios { kill, start }
+import test_tabs { BrowserTab, css }
+import server/scenarios { becomes_true, kill, start }
 import ../share/requirement { Mix }
 import ../share/stem { Quality }
 import ./bench { numbers_of }
 import ./classes { Office }
 import ./entries { enter_vase }
 import ./filling
+import ./fineness { ann_having, remarks_on }
 import ./main { each_order, play, race }
 import ./plan { Situation }
 import ./ranking { rank }
 import ./refining { first_step }
-import ./replanning { confirm_notice, moves_for }
+import ./replanning { confirm_notice, moves_for, notice_for }
 import ./stems { Grower }
 import ./vases { ann_with, ann_with_two_vases, asked_of, cards_for, proposed, tags_in }
 
@@ -43,7 +44,7 @@ test "a grower puts her finest pair in place of the proposed one, and a replan r
     ann.cut(3, "Pascali")
     tab = ann.open("")
     tab.click("Choose stems for class 2")
-    expect tab.texts(css("dialog .tag")) == ["1", "2", "7", "8", "9"]
+    expect tab.texts(css("dialog .tag")) == ["4", "5", "7", "8", "9", "1", "2", "3"]
     for target in ["Use stem 1", "Use stem 9"] { tab.click(target) }
     expect tab.is_visible("They have to be of one variety.") and tab.is_disabled("Use these stems")
     tab.click("Use stem 2")
@@ -214,6 +215,147 @@ test "when keeping a vase races a discard of its stem, no other stem becomes her
 }
 
 // ## Taking stems from her other vases
+
+const status_line = "dialog [role=status]"
+
+fn open_chooser(grower: Grower, class_number: Int) -> BrowserTab {
+  tab = grower.open("")
+  tab.click("Choose stems for class {class_number}")
+  tab
+}
+
+fn offered_in(tab: BrowserTab) -> List<Text> { tab.texts(css(".choices label")) }
+
+fn click_all(tab: BrowserTab, targets: [Str]) {
+  for target in targets { tab.click(target) }
+}
+
+test "she takes a stem from a lower vase, which is told to take hers" with scenarios, test_tabs {
+  play(() => {
+    (ann, _) = ann_having("PPPP", [(1, :matching), (3, :matching)])
+    tab = open_chooser(ann, 1)
+    expect offered_in(tab)
+      == ["1 Peace", "2 Peace For class 2", "3 Peace For class 2", "4 Peace For class 2"]
+    click_all(tab, ["Use stem 1", "Use stem 3", "Use these stems"])
+    expect tab.count(css("dialog")) == 0 and tags_in(tab, 1) == ["3"]
+
+    for _ in 0..2 {
+      expect proposed(ann) == [(1, [3]), (2, [1, 2, 4])] and remarks_on(ann, 1) == ["Your choice"]
+      expect notice_for(ann) == ["Class 2: take out Peace #3, and put in Peace #1."]
+      kill()
+      start([])
+    }
+  })
+}
+
+test "she takes her finest stem from a higher vase, until she lets the app choose"
+    with scenarios, test_tabs {
+  play(() => {
+    (ann, _) = ann_having("P+P", [(1, :matching), (1, :matching)])
+    tab = open_chooser(ann, 2)
+    click_all(tab, ["Use stem 2", "Use stem 1 (Outstanding)", "Use these stems"])
+    expect notice_for(ann) == ["Class 1: take out Peace #1 (Outstanding), and put in Peace #2."]
+    expect remarks_on(ann, 1).is_empty()
+    click_all(tab, ["I've moved them", "Let the app choose for class 2"])
+    expect proposed(ann) == [(1, [1]), (2, [2])]
+  })
+}
+
+test "the lower class that she takes from may go without" with scenarios, test_tabs {
+  play(() => {
+    (ann, _) = ann_having("PPPE", [(1, :matching), (3, :matching)])
+    tab = open_chooser(ann, 1)
+    click_all(tab, ["Use stem 4", "Use stem 1", "Use these stems"])
+    expect proposed(ann) == [(1, [1]), (2, [])]
+    expect asked_of(ann) == ["You need 1 more perfect stem of Peace, or to rank this class higher."]
+    expect not tab.is_visible("Choose stems for class 2")
+    expect tab.texts(css(".spare .tag")) == ["2", "3", "4"]
+  })
+}
+
+test "she takes stems from two vases at once" with scenarios, test_tabs {
+  play(() => {
+    (ann, _) = ann_having("P+EA-G-", [(2, :different), (1, :matching), (1, :matching)])
+    expect proposed(ann) == [(1, [1, 2]), (2, [3]), (3, [4])]
+    tab = open_chooser(ann, 1)
+    expect tab.texts(css("dialog .tag")) == ["3", "2", "4", "1"]
+    click_all(tab, ["Use stem 1 (Outstanding)", "Use stem 2"])
+    click_all(tab, ["Use stem 3 (Fair)", "Use stem 4 (Fair)", "Use these stems"])
+    expect moves_for(ann) == [(2, [3], [1]), (3, [4], [2])]
+  })
+}
+
+test "she's offered just her class's stage, and canceling changes nothing"
+    with scenarios, test_tabs {
+  play(() => {
+    (ann, _) = ann_having("PPE", [(2, :matching), (1, :matching)])
+    ann.cut(1, "Peace", :bud)
+    tab = open_chooser(ann, 1)
+    expect offered_in(tab) == ["3 Elina For class 2", "1 Peace", "2 Peace"]
+    click_all(tab, ["Use stem 2", "Use stem 3"])
+    expect tab.is_visible("They have to be of one variety.") and tab.is_disabled("Use these stems")
+    tab.click("Cancel")
+    expect proposed(ann) == [(1, [1, 2]), (2, [3])]
+    expect choices_of(ann).is_empty() and moves_for(ann).is_empty()
+
+    tab.click("Choose stems for class 1")
+    expect tab.is_checked("Use stem 2") and not tab.is_checked("Use stem 3")
+  })
+}
+
+test "a vase has no chooser if her other stems are entered, or at another stage"
+    with scenarios, test_tabs {
+  play(() => {
+    office = Office()
+    (ann, pair, _) = ann_with_two_vases(office)
+    rank(ann, [office.publish(3, 1, :bud, :matching)])
+    tab = ann.open("")
+    expect tab.is_visible("Choose stems for class {each(1, 2)}")
+    expect not tab.is_visible("Choose stems for class 3")
+    enter_vase(ann, pair)
+    expect not ann.open("").is_visible("Choose stems for class 1")
+  })
+}
+
+test "the list ignores capitals and accents" with scenarios, test_tabs {
+  play(() => {
+    (ann, _) =
+      ann_with([(1, "Zambra"), (1, "Éclair"), (1, "elina"), (1, "Ålborg")], [(1, :matching)])
+    for variety in ["Eclair", "Éclair", "Fame"] { ann.cut(1, variety) }
+    ann.cut(3, "Ålborg")
+    expect open_chooser(ann, 1).texts(css("dialog .tag"))
+      == ["4", "8", "9", "10", "2", "5", "6", "3", "7", "1"]
+  })
+}
+
+test "a label has its class's number and not its rank, and follows a replan"
+    with scenarios, test_tabs {
+  play(() => {
+    (ann, _, _) = ann_with_two_vases(Office())
+    tab = open_chooser(ann, 1)
+    expect offered_in(tab)[2..] == ["1 Peace For class 2", "2 Peace For class 2", "3 Peace"]
+    ann.mark(1, :fair)
+    expect becomes_true(15s, () => tags_in(tab, 2) == ["2", "3"])
+    expect offered_in(tab)[2..] == ["1 Peace Fair", "2 Peace For class 2", "3 Peace For class 2"]
+  })
+}
+
+test "when a choice is refused, the chooser stays open and says why" with scenarios, test_tabs {
+  play(() => {
+    (ann, _) = ann_having("PPPEG", [(3, :matching), (1, :matching)])
+    tab = open_chooser(ann, 2)
+    click_all(tab, ["Use stem 4", "Use stem 2", "Use these stems"])
+    expect tab.texts(css(status_line)) == ["Class 1 would go without, and you've ranked it higher."]
+    expect tab.is_checked("Use stem 2")
+    expect proposed(ann) == [(1, [1, 2, 3]), (2, [4])]
+    expect choices_of(ann).is_empty() and moves_for(ann).is_empty()
+
+    click_all(tab, ["Use stem 2", "Use stem 5"])
+    expect tab.texts(css(status_line)) == ["These make a vase."]
+    tab.click("Use these stems")
+    expect proposed(ann) == [(1, [1, 2, 3]), (2, [5])]
+  })
+}
 
 test "she can take a stem from a vase that's her choice, which is then an ordinary one"
     with scenarios {

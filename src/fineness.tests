@@ -12,10 +12,10 @@ import ./vases { proposed }
 
 // Ann lists these stems, as in "P+PE-" for an Outstanding Peace, a Good one and a Fair Elina. Then
 // she ranks a class for each of `classes`, and confirms each notice.
-fn ann_having(marked: Str, classes: [(Int, Mix)]) -> (Grower, List<Text>) {
+pub fn ann_having(marked: Str, classes: [(Int, Mix)]) -> (Grower, List<Text>) {
   office = Office()
   ann = Grower("ann", office)
-  names: List<Text> = ["Alexander", "Elina", "Peace"]
+  names: List<Text> = ["Alexander", "Elina", "Gemini", "Peace"]
   for stem in graded_like(marked) {
     name = names.first_where(it => it.starts_with(stem.variety)) else panic("it's an initial")
     ann.cut(1, name, quality: stem.quality)
@@ -36,7 +36,7 @@ fn ann_having(marked: Str, classes: [(Int, Mix)]) -> (Grower, List<Text>) {
 const costly = "A finer vase would cost you a lower class."
 
 // What a class's card says of her choice, or of a finer vase.
-fn remarks_on(grower: Grower, class_number: Int) -> List<Text> {
+pub fn remarks_on(grower: Grower, class_number: Int) -> List<Text> {
   card = "[data-class='{class_number}']"
   grower.open("").texts(css("{card} .finer, {card} .choice"))
 }

@@ -167,7 +167,7 @@ test "once she has entered a stem, she isn't told to take it out of a vase" with
 const caution = "You may have made some of these moves already."
 
 // The notice's lines, and any sentence that follows them.
-fn notice_for(grower: Grower) -> List<Text> {
+pub fn notice_for(grower: Grower) -> List<Text> {
   grower.open("").texts(css(".replanned li, .replanned p"))
 }
 

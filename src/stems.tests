@@ -112,7 +112,7 @@ test "Outstanding and Fair stems are marked in words wherever she sees them"
     expect tab.texts(css(".spare .quality")) == ["Fair"]
 
     tab.click("Choose stems for class 1")
-    expect tab.texts(css("dialog .quality")) == ["Outstanding", "Fair", "Fair"]
+    expect tab.texts(css("dialog .quality")) == ["Fair", "Outstanding", "Fair"]
     expect tab.is_checked("Use stem 1 (Outstanding)")
     tab.click("Cancel")
 

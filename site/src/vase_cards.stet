@@ -9,13 +9,13 @@ import ../../share/stem { Stage, Stem }
 import ../../src/choosing
 import ../../src/classes { ShownClass }
 import ../../src/entries
-import ../../src/vases { EnteredVase, Proposal, Shortfall }
+import ../../src/vases { EnteredVase, Morning, Proposal, Shortfall }
 import ./bloom { BloomIcon }
-import ./choose_dialog { ChooseDialog, candidates }
+import ./choose_dialog { ChooseDialog, offers }
 import ./quality_mark { QualityMark, in_words }
 import ./vase_drawing { VaseDrawing }
 
-pub view ProposalCard(proposal: Proposal, spare: List<Stem>, on.choose: Int) {
+pub view ProposalCard(proposal: Proposal, morning: Morning, on.choose: Int) {
   live class = proposal.class
 
   <VaseCard class={@class} stems={proposal.stems}>
@@ -27,11 +27,11 @@ pub view ProposalCard(proposal: Proposal, spare: List<Stem>, on.choose: Int) {
     if proposal.could_be_finer {
       <p class="finer muted">"A finer vase would cost you a lower class."</p>
     }
-    <ProposalButtons proposal={proposal} spare={spare}/>
+    <ProposalButtons proposal={proposal} morning={morning}/>
   </VaseCard>
 }
 
-view ProposalButtons(proposal: Proposal, spare: List<Stem>) {
+view ProposalButtons(proposal: Proposal, morning: Morning) {
   live number = proposal.class.details.number
   live decision = calls.deciding_on(proposal)
   var is_choosing = false
@@ -69,7 +69,7 @@ view ProposalButtons(proposal: Proposal, spare: List<Stem>) {
     >
       "Enter this vase"
     </button>
-    if candidates(proposal, spare).size > proposal.stems.size {
+    if offers(proposal, morning).size > proposal.stems.size {
       <button
         class="ghost"
         aria-label="Choose stems for class {@number}"
@@ -80,7 +80,7 @@ view ProposalButtons(proposal: Proposal, spare: List<Stem>) {
     }
   </div>
   if @is_choosing {
-    <ChooseDialog proposal={proposal} spare={spare} on.close={@is_choosing = false}/>
+    <ChooseDialog proposal={proposal} morning={morning} on.close={@is_choosing = false}/>
   }
 }
 

@@ -31,7 +31,7 @@ view VasesScreen(show_id: Text) at "/shows/{show_id}" in ShowLayout {
   if not @changes.is_empty() { <ReplanNotice show_id={show_id} changes={@changes}/> }
   <ul class="vases">
     for proposal in @morning.proposals key proposal.class.id {
-      <ProposalCard proposal={proposal} spare={@morning.spare} on.choose={@chosen_number = value}/>
+      <ProposalCard proposal={proposal} morning={@morning} on.choose={@chosen_number = value}/>
     }
   </ul>
   if not @spare.is_empty() {
