@@ -379,6 +379,29 @@ test "a stem that she has taken doesn't drift back, though she hasn't confirmed 
   })
 }
 
+// Whether it's within the dialog, which is itself within the window.
+fn is_in_view(tab: BrowserTab, target: Str, window_height: Int) -> Bool {
+  (box, frame) = (tab.bounding_box(target), tab.bounding_box(css("dialog")))
+  0.0 <= frame.y <= box.y and box.y + box.height <= frame.y + frame.height <= F64(window_height)
+}
+
+test "on a phone, the status line and the buttons are in view at both ends of a long list"
+    with scenarios, test_tabs {
+  (width, height) = each((390, 800), (320, 480), (800, 360))
+  play(() => {
+    (ann, _) = ann_with([(40, "Peace")], [(3, :matching)])
+    tab = open_chooser(ann, 1)
+    tab.resize(width, height)
+    for stem in ["Use stem 1", "Use stem 40"] {
+      for target in [css(status_line), "Use these stems", "Cancel", stem] {
+        expect is_in_view(tab, target, height)
+      }
+
+      tab.scroll_by(css(".choices"), 0.0, 5000.0)
+    }
+  })
+}
+
 // Her cards and her notice.
 fn all_shown(grower: Grower) -> (List<Proposal>, List<(Int, List<Int>, List<Int>)>) {
   (cards_for(grower), moves_for(grower))

@@ -76,7 +76,7 @@ pub view ChooseDialog(proposal: Proposal, morning: Morning, on.close) {
     await on.close()
   }
 
-  <dialog.Dialog aria-label="Choose stems" on.close={on.close()}>
+  <dialog.Dialog class="chooser" aria-label="Choose stems" on.close={on.close()}>
     <form on.submit={await use_chosen()}>
       <hgroup>
         <h2>"{@details.number}. {@details.title}"</h2>
