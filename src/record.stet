@@ -73,15 +73,27 @@ pub fn note_in_place(edit own: Bench, shown: [PlannedVase], vases: [PlannedVase]
 }
 
 // If she has taken stems for these `vases` from others that were `shown`, no replan should try to
-// put them back. Returns whether she has.
-pub fn note_taken(edit own: Bench, shown: [PlannedVase], vases: [PlannedVase]) -> Bool {
+// put them back. Returns `shown` with the stems that she gave up in their places. That's only a
+// suggestion, but a search that gives up could miss it, and a plain swap would cost her a class.
+pub fn note_taken(edit own: Bench, shown: [PlannedVase], vases: [PlannedVase]) -> List<PlannedVase> {
   claim differ_only_in_record(own, old own)
 
-  others = shown.filter(other => not vases.any(vase => vase.class.id == other.class.id))
-  placed = vases.flat_map(vase => vase.stems)
-  taken = others.flat_map(other => other.stems).filter(stem => placed.has(stem))
-  for other in others { own.take_from(other.class.id, taken) }
-  not taken.is_empty()
+  (ids, placed) = (vases.map(vase => vase.class.id), vases.flat_map(vase => vase.stems))
+  had = shown.filter(vase => ids.has(vase.class.id)).flat_map(vase => vase.stems)
+  taken = shown.flat_map(vase => vase.stems).filter(stem => placed.has(stem) and not had.has(stem))
+  var given_up = had.filter(stem => not placed.has(stem)), swapped = shown.list()
+  for edit vase in swapped {
+    own.take_from(vase.class.id, taken)
+    for stem in vase.stems.filter(it => taken.has(it)) {
+      vase.stems.retain(other => other != stem)
+      if given_up.is_empty() { continue }
+      like = given_up.find_where(other => other.variety == stem.variety) else 0
+      vase.stems.push(given_up.remove(like))
+      vase.stems.sort_by(other => other.number)
+    }
+  }
+
+  swapped
 }
 
 // Does as `note_new_vases`, for vases that she's to hear of in the notice.

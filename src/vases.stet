@@ -255,14 +255,14 @@ pub fn save_arranged(
 
   var own = access.bench(db, user, show_id)
   record.note_plan_before(edit own, shown)
-  record.note_in_place(edit own, shown, in_place)
-  has_taken = record.note_taken(edit own, shown, in_place)
+  swapped = record.note_taken(edit own, shown, in_place)
+  record.note_in_place(edit own, swapped, in_place)
   done = entered(db, user, show_id)
 
   // Taking stems can give a class a whole new vase. That goes on record now, as in `save_bench`, or
   // else her next change would put it there, and might move other stems for nothing.
   var planned = proposals_beside(db, own, done)
-  if has_taken and record.note_new_in_notice(edit own, planned) {
+  if swapped != shown and record.note_new_in_notice(edit own, planned) {
     planned = proposals_beside(db, own, done)
   }
 

@@ -5,6 +5,7 @@ Each change has to take under a second, as it does on the small bench that's har
 """
 import random
 import time
+import urllib.error
 
 from largest_bench import call, check_plan, confirm_notice, set_up_show, signed_in_to_server
 
@@ -60,21 +61,67 @@ def check_changes(show_id, stem_count, draw):
     print(f"changed in {max(seconds) * 1000:.0f} ms")
 
 
+def check_swaps(show_id, draw, count):
+    """Swapping a stem for its like in another vase is never refused, and costs her no class."""
+    seconds = []
+    for _ in range(count):
+        before = cards_in(show_id)
+        placed = [(card, stem) for card in before if not card["is_her_choice"] for stem in card["stems"]]
+        while True:
+            (card, given), (other, taken) = draw.sample(placed, 2)
+            if card is not other and given["variety"] == taken["variety"]:
+                break
+
+        numbers = [taken["number"] if it == given["number"] else it for it in numbers_in(card)]
+        seconds.append(timed("choosing/set_stems", class_id=card["class"]["id"], numbers=numbers))
+        after = cards_in(show_id)
+        assert [bool(it["stems"]) for it in after] >= [bool(it["stems"]) for it in before]
+        call("choosing/leave_to_app", seen=after[before.index(card)])
+        confirm_notice(show_id)
+    print(f"swapped in {max(seconds) * 1000:.0f} ms")
+
+
+def check_refusal():
+    """The last of 100 classes asks for a stem that the first can't do without."""
+    wanted = [(24, "matching")] + [(4, "different"), (5, "matching")] * 49 + [(1, "matching")]
+    show_id = set_up_graded_show(wanted, ["g" * 24] + ["oggf" * 5] * 23 + ["oggf" * 4])
+    before = cards_in(show_id)
+    started = time.monotonic()
+    try:
+        call("choosing/set_stems", class_id=before[-1]["class"]["id"], numbers=[1])
+        raise SystemExit("Her first class lost its vase to her last.")
+    except urllib.error.HTTPError as refusal:
+        assert "Class 1 would go without" in refusal.read().decode()
+    seconds = time.monotonic() - started
+    print(f"refused in {seconds * 1000:.0f} ms")
+    assert seconds < MAX_SECONDS and cards_in(show_id) == before
+
+
+def set_up_drawn_show(draw, stem_count, class_count, variety_count, different_share, letters):
+    wanted = [
+        (draw.randint(2, 12), "different" if draw.random() < different_share else "matching")
+        for _ in range(class_count)
+    ]
+
+    varieties = [""] * variety_count
+    for _ in range(stem_count):
+        varieties[draw.randrange(variety_count)] += draw.choice(letters)
+    return set_up_graded_show(wanted, varieties)
+
+
 if __name__ == "__main__":
     with signed_in_to_server():
         for variety_count, different_share in [(12, 0), (30, 0.25), (60, 0.5)]:
             draw = random.Random(variety_count)
-            wanted = [
-                (draw.randint(2, 12), "different" if draw.random() < different_share else "matching")
-                for _ in range(100)
-            ]
-
-            varieties = [""] * variety_count
-            for _ in range(500):
-                varieties[draw.randrange(variety_count)] += draw.choice("oggf")
-            show_id = set_up_graded_show(wanted, varieties)
+            show_id = set_up_drawn_show(draw, 500, 100, variety_count, different_share, "oggf")
             check_changes(show_id, 500, draw)
+            check_swaps(show_id, draw, 2)
             check_plan(show_id)
+        check_refusal()
+
+        # On this bench, the searches give up before they find some swaps.
+        draw = random.Random(10)
+        check_swaps(set_up_drawn_show(draw, 150, 25, 10, 0.2, "g"), draw, 60)
 
         # A search for the slowest bench of 30 stems and 8 classes found this one.
         wanted = [(3, "different"), (2, "matching"), (3, "different"), (3, "different")]
