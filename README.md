@@ -1,6 +1,6 @@
 # Rose Show Morning Guide
 
-A web app for a rose society's shows. The secretary publishes classes. A grower lists her stems, grades them and ranks the classes that she cares about, and the app divides her stems among vases in that order, with her finest blooms in her dearest classes. She can make any vase her own choice. When a bloom opens too far, it replans, and tells her which stems to move. She enters each vase when it's ready, and the secretary sees the entries by class.
+A web app for a rose society's shows. The secretary publishes classes. A grower lists her stems, grades them and ranks the classes that she cares about, and the app divides her stems among vases in that order, with her finest blooms in her dearest classes. She can make any vase her own choice, even with stems from her other proposed vases. When a bloom opens too far, it replans, and tells her which stems to move. She enters each vase when it's ready, and the secretary sees the entries by class.
 
 ## Starting it
 It's written in Stet. Its tests and `stet run --watch` need Node 22.15 or later.
@@ -37,6 +37,8 @@ The proofs take it that Stet's store works as it says, and that signing in finds
 
 **Proved of the replan notice** (src/replanning.stet): it never has her move a stem that she has entered. Apart from those, it names every stem by which a proposed vase differs from any form in that vase's saved history, and each move is toward the proposed vase. Adding a form to a history forgets no earlier one (src/history.stet). That the history has every form that she has been shown is only tested.
 
+**Proved of the chooser's list** (site/src/choose_dialog.stet), before it's sorted and drawn: a stem's label has the number of another class whose card has that stem, and a stem with no label is the vase's own or a spare one. Every stem at the class's stage in her other proposed vases is on it.
+
 **Proved of the queries about shows** (src/privacy.stet):
 - Other people's stems, qualities, choices, rankings, vases and entries make no difference to the shows, vases, stems, ranking or replans that a grower is sent, or to how those queries are refused.
 - Nobody's unentered stems, ranking, choices or proposed vases make any difference to the secretary's entry book or schedule. An entry's qualities make none to the varieties, colors and counts that the book lists for it (src/entry_book.stet).
@@ -48,6 +50,7 @@ The proofs take it that Stet's store works as it says, and that signing in finds
 - The plan fills the best classes that any plan could. That's compared with trying every plan, on small benches. The search is bounded, so on a very large bench it may miss a way to fit in a lower class.
 - The plan keeps each choice that it can, and its vases are then as fine as they can be, in her order. That's compared with a model that tries every vase, on up to 30 stems and 8 classes. The limit is below.
 - Changing a quality costs her no class and changes none of her choices. A choice begins and ends as NOTES.md says.
+- A choice of stems is made just when the best plan keeps it. That's compared with the model, on up to 12 stems and 5 classes, and that the new plan has her choice is checked on every call. One that's canceled or refused changes nothing, and a refusal names a higher class. Swapping a stem for one of its variety, with a vase that isn't her choice, costs her no class even where the searches give up.
 - A card says "A finer vase would cost you a lower class." exactly when the stems that her entries, choices and higher vases leave could make a finer one. That needs no search, so it has no limit.
 - The longest notice can be confirmed within the 2 MB limit on a call, and a stale one is refused.
 - The stems that a short vase's card asks for are enough, are the fewest that would do, and are of the right variety. That's compared with trying every way to fill the vases, on small benches, both fresh and after a regrade, and by cutting what the card's words ask for. The limit is below.
@@ -60,7 +63,7 @@ The proofs take it that Stet's store works as it says, and that signing in finds
 **The limit on the notice.** A plan is only noted when the grower changes something, or confirms a notice. So if a secretary makes two changes with none of the grower's between them, the plan between those two is left out, and a later notice doesn't undo moves that she made for it. Nor does that plan end a choice, so if the second change undoes the first, her choice is back. A vase that her own change to her stems or ranking makes possible has no line, and she fills that one from its card.
 
 **The limit on the plan.** Which classes get vases, which choices stay, and how fine each vase is are exact for up to 30 stems and 8 ranked classes. Beyond that the searches are bounded, so that a change takes under a second on 500 stems and 100 classes.
-- Each search for a way to fill a class, or to keep a choice, has 200,000 steps. In a trial by hand, no bench of 30 stems and 8 classes needed over 25,000. Where one gives up, a class may go without, or a choice give way, when it needn't.
+- Each search for a way to fill a class, or to keep a choice, has 200,000 steps. In a trial by hand, no bench of 30 stems and 8 classes needed over 25,000. Where one gives up, a class may go without, or a choice give way or be refused, when it needn't.
 - On a larger bench, the search for the finest vases has 10 million steps at each stage, and starts with her first class. Where it gives up, a finer plan may exist, though none that one trade would reach. In a trial by hand, ten times the steps found a finer plan on 3 of 40 benches of 60 stems and 15 classes at one stage, and on 26 of 40 with twice those. On just 2 of the 80 was that for one of the first three classes. Any later change may come upon such a plan, and move many stems for it.
 - Keeping those vases close to hers has 10 million steps too, and 200,000 for each try at one vase.
 - If the first search gave up on a class, a trade may happen to leave enough for it. It's then filled, even at the cost of a lower class, since she gains the dearer one. In a trial by hand on crowded benches, none of 19,200 changes of quality did that.

@@ -15,7 +15,7 @@ pub data Offer { stem: Stem, for_class: Int? }
 pub fn offers(proposal: Proposal, morning: Morning) -> List<Offer> {
   spec stage = proposal.class.details.requirement.stage
 
-  // A label names a class whose card has the stem, and only her own and spare stems have none.
+  // A label names a class whose card has the stem, and only own and spare stems have none.
   claim every offer in result {
     match offer.for_class {
       some(number) => any card in morning.proposals {
