@@ -75,7 +75,11 @@ pub fn note_in_place(edit own: Bench, shown: [PlannedVase], vases: [PlannedVase]
 // If she has taken stems for these `vases` from others that were `shown`, no replan should try to
 // put them back. Returns `shown` with the stems that she gave up in their places. That's only a
 // suggestion, but a search that gives up could miss it, and a plain swap would cost her a class.
-pub fn note_taken(edit own: Bench, shown: [PlannedVase], vases: [PlannedVase]) -> List<PlannedVase> {
+pub fn note_taken(
+  edit own: Bench,
+  shown: [PlannedVase],
+  vases: [PlannedVase],
+) -> List<PlannedVase> {
   claim differ_only_in_record(own, old own)
 
   (ids, placed) = (vases.map(vase => vase.class.id), vases.flat_map(vase => vase.stems))
