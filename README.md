@@ -14,7 +14,9 @@ Sign in as that admin, add a show, and draft and publish its classes. Anyone can
 NOTES.md has the rules, and what was decided where SPEC.md is silent.
 
 ## How sure each rule is
-The proofs take it that Stet's store works as it says, and that signing in finds the right person. They say nothing of a call that panics.
+The proofs take it that Stet's store works as it says, and that signing in finds the right person. They say nothing of a call that panics, or of how the page shows what it's sent.
+
+Below, a grower's *bench* is her stems, ranking and choices for one show. Her *plan* is the vases that are proposed from it, and the page shows each as a *card*. A card is *short* if its class goes without. The *notice* tells her which stems to move after a replan.
 
 **Proved of the vases that a grower is sent,** from the saved rows to the reply (src/vases.stet):
 - She's sent all of her entries in the show. She has a card for each open class that she has ranked and not entered, in her order.
@@ -22,31 +24,34 @@ The proofs take it that Stet's store works as it says, and that signing in finds
 - Every proposed vase has the number of stems, the stage and the matching or different varieties that its class calls for. Its stems are hers, and none is discarded or blown. Varieties are compared by their saved names, and that two ways of typing one get the same name is only tested.
 - A class goes without only if the stems that her entries and her higher vases leave can't fill it.
 - A card asks for more stems exactly when its vase has none, and never for more than a whole vase. It names a variety only for a matching class, and only one of hers.
-- A card is marked "or to rank this class higher" exactly when her free stems could fill that class alone, and a plan that has the class first then does fill it.
+- A short card says "or to rank this class higher" exactly when the stems that she hasn't entered or discarded could fill that class by itself. A plan that has the class first then does fill it.
 
-**Proved of each plan** (src/plan.stet), on any bench: no vase that isn't her choice could be made finer by trading one stem for a spare one, or for one in a lower vase that isn't her choice, with both vases still right. A vase counts as her choice exactly when it has the stems that her bench lists as chosen for its class. That this list is kept rightly, and that her cards show such a plan with those marks, is only tested.
+**Proved of each plan** (src/plan.stet), on any bench: no vase could be made finer by trading one stem for a spare one, or for one in a lower vase, with both vases still right. Vases that are her own choice take no part. Keeping track of which those are, and putting this plan on her cards, are only tested.
 
 **Proved of every change to the saved data,** and checked on every save as well (src/state.stet):
-- No stem is in two entries, and an entered stem isn't regraded, given another quality, renamed or discarded. A start tests rows that another build saved, and it's proved that rows which pass keep these two rules.
+- No stem is in two entries, and an entered stem isn't regraded, given another quality, renamed or discarded. Data that another build saved is checked for this when the server starts.
 - An entry is only made or withdrawn while its class is open, and only by its grower. It's never edited.
-- An entry meets its class's requirement, and a class that has entries keeps its requirement and isn't removed. Entering tests the vase once more before saving it, and the proof rests on that.
+- An entry meets its class's requirement. The proof rests on a check that's made each time she enters a vase.
+- A class that's found to have entries keeps its requirement and isn't removed. Finding its entries is only tested.
 - A published class never becomes a draft.
 - Only its grower changes her stems, her ranking and her choices, and only a secretary changes shows and classes.
 
 **Proved of entering and withdrawing** (src/entries.stet): what's saved or removed is the vase that her page says she saw, and no other entry changes. An entry's class still calls for what she saw. That the page sends the vase which it showed is only tested.
 
-**Proved of the replan notice** (src/replanning.stet): it never has her move a stem that she has entered. Apart from those, it names every stem by which a proposed vase differs from any form in that vase's saved history, and each move is toward the proposed vase. Adding a form to a history forgets no earlier one (src/history.stet). That the history has every form that she has been shown is only tested.
+**Proved of the replan notice** (src/replanning.stet): it never has her move a stem that she has entered.
 
-**Proved of the chooser's list** (site/src/choose_dialog.stet), before it's sorted and drawn: a stem's label has the number of another class whose card has that stem, and a stem with no label is the vase's own or a spare one. Every stem at the class's stage in her other proposed vases is on it.
+That following the notice gives her the vases on her cards is only partly proved, and has a limit, which is below. The app saves the earlier versions of each vase, and saving one forgets no other (src/history.stet). Given those and a plan, it's proved that the notice names every unentered stem that has to go in or come out, and that each move is toward that plan. It's only tested that this is the plan on her cards, and that the versions which she was shown are saved.
+
+**Proved of the chooser's list** (site/src/choose_dialog.stet), before it's sorted and drawn: it has every stem at the class's stage from her other proposed vases, and a label such as "For class 2" names another class whose card has that stem. A stem with no label is the vase's own, or one that the server lists as spare. That those stems really are spare, and that her own and spare stems are all offered, is only tested.
 
 **Proved of the queries about shows** (src/privacy.stet):
 - Other people's stems, qualities, choices, rankings, vases and entries make no difference to the shows, vases, stems, ranking or replans that a grower is sent, or to how those queries are refused.
-- Nobody's unentered stems, ranking, choices or proposed vases make any difference to the secretary's entry book or schedule. An entry's qualities make none to the varieties, colors and counts that the book lists for it (src/entry_book.stet).
+- Nobody's unentered stems, ranking, choices or proposed vases make any difference to the secretary's entry book or schedule. The varieties, colors and counts that the book lists for an entry don't depend on its stems' qualities (src/entry_book.stet).
 - That covers just the queries which that file lists. It leaves out mutations, the queries about accounts, how long a reply takes, and when a page is told to refresh.
 
 **Only tested:**
 - A mutation's reply or refusal tells nobody of another's stems or ranking, and tells only secretaries of entries. The compiler lets just three functions open those rows, and tests compare an outsider's replies with a secret and without it.
-- A grower can't open the entry book, and the book leaves out stems' numbers. Nothing else that a secretary is sent gives an entry's qualities.
+- The secretary's entry book has every entry, under its class. A grower can't open it, and it leaves out stems' numbers. Nothing else that a secretary is sent gives an entry's qualities.
 - The plan fills the best classes that any plan could. That's compared with trying every plan, on small benches. The search is bounded, so on a very large bench it may miss a way to fit in a lower class.
 - The plan keeps each choice that it can, and its vases are then as fine as they can be, in her order. That's compared with a model that tries every vase, on up to 30 stems and 8 classes. The limit is below.
 - Changing a quality costs her no class and changes none of her choices. A choice begins and ends as NOTES.md says.
@@ -58,7 +63,7 @@ The proofs take it that Stet's store works as it says, and that signing in finds
 - A replan moves few stems, though not always the fewest. A grower who does as the latest notice says has the vases that her cards show, whether she or the secretary changed the plan, and whichever earlier moves she had made without confirming them. The notice has no other moves, and says when it covers several replans.
 - Even when the searches give up, a good vase that's on record is only lost to a higher class, and adding stems never makes her plan worse in her order.
 - A fair request isn't refused. A vase that's right is accepted, once, through lost replies, races and crashes. Each race is started in every order of its calls, and from each start the simulator samples about 15 orders of the server's tasks.
-- Everything about the page and about accounts.
+- Everything else about the page, and everything about accounts.
 
 **The limit on the notice.** A plan is only noted when the grower changes something, or confirms a notice. So if a secretary makes two changes with none of the grower's between them, the plan between those two is left out, and a later notice doesn't undo moves that she made for it. Nor does that plan end a choice, so if the second change undoes the first, her choice is back. A vase that her own change to her stems or ranking makes possible has no line, and she fills that one from its card.
 
