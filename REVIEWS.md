@@ -39,3 +39,39 @@ README.md or NOTES.md names each of these, so they aren't counted as bugs.
 - **Time:** 334 drawn benches of up to 500 stems and 100 classes, and a search for the slowest bench of 30 stems and 8 classes. The slowest call took 0.26 s.
 - **Strangers and races:** a visitor, another grower, and a secretary acting above her role. 100 races of two entries, a choice and a close. A kill and restart. Odd names of varieties, stem numbers and dates.
 - **The page:** double presses, Discard and Undo, the chooser on a phone, and a choice sent offline, late or with its reply lost.
+
+## 2027-01-09, second review, at 9661c8c
+
+This one looked where the first didn't: at the secretary's edits, renames, accounts, older saved data, and the page in a real browser. It found one new bug, and another way into each of the first review's bugs 2 and 3. The code hasn't changed since that review. The cases follow its conventions.
+
+### Bugs, worst first
+
+**4. Reopening a class doesn't give her choice back, and a lower class keeps its stem.**
+- Input: she has Peace #1. Classes 1 and 2 are for 1 stem, so class 2 is short. She presses "Keep this vase" on class 1. The secretary closes class 1, and the notice says "Class 2: put in Peace #1." She doesn't move it or confirm, but lists Elina #2. The secretary reopens class 1.
+- Right answer: class 1 has #1 and says "Your choice", and class 2 has #2. NOTES.md says that the stems are "her choice again, unless one has gone to a vase that she has since confirmed, chosen, kept or entered, or that has just appeared". She did none of those. Class 2's vase didn't just appear either, since NOTES.md keeps those words for a vase that her own change brings about, and this one was in the notice.
+- What it did: class 1 has #2, class 2 has #1, and neither is her choice. The notice says "Class 1: take out Peace #1, and put in Elina #2." So she's told to give the bloom that she picked for her dearest class to a lower one.
+- Her choice does come back if she lists Elina after the reopening, or if class 2 had a Fair stem and wasn't short.
+- It can also happen with no short class. She has Peace #1 (Outstanding) and #2, in two classes for 1 stem. She ranks class 2 first and, without confirming, keeps its vase, which has #1. Class 2 closes, she lists a bud, and it reopens. It has #1, but is no longer her choice.
+- A choice was lost at a reopening on 18 of 25,000 drawn mornings, in which classes closed and reopened often.
+
+**More of bug 2: "Let the app choose" also changes another vase for nothing.**
+- Input: she has Elina #1 and Gemini #2, in two classes for 1 stem, and keeps class 1's vase. She lists Peace #3 and #4, both Outstanding, and class 2 is told to put in #3. Without confirming, she presses "Let the app choose" on class 1.
+- Right answer: class 1 gets #4, which is spare and just like #3, and class 2 still has #3. That's by the rule that bug 2 quotes.
+- What it did: class 1 got #3, and class 2 was told to take #3 out again and put in #4.
+
+**More of bug 3: a stem's dialog opens by itself too.** This one is small.
+- Input: she has Peace #1, in a class for 1 stem, and taps it. While its dialog is open, she enters the vase on her other device, and the dialog goes away. Later, on the first screen, she withdraws the vase.
+- Right answer: no dialog is open, since she hasn't tapped a stem.
+- What it did: #1's dialog opened again, over her vases.
+
+### Known gaps that could hurt, for the owner to decide
+- **A misspelled variety can't be corrected once a stem of the right spelling is entered.** She has Peace #1 and #2, and "Paece" #3. She enters #1 in class 1, which then closes. Class 2 is for 2 different, and its card has #2 and #3, which are really one variety. Renaming "Paece" is refused with "Stem 1 is entered in class 1. It can't be changed unless you withdraw that vase.", which she can no longer do. NOTES.md has that rule. Her way out is to discard #3 and list it again under a new number, and nothing tells her so.
+- **The secretary can't tell namesakes' entries apart, or strike out a false one.** Anyone can join under a name that another grower has, and nobody can change a name after joining. The Entries screen, which is printed for the stewards, then has two lines for "ann", with no address on either. Disabling one of them leaves her entry there, unmarked, since only its grower can withdraw it.
+
+### What was tried, with nothing else found
+- **The built server against a new model that tries every plan:** 494,000 random steps on 25,000 benches of up to 10 stems and 4 classes, at mixed stages. Besides the first review's steps, she renamed, merged and recolored varieties, changed qualities and dropped classes, and the secretary retitled and removed classes and changed what they call for. The secretary never made two changes in a row, which is README.md's limit. Apart from bugs 2 and 4, the filled classes, choices and fineness agreed, and no vase changed for nothing while she had no notice. A grower who made some or all of each notice's moves had the vases on her cards once she followed the latest.
+- **Races:** 300 of an entry against a new requirement, the class's removal or a merge of its varieties. Just one of the two won each time.
+- **Accounts:** joining with an invited or disabled address, inviting a member or someone of higher rank, deleting a member, an admin demoting herself, bad addresses, and a restart with ADMIN_EMAIL set to a member's.
+- **Saved data:** 150 shows saved by each of the two earlier formats' builds (b7c3db3 and 1ea560a) kept their cards and entries. Notices differed only where their rules have since changed. With its journal cut short, the server refused to start, and said why.
+- **The page in Chromium:** double clicks on Close and Enter, two secretaries editing one class, a schedule of 300 classes, the print view, a show's five screens at a phone's width, and another time zone. Reranking by keyboard and typing during a save, both on a slow line. Entering 16 vases whose varieties and titles had control characters, markup or emoji.
+- **Time:** 84 drawn benches of 24 to 150 stems, with mixed qualities. The slowest plan took 14 ms.
