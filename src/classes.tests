@@ -9,6 +9,7 @@ import ./main { play }
 import ./people { invited }
 import ./shows { add_show }
 import ./ranking
+import ./stems { Grower }
 import ./vases { ann_with_two_vases }
 
 // A show as its secretary sees it.
@@ -17,6 +18,10 @@ pub data Office { secretary: TestClient, show_id: Text }
 pub fn Office.new() -> Office {
   secretary = signed_in("admin")
   Office { secretary: copy secretary, show_id: add_show(secretary) }
+}
+
+pub fn office_of(grower: Grower) -> Office {
+  Office { secretary: signed_in("admin"), show_id: grower.show_id }
 }
 
 pub fn Office.draft(self, number: Int, stems: Int, stage: Stage, mix: Mix) -> Text {
@@ -38,6 +43,11 @@ pub fn Office.class(self, id: Str) -> ShownClass {
 
 pub fn Office.set_status(self, id: Str, status: Status) {
   @secretary.send(Server.classes.set_status(Seen.of([@class(id)].list()), status))
+}
+
+pub fn Office.close_and_reopen(self, id: Str) {
+  @set_status(id, :closed)
+  @set_status(id, :open)
 }
 
 test "a secretary drafts, corrects, publishes, closes and removes a class"

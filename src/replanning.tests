@@ -2,11 +2,13 @@ import calls { Edit }
 import random
 import test_tabs { css }
 import server/scenarios { becomes_true, kill, start }
+import ../share/requirement { Mix }
 import ../share/stem { Quality }
 import ./choosing { keep_vase, let_app_choose }
-import ./classes { Office }
+import ./classes { ClassDetails, Office, office_of }
 import ./entries { enter_vase }
 import ./filling
+import ./fineness { ann_having }
 import ./main { play }
 import ./planner
 import ./ranking { rank }
@@ -256,11 +258,75 @@ test "a reopened class is told to take back a stem that she may have moved out o
 test "a bench that was saved with no histories has its notice from the vases on record" {
   var own = Bench { arranged: Map.of([0], _ => (Text("cup"), [1, 2].list())) }
   own.add_stems("Peace", :pink, :perfect, 3)
-  details = classes.ClassDetails { number: 1, title: "Cup", requirement: planner.matching(2) }
+  details = ClassDetails { number: 1, title: "Cup", requirement: planner.matching(2) }
   class = ShownClass { id: "cup", details, status: :open, revision: 0 }
   expect changes_in(own, [PlannedVase { class, stems: own.numbered([1, 2]) }], []).is_empty()
   expect changes_in(own, [PlannedVase { class, stems: own.numbered([2, 3]) }], [])
     == [Change { class, take_out: own.numbered([1]), put_in: own.numbered([3]), is_left: true }]
+}
+
+// ## When the classes change more than once
+
+const warning = "The classes changed more than once, so check every vase against its card."
+
+const three_singles: List<(Int, Mix)> = [(1, :matching), (1, :matching), (1, :matching)]
+
+test "after two closings she's told to check every vase, until she confirms"
+    with scenarios, test_tabs {
+  play(() => {
+    (ann, ids) = ann_having("P+PP-", three_singles)
+    office = office_of(ann)
+    office.set_status(ids[0], :closed)
+    expect notice_for(ann) == [
+      "Class 2: take out Peace #2, and put in Peace #1 (Outstanding).",
+      "Class 3: take out Peace #3 (Fair), and put in Peace #2.",
+    ]
+
+    office.set_status(ids[1], :closed)
+    expect proposed(ann) == [(3, [1])] and notice_for(ann).has(warning)
+    ann.cut(1, "Peace", :bud)
+    expect notice_for(ann).has(warning)
+    kill()
+    start([])
+    expect notice_for(ann).has(warning)
+
+    tab = ann.open("")
+    tab.click("I've moved them")
+    expect tab.count(css(".replanned")) == 0
+  })
+}
+
+test "if she confirms between two closings, the moves are enough" with scenarios, test_tabs {
+  play(() => {
+    (ann, ids) = ann_having("P+PP-", three_singles)
+    office = office_of(ann)
+    office.set_status(ids[0], :closed)
+    confirm_notice(ann)
+    office.set_status(ids[1], :closed)
+    expect notice_for(ann) == ["Class 3: take out Peace #2, and put in Peace #1 (Outstanding)."]
+  })
+}
+
+test "a class that closes and reopens leaves a notice with no moves, if she has ranked it"
+    with scenarios, test_tabs {
+  play(() => {
+    (ann, ids) = ann_having("P+P", three_singles[..2])
+    office = office_of(ann)
+    office.close_and_reopen(office.publish(3, 1, :perfect, :matching))
+    was = office.class(ids[1]).details
+    retitled = ClassDetails { ..was, title: "Shield" }
+    _ = office.secretary.send(Server.classes.update(ids[1], Edit.of(was, retitled)))
+    expect ann.open("").count(css(".replanned")) == 0
+
+    office.close_and_reopen(ids[0])
+    expect proposed(ann) == [(1, [1]), (2, [2])] and notice_for(ann) == [warning]
+    tab = ann.open("")
+    tab.click("I've moved them")
+    expect tab.count(css(".replanned")) == 0
+
+    for id in ids { office.set_status(id, :closed) }
+    expect ann.open("").count(css(".vase, .replanned, nav .badge")) == 0
+  })
 }
 
 // ## A grower who does just as she's told
