@@ -13,7 +13,7 @@ import ./main { play }
 import ./planner
 import ./ranking { rank }
 import ./stems { Grower }
-import ./vases { ann_with, ann_with_two_vases, cards_for, proposed }
+import ./vases { Proposal, ann_with, ann_with_two_vases, cards_for, proposed }
 
 fn changes_for(grower: Grower) -> List<Change> {
   grower.client.send(Server.replanning.changes(grower.show_id))
@@ -479,6 +479,26 @@ fn Trestle.fill(edit self, class_id: Str, stems: [Stem]) {
   for stem in stems { @move_to(class_id, stem) }
 }
 
+// She only goes by a card to enter its vase, or when her own change has made a new one appear.
+// `told` has the notices from before and after the event.
+fn Trestle.go_by_cards(
+  edit self,
+  event: Event,
+  class_id: Str,
+  before: [Proposal],
+  after: [Proposal],
+  told: [Change],
+) {
+  for card in before {
+    if event is :enter and card.class.id == class_id { @fill(class_id, card.stems) }
+    is_told = told.any(change => change.class.id == card.class.id)
+    if event is :cut | :regrade | :mark | :rank_last and card.stems.is_empty() and not is_told {
+      now = after.first_where(it => it.class == card.class) else panic("it's still open")
+      @put_in(card.class.id, now.stems)
+    }
+  }
+}
+
 // She picks her newest stems that would do, if there are any, and `may_take` them from her other
 // vases. Returns the vase that she chose.
 fn choose_for(ann: Grower, class_id: Str, may_take: Bool) -> List<Stem>? {
@@ -515,17 +535,7 @@ test "whichever moves she has made, the latest notice leaves her with the vases 
       if not try_event(event, id, rng.below(6), ann, office) { continue }
       was_secretary = is_secretary
       (cards, told) = (cards_for(ann), changes_for(ann))
-
-      // She only goes by a card to enter its vase, or when her own change has made a new one
-      // appear.
-      for card in shown {
-        if event is :enter and card.class.id == id { trestle.fill(id, card.stems) }
-        is_told = (told_before + told).any(change => change.class.id == card.class.id)
-        if event is :cut | :regrade | :mark | :rank_last and card.stems.is_empty() and not is_told {
-          now = cards.first_where(it => it.class == card.class) else panic("it's still open")
-          trestle.put_in(card.class.id, now.stems)
-        }
-      }
+      trestle.go_by_cards(event, id, shown, cards, told_before + told)
 
       var finished = copy trestle
       finished.make_moves(told, 100, 0)
@@ -549,12 +559,75 @@ test "whichever moves she has made, the latest notice leaves her with the vases 
   })
 }
 
+// ## A secretary who makes one change after another
+
+test "whatever the secretary changes, the notice has every move or tells her to check"
+    with scenarios, test_tabs {
+  set_time_limit(5m)
+  seed = each(0..60)
+  play(() => {
+    var rng = random.new(seed), trestle = Trestle {}
+    office = Office()
+    (ann, published) = ann_with_five_classes(office)
+    var ids = published
+    trestle.follow(ann)
+
+    for _ in 0..35 {
+      (event, id) = (busy_events[rng.below(busy_events.size)], ids[rng.below(ids.size)])
+      (shown, told_before) = (cards_for(ann), changes_for(ann))
+      if event is :close and ids.size > 3 and rng.below(6) == 0 {
+        if not try_removing(id, office) { continue }
+        ids.retain(other => other != id)
+      } else if not try_event(event, id, rng.below(6), ann, office) {
+        continue
+      }
+
+      (cards, told) = (cards_for(ann), changes_for(ann))
+      is_warned = notice_for(ann).has(warning)
+      if event is :enter or not is_warned {
+        trestle.go_by_cards(event, id, shown, cards, told_before + told)
+      }
+
+      var finished = copy trestle
+      finished.make_moves(told, 100, 0)
+      if is_warned {
+        for card in cards { finished.fill(card.class.id, card.stems) }
+      }
+
+      for card in cards {
+        expect finished.holding(card.class.id) == card.stems.map(stem => stem.number)
+      }
+
+      match rng.below(4) {
+        0 => trestle.make_moves(told, 50, rng.below(1000))
+        1 => trestle = finished
+        2 if not cards.is_empty() => {
+          confirm_notice(ann)
+          trestle = finished
+        }
+        else => {}
+      }
+    }
+  })
+}
+
+const busy_events: List<Event> = events + [:close, :reopen, :reopen, :resize]
+
+fn try_removing(class_id: Str, office: Office) -> Bool {
+  office.secretary.send(Server.classes.remove(Seen.of(office.class(class_id)))) catch e {
+    expect e.message.contains("has entries")
+    return false
+  }
+
+  true
+}
+
 // ## Against a plain list of each vase's forms
 
 // `step` says which of her changes gave the vase these stems.
 data Form { numbers: List<Int>, step: Int }
 
-fn form_of(card: vases.Proposal, step: Int) -> Form {
+fn form_of(card: Proposal, step: Int) -> Form {
   Form { numbers: card.stems.map(stem => stem.number), step }
 }
 
