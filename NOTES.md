@@ -13,7 +13,7 @@ None.
 7. Only a secretary sets up shows and classes, and a class's requirement can't change while it has entries.
 8. The stems that a short vase's card asks for are enough to fill its class, along with every higher class that now has a vase, whether or not she has confirmed her replans. README.md gives the limit.
 9. On an ordinary bench, one stem fewer wouldn't do. README.md gives the limit.
-10. If she does as the latest replan notice says, her vases are those on her cards, whichever earlier unconfirmed moves she had made. README.md gives the limit.
+10. If she does as the latest replan notice says, her vases are those on her cards, whichever earlier unconfirmed moves she had made. Whatever the secretary changes, the notice either has every move that this calls for, or tells her to check every vase. README.md gives the limit.
 11. Adding stems never makes her plan worse in her order.
 12. A published class never becomes a draft.
 13. Changing a stem's quality never costs her a class, and never changes a vase that she has chosen or entered. The one exception is beyond README.md's exact limit: a trade that rule 14 calls for is made even if rule 3 then fills a dearer class with a lower vase's stems.
@@ -39,7 +39,9 @@ None.
 - When a class closes before she has entered, its stems are free for her other classes. If it's reopened, the plan starts from those that she has left in its vase, and the notice allows for her having moved any that were proposed elsewhere meanwhile.
 - A replan stays close to the vases that she was first shown, or last chose or confirmed. A vase that's still good only changes if that lets her fill a class that she otherwise couldn't, or makes it finer, or another vase needs its stems.
 - The replan notice counts every form that a vase has had since she last confirmed it, chose its stems or withdrew it, or since it appeared. Going without is a form with no stems. "Take out" names each stem that was in any of them and is neither proposed there now nor entered, and "put in" names each proposed stem that was missing from any. Confirming clears the notice, and entering a vase clears its line.
-- Confirming is refused if the notice's classes or moves have changed since she saw it. Stems are compared by their numbers, so a new name, stage or quality that changes no move doesn't make it stale.
+- A change is counted each time a class that she has ranked and not entered is closed, reopened, removed or given a new requirement, so closing two at once is two. After two, with no change or confirmation of hers between them, the notice adds "The classes changed more than once, so check every vase against its card." That shows whenever she has a card, even a short one, and even if the notice has no moves. It stays until she confirms.
+- The Vases link has a badge while there's a notice, with the number of its lines, or "!" if it has no moves.
+- Confirming is refused if the notice's classes or moves have changed since she saw it, or what it tells her to check. Stems are compared by their numbers, so a new name, stage or quality that changes no move doesn't make it stale.
 - The notice adds "You may have made some of these moves already." when its lines come from more than one replan, even if each vase changed only once.
 - A vase that her own change to her stems or ranking makes possible just appears, if none of those forms had any stems. One that comes about in any other way, as when a class closes, is in the replan notice, with the stems to put in.
 - A short vase's card never asks for a quality, and allows for rearranging the higher vases that aren't her choice. It ignores entered and discarded stems, lower classes, and higher ones that go without.

@@ -30,6 +30,13 @@ pub data Bench {
 
   // The ids of the classes whose vases on record are her own choice.
   chosen: List<Text> = [],
+
+  // How often in all the classes that she has ranked and not entered had changed, as of her last
+  // change or confirmation.
+  class_changes: Int = 0,
+
+  // Whether, as of then, she still had to check every vase.
+  must_check_all: Bool = false,
 } where every i, stem in stems { stem.number == i + 1 }
 
 pub spec fn are_apart(one: [Stem], other: [Stem]) -> Bool {

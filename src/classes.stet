@@ -80,8 +80,15 @@ export mutation update(
     fail calls.invalid("Class {saved.number} has entries, so what it calls for can't change.")
   }
 
+  if requirement != saved.requirement { count_change(edit db, class_id, saved) }
   db.classes.put(class_id, Class { ..saved, number, title, requirement })
   details
+}
+
+// A secretary can't note a plan on a grower's bench, so the notice goes by this count. Nobody can
+// have ranked a draft.
+fn count_change(edit db: State, class_id: Str, saved: Class) {
+  if saved.status is not :draft { db.class_changes.put(class_id, db.changes_to(class_id) + 1) }
 }
 
 fn check_number_is_free(db: State, show_id: Str, number: Int) {
@@ -98,6 +105,7 @@ export mutation remove(staff: Staff, edit db: State, seen: Seen<ShownClass>) {
     fail calls.invalid("Class {saved.number} has entries, so it can't be removed.")
   }
 
+  count_change(edit db, id, saved)
   db.classes.remove(id)
 }
 
@@ -120,6 +128,7 @@ export mutation set_status(
       fail calls.invalid("Class {saved.number} hasn't been published, so it can't be closed.")
     }
 
+    if status != saved.status { count_change(edit db, id, saved) }
     db.classes.put(id, Class { ..saved, status, revision: saved.revision + 1 })
   }
 }

@@ -81,14 +81,14 @@ pub fn same_ranking(one: State, other: State, user: User, show_id: Text) -> Proo
   proof_only(identical(in_one, in_other))
 }
 
-pub fn same_changes(one: State, other: State, user: User, show_id: Text) -> ProofOnly<Bool>
+pub fn same_notice(one: State, other: State, user: User, show_id: Text) -> ProofOnly<Bool>
     fails nothing {
   proved require differ_only_in_others(one, other, user.id)
   claim result
 
   _ = same_own_entries(one, other, user, show_id)
-  in_one = outcome(() => replanning.changes(user, one, show_id))
-  in_other = outcome(() => replanning.changes(user, other, show_id))
+  in_one = outcome(() => replanning.notice(user, one, show_id))
+  in_other = outcome(() => replanning.notice(user, other, show_id))
   proof_only(identical(in_one, in_other))
 }
 

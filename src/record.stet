@@ -12,6 +12,8 @@ pub spec fn differ_only_in_record(one: Bench, other: Bench) -> Bool {
     histories: one.histories,
     shown: one.shown,
     chosen: one.chosen,
+    class_changes: one.class_changes,
+    must_check_all: one.must_check_all,
   })
 }
 

@@ -9,6 +9,9 @@ import ./plan { PlannedVase }
 import ./state { State }
 import ./vases { EnteredVase }
 
+// If she `must_check_all` her vases against their cards, these changes may not be all there are.
+pub data Notice { changes: List<Change>, must_check_all: Bool }
+
 // The moves that make a vase the proposed one, from any form that it may be in. If nothing
 // `is_left`, it goes without. It `may_be_begun` if it dates from before the notice's last replan.
 pub data Change {
@@ -19,8 +22,10 @@ pub data Change {
   may_be_begun: Bool = false,
 }
 
-// A change as it's sent back to be confirmed. After many replans each line can name every stem, and
+// A notice as it's sent back to be confirmed. After many replans each line can name every stem, and
 // with only their numbers that comes to under 300 KB.
+pub data BriefNotice { changes: List<BriefChange>, must_check_all: Bool }
+
 pub data BriefChange {
   class: ShownClass,
   take_out: List<Int>,
@@ -29,37 +34,48 @@ pub data BriefChange {
   may_be_begun: Bool,
 }
 
-fn in_brief(change: Change) -> BriefChange {
-  Change { class, take_out, put_in, is_left, may_be_begun } = change
-  BriefChange {
-    class,
-    take_out: numbers_of(take_out),
-    put_in: numbers_of(put_in),
-    is_left,
-    may_be_begun,
-  }
+fn in_brief(full: Notice) -> BriefNotice {
+  changes = full.changes.map(change => {
+    Change { class, take_out, put_in, is_left, may_be_begun } = change
+    BriefChange {
+      class,
+      take_out: numbers_of(take_out),
+      put_in: numbers_of(put_in),
+      is_left,
+      may_be_begun,
+    }
+  })
+
+  BriefNotice { changes, must_check_all: full.must_check_all }
 }
 
-export query changes(user: User, db: State, show_id: Text) -> List<Change> {
+export query notice(user: User, db: State, show_id: Text) -> Notice {
   // She's never told to move a stem that she has entered.
   claim if succeeds {
-    every change in result {
+    every change in result.changes {
       db.has_entered_none_of(change.take_out, show_id, user.id)
         and db.has_entered_none_of(change.put_in, show_id, user.id)
     }
   }
 
   own = access.bench(db, user, show_id)
-  changes_in(own, vases.proposals(db, user, show_id, own), vases.entered(db, user, show_id))
+  notice_of(db, user, show_id, own, vases.proposals(db, user, show_id, own))
 }
 
 // She has moved the stems, so later replans start from here.
-export mutation confirm(user: User, edit db: State, show_id: Text, seen: Seen<List<BriefChange>>) {
+export mutation confirm(user: User, edit db: State, show_id: Text, seen: Seen<BriefNotice>) {
   own = access.bench(db, user, show_id)
   planned = vases.proposals(db, user, show_id, own)
-  current = changes_in(own, planned, vases.entered(db, user, show_id))
-  seen.check_unchanged(current.map(in_brief), "There's been another replan. Look it over first.")
-  vases.save_arranged(edit db, user, show_id, planned, in_place: planned)
+  current = notice_of(db, user, show_id, own, planned)
+  seen.check_unchanged(in_brief(current), "There's been another replan. Look it over first.")
+  vases.save_arranged(edit db, user, show_id, planned, in_place: planned, is_warned: false)
+}
+
+fn notice_of(db: State, user: User, show_id: Str, own: Bench, planned: [PlannedVase]) -> Notice {
+  Notice {
+    changes: changes_in(own, planned, vases.entered(db, user, show_id)),
+    must_check_all: not planned.is_empty() and vases.must_check_all(db, user, show_id),
+  }
 }
 
 fn changes_in(own: Bench, planned: [PlannedVase], done: [EnteredVase]) -> List<Change> {

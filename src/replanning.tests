@@ -2,22 +2,24 @@ import calls { Edit }
 import random
 import test_tabs { css }
 import server/scenarios { becomes_true, kill, start }
-import ../share/requirement { Mix }
+import ../share/requirement { Mix, Requirement }
 import ../share/stem { Quality }
 import ./choosing { keep_vase, let_app_choose }
-import ./classes { ClassDetails, Office, office_of }
+import ./classes { ClassDetails, Office, Status, office_of }
 import ./entries { enter_vase }
 import ./filling
 import ./fineness { ann_having }
-import ./main { play }
+import ./main { each_order, play, race }
 import ./planner
 import ./ranking { rank }
 import ./stems { Grower }
 import ./vases { Proposal, ann_with, ann_with_two_vases, cards_for, proposed }
 
-fn changes_for(grower: Grower) -> List<Change> {
-  grower.client.send(Server.replanning.changes(grower.show_id))
+fn sent_to(grower: Grower) -> Notice {
+  grower.client.send(Server.replanning.notice(grower.show_id))
 }
+
+fn changes_for(grower: Grower) -> List<Change> { sent_to(grower).changes }
 
 // Each changed vase's class number, and the numbers of the stems to take out and to put in.
 pub fn moves_for(grower: Grower) -> List<(Int, List<Int>, List<Int>)> {
@@ -30,13 +32,12 @@ pub fn moves_for(grower: Grower) -> List<(Int, List<Int>, List<Int>)> {
   )
 }
 
-fn confirming(grower: Grower, notice: [Change]) -> calls.ExportCall<()> {
-  Server.replanning.confirm(grower.show_id, Seen.of(notice.map(in_brief)))
+// The call that confirms the notice as it is now.
+fn confirming(grower: Grower) -> calls.ExportCall<()> {
+  Server.replanning.confirm(grower.show_id, Seen.of(in_brief(sent_to(grower))))
 }
 
-pub fn confirm_notice(grower: Grower) {
-  grower.client.send(confirming(grower, changes_for(grower)))
-}
+pub fn confirm_notice(grower: Grower) { grower.client.send(confirming(grower)) }
 
 test "she's told every stem to move, until she says that she has" with scenarios, test_tabs {
   play(() => {
@@ -146,7 +147,7 @@ test "she can't confirm a replan that she hasn't seen, and entering a vase settl
     (ann, pair, _) = ann_with_two_vases(Office())
     ann.cut(2, "Peace")
     ann.discard(1)
-    stale = confirming(ann, changes_for(ann))
+    stale = confirming(ann)
     ann.discard(2)
     expect ann.client.send(stale) fails e and e.message.contains("another replan")
     enter_vase(ann, pair)
@@ -321,11 +322,67 @@ test "a class that closes and reopens leaves a notice with no moves, if she has 
     office.close_and_reopen(ids[0])
     expect proposed(ann) == [(1, [1]), (2, [2])] and notice_for(ann) == [warning]
     tab = ann.open("")
+    expect tab.texts(css("nav .badge")) == ["!"]
     tab.click("I've moved them")
-    expect tab.count(css(".replanned")) == 0
+    expect tab.count(css(".replanned, nav .badge")) == 0
 
     for id in ids { office.set_status(id, :closed) }
     expect ann.open("").count(css(".vase, .replanned, nav .badge")) == 0
+  })
+}
+
+test "she can't confirm if the warning has appeared since she saw the notice" with scenarios {
+  play(() => {
+    (ann, ids) = ann_having("PPP", three_singles[..2])
+    ann.regrade(1, :blown)
+    (stale, moves) = (confirming(ann), moves_for(ann))
+    office_of(ann).close_and_reopen(ids[1])
+    expect moves_for(ann) == moves
+    expect ann.client.send(stale) fails e and e.message.contains("another replan")
+    expect sent_to(ann).must_check_all
+  })
+}
+
+test "when confirming races a second closing, she's warned just if it's refused" with scenarios {
+  order = each_order(2)
+  play(() => {
+    (ann, ids) = ann_having("P+PP-", three_singles)
+    office = office_of(ann)
+    office.set_status(ids[0], :closed)
+    closing = Server.classes.set_status(Seen.of([office.class(ids[2])].list()), :closed)
+    racing = [(ann.client, confirming(ann)), (office.secretary, closing)]
+    replies = simulate(only: [], () => race(order, i => racing[i].0.post_call(racing[i].1)))
+    expect replies[1].status() == 200
+    expect sent_to(ann).must_check_all == (replies[0].status() != 200)
+  })
+}
+
+test "two classes that close together are two changes, and so is one that closes and is removed"
+    with scenarios {
+  is_removed = each(false, true)
+  play(() => {
+    (ann, ids) = ann_having("PPP", three_singles)
+    office = office_of(ann)
+    closing = ids[..if is_removed { 1 } else { 2 }].map(id => office.class(id))
+    office.secretary.send(Server.classes.set_status(Seen.of(closing), :closed))
+    if is_removed { expect try_removing(ids[0], office) }
+    expect sent_to(ann).must_check_all
+  })
+}
+
+test "a class's changes count if she hadn't entered it at the time" with scenarios {
+  play(() => {
+    (ann, ids) = ann_having("PP", three_singles[..2])
+    office = office_of(ann)
+    office.close_and_reopen(ids[0])
+    enter_vase(ann, ids[0])
+    expect sent_to(ann).must_check_all
+
+    confirm_notice(ann)
+    office.close_and_reopen(ids[0])
+    expect not sent_to(ann).must_check_all
+    expect try_event(:withdraw, ids[0], 0, ann, office)
+    expect not sent_to(ann).must_check_all
   })
 }
 
@@ -362,7 +419,7 @@ fn Trestle.follow(edit self, grower: Grower) {
   told = changes_for(grower)
   for change in told { @take_out(change.class.id, change.take_out) }
   for change in told { @put_in(change.class.id, change.put_in) }
-  if not told.is_empty() { grower.client.send(confirming(grower, told)) }
+  if not told.is_empty() { confirm_notice(grower) }
 
   cards = cards_for(grower)
   for card in cards {
@@ -562,7 +619,7 @@ test "whichever moves she has made, the latest notice leaves her with the vases 
 // ## A secretary who makes one change after another
 
 test "whatever the secretary changes, the notice has every move or tells her to check"
-    with scenarios, test_tabs {
+    with scenarios {
   set_time_limit(5m)
   seed = each(0..60)
   play(() => {
@@ -575,15 +632,9 @@ test "whatever the secretary changes, the notice has every move or tells her to 
     for _ in 0..35 {
       (event, id) = (busy_events[rng.below(busy_events.size)], ids[rng.below(ids.size)])
       (shown, told_before) = (cards_for(ann), changes_for(ann))
-      if event is :close and ids.size > 3 and rng.below(6) == 0 {
-        if not try_removing(id, office) { continue }
-        ids.retain(other => other != id)
-      } else if not try_event(event, id, rng.below(6), ann, office) {
-        continue
-      }
-
+      if not try_busy_event(event, id, edit ids, rng.below(36), ann, office) { continue }
       (cards, told) = (cards_for(ann), changes_for(ann))
-      is_warned = notice_for(ann).has(warning)
+      is_warned = sent_to(ann).must_check_all
       if event is :enter or not is_warned {
         trestle.go_by_cards(event, id, shown, cards, told_before + told)
       }
@@ -613,6 +664,24 @@ test "whatever the secretary changes, the notice has every move or tells her to 
 
 const busy_events: List<Event> = events + [:close, :reopen, :reopen, :resize]
 
+// As `try_event`, but now and then a class is removed in place of being closed. `pick` is under 36.
+fn try_busy_event(
+  event: Event,
+  class_id: Str,
+  edit ids: List<Text>,
+  pick: Int,
+  ann: Grower,
+  office: Office,
+) -> Bool {
+  if event is not :close or pick >= 6 or ids.size <= 3 {
+    return try_event(event, class_id, pick % 6, ann, office)
+  }
+
+  is_removed = try_removing(class_id, office)
+  if is_removed { ids.retain(id => id != class_id) }
+  is_removed
+}
+
 fn try_removing(class_id: Str, office: Office) -> Bool {
   office.secretary.send(Server.classes.remove(Seen.of(office.class(class_id)))) catch e {
     expect e.message.contains("has entries")
@@ -620,6 +689,41 @@ fn try_removing(class_id: Str, office: Office) -> Bool {
   }
 
   true
+}
+
+// The status and the requirement of each class that she hasn't entered. She has ranked them all.
+fn unentered_classes(ann: Grower) -> List<(Text, Status, Requirement)> {
+  morning = ann.client.send(Server.vases.morning(ann.show_id))
+  waiting = morning.proposals.map(card => card.class) + morning.missed
+  waiting.map(class => (class.id, class.status, class.details.requirement))
+}
+
+test "she's warned just from the second change in a row until she confirms, if she has a card"
+    with scenarios {
+  set_time_limit(5m)
+  seed = each(0..30)
+  play(() => {
+    var rng = random.new(seed), in_a_row = 0, is_due = false
+    office = Office()
+    (ann, published) = ann_with_five_classes(office)
+    var ids = published
+
+    for _ in 0..35 {
+      (event, id) = (busy_events[rng.below(busy_events.size)], ids[rng.below(ids.size)])
+      before = unentered_classes(ann)
+      if not try_busy_event(event, id, edit ids, rng.below(36), ann, office) { continue }
+      after = unentered_classes(ann)
+      is_secretary = event is :close | :reopen | :resize
+      in_a_row = if is_secretary { in_a_row + before.count(it => not after.has(it)) } else { 0 }
+      is_due = is_due or in_a_row >= 2
+      expect sent_to(ann).must_check_all == (is_due and not cards_for(ann).is_empty())
+
+      if rng.below(4) == 0 {
+        confirm_notice(ann)
+        (in_a_row, is_due) = (0, false)
+      }
+    }
+  })
 }
 
 // ## Against a plain list of each vase's forms

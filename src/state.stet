@@ -64,6 +64,10 @@ pub type State {
   pub shows: store.Table<Text, Show> = store.Table(),                                   // by id
   pub classes: store.Table<Text, Class, store.InMemory, ClassIndexes> = store.Table(),  // by id
 
+  // By class id, how often it has been closed, reopened, removed or given a new requirement. The
+  // row outlasts its class, since a grower's notice may still depend on it.
+  pub class_changes: store.Table<Text, Int> = store.Table(),
+
   // By show id and grower id.
   pub benches: store.Table<(Text, Text), Private<Bench>> = store.Table(),
   pub entries: store.Table<EntryKey, Private<Entry>, store.InMemory, EntryIndexes> = store.Table(),
@@ -92,7 +96,7 @@ pub State is saved_state.Stored {
   // This runs after every change, whichever mutation, job or sign-up made it. If a rule is broken,
   // nothing is saved. state.tests breaks each one on purpose.
   fn rules(before: State, after: State, edit tx: saved_state.Tx) {
-    State { names, shows, classes, benches, entries } = after
+    State { names, shows, classes, class_changes, benches, entries } = after
     is_secretary = tx.role >= Role.secretary.rank()
 
     only_own_name = names.all_changes(before.names, (member_id, _, _) => member_id == tx.user_id)
@@ -100,6 +104,7 @@ pub State is saved_state.Stored {
 
     is_same_schedule = shows.all_changes(before.shows, (_, _, _) => false)
       and classes.all_changes(before.classes, (_, _, _) => false)
+      and class_changes.all_changes(before.class_changes, (_, _, _) => false)
     kept_schedule =
       tx.keeps_rule("only a secretary sets up shows and classes", is_secretary or is_same_schedule)
     proved require kept_schedule
@@ -110,6 +115,19 @@ pub State is saved_state.Stored {
 
     kept_published = tx.keeps_rule("a published class never becomes a draft", stay_published)
     proved require kept_published
+
+    are_counted = classes.all_changes(before.classes, (id, was, now) => {
+      was is none
+        or was?.status == :draft
+        or (now?.status == was?.status and now?.requirement == was?.requirement)
+        or after.changes_to(id) > before.changes_to(id)
+    })
+      and class_changes.all_changes(before.class_changes, (id, _, _) => {
+        after.changes_to(id) >= before.changes_to(id)
+      })
+
+    kept_count = tx.keeps_rule("a change that could replan a vase is counted for good", are_counted)
+    proved require kept_count
 
     only_own_bench = benches.all_changes(before.benches, ((_, grower_id), _, bench) => {
       grower_id == tx.user_id and (bench is none or bench?.owner == tx.user_id)
@@ -192,6 +210,8 @@ pub State is saved_state.Stored {
 pub fn State.has_entries(self, class_id: Str) -> Bool {
   @entries.count_by(it => it.class, class_id) > 0
 }
+
+pub fn State.changes_to(self, class_id: Str) -> Int { @class_changes.get(class_id) else 0 }
 
 // Only this module's rules and specs can call this, and all that a rule gives out is a yes or a no.
 fn inside<T>(stored: Private<T>) -> read T {

@@ -10,6 +10,12 @@ fn pair_class(number: Int, status: Status) -> Class {
   Class { show_id: "summer", number, title: "A pair", requirement, status }
 }
 
+// Changes or removes a class, and counts that.
+fn put_class(edit db: State, id: Str, changed: Class?) {
+  db.class_changes.put(id, db.changes_to(id) + 1)
+  if changed is some(class) { db.classes.put(id, class) } else { db.classes.remove(id) }
+}
+
 fn peace(number: Int) -> Stem {
   Stem { number, variety: "Peace", color: :yellow, stage: :perfect }
 }
@@ -55,22 +61,37 @@ test "only a secretary can set someone else's name" {
 
 test "only a secretary sets up shows and classes" {
   expect broken_rule("sue", db => db.shows.put("autumn", summer_show())) is none
-  expect broken_rule("sue", db => db.classes.put("open", pair_class(1, :closed))) is none
+  expect broken_rule("sue", db => put_class(edit db, "open", pair_class(1, :closed))) is none
   rule = "only a secretary sets up shows and classes"
   expect broken_rule("ann", db => db.classes.put("open", pair_class(1, :closed))) == rule
   expect broken_rule("ann", db => db.shows.put("autumn", summer_show())) == rule
   expect broken_rule("ann", db => db.shows.remove("summer")) == rule
+  expect broken_rule("ann", db => db.class_changes.put("open", 1)) == rule
 }
 
 test "a published class never becomes a draft" {
   (id, status) = (each("open", "entered", "closed", "draft"), each(Status.draft, :open, :closed))
   saved = sample_state().classes.get(id) else panic("it's in the sample")
-  broken = broken_rule("sue", db => db.classes.put(id, Class { ..saved, status }))
+  broken = broken_rule("sue", db => put_class(edit db, id, Class { ..saved, status }))
   if status is :draft and id != "draft" {
     expect broken == "a published class never becomes a draft"
   } else {
     expect broken is none
   }
+}
+
+test "a change that could replan a vase is counted for good" {
+  (rule, open) = ("a change that could replan a vase is counted for good", pair_class(1, :open))
+  trio = Class { ..open, requirement: Requirement { ..open.requirement, stems: 3 } }
+  expect broken_rule("sue", db => db.classes.put("open", each(trio, pair_class(1, :closed))))
+    == rule
+  expect broken_rule("sue", db => db.classes.put("closed", pair_class(3, :open))) == rule
+  expect broken_rule("sue", db => db.classes.remove("open")) == rule
+  expect broken_rule("sue", db => db.classes.put("open", Class { ..open, title: "Two" })) is none
+
+  var counted = sample_state()
+  put_class(edit counted, "open", none)
+  expect broken_rule("sue", counted, db => db.class_changes.remove("open")) == rule
 }
 
 test "only its grower can change a bench" {
@@ -116,9 +137,9 @@ test "a class with entries keeps its requirement" {
     requirement: Requirement { stems: 2, stage: :bud, mix: :matching },
   }
 
-  expect broken_rule("sue", db => db.classes.put("entered", buds)) == rule
-  expect broken_rule("sue", db => db.classes.remove("entered")) == rule
-  expect broken_rule("sue", db => db.classes.remove("open")) is none
+  expect broken_rule("sue", db => put_class(edit db, "entered", buds)) == rule
+  expect broken_rule("sue", db => put_class(edit db, "entered", none)) == rule
+  expect broken_rule("sue", db => put_class(edit db, "open", none)) is none
 }
 
 test "an entered stem is on its grower's bench, as it was entered" {

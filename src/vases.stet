@@ -200,6 +200,17 @@ pub fn proposals_beside(db: State, own: Bench, done: [EnteredVase]) -> List<Plan
   plan.proposals(own, taken, still_open(db, own, done))
 }
 
+// A plan is only noted when she changes or confirms something. So if her classes change twice
+// meanwhile, she may have made moves that her record lacks. That lasts until she confirms.
+pub fn must_check_all(db: State, user: User, show_id: Str) -> Bool {
+  own = access.bench(db, user, show_id)
+  own.must_check_all or class_changes(db, own, entered(db, user, show_id)) - own.class_changes >= 2
+}
+
+fn class_changes(db: State, own: Bench, done: [EnteredVase]) -> Int {
+  own.ranking.filter(id => not has_entry(done, id)).sum(id => db.changes_to(id))
+}
+
 // Saves a change to her stems or ranking, along with the plans from before and after it.
 pub fn save_bench(edit db: State, user: User, show_id: Str, take changed: Bench) {
   claim identical(db, State { ..old db, benches: db.benches })
@@ -232,18 +243,22 @@ pub fn save_bench(edit db: State, user: User, show_id: Str, take changed: Bench)
   closed = missed(db, changed, done)
   record.keep_only(edit changed, planned.map(vase => vase.class.id) + closed.map(class => class.id))
   record.note_plan_after(edit changed, planned, stems_in(done), closed)
+  changed.must_check_all = must_check_all(db, user, show_id)
+  changed.class_changes = class_changes(db, changed, done)
   access.put_bench(edit db, user, show_id, changed)
 }
 
 // Saves that she has some vases `in_place`, having confirmed, chosen, entered or withdrawn them.
 // `shown` is the plan from before she did so, and any entry has been added or removed already.
-// Both lists say which of their vases are her choice from now on.
+// Both lists say which of their vases are her choice from now on. `is_warned` says whether she still
+// has to check every vase, which has to be asked before any entry is added or removed.
 pub fn save_arranged(
   edit db: State,
   user: User,
   show_id: Str,
   shown: [PlannedVase],
   in_place: [PlannedVase],
+  is_warned: Bool,
 ) {
   claim identical(db, State { ..old db, benches: db.benches })
   claim if succeeds {
@@ -267,6 +282,8 @@ pub fn save_arranged(
   }
 
   record.note_plan_after(edit own, planned, stems_in(done), missed(db, own, done))
+  own.must_check_all = is_warned
+  own.class_changes = class_changes(db, own, done)
   access.put_bench(edit db, user, show_id, own)
 }
 

@@ -132,15 +132,15 @@ def check_long_notice():
         assert time.monotonic() - started < MAX_SECONDS
     check_plan(show_id)
 
-    notice = call("replanning/changes", show_id=show_id)
-    print(f"{sum(len(line['take_out']) for line in notice)} stems to take out")
+    notice = call("replanning/notice", show_id=show_id)
+    print(f"{sum(len(line['take_out']) for line in notice['changes'])} stems to take out")
 
     # The longest that a notice could be has every stem on every line. It's read, and found stale.
-    longest = in_brief(notice[0]) | {"take_out": [500] * 500, "put_in": [500] * 24}
+    longest = in_brief(notice["changes"][0]) | {"take_out": [500] * 500, "put_in": [500] * 24}
     longest["class"]["details"]["title"] = "x" + "\1" * 79
-    assert "another replan" in refusal_of(show_id, [longest] * 100).read().decode()
+    assert "another replan" in refusal_of(show_id, notice | {"changes": [longest] * 100}).read().decode()
     check_body_limit("replanning/confirm")
-    check_body_limit("replanning/changes")
+    check_body_limit("replanning/notice")
     confirm_notice(show_id)
 
 
@@ -167,9 +167,10 @@ def in_brief(line):
 
 
 def confirm_notice(show_id):
-    notice = call("replanning/changes", show_id=show_id)
-    call("replanning/confirm", show_id=show_id, seen=[in_brief(line) for line in notice])
-    assert call("replanning/changes", show_id=show_id) == []
+    notice = call("replanning/notice", show_id=show_id)
+    seen = notice | {"changes": [in_brief(line) for line in notice["changes"]]}
+    call("replanning/confirm", show_id=show_id, seen=seen)
+    assert not any(call("replanning/notice", show_id=show_id).values())
 
 
 @contextlib.contextmanager

@@ -3,23 +3,30 @@ import calls
 import icons { Icon }
 import locale
 import ../../share/stem { Stem }
-import ../../src/replanning { BriefChange, Change }
+import ../../src/replanning { BriefChange, BriefNotice, Change, Notice }
 import ./quality_mark { in_words }
 
-pub view ReplanNotice(show_id: Text, changes: List<Change>) {
-  live decision = calls.deciding_on(changes.map(in_brief))
+pub fn is_empty(notice: Notice) -> Bool { notice.changes.is_empty() and not notice.must_check_all }
+
+pub view ReplanNotice(show_id: Text, notice: Notice) {
+  live decision = calls.deciding_on(in_brief(notice))
 
   <div class="alert warning replanned" role="status">
     <Icon name={icons.shuffle}/>
     <div class="stack" style.--gap=".5rem">
       <strong>"Your vases have been replanned"</strong>
-      <ul>
-        for change in changes key change.class.id {
-          <li><b>"Class {change.class.details.number}: "</b>"{instruction(change)}."</li>
-        }
-      </ul>
-      if changes.any(change => change.may_be_begun) {
+      if not notice.changes.is_empty() {
+        <ul>
+          for change in notice.changes key change.class.id {
+            <li><b>"Class {change.class.details.number}: "</b>"{instruction(change)}."</li>
+          }
+        </ul>
+      }
+      if notice.changes.any(change => change.may_be_begun) {
         <p>"You may have made some of these moves already."</p>
+      }
+      if notice.must_check_all {
+        <p>"The classes changed more than once, so check every vase against its card."</p>
       }
       <div>
         <button on.click={await Server.replanning.confirm(show_id, @decision.seen)}>
@@ -30,14 +37,16 @@ pub view ReplanNotice(show_id: Text, changes: List<Change>) {
   </div>
 }
 
-fn in_brief(change: Change) -> BriefChange {
-  BriefChange {
+fn in_brief(notice: Notice) -> BriefNotice {
+  changes = notice.changes.map(change => BriefChange {
     class: change.class,
     take_out: change.take_out.map(stem => stem.number),
     put_in: change.put_in.map(stem => stem.number),
     is_left: change.is_left,
     may_be_begun: change.may_be_begun,
-  }
+  })
+
+  BriefNotice { changes, must_check_all: notice.must_check_all }
 }
 
 fn instruction(change: Change) -> Text {

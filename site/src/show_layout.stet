@@ -5,20 +5,23 @@ import ../../src/account
 import ../../src/replanning
 import ../../src/shows
 import ./layout { Frame, Layout, NavLink }
+import ./replan_notice
 
 pub view ShowLayout(show_id: Text, children: view()) at "/shows/{show_id}" in Layout {
   live name = await Server.account.my_name()
   live is_secretary = await Server.account.is_secretary()
   live show = await Server.shows.one(show_id)
-  live changes = await Server.replanning.changes(show_id)
+  live notice = await Server.replanning.notice(show_id)
 
   <Frame user_name={@name}>
     view links() {
       <NavLink to="/shows/{show_id}">
         <Icon name={icons.amphora}/>
         "Vases"
-        if not @changes.is_empty() {
-          <span class="badge warning" title="Replanned">"{@changes.size}"</span>
+        if not replan_notice.is_empty(@notice) {
+          <span class="badge warning" title="Replanned">
+            if @notice.changes.is_empty() { "!" } else { "{@notice.changes.size}" }
+          </span>
         }
       </NavLink>
       <NavLink to="/shows/{show_id}/roses"><Icon name={icons.flower_2}/>"Roses"</NavLink>

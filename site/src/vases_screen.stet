@@ -10,7 +10,7 @@ import ./vase_drawing { VaseDrawing }
 
 view VasesScreen(show_id: Text) at "/shows/{show_id}" in ShowLayout {
   live morning = await Server.vases.morning(show_id)
-  live changes = await Server.replanning.changes(show_id)
+  live notice = await Server.replanning.notice(show_id)
   live free = @morning.proposals.flat_map(proposal => proposal.stems) + @morning.spare
   live spare = @morning.spare.filter(stem => stem.stage is not :blown)
   live blown = @morning.spare.filter(stem => stem.stage is :blown)
@@ -28,7 +28,7 @@ view VasesScreen(show_id: Text) at "/shows/{show_id}" in ShowLayout {
   } else {
     <Tally morning={@morning} spare_count={@spare.size}/>
   }
-  if not @changes.is_empty() { <ReplanNotice show_id={show_id} changes={@changes}/> }
+  if not replan_notice.is_empty(@notice) { <ReplanNotice show_id={show_id} notice={@notice}/> }
   <ul class="vases">
     for proposal in @morning.proposals key proposal.class.id {
       <ProposalCard proposal={proposal} morning={@morning} on.choose={@chosen_number = value}/>
