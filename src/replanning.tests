@@ -386,6 +386,38 @@ test "a class's changes count if she hadn't entered it at the time" with scenari
   })
 }
 
+test "a class that was closed when she checked every vase is to be checked once it reopens"
+    with scenarios, test_tabs {
+  button = each("I've moved them", "Enter class 1")
+  play(() => {
+    (ann, ids) = ann_having("P+PP-", three_singles)
+    office = office_of(ann)
+    office.set_status(ids[0], :closed)
+
+    // She moves stem 1 out of class 1's vase, and has no card to check that one against.
+    expect proposed(ann) == [(2, [1]), (3, [2])]
+    office.set_status(ids[1], :closed)
+    office.set_status(ids[2], :closed)
+    rank(ann, [office.publish(4, 1, :bud, :matching)])
+    expect notice_for(ann) == [warning]
+    for _ in 0..2 { confirm_notice(ann) }
+    expect ann.open("").count(css(".replanned")) == 0
+
+    stale = confirming(ann)
+    office.set_status(ids[0], :open)
+    expect ann.client.send(stale) fails e and e.message.contains("another replan")
+    ann.cut(1, "Peace", :full)
+    expect notice_for(ann)
+      == ["Class 1 was closed when you checked your vases, so check it against its card."]
+
+    tab = ann.open("")
+    tab.click(button)
+    expect tab.count(css(".replanned")) == 0
+    _ = try_event(:withdraw, ids[0], 0, ann, office)
+    expect notice_for(ann).is_empty()
+  })
+}
+
 // ## A grower who does just as she's told
 
 // By class id, the numbers of the stems that are really standing in each of her vases.
