@@ -2,6 +2,7 @@
 import unicode
 import ../share/stem { Color, Quality, Stage, Stem, Variety }
 import ./choices { Choices }
+import ./doubts { Doubts }
 import ./history { History }
 
 // These bound the planner's work. Each is several times what the keenest exhibitor needs.
@@ -35,8 +36,8 @@ pub data Bench {
   // change or confirmation.
   class_changes: Int = 0,
 
-  // Whether, as of then, she still had to check every vase.
-  must_check_all: Bool = false,
+  // What she still had to check, as of then.
+  doubts: Doubts = Doubts {},
 } where every i, stem in stems { stem.number == i + 1 }
 
 pub spec fn are_apart(one: [Stem], other: [Stem]) -> Bool {

@@ -27,8 +27,8 @@ export mutation set_stems(user: User, edit db: State, class_id: Text, numbers: L
   }
 
   in_place = PlannedVase { class: proposal.class, stems: chosen, is_her_choice: true }
-  is_warned = vases.must_check_all(db, user, class.show_id)
-  vases.save_arranged(edit db, user, class.show_id, planned, [in_place], is_warned)
+  doubts = vases.doubts_now(db, user, class.show_id)
+  vases.save_arranged(edit db, user, class.show_id, planned, [in_place], doubts)
 
   // A higher class may need these stems. Failing undoes the save.
   saved = access.bench(db, user, class.show_id)
@@ -78,8 +78,8 @@ fn mark(edit db: State, user: User, seen: Seen<Proposal>, is_her_choice: Bool) {
   }
 
   marked = planned.map(it => if it == vase { PlannedVase { ..it, is_her_choice } } else { it })
-  is_warned = vases.must_check_all(db, user, class.show_id)
-  vases.save_arranged(edit db, user, class.show_id, marked, in_place: [], is_warned: is_warned)
+  doubts = vases.doubts_now(db, user, class.show_id)
+  vases.save_arranged(edit db, user, class.show_id, marked, in_place: [], doubts: doubts)
 }
 
 fn vase_for(planned: [PlannedVase], class_id: Str, class: Class) -> PlannedVase {

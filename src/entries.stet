@@ -38,11 +38,11 @@ export mutation enter(user: User, edit db: State, now: Now, seen: Seen<Proposal>
     fail calls.invalid("You haven't the stems for class {class.number}.")
   }
 
-  is_warned = vases.must_check_all(db, user, class.show_id)
+  doubts = vases.doubts_now(db, user, class.show_id)
   add_entry(edit db, key, Entry { stems: proposal.stems, entered_at: now })
 
   // She has moved these stems here, even if she hasn't confirmed the replan that said to.
-  vases.save_arranged(edit db, user, class.show_id, proposals, [proposal], is_warned)
+  vases.save_arranged(edit db, user, class.show_id, proposals, [proposal], doubts)
 }
 
 fn add_entry(edit db: State, key: EntryKey, entry: Entry) {
@@ -76,12 +76,12 @@ export mutation withdraw(user: User, edit db: State, seen: Seen<EnteredVase>) {
   check_is_open(class, "your vase stays in it")
   seen.check_unchanged(current)
   proposals = vases.proposals(db, user, class.show_id, access.bench(db, user, class.show_id))
-  is_warned = vases.must_check_all(db, user, class.show_id)
+  doubts = vases.doubts_now(db, user, class.show_id)
   db.entries.remove((class.show_id, user.id, class_id))
 
   // Its stems are still in the vase, so the next plan starts from there.
   withdrawn = PlannedVase { class: current.class, stems: current.stems }
-  vases.save_arranged(edit db, user, class.show_id, proposals, [withdrawn], is_warned)
+  vases.save_arranged(edit db, user, class.show_id, proposals, [withdrawn], doubts)
 }
 
 fn check_is_open(class: Class, outcome: Str) {

@@ -13,7 +13,7 @@ pub spec fn differ_only_in_record(one: Bench, other: Bench) -> Bool {
     shown: one.shown,
     chosen: one.chosen,
     class_changes: one.class_changes,
-    must_check_all: one.must_check_all,
+    doubts: one.doubts,
   })
 }
 

@@ -5,12 +5,16 @@ import ../share/stem { Stem }
 import ./access
 import ./bench { Bench, are_apart, numbers_of }
 import ./classes { ShownClass }
+import ./doubts { Doubts }
 import ./plan { PlannedVase }
 import ./state { State }
 import ./vases { EnteredVase }
 
-// If she `must_check_all` her vases against their cards, these changes may not be all there are.
-pub data Notice { changes: List<Change>, must_check_all: Bool }
+pub data Notice { changes: List<Change>, check: Check }
+
+// Which vases she has to check against their cards, since the changes may not be all that those
+// need. A `reopened` class was closed when she checked them all, and is given by its number.
+pub type Check = nothing | every_vase | reopened(List<Int>)
 
 // The moves that make a vase the proposed one, from any form that it may be in. If nothing
 // `is_left`, it goes without. It `may_be_begun` if it dates from before the notice's last replan.
@@ -24,7 +28,7 @@ pub data Change {
 
 // A notice as it's sent back to be confirmed. After many replans each line can name every stem, and
 // with only their numbers that comes to under 300 KB.
-pub data BriefNotice { changes: List<BriefChange>, must_check_all: Bool }
+pub data BriefNotice { changes: List<BriefChange>, check: Check }
 
 pub data BriefChange {
   class: ShownClass,
@@ -46,7 +50,7 @@ fn in_brief(full: Notice) -> BriefNotice {
     }
   })
 
-  BriefNotice { changes, must_check_all: full.must_check_all }
+  BriefNotice { changes, check: full.check }
 }
 
 export query notice(user: User, db: State, show_id: Text) -> Notice {
@@ -68,14 +72,22 @@ export mutation confirm(user: User, edit db: State, show_id: Text, seen: Seen<Br
   planned = vases.proposals(db, user, show_id, own)
   current = notice_of(db, user, show_id, own, planned)
   seen.check_unchanged(in_brief(current), "There's been another replan. Look it over first.")
-  vases.save_arranged(edit db, user, show_id, planned, in_place: planned, is_warned: false)
+  doubts = vases.doubts_now(db, user, show_id).after_checking(planned.map(vase => vase.class.id))
+  vases.save_arranged(edit db, user, show_id, planned, in_place: planned, doubts: doubts)
 }
 
 fn notice_of(db: State, user: User, show_id: Str, own: Bench, planned: [PlannedVase]) -> Notice {
   Notice {
     changes: changes_in(own, planned, vases.entered(db, user, show_id)),
-    must_check_all: not planned.is_empty() and vases.must_check_all(db, user, show_id),
+    check: check_for(planned, vases.doubts_now(db, user, show_id)),
   }
+}
+
+fn check_for(planned: [PlannedVase], doubts: Doubts) -> Check {
+  if doubts.must_check_all and not planned.is_empty() { return :every_vase }
+  unchecked = planned.filter(vase => doubts.class_ids.has(vase.class.id))
+  if unchecked.is_empty() { return :nothing }
+  :reopened(unchecked.map(vase => Int(vase.class.details.number)))
 }
 
 fn changes_in(own: Bench, planned: [PlannedVase], done: [EnteredVase]) -> List<Change> {

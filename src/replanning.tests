@@ -270,6 +270,8 @@ test "a bench that was saved with no histories has its notice from the vases on 
 
 const warning = "The classes changed more than once, so check every vase against its card."
 
+fn is_warned(grower: Grower) -> Bool { sent_to(grower).check is :every_vase }
+
 const three_singles: List<(Int, Mix)> = [(1, :matching), (1, :matching), (1, :matching)]
 
 test "after two closings she's told to check every vase, until she confirms"
@@ -339,7 +341,7 @@ test "she can't confirm if the warning has appeared since she saw the notice" wi
     office_of(ann).close_and_reopen(ids[1])
     expect moves_for(ann) == moves
     expect ann.client.send(stale) fails e and e.message.contains("another replan")
-    expect sent_to(ann).must_check_all
+    expect is_warned(ann)
   })
 }
 
@@ -353,7 +355,7 @@ test "when confirming races a second closing, she's warned just if it's refused"
     racing = [(ann.client, confirming(ann)), (office.secretary, closing)]
     replies = simulate(only: [], () => race(order, i => racing[i].0.post_call(racing[i].1)))
     expect replies[1].status() == 200
-    expect sent_to(ann).must_check_all == (replies[0].status() != 200)
+    expect is_warned(ann) == (replies[0].status() != 200)
   })
 }
 
@@ -366,7 +368,7 @@ test "two classes that close together are two changes, and so is one that closes
     closing = ids[..if is_removed { 1 } else { 2 }].map(id => office.class(id))
     office.secretary.send(Server.classes.set_status(Seen.of(closing), :closed))
     if is_removed { expect try_removing(ids[0], office) }
-    expect sent_to(ann).must_check_all
+    expect is_warned(ann)
   })
 }
 
@@ -376,13 +378,13 @@ test "a class's changes count if she hadn't entered it at the time" with scenari
     office = office_of(ann)
     office.close_and_reopen(ids[0])
     enter_vase(ann, ids[0])
-    expect sent_to(ann).must_check_all
+    expect is_warned(ann)
 
     confirm_notice(ann)
     office.close_and_reopen(ids[0])
-    expect not sent_to(ann).must_check_all
+    expect not is_warned(ann)
     expect try_event(:withdraw, ids[0], 0, ann, office)
-    expect not sent_to(ann).must_check_all
+    expect not is_warned(ann)
   })
 }
 
@@ -665,18 +667,14 @@ test "whatever the secretary changes, the notice has every move or tells her to 
       (event, id) = (busy_events[rng.below(busy_events.size)], ids[rng.below(ids.size)])
       (shown, told_before) = (cards_for(ann), changes_for(ann))
       if not try_busy_event(event, id, edit ids, rng.below(36), ann, office) { continue }
-      (cards, told) = (cards_for(ann), changes_for(ann))
-      is_warned = sent_to(ann).must_check_all
-      if event is :enter or not is_warned {
-        trestle.go_by_cards(event, id, shown, cards, told_before + told)
-      }
+      (cards, Notice { changes: told, check }) = (cards_for(ann), sent_to(ann))
+      to_check = cards.filter(card => is_to_be_checked(card, check))
+      trusted = shown.filter(card => not to_check.any(other => other.class.id == card.class.id))
+      trestle.go_by_cards(event, id, trusted, cards, told_before + told)
 
       var finished = copy trestle
       finished.make_moves(told, 100, 0)
-      if is_warned {
-        for card in cards { finished.fill(card.class.id, card.stems) }
-      }
-
+      for card in to_check { finished.fill(card.class.id, card.stems) }
       for card in cards {
         expect finished.holding(card.class.id) == card.stems.map(stem => stem.number)
       }
@@ -692,6 +690,10 @@ test "whatever the secretary changes, the notice has every move or tells her to 
       }
     }
   })
+}
+
+fn is_to_be_checked(card: Proposal, check: Check) -> Bool {
+  check is :every_vase or (check is :reopened(numbers) and numbers.has(card.class.details.number))
 }
 
 const busy_events: List<Event> = events + [:close, :reopen, :reopen, :resize]
@@ -748,7 +750,7 @@ test "she's warned just from the second change in a row until she confirms, if s
       is_secretary = event is :close | :reopen | :resize
       in_a_row = if is_secretary { in_a_row + before.count(it => not after.has(it)) } else { 0 }
       is_due = is_due or in_a_row >= 2
-      expect sent_to(ann).must_check_all == (is_due and not cards_for(ann).is_empty())
+      expect is_warned(ann) == (is_due and not cards_for(ann).is_empty())
 
       if rng.below(4) == 0 {
         confirm_notice(ann)

@@ -4,6 +4,7 @@ import ../share/stem { Stem }
 import ./access
 import ./bench { Bench, are_apart }
 import ./classes { ShownClass }
+import ./doubts { Doubts }
 import ./plan { PlannedVase }
 import ./planner
 import ./ranking
@@ -200,16 +201,28 @@ pub fn proposals_beside(db: State, own: Bench, done: [EnteredVase]) -> List<Plan
   plan.proposals(own, taken, still_open(db, own, done))
 }
 
-// A plan is only noted when she changes or confirms something. So if her classes change twice
-// meanwhile, she may have made moves that her record lacks. That lasts until she confirms.
-pub fn must_check_all(db: State, user: User, show_id: Str) -> Bool {
+// What she has to check, given how often her classes have changed since her last plan was noted.
+pub fn doubts_now(db: State, user: User, show_id: Str) -> Doubts {
   own = access.bench(db, user, show_id)
-  own.must_check_all or class_changes(db, own, entered(db, user, show_id)) - own.class_changes >= 2
+  class_ids = unentered(own, entered(db, user, show_id))
+  if changes_to_all(db, class_ids) - own.class_changes < 2 { return own.doubts }
+  Doubts { must_check_all: true, class_ids }
 }
 
-fn class_changes(db: State, own: Bench, done: [EnteredVase]) -> Int {
-  own.ranking.filter(id => not has_entry(done, id)).sum(id => db.changes_to(id))
+// Puts these doubts on record, and starts the count of changes afresh.
+fn note_doubts(edit own: Bench, db: State, done: [EnteredVase], left: Doubts) {
+  claim record.differ_only_in_record(own, old own)
+
+  class_ids = unentered(own, done)
+  own.class_changes = changes_to_all(db, class_ids)
+  own.doubts = Doubts { ..left, class_ids: left.class_ids.filter(id => class_ids.has(id)) }
 }
+
+fn unentered(own: Bench, done: [EnteredVase]) -> List<Text> {
+  own.ranking.filter(id => not has_entry(done, id))
+}
+
+fn changes_to_all(db: State, class_ids: [Text]) -> Int { class_ids.sum(id => db.changes_to(id)) }
 
 // Saves a change to her stems or ranking, along with the plans from before and after it.
 pub fn save_bench(edit db: State, user: User, show_id: Str, take changed: Bench) {
@@ -243,22 +256,21 @@ pub fn save_bench(edit db: State, user: User, show_id: Str, take changed: Bench)
   closed = missed(db, changed, done)
   record.keep_only(edit changed, planned.map(vase => vase.class.id) + closed.map(class => class.id))
   record.note_plan_after(edit changed, planned, stems_in(done), closed)
-  changed.must_check_all = must_check_all(db, user, show_id)
-  changed.class_changes = class_changes(db, changed, done)
+  note_doubts(edit changed, db, done, doubts_now(db, user, show_id))
   access.put_bench(edit db, user, show_id, changed)
 }
 
 // Saves that she has some vases `in_place`, having confirmed, chosen, entered or withdrawn them.
 // `shown` is the plan from before she did so, and any entry has been added or removed already.
-// Both lists say which of their vases are her choice from now on. `is_warned` says whether she still
-// has to check every vase, which has to be asked before any entry is added or removed.
+// Both lists say which of their vases are her choice from now on. `doubts` is what she still has to
+// check, and has to be worked out before the entry changes, since an entered class isn't counted.
 pub fn save_arranged(
   edit db: State,
   user: User,
   show_id: Str,
   shown: [PlannedVase],
   in_place: [PlannedVase],
-  is_warned: Bool,
+  doubts: Doubts,
 ) {
   claim identical(db, State { ..old db, benches: db.benches })
   claim if succeeds {
@@ -282,8 +294,7 @@ pub fn save_arranged(
   }
 
   record.note_plan_after(edit own, planned, stems_in(done), missed(db, own, done))
-  own.must_check_all = is_warned
-  own.class_changes = class_changes(db, own, done)
+  note_doubts(edit own, db, done, doubts)
   access.put_bench(edit db, user, show_id, own)
 }
 

@@ -170,7 +170,7 @@ def confirm_notice(show_id):
     notice = call("replanning/notice", show_id=show_id)
     seen = notice | {"changes": [in_brief(line) for line in notice["changes"]]}
     call("replanning/confirm", show_id=show_id, seen=seen)
-    assert not any(call("replanning/notice", show_id=show_id).values())
+    assert call("replanning/notice", show_id=show_id) == {"changes": [], "check": "nothing"}
 
 
 @contextlib.contextmanager

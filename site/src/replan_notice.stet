@@ -6,7 +6,7 @@ import ../../share/stem { Stem }
 import ../../src/replanning { BriefChange, BriefNotice, Change, Notice }
 import ./quality_mark { in_words }
 
-pub fn is_empty(notice: Notice) -> Bool { notice.changes.is_empty() and not notice.must_check_all }
+pub fn is_empty(notice: Notice) -> Bool { notice.changes.is_empty() and notice.check is :nothing }
 
 pub view ReplanNotice(show_id: Text, notice: Notice) {
   live decision = calls.deciding_on(in_brief(notice))
@@ -25,8 +25,13 @@ pub view ReplanNotice(show_id: Text, notice: Notice) {
       if notice.changes.any(change => change.may_be_begun) {
         <p>"You may have made some of these moves already."</p>
       }
-      if notice.must_check_all {
-        <p>"The classes changed more than once, so check every vase against its card."</p>
+      match notice.check {
+        :nothing => {}
+        :every_vase =>
+          <p>"The classes changed more than once, so check every vase against its card."</p>
+        :reopened(numbers) => for number in numbers {
+          <p>"Class {number} was closed when you checked your vases, so check it against its card."</p>
+        }
       }
       <div>
         <button on.click={await Server.replanning.confirm(show_id, @decision.seen)}>
@@ -46,7 +51,7 @@ fn in_brief(notice: Notice) -> BriefNotice {
     may_be_begun: change.may_be_begun,
   })
 
-  BriefNotice { changes, must_check_all: notice.must_check_all }
+  BriefNotice { changes, check: notice.check }
 }
 
 fn instruction(change: Change) -> Text {
