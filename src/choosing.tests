@@ -4,7 +4,7 @@ import server/scenarios { becomes_true, kill, start }
 import ../share/requirement { Mix }
 import ../share/stem { Quality }
 import ./bench { numbers_of }
-import ./classes { Office }
+import ./classes { Office, office_of }
 import ./entries { enter_vase }
 import ./filling
 import ./fineness { ann_having, remarks_on }
@@ -12,7 +12,7 @@ import ./main { each_order, play, race }
 import ./plan { Situation }
 import ./ranking { rank }
 import ./refining { first_step }
-import ./replanning { confirm_notice, moves_for, notice_for }
+import ./replanning { confirm_notice, is_warned, moves_for, notice_for }
 import ./stems { Grower }
 import ./vases { ann_with, ann_with_two_vases, asked_of, cards_for, proposed, tags_in }
 
@@ -166,6 +166,36 @@ test "a closed class holds no stems, and once she has moved them they're no long
     if confirms { confirm_notice(ann) }
     office.set_status(pair, :open)
     expect proposed(ann) == [(2, [1, 2]), (1, [])] and choices_of(ann).is_empty() == confirms
+  })
+}
+
+test "a reopened class has her choice back, though a short class was offered its stem"
+    with scenarios, test_tabs {
+  play(() => {
+    (ann, ids) = ann_having("P", [(1, :matching), (1, :matching)])
+    office = office_of(ann)
+    keep_vase(ann, ids[0])
+    office.set_status(ids[0], :closed)
+    expect notice_for(ann) == ["Class 2: put in Peace #1."]
+    ann.cut(1, "Elina")
+    office.set_status(ids[0], :open)
+    expect proposed(ann) == [(1, [1]), (2, [2])] and remarks_on(ann, 1) == ["Your choice"]
+    expect not is_warned(ann)
+  })
+}
+
+test "a reopened class has her choice back, though another class had its stem before she kept it"
+    with scenarios, test_tabs {
+  play(() => {
+    (ann, ids) = ann_having("P+P", [(1, :matching), (1, :matching)])
+    office = office_of(ann)
+    ann.client.send(Server.ranking.move(ids[1], ids[0]))
+    keep_vase(ann, ids[1])
+    office.set_status(ids[1], :closed)
+    ann.cut(1, "Peace", :bud)
+    office.set_status(ids[1], :open)
+    expect proposed(ann) == [(2, [1]), (1, [2])] and remarks_on(ann, 2) == ["Your choice"]
+    expect not is_warned(ann)
   })
 }
 

@@ -270,7 +270,7 @@ test "a bench that was saved with no histories has its notice from the vases on 
 
 const warning = "The classes changed more than once, so check every vase against its card."
 
-fn is_warned(grower: Grower) -> Bool { sent_to(grower).check is :every_vase }
+pub fn is_warned(grower: Grower) -> Bool { sent_to(grower).check is :every_vase }
 
 const three_singles: List<(Int, Mix)> = [(1, :matching), (1, :matching), (1, :matching)]
 
