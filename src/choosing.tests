@@ -12,7 +12,9 @@ import ./main { each_order, play, race }
 import ./plan { Situation }
 import ./ranking { rank }
 import ./refining { first_step }
-import ./replanning { confirm_notice, is_warned, moves_for, notice_for }
+import ./replanning {
+  Event, choose_for, confirm_notice, is_warned, moves_for, notice_for, try_event,
+}
 import ./stems { Grower }
 import ./vases { ann_with, ann_with_two_vases, asked_of, cards_for, proposed, tags_in }
 
@@ -563,6 +565,73 @@ test "a choice is made just when the best plan has it, and otherwise changes not
       // The plan has settled, so a change that has nothing to do with it moves no stem.
       if rng.below(2) == 0 { ann.cut(1, "Pascali", :bud) }
       expect all_shown(ann).1 == moves
+    }
+  })
+}
+
+// ## While a class is closed
+
+const closing_events: List<Event> = Event.all.filter(event => event is not :resize)
+  + [:keep, :keep, :keep, :cut, :mark, :rank_last, :close, :close, :close, :reopen, :reopen]
+
+// The vases that her own change to her stems or ranking has made possible, and that have no line.
+fn just_appeared(before: [Proposal], after: [Proposal], told: [Int]) -> List<Proposal> {
+  after.filter(card => {
+    before.any(it => it.class == card.class and it.stems.is_empty())
+      and not told.has(card.class.details.number)
+  })
+}
+
+test "a reopened class has her choice back just if she has put none of its stems elsewhere"
+    with scenarios {
+  set_time_limit(5m)
+  seed = each(0..60)
+  play(() => {
+    var rng = random.new(seed), closed_choices = Map<Text, List<Stem>>(), was_secretary = false
+    (ann, ids) = ann_having("PPPPPP", List.filled_by(4, _ => (1 + rng.below(3), Mix.matching)))
+    office = office_of(ann)
+
+    for _ in 0..40 {
+      (event, id) = (closing_events[rng.below(closing_events.size)], ids[rng.below(ids.size)])
+
+      // The plan between two of the secretary's changes ends no choice, so Ann makes one of hers.
+      if was_secretary and event is :close | :reopen { ann.cut(1, "Pascali", :bud) }
+      (before, moves_before) = all_shown(ann)
+      if not try_event(event, id, rng.below(6), ann, office) { continue }
+      was_secretary = event is :close | :reopen
+      (cards, moves) = all_shown(ann)
+      entered = ann.client.send(Server.vases.morning(ann.show_id)).entered.flat_map(it => it.stems)
+
+      for card in before {
+        if event is :close and card.class.id == id and card.is_her_choice {
+          closed_choices[id] = card.stems
+        }
+      }
+
+      for at, card in cards {
+        if event is not :reopen or before.any(it => it.class.id == card.class.id) { continue }
+        hers = closed_choices.swap_remove(card.class.id) else []
+        kept = first_step(Situation { ..with_choice(ann.stems(), cards, at, hers), entered }).0
+        expect card.is_her_choice == kept.has(at)
+        expect not card.is_her_choice or numbers_of(card.stems) == numbers_of(hers)
+      }
+
+      var in_place = cards.filter(card => card.is_her_choice)
+      if event is :cut | :regrade | :mark | :rank_last {
+        in_place += just_appeared(before, cards, (moves_before + moves).map(line => line.0))
+      }
+
+      var placed = entered + in_place.flat_map(card => card.stems)
+      match rng.below(12) {
+        0 => {
+          confirm_notice(ann)
+          placed += cards.flat_map(card => card.stems)
+        }
+        1 => placed += choose_for(ann, id, may_take: true) else []
+        else => {}
+      }
+
+      closed_choices.retain((_, vase) => not vase.any(stem => numbers_of(placed).has(stem.number)))
     }
   })
 }

@@ -465,7 +465,7 @@ fn Trestle.follow(edit self, grower: Grower) {
   }
 }
 
-type Event =
+pub type Event =
   | cut
   | regrade
   | mark
@@ -509,7 +509,7 @@ test "whoever changes the plan, a grower who follows the notices has the vases o
 }
 
 // Returns false if the event is refused, or doesn't apply. `pick` is from 0 to 5.
-fn try_event(event: Event, class_id: Str, pick: Int, ann: Grower, office: Office) -> Bool {
+pub fn try_event(event: Event, class_id: Str, pick: Int, ann: Grower, office: Office) -> Bool {
   bring_about(event, class_id, pick, ann, office) catch e {
     expect e.kind is :invalid
     false
@@ -592,7 +592,7 @@ fn Trestle.go_by_cards(
 
 // She picks her newest stems that would do, if there are any, and `may_take` them from her other
 // vases. Returns the vase that she chose.
-fn choose_for(ann: Grower, class_id: Str, may_take: Bool) -> List<Stem>? {
+pub fn choose_for(ann: Grower, class_id: Str, may_take: Bool) -> List<Stem>? {
   morning = ann.client.send(Server.vases.morning(ann.show_id))
   card = try morning.proposals.first_where(it => it.class.id == class_id)
   sources = morning.proposals.filter(it => may_take or it == card)
