@@ -141,8 +141,8 @@ fn extend_histories(edit own: Bench, planned: [PlannedVase]) {
   }
 }
 
-// A vase that's out of the plan stays on record, less the stems that she has moved to other vases.
-// If it has lost any, it's no longer her choice.
+// A vase that's out of the plan stays on record, less the stems that she has moved to other vases,
+// or kept for them. If it has lost any, it's no longer her choice.
 fn forget_dismantled(
   edit own: Bench,
   planned: [PlannedVase],
@@ -151,13 +151,13 @@ fn forget_dismantled(
 ) {
   claim differ_only_in_record(own, old own)
 
-  moved = planned.flat_map(vase => own.arranged_for(vase.class.id).filter(it => vase.stems.has(it)))
-  gone = moved + entered
+  // A vase can be on record without her having filled it, so this goes by the histories.
+  placed = planned.flat_map(vase => own.history_of(vase.class.id).in_all) + numbers_of(entered)
+  gone = own.numbered(placed) + planned.filter(it => it.is_her_choice).flat_map(it => it.stems)
   for class in closed { own.take_from(class.id, gone) }
 
-  // A notice can only rely on the moves that she's sure to have made.
-  placed = planned.flat_map(vase => own.history_of(vase.class.id).in_all)
-  elsewhere = Set.of(placed + numbers_of(entered))
+  // A notice can only rely on the moves that she's sure to have made, and a kept vase's aren't.
+  elsewhere = Set.of(placed)
   for class_id in own.histories.keys() {
     if planned.any(vase => vase.class.id == class_id) { continue }
     own.histories[class_id] = own.history_of(class_id).without(elsewhere)
