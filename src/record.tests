@@ -1,12 +1,19 @@
+import calls { Seen }
+import random
 import test_tabs
 import server/scenarios
 import ../share/requirement { Mix }
-import ./choosing { keep_vase, let_app_choose }
+import ../share/stem { Quality }
+import ./choosing { choose, keep_vase, let_app_choose }
+import ./classes { office_of }
 import ./entries { enter_vase }
-import ./fineness { ann_having }
+import ./filling
+import ./fineness { Fineness, ann_having, fineness_of }
 import ./main { play }
-import ./replanning { notice_for }
-import ./vases { proposed }
+import ./plan { Situation }
+import ./replanning { confirm_notice, notice_for }
+import ./stems { Grower }
+import ./vases { Morning, Proposal, ann_with, cards_for, proposed }
 import ./ranking
 
 const two_singles: List<(Int, Mix)> = [(1, :matching), (1, :matching)]
@@ -57,5 +64,121 @@ test "such a press doesn't confirm the rest, so undoing a regrade still puts its
     expect proposed(ann).last() == (2, [3])
     ann.regrade(2, :perfect)
     expect proposed(ann).last() == (2, [2])
+  })
+}
+
+// ## On drawn benches
+
+type Button = enter | keep | let_go | withdraw | choose
+
+fn morning_of(ann: Grower) -> Morning { ann.client.send(Server.vases.morning(ann.show_id)) }
+
+// Brings about a replan, which she doesn't confirm.
+fn unsettle(ann: Grower, seed: Int) {
+  var rng = random.new(seed)
+  morning = morning_of(ann)
+  placed = morning.proposals.flat_map(card => card.stems)
+  if placed.is_empty() { return }
+  (stem, card) =
+    (placed[rng.below(placed.size)], morning.proposals[rng.below(morning.proposals.size)])
+  match rng.below(8) {
+    0..=2 => ann.regrade(stem.number, :blown)
+    3 | 4 => ann.mark(stem.number, Quality.all[(Int(stem.quality) + 1 + rng.below(2)) % 3])
+    5 => ann.client.send(Server.ranking.move(card.class.id, none))
+    6 => office_of(ann).set_status(card.class.id, :closed)
+    else => for class in morning.missed { office_of(ann).set_status(class.id, :open) }
+  }
+}
+
+// Returns the id of the class whose button she pressed, or none if there's no such button.
+fn press(button: Button, ann: Grower, seed: Int) -> Text? {
+  var rng = random.new(seed)
+  morning = morning_of(ann)
+  if button is :withdraw {
+    vase = try morning.entered.first()
+    ann.client.send(Server.entries.withdraw(Seen.of(vase)))
+    return vase.class.id
+  }
+
+  var cards = morning.proposals.filter(card => {
+    not card.stems.is_empty() and (card.is_her_choice or button is not :let_go)
+  })
+
+  rng.shuffle(edit cards)
+  class = (try cards.first()).class
+  match button {
+    :enter => enter_vase(ann, class.id)
+    :keep => keep_vase(ann, class.id)
+    :let_go => let_app_choose(ann, class.id)
+    else => {
+      var offered = morning.proposals.flat_map(card => card.stems) + morning.spare
+      rng.shuffle(edit offered)
+      choose(ann, class.id, numbers_of(filling.fill(class.details.requirement, offered))) catch e {
+        expect e.message.contains("ranked it")
+        return none
+      }
+    }
+  }
+
+  class.id
+}
+
+fn merits_of(cards: [Proposal]) -> List<(Int, Fineness)> {
+  cards.map(card => (Int(card.stems.size), fineness_of(card.stems)))
+}
+
+// Whether a plan that's just as good could have left the vase at this rank as it was, along with
+// every other that hasn't changed. `had` has each class's stems from before.
+fn has_changed_for_nothing(
+  rank: Int,
+  had: Map<Text, List<Stem>>,
+  now: Morning,
+  all: [Stem],
+) -> Bool {
+  cards = now.proposals
+  var own = Bench { stems: all.list() }
+  for at, card in cards {
+    if card.is_her_choice or card.stems == had.get(card.class.id) { own.choose("{at}", card.stems) }
+  }
+
+  own.choose("{rank}", had.get(cards[rank].class.id) else [])
+  ranked = cards.map(card => card.class.details.requirement)
+  other = Situation { bench: own, entered: now.entered.flat_map(it => it.stems), ranked }.cards()
+  merits_of(other) == merits_of(cards)
+    and other.count(card => card.is_her_choice)
+      == own.chosen.count(id => not own.arranged_for(id).is_empty())
+}
+
+test "on up to 30 stems and 8 classes, no button on one vase changes another for nothing"
+    with scenarios {
+  set_time_limit(5m)
+  seed = each(0..60)
+  play(() => {
+    var rng = random.new(seed)
+    (ann, _) = ann_with([], List.filled_by(8, _ => (1 + rng.below(4), Mix.all[rng.below(2)])))
+    for _ in 0..18 + rng.below(13) {
+      ann.cut(
+        1,
+        "Rose {rng.below(6)}",
+        quality: Quality.all.get(rng.below(3 + seed % 8)) else :good,
+      )
+    }
+
+    for round in 0..20 {
+      if round % 6 == 0 { confirm_notice(ann) }
+      unsettle(ann, rng.below(1000))
+      (before, button) = (morning_of(ann), Button.all[rng.below(Button.all.size)])
+      pressed = press(button, ann, rng.below(1000)) else continue
+      var had = Map.of(before.proposals, card => (card.class.id, card.stems))
+      for vase in before.entered { had[vase.class.id] = vase.stems }
+
+      now = morning_of(ann)
+      for rank, card in now.proposals {
+        if card.class.id == pressed or card.stems == had[card.class.id] { continue }
+        expect button is not :enter | :keep
+        expect had[card.class.id].is_empty()
+          or not has_changed_for_nothing(rank, had, now, ann.stems())
+      }
+    }
   })
 }
