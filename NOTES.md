@@ -21,6 +21,7 @@
 15. Nobody else learns her qualities or choices, not even a secretary from her entries.
 16. The chooser's label for a stem names the class whose card has it.
 17. A choice that's canceled or refused changes nothing.
+18. With up to 30 stems and 8 ranked classes, entering or keeping a vase changes no other card's stems, whether or not she has confirmed.
 
 ## Other rules that a user would notice
 - A class calls for 1 to 24 stems at exactly one stage: bud, perfect or full bloom. No class takes a blown rose. For a single stem, any variety will do.
@@ -37,7 +38,8 @@
 - A stem is Outstanding, Good or Fair, and is Good unless she says otherwise. Outstanding and Fair stems are marked in words wherever they're named, even in the notice. One vase is finer than another if it has fewer Fair stems, or as few and more Outstanding ones.
 - A plan is made in three steps, each of which only settles the ties that the one before leaves. First, going down her ranking, each class gets a vase if it can, and keeps her choice if it can, whatever the qualities. Then her first class's vase is as fine as it can be, then her second's, and so on. Last, it stays close to the vases that she has. README.md gives the limit.
 - When a class closes before she has entered, its stems are free for her other classes. If it's reopened, the plan starts from those that she has left in its vase, and the notice allows for her having moved any that were proposed elsewhere meanwhile.
-- A replan stays close to the vases that she was first shown, or last chose or confirmed. A vase that's still good only changes if that lets her fill a class that she otherwise couldn't, or makes it finer, or another vase needs its stems.
+- A replan stays close to the vases that she was first shown, or last chose or confirmed. A vase that's still good only changes if that lets her fill a class that she otherwise couldn't, or makes it finer, or another vase needs its stems. Until she confirms, a change to her stems, ranking or classes starts from those vases again, so undoing a regrade puts its stem back.
+- Entering, keeping, withdrawing, choosing stems and letting the app choose change no other card for nothing, confirmed or not. Where starting from her confirmed vases would change one, that plan and later ones stay close to the cards that she had as she pressed. Their lines stay in the notice.
 - The replan notice counts every form that a vase has had since she last confirmed it, chose its stems or withdrew it, or since it appeared. Going without is a form with no stems. "Take out" names each stem that was in any of them and is neither proposed there now nor entered, and "put in" names each proposed stem that was missing from any. Confirming clears the notice, and entering a vase clears its line.
 - A change is counted each time a class that she has ranked and not entered is closed, reopened, removed or given a new requirement, so closing two at once is two. After two, with no change or confirmation of hers between them, the notice adds "The classes changed more than once, so check every vase against its card." That shows whenever she has a card, even a short one, and even if the notice has no moves. It stays until she confirms.
 - If a class is closed when she confirms that warning, and then reopens, the notice adds, for example, "Class 1 was closed when you checked your vases, so check it against its card." That stays until she confirms it, or enters or drops the class, and a new warning takes its place.

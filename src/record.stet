@@ -102,6 +102,46 @@ pub fn note_taken(
   swapped
 }
 
+// The vases that were `shown`, less her choices and any that she has replaced or taken a stem from.
+pub fn bystanders(own: Bench, shown: [PlannedVase], in_place: [PlannedVase]) -> List<PlannedVase> {
+  placed = in_place.flat_map(vase => vase.stems)
+  others_than(in_place, shown).filter(vase => {
+    not vase.stems.is_empty()
+      and not vase.stems.any(stem => placed.has(stem))
+      and not own.choices([vase.class.id]).has(0, vase.stems)
+  })
+}
+
+// A plan starts from the vases on record, so the `planned` ones may undo moves that she hasn't
+// confirmed. This puts what's left of the `shown` ones on record in their place. Their histories
+// stay, and so do their lines in the notice. Returns whether the record changed.
+pub fn note_unconfirmed(
+  edit own: Bench,
+  shown: [PlannedVase],
+  in_place: [PlannedVase],
+  planned: [PlannedVase],
+) -> Bool {
+  claim differ_only_in_record(own, old own)
+
+  (before, placed) = (copy own.arranged, in_place.flat_map(vase => vase.stems))
+  for vase in others_than(in_place, shown) {
+    (id, requirement) = (vase.class.id, vase.class.details.requirement)
+    if planned.any(it => it.class.id == id and it.stems.is_empty()) { continue }
+
+    // Only a whole vase on record can push another aside. A part of one is still worth keeping to.
+    left = vase.stems.filter(stem => not placed.has(stem))
+    if requirement.is_met_by(left) or requirement.is_met_by(own.arranged_for(id)) {
+      own.arranged[id] = numbers_of(left)
+    }
+  }
+
+  own.arranged != before
+}
+
+fn others_than(in_place: [PlannedVase], shown: [PlannedVase]) -> List<PlannedVase> {
+  shown.filter(vase => not in_place.any(other => other.class.id == vase.class.id))
+}
+
 // Does as `note_new_vases`, for vases that she's to hear of in the notice.
 pub fn note_new_in_notice(edit own: Bench, planned: [PlannedVase]) -> Bool {
   claim differ_only_in_record(own, old own)

@@ -152,7 +152,9 @@ fn has_changed_for_nothing(
 test "on up to 30 stems and 8 classes, no button on one vase changes another for nothing"
     with scenarios {
   set_time_limit(5m)
-  seed = each(0..60)
+
+  // On the last two, a choice takes from a vase whose record is out of date, or has just that stem.
+  seed = each(List.filled_by(60, i => Int(i)) + [245, 829])
   play(() => {
     var rng = random.new(seed)
     (ann, _) = ann_with([], List.filled_by(8, _ => (1 + rng.below(4), Mix.all[rng.below(2)])))

@@ -281,21 +281,32 @@ pub fn save_arranged(
   claim if succeeds and (old db).keeps_entered_stems() { db.keeps_entered_stems() }
 
   var own = access.bench(db, user, show_id)
+  bystanders = record.bystanders(own, shown, in_place)
   record.note_plan_before(edit own, shown)
   swapped = record.note_taken(edit own, shown, in_place)
   record.note_in_place(edit own, swapped, in_place)
   done = entered(db, user, show_id)
 
-  // Taking stems can give a class a whole new vase. That goes on record now, as in `save_bench`, or
-  // else her next change would put it there, and might move other stems for nothing.
-  var planned = proposals_beside(db, own, done)
-  if swapped != shown and record.note_new_in_notice(edit own, planned) {
-    planned = proposals_beside(db, own, done)
+  // A button on one vase mustn't change another for nothing.
+  var planned = replan(edit own, db, done, has_taken: swapped != shown)
+  if not bystanders.all(vase => planned.has(vase))
+      and record.note_unconfirmed(edit own, shown, in_place, planned) {
+    planned = replan(edit own, db, done, has_taken: swapped != shown)
   }
 
   record.note_plan_after(edit own, planned, stems_in(done), missed(db, own, done))
   note_doubts(edit own, db, done, doubts)
   access.put_bench(edit db, user, show_id, own)
+}
+
+// Taking stems can give a class a whole new vase. That goes on record now, as in `save_bench`, or
+// else her next change would put it there, and might move other stems for nothing.
+fn replan(edit own: Bench, db: State, done: [EnteredVase], has_taken: Bool) -> List<PlannedVase> {
+  claim record.differ_only_in_record(own, old own)
+
+  planned = proposals_beside(db, own, done)
+  has_new = has_taken and record.note_new_in_notice(edit own, planned)
+  if has_new { proposals_beside(db, own, done) } else { planned }
 }
 
 pub fn missed(db: State, own: Bench, done: [EnteredVase]) -> List<ShownClass> {
