@@ -2,8 +2,10 @@ import test_tabs { BrowserTab, css }
 import server/scenarios { TestClient, kill, start, wait }
 import ./account { joined }
 import ./classes { Office }
+import ./entries { enter_vase }
 import ./main { play }
-import ./vases { ann_with }
+import ./ranking { rank }
+import ./vases { ann_with, asked_of, proposed }
 
 // Someone who has come to a show to compete.
 pub data Grower { client: TestClient, show_id: Text }
@@ -155,6 +157,62 @@ test "a variety is the same however it's typed, and a misspelled one can be merg
     tab.type("Name", "just Joey")
     tab.click("Save variety")
     expect tab.texts(css(".variety h2")) == ["just Joey"] and tab.count(css(".stem")) == 3
+  })
+}
+
+// Returns the variety as it was saved.
+fn Grower.rename(self, number: Int, name: Variety, color: Color) -> VarietyDetails {
+  stem = @stems().first_where(it => it.number == number) else panic("it isn't discarded")
+  was = VarietyDetails { name: stem.variety, color: stem.color }
+  change = Edit.of(was, VarietyDetails { name, color })
+  @client.send(Server.stems.correct_variety(@show_id, number, change))
+}
+
+// Ann has entered a red Peace in class 1, which has closed. Class 2 has another, and a "Paece".
+fn ann_with_a_misspelling(office: Office) -> (Grower, Text) {
+  ids = [office.publish(1, 1, :perfect, :matching), office.publish(2, 2, :perfect, :different)]
+  ann = Grower("ann", office)
+  _ = ann.client.send(Server.stems.add(ann.show_id, "Peace", :red, :perfect, 2))
+  _ = ann.client.send(Server.stems.add(ann.show_id, "Paece", :yellow, :perfect, 1))
+  rank(ann, ids)
+  expect proposed(ann) == [(1, [1]), (2, [2, 3])]
+  enter_vase(ann, ids[0])
+  office.set_status(ids[0], :closed)
+  (ann, ids[0])
+}
+
+test "a misspelled variety takes the spelling and color of one that has an entered stem"
+    with scenarios, test_tabs {
+  play(() => {
+    (ann, _) = ann_with_a_misspelling(Office())
+    entered = ann.client.send(Server.vases.morning(ann.show_id)).entered
+    tab = ann.open("/roses")
+    tab.click("Correct Paece")
+    tab.type("Name", "peace")
+    tab.click("Save variety")
+    expect tab.texts(css(".variety h2")) == ["Peace"] and tab.count(css("dialog")) == 0
+    expect tab.count(css(".stem .bloom.red")) == 3
+    expect ann.client.send(Server.vases.morning(ann.show_id)).entered == entered
+    expect asked_of(ann) == ["You need 1 more variety at the perfect stage."]
+  })
+}
+
+test "a refusal only speaks of withdrawing while she can" with scenarios {
+  is_reopened = each(false, true)
+  play(() => {
+    office = Office()
+    (ann, class_id) = ann_with_a_misspelling(office)
+    if is_reopened { office.set_status(class_id, :open) }
+    refusal = if is_reopened {
+      "Stem 1 is entered in class 1. It can't be changed unless you withdraw that vase."
+    } else {
+      "Stem 1 is entered in class 1, which has closed. It can't be changed."
+    }
+
+    expect ann.rename(2, "Elina", :red) fails e and e.message == refusal
+    expect ann.regrade(1, :blown) fails e and e.message == refusal
+    expect ann.mark(1, :fair) fails e and e.message == refusal
+    expect ann.discard(1) fails e and e.message == refusal
   })
 }
 
