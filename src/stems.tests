@@ -1,7 +1,9 @@
+import random
 import test_tabs { BrowserTab, css }
 import server/scenarios { TestClient, kill, start, wait }
+import ../share/requirement { Mix }
 import ./account { joined }
-import ./classes { Office }
+import ./classes { Office, office_of }
 import ./entries { enter_vase }
 import ./main { play }
 import ./ranking { rank }
@@ -213,6 +215,58 @@ test "a refusal only speaks of withdrawing while she can" with scenarios {
     expect ann.regrade(1, :blown) fails e and e.message == refusal
     expect ann.mark(1, :fair) fails e and e.message == refusal
     expect ann.discard(1) fails e and e.message == refusal
+  })
+}
+
+const spellings: List<Variety> = ["Peace", "PEACE", "Paece", "Elina", "elina", "Gemini"]
+
+fn is_of(stem: Stem, name: Str) -> Bool { stem.variety.equals_no_case_ascii(name) }
+
+// Her stems once the variety `from`, which has none entered, has this name and color.
+fn after_renaming(stems: [Stem], entered: [Stem], from: Str, to: VarietyDetails) -> List<Stem> {
+  fixed = entered.first_where(stem => is_of(stem, to.name))
+  (variety, color) = (fixed?.variety else to.name, fixed?.color else to.color)
+  stems.map(stem => {
+    if is_of(stem, from) or is_of(stem, to.name) { Stem { ..stem, variety, color } } else { stem }
+  })
+}
+
+test "a variety is renamed just if none of its stems is entered, and no entered stem changes"
+    with scenarios {
+  set_time_limit(5m)
+  seed = each(0..30)
+  play(() => {
+    var rng = random.new(seed)
+    (ann, ids) = ann_with([], List.filled(3, (1, Mix.matching)))
+    for _ in 0..7 { ann.cut(1, spellings[rng.below(spellings.size)]) }
+    for id in ids[..rng.below(4)] {
+      enter_vase(ann, id)
+      if rng.below(2) == 0 { office_of(ann).set_status(id, :closed) }
+    }
+
+    entries = ann.client.send(Server.vases.morning(ann.show_id)).entered
+    entered = entries.flat_map(vase => vase.stems)
+    for _ in 0..8 {
+      before = ann.stems()
+      stem = before[rng.below(before.size)]
+      (name, color) = (spellings[rng.below(spellings.size)], Color.all[rng.below(Color.all.size)])
+      in_the_way = entries.filter(vase => vase.stems.any(it => is_of(it, stem.variety)))
+      if in_the_way.is_empty() {
+        saved = ann.rename(stem.number, name, color)
+        after = ann.stems()
+        expect after
+          == after_renaming(before, entered, stem.variety, VarietyDetails { name, color })
+        expect Stem { ..stem, variety: saved.name, color: saved.color } == after[stem.number - 1]
+      } else {
+        // Withdrawing one vase is no use if another, which she can't, has that variety too.
+        can_withdraw = in_the_way.all(vase => vase.class.status is :open)
+        expect ann.rename(stem.number, name, color) fails e
+          and e.message.contains(if can_withdraw { "withdraw" } else { "which has closed" })
+        expect ann.stems() == before
+      }
+
+      expect entered.all(it => ann.stems().has(it))
+    }
   })
 }
 
