@@ -22,6 +22,7 @@
 16. The chooser's label for a stem names the class whose card has it.
 17. A choice that's canceled or refused changes nothing.
 18. With up to 30 stems and 8 ranked classes, entering or keeping a vase changes no other card's stems, whether or not she has confirmed.
+19. Renaming a variety never changes an entered stem.
 
 ## Other rules that a user would notice
 - A class calls for 1 to 24 stems at exactly one stage: bud, perfect or full bloom. No class takes a blown rose. For a single stem, any variety will do.
@@ -34,7 +35,8 @@
 - A blown stem isn't counted or labeled as spare. The Vases screen lists it under "Blown stems", where she can still tap it.
 - A grower can list 500 stems for one show, counting discarded ones, and up to 50 at a time. She can rank 100 classes, but can't add one that has closed.
 - Two names are one variety if they differ only in capitals, apostrophes, invisible characters, or the number or kind of spaces between their words. New stems take the spelling and the color that the variety already has.
-- Renaming a variety to another's name merges the two. That's refused while a stem of either is entered.
+- A variety can be renamed or recolored unless one of its own stems is entered. Renaming it to another's name merges the two. Both then have the spelling and color that she gave, unless the other has an entered stem, in which case the renamed stems take that one's.
+- When a change to an entered stem is refused, she's told to withdraw its vase only while its class is open. Otherwise it says, for example, "Stem 1 is entered in class 1, which has closed. It can't be changed." If several entries are in the way, a closed class is named first.
 - A stem is Outstanding, Good or Fair, and is Good unless she says otherwise. Outstanding and Fair stems are marked in words wherever they're named, even in the notice. One vase is finer than another if it has fewer Fair stems, or as few and more Outstanding ones.
 - A plan is made in three steps, each of which only settles the ties that the one before leaves. First, going down her ranking, each class gets a vase if it can, and keeps her choice if it can, whatever the qualities. Then her first class's vase is as fine as it can be, then her second's, and so on. Last, it stays close to the vases that she has. README.md gives the limit.
 - When a class closes before she has entered, its stems are free for her other classes. If it's reopened, the plan starts from those that she has left in its vase, and the notice allows for her having moved any that were proposed elsewhere meanwhile.

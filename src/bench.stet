@@ -180,15 +180,12 @@ pub fn Bench.set_discarded(edit self, number: Int, is_discarded: Bool) {
   if is_discarded { @discarded.push(number) }
 }
 
-// Giving one variety another's name merges the two.
-pub fn Bench.rename(edit self, from: Str, to: Variety, color: Color) {
-  spec renamed = (old self).stems_of(from) + (old self).stems_of(to)
+pub fn Bench.rename(edit self, renamed: [Stem], variety: Variety, color: Color) {
+  require every stem in renamed { @stems.has(stem) }
   claim every stem in old @stems { renamed.has(stem) or @stems.has(stem) }
   claim identical(self, Bench { ..old self, stems: @stems })
 
-  for stem in @stems_of(from) + @stems_of(to) {
-    @stems[stem.number - 1] = Stem { ..stem, variety: to, color }
-  }
+  for stem in renamed { @stems[stem.number - 1] = Stem { ..stem, variety, color } }
 }
 
 // Puts a class just above another, or last. Returns false if either isn't ranked.

@@ -84,13 +84,11 @@ test "an entered stem can't be regraded, discarded or renamed" with scenarios, t
     expect ann.discard(3) fails e and e.message == refusal
 
     // The first would rename stem 3, and the second would respell it.
-    ann.cut(1, "Piece")
-    (number, from, to) = each((1, "Peace", "War"), (7, "Piece", "PEACE"))
     change = Edit.of(
-      VarietyDetails { name: from, color: :pink },
-      VarietyDetails { name: to, color: :pink },
+      VarietyDetails { name: "Peace", color: :pink },
+      VarietyDetails { name: each("War", "PEACE"), color: :pink },
     )
-    expect ann.client.send(Server.stems.correct_variety(ann.show_id, number, change)) fails e
+    expect ann.client.send(Server.stems.correct_variety(ann.show_id, 1, change)) fails e
       and e.message == refusal
   })
 }

@@ -93,7 +93,8 @@ export mutation set_discarded(
   vases.save_bench(edit db, user, show_id, own)
 }
 
-// Corrects the name or the color of every stem that's of the same variety as this one.
+// Corrects the name or the color of every stem that's of the same variety as this one. Giving
+// it another's name merges the two.
 export mutation correct_variety(
   user: User,
   edit db: State,
@@ -105,18 +106,19 @@ export mutation correct_variety(
   stem = find_stem(own, number)
   typed = change.over(VarietyDetails { name: stem.variety, color: stem.color })
   name = tidy_name(typed.name, field: "name")
-  check_not_entered(db, user, show_id, own.stems_of(stem.variety) + own.stems_of(name))
+  (misnamed, namesakes) = (own.stems_of(stem.variety), own.stems_of(name))
 
-  // For the proof that no change touches an entered stem, in state.stet.
-  prove every class_id: Text {
-    every entered in db.saved_vase((show_id, user.id, class_id)) {
-      not (own.stems_of(stem.variety) + own.stems_of(name)).has(entered)
-    }
+  // An entered stem can't change, so if the other variety has one, its spelling and color stand.
+  entered = vases.entered(db, user, show_id).flat_map(vase => vase.stems)
+  (renamed, details) = match namesakes.first_where(it => entered.has(it)) {
+    some(fixed) => (misnamed, VarietyDetails { name: fixed.variety, color: fixed.color })
+    none => (misnamed + namesakes, VarietyDetails { name, color: typed.color })
   }
 
-  own.rename(stem.variety, name, typed.color)
+  check_not_entered(db, user, show_id, renamed)
+  own.rename(renamed, details.name, details.color)
   vases.save_bench(edit db, user, show_id, own)
-  VarietyDetails { name, color: typed.color }
+  details
 }
 
 fn tidy_name(typed: Str, field: Str) -> Variety {
@@ -131,9 +133,16 @@ fn find_stem(own: Bench, number: Int) -> Stem {
 fn check_not_entered(db: State, user: User, show_id: Str, stems: [Stem]) {
   claim if succeeds { db.has_entered_none_of(stems, show_id, user.id) }
 
-  for vase in vases.entered(db, user, show_id) {
+  // Closed classes come first, or she might withdraw a vase and still be refused.
+  for vase in vases.entered(db, user, show_id).sorted_by(it => it.class.status is :open) {
     stem = vase.stems.first_where(it => stems.any(other => other.number == it.number)) else continue
-    place = "Stem {stem.number} is entered in class {vase.class.details.number}."
-    fail calls.invalid("{place} It can't be changed unless you withdraw that vase.")
+    place = "Stem {stem.number} is entered in class {vase.class.details.number}"
+    fail calls.invalid(
+      if vase.class.status is :open {
+        "{place}. It can't be changed unless you withdraw that vase."
+      } else {
+        "{place}, which has closed. It can't be changed."
+      }
+    )
   }
 }
