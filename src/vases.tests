@@ -155,6 +155,44 @@ test "a regrade moves only the stem that it has to, and undoing it puts that bac
   })
 }
 
+// ## Dialogs, while she makes changes on her other device
+
+fn ann_with_a_pair_and_a_single() -> (Grower, List<Text>) {
+  ann_with([(2, "Peace"), (1, "Elina")], [(2, :matching), (1, :matching)])
+}
+
+test "a chooser that went away with its vase stays shut when the vase is back"
+    with scenarios, test_tabs {
+  play(() => {
+    (ann, _) = ann_with_a_pair_and_a_single()
+    tab = ann.open("")
+    tab.click("Choose stems for class 1")
+    ann.regrade(1, :blown)
+    expect becomes_true(15s, () => tab.count(css("dialog")) == 0)
+    ann.regrade(1, :perfect)
+    expect becomes_true(15s, () => tab.count(css(".short")) == 0)
+    expect tab.count(css("dialog")) == 0
+    tab.click("Choose stems for class 1")
+    expect tab.is_visible("Use these stems")
+  })
+}
+
+test "a stem's dialog that went away when it was entered stays shut when it's withdrawn"
+    with scenarios, test_tabs {
+  play(() => {
+    (ann, ids) = ann_with_a_pair_and_a_single()
+    tab = ann.open("")
+    tab.click("Stem 3, Elina")
+    enter_vase(ann, ids[1])
+    expect becomes_true(15s, () => tab.count(css("dialog")) == 0)
+    tab.click("Withdraw from class 2")
+    tab.click("Withdraw vase")
+    expect tab.count(css(".entered")) == 0 and tab.count(css("dialog")) == 0
+    tab.click("Stem 3, Elina")
+    expect tab.is_visible("Grade stem 3 blown")
+  })
+}
+
 // ## What a short vase's card asks for
 
 // Ann cuts these perfect stems, and ranks a class of perfect ones for each of `classes`, in order.
