@@ -163,7 +163,7 @@ test "a variety is the same however it's typed, and a misspelled one can be merg
 }
 
 // Returns the variety as it was saved.
-fn Grower.rename(self, number: Int, name: Variety, color: Color) -> VarietyDetails {
+pub fn Grower.rename(self, number: Int, name: Variety, color: Color) -> VarietyDetails {
   stem = @stems().first_where(it => it.number == number) else panic("it isn't discarded")
   was = VarietyDetails { name: stem.variety, color: stem.color }
   change = Edit.of(was, VarietyDetails { name, color })

@@ -1,13 +1,13 @@
 import random
 import test_tabs { BrowserTab, css }
-import server/scenarios { becomes_true }
+import server/scenarios { becomes_true, wait }
 import ../share/requirement { Mix }
 import ../share/stem { Variety }
-import ./classes { Office }
+import ./classes { Office, office_of }
 import ./entries { enter_vase }
 import ./main { play }
 import ./ranking { rank }
-import ./replanning { confirm_notice }
+import ./replanning { confirm_notice, try_event }
 import ./stems { Grower }
 
 pub fn cards_for(grower: Grower) -> List<Proposal> {
@@ -190,6 +190,49 @@ test "a stem's dialog that went away when it was entered stays shut when it's wi
     expect tab.count(css(".entered")) == 0 and tab.count(css("dialog")) == 0
     tab.click("Stem 3, Elina")
     expect tab.is_visible("Grade stem 3 blown")
+  })
+}
+
+type Upset = regrade | discard | rename | enter | close | drop | outrank
+
+// Does something to Elina #3 or to its class, or undoes that.
+fn upset(kind: Upset, ann: Grower, ids: [Text], is_undoing: Bool) {
+  match kind {
+    :regrade => ann.regrade(3, if is_undoing { :perfect } else { :blown })
+    :discard => ann.client.send(Server.stems.set_discarded(ann.show_id, 3, not is_undoing))
+    :rename => _ = ann.rename(3, if is_undoing { "Elina" } else { "Gemini" }, :pink)
+    :enter =>
+      _ = try_event(if is_undoing { :withdraw } else { :enter }, ids[1], 0, ann, office_of(ann))
+    :close => office_of(ann).set_status(ids[1], if is_undoing { :open } else { :closed })
+    :drop => if is_undoing {
+      rank(ann, ids[1..])
+    } else {
+      ann.client.send(Server.ranking.remove(ids[1]))
+    }
+    :outrank => _ = try_event(:resize, ids[0], if is_undoing { 1 } else { 2 }, ann, office_of(ann))
+  }
+}
+
+test "whatever is done and undone elsewhere, a dialog only opens when she presses its button"
+    with scenarios, test_tabs {
+  set_time_limit(3m)
+  (screen, button) =
+    each(("", "Choose stems for class 2"), ("", "Stem 3, Elina"), ("/roses", "Correct Elina"))
+  kind = each(Upset.all)
+  play(() => {
+    (ann, ids) =
+      ann_with([(1, "Peace"), (1, "Pascali"), (1, "Elina")], [(2, :different), (1, :matching)])
+    tab = ann.open(screen)
+    tab.click(button)
+    upset(kind, ann, ids, is_undoing: false)
+    wait(15s)
+    open = tab.count(css("dialog"))
+    upset(kind, ann, ids, is_undoing: true)
+    wait(15s)
+    expect tab.count(css("dialog")) == open
+
+    if open == 0 { tab.click(button) }
+    expect tab.count(css("dialog")) == 1
   })
 }
 
