@@ -62,6 +62,7 @@
 - Her choice gives way only when it no longer meets its class, or a higher class would otherwise go without. It's an ordinary vase from then on, even if she undoes the cause. "Let the app choose", choosing one of its stems for another class, entering the vase and dropping the class also end it.
 - A closed class holds no stems, even if they were her choice. If it's reopened, they're her choice again, unless one has gone to a vase that she has since confirmed, chosen, kept or entered, or that has just appeared.
 - Entering a vase, keeping it and letting the app choose are refused if it has been replanned since she saw it.
+- A chooser or a stem's dialog goes away if a change elsewhere takes its vase or its stem, and stays shut if that's undone.
 - A secretary sees each entry's grower, varieties and time, but not its stems' numbers or qualities.
 
 ## Who may do what

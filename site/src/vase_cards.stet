@@ -27,16 +27,16 @@ pub view ProposalCard(proposal: Proposal, morning: Morning, on.choose: Int) {
     if proposal.could_be_finer {
       <p class="finer muted">"A finer vase would cost you a lower class."</p>
     }
-    <ProposalButtons proposal={proposal} morning={morning}/>
+    if not proposal.stems.is_empty() { <ProposalButtons proposal={proposal} morning={morning}/> }
   </VaseCard>
 }
 
+// This goes when its vase does, and so forgets that the chooser was open.
 view ProposalButtons(proposal: Proposal, morning: Morning) {
   live number = proposal.class.details.number
   live decision = calls.deciding_on(proposal)
   var is_choosing = false
 
-  if proposal.stems.is_empty() { return }
   <div class="row last">
     if proposal.is_her_choice {
       <span class="badge primary choice"><Icon name={icons.pin}/>"Your choice"</span>

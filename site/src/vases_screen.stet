@@ -15,6 +15,14 @@ view VasesScreen(show_id: Text) at "/shows/{show_id}" in ShowLayout {
   live spare = @morning.spare.filter(stem => stem.stage is not :blown)
   live blown = @morning.spare.filter(stem => stem.stage is :blown)
   var chosen_number: Int? = none
+  live chosen = @free.first_where(stem => stem.number == @chosen_number)
+
+  // A stem can be entered or discarded elsewhere, and its dialog stays shut if that's undone.
+  task forget_stem {
+    run while @chosen_number is not none and @chosen is none
+
+    @chosen_number = none
+  }
 
   <title>"Vases"</title>
   <header>
@@ -55,7 +63,7 @@ view VasesScreen(show_id: Text) at "/shows/{show_id}" in ShowLayout {
     </section>
   }
   if not @morning.missed.is_empty() { <Missed classes={@morning.missed}/> }
-  if @free.first_where(stem => stem.number == @chosen_number) is some(stem) {
+  if @chosen is some(stem) {
     <StemDialog show_id={show_id} stem={stem} on.close={@chosen_number = none}/>
   }
 }
