@@ -57,7 +57,7 @@
 - The card of a vase that isn't her choice says "A finer vase would cost you a lower class." exactly when the stems that her entries, her choices and her higher vases leave could make a finer one.
 - A proposed vase has "Choose stems" whenever there's another stem to offer, and a short card never has. The chooser offers the vase's own stems, and those at its class's stage that are spare or proposed for her other classes, which are labeled as in "For class 2". They go by variety, alphabetically and ignoring capitals and accents, and then by number. Its status line and buttons stay in view however long the list is.
 - She may take several stems at once, from any of her proposed vases, even one that's her choice. The vase that she chose has no line in the notice, and the rest is replanned. The stems that she took no longer count as part of the vases that a replan stays close to.
-- A choice is refused if a higher class would go without, or could only be filled by undoing a higher choice that she took no stem from. That includes a short class which could be filled once the choice that she took from had ended. The chooser stays open, and its status line names the class. A lower class may go without.
+- A choice is refused if a higher class would go without, or could only be filled by undoing a higher choice that she took no stem from. That includes a short class which could be filled once the choice that she took from had ended. The chooser stays open, and its status line names the class. A lower class may go without. A choice may also cost a higher class its vase or its choice, if a still higher class that was short gains a vase by it, since that's better in her own order.
 - Choosing a vase's stems or pressing "Keep this vase" marks it "Your choice", and confirming a notice doesn't. Keeping a vase doesn't say that she has made its moves, so its line stays in the notice.
 - Her choice gives way only when it no longer meets its class, or a higher class would otherwise go without. It's an ordinary vase from then on, even if she undoes the cause. "Let the app choose", choosing one of its stems for another class, entering the vase and dropping the class also end it.
 - A closed class holds no stems, even if they were her choice. If it's reopened, they're her choice again, unless one has gone to a vase that she has since confirmed, chosen, kept or entered, or that has just appeared.

@@ -470,6 +470,21 @@ test "a choice is refused if it would undo a higher one that she took nothing fr
   })
 }
 
+test "a choice may cost a higher class its vase or its choice, if a still higher one gains by it"
+    with scenarios {
+  is_kept = each(false, true)
+  play(() => {
+    (ann, ids) =
+      ann_having("PPPEGA", [(2, :different), (3, :matching), (2, :matching), (1, :matching)])
+    choose(ann, ids[0], [1, 4])
+    confirm_notice(ann)
+    expect proposed(ann) == [(1, [1, 4]), (2, []), (3, [2, 3]), (4, [6])]
+    if is_kept { keep_vase(ann, ids[2]) }
+    choose(ann, ids[3], [4])
+    expect proposed(ann) == [(1, [5, 6]), (2, [1, 2, 3]), (3, []), (4, [4])]
+  })
+}
+
 test "a lower choice gives way when the vase that she took from needs its stem" with scenarios {
   play(() => {
     classes: List<(Int, Mix)> = [(2, :matching), (1, :matching), (1, :matching)]
