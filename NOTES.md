@@ -13,7 +13,7 @@
 7. Only a secretary sets up shows and classes, and a class's requirement can't change while it has entries.
 8. The stems that a short vase's card asks for are enough to fill its class, along with every higher class that now has a vase, whether or not she has confirmed her replans. README.md gives the limit.
 9. On an ordinary bench, one stem fewer wouldn't do. README.md gives the limit.
-10. If she does as the latest replan notice says, her vases are those on her cards, whichever earlier unconfirmed moves she had made. Whatever the secretary changes, the notice either has every move that this calls for, or tells her to check every vase that it may have missed. README.md gives the limit.
+10. If she does as the latest replan notice says, her vases are those on her cards, whichever earlier unconfirmed moves she had made. Whatever the secretary changes, the notice either has every move that this calls for, or tells her to check every vase, or else each one whose moves it may lack. README.md gives the limit.
 11. Adding stems never makes her plan worse in her order.
 12. A published class never becomes a draft.
 13. Changing a stem's quality never costs her a class, and never changes a vase that she has chosen or entered. The one exception is beyond README.md's exact limit: a trade that rule 14 calls for is made even if rule 3 then fills a dearer class with a lower vase's stems.
@@ -41,7 +41,7 @@
 - A plan is made in three steps, each of which only settles the ties that the one before leaves. First, going down her ranking, each class gets a vase if it can, and keeps her choice if it can, whatever the qualities. Then her first class's vase is as fine as it can be, then her second's, and so on. Last, it stays close to the vases that she has. README.md gives the limit.
 - When a class closes before she has entered, its stems are free for her other classes. If it's reopened, the plan starts from those that she has left in its vase, and the notice allows for her having moved any that were proposed elsewhere meanwhile.
 - A replan stays close to the vases that she was first shown, or last chose or confirmed. A vase that's still good only changes if that lets her fill a class that she otherwise couldn't, or makes it finer, or another vase needs its stems. Until she confirms, a change to her stems, ranking or classes starts from those vases again, so undoing a regrade puts its stem back.
-- Entering, keeping, withdrawing, choosing stems and letting the app choose change no other card for nothing, confirmed or not. Where starting from her confirmed vases would change one, that plan and later ones stay close to the cards that she had as she pressed. Their lines stay in the notice.
+- Entering, keeping, withdrawing, choosing stems and letting the app choose change no other card for nothing, confirmed or not. Where starting from her confirmed vases would change one, that plan and later ones stay close to the cards that she had as she pressed. Their lines stay in the notice. README.md gives the limit.
 - The replan notice counts every form that a vase has had since she last confirmed it, chose its stems or withdrew it, or since it appeared. Going without is a form with no stems. "Take out" names each stem that was in any of them and is neither proposed there now nor entered, and "put in" names each proposed stem that was missing from any. Confirming clears the notice, and entering a vase clears its line.
 - A change is counted each time a class that she has ranked and not entered is closed, reopened, removed or given a new requirement, so closing two at once is two. After two, with no change or confirmation of hers between them, the notice adds "The classes changed more than once, so check every vase against its card." That shows whenever she has a card, even a short one, and even if the notice has no moves. It stays until she confirms.
 - If a class is closed when she confirms that warning, and then reopens, the notice adds, for example, "Class 1 was closed when you checked your vases, so check it against its card." That stays until she confirms it, or enters or drops the class, and a new warning takes its place.

@@ -34,6 +34,7 @@ Below, a grower's *bench* is her stems, ranking and choices for one show. Her *p
 - An entry meets its class's requirement. The proof rests on a check that's made each time she enters a vase.
 - A class that's found to have entries keeps its requirement and isn't removed. Finding its entries is only tested.
 - A published class never becomes a draft.
+- Closing, reopening or removing a published class, or changing its requirement, raises its count of changes, and no count ever falls. That it rises by just one, and that the notice goes by it, are only tested.
 - Only its grower changes her stems, her ranking and her choices, and only a secretary changes shows and classes.
 
 **Proved of entering and withdrawing** (src/entries.stet): what's saved or removed is the vase that her page says she saw, and no other entry changes. An entry's class still calls for what she saw. That the page sends the vase which it showed is only tested.
@@ -54,22 +55,25 @@ That following the notice gives her the vases on her cards is only partly proved
 - The secretary's entry book has every entry, under its class. A grower can't open it, and it leaves out stems' numbers. Nothing else that a secretary is sent gives an entry's qualities.
 - The plan fills the best classes that any plan could. That's compared with trying every plan, on small benches. The search is bounded, so on a very large bench it may miss a way to fit in a lower class.
 - The plan keeps each choice that it can, and its vases are then as fine as they can be, in her order. That's compared with a model that tries every vase, on up to 30 stems and 8 classes. The limit is below.
-- Changing a quality costs her no class and changes none of her choices. A choice begins and ends as NOTES.md says.
+- Changing a quality costs her no class and changes none of her choices. A choice begins and ends as NOTES.md says, and on drawn mornings, one comes back just when it should as its class reopens.
+- Entering or keeping a vase changes no other card, and no other button on a vase changes one that could have been left alone. That's tried with replans unconfirmed, on drawn benches of up to 30 stems and 8 classes. The limit is below.
+- A variety is renamed just if none of its stems is entered, and a merge has the right spelling and color.
 - A choice of stems is made just when the best plan keeps it. That's compared with the model, on up to 12 stems and 5 classes, and that the new plan has her choice is checked on every call. One that's canceled or refused changes nothing, and a refusal names a higher class. Swapping a stem for one of its variety, with a vase that isn't her choice, costs her no class even where the searches give up.
 - A card says "A finer vase would cost you a lower class." exactly when the stems that her entries, choices and higher vases leave could make a finer one. That needs no search, so it has no limit.
 - The longest notice can be confirmed within the 2 MB limit on a call, and a stale one is refused.
 - The stems that a short vase's card asks for are enough, are the fewest that would do, and are of the right variety. That's compared with trying every way to fill the vases, on small benches, both fresh and after a regrade, and by cutting what the card's words ask for. The limit is below.
 - Adding, regrading and ranking save what she asked for, and her spare stems and missed classes are listed rightly.
 - A replan moves few stems, though not always the fewest. A grower who does as the latest notice says has the vases that her cards show, whether she or the secretary changed the plan, and whichever earlier moves she had made without confirming them. The notice has no other moves, and says when it covers several replans.
+- Whatever run of changes the secretary makes, the notice has every move or tells her which vases to check. It says to check them all just when NOTES.md's count calls for it.
 - Even when the searches give up, a good vase that's on record is only lost to a higher class, and adding stems never makes her plan worse in her order.
 - A fair request isn't refused. A vase that's right is accepted, once, through lost replies, races and crashes. Each race is started in every order of its calls, and from each start the simulator samples about 15 orders of the server's tasks.
 - Everything else about the page, and everything about accounts.
 
-**The limit on the notice.** A plan is only noted when the grower changes something, or confirms a notice. So if a secretary makes two changes with none of the grower's between them, the plan between those two is left out, and a later notice doesn't undo moves that she made for it. Nor does that plan end a choice, so if the second change undoes the first, her choice is back. A vase that her own change to her stems or ranking makes possible has no line, and she fills that one from its card.
+**The limit on the notice.** A plan is only noted when the grower changes something, or confirms a notice. So if her classes change twice with nothing of hers between, the plan between those two is left out, and the notice's lines don't undo moves that she made for it. It tells her to check every vase instead, even if no plan differed, and takes her word when she confirms. Nor does that plan end a choice, so if the second change undoes the first, her choice is back. The notice only covers vases that have cards, so it never tells her to empty one whose class has closed, or that she has dropped. A vase that her own change to her stems or ranking makes possible has no line, and she fills that one from its card.
 
 **The limit on the plan.** Which classes get vases, which choices stay, and how fine each vase is are exact for up to 30 stems and 8 ranked classes. Beyond that the searches are bounded, so that a change takes under a second on 500 stems and 100 classes.
 - Each search for a way to fill a class, or to keep a choice, has 200,000 steps. In a trial by hand, no bench of 30 stems and 8 classes needed over 25,000. Where one gives up, a class may go without, or a choice give way or be refused, when it needn't.
-- On a larger bench, the search for the finest vases has 10 million steps at each stage, and starts with her first class. Where it gives up, a finer plan may exist, though none that one trade would reach. In a trial by hand, ten times the steps found a finer plan on 3 of 40 benches of 60 stems and 15 classes at one stage, and on 26 of 40 with twice those. On just 2 of the 80 was that for one of the first three classes. Any later change may come upon such a plan, and move many stems for it.
+- On a larger bench, the search for the finest vases has 10 million steps at each stage, and starts with her first class. Where it gives up, a finer plan may exist, though none that one trade would reach. In a trial by hand, ten times the steps found a finer plan on 3 of 40 benches of 60 stems and 15 classes at one stage, and on 26 of 40 with twice those. On just 2 of the 80 was that for one of the first three classes. Any later change may come upon such a plan, even entering or keeping a vase, and move many stems for it.
 - Keeping those vases close to hers has 10 million steps too, and 200,000 for each try at one vase.
 - If the first search gave up on a class, a trade may happen to leave enough for it. It's then filled, even at the cost of a lower class, since she gains the dearer one. In a trial by hand on crowded benches, none of 19,200 changes of quality did that.
 
@@ -78,7 +82,7 @@ That following the notice gives her the vases on her cards is only partly proved
 ## Finding your way
 - src/state.stet has the saved data and its rules, with those about entered stems in entered_stems.stet. access.stet says who may see what, and privacy.stet proves that the queries keep to it.
 - A plan is never saved, but is worked out for each query, by src/plan.stet. lookahead.stet suggests vases, with the help of division.stet and settling.stet. refining.stet makes them finer, with the help of finest.stet and resettling.stet. planner.stet, filling.stet and trading.stet, which are proved, decide. shortfall.stet works out what a short vase's card asks for.
-- record.stet notes the plans that she has been shown, history.stet sums up each vase's forms, and replanning.stet makes the notice from those.
+- record.stet notes the plans that she has been shown, history.stet sums up each vase's forms, doubts.stet says which vases she has to check since a plan may be missing, and replanning.stet makes the notice from those.
 - The other files in src/ export what the screens in site/src/ call, and share/ has the types that both sides use.
 - After a change to the saved types, run `stet accept`. `stet release` writes the server, with the page in it, to out/.
 

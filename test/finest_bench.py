@@ -61,6 +61,16 @@ def check_changes(show_id, stem_count, draw):
     print(f"changed in {max(seconds) * 1000:.0f} ms")
 
 
+def check_entry(show_id):
+    """She enters her first vase with a replan unconfirmed, and withdraws it."""
+    last = [card for card in cards_in(show_id) if card["stems"]][-1]
+    seconds = [timed("stems/set_quality", show_id=show_id, number=numbers_in(last)[0], quality="fair")]
+    seconds.append(timed("entries/enter", seen=cards_in(show_id)[0]))
+    [entry] = call("vases/morning", show_id=show_id)["entered"]
+    seconds.append(timed("entries/withdraw", seen=entry))
+    print(f"entered and withdrawn in {max(seconds) * 1000:.0f} ms")
+
+
 def check_swaps(show_id, draw, count):
     """Swapping a stem for its like in another vase is never refused, and costs her no class."""
     seconds = []
@@ -116,6 +126,7 @@ if __name__ == "__main__":
             show_id = set_up_drawn_show(draw, 500, 100, variety_count, different_share, "oggf")
             check_changes(show_id, 500, draw)
             check_swaps(show_id, draw, 2)
+            check_entry(show_id)
             check_plan(show_id)
         check_refusal()
 
