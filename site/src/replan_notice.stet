@@ -27,10 +27,13 @@ pub view ReplanNotice(show_id: Text, notice: Notice) {
       }
       match notice.check {
         :nothing => {}
-        :every_vase =>
-          <p>"The classes changed more than once, so check every vase against its card."</p>
+        :every_vase => <p>
+          "The classes changed more than once, so check every vase against its card."
+        </p>
         :reopened(numbers) => for number in numbers {
-          <p>"Class {number} was closed when you checked your vases, so check it against its card."</p>
+          <p>
+            "Class {number} was closed when you checked your vases, so check it against its card."
+          </p>
         }
       }
       <div>
