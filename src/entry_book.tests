@@ -1,12 +1,13 @@
 import calls { ExportCall, Seen }
 import test_tabs { css }
 import server/scenarios { TestClient, becomes_true, wait }
-import ./classes { Office }
+import ./classes { Office, office_of }
+import ./fineness { ann_having }
 import ./entries { enter_vase, entering }
 import ./main { each_order, play, race }
 import ./ranking { rank }
 import ./stems { Grower }
-import ./vases { ann_with_two_vases }
+import ./vases { ann_with_two_vases, proposed }
 
 test "the secretary sees entries by class as they come in, and closes one"
     with scenarios, test_tabs {
@@ -33,6 +34,27 @@ test "the secretary sees entries by class as they come in, and closes one"
     tab.click("Close class 2")
     expect tab.texts(css(".stats dd")) == ["3", "2", "2 of 3"]
     expect office.class(pair).status is :closed
+  })
+}
+
+test "README.md's morning goes from a blown rose to an entry in the book"
+    with scenarios, test_tabs {
+  play(() => {
+    (ann, _) = ann_having("PPPPEG", [(3, :matching), (2, :different)])
+    expect proposed(ann) == [(1, [1, 2, 3]), (2, [4, 5])]
+    tab = ann.open("")
+    tab.click("Stem 2, Peace")
+    tab.click("Grade stem 2 blown")
+    expect tab.texts(css(".replanned li")) == [
+      "Class 1: take out Peace #2, and put in Peace #4.",
+      "Class 2: take out Peace #4, and put in Gemini #6.",
+    ]
+
+    tab.click("I've moved them")
+    tab.click("Enter class 1")
+    book = office_of(ann).secretary.open_tab("/shows/{ann.show_id}/entries")
+    expect book.texts(css("[data-class='1'] .grower")) == ["ann"]
+    expect book.texts(css(".exhibit")) == ["Peace × 3"]
   })
 }
 

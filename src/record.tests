@@ -11,7 +11,7 @@ import ./filling
 import ./fineness { Fineness, ann_having, fineness_of }
 import ./main { play }
 import ./plan { Situation }
-import ./replanning { confirm_notice, notice_for }
+import ./replanning { confirm_notice, moves_for, notice_for }
 import ./stems { Grower }
 import ./vases { Morning, Proposal, ann_with, cards_for, proposed }
 import ./ranking
@@ -27,6 +27,17 @@ test "entering a vase leaves another's card and line as they were" with scenario
     enter_vase(ann, ids[0])
     expect proposed(ann) == [(2, [2])]
     expect notice_for(ann) == ["Class 2: take out Elina #1, and put in Peace #2."]
+  })
+}
+
+test "withdrawing a vase leaves another's card and line as they were" with scenarios {
+  play(() => {
+    (ann, ids) = ann_having("EPE+GG", two_singles)
+    enter_vase(ann, ids[0])
+    ann.regrade(1, :blown)
+    expect moves_for(ann) == [(2, [1], [4])]
+    ann.client.send(Server.entries.withdraw(Seen.of(morning_of(ann).entered[0])))
+    expect proposed(ann) == [(1, [3]), (2, [4])] and moves_for(ann) == [(2, [1], [4])]
   })
 }
 

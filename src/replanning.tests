@@ -8,7 +8,7 @@ import ./choosing { keep_vase, let_app_choose }
 import ./classes { ClassDetails, Office, Status, office_of }
 import ./entries { enter_vase }
 import ./filling
-import ./fineness { ann_having }
+import ./fineness { ann_having, remarks_on }
 import ./main { each_order, play, race }
 import ./planner
 import ./ranking { rank }
@@ -417,6 +417,72 @@ test "a class that was closed when she checked every vase is to be checked once 
     expect tab.count(css(".replanned")) == 0
     _ = try_event(:withdraw, ids[0], 0, ann, office)
     expect notice_for(ann).is_empty()
+  })
+}
+
+type Meanwhile = nothing | refused_change | saved_change
+
+test "a requirement that changes and changes back warns her, unless she saved a change between"
+    with scenarios, test_tabs {
+  meanwhile = each(Meanwhile.all)
+  play(() => {
+    (ann, ids) = ann_having("PPP", three_singles[..2])
+    office = office_of(ann)
+    expect try_event(:resize, ids[0], 1, ann, office)
+    expect moves_for(ann) == [(1, [], [3])]
+    match meanwhile {
+      :nothing => {}
+      :refused_change => expect ann.regrade(9, :blown) fails e and e.kind is :not_found
+      :saved_change => ann.cut(1, "Peace", :bud)
+    }
+
+    expect try_event(:resize, ids[0], 0, ann, office)
+    expect proposed(ann) == [(1, [1]), (2, [2])]
+    expected: List<Text> = if meanwhile is :saved_change {
+      ["Class 1: take out Peace #3.", caution]
+    } else {
+      [warning]
+    }
+
+    expect notice_for(ann) == expected
+  })
+}
+
+test "a reopened class's sentence goes if she drops it, and a new warning takes its place"
+    with scenarios, test_tabs {
+  is_dropping = each(false, true)
+  play(() => {
+    (ann, ids) = ann_having("P+PP-", three_singles)
+    office = office_of(ann)
+    for id in ids[..2] { office.set_status(id, :closed) }
+    confirm_notice(ann)
+    office.set_status(ids[0], :open)
+    expect moves_for(ann) == [(1, [], [1]), (3, [1], [2])]
+    expect sent_to(ann).check == :reopened([1])
+
+    if is_dropping {
+      ann.client.send(Server.ranking.remove(ids[0]))
+      expect moves_for(ann) == [(3, [2], [1])] and sent_to(ann).check is :nothing
+    } else {
+      office.set_status(ids[1], :open)
+      expect proposed(ann) == [(1, [1]), (2, [2]), (3, [3])] and is_warned(ann)
+    }
+  })
+}
+
+test "her choice and the warning outlast a restart, and a reopening" with scenarios, test_tabs {
+  play(() => {
+    (ann, ids) = ann_having("P+PP-E-", three_singles)
+    keep_vase(ann, ids[2])
+    for id in ids[..2] { office_of(ann).set_status(id, :closed) }
+    kill()
+    start([])
+    expect proposed(ann) == [(3, [3])]
+    expect remarks_on(ann, 3) == ["Your choice"] and notice_for(ann) == [warning]
+
+    office_of(ann).set_status(ids[0], :open)
+    expect proposed(ann) == [(1, [1]), (3, [3])]
+    expect remarks_on(ann, 3) == ["Your choice"] and notice_for(ann) == [warning]
   })
 }
 

@@ -218,6 +218,31 @@ test "a refusal only speaks of withdrawing while she can" with scenarios {
   })
 }
 
+test "a discarded stem is renamed along with its variety" with scenarios {
+  play(() => {
+    ann = Grower("ann", Office())
+    for (variety, count) in [("Peace", 1), ("Paece", 2)] {
+      _ = ann.client.send(Server.stems.add(ann.show_id, variety, :red, :perfect, count))
+    }
+
+    ann.discard(3)
+    _ = ann.rename(2, "PEACE", :yellow)
+    ann.client.send(Server.stems.set_discarded(ann.show_id, 3, false))
+    expect ann.stems().size == 3
+    expect ann.stems().all(stem => stem.variety == "PEACE" and stem.color is :yellow)
+  })
+}
+
+test "of two entries that are in a rename's way, the closed class's is named" with scenarios {
+  play(() => {
+    (ann, ids) = ann_with([(3, "Peace")], [(1, :matching), (1, :matching)])
+    for id in ids { enter_vase(ann, id) }
+    office_of(ann).set_status(ids[1], :closed)
+    expect ann.rename(3, "Elina", :pink) fails e
+      and e.message == "Stem 2 is entered in class 2, which has closed. It can't be changed."
+  })
+}
+
 const spellings: List<Variety> = ["Peace", "PEACE", "Paece", "Elina", "elina", "Gemini"]
 
 fn is_of(stem: Stem, name: Str) -> Bool { stem.variety.equals_no_case_ascii(name) }
