@@ -75,7 +75,7 @@ pub fn Bench.choices(self, class_ids: [Text]) -> Choices {
 }
 
 pub fn Bench.choose(edit self, class_id: Str, vase: [Stem]) {
-  @arranged[class_id] = numbers_of(vase)
+  @put_on_record(class_id, vase)
   if not @chosen.has(class_id) { @chosen.push(class_id) }
 }
 
@@ -85,12 +85,17 @@ pub fn Bench.end_choice(edit self, class_id: Str) { @chosen.retain(id => id != c
 pub fn Bench.take_from(edit self, class_id: Str, stems: [Stem]) {
   left = @arranged_for(class_id).filter(stem => not stems.has(stem))
   if left != @arranged_for(class_id) { @end_choice(class_id) }
-  @arranged[class_id] = numbers_of(left)
+  @put_on_record(class_id, left)
+}
+
+// Plans stay close to this vase from now on. She may still have its moves to make.
+pub fn Bench.put_on_record(edit self, class_id: Str, vase: [Stem]) {
+  @arranged[class_id] = numbers_of(vase)
 }
 
 // She has this vase in place, whatever forms it had before.
 pub fn Bench.arrange(edit self, class_id: Str, vase: [Stem]) {
-  @arranged[class_id] = numbers_of(vase)
+  @put_on_record(class_id, vase)
   @histories[class_id] = History(numbers_of(vase))
 }
 

@@ -5,6 +5,8 @@ import ../share/stem { Stem }
 import ./access
 import ./bench { Bench }
 import ./plan { PlannedVase, Proposal }
+import ./record { Act }
+import ./saving
 import ./state { Class, State }
 import ./vases
 
@@ -28,7 +30,7 @@ export mutation set_stems(user: User, edit db: State, class_id: Text, numbers: L
 
   in_place = PlannedVase { class: proposal.class, stems: chosen, is_her_choice: true }
   doubts = vases.doubts_now(db, user, class.show_id)
-  vases.save_arranged(edit db, user, class.show_id, planned, [in_place], doubts)
+  saving.save_press(edit db, user, class.show_id, planned, :choose(in_place), doubts)
 
   // A higher class may need these stems. Failing undoes the save.
   saved = access.bench(db, user, class.show_id)
@@ -77,9 +79,9 @@ fn mark(edit db: State, user: User, seen: Seen<Proposal>, is_her_choice: Bool) {
     fail calls.invalid("You haven't the stems for class {class.number}.")
   }
 
-  marked = planned.map(it => if it == vase { PlannedVase { ..it, is_her_choice } } else { it })
+  press: Act = if is_her_choice { :keep(vase) } else { :leave_to_app(vase) }
   doubts = vases.doubts_now(db, user, class.show_id)
-  vases.save_arranged(edit db, user, class.show_id, marked, in_place: [], doubts: doubts)
+  saving.save_press(edit db, user, class.show_id, planned, press, doubts)
 }
 
 fn vase_for(planned: [PlannedVase], class_id: Str, class: Class) -> PlannedVase {

@@ -4,6 +4,7 @@ import server/backend { Now, User }
 import server/private_rows { Private }
 import ./access
 import ./plan { PlannedVase, Proposal }
+import ./saving
 import ./state { Class, Entry, EntryKey, State }
 import ./vases { EnteredVase }
 
@@ -40,9 +41,7 @@ export mutation enter(user: User, edit db: State, now: Now, seen: Seen<Proposal>
 
   doubts = vases.doubts_now(db, user, class.show_id)
   add_entry(edit db, key, Entry { stems: proposal.stems, entered_at: now })
-
-  // She has moved these stems here, even if she hasn't confirmed the replan that said to.
-  vases.save_arranged(edit db, user, class.show_id, proposals, [proposal], doubts)
+  saving.save_press(edit db, user, class.show_id, proposals, :enter(proposal), doubts)
 }
 
 fn add_entry(edit db: State, key: EntryKey, entry: Entry) {
@@ -78,10 +77,8 @@ export mutation withdraw(user: User, edit db: State, seen: Seen<EnteredVase>) {
   proposals = vases.proposals(db, user, class.show_id, access.bench(db, user, class.show_id))
   doubts = vases.doubts_now(db, user, class.show_id)
   db.entries.remove((class.show_id, user.id, class_id))
-
-  // Its stems are still in the vase, so the next plan starts from there.
   withdrawn = PlannedVase { class: current.class, stems: current.stems }
-  vases.save_arranged(edit db, user, class.show_id, proposals, [withdrawn], doubts)
+  saving.save_press(edit db, user, class.show_id, proposals, :withdraw(withdrawn), doubts)
 }
 
 fn check_is_open(class: Class, outcome: Str) {

@@ -4,8 +4,8 @@ import server/backend { User }
 import ./access
 import ./bench { Bench, max_ranked }
 import ./classes { ShownClass }
+import ./saving
 import ./state { State }
-import ./vases
 
 // `others` are the rest of the published classes.
 pub data Ranking { ranked: List<ShownClass>, others: List<ShownClass> }
@@ -38,14 +38,14 @@ export mutation add(user: User, edit db: State, class_id: Text) {
   }
 
   own.ranking.push(class_id)
-  vases.save_bench(edit db, user, class.show_id, own)
+  saving.save_bench(edit db, user, class.show_id, own)
 }
 
 export mutation remove(user: User, edit db: State, class_id: Text) {
   class = access.published_class(db, class_id)
   var own = access.bench(db, user, class.show_id)
   own.ranking.retain(id => id != class_id)
-  vases.save_bench(edit db, user, class.show_id, own)
+  saving.save_bench(edit db, user, class.show_id, own)
 }
 
 // Puts a class just above another, or last.
@@ -56,5 +56,5 @@ export mutation move(user: User, edit db: State, class_id: Text, above: Text?) {
     fail calls.invalid("Your ranking has changed elsewhere. Look it over, and try again.")
   }
 
-  vases.save_bench(edit db, user, class.show_id, own)
+  saving.save_bench(edit db, user, class.show_id, own)
 }

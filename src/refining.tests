@@ -50,7 +50,7 @@ fn confirm(edit situation: Situation) {
     is_her_choice: card.is_her_choice,
   })
 
-  record.note_in_place(edit situation.bench, planned, planned)
+  record.put_in_place(edit situation.bench, planned, planned)
 }
 
 // Gives a stem another quality.

@@ -7,6 +7,7 @@ import ./bench { Bench, are_apart, numbers_of }
 import ./classes { ShownClass }
 import ./doubts { Doubts }
 import ./plan { PlannedVase }
+import ./saving
 import ./state { State }
 import ./vases { EnteredVase }
 
@@ -73,7 +74,7 @@ export mutation confirm(user: User, edit db: State, show_id: Text, seen: Seen<Br
   current = notice_of(db, user, show_id, own, planned)
   seen.check_unchanged(in_brief(current), "There's been another replan. Look it over first.")
   doubts = vases.doubts_now(db, user, show_id).after_checking(planned.map(vase => vase.class.id))
-  vases.save_arranged(edit db, user, show_id, planned, in_place: planned, doubts: doubts)
+  saving.save_press(edit db, user, show_id, planned, :confirm, doubts)
 }
 
 fn notice_of(db: State, user: User, show_id: Str, own: Bench, planned: [PlannedVase]) -> Notice {

@@ -5,6 +5,7 @@ import ../share/stem { Color, Quality, Stage, Stem, Variety }
 import ./access
 import ./bench { Bench, max_stems }
 import ./plan { PlannedVase }
+import ./saving
 import ./state { State }
 import ./vases { EnteredVase }
 
@@ -56,7 +57,7 @@ export mutation add(
   }
 
   own.add_stems(tidy_name(variety, field: "variety"), color, stage, count, quality: quality)
-  vases.save_bench(edit db, user, show_id, own)
+  saving.save_bench(edit db, user, show_id, own, is_adding_stems: true)
   first_number
 }
 
@@ -64,7 +65,7 @@ export mutation regrade(user: User, edit db: State, show_id: Text, number: Int, 
   var own = access.bench(db, user, show_id)
   check_not_entered(db, user, show_id, [find_stem(own, number)])
   own.regrade(number, stage)
-  vases.save_bench(edit db, user, show_id, own)
+  saving.save_bench(edit db, user, show_id, own)
 }
 
 export mutation set_quality(
@@ -77,7 +78,7 @@ export mutation set_quality(
   var own = access.bench(db, user, show_id)
   check_not_entered(db, user, show_id, [find_stem(own, number)])
   own.set_quality(number, quality)
-  vases.save_bench(edit db, user, show_id, own)
+  saving.save_bench(edit db, user, show_id, own)
 }
 
 export mutation set_discarded(
@@ -90,7 +91,7 @@ export mutation set_discarded(
   var own = access.bench(db, user, show_id)
   check_not_entered(db, user, show_id, [find_stem(own, number)])
   own.set_discarded(number, is_discarded)
-  vases.save_bench(edit db, user, show_id, own)
+  saving.save_bench(edit db, user, show_id, own)
 }
 
 // Corrects the name or the color of every stem that's of the same variety as this one. Giving
@@ -117,7 +118,7 @@ export mutation correct_variety(
 
   check_not_entered(db, user, show_id, renamed)
   own.rename(renamed, details.name, details.color)
-  vases.save_bench(edit db, user, show_id, own)
+  saving.save_bench(edit db, user, show_id, own)
   details
 }
 

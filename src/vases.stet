@@ -121,7 +121,7 @@ fn spare(own: Bench, planned: [PlannedVase], done: [EnteredVase]) -> List<Stem> 
   plan.free_stems(own, planned.flat_map(vase => vase.stems) + stems_in(done))
 }
 
-fn stems_in(done: [EnteredVase]) -> List<Stem> {
+pub fn stems_in(done: [EnteredVase]) -> List<Stem> {
   claim every stem: Stem {
     result.has(stem) == any vase in done { vase.stems.has(stem) }
   }
@@ -210,7 +210,7 @@ pub fn doubts_now(db: State, user: User, show_id: Str) -> Doubts {
 }
 
 // Puts these doubts on record, and starts the count of changes afresh.
-fn note_doubts(edit own: Bench, db: State, done: [EnteredVase], left: Doubts) {
+pub fn note_doubts(edit own: Bench, db: State, done: [EnteredVase], left: Doubts) {
   claim record.differ_only_in_record(own, old own)
 
   class_ids = unentered(own, done)
@@ -224,91 +224,6 @@ fn unentered(own: Bench, done: [EnteredVase]) -> List<Text> {
 
 fn changes_to_all(db: State, class_ids: [Text]) -> Int { class_ids.sum(id => db.changes_to(id)) }
 
-// Saves a change to her stems or ranking, along with the plans from before and after it.
-pub fn save_bench(edit db: State, user: User, show_id: Str, take changed: Bench) {
-  claim identical(db, State { ..old db, benches: db.benches })
-  claim if succeeds {
-    db.benches.differs_only_at(old db.benches, (show_id, user.id))
-  }
-
-  claim if succeeds { db.benches.row((show_id, user.id))?.owner == user.id }
-  claim if succeeds {
-    record.differ_only_in_record(db.saved_bench(show_id, user.id), old changed)
-  }
-
-  claim if succeeds
-      and (old db).keeps_entered_stems()
-      and (old db).loses_no_entered_stem(old changed, show_id, user.id) {
-    db.keeps_entered_stems()
-  }
-
-  (saved, done) = (access.bench(db, user, show_id), entered(db, user, show_id))
-
-  // What an older plan's cards asked for only has to hold for as long as she's adding stems.
-  if changed.stems.size == saved.stems.size { changed.shown.clear() }
-  record.note_plan_before(edit changed, proposals_beside(db, saved, done))
-
-  // A vase that this change makes possible just appears. Having it on record can change the rest of
-  // the plan, and what's noted has to be what she'll be shown.
-  var planned = proposals_beside(db, changed, done)
-  if record.note_new_vases(edit changed, planned) { planned = proposals_beside(db, changed, done) }
-
-  closed = missed(db, changed, done)
-  record.keep_only(edit changed, planned.map(vase => vase.class.id) + closed.map(class => class.id))
-  record.note_plan_after(edit changed, planned, stems_in(done), closed)
-  note_doubts(edit changed, db, done, doubts_now(db, user, show_id))
-  access.put_bench(edit db, user, show_id, changed)
-}
-
-// Saves that she has some vases `in_place`, having confirmed, chosen, entered or withdrawn them.
-// `shown` is the plan from before she did so, and any entry has been added or removed already.
-// Both lists say which of their vases are her choice from now on. `doubts` is what she still has to
-// check, and has to be worked out before the entry changes, since an entered class isn't counted.
-pub fn save_arranged(
-  edit db: State,
-  user: User,
-  show_id: Str,
-  shown: [PlannedVase],
-  in_place: [PlannedVase],
-  doubts: Doubts,
-) {
-  claim identical(db, State { ..old db, benches: db.benches })
-  claim if succeeds {
-    db.benches.differs_only_at(old db.benches, (show_id, user.id))
-  }
-
-  claim if succeeds { db.benches.row((show_id, user.id))?.owner == user.id }
-  claim if succeeds and (old db).keeps_entered_stems() { db.keeps_entered_stems() }
-
-  var own = access.bench(db, user, show_id)
-  bystanders = record.bystanders(own, shown, in_place)
-  record.note_plan_before(edit own, shown)
-  swapped = record.note_taken(edit own, shown, in_place)
-  record.note_in_place(edit own, swapped, in_place)
-  done = entered(db, user, show_id)
-
-  // A button on one vase mustn't change another for nothing.
-  var planned = replan(edit own, db, done, has_taken: swapped != shown)
-  if not bystanders.all(vase => planned.has(vase))
-      and record.note_unconfirmed(edit own, shown, in_place, planned) {
-    planned = replan(edit own, db, done, has_taken: swapped != shown)
-  }
-
-  record.note_plan_after(edit own, planned, stems_in(done), missed(db, own, done))
-  note_doubts(edit own, db, done, doubts)
-  access.put_bench(edit db, user, show_id, own)
-}
-
-// Taking stems can give a class a whole new vase. That goes on record now, as in `save_bench`, or
-// else her next change would put it there, and might move other stems for nothing.
-fn replan(edit own: Bench, db: State, done: [EnteredVase], has_taken: Bool) -> List<PlannedVase> {
-  claim record.differ_only_in_record(own, old own)
-
-  planned = proposals_beside(db, own, done)
-  has_new = has_taken and record.note_new_in_notice(edit own, planned)
-  if has_new { proposals_beside(db, own, done) } else { planned }
-}
-
 pub fn missed(db: State, own: Bench, done: [EnteredVase]) -> List<ShownClass> {
   ranked = ranking.ranked_classes(db, own)
   ranked.filter(class => class.status is :closed and not has_entry(done, class.id))
@@ -318,7 +233,7 @@ fn has_entry(done: [EnteredVase], class_id: Str) -> Bool {
   done.any(vase => vase.class.id == class_id)
 }
 
-fn still_open(db: State, own: Bench, done: [EnteredVase]) -> List<ShownClass> {
+pub fn still_open(db: State, own: Bench, done: [EnteredVase]) -> List<ShownClass> {
   claim result.map(class => class.id) == own.ranking.filter(id => is_waiting(db, done, id))
   claim every class in result { class.has_saved_requirement(db) }
 
