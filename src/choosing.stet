@@ -7,18 +7,18 @@ import ./bench { Bench }
 import ./plan { PlannedVase, Proposal }
 import ./record { Act }
 import ./saving
+import ./snapshot { Snapshot }
 import ./state { Class, State }
 import ./vases
 
 // She can choose any stems that are spare or in a proposed vase, and the rest is replanned.
 export mutation set_stems(user: User, edit db: State, class_id: Text, numbers: List<Int>) {
   class = access.published_class(db, class_id)
-  own = access.bench(db, user, class.show_id)
-  planned = vases.proposals(db, user, class.show_id, own)
-  proposal = vase_for(planned, class_id, class)
+  before = Snapshot(db, user, class.show_id)
+  proposal = vase_for(before.planned, class_id, class)
 
-  entered = vases.entered(db, user, class.show_id).flat_map(vase => vase.stems)
-  offered = plan.free_stems(own, entered)
+  entered = vases.stems_in(before.entered)
+  offered = plan.free_stems(before.bench, entered)
   chosen = numbers.sorted().map(number => {
     offered.first_where(stem => stem.number == number)
       else fail calls.invalid("Stem {number} isn't free. It may have been entered or discarded.")
@@ -29,8 +29,7 @@ export mutation set_stems(user: User, edit db: State, class_id: Text, numbers: L
   }
 
   in_place = PlannedVase { class: proposal.class, stems: chosen, is_her_choice: true }
-  doubts = vases.doubts_now(db, user, class.show_id)
-  saving.save_press(edit db, user, class.show_id, planned, :choose(in_place), doubts)
+  saving.save_press(edit db, user, class.show_id, before, :choose(in_place))
 
   // A higher class may need these stems. Failing undoes the save.
   saved = access.bench(db, user, class.show_id)
@@ -71,8 +70,8 @@ export mutation leave_to_app(user: User, edit db: State, seen: Seen<Proposal>) {
 
 fn mark(edit db: State, user: User, seen: Seen<Proposal>, is_her_choice: Bool) {
   class = access.published_class(db, seen.value.class.id)
-  planned = vases.proposals(db, user, class.show_id, access.bench(db, user, class.show_id))
-  vase = vase_for(planned, seen.value.class.id, class)
+  before = Snapshot(db, user, class.show_id)
+  vase = vase_for(before.planned, seen.value.class.id, class)
   current = Proposal { ..seen.value, class: vase.class, stems: vase.stems }
   seen.check_unchanged(current, "That vase has been replanned. Look it over first.")
   if vase.stems.is_empty() {
@@ -80,8 +79,7 @@ fn mark(edit db: State, user: User, seen: Seen<Proposal>, is_her_choice: Bool) {
   }
 
   press: Act = if is_her_choice { :keep(vase) } else { :leave_to_app(vase) }
-  doubts = vases.doubts_now(db, user, class.show_id)
-  saving.save_press(edit db, user, class.show_id, planned, press, doubts)
+  saving.save_press(edit db, user, class.show_id, before, press)
 }
 
 fn vase_for(planned: [PlannedVase], class_id: Str, class: Class) -> PlannedVase {

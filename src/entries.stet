@@ -5,6 +5,7 @@ import server/private_rows { Private }
 import ./access
 import ./plan { PlannedVase, Proposal }
 import ./saving
+import ./snapshot { Snapshot }
 import ./state { Class, Entry, EntryKey, State }
 import ./vases { EnteredVase }
 
@@ -28,8 +29,8 @@ export mutation enter(user: User, edit db: State, now: Now, seen: Seen<Proposal>
     fail calls.invalid("You've already entered class {class.number}.")
   }
 
-  proposals = vases.proposals(db, user, class.show_id, access.bench(db, user, class.show_id))
-  proposal = proposals.first_where(it => it.class.id == class_id)
+  before = Snapshot(db, user, class.show_id)
+  proposal = before.planned.first_where(it => it.class.id == class_id)
     else fail calls.invalid("Class {class.number} isn't in your ranking.")
 
   // A shortfall is only advice, so it isn't worked out again to be compared.
@@ -39,9 +40,8 @@ export mutation enter(user: User, edit db: State, now: Now, seen: Seen<Proposal>
     fail calls.invalid("You haven't the stems for class {class.number}.")
   }
 
-  doubts = vases.doubts_now(db, user, class.show_id)
   add_entry(edit db, key, Entry { stems: proposal.stems, entered_at: now })
-  saving.save_press(edit db, user, class.show_id, proposals, :enter(proposal), doubts)
+  saving.save_press(edit db, user, class.show_id, before, :enter(proposal))
 }
 
 fn add_entry(edit db: State, key: EntryKey, entry: Entry) {
@@ -74,11 +74,10 @@ export mutation withdraw(user: User, edit db: State, seen: Seen<EnteredVase>) {
     else fail calls.not_found("You have no entry in class {class.number}.")
   check_is_open(class, "your vase stays in it")
   seen.check_unchanged(current)
-  proposals = vases.proposals(db, user, class.show_id, access.bench(db, user, class.show_id))
-  doubts = vases.doubts_now(db, user, class.show_id)
+  before = Snapshot(db, user, class.show_id)
   db.entries.remove((class.show_id, user.id, class_id))
   withdrawn = PlannedVase { class: current.class, stems: current.stems }
-  saving.save_press(edit db, user, class.show_id, proposals, :withdraw(withdrawn), doubts)
+  saving.save_press(edit db, user, class.show_id, before, :withdraw(withdrawn))
 }
 
 fn check_is_open(class: Class, outcome: Str) {

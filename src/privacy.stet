@@ -9,6 +9,7 @@ import ./entry_book
 import ./ranking
 import ./replanning
 import ./shows
+import ./snapshot { Snapshot }
 import ./state { State }
 import ./stems
 import ./vases
@@ -87,6 +88,11 @@ pub fn same_notice(one: State, other: State, user: User, show_id: Text) -> Proof
   claim result
 
   _ = same_own_entries(one, other, user, show_id)
+  _ = same_entered_vases(one, other, user, show_id)
+  snapshots =
+    (outcome(() => Snapshot(one, user, show_id)), outcome(() => Snapshot(other, user, show_id)))
+  prove identical(snapshots.0, snapshots.1)
+
   in_one = outcome(() => replanning.notice(user, one, show_id))
   in_other = outcome(() => replanning.notice(user, other, show_id))
   proof_only(identical(in_one, in_other))

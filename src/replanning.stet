@@ -2,20 +2,16 @@
 import calls { Seen }
 import server/backend { User }
 import ../share/stem { Stem }
-import ./access
 import ./bench { Bench, are_apart, numbers_of }
 import ./classes { ShownClass }
-import ./doubts { Doubts }
+import ./doubts { Check }
 import ./plan { PlannedVase }
 import ./saving
+import ./snapshot { Snapshot }
 import ./state { State }
 import ./vases { EnteredVase }
 
 pub data Notice { changes: List<Change>, check: Check }
-
-// Which vases she has to check against their cards, since the changes may not be all that those
-// need. A `reopened` class was closed when she checked them all, and is given by its number.
-pub type Check = nothing | every_vase | reopened(List<Int>)
 
 // The moves that make a vase the proposed one, from any form that it may be in. If nothing
 // `is_left`, it goes without. It `may_be_begun` if it dates from before the notice's last replan.
@@ -63,32 +59,22 @@ export query notice(user: User, db: State, show_id: Text) -> Notice {
     }
   }
 
-  own = access.bench(db, user, show_id)
-  notice_of(db, user, show_id, own, vases.proposals(db, user, show_id, own))
+  notice_of(Snapshot(db, user, show_id))
 }
 
 // She has moved the stems, so later replans start from here.
 export mutation confirm(user: User, edit db: State, show_id: Text, seen: Seen<BriefNotice>) {
-  own = access.bench(db, user, show_id)
-  planned = vases.proposals(db, user, show_id, own)
-  current = notice_of(db, user, show_id, own, planned)
-  seen.check_unchanged(in_brief(current), "There's been another replan. Look it over first.")
-  doubts = vases.doubts_now(db, user, show_id).after_checking(planned.map(vase => vase.class.id))
-  saving.save_press(edit db, user, show_id, planned, :confirm, doubts)
+  before = Snapshot(db, user, show_id)
+  current = in_brief(notice_of(before))
+  seen.check_unchanged(current, "There's been another replan. Look it over first.")
+  saving.save_press(edit db, user, show_id, before, :confirm)
 }
 
-fn notice_of(db: State, user: User, show_id: Str, own: Bench, planned: [PlannedVase]) -> Notice {
+fn notice_of(now: Snapshot) -> Notice {
   Notice {
-    changes: changes_in(own, planned, vases.entered(db, user, show_id)),
-    check: check_for(planned, vases.doubts_now(db, user, show_id)),
+    changes: changes_in(now.bench, now.planned, now.entered),
+    check: now.doubts.check_for(now.planned),
   }
-}
-
-fn check_for(planned: [PlannedVase], doubts: Doubts) -> Check {
-  if doubts.must_check_all and not planned.is_empty() { return :every_vase }
-  unchecked = planned.filter(vase => doubts.class_ids.has(vase.class.id))
-  if unchecked.is_empty() { return :nothing }
-  :reopened(unchecked.map(vase => Int(vase.class.details.number)))
 }
 
 fn changes_in(own: Bench, planned: [PlannedVase], done: [EnteredVase]) -> List<Change> {

@@ -1,12 +1,12 @@
-// Saves each change that a grower makes, along with what record.stet notes of it.
+// Saves each change that a grower makes, along with what record.stet and doubts.stet note of it.
 import server/backend { User }
 import ./access
 import ./bench { Bench }
-import ./doubts { Doubts }
-import ./plan { PlannedVase }
+import ./doubts
 import ./record { Act, Outlook, differ_only_in_record }
+import ./snapshot { Snapshot }
 import ./state { State }
-import ./vases
+import ./vases { has_entry }
 
 // Saves a change to her stems or ranking.
 pub fn save_bench(
@@ -33,21 +33,19 @@ pub fn save_bench(
   }
 
   act: Act = if is_adding_stems { :add_stems } else { :edit_bench }
-  before = vases.proposals(db, user, show_id, access.bench(db, user, show_id))
-  note(edit changed, db, user, show_id, before, act, vases.doubts_now(db, user, show_id))
+  note(edit changed, db, user, show_id, Snapshot(db, user, show_id), act)
   access.put_bench(edit db, user, show_id, changed)
 }
 
-// Saves the press of a button on a vase or on the notice. Any entry has been added or removed
-// already. `doubts` is what she still has to check, and has to be worked out before that.
-pub fn save_press(
-  edit db: State,
-  user: User,
-  show_id: Str,
-  before: [PlannedVase],
-  press: Act,
-  doubts: Doubts,
-) {
+// Saves the press of a button on a vase or on the notice, once any entry has been added or removed.
+pub fn save_press(edit db: State, user: User, show_id: Str, before: Snapshot, press: Act) {
+  // A snapshot from after that would count the wrong classes' changes, and could lose a warning.
+  proved require match press {
+    :enter(vase) => not has_entry(before.entered, vase.class.id)
+    :withdraw(vase) => has_entry(before.entered, vase.class.id)
+    else => true
+  }
+
   claim identical(db, State { ..old db, benches: db.benches })
   claim if succeeds {
     db.benches.differs_only_at(old db.benches, (show_id, user.id))
@@ -57,19 +55,11 @@ pub fn save_press(
   claim if succeeds and (old db).keeps_entered_stems() { db.keeps_entered_stems() }
 
   var own = access.bench(db, user, show_id)
-  note(edit own, db, user, show_id, before, press, doubts)
+  note(edit own, db, user, show_id, before, press)
   access.put_bench(edit db, user, show_id, own)
 }
 
-fn note(
-  edit own: Bench,
-  db: State,
-  user: User,
-  show_id: Str,
-  before: [PlannedVase],
-  act: Act,
-  doubts: Doubts,
-) {
+fn note(edit own: Bench, db: State, user: User, show_id: Str, before: Snapshot, act: Act) {
   claim differ_only_in_record(own, old own)
 
   done = vases.entered(db, user, show_id)
@@ -79,6 +69,6 @@ fn note(
     entered: vases.stems_in(done),
   }
 
-  record.note(edit own, act, before, outlook)
-  vases.note_doubts(edit own, db, done, doubts)
+  record.note(edit own, act, before.planned, outlook)
+  doubts.note(edit own, act, before, db, done)
 }

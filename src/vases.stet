@@ -4,11 +4,9 @@ import ../share/stem { Stem }
 import ./access
 import ./bench { Bench, are_apart }
 import ./classes { ShownClass }
-import ./doubts { Doubts }
 import ./plan { PlannedVase }
 import ./planner
 import ./ranking
-import ./record
 import ./shortfall
 import ./state { State }
 
@@ -201,35 +199,12 @@ pub fn proposals_beside(db: State, own: Bench, done: [EnteredVase]) -> List<Plan
   plan.proposals(own, taken, still_open(db, own, done))
 }
 
-// What she has to check, given how often her classes have changed since her last plan was noted.
-pub fn doubts_now(db: State, user: User, show_id: Str) -> Doubts {
-  own = access.bench(db, user, show_id)
-  class_ids = unentered(own, entered(db, user, show_id))
-  if changes_to_all(db, class_ids) - own.class_changes < 2 { return own.doubts }
-  Doubts { must_check_all: true, class_ids }
-}
-
-// Puts these doubts on record, and starts the count of changes afresh.
-pub fn note_doubts(edit own: Bench, db: State, done: [EnteredVase], left: Doubts) {
-  claim record.differ_only_in_record(own, old own)
-
-  class_ids = unentered(own, done)
-  own.class_changes = changes_to_all(db, class_ids)
-  own.doubts = Doubts { ..left, class_ids: left.class_ids.filter(id => class_ids.has(id)) }
-}
-
-fn unentered(own: Bench, done: [EnteredVase]) -> List<Text> {
-  own.ranking.filter(id => not has_entry(done, id))
-}
-
-fn changes_to_all(db: State, class_ids: [Text]) -> Int { class_ids.sum(id => db.changes_to(id)) }
-
 pub fn missed(db: State, own: Bench, done: [EnteredVase]) -> List<ShownClass> {
   ranked = ranking.ranked_classes(db, own)
   ranked.filter(class => class.status is :closed and not has_entry(done, class.id))
 }
 
-fn has_entry(done: [EnteredVase], class_id: Str) -> Bool {
+pub fn has_entry(done: [EnteredVase], class_id: Str) -> Bool {
   done.any(vase => vase.class.id == class_id)
 }
 
