@@ -15,7 +15,7 @@ import ./vases
 export mutation set_stems(user: User, edit db: State, class_id: Text, numbers: List<Int>) {
   class = access.published_class(db, class_id)
   before = Snapshot(db, user, class.show_id)
-  proposal = vase_for(before.planned, class_id, class)
+  vase = vase_for(before.planned, class_id, class)
 
   entered = vases.stems_in(before.entered)
   offered = plan.free_stems(before.bench, entered)
@@ -28,12 +28,12 @@ export mutation set_stems(user: User, edit db: State, class_id: Text, numbers: L
     fail calls.invalid("Class {class.number} calls for {class.requirement.summary()}.")
   }
 
-  in_place = PlannedVase { class: proposal.class, stems: chosen, is_her_choice: true }
+  in_place = PlannedVase { class: vase.class, stems: chosen, is_her_choice: true }
   saving.save_press(edit db, user, class.show_id, before, :choose(in_place))
 
   // A higher class may need these stems. Failing undoes the save.
   saved = access.bench(db, user, class.show_id)
-  replanned = vases.proposals(db, user, class.show_id, saved)
+  replanned = vases.planned_for(db, user, class.show_id, saved)
   if not replanned.has(in_place) {
     fail calls.invalid(why_refused(saved, replanned, in_place, entered))
   }
@@ -43,7 +43,7 @@ export mutation set_stems(user: User, edit db: State, class_id: Text, numbers: L
 fn why_refused(own: Bench, planned: [PlannedVase], wanted: PlannedVase, entered: [Stem]) -> Text {
   rank = planned.find_where(it => it.class == wanted.class) else panic("it's still in her plan")
   higher = planned[..rank].map(vase => vase.class)
-  for at, without in plan.proposals(own, entered + wanted.stems, higher) {
+  for at, without in plan.vases_for(own, entered + wanted.stems, higher) {
     number = without.class.details.number
     if without.stems.is_empty() and not planned[at].stems.is_empty() {
       return "Class {number} would go without, and you've ranked it higher."

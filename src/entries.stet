@@ -30,18 +30,18 @@ export mutation enter(user: User, edit db: State, now: Now, seen: Seen<Proposal>
   }
 
   before = Snapshot(db, user, class.show_id)
-  proposal = before.planned.first_where(it => it.class.id == class_id)
+  vase = before.planned.first_where(it => it.class.id == class_id)
     else fail calls.invalid("Class {class.number} isn't in your ranking.")
 
   // A shortfall is only advice, so it isn't worked out again to be compared.
-  current = Proposal { ..seen.value, class: proposal.class, stems: proposal.stems }
+  current = Proposal { ..seen.value, class: vase.class, stems: vase.stems }
   seen.check_unchanged(current, "That vase has been replanned. Look it over, and enter it again.")
-  if not class.requirement.is_met_by(proposal.stems) {
+  if not class.requirement.is_met_by(vase.stems) {
     fail calls.invalid("You haven't the stems for class {class.number}.")
   }
 
-  add_entry(edit db, key, Entry { stems: proposal.stems, entered_at: now })
-  saving.save_press(edit db, user, class.show_id, before, :enter(proposal))
+  add_entry(edit db, key, Entry { stems: vase.stems, entered_at: now })
+  saving.save_press(edit db, user, class.show_id, before, :enter(vase))
 }
 
 fn add_entry(edit db: State, key: EntryKey, entry: Entry) {

@@ -7,7 +7,7 @@ import ../share/requirement { Requirement }
 import ../share/stem { Stem }
 import ./division
 import ./fineness { Fineness, finest_first }
-import ./lookahead
+import ./step_limits
 
 // Returns a vase for each requirement, with the first as fine as it can be, then the second, and so
 // on. If the steps run out, it returns the best so far, which may be none.
@@ -55,7 +55,7 @@ fn search(
     vases.push(vase.map(variety => varieties[variety].remove(0)))
   }
 
-  vases + try division.divide(ranked[vases.size..], varieties.flatten(), lookahead.usual_max_steps)
+  vases + try division.divide(ranked[vases.size..], varieties.flatten(), step_limits.one_search)
 }
 
 // With these, a step here takes about as long as one of division.stet's.
@@ -211,9 +211,9 @@ fn Search.can_fill_the_rest(edit self, rank: Int, lacking: Int) -> Bool {
     classes.push(Requirement { ..@ranked[rank], stems: lacking })
   }
 
-  var steps = lookahead.usual_max_steps
+  var steps = step_limits.one_search
   is_fillable = division.can_divide_within(classes, counts, edit steps)
-  @steps_left -= lookahead.usual_max_steps - steps
+  @steps_left -= step_limits.one_search - steps
   @is_fillable[counts] = is_fillable
   is_fillable
 }

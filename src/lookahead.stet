@@ -7,9 +7,7 @@ import ./division
 import ./filling { can_be_made }
 import ./planner
 import ./settling
-
-// Each search gives up after this, so that no bench can hold up the server.
-pub const usual_max_steps = 200_000
+import ./step_limits
 
 // Returns a vase for each requirement, which is empty if it would cost a higher class its own.
 // `earlier` has the vase that's on record for each. `shown` has some plans that she has seen, with
@@ -20,7 +18,7 @@ pub fn suggest(
   earlier: [List<Stem>],
   shown: [List<List<Stem>>] = [],
   chosen: Choices = Choices {},
-  max_steps: Int = usual_max_steps,
+  max_steps: Int = step_limits.one_search,
 ) -> List<List<Stem>> {
   proved require free.all_distinct(stem => stem.number)
   require earlier.size == ranked.size

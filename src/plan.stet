@@ -23,30 +23,30 @@ pub data Proposal {
 }
 
 // Returns a vase for each of these classes, which are in the order of her ranking.
-pub fn proposals(bench: Bench, entered: [Stem], wanted: [ShownClass]) -> List<PlannedVase> {
+pub fn vases_for(bench: Bench, entered: [Stem], wanted: [ShownClass]) -> List<PlannedVase> {
   claim result.size == wanted.size
-  claim every rank, proposal in result { proposal.class == wanted[rank] }
-  claim every rank, proposal in result {
+  claim every rank, vase in result { vase.class == wanted[rank] }
+  claim every rank, vase in result {
     planner.is_fair_share(
-      proposal.stems,
-      proposal.class.details.requirement,
+      vase.stems,
+      vase.class.details.requirement,
       free_stems(bench, entered),
       higher: result[..rank].map(other => other.stems),
     )
   }
 
   spec hers = bench.choices(wanted.map(class => class.id))
-  claim every rank, proposal in result { proposal.is_her_choice == hers.has(rank, proposal.stems) }
+  claim every rank, vase in result { vase.is_her_choice == hers.has(rank, vase.stems) }
   claim trading.leaves_no_trade(
     wanted.map(class => class.details.requirement),
     free_stems(bench, entered),
-    result.map(proposal => proposal.stems),
+    result.map(vase => vase.stems),
     hers,
   )
 
   // Replanning never uses a stem that's entered or discarded.
-  claim every proposal in result {
-    every stem in proposal.stems {
+  claim every vase in result {
+    every stem in vase.stems {
       not bench.discarded.has(stem.number)
         and every other in entered { other.number != stem.number }
     }
@@ -133,7 +133,7 @@ pub proof fn ranking_first_does_as_the_card_says(
   require reranked.size > 0
   require card.suits(reranked[0].details.requirement, free_stems(bench, entered))
 
-  claim if proposals(bench, entered, reranked) returns replanned {
+  claim if vases_for(bench, entered, reranked) returns replanned {
     card.is_outranked == (replanned[0].stems.size > 0)
   }
 }

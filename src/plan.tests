@@ -57,7 +57,7 @@ pub fn Situation.cards(self) -> List<Proposal> {
     revision: 0,
   })
 
-  explain(@bench, @entered, proposals(@bench, @entered, wanted))
+  explain(@bench, @entered, vases_for(@bench, @entered, wanted))
 }
 
 // ## Against a slow, plain model

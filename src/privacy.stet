@@ -50,7 +50,7 @@ pub fn same_morning(one: State, other: State, user: User, show_id: Text) -> Proo
   // The proof is too long in one piece, so the parts that are handed the store come first.
   own = access.bench(one, user, show_id) catch _ { Bench {} }
   done = vases.entered(one, user, show_id) catch _ { [] }
-  plans = (vases.proposals_beside(one, own, done), vases.proposals_beside(other, own, done))
+  plans = (vases.planned_beside(one, own, done), vases.planned_beside(other, own, done))
   prove identical(plans.0, plans.1)
   missed = (vases.missed(one, own, done), vases.missed(other, own, done))
   prove identical(missed.0, missed.1)

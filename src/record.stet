@@ -287,6 +287,6 @@ fn by_class(planned: [PlannedVase]) -> Map<Text, List<Int>> {
   Map.of(planned, vase => (vase.class.id, numbers_of(vase.stems)))
 }
 
-fn Outlook.plan_for(self, own: Bench) -> List<PlannedVase> { plan.proposals(own, @entered, @open) }
+fn Outlook.plan_for(self, own: Bench) -> List<PlannedVase> { plan.vases_for(own, @entered, @open) }
 
 fn Outlook.class_ids(self) -> List<Text> { (@open + @closed).map(class => class.id) }

@@ -7,26 +7,24 @@ import ./fineness { fineness_of }
 import ./finest
 import ./planner
 import ./resettling
+import ./step_limits
 import ./trading
 
 // Up to these sizes at one stage, the searches never give up.
 const exact_stems = 30
 const exact_classes = 8
 
-// Beyond them, finding the finest vases may take this, and so may keeping them close to hers.
-const usual_max_steps = 10_000_000
-
 // Returns vases for the same classes that `vases` fills, with her choices as they are. The rest are
-// as fine as they can be, in order, and then like the `earlier` ones. `shown` is the last plan
-// that she saw, which only counts where a search gives up and it does better.
+// as fine as they can be, in order, and then like the `earlier` ones. `last_plan` is the one
+// that she saw last, which only counts where a search gives up and it does better.
 pub fn refine(
   ranked: [Requirement],
   free: [Stem],
   vases: [List<Stem>],
   earlier: [List<Stem>],
-  shown: [List<Stem>],
+  last_plan: [List<Stem>],
   chosen: Choices,
-  max_steps: Int = usual_max_steps,
+  max_steps: Int = step_limits.refining,
 ) -> List<List<Stem>> {
   proved require free.all_distinct(stem => stem.number)
 
@@ -44,7 +42,7 @@ pub fn refine(
       rivals,
       stems,
       ranks.map(rank => vases[rank]),
-      ranks.map(rank => shown[rank]),
+      ranks.map(rank => last_plan[rank]),
       steps,
     )
     settled = resettling.resettle(rivals, stems, best, ranks.map(rank => earlier[rank]), steps)
@@ -77,14 +75,14 @@ fn finest_of(
   ranked: [Requirement],
   stems: [Stem],
   vases: [List<Stem>],
-  shown: [List<Stem>],
+  last_plan: [List<Stem>],
   max_steps: Int,
 ) -> List<List<Stem>> {
   proved require stems.all_distinct(stem => stem.number)
 
   var best = trading.propose(ranked, stems, vases, Choices {}), steps_left = max_steps
   found = finest.divide(ranked, stems, edit steps_left) else vases.list()
-  for plan in [shown.list(), found] {
+  for plan in [last_plan.list(), found] {
     traded = trading.propose(ranked, stems, plan, Choices {})
     if traded.any(vase => vase.is_empty()) { continue }
     if traded.map(fineness_of) > best.map(fineness_of) { best = traded }

@@ -269,10 +269,10 @@ test "a search that gives up leaves a plan as fine as the last that she was show
   (ranked, free) = (situation.ranked, situation.usable_stems())
   nothing = List.filled(ranked.size, List<Stem>())
   filled = lookahead.suggest(ranked, free, nothing)
-  shown = refine(ranked, free, filled, nothing, nothing, Choices {})
+  last_plan = refine(ranked, free, filled, nothing, nothing, Choices {})
   for max_steps in [0, 50_000] {
-    hurried = refine(ranked, free, filled, nothing, shown, Choices {}, max_steps: max_steps)
-    expect hurried.map(vase => vase.size) == shown.map(vase => vase.size)
-    expect hurried.map(vase => faults_in(vase)) <= shown.map(vase => faults_in(vase))
+    hurried = refine(ranked, free, filled, nothing, last_plan, Choices {}, max_steps: max_steps)
+    expect hurried.map(vase => vase.size) == last_plan.map(vase => vase.size)
+    expect hurried.map(vase => faults_in(vase)) <= last_plan.map(vase => faults_in(vase))
   }
 }

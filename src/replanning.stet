@@ -110,18 +110,18 @@ fn changes_in(own: Bench, planned: [PlannedVase], done: [EnteredVase]) -> List<C
   }
 
   replan = own.next_replan()
-  lines = planned.filter_map(proposal => {
-    history = own.history_of(proposal.class.id)
+  lines = planned.filter_map(vase => {
+    history = own.history_of(vase.class.id)
     change = Change {
-      class: proposal.class,
+      class: vase.class,
       take_out: own.numbered(history.in_any)
-        .filter(stem => not proposal.stems.has(stem) and not is_entered(stem, done)),
-      put_in: proposal.stems.filter(stem => not history.in_all.has(stem.number)),
-      is_left: not proposal.stems.is_empty(),
+        .filter(stem => not vase.stems.has(stem) and not is_entered(stem, done)),
+      put_in: vase.stems.filter(stem => not history.in_all.has(stem.number)),
+      is_left: not vase.stems.is_empty(),
     }
 
     if change.take_out.is_empty() and change.put_in.is_empty() { return none }
-    (change, history.followed_by(numbers_of(proposal.stems), replan))
+    (change, history.followed_by(numbers_of(vase.stems), replan))
   })
 
   lines.map(((change, history)) => Change {

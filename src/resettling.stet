@@ -5,8 +5,8 @@ import ../share/stem { Stem }
 import ./filling { can_be_made }
 import ./fineness { fineness_of }
 import ./finest
-import ./lookahead
 import ./settling
+import ./step_limits
 
 // `vases` has stems for every class. The searches that rearrange all of them share `max_steps`.
 pub fn resettle(
@@ -90,7 +90,7 @@ fn Resettling.try_vase(edit self, rank: Int, vase: [Stem]) -> Bool {
 fn Resettling.mend(edit self, raided: [Int], others: [Int], stems: [Stem]) -> Bool {
   untouched = others.filter(other => not raided.has(other))
   held = Set.of(untouched.flat_map(other => @vases[other].map(stem => stem.number)))
-  var steps = lookahead.usual_max_steps
+  var steps = step_limits.one_search
   @refill(raided, stems.filter(stem => not held.has(stem.number)), edit steps)
 }
 
@@ -116,7 +116,7 @@ fn Resettling.repair(edit self, rank: Int, earlier: [List<Stem>]) {
   (nearest, unclaimed) = settling.nearest_first(@left, rank, @unsettled, earlier)
   goal = fineness_of(@vases[rank])
   for stems in [unclaimed.filter(stem => settling.has_variety(earlier[rank], stem)), unclaimed] {
-    var steps = lookahead.usual_max_steps
+    var steps = step_limits.one_search
     found = finest.divide_as([goal], [@ranked[rank]], stems, edit steps) else continue
     if @try_vase(rank, found[0]) { return }
   }

@@ -6,10 +6,7 @@ import ../share/stem { Stem, Variety }
 import ./choices { Choices }
 import ./division
 import ./filling
-import ./lookahead
-
-// A plan's searches share these, so that no bench can hold up the server.
-const usual_max_steps = 20_000_000
+import ./step_limits
 
 // For a class of different varieties, `missing` counts new varieties. For a matching one it counts
 // stems of `variety`, which is none if she needs a whole vase or none of hers would do. The class
@@ -33,7 +30,7 @@ pub fn shortfalls(
   free: [Stem],
   vases: [List<Stem>],
   chosen: Choices = Choices {},
-  max_steps: Int = usual_max_steps,
+  max_steps: Int = step_limits.all_cards,
 ) -> List<Shortfall?> {
   proved require free.all_distinct(stem => stem.number)
   require vases.size == ranked.size
@@ -87,7 +84,7 @@ fn shortfall(
     classes: rivals.map(rank => higher[rank]) + [class],
     counts,
     left: count_each(varieties, stems.filter(stem => not vases.any(vase => vase.has(stem)))),
-    max_steps: min(max_steps / most_searches, lookahead.usual_max_steps),
+    max_steps: min(max_steps / most_searches, step_limits.one_search),
   }
 
   (missing, variety) = match class.mix {

@@ -1,3 +1,4 @@
+import ./lookahead
 import ./planner { different, matching, propose, stems_like }
 
 // What the last class asks for.

@@ -18,7 +18,7 @@ pub type Snapshot {
 pub fn Snapshot.new(db: State, user: User, show_id: Str) -> Snapshot {
   (own, done) = (access.bench(db, user, show_id), vases.entered(db, user, show_id))
   Snapshot {
-    planned: vases.proposals_beside(db, own, done),
+    planned: vases.planned_beside(db, own, done),
     doubts: doubts.so_far(db, own, done),
     bench: own,
     entered: done,

@@ -19,7 +19,7 @@ pub data Stems { kept: List<PlacedStem>, discarded: List<Stem> }
 
 export query mine(user: User, db: State, show_id: Text) -> Stems {
   own = access.bench(db, user, show_id)
-  with_places(own, vases.proposals(db, user, show_id, own), vases.entered(db, user, show_id))
+  with_places(own, vases.planned_for(db, user, show_id, own), vases.entered(db, user, show_id))
 }
 
 fn with_places(own: Bench, planned: [PlannedVase], done: [EnteredVase]) -> Stems {

@@ -81,7 +81,7 @@ fn morning_for(db: State, user: User, show_id: Str) -> Morning {
   }
 
   (own, done) = (access.bench(db, user, show_id), entered(db, user, show_id))
-  planned = proposals_beside(db, own, done)
+  planned = planned_beside(db, own, done)
   cards = plan.explain(own, stems_in(done), planned)
   proof her_entries_leave_the_free_stems(db, show_id, user.id, done, stems_in(done))
   prove every id: Text {
@@ -158,37 +158,36 @@ pub spec fn are_her_entries(
     }
 }
 
-// A proposal for each class that she has ranked and can still enter.
-pub fn proposals(db: State, user: User, show_id: Str, own: Bench) -> List<PlannedVase> {
+// Has a vase for each class that she has ranked and can still enter.
+pub fn planned_for(db: State, user: User, show_id: Str, own: Bench) -> List<PlannedVase> {
   claim if succeeds {
-    every proposal in result { proposal.class.has_saved_requirement(db) }
+    every vase in result { vase.class.has_saved_requirement(db) }
   }
 
   claim if succeeds {
-    every proposal in result {
-      (every stem in proposal.stems { own.keeps(stem) })
-        and db.has_entered_none_of(proposal.stems, show_id, user.id)
+    every vase in result {
+      (every stem in vase.stems { own.keeps(stem) })
+        and db.has_entered_none_of(vase.stems, show_id, user.id)
     }
   }
 
-  proposals_beside(db, own, entered(db, user, show_id))
+  planned_beside(db, own, entered(db, user, show_id))
 }
 
-pub fn proposals_beside(db: State, own: Bench, done: [EnteredVase]) -> List<PlannedVase> {
-  claim result.map(proposal => proposal.class.id)
-    == own.ranking.filter(id => is_waiting(db, done, id))
-  claim every proposal in result { proposal.class.has_saved_requirement(db) }
-  claim every rank, proposal in result {
+pub fn planned_beside(db: State, own: Bench, done: [EnteredVase]) -> List<PlannedVase> {
+  claim result.map(vase => vase.class.id) == own.ranking.filter(id => is_waiting(db, done, id))
+  claim every vase in result { vase.class.has_saved_requirement(db) }
+  claim every rank, vase in result {
     planner.is_fair_share(
-      proposal.stems,
-      proposal.class.details.requirement,
+      vase.stems,
+      vase.class.details.requirement,
       plan.free_stems(own, stems_in(done)),
       higher: result[..rank].map(other => other.stems),
     )
   }
 
-  claim every proposal in result {
-    every vase in done { are_apart(proposal.stems, vase.stems) }
+  claim every vase in result {
+    every entry in done { are_apart(vase.stems, entry.stems) }
   }
 
   taken = stems_in(done)
@@ -196,7 +195,7 @@ pub fn proposals_beside(db: State, own: Bench, done: [EnteredVase]) -> List<Plan
     every stem in vase.stems { taken.has(stem) }
   }
 
-  plan.proposals(own, taken, still_open(db, own, done))
+  plan.vases_for(own, taken, still_open(db, own, done))
 }
 
 pub fn missed(db: State, own: Bench, done: [EnteredVase]) -> List<ShownClass> {

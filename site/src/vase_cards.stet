@@ -15,14 +15,14 @@ import ./choose_dialog { ChooseDialog, offers }
 import ./quality_mark { QualityMark, in_words }
 import ./vase_drawing { VaseDrawing }
 
-pub view ProposalCard(proposal: Proposal, morning: Morning, on.choose: Int) {
+pub view ProposalCard(proposal: Proposal, morning: Morning, on.tap: Int) {
   live class = proposal.class
 
   <VaseCard class={@class} stems={proposal.stems}>
     if proposal.shortfall is some(shortfall) {
       <p class="shortfall">{explain(shortfall, @class.details.requirement)}</p>
     } else {
-      <StemButtons stems={proposal.stems} on.choose={on.choose(value)}/>
+      <StemButtons stems={proposal.stems} on.tap={on.tap(value)}/>
     }
     if proposal.could_be_finer {
       <p class="finer muted">"A finer vase would cost you a lower class."</p>
@@ -139,12 +139,12 @@ view VaseCard(class: ShownClass, stems: List<Stem>, children: view()) {
   </li>
 }
 
-pub view StemButtons(stems: List<Stem>, on.choose: Int) {
+pub view StemButtons(stems: List<Stem>, on.tap: Int) {
   <div class="stem-buttons">
     for stem in stems {
       <button
         aria-label="Stem {stem.number}, {stem.variety}{in_words(stem.quality)}"
-        on.click={on.choose(stem.number)}
+        on.click={on.tap(stem.number)}
       >
         <span class="tag">"{stem.number}"</span>
         <span class="name">{stem.variety}</span>

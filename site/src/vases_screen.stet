@@ -14,14 +14,14 @@ view VasesScreen(show_id: Text) at "/shows/{show_id}" in ShowLayout {
   live free = @morning.proposals.flat_map(proposal => proposal.stems) + @morning.spare
   live spare = @morning.spare.filter(stem => stem.stage is not :blown)
   live blown = @morning.spare.filter(stem => stem.stage is :blown)
-  var chosen_number: Int? = none
-  live chosen = @free.first_where(stem => stem.number == @chosen_number)
+  var tapped_number: Int? = none
+  live tapped = @free.first_where(stem => stem.number == @tapped_number)
 
   // A stem can be entered or discarded elsewhere, and its dialog stays shut if that's undone.
   task forget_stem {
-    run while @chosen_number is not none and @chosen is none
+    run while @tapped_number is not none and @tapped is none
 
-    @chosen_number = none
+    @tapped_number = none
   }
 
   <title>"Vases"</title>
@@ -39,19 +39,19 @@ view VasesScreen(show_id: Text) at "/shows/{show_id}" in ShowLayout {
   if not replan_notice.is_empty(@notice) { <ReplanNotice show_id={show_id} notice={@notice}/> }
   <ul class="vases">
     for proposal in @morning.proposals key proposal.class.id {
-      <ProposalCard proposal={proposal} morning={@morning} on.choose={@chosen_number = value}/>
+      <ProposalCard proposal={proposal} morning={@morning} on.tap={@tapped_number = value}/>
     }
   </ul>
   if not @spare.is_empty() {
     <section class="spare">
       <h2>"Spare stems"</h2>
-      <StemButtons stems={@spare} on.choose={@chosen_number = value}/>
+      <StemButtons stems={@spare} on.tap={@tapped_number = value}/>
     </section>
   }
   if not @blown.is_empty() {
     <section class="blown-stems">
       <h2>"Blown stems"</h2>
-      <StemButtons stems={@blown} on.choose={@chosen_number = value}/>
+      <StemButtons stems={@blown} on.tap={@tapped_number = value}/>
     </section>
   }
   if not @morning.entered.is_empty() {
@@ -63,8 +63,8 @@ view VasesScreen(show_id: Text) at "/shows/{show_id}" in ShowLayout {
     </section>
   }
   if not @morning.missed.is_empty() { <Missed classes={@morning.missed}/> }
-  if @chosen is some(stem) {
-    <StemDialog show_id={show_id} stem={stem} on.close={@chosen_number = none}/>
+  if @tapped is some(stem) {
+    <StemDialog show_id={show_id} stem={stem} on.close={@tapped_number = none}/>
   }
 }
 
