@@ -79,8 +79,8 @@ fn search(
     rivals = ranks.map(rank => ranked[rank])
     own = Choices { vases: ranks.map(rank => chosen.at(rank)) }
     filled = fill_most(rivals, stems, ranks.map(rank => patched[rank]), own, max_steps)
-    settled =
-      settling.settle(rivals, stems, filled, ranks.map(rank => earlier[rank]), own, max_steps)
+    had = ranks.map(rank => earlier[rank])
+    settled = settling.settle(:same_classes, rivals, stems, filled, had, own, max_steps)
     for at, vase in settled { vases[ranks[at]] = vase.sorted_by(stem => stem.number) }
   }
 

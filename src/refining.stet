@@ -6,7 +6,7 @@ import ./choices { Choices }
 import ./fineness { fineness_of }
 import ./finest
 import ./planner
-import ./resettling
+import ./settling
 import ./step_limits
 import ./trading
 
@@ -45,7 +45,8 @@ pub fn refine(
       ranks.map(rank => last_plan[rank]),
       steps,
     )
-    settled = resettling.resettle(rivals, stems, best, ranks.map(rank => earlier[rank]), steps)
+    had = ranks.map(rank => earlier[rank])
+    settled = settling.settle(:same_fineness, rivals, stems, best, had, Choices {}, steps)
     for at, vase in settled { refined[ranks[at]] = vase.sorted_by(stem => stem.number) }
   }
 
@@ -66,7 +67,29 @@ pub fn finish(
 
   if free.all(stem => stem.quality is :good) { return vases.list() }
   traded = trading.propose(ranked, free, vases, chosen)
-  resettling.without_idle_swaps(traded, earlier.map(vase => vase.filter(stem => free.has(stem))))
+  without_idle_swaps(traded, earlier.map(vase => vase.filter(stem => free.has(stem))))
+}
+
+// No vase need give up a stem for one just like it. Undoing that takes no search, so it works on
+// any bench. The stems in `earlier` have to be free.
+fn without_idle_swaps(take settled: List<List<Stem>>, earlier: [List<Stem>]) -> List<List<Stem>> {
+  var vases = settled
+  for rank, own in earlier {
+    for lost in own.filter(stem => not vases[rank].has(stem)) {
+      holder = vases.find_where(vase => vase.has(lost))
+      at = vases[rank].find_where(
+        stem => not own.has(stem) and Stem { ..stem, number: lost.number } == lost
+      ) else continue
+      if holder is some(other) and earlier[other].has(lost) { continue }
+
+      like = replace(edit vases[rank][at], lost)
+      if holder is some(other) {
+        vases[other] = vases[other].map(stem => if stem == lost { like } else { stem })
+      }
+    }
+  }
+
+  vases.map(vase => vase.sorted_by(stem => stem.number))
 }
 
 // The search doesn't start from her vases, and has to beat them. So even if it gives up, it has

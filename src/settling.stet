@@ -1,14 +1,22 @@
-// Keeps stems where a grower has already put them, as far as that costs no class its vase.
+// Keeps stems where a grower has already put them, as far as that leaves her plan just as good.
 import ../share/requirement { Requirement }
 import ../share/stem { Stem }
 import ./bench { numbers_of }
 import ./choices { Choices }
 import ./division
 import ./filling { can_be_made, fill }
+import ./fineness { fineness_of }
+import ./finest
+import ./step_limits
 
-// Returns vases for the same classes that `vases` fills, but more like the `earlier` ones. Those
-// that are her choice stay as they are.
+// What "just as good" means. The lookahead only needs the same classes to have vases. Once the plan
+// has been refined, each vase also has to stay just as fine.
+pub type Goal = same_classes | same_fineness
+
+// Returns vases that are as good as `vases`, but more like the `earlier` ones. Those that are her
+// choice stay as they are.
 pub fn settle(
+  goal: Goal,
   ranked: [Requirement],
   stems: [Stem],
   vases: [List<Stem>],
@@ -20,68 +28,60 @@ pub fn settle(
 
   unsettled = chosen.movable(vases)
   var state = Settling {
+    goal,
     ranked: ranked.list(),
     vases: vases.list(),
     unsettled,
     left: chosen.leave(stems, vases),
-    max_steps,
+    steps: max_steps,
   }
 
   // The vases that are still good go first, so that a spoiled one doesn't raid them needlessly.
   for rank in unsettled { _ = state.try_vase(rank, earlier[rank]) }
-  for rank in copy state.unsettled { state.repair(rank, earlier) }
+  for rank in copy state.unsettled {
+    match goal {
+      :same_classes => state.repair(rank, earlier)
+      :same_fineness => state.repair_as_finely(rank, earlier)
+    }
+  }
 
   state.vases
 }
 
-// `vases` is always one way to fill the classes. The unsettled ones have stems from `left`.
+// `vases` always meets the goal. The unsettled ones have stems from `left`.
 type Settling {
+  goal: Goal,
   ranked: List<Requirement>,
   vases: List<List<Stem>>,
   unsettled: List<Int>,
   left: List<Stem>,
-  max_steps: Int,
+  steps: Int,  // Each search for the same classes may take these. Those for fineness share them.
 }
   claim @left.all_distinct(stem => stem.number)
 
-// Settles a class on this vase, unless it's wrong or the other classes then couldn't be filled.
+// Settles a class on this vase, unless it's wrong, or it or the others would then miss the goal.
 fn Settling.try_vase(edit self, rank: Int, vase: [Stem]) -> Bool {
+  if @goal is :same_fineness and fineness_of(vase) != fineness_of(@vases[rank]) { return false }
   if not can_be_made(vase, @ranked[rank], @left) { return false }
 
   others = @unsettled.filter(other => other != rank)
   left = @left.filter(stem => not vase.has(stem))
-  if others.any(other => @vases[other].any(stem => vase.has(stem))) {
-    found = division.divide(others.map(other => @ranked[other]), left, @max_steps) else return false
-    for at, other in others { @vases[other] = found[at] }
+  raided = others.filter(other => @vases[other].any(stem => vase.has(stem)))
+  can_do_without = raided.is_empty() or match @goal {
+    :same_classes => @refill(others, left)
+    :same_fineness => @mend(raided, others, left) or @rearrange(others, left)
   }
 
+  if not can_do_without { return false }
   @vases[rank] = vase.list()
   @unsettled = others
   @left = left
   true
 }
 
-// Tries the vases that would move the fewest stems first.
-fn Settling.repair(edit self, rank: Int, earlier: [List<Stem>]) {
-  (own, fallback) = (earlier[rank], copy @vases[rank])
-  (nearest, unclaimed) = nearest_first(@left, rank, @unsettled, earlier)
-  requirement = @ranked[rank]
-  choices = [
-    fill(requirement, unclaimed.filter(stem => has_variety(own, stem))),
-    fill(requirement, unclaimed),
-    fill(requirement, nearest),
-    fill(requirement, nearest.filter(stem => has_variety(fallback, stem))),
-    fallback,
-  ]
-
-  for vase in choices {
-    if @try_vase(rank, vase) { return }
-  }
-}
-
 // Returns these stems with the handiest for this class first, and then the same without any that
 // another `unsettled` class had.
-pub fn nearest_first(
+fn nearest_first(
   stems: [Stem],
   rank: Int,
   unsettled: [Int],
@@ -103,4 +103,71 @@ pub fn nearest_first(
   (nearest, unclaimed)
 }
 
-pub fn has_variety(vase: [Stem], stem: Stem) -> Bool { vase.any(it => it.variety == stem.variety) }
+fn has_variety(vase: [Stem], stem: Stem) -> Bool { vase.any(it => it.variety == stem.variety) }
+
+// ## For the same classes
+
+fn Settling.refill(edit self, ranks: [Int], stems: [Stem]) -> Bool {
+  found = division.divide(ranks.map(rank => @ranked[rank]), stems, @steps) else return false
+  for at, rank in ranks { @vases[rank] = found[at] }
+  true
+}
+
+// Tries the vases that would move the fewest stems first.
+fn Settling.repair(edit self, rank: Int, earlier: [List<Stem>]) {
+  (own, fallback) = (earlier[rank], copy @vases[rank])
+  (nearest, unclaimed) = nearest_first(@left, rank, @unsettled, earlier)
+  requirement = @ranked[rank]
+  tries = [
+    fill(requirement, unclaimed.filter(stem => has_variety(own, stem))),
+    fill(requirement, unclaimed),
+    fill(requirement, nearest),
+    fill(requirement, nearest.filter(stem => has_variety(fallback, stem))),
+    fallback,
+  ]
+
+  for vase in tries {
+    if @try_vase(rank, vase) { return }
+  }
+}
+
+// ## For the same fineness
+
+// Refills just the `raided` vases, which is cheap on any bench, and leaves the `others` alone.
+fn Settling.mend(edit self, raided: [Int], others: [Int], stems: [Stem]) -> Bool {
+  untouched = others.filter(other => not raided.has(other))
+  held = Set.of(untouched.flat_map(other => @vases[other].map(stem => stem.number)))
+  var steps = step_limits.one_search
+  @refill_as_finely(raided, stems.filter(stem => not held.has(stem.number)), edit steps)
+}
+
+// One search may only take a quarter of the steps, so that a hard one leaves some for the rest.
+fn Settling.rearrange(edit self, ranks: [Int], stems: [Stem]) -> Bool {
+  var share = @steps / 4
+  @steps -= share
+  is_refilled = @refill_as_finely(ranks, stems, edit share)
+  @steps += share
+  is_refilled
+}
+
+fn Settling.refill_as_finely(edit self, ranks: [Int], stems: [Stem], edit steps: Int) -> Bool {
+  wanted = ranks.map(rank => fineness_of(@vases[rank]))
+  found =
+    finest.divide_as(wanted, ranks.map(rank => @ranked[rank]), stems, edit steps) else return false
+  for at, rank in ranks { @vases[rank] = found[at] }
+  true
+}
+
+// Tries the vases that would move the fewest stems first. This class is the highest unsettled one.
+fn Settling.repair_as_finely(edit self, rank: Int, earlier: [List<Stem>]) {
+  (nearest, unclaimed) = nearest_first(@left, rank, @unsettled, earlier)
+  wanted = fineness_of(@vases[rank])
+  for stems in [unclaimed.filter(stem => has_variety(earlier[rank], stem)), unclaimed] {
+    var steps = step_limits.one_search
+    found = finest.divide_as([wanted], [@ranked[rank]], stems, edit steps) else continue
+    if @try_vase(rank, found[0]) { return }
+  }
+
+  _ = @rearrange(copy @unsettled, nearest)
+  _ = @try_vase(rank, copy @vases[rank])
+}
