@@ -1,6 +1,7 @@
 // The warning to check every vase. A plan is only noted when its grower changes or confirms
 // something. So if her classes change twice meanwhile, she may have made moves that her record
 // lacks. The store counts each class's changes, and her bench has their total as of her last act.
+import ../share/notice { Check }
 import ./bench { Bench }
 import ./plan { PlannedVase }
 import ./record { Act, differ_only_in_record }
@@ -10,10 +11,6 @@ import ./vases { EnteredVase, has_entry }
 
 // `class_ids` are the classes whose vases she hasn't checked since then.
 pub data Doubts { must_check_all: Bool = false, class_ids: List<Text> = [] }
-
-// Which vases she has to check against their cards, since the notice's moves may not be all that
-// those need. A `reopened` class was closed when she checked them all, and is given by its number.
-pub type Check = nothing | every_vase | reopened(List<Int>)
 
 // The doubts on her record, or new ones if her classes have changed twice since it was saved. The
 // count leaves out the classes that she has entered, so `done` has to be as it was then too.

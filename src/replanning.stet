@@ -1,54 +1,19 @@
 // Tells a grower which stems to move after a replan.
 import calls { Seen }
 import server/backend { User }
+import ../share/notice as shared
 import ../share/stem { Stem }
 import ./bench { Bench, are_apart, numbers_of }
 import ./classes { ShownClass }
-import ./doubts { Check }
 import ./plan { PlannedVase }
 import ./saving
 import ./snapshot { Snapshot }
 import ./state { State }
 import ./vases { EnteredVase }
 
-pub data Notice { changes: List<Change>, check: Check }
-
-// The moves that make a vase the proposed one, from any form that it may be in. If nothing
-// `is_left`, it goes without. It `may_be_begun` if it dates from before the notice's last replan.
-pub data Change {
-  class: ShownClass,
-  take_out: List<Stem>,
-  put_in: List<Stem>,
-  is_left: Bool,
-  may_be_begun: Bool = false,
-}
-
-// A notice as it's sent back to be confirmed. After many replans each line can name every stem, and
-// with only their numbers that comes to under 300 KB.
-pub data BriefNotice { changes: List<BriefChange>, check: Check }
-
-pub data BriefChange {
-  class: ShownClass,
-  take_out: List<Int>,
-  put_in: List<Int>,
-  is_left: Bool,
-  may_be_begun: Bool,
-}
-
-fn in_brief(full: Notice) -> BriefNotice {
-  changes = full.changes.map(change => {
-    Change { class, take_out, put_in, is_left, may_be_begun } = change
-    BriefChange {
-      class,
-      take_out: numbers_of(take_out),
-      put_in: numbers_of(put_in),
-      is_left,
-      may_be_begun,
-    }
-  })
-
-  BriefNotice { changes, check: full.check }
-}
+pub type Notice = shared.Notice<ShownClass>
+pub type Change = shared.Change<ShownClass>
+pub type BriefNotice = shared.BriefNotice<ShownClass>
 
 export query notice(user: User, db: State, show_id: Text) -> Notice {
   // She's never told to move a stem that she has entered.
@@ -65,7 +30,7 @@ export query notice(user: User, db: State, show_id: Text) -> Notice {
 // She has moved the stems, so later replans start from here.
 export mutation confirm(user: User, edit db: State, show_id: Text, seen: Seen<BriefNotice>) {
   before = Snapshot(db, user, show_id)
-  current = in_brief(notice_of(before))
+  current = shared.in_brief(notice_of(before))
   seen.check_unchanged(current, "There's been another replan. Look it over first.")
   saving.save_press(edit db, user, show_id, before, :confirm)
 }

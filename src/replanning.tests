@@ -2,6 +2,7 @@ import calls { Edit }
 import random
 import test_tabs { css }
 import server/scenarios { becomes_true, kill, start }
+import ../share/notice { Check, in_brief }
 import ../share/requirement { Mix, Requirement }
 import ../share/stem { Quality }
 import ./choosing { keep_vase, let_app_choose }

@@ -2,8 +2,9 @@
 import calls
 import icons { Icon }
 import locale
+import ../../share/notice { in_brief }
 import ../../share/stem { Stem }
-import ../../src/replanning { BriefChange, BriefNotice, Change, Notice }
+import ../../src/replanning { Change, Notice }
 import ./quality_mark { in_words }
 
 pub fn is_empty(notice: Notice) -> Bool { notice.changes.is_empty() and notice.check is :nothing }
@@ -43,18 +44,6 @@ pub view ReplanNotice(show_id: Text, notice: Notice) {
       </div>
     </div>
   </div>
-}
-
-fn in_brief(notice: Notice) -> BriefNotice {
-  changes = notice.changes.map(change => BriefChange {
-    class: change.class,
-    take_out: change.take_out.map(stem => stem.number),
-    put_in: change.put_in.map(stem => stem.number),
-    is_left: change.is_left,
-    may_be_begun: change.may_be_begun,
-  })
-
-  BriefNotice { changes, check: notice.check }
 }
 
 fn instruction(change: Change) -> Text {
