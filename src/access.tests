@@ -1,20 +1,23 @@
-import calls { Edit, Seen }
+import calls { Edit }
 import server/access_test { Customer }
 import server/scenarios { TestClient, anonymous, checkpoint }
 import server/two_worlds
 import ../share/requirement { Requirement }
 import ../share/stem { Stage }
-import ./account { joined, mailed_code, signed_in }
-import ./choosing { keep_vase, let_app_choose }
-import ./classes { ClassDetails, Office }
-import ./entries { enter_vase, entering }
-import ./main { play }
-import ./people { invited }
-import ./ranking { rank }
+import ./account
+import ./choosing
+import ./classes { ClassDetails }
+import ./people
+import ./ranking
 import ./reset
-import ./stems { Grower, VarietyDetails }
-import ./vases { ann_with_two_vases }
-import ./replanning { confirm_notice }
+import ./stems { VarietyDetails }
+import ./helpers/accounts { invited, joined, mailed_code, signed_in }
+import ./helpers/ann { ann_with_two_vases }
+import ./helpers/grower {
+  Grower, confirm_notice, enter_vase, entering, keep_vase, let_app_choose, rank, withdraw_vase,
+}
+import ./helpers/office { Office }
+import ./helpers/scenes { play }
 
 // This fails if a user can see or change what's another's, or use what's only for staff. It finds
 // each export by itself. What the app is meant to share is listed here.
@@ -119,8 +122,7 @@ fn keep_enter_and_withdraw(grower: Grower, class_id: Str) {
   keep_vase(grower, class_id)
   let_app_choose(grower, class_id)
   enter_vase(grower, class_id)
-  entered = grower.client.send(Server.vases.morning(grower.show_id)).entered
-  grower.client.send(Server.entries.withdraw(Seen.of(entered[0])))
+  withdraw_vase(grower, class_id)
 }
 
 fn change_class(office: Office, id: Str, stage: Stage = :perfect) {

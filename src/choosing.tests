@@ -4,40 +4,21 @@ import server/scenarios { becomes_true, kill, start }
 import ../share/requirement { Mix }
 import ../share/stem { Quality }
 import ./bench { numbers_of }
-import ./classes { Office, office_of }
-import ./entries { enter_vase }
+import ./entries
 import ./filling
-import ./fineness { ann_having, remarks_on }
-import ./main { each_order, play, race }
 import ./plan { Situation }
-import ./ranking { rank }
+import ./ranking
 import ./refining { first_step }
-import ./replanning {
-  Event, choose_for, confirm_notice, is_warned, moves_for, notice_for, try_event,
+import ./replanning { Event, choose_for, try_event }
+import ./stems
+import ./helpers/ann { ann_with_graded, ann_with, ann_with_two_vases }
+import ./helpers/grower {
+  Grower, asked_of, cards_for, choices_of, choose, confirm_notice, enter_vase, is_warned, keep_vase,
+  let_app_choose, morning_of, moves_for, notice_for, office_of, proposed, rank, remarks_on,
+  seen_card, tags_in, withdraw_vase,
 }
-import ./stems { Grower }
-import ./vases { ann_with, ann_with_two_vases, asked_of, cards_for, proposed, tags_in }
-
-pub fn seen_card(grower: Grower, class_id: Str) -> Seen<Proposal> {
-  Seen.of(cards_for(grower).first_where(it => it.class.id == class_id) else panic("it's ranked"))
-}
-
-pub fn choose(grower: Grower, class_id: Str, numbers: [Int]) {
-  grower.client.send(Server.choosing.set_stems(class_id, numbers))
-}
-
-pub fn keep_vase(grower: Grower, class_id: Str) {
-  grower.client.send(Server.choosing.keep(seen_card(grower, class_id)))
-}
-
-pub fn let_app_choose(grower: Grower, class_id: Str) {
-  grower.client.send(Server.choosing.leave_to_app(seen_card(grower, class_id)))
-}
-
-// The numbers of the classes whose vases are her choice.
-pub fn choices_of(grower: Grower) -> List<Int> {
-  cards_for(grower).filter(card => card.is_her_choice).map(card => Int(card.class.details.number))
-}
+import ./helpers/office { Office }
+import ./helpers/scenes { each_order, play, race }
 
 test "a grower puts her finest pair in place of the proposed one, and a replan respects that"
     with scenarios, test_tabs {
@@ -142,8 +123,7 @@ test "a choice that has ended doesn't come back when she undoes the cause" with 
       }
       :entered => {
         enter_vase(ann, ids[1])
-        entry = ann.client.send(Server.vases.morning(ann.show_id)).entered[0]
-        ann.client.send(Server.entries.withdraw(Seen.of(entry)))
+        withdraw_vase(ann, ids[1])
       }
       :dropped => {
         ann.client.send(Server.ranking.remove(ids[1]))
@@ -174,7 +154,7 @@ test "a closed class holds no stems, and once she has moved them they're no long
 test "a reopened class has her choice back, though a short class was offered its stem"
     with scenarios, test_tabs {
   play(() => {
-    (ann, ids) = ann_having("P", [(1, :matching), (1, :matching)])
+    (ann, ids) = ann_with_graded("P", [(1, :matching), (1, :matching)])
     office = office_of(ann)
     keep_vase(ann, ids[0])
     office.set_status(ids[0], :closed)
@@ -189,7 +169,7 @@ test "a reopened class has her choice back, though a short class was offered its
 test "a reopened class has her choice back, though another class had its stem before she kept it"
     with scenarios, test_tabs {
   play(() => {
-    (ann, ids) = ann_having("P+P", [(1, :matching), (1, :matching)])
+    (ann, ids) = ann_with_graded("P+P", [(1, :matching), (1, :matching)])
     office = office_of(ann)
     ann.client.send(Server.ranking.move(ids[1], ids[0]))
     keep_vase(ann, ids[1])
@@ -264,7 +244,7 @@ fn click_all(tab: BrowserTab, targets: [Str]) {
 
 test "she takes a stem from a lower vase, which is told to take hers" with scenarios, test_tabs {
   play(() => {
-    (ann, _) = ann_having("PPPP", [(1, :matching), (3, :matching)])
+    (ann, _) = ann_with_graded("PPPP", [(1, :matching), (3, :matching)])
     tab = open_chooser(ann, 1)
     expect offered_in(tab)
       == ["1 Peace", "2 Peace For class 2", "3 Peace For class 2", "4 Peace For class 2"]
@@ -283,7 +263,7 @@ test "she takes a stem from a lower vase, which is told to take hers" with scena
 test "she takes her finest stem from a higher vase, until she lets the app choose"
     with scenarios, test_tabs {
   play(() => {
-    (ann, _) = ann_having("P+P", [(1, :matching), (1, :matching)])
+    (ann, _) = ann_with_graded("P+P", [(1, :matching), (1, :matching)])
     tab = open_chooser(ann, 2)
     click_all(tab, ["Use stem 2", "Use stem 1 (Outstanding)", "Use these stems"])
     expect notice_for(ann) == ["Class 1: take out Peace #1 (Outstanding), and put in Peace #2."]
@@ -295,7 +275,7 @@ test "she takes her finest stem from a higher vase, until she lets the app choos
 
 test "the lower class that she takes from may go without" with scenarios, test_tabs {
   play(() => {
-    (ann, _) = ann_having("PPPE", [(1, :matching), (3, :matching)])
+    (ann, _) = ann_with_graded("PPPE", [(1, :matching), (3, :matching)])
     tab = open_chooser(ann, 1)
     click_all(tab, ["Use stem 4", "Use stem 1", "Use these stems"])
     expect proposed(ann) == [(1, [1]), (2, [])]
@@ -307,7 +287,7 @@ test "the lower class that she takes from may go without" with scenarios, test_t
 
 test "she takes stems from two vases at once" with scenarios, test_tabs {
   play(() => {
-    (ann, _) = ann_having("P+EA-G-", [(2, :different), (1, :matching), (1, :matching)])
+    (ann, _) = ann_with_graded("P+EA-G-", [(2, :different), (1, :matching), (1, :matching)])
     expect proposed(ann) == [(1, [1, 2]), (2, [3]), (3, [4])]
     tab = open_chooser(ann, 1)
     expect tab.texts(css("dialog .tag")) == ["3", "2", "4", "1"]
@@ -320,7 +300,7 @@ test "she takes stems from two vases at once" with scenarios, test_tabs {
 test "she's offered just her class's stage, and canceling changes nothing"
     with scenarios, test_tabs {
   play(() => {
-    (ann, _) = ann_having("PPE", [(2, :matching), (1, :matching)])
+    (ann, _) = ann_with_graded("PPE", [(2, :matching), (1, :matching)])
     ann.cut(1, "Peace", :bud)
     tab = open_chooser(ann, 1)
     expect offered_in(tab) == ["3 Elina For class 2", "1 Peace", "2 Peace"]
@@ -374,7 +354,7 @@ test "a label has its class's number and not its rank, and follows a replan"
 
 test "when a choice is refused, the chooser stays open and says why" with scenarios, test_tabs {
   play(() => {
-    (ann, _) = ann_having("PPPEG", [(3, :matching), (1, :matching)])
+    (ann, _) = ann_with_graded("PPPEG", [(3, :matching), (1, :matching)])
     tab = open_chooser(ann, 2)
     click_all(tab, ["Use stem 4", "Use stem 2", "Use these stems"])
     expect tab.texts(css(status_line)) == ["Class 1 would go without, and you've ranked it higher."]
@@ -475,7 +455,7 @@ test "a choice may cost a higher class its vase or its choice, if a still higher
   is_kept = each(false, true)
   play(() => {
     (ann, ids) =
-      ann_having("PPPEGA", [(2, :different), (3, :matching), (2, :matching), (1, :matching)])
+      ann_with_graded("PPPEGA", [(2, :different), (3, :matching), (2, :matching), (1, :matching)])
     choose(ann, ids[0], [1, 4])
     confirm_notice(ann)
     expect proposed(ann) == [(1, [1, 4]), (2, []), (3, [2, 3]), (4, [6])]
@@ -603,7 +583,7 @@ test "a reopened class has her choice back just if she has put none of its stems
   seed = each(0..60)
   play(() => {
     var rng = random.new(seed), closed_choices = Map<Text, List<Stem>>(), was_secretary = false
-    (ann, ids) = ann_having("PPPPPP", List.filled_by(4, _ => (1 + rng.below(3), Mix.matching)))
+    (ann, ids) = ann_with_graded("PPPPPP", List.filled_by(4, _ => (1 + rng.below(3), Mix.matching)))
     office = office_of(ann)
 
     for _ in 0..40 {
@@ -615,7 +595,7 @@ test "a reopened class has her choice back just if she has put none of its stems
       if not try_event(event, id, rng.below(6), ann, office) { continue }
       was_secretary = event is :close | :reopen
       (cards, moves) = all_shown(ann)
-      entered = ann.client.send(Server.vases.morning(ann.show_id)).entered.flat_map(it => it.stems)
+      entered = morning_of(ann).entered.flat_map(it => it.stems)
 
       for card in before {
         if event is :close and card.class.id == id and card.is_her_choice {

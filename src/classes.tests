@@ -1,54 +1,12 @@
 import calls { Edit, Seen }
 import test_tabs { css }
-import server/scenarios { TestClient }
-import ../share/requirement { Mix }
-import ../share/stem { Stage }
-import ./account { joined, signed_in }
-import ./entries { enter_vase }
-import ./main { play }
-import ./people { invited }
-import ./shows { add_show }
+import server/scenarios
 import ./ranking
-import ./stems { Grower }
-import ./vases { ann_with_two_vases }
-
-// A show as its secretary sees it.
-pub data Office { secretary: TestClient, show_id: Text }
-
-pub fn Office.new() -> Office {
-  secretary = signed_in("admin")
-  Office { secretary: copy secretary, show_id: add_show(secretary) }
-}
-
-pub fn office_of(grower: Grower) -> Office {
-  Office { secretary: signed_in("admin"), show_id: grower.show_id }
-}
-
-pub fn Office.draft(self, number: Int, stems: Int, stage: Stage, mix: Mix) -> Text {
-  requirement = Requirement { stems, stage, mix }
-  details = ClassDetails { number, title: "Cup {number}", requirement }
-  @secretary.send(Server.classes.add(@show_id, details))
-}
-
-pub fn Office.publish(self, number: Int, stems: Int, stage: Stage, mix: Mix) -> Text {
-  id = @draft(number, stems, stage, mix)
-  @set_status(id, :open)
-  id
-}
-
-pub fn Office.class(self, id: Str) -> ShownClass {
-  listed = @secretary.send(Server.classes.list(@show_id))
-  copy (listed.first_where(class => class.id == id) else panic("it isn't listed"))
-}
-
-pub fn Office.set_status(self, id: Str, status: Status) {
-  @secretary.send(Server.classes.set_status(Seen.of([@class(id)].list()), status))
-}
-
-pub fn Office.close_and_reopen(self, id: Str) {
-  @set_status(id, :closed)
-  @set_status(id, :open)
-}
+import ./helpers/accounts { invited, joined }
+import ./helpers/ann { ann_with_two_vases }
+import ./helpers/grower { enter_vase }
+import ./helpers/office { Office }
+import ./helpers/scenes { play }
 
 test "a secretary drafts, corrects, publishes, closes and removes a class"
     with scenarios, test_tabs {

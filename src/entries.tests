@@ -2,24 +2,15 @@ import calls { Edit, ExportCall }
 import test_tabs { css }
 import server/scenarios { becomes_true, kill, start, wait }
 import ./choosing
-import ./classes { ClassDetails, Office }
-import ./main { each_order, play, race }
-import ./ranking { rank }
-import ./stems { Grower, VarietyDetails }
-import ./vases { ann_with_two_vases, proposed, tags_in }
+import ./classes { ClassDetails }
+import ./ranking
+import ./stems { VarietyDetails }
+import ./helpers/ann { ann_with_two_vases }
+import ./helpers/grower { Grower, enter_vase, entering, morning_of, proposed, rank, tags_in }
+import ./helpers/office { Office }
+import ./helpers/scenes { each_order, play, race }
 
-// The call that enters the vase which is proposed for this class now.
-pub fn entering(grower: Grower, class_id: Str) -> ExportCall<()> {
-  proposals = grower.client.send(Server.vases.morning(grower.show_id)).proposals
-  proposal = proposals.first_where(it => it.class.id == class_id) else panic("it isn't proposed")
-  Server.entries.enter(Seen.of(proposal))
-}
-
-pub fn enter_vase(grower: Grower, class_id: Str) { grower.client.send(entering(grower, class_id)) }
-
-fn entered(grower: Grower) -> List<EnteredVase> {
-  grower.client.send(Server.vases.morning(grower.show_id)).entered
-}
+fn entered(grower: Grower) -> List<EnteredVase> { morning_of(grower).entered }
 
 fn entered_numbers(grower: Grower) -> List<List<Int>> {
   entered(grower).map(vase => vase.stems.map(stem => stem.number))

@@ -1,13 +1,11 @@
 import calls { ExportCall, Seen }
 import test_tabs { css }
 import server/scenarios { TestClient, becomes_true, wait }
-import ./classes { Office, office_of }
-import ./fineness { ann_having }
-import ./entries { enter_vase, entering }
-import ./main { each_order, play, race }
-import ./ranking { rank }
-import ./stems { Grower }
-import ./vases { ann_with_two_vases, proposed }
+import ./classes
+import ./helpers/ann { ann_with_graded, ann_with_two_vases }
+import ./helpers/grower { Grower, enter_vase, entering, morning_of, office_of, proposed, rank }
+import ./helpers/office { Office }
+import ./helpers/scenes { each_order, play, race }
 
 test "the secretary sees entries by class as they come in, and closes one"
     with scenarios, test_tabs {
@@ -40,7 +38,7 @@ test "the secretary sees entries by class as they come in, and closes one"
 test "README.md's morning goes from a blown rose to an entry in the book"
     with scenarios, test_tabs {
   play(() => {
-    (ann, _) = ann_having("PPPPEG", [(3, :matching), (2, :different)])
+    (ann, _) = ann_with_graded("PPPPEG", [(3, :matching), (2, :different)])
     expect proposed(ann) == [(1, [1, 2, 3]), (2, [4, 5])]
     tab = ann.open("")
     tab.click("Stem 2, Peace")
@@ -72,7 +70,7 @@ test "an entry stays as it is for a finer stem, and the secretary isn't sent its
     }
 
     ann.cut(1, "Peace", quality: :outstanding)
-    entered = ann.client.send(Server.vases.morning(ann.show_id)).entered
+    entered = morning_of(ann).entered
     expect entered.flat_map(vase => vase.stems.map(stem => stem.number)) == [1]
     expect ann.mark(1, :fair) fails e and e.message.starts_with("Stem 1 is entered in class 1.")
 

@@ -1,50 +1,17 @@
 import test_tabs { css }
 import server/scenarios { kill, start }
-import ../share/requirement { Mix }
-import ./choosing { choices_of }
-import ./classes { Office }
-import ./main { play }
-import ./ranking { rank }
-import ./replanning { confirm_notice, moves_for }
-import ./stems { Grower }
-import ./trading { graded_like }
-import ./vases { proposed }
-
-// Ann lists these stems, as in "P+PE-" for an Outstanding Peace, a Good one and a Fair Elina. Then
-// she ranks a class for each of `classes`, and confirms each notice.
-pub fn ann_having(marked: Str, classes: [(Int, Mix)]) -> (Grower, List<Text>) {
-  office = Office()
-  ann = Grower("ann", office)
-  names: List<Text> = ["Alexander", "Elina", "Gemini", "Peace"]
-  for stem in graded_like(marked) {
-    name = names.first_where(it => it.starts_with(stem.variety)) else panic("it's an initial")
-    ann.cut(1, name, quality: stem.quality)
-  }
-
-  ids = List.filled_by(
-    classes.size,
-    i => office.publish(i + 1, classes[i].0, :perfect, classes[i].1),
-  )
-  for id in ids {
-    rank(ann, [id])
-    confirm_notice(ann)
-  }
-
-  (ann, ids)
-}
+import ./choosing
+import ./stems
+import ./helpers/ann { ann_with_graded }
+import ./helpers/grower { choices_of, confirm_notice, moves_for, proposed, remarks_on }
+import ./helpers/scenes { play }
 
 const costly = "A finer vase would cost you a lower class."
-
-// What a class's card says of her choice, or of a finer vase.
-pub fn remarks_on(grower: Grower, class_number: Int) -> List<Text> {
-  card = "[data-class='{class_number}']"
-  grower.open("").texts(css("{card} .finer, {card} .choice"))
-}
 
 test "her best bloom goes to her first class, and a Fair one gives way to a spare"
     with scenarios, test_tabs {
   play(() => {
-    (ann, _) = ann_having("PPPP", [(1, :matching), (3, :matching)])
+    (ann, _) = ann_with_graded("PPPP", [(1, :matching), (3, :matching)])
     expect proposed(ann) == [(1, [1]), (2, [2, 3, 4])]
     ann.mark(3, :outstanding)
     expect ann.open("").texts(css(".replanned li")) == [
@@ -63,7 +30,7 @@ test "her best bloom goes to her first class, and a Fair one gives way to a spar
 test "her choice stays whatever the qualities, until a higher class would go without"
     with scenarios, test_tabs {
   play(() => {
-    (ann, _) = ann_having("PP", [(1, :matching), (1, :matching)])
+    (ann, _) = ann_with_graded("PP", [(1, :matching), (1, :matching)])
     ann.open("").click("Keep this vase for class 2")
     ann.mark(2, :outstanding)
     expect proposed(ann) == [(1, [1]), (2, [2])] and moves_for(ann).is_empty()
@@ -79,7 +46,7 @@ test "her choice stays whatever the qualities, until a higher class would go wit
 
 test "no number of Outstanding stems makes up for a Fair one" with scenarios {
   play(() => {
-    (ann, _) = ann_having("P+P+P-EEE", [(3, :matching)])
+    (ann, _) = ann_with_graded("P+P+P-EEE", [(3, :matching)])
     expect proposed(ann) == [(1, [4, 5, 6])]
     ann.mark(3, :good)
     expect proposed(ann) == [(1, [1, 2, 3])]
@@ -88,14 +55,14 @@ test "no number of Outstanding stems makes up for a Fair one" with scenarios {
 
 test "between equally fine vases, she gets the one that serves her lower classes" with scenarios {
   play(() => {
-    (ann, _) = ann_having("P+P+E+A+EE", [(2, :different), (2, :matching)])
+    (ann, _) = ann_with_graded("P+P+E+A+EE", [(2, :different), (2, :matching)])
     expect proposed(ann) == [(1, [3, 4]), (2, [1, 2])]
   })
 }
 
 test "a card says when a finer vase would cost her a lower class" with scenarios, test_tabs {
   play(() => {
-    (ann, _) = ann_having("P+PPE", [(1, :matching), (3, :matching)])
+    (ann, _) = ann_with_graded("P+PPE", [(1, :matching), (3, :matching)])
     expect proposed(ann) == [(1, [4]), (2, [1, 2, 3])]
     expect remarks_on(ann, 1) == [costly] and remarks_on(ann, 2).is_empty()
     ann.cut(1, "Peace")
@@ -106,7 +73,7 @@ test "a card says when a finer vase would cost her a lower class" with scenarios
 test "she may choose a Fair stem, and it stays until she lets the app choose"
     with scenarios, test_tabs {
   play(() => {
-    (ann, ids) = ann_having("P+PP-", [(1, :matching), (1, :matching)])
+    (ann, ids) = ann_with_graded("P+PP-", [(1, :matching), (1, :matching)])
     expect proposed(ann) == [(1, [1]), (2, [2])]
     ann.client.send(Server.choosing.set_stems(ids[0], [3]))
     expect remarks_on(ann, 1) == ["Your choice"] and moves_for(ann) == [(2, [2], [1])]

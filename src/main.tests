@@ -1,41 +1,13 @@
-// Scenes run the real main on a simulated network, disk and clock.
 import calls { Seen }
-import tasks
 import server/scenarios
 import ../share/requirement { Mix }
 import ../share/stem { Stage, Stem }
-import ./account { joined }  // so that stet eval has it
-import ./classes { Office }
 import ./entries
-import ./ranking { rank }
-import ./stems { Grower }
+import ./ranking
 import ./vases { Morning }
-
-// Starts the server and runs a scene. Put any settings that the server needs here, as in "LIMIT=5".
-pub fn play(scene: fn()) {
-  settings: [Str] = [
-    "ADMIN_EMAIL=admin@example.com",
-    "ADMIN_PASSWORD=a-password",
-    "SMTP={scenarios.mail_relay_address("smtp")}",
-    "MAIL_FROM=app@example.com",
-    "SITE_URL=https://app.example",
-  ]
-
-  scenarios.run(main, settings: settings, scene)
-}
-
-// Has the test run once for each order of the numbers from 0 up to `count`.
-pub fn each_order(count: Int) -> List<Int> {
-  var left = List.filled_by(count, i => Int(i)), order = List<Int>()
-  while not left.is_empty() { order.push(left.remove(each(0..left.size))) }
-  order
-}
-
-// Starts the calls in this order, without waiting for any. Returns their replies by number.
-pub fn race<T: Copy + Owned>(order: [Int], call: fn(Int) -> T) -> List<T> {
-  replies = tasks.map_index(order.size, at => (order[at], call(order[at])))
-  replies.sorted_by(((number, _)) => number).map(((_, reply)) => reply)
-}
+import ./helpers/grower { Grower, morning_of, rank }
+import ./helpers/office { Office }
+import ./helpers/scenes { play }
 
 // ## A whole morning, in any order
 
@@ -68,12 +40,12 @@ test "whatever the grower and the secretary do, the brief's rules hold" (steps: 
     rank(ann, ids)
 
     for step in steps.first_items(12) {
-      before = ann.client.send(Server.vases.morning(ann.show_id))
+      before = morning_of(ann)
       is_open = ids.map(id => office.class(id).status is :open)
 
       // A step may be refused, but only in words that say why.
       take_step(step, ann, office, ids, before) catch e { expect e.kind is :invalid | :not_found }
-      after = ann.client.send(Server.vases.morning(ann.show_id))
+      after = morning_of(ann)
       check_vases(after, ann.stems())
       for class, id in ids {
         may_change = is_open[class] and (step == :enter(class) or step == :withdraw(class))

@@ -4,8 +4,9 @@ import server/scenarios
 import ../share/requirement { Mix, Requirement }
 import ../share/stem { Stage }
 import ./classes { ClassDetails }
-import ./main { play }
-import ./vases { ann_with, asked_of }
+import ./helpers/ann { ann_with }
+import ./helpers/grower { asked_of }
+import ./helpers/scenes { play }
 
 // A grower's stems, those of them that she has entered, and what her open classes call for.
 pub data Situation { bench: Bench, entered: List<Stem>, ranked: List<Requirement> }

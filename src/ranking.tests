@@ -1,13 +1,10 @@
 import calls { Seen }
 import test_tabs { css }
 import server/scenarios
-import ./classes { Office }
-import ./main { play }
-import ./stems { Grower }
-
-pub fn rank(grower: Grower, class_ids: [Text]) {
-  for id in class_ids { grower.client.send(Server.ranking.add(id)) }
-}
+import ./classes
+import ./helpers/grower { Grower, rank }
+import ./helpers/office { Office }
+import ./helpers/scenes { play }
 
 fn ranked_numbers(grower: Grower) -> List<Int> {
   grower.client.send(Server.ranking.mine(grower.show_id)).ranked.map(class => class.details.number)

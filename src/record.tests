@@ -4,23 +4,24 @@ import test_tabs
 import server/scenarios
 import ../share/requirement { Mix }
 import ../share/stem { Quality }
-import ./choosing { choose, keep_vase, let_app_choose }
-import ./classes { office_of }
-import ./entries { enter_vase }
+import ./entries
 import ./filling
-import ./fineness { Fineness, ann_having, fineness_of }
-import ./main { play }
+import ./fineness { Fineness, fineness_of }
 import ./plan { Situation }
-import ./replanning { confirm_notice, moves_for, notice_for }
-import ./stems { Grower }
-import ./vases { Morning, Proposal, ann_with, cards_for, proposed }
 import ./ranking
+import ./vases { Morning, Proposal }
+import ./helpers/ann { ann_with_graded, ann_with }
+import ./helpers/grower {
+  Grower, choose, confirm_notice, enter_vase, keep_vase, let_app_choose, morning_of, moves_for,
+  notice_for, office_of, proposed, withdraw_vase,
+}
+import ./helpers/scenes { play }
 
 const two_singles: List<(Int, Mix)> = [(1, :matching), (1, :matching)]
 
 test "entering a vase leaves another's card and line as they were" with scenarios, test_tabs {
   play(() => {
-    (ann, ids) = ann_having("EPE+GG", two_singles)
+    (ann, ids) = ann_with_graded("EPE+GG", two_singles)
     expect proposed(ann) == [(1, [3]), (2, [1])]
     ann.regrade(1, :blown)
     expect proposed(ann) == [(1, [3]), (2, [2])]
@@ -32,18 +33,18 @@ test "entering a vase leaves another's card and line as they were" with scenario
 
 test "withdrawing a vase leaves another's card and line as they were" with scenarios {
   play(() => {
-    (ann, ids) = ann_having("EPE+GG", two_singles)
+    (ann, ids) = ann_with_graded("EPE+GG", two_singles)
     enter_vase(ann, ids[0])
     ann.regrade(1, :blown)
     expect moves_for(ann) == [(2, [1], [4])]
-    ann.client.send(Server.entries.withdraw(Seen.of(morning_of(ann).entered[0])))
+    withdraw_vase(ann, ids[0])
     expect proposed(ann) == [(1, [3]), (2, [4])] and moves_for(ann) == [(2, [1], [4])]
   })
 }
 
 test "keeping a vase leaves another's card as it was" with scenarios {
   play(() => {
-    (ann, ids) = ann_having("PPPE+", two_singles)
+    (ann, ids) = ann_with_graded("PPPE+", two_singles)
     expect proposed(ann) == [(1, [4]), (2, [1])]
     ann.client.send(Server.ranking.move(ids[1], ids[0]))
     before = proposed(ann)
@@ -56,7 +57,7 @@ test "keeping a vase leaves another's card as it was" with scenarios {
 test "letting the app choose takes a spare stem, and not another vase's that's just like it"
     with scenarios {
   play(() => {
-    (ann, ids) = ann_having("EG", two_singles)
+    (ann, ids) = ann_with_graded("EG", two_singles)
     keep_vase(ann, ids[0])
     ann.cut(2, "Peace", quality: :outstanding)
     expect proposed(ann) == [(1, [1]), (2, [3])]
@@ -69,7 +70,7 @@ test "such a press doesn't confirm the rest, so undoing a regrade still puts its
     with scenarios {
   is_entering = each(false, true)
   play(() => {
-    (ann, ids) = ann_having("PPP", two_singles)
+    (ann, ids) = ann_with_graded("PPP", two_singles)
     ann.regrade(2, :blown)
     if is_entering { enter_vase(ann, ids[0]) } else { keep_vase(ann, ids[0]) }
     expect proposed(ann).last() == (2, [3])
@@ -81,8 +82,6 @@ test "such a press doesn't confirm the rest, so undoing a regrade still puts its
 // ## On drawn benches
 
 type Button = enter | keep | let_go | withdraw | choose
-
-fn morning_of(ann: Grower) -> Morning { ann.client.send(Server.vases.morning(ann.show_id)) }
 
 // Brings about a replan, which she doesn't confirm.
 fn unsettle(ann: Grower, seed: Int) {

@@ -2,43 +2,24 @@ import calls { Edit }
 import random
 import test_tabs { css }
 import server/scenarios { becomes_true, kill, start }
-import ../share/notice { Check, in_brief }
+import ../share/notice { Check }
 import ../share/requirement { Mix, Requirement }
 import ../share/stem { Quality }
-import ./choosing { keep_vase, let_app_choose }
-import ./classes { ClassDetails, Office, Status, office_of }
-import ./entries { enter_vase }
+import ./choosing
+import ./classes { ClassDetails, Status }
+import ./entries
 import ./filling
-import ./fineness { ann_having, remarks_on }
-import ./main { each_order, play, race }
 import ./planner
-import ./ranking { rank }
-import ./stems { Grower }
-import ./vases { Proposal, ann_with, ann_with_two_vases, cards_for, proposed }
-
-fn sent_to(grower: Grower) -> Notice {
-  grower.client.send(Server.replanning.notice(grower.show_id))
+import ./ranking
+import ./vases { Proposal }
+import ./helpers/ann { ann_with_graded, ann_with, ann_with_two_vases }
+import ./helpers/grower {
+  Grower, cards_for, changes_for, confirm_notice, confirming, enter_vase, is_warned, keep_vase,
+  let_app_choose, morning_of, moves_for, notice_for, notice_sent_to, office_of, proposed, rank,
+  remarks_on,
 }
-
-fn changes_for(grower: Grower) -> List<Change> { sent_to(grower).changes }
-
-// Each changed vase's class number, and the numbers of the stems to take out and to put in.
-pub fn moves_for(grower: Grower) -> List<(Int, List<Int>, List<Int>)> {
-  changes_for(grower).map(
-    change => (
-      Int(change.class.details.number),
-      change.take_out.map(stem => stem.number),
-      change.put_in.map(stem => stem.number),
-    )
-  )
-}
-
-// The call that confirms the notice as it is now.
-fn confirming(grower: Grower) -> calls.ExportCall<()> {
-  Server.replanning.confirm(grower.show_id, Seen.of(in_brief(sent_to(grower))))
-}
-
-pub fn confirm_notice(grower: Grower) { grower.client.send(confirming(grower)) }
+import ./helpers/office { Office }
+import ./helpers/scenes { each_order, play, race }
 
 test "she's told every stem to move, until she says that she has" with scenarios, test_tabs {
   play(() => {
@@ -170,11 +151,6 @@ test "once she has entered a stem, she isn't told to take it out of a vase" with
 
 const caution = "You may have made some of these moves already."
 
-// The notice's lines, and any sentence that follows them.
-pub fn notice_for(grower: Grower) -> List<Text> {
-  grower.open("").texts(css(".replanned li, .replanned p"))
-}
-
 test "a second notice undoes the moves of the first, in case she made them"
     with scenarios, test_tabs {
   play(() => {
@@ -271,14 +247,12 @@ test "a bench that was saved with no histories has its notice from the vases on 
 
 const warning = "The classes changed more than once, so check every vase against its card."
 
-pub fn is_warned(grower: Grower) -> Bool { sent_to(grower).check is :every_vase }
-
 const three_singles: List<(Int, Mix)> = [(1, :matching), (1, :matching), (1, :matching)]
 
 test "after two closings she's told to check every vase, until she confirms"
     with scenarios, test_tabs {
   play(() => {
-    (ann, ids) = ann_having("P+PP-", three_singles)
+    (ann, ids) = ann_with_graded("P+PP-", three_singles)
     office = office_of(ann)
     office.set_status(ids[0], :closed)
     expect notice_for(ann) == [
@@ -302,7 +276,7 @@ test "after two closings she's told to check every vase, until she confirms"
 
 test "if she confirms between two closings, the moves are enough" with scenarios, test_tabs {
   play(() => {
-    (ann, ids) = ann_having("P+PP-", three_singles)
+    (ann, ids) = ann_with_graded("P+PP-", three_singles)
     office = office_of(ann)
     office.set_status(ids[0], :closed)
     confirm_notice(ann)
@@ -314,7 +288,7 @@ test "if she confirms between two closings, the moves are enough" with scenarios
 test "a class that closes and reopens leaves a notice with no moves, if she has ranked it"
     with scenarios, test_tabs {
   play(() => {
-    (ann, ids) = ann_having("P+P", three_singles[..2])
+    (ann, ids) = ann_with_graded("P+P", three_singles[..2])
     office = office_of(ann)
     office.close_and_reopen(office.publish(3, 1, :perfect, :matching))
     was = office.class(ids[1]).details
@@ -336,7 +310,7 @@ test "a class that closes and reopens leaves a notice with no moves, if she has 
 
 test "she can't confirm if the warning has appeared since she saw the notice" with scenarios {
   play(() => {
-    (ann, ids) = ann_having("PPP", three_singles[..2])
+    (ann, ids) = ann_with_graded("PPP", three_singles[..2])
     ann.regrade(1, :blown)
     (stale, moves) = (confirming(ann), moves_for(ann))
     office_of(ann).close_and_reopen(ids[1])
@@ -349,7 +323,7 @@ test "she can't confirm if the warning has appeared since she saw the notice" wi
 test "when confirming races a second closing, she's warned just if it's refused" with scenarios {
   order = each_order(2)
   play(() => {
-    (ann, ids) = ann_having("P+PP-", three_singles)
+    (ann, ids) = ann_with_graded("P+PP-", three_singles)
     office = office_of(ann)
     office.set_status(ids[0], :closed)
     closing = Server.classes.set_status(Seen.of([office.class(ids[2])].list()), :closed)
@@ -364,7 +338,7 @@ test "two classes that close together are two changes, and so is one that closes
     with scenarios {
   is_removed = each(false, true)
   play(() => {
-    (ann, ids) = ann_having("PPP", three_singles)
+    (ann, ids) = ann_with_graded("PPP", three_singles)
     office = office_of(ann)
     closing = ids[..if is_removed { 1 } else { 2 }].map(id => office.class(id))
     office.secretary.send(Server.classes.set_status(Seen.of(closing), :closed))
@@ -375,7 +349,7 @@ test "two classes that close together are two changes, and so is one that closes
 
 test "a class's changes count if she hadn't entered it at the time" with scenarios {
   play(() => {
-    (ann, ids) = ann_having("PP", three_singles[..2])
+    (ann, ids) = ann_with_graded("PP", three_singles[..2])
     office = office_of(ann)
     office.close_and_reopen(ids[0])
     enter_vase(ann, ids[0])
@@ -393,7 +367,7 @@ test "a class that was closed when she checked every vase is to be checked once 
     with scenarios, test_tabs {
   button = each("I've moved them", "Enter class 1")
   play(() => {
-    (ann, ids) = ann_having("P+PP-", three_singles)
+    (ann, ids) = ann_with_graded("P+PP-", three_singles)
     office = office_of(ann)
     office.set_status(ids[0], :closed)
 
@@ -427,7 +401,7 @@ test "a requirement that changes and changes back warns her, unless she saved a 
     with scenarios, test_tabs {
   meanwhile = each(Meanwhile.all)
   play(() => {
-    (ann, ids) = ann_having("PPP", three_singles[..2])
+    (ann, ids) = ann_with_graded("PPP", three_singles[..2])
     office = office_of(ann)
     expect try_event(:resize, ids[0], 1, ann, office)
     expect moves_for(ann) == [(1, [], [3])]
@@ -453,17 +427,17 @@ test "a reopened class's sentence goes if she drops it, and a new warning takes 
     with scenarios, test_tabs {
   is_dropping = each(false, true)
   play(() => {
-    (ann, ids) = ann_having("P+PP-", three_singles)
+    (ann, ids) = ann_with_graded("P+PP-", three_singles)
     office = office_of(ann)
     for id in ids[..2] { office.set_status(id, :closed) }
     confirm_notice(ann)
     office.set_status(ids[0], :open)
     expect moves_for(ann) == [(1, [], [1]), (3, [1], [2])]
-    expect sent_to(ann).check == :reopened([1])
+    expect notice_sent_to(ann).check == :reopened([1])
 
     if is_dropping {
       ann.client.send(Server.ranking.remove(ids[0]))
-      expect moves_for(ann) == [(3, [2], [1])] and sent_to(ann).check is :nothing
+      expect moves_for(ann) == [(3, [2], [1])] and notice_sent_to(ann).check is :nothing
     } else {
       office.set_status(ids[1], :open)
       expect proposed(ann) == [(1, [1]), (2, [2]), (3, [3])] and is_warned(ann)
@@ -473,7 +447,7 @@ test "a reopened class's sentence goes if she drops it, and a new warning takes 
 
 test "her choice and the warning outlast a restart, and a reopening" with scenarios, test_tabs {
   play(() => {
-    (ann, ids) = ann_having("P+PP-E-", three_singles)
+    (ann, ids) = ann_with_graded("P+PP-E-", three_singles)
     keep_vase(ann, ids[2])
     for id in ids[..2] { office_of(ann).set_status(id, :closed) }
     kill()
@@ -584,7 +558,7 @@ pub fn try_event(event: Event, class_id: Str, pick: Int, ann: Grower, office: Of
 }
 
 fn bring_about(event: Event, class_id: Str, pick: Int, ann: Grower, office: Office) -> Bool {
-  morning = ann.client.send(Server.vases.morning(ann.show_id))
+  morning = morning_of(ann)
   match event {
     :cut => ann.cut(1, if pick < 3 { "Elina" } else { "Gemini" })
     :regrade =>
@@ -660,7 +634,7 @@ fn Trestle.go_by_cards(
 // She picks her newest stems that would do, if there are any, and `may_take` them from her other
 // vases. Returns the vase that she chose.
 pub fn choose_for(ann: Grower, class_id: Str, may_take: Bool) -> List<Stem>? {
-  morning = ann.client.send(Server.vases.morning(ann.show_id))
+  morning = morning_of(ann)
   card = try morning.proposals.first_where(it => it.class.id == class_id)
   sources = morning.proposals.filter(it => may_take or it == card)
   offered = (sources.flat_map(it => it.stems) + morning.spare).sorted_by(stem => -stem.number)
@@ -734,7 +708,7 @@ test "whatever the secretary changes, the notice has every move or tells her to 
       (event, id) = (busy_events[rng.below(busy_events.size)], ids[rng.below(ids.size)])
       (shown, told_before) = (cards_for(ann), changes_for(ann))
       if not try_busy_event(event, id, edit ids, rng.below(36), ann, office) { continue }
-      (cards, Notice { changes: told, check }) = (cards_for(ann), sent_to(ann))
+      (cards, Notice { changes: told, check }) = (cards_for(ann), notice_sent_to(ann))
       to_check = cards.filter(card => is_to_be_checked(card, check))
       trusted = shown.filter(card => not to_check.any(other => other.class.id == card.class.id))
       trestle.go_by_cards(event, id, trusted, cards, told_before + told)
@@ -794,7 +768,7 @@ fn try_removing(class_id: Str, office: Office) -> Bool {
 
 // The status and the requirement of each class that she hasn't entered. She has ranked them all.
 fn unentered_classes(ann: Grower) -> List<(Text, Status, Requirement)> {
-  morning = ann.client.send(Server.vases.morning(ann.show_id))
+  morning = morning_of(ann)
   waiting = morning.proposals.map(card => card.class) + morning.missed
   waiting.map(class => (class.id, class.status, class.details.requirement))
 }
@@ -855,7 +829,7 @@ test "a notice has just the moves that its vases' forms call for" with scenarios
 
       event = her_events[rng.below(her_events.size)]
       _ = try_event(event, ids[rng.below(ids.size)], rng.below(6), ann, office)
-      morning = ann.client.send(Server.vases.morning(ann.show_id))
+      morning = morning_of(ann)
       entered = morning.entered.flat_map(vase => vase.stems.map(stem => stem.number))
       for vase in morning.entered {
         forms[vase.class.id] = [Form { numbers: vase.stems.map(stem => stem.number), step }]

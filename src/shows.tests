@@ -1,18 +1,9 @@
 import calls { Edit }
 import test_tabs { css }
-import server/scenarios { TestClient }
-import ./account { joined, signed_in }
-import ./main { play }
-
-pub fn show_details(title: Title, month: Int = 3, day: Int = 1) -> ShowDetails {
-  date = time.Date.of(2027, month, day) else panic("no such date")
-  ShowDetails { title, date, venue: "Village hall" }
-}
-
-// Adds a show that's on the day when a scene starts, and returns its id.
-pub fn add_show(secretary: TestClient) -> Text {
-  secretary.send(Server.shows.add(show_details("Spring Show")))
-}
+import server/scenarios
+import ./helpers/accounts { joined, signed_in }
+import ./helpers/office { show_details }
+import ./helpers/scenes { play }
 
 test "a secretary adds a show and corrects it, and a grower can do neither"
     with scenarios, test_tabs {

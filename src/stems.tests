@@ -1,50 +1,11 @@
 import random
-import test_tabs { BrowserTab, css }
-import server/scenarios { TestClient, kill, start, wait }
+import test_tabs { css }
+import server/scenarios { kill, start, wait }
 import ../share/requirement { Mix }
-import ./account { joined }
-import ./classes { Office, office_of }
-import ./entries { enter_vase }
-import ./main { play }
-import ./ranking { rank }
-import ./vases { ann_with, asked_of, proposed }
-
-// Someone who has come to a show to compete.
-pub data Grower { client: TestClient, show_id: Text }
-
-pub fn Grower.new(name: Str, office: Office) -> Grower {
-  Grower { client: joined(name), show_id: office.show_id }
-}
-
-pub fn Grower.cut(
-  self,
-  count: Int,
-  variety: Variety,
-  stage: Stage = :perfect,
-  quality: Quality = :good,
-) {
-  _ = @client.send(Server.stems.add(@show_id, variety, :pink, stage, count, quality: quality))
-}
-
-pub fn Grower.regrade(self, number: Int, stage: Stage) {
-  @client.send(Server.stems.regrade(@show_id, number, stage))
-}
-
-pub fn Grower.mark(self, number: Int, quality: Quality) {
-  @client.send(Server.stems.set_quality(@show_id, number, quality))
-}
-
-pub fn Grower.discard(self, number: Int) {
-  @client.send(Server.stems.set_discarded(@show_id, number, true))
-}
-
-pub fn Grower.stems(self) -> List<Stem> {
-  @client.send(Server.stems.mine(@show_id)).kept.map(it => it.stem)
-}
-
-pub fn Grower.open(self, screen: Str) -> BrowserTab {
-  @client.open_tab("/shows/{@show_id}{screen}")
-}
+import ./helpers/ann { ann_with }
+import ./helpers/grower { Grower, asked_of, enter_vase, morning_of, office_of, proposed, rank }
+import ./helpers/office { Office }
+import ./helpers/scenes { play }
 
 test "a grower lists stems, and is told which numbers to tag them with" with scenarios, test_tabs {
   play(() => {
@@ -162,14 +123,6 @@ test "a variety is the same however it's typed, and a misspelled one can be merg
   })
 }
 
-// Returns the variety as it was saved.
-pub fn Grower.rename(self, number: Int, name: Variety, color: Color) -> VarietyDetails {
-  stem = @stems().first_where(it => it.number == number) else panic("it isn't discarded")
-  was = VarietyDetails { name: stem.variety, color: stem.color }
-  change = Edit.of(was, VarietyDetails { name, color })
-  @client.send(Server.stems.correct_variety(@show_id, number, change))
-}
-
 // Ann has entered a red Peace in class 1, which has closed. Class 2 has another, and a "Paece".
 fn ann_with_a_misspelling(office: Office) -> (Grower, Text) {
   ids = [office.publish(1, 1, :perfect, :matching), office.publish(2, 2, :perfect, :different)]
@@ -187,14 +140,14 @@ test "a misspelled variety takes the spelling and color of one that has an enter
     with scenarios, test_tabs {
   play(() => {
     (ann, _) = ann_with_a_misspelling(Office())
-    entered = ann.client.send(Server.vases.morning(ann.show_id)).entered
+    entered = morning_of(ann).entered
     tab = ann.open("/roses")
     tab.click("Correct Paece")
     tab.type("Name", "peace")
     tab.click("Save variety")
     expect tab.texts(css(".variety h2")) == ["Peace"] and tab.count(css("dialog")) == 0
     expect tab.count(css(".stem .bloom.red")) == 3
-    expect ann.client.send(Server.vases.morning(ann.show_id)).entered == entered
+    expect morning_of(ann).entered == entered
     expect asked_of(ann) == ["You need 1 more variety at the perfect stage."]
   })
 }
@@ -269,7 +222,7 @@ test "a variety is renamed just if none of its stems is entered, and no entered 
       if rng.below(2) == 0 { office_of(ann).set_status(id, :closed) }
     }
 
-    entries = ann.client.send(Server.vases.morning(ann.show_id)).entered
+    entries = morning_of(ann).entered
     entered = entries.flat_map(vase => vase.stems)
     for _ in 0..8 {
       before = ann.stems()

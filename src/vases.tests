@@ -1,41 +1,17 @@
 import random
-import test_tabs { BrowserTab, css }
+import test_tabs { css }
 import server/scenarios { becomes_true, wait }
 import ../share/requirement { Mix }
 import ../share/stem { Variety }
-import ./classes { Office, office_of }
-import ./entries { enter_vase }
-import ./main { play }
-import ./ranking { rank }
-import ./replanning { confirm_notice, try_event }
-import ./stems { Grower }
-
-pub fn cards_for(grower: Grower) -> List<Proposal> {
-  grower.client.send(Server.vases.morning(grower.show_id)).proposals
+import ./ranking
+import ./replanning { try_event }
+import ./stems
+import ./helpers/ann { ann_with, ann_with_two_vases }
+import ./helpers/grower {
+  Grower, asked_of, cards_for, confirm_notice, enter_vase, office_of, proposed, rank, tags_in,
 }
-
-// Each proposed vase's class number, and its stems' numbers.
-pub fn proposed(grower: Grower) -> List<(Int, List<Int>)> {
-  cards_for(grower).map(it => (Int(it.class.details.number), it.stems.map(stem => stem.number)))
-}
-
-pub fn tags_in(tab: BrowserTab, class_number: Int) -> List<Text> {
-  tab.texts(css("[data-class='{class_number}'] .tag"))
-}
-
-// Ann has three Peace, an Elina, a Gemini and a Gemini bud. She'd most like to show a matching
-// pair in class 2, and then three different roses in class 1.
-pub fn ann_with_two_vases(office: Office) -> (Grower, Text, Text) {
-  trio = office.publish(1, 3, :perfect, :different)
-  pair = office.publish(2, 2, :perfect, :matching)
-  ann = Grower("ann", office)
-  ann.cut(3, "Peace")
-  ann.cut(1, "Elina")
-  ann.cut(1, "Gemini")
-  ann.cut(1, "Gemini", :bud)
-  rank(ann, [pair, trio])
-  (ann, pair, trio)
-}
+import ./helpers/office { Office }
+import ./helpers/scenes { play }
 
 test "the vases are shown in her order, with their stems and the spare ones"
     with scenarios, test_tabs {
@@ -237,21 +213,6 @@ test "whatever is done and undone elsewhere, a dialog only opens when she presse
 }
 
 // ## What a short vase's card asks for
-
-// Ann cuts these perfect stems, and ranks a class of perfect ones for each of `classes`, in order.
-pub fn ann_with(stems: [(Int, Variety)], classes: [(Int, Mix)]) -> (Grower, List<Text>) {
-  office = Office()
-  ann = Grower("ann", office)
-  for (count, variety) in stems { ann.cut(count, variety) }
-  ids = List.filled_by(classes.size, i => {
-    office.publish(i + 1, classes[i].0, :perfect, classes[i].1)
-  })
-
-  rank(ann, ids)
-  (ann, ids)
-}
-
-pub fn asked_of(grower: Grower) -> List<Text> { grower.open("").texts(css(".shortfall")) }
 
 test "a card asks for one stem, if rearranging the higher vases would free the rest"
     with scenarios, test_tabs {

@@ -1,0 +1,30 @@
+// Scenes run the real main on a simulated network, disk and clock.
+import tasks
+import server/scenarios
+import ../main
+
+// Starts the server and runs a scene. Put any settings that the server needs here, as in "LIMIT=5".
+pub fn play(scene: fn()) {
+  settings: [Str] = [
+    "ADMIN_EMAIL=admin@example.com",
+    "ADMIN_PASSWORD=a-password",
+    "SMTP={scenarios.mail_relay_address("smtp")}",
+    "MAIL_FROM=app@example.com",
+    "SITE_URL=https://app.example",
+  ]
+
+  scenarios.run(main.main, settings: settings, scene)
+}
+
+// Has the test run once for each order of the numbers from 0 up to `count`.
+pub fn each_order(count: Int) -> List<Int> {
+  var left = List.filled_by(count, i => Int(i)), order = List<Int>()
+  while not left.is_empty() { order.push(left.remove(each(0..left.size))) }
+  order
+}
+
+// Starts the calls in this order, without waiting for any. Returns their replies by number.
+pub fn race<T: Copy + Owned>(order: [Int], call: fn(Int) -> T) -> List<T> {
+  replies = tasks.map_index(order.size, at => (order[at], call(order[at])))
+  replies.sorted_by(((number, _)) => number).map(((_, reply)) => reply)
+}
