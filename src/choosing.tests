@@ -6,17 +6,17 @@ import ../share/stem { Quality }
 import ./bench { numbers_of }
 import ./entries
 import ./filling
-import ./plan { Situation }
 import ./ranking
-import ./refining { first_step }
 import ./replanning { Event, choose_for, try_event }
 import ./stems
-import ./helpers/ann { ann_with_graded, ann_with, ann_with_two_vases }
+import ./helpers/ann { ann_with, ann_with_graded, ann_with_two_vases }
+import ./helpers/benches { Situation }
 import ./helpers/grower {
   Grower, asked_of, cards_for, choices_of, choose, confirm_notice, enter_vase, is_warned, keep_vase,
   let_app_choose, morning_of, moves_for, notice_for, office_of, proposed, rank, remarks_on,
   seen_card, tags_in, withdraw_vase,
 }
+import ./helpers/models { first_step }
 import ./helpers/office { Office }
 import ./helpers/scenes { each_order, play, race }
 

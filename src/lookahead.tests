@@ -1,26 +1,22 @@
-import ./planner { different, matching, numbers, propose, stems_like }
-
-pub fn plan(ranked: [Requirement], free: [Stem]) -> List<List<Int>> {
-  replan(ranked, free, List.filled(ranked.size, List<Int>()))
+import ./planner { propose }
+import ./helpers/benches {
+  SmallClass, SmallStem, different, fresh_plan, matching, numbers, small_bench, small_ranking,
+  stems_like,
 }
-
-// `earlier` has the numbers of the stems that were in each vase.
-pub fn replan(ranked: [Requirement], free: [Stem], earlier: [List<Int>]) -> List<List<Int>> {
-  vases = earlier.map(vase => free.filter(stem => vase.has(stem.number)))
-  numbers(propose(ranked, free, suggest(ranked, free, vases)))
-}
+import ./helpers/models { best_possible }
 
 test "a single stem doesn't break up the only three that match" {
   expect numbers(propose([matching(1), matching(3)], stems_like("AAAB"), [])) == [[1], []]
-  expect plan([matching(1), matching(3)], stems_like("AAAB")) == [[4], [1, 2, 3]]
+  expect fresh_plan([matching(1), matching(3)], stems_like("AAAB")) == [[4], [1, 2, 3]]
 }
 
 test "a matching pair leaves the varieties that a lower class needs" {
-  expect plan([matching(2), different(2)], stems_like("AABBB")) == [[3, 4], [1, 5]]
+  expect fresh_plan([matching(2), different(2)], stems_like("AABBB")) == [[3, 4], [1, 5]]
 }
 
 test "one higher class is worth more than any number of lower ones" {
-  expect plan([matching(3), matching(1), matching(1)], stems_like("AAA")) == [[1, 2, 3], [], []]
+  expect fresh_plan([matching(3), matching(1), matching(1)], stems_like("AAA"))
+    == [[1, 2, 3], [], []]
 }
 
 // `choices` has the stems that she has chosen for each class.
@@ -46,57 +42,12 @@ test "when one of two choices has to give way, it's the lower" {
 
 // ## Against a slow, plain model
 
-pub type Few = Int where 0 <= it <= 3
-pub data SmallClass { stems: Few, is_bud: Bool, is_matching: Bool }
-pub data SmallStem { variety: Few, is_bud: Bool }
-
-pub fn small_ranking(classes: [SmallClass]) -> List<Requirement> {
-  classes.first_items(5).map(class => Requirement {
-    stems: class.stems + 1,
-    stage: if class.is_bud { :bud } else { :perfect },
-    mix: if class.is_matching { :matching } else { :different },
-  })
-}
-
-pub fn small_bench(stems: [SmallStem]) -> List<Stem> {
-  letters = stems.first_items(9).map(stem => {
-    Text(
-      if stem.is_bud {
-        ["a", "b", "c", "d"][stem.variety]
-      } else {
-        ["A", "B", "C", "D"][stem.variety]
-      }
-    )
-  })
-
-  stems_like(letters.join(""))
-}
-
-// Tries every vase for the first class, and returns the best that the ranking can then do, as
-// whether each class is filled.
-pub fn best_possible(ranked: [Requirement], stems: [Stem]) -> List<Bool> {
-  first = ranked.first() else return []
-  var best = [false] + best_possible(ranked[1..], stems)
-  for subset in 0..(1 << stems.size) {
-    var vase = List<Stem>(), rest = List<Stem>()
-    for at, stem in stems {
-      if (subset >> at) & 1 == 1 { vase.push(stem) } else { rest.push(stem) }
-    }
-
-    if not first.is_met_by(vase) { continue }
-    outcome = [true] + best_possible(ranked[1..], rest)
-    if outcome > best { best = outcome }
-  }
-
-  best
-}
-
 test "the plan fills the same classes as the best of all possible plans" (
   classes: [SmallClass],
   stems: [SmallStem],
 ) {
   (ranked, free) = (small_ranking(classes), small_bench(stems))
-  expect plan(ranked, free).map(vase => not vase.is_empty()) == best_possible(ranked, free)
+  expect fresh_plan(ranked, free).map(vase => not vase.is_empty()) == best_possible(ranked, free)
 }
 
 // Generated benches are seldom this crowded.
@@ -105,5 +56,5 @@ test "and so it does when three classes compete for seven stems" {
   kinds = [matching(1), matching(2), matching(3), different(2), different(3)]
   ranked = [kinds[each(0..5)], kinds[each(0..5)], kinds[each(0..5)]]
   free = stems_like(each("AAAABBC", "AAABBBC", "AAABBCC", "AAAAABC", "AABBCCD", "AAAABBB"))
-  expect plan(ranked, free).map(vase => not vase.is_empty()) == best_possible(ranked, free)
+  expect fresh_plan(ranked, free).map(vase => not vase.is_empty()) == best_possible(ranked, free)
 }

@@ -1,20 +1,18 @@
 import random
 import test_tabs
 import server/scenarios
-import ../share/requirement { Mix, Requirement }
+import ../share/requirement { Requirement }
 import ../share/stem { Stage }
-import ./classes { ClassDetails }
 import ./helpers/ann { ann_with }
+import ./helpers/benches { Situation, classes_like }
 import ./helpers/grower { asked_of }
+import ./helpers/models { fewest_possible }
 import ./helpers/scenes { play }
-
-// A grower's stems, those of them that she has entered, and what her open classes call for.
-pub data Situation { bench: Bench, entered: List<Stem>, ranked: List<Requirement> }
 
 const names: List<Text> = ["Alexander", "Elina", "Gemini", "Just Joey", "Pascali", "Peace"]
 
 // Most stems and classes are perfect, so that they compete.
-pub fn drawn(seed: u32, most_stems: Int, most_classes: Int) -> Situation {
+fn drawn(seed: u32, most_stems: Int, most_classes: Int) -> Situation {
   var rng = random.new(seed), own = Bench {}, entered = List<Stem>()
   varieties = 1 + rng.below(names.size)
   for number in 1..=rng.below(most_stems + 1) {
@@ -46,76 +44,7 @@ pub fn drawn(seed: u32, most_stems: Int, most_classes: Int) -> Situation {
   situation
 }
 
-pub fn Situation.usable_stems(self) -> List<Stem> {
-  @bench.stems.filter(stem => not @bench.discarded.has(stem.number) and not @entered.has(stem))
-}
-
-pub fn Situation.cards(self) -> List<Proposal> {
-  wanted = List.filled_by(@ranked.size, rank => ShownClass {
-    id: "{rank}",
-    details: ClassDetails { number: rank + 1, title: "Cup", requirement: @ranked[rank] },
-    status: :open,
-    revision: 0,
-  })
-
-  explain(@bench, @entered, vases_for(@bench, @entered, wanted))
-}
-
 // ## Against a slow, plain model
-
-// Tries every choice of varieties for every class. `counts` has the stems of each variety.
-pub fn can_all_be_filled(classes: [Requirement], counts: [Int]) -> Bool {
-  var outcomes = Set.of([counts.sorted()])
-  for class in classes {
-    var next = Set<List<Int>>()
-    for before in outcomes {
-      for after in ways_to_take(class.stems, class.mix, before) { next.add(after.sorted()) }
-    }
-
-    outcomes = next
-  }
-
-  outcomes.size > 0
-}
-
-// Returns the counts that each possible vase would leave.
-fn ways_to_take(stems: Int, mix: Mix, counts: [Int]) -> List<List<Int>> {
-  if stems == 0 { return [counts.list()] }
-  first = counts.first() else return []
-  share = if mix is :matching { stems } else { 1 }
-  skipping = ways_to_take(stems, mix, counts[1..]).map(rest => [first] + rest)
-  if first < share { return skipping }
-  skipping + ways_to_take(stems - share, mix, counts[1..]).map(rest => [first - share] + rest)
-}
-
-// Tries one new stem, then two, and so on, of each of her varieties in turn and then of a new one.
-pub fn fewest_possible(
-  situation: Situation,
-  class: Requirement,
-  higher: [Proposal],
-) -> (Int, Text?) {
-  rivals = higher.filter(it => not it.stems.is_empty()).map(it => it.class.details.requirement)
-  classes = rivals.filter(it => it.stage == class.stage) + [class]
-  usable = situation.usable_stems()
-  hers = usable.group_by(stem => stem.variety).keys().sorted()
-  counts = hers.map(name => Int(usable.count(it => it.variety == name and it.stage == class.stage)))
-  for added in 0..class.stems {
-    if class.mix is :different {
-      if can_all_be_filled(classes, counts + List.filled(added, 1)) { return (added, none) }
-      continue
-    }
-
-    for at, name in hers {
-      var more = copy counts
-      more[at] += added
-      if can_all_be_filled(classes, more) { return (added, name) }
-    }
-
-    if can_all_be_filled(classes, counts + [added]) { return (added, none) }
-  }
-
-  (class.stems, none)
-}
 
 test "each card asks for the fewest stems that would fill its class and the higher vases" (
   seed: u32,
@@ -244,15 +173,6 @@ test "whichever stems she cuts that fit a card's words, they're enough" with sce
 }
 
 // ## On benches where some searches give up
-
-// "4d" is a class for four different roses, and "9m" is for nine matching ones.
-pub fn classes_like(words: Str) -> List<Requirement> {
-  words.words().list().map(word => Requirement {
-    stems: word[..word.size - 1].to_int() else panic("it begins with a number"),
-    stage: :perfect,
-    mix: if word.ends_with("m") { :matching } else { :different },
-  })
-}
 
 // `counts` has her perfect stems of each variety. She has arranged the vases that she was shown.
 fn crowded(counts: [Int], classes: Str) -> Situation {

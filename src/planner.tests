@@ -1,29 +1,4 @@
-import ../share/stem { Stage }
-
-// Each letter is a stem of that variety, numbered from 1. A capital is perfect, and the rest are
-// buds.
-pub fn stems_like(letters: Str) -> List<Stem> {
-  var stems = List<Stem>()
-  for letter in letters.chars {
-    stage: Stage = if letter is 'A'..='Z' { :perfect } else { :bud }
-    variety = "{letter}".upper_ascii()
-    stems.push(Stem { number: stems.size + 1, variety, color: :pink, stage })
-  }
-
-  stems
-}
-
-pub fn matching(stems: Int) -> Requirement {
-  Requirement { stems, stage: :perfect, mix: :matching }
-}
-
-pub fn different(stems: Int) -> Requirement {
-  Requirement { stems, stage: :perfect, mix: :different }
-}
-
-pub fn numbers(vases: [List<Stem>]) -> List<List<Int>> {
-  vases.map(vase => vase.map(stem => stem.number))
-}
+import ./helpers/benches { different, matching, numbers, stems_like }
 
 test "a matching vase has one variety, and a different one has no variety twice" {
   expect numbers(propose([matching(3)], stems_like("ABbBAB"), [])) == [[2, 4, 6]]

@@ -7,10 +7,10 @@ import ../share/stem { Quality }
 import ./entries
 import ./filling
 import ./fineness { Fineness, fineness_of }
-import ./plan { Situation }
 import ./ranking
 import ./vases { Morning, Proposal }
-import ./helpers/ann { ann_with_graded, ann_with }
+import ./helpers/ann { ann_with, ann_with_graded }
+import ./helpers/benches { Situation }
 import ./helpers/grower {
   Grower, choose, confirm_notice, enter_vase, keep_vase, let_app_choose, morning_of, moves_for,
   notice_for, office_of, proposed, withdraw_vase,

@@ -3,13 +3,15 @@ import ../share/stem { Quality }
 import ./bench { Bench, numbers_of }
 import ./filling
 import ./lookahead
-import ./plan { Proposal, Situation, can_all_be_filled }
+import ./plan { Proposal }
 import ./record
-import ./trading { beats, has_a_trade }
+import ./trading
+import ./helpers/benches { Situation }
+import ./helpers/models { are_fillable, beats, fewest_possible, first_step, has_a_trade }
 
 // Most classes are small, so that many of them get vases. Some vases are her choice, and those may
 // overlap or have been spoiled, as they can after a change of the secretary's.
-pub fn drawn_with_qualities(seed: u32, most_stems: Int, most_classes: Int) -> Situation {
+fn drawn_with_qualities(seed: u32, most_stems: Int, most_classes: Int) -> Situation {
   var rng = random.new(seed), own = Bench {}
   (varieties, odds) = (2 + rng.below(most_stems / 5), 3 + rng.below(4))
   for _ in 0..most_stems - rng.below(most_stems / 2) {
@@ -66,35 +68,6 @@ fn mark_one(edit situation: Situation, seed: u32) {
 type Kind = (Text, Int, Int)
 
 fn kind_of(stem: Stem) -> Kind { (stem.variety, Int(stem.stage), Int(stem.quality)) }
-
-fn are_fillable(classes: [Requirement], stems: [Stem]) -> Bool {
-  Stage.all.all(stage => {
-    groups = stems.filter(stem => stem.stage == stage).group_by(stem => stem.variety)
-    can_all_be_filled(classes.filter(it => it.stage == stage), groups.map((_, it) => Int(it.size)))
-  })
-}
-
-// The ticket's first step. Returns the ranks that keep her choice, the others that get a vase, and
-// the stems that those have to share.
-pub fn first_step(situation: Situation) -> (List<Int>, List<Int>, List<Stem>) {
-  var kept = List<Int>(), filled = List<Int>(), left = situation.usable_stems()
-  for rank, class in situation.ranked {
-    (higher, hers) =
-      (filled.map(it => situation.ranked[it]), situation.bench.arranged_for("{rank}"))
-    rest = left.filter(stem => not hers.has(stem))
-    if situation.bench.chosen.has("{rank}")
-        and class.is_met_by(hers)
-        and hers.all(stem => left.has(stem))
-        and are_fillable(higher, rest) {
-      kept.push(rank)
-      left = rest
-    } else if are_fillable(higher + [class], left) {
-      filled.push(rank)
-    }
-  }
-
-  (kept, filled, left)
-}
 
 // Every way to finish a vase, from stems that are sorted by their kinds.
 fn every_vase(class: Requirement, begun: [Stem], stems: [Stem]) -> List<List<Stem>> {
@@ -242,7 +215,7 @@ test "a short card's number allows for rearranging just the higher vases that ar
     var without_held = copy situation
     for stem in held { without_held.bench.regrade(stem.number, :blown) }
     (missing, variety) =
-      plan.fewest_possible(without_held, class, higher.filter(it => not it.is_her_choice))
+      fewest_possible(without_held, class, higher.filter(it => not it.is_her_choice))
     expect asked.missing == missing and asked.variety == variety
   }
 }

@@ -9,10 +9,10 @@ import ./choosing
 import ./classes { ClassDetails, Status }
 import ./entries
 import ./filling
-import ./planner
 import ./ranking
 import ./vases { Proposal }
-import ./helpers/ann { ann_with_graded, ann_with, ann_with_two_vases }
+import ./helpers/ann { ann_with, ann_with_graded, ann_with_two_vases }
+import ./helpers/benches { matching }
 import ./helpers/grower {
   Grower, cards_for, changes_for, confirm_notice, confirming, enter_vase, is_warned, keep_vase,
   let_app_choose, morning_of, moves_for, notice_for, notice_sent_to, office_of, proposed, rank,
@@ -236,7 +236,7 @@ test "a reopened class is told to take back a stem that she may have moved out o
 test "a bench that was saved with no histories has its notice from the vases on record" {
   var own = Bench { arranged: Map.of([0], _ => (Text("cup"), [1, 2].list())) }
   own.add_stems("Peace", :pink, :perfect, 3)
-  details = ClassDetails { number: 1, title: "Cup", requirement: planner.matching(2) }
+  details = ClassDetails { number: 1, title: "Cup", requirement: matching(2) }
   class = ShownClass { id: "cup", details, status: :open, revision: 0 }
   expect changes_in(own, [PlannedVase { class, stems: own.numbered([1, 2]) }], []).is_empty()
   expect changes_in(own, [PlannedVase { class, stems: own.numbered([2, 3]) }], [])

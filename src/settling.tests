@@ -1,8 +1,10 @@
 import random
-import ./lookahead {
-  SmallClass, SmallStem, best_possible, plan, replan, small_bench, small_ranking,
+import ./lookahead
+import ./helpers/benches {
+  SmallClass, SmallStem, different, fresh_plan, matching, replan, small_bench, small_ranking,
+  stems_like,
 }
-import ./planner { different, matching, stems_like }
+import ./helpers/models { best_possible }
 
 test "a spoiled vase takes a spare stem, and leaves a lower vase alone" {
   ranked = [matching(2), matching(2)]
@@ -36,14 +38,14 @@ test "whatever was in the vases, the best classes are filled, and then nothing m
   after: [SmallStem],
 ) {
   (ranked, free) = (small_ranking(classes), small_bench(after))
-  replanned = replan(ranked, free, plan(ranked, small_bench(before)))
+  replanned = replan(ranked, free, fresh_plan(ranked, small_bench(before)))
   expect replanned.map(vase => not vase.is_empty()) == best_possible(ranked, free)
   expect replan(ranked, free, replanned) == replanned
 }
 
 test "discarding a spare stem moves nothing" (classes: [SmallClass], stems: [SmallStem]) {
   (ranked, free) = (small_ranking(classes), small_bench(stems))
-  vases = plan(ranked, free)
+  vases = fresh_plan(ranked, free)
   for spare in free.filter(stem => not vases.flatten().has(stem.number)) {
     expect replan(ranked, free.filter(stem => stem != spare), vases) == vases
   }

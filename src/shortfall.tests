@@ -1,5 +1,6 @@
 import ./lookahead
-import ./planner { different, matching, propose, stems_like }
+import ./planner { propose }
+import ./helpers/benches { different, matching, stems_like }
 
 // What the last class asks for.
 fn asked(ranked: [Requirement], free: [Stem]) -> (Int, Text?) {

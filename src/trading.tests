@@ -1,20 +1,8 @@
 import random
 import ../share/stem { Quality }
-import ./planner { different, matching, numbers, stems_like }
-
-// As `stems_like`, where "+" after a letter makes that stem Outstanding, and "-" makes it Fair.
-pub fn graded_like(marked: Str) -> List<Stem> {
-  var stems = stems_like(marked.replace("+", "").replace("-", "")), at = -1
-  for mark in marked.chars {
-    match mark {
-      '+' => stems[at].quality = :outstanding
-      '-' => stems[at].quality = :fair
-      else => at += 1
-    }
-  }
-
-  stems
-}
+import ./planner
+import ./helpers/benches { different, graded_like, matching, numbers, stems_like }
+import ./helpers/models { has_a_trade }
 
 fn traded(ranked: [Requirement], marked: Str) -> List<List<Int>> {
   numbers(propose(ranked, graded_like(marked), [], Choices {}))
@@ -25,39 +13,6 @@ test "a vase trades up from the spare stems and the lower vases, if both stay ri
   expect traded([matching(1), matching(1)], "A-AA+") == [[3], [2]]
   expect traded([different(2)], "AB-A+b+") == [[2, 3]]
   expect traded([different(1), matching(2)], "BA+A") == [[1], [2, 3]]
-}
-
-// The ticket's words: fewer Fair stems, or as few and more Outstanding ones.
-pub fn beats(one: [Stem], other: [Stem]) -> Bool {
-  fewer = other.count(it => it.quality == :fair) - one.count(it => it.quality == :fair)
-  more = one.count(it => it.quality == :outstanding) - other.count(it => it.quality == :outstanding)
-  fewer > 0 or (fewer == 0 and more > 0)
-}
-
-// Tries every exchange of one stem. `is_hers` says which vases are her choice.
-pub fn has_a_trade(
-  ranked: [Requirement],
-  free: [Stem],
-  vases: [List<Stem>],
-  is_hers: [Bool],
-) -> Bool {
-  for stem in free {
-    holder = vases.find_where(vase => vase.has(stem))
-    if holder is some(lower) and is_hers[lower] { continue }
-    for rank in 0..(holder else vases.size) {
-      if is_hers[rank] { continue }
-      for given in vases[rank] {
-        after = vases[rank].map(it => if it == given { stem } else { it })
-        if not beats(after, vases[rank]) or not ranked[rank].is_met_by(after) { continue }
-        lower = holder else return true
-        if ranked[lower].is_met_by(vases[lower].map(it => if it == stem { given } else { it })) {
-          return true
-        }
-      }
-    }
-  }
-
-  false
 }
 
 test "no trade is left to make, and her choices have had no part in any" (seed: u32) {

@@ -7,6 +7,7 @@ import ./ranking
 import ./replanning { try_event }
 import ./stems
 import ./helpers/ann { ann_with, ann_with_two_vases }
+import ./helpers/benches { classes_like }
 import ./helpers/grower {
   Grower, asked_of, cards_for, confirm_notice, enter_vase, office_of, proposed, rank, tags_in,
 }
@@ -311,7 +312,7 @@ test "on a crowded bench, a card's stems fill its class though she has confirmed
     classes = "4m 6d 7m 4m 11m 4m 8m 12m 9m 5m 11m 12m 4m 5m 9d 3d 7m 9m 12m 6m 8m"
     (ann, _) = ann_with(
       List.filled_by(counts.size, at => (counts[at], Variety("Rose {Char(u8('A' + at))}"))),
-      plan.classes_like(classes).map(class => (Int(class.stems), class.mix)),
+      classes_like(classes).map(class => (Int(class.stems), class.mix)),
     )
 
     cards = cards_for(ann)

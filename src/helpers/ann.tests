@@ -1,7 +1,7 @@
 // The benches that scenes start from. Each belongs to Ann, at a new show.
 import ../../share/requirement { Mix }
 import ../../share/stem { Quality, Variety }
-import ../trading { graded_like }
+import ./benches { graded_like }
 import ./grower { Grower, confirm_notice, rank }
 import ./office { Office }
 
