@@ -7,7 +7,6 @@ import ./bench { numbers_of }
 import ./entries
 import ./filling
 import ./ranking
-import ./replanning { Event, choose_for, try_event }
 import ./stems
 import ./helpers/ann { ann_with, ann_with_graded, ann_with_two_vases }
 import ./helpers/benches { Situation }
@@ -19,6 +18,7 @@ import ./helpers/grower {
 import ./helpers/models { first_step }
 import ./helpers/office { Office }
 import ./helpers/scenes { each_order, play, race }
+import ./helpers/steps { Action, choose_for, try_action, usual_actions }
 
 test "a grower puts her finest pair in place of the proposed one, and a replan respects that"
     with scenarios, test_tabs {
@@ -566,7 +566,7 @@ test "a choice is made just when the best plan has it, and otherwise changes not
 
 // ## While a class is closed
 
-const closing_events: List<Event> = Event.all.filter(event => event is not :resize)
+const closing_actions: List<Action> = usual_actions.filter(action => action is not :resize)
   + [:keep, :keep, :keep, :cut, :mark, :rank_last, :close, :close, :close, :reopen, :reopen]
 
 // The vases that her own change to her stems or ranking has made possible, and that have no line.
@@ -587,24 +587,24 @@ test "a reopened class has her choice back just if she has put none of its stems
     office = office_of(ann)
 
     for _ in 0..40 {
-      (event, id) = (closing_events[rng.below(closing_events.size)], ids[rng.below(ids.size)])
+      (action, id) = (closing_actions[rng.below(closing_actions.size)], ids[rng.below(ids.size)])
 
       // The plan between two of the secretary's changes ends no choice, so Ann makes one of hers.
-      if was_secretary and event is :close | :reopen { ann.cut(1, "Pascali", :bud) }
+      if was_secretary and action.kind is :class_change { ann.cut(1, "Pascali", :bud) }
       (before, moves_before) = all_shown(ann)
-      if not try_event(event, id, rng.below(6), ann, office) { continue }
-      was_secretary = event is :close | :reopen
+      if not try_action(action, id, rng.below(6), ann, office) { continue }
+      was_secretary = action.kind is :class_change
       (cards, moves) = all_shown(ann)
       entered = morning_of(ann).entered.flat_map(it => it.stems)
 
       for card in before {
-        if event is :close and card.class.id == id and card.is_her_choice {
+        if action is :close and card.class.id == id and card.is_her_choice {
           closed_choices[id] = card.stems
         }
       }
 
       for at, card in cards {
-        if event is not :reopen or before.any(it => it.class.id == card.class.id) { continue }
+        if action is not :reopen or before.any(it => it.class.id == card.class.id) { continue }
         hers = closed_choices.swap_remove(card.class.id) else []
         kept = first_step(Situation { ..with_choice(ann.stems(), cards, at, hers), entered }).0
         expect card.is_her_choice == kept.has(at)
@@ -612,7 +612,7 @@ test "a reopened class has her choice back just if she has put none of its stems
       }
 
       var in_place = cards.filter(card => card.is_her_choice)
-      if event is :cut | :regrade | :mark | :rank_last {
+      if action.kind is :bench_change {
         in_place += just_appeared(before, cards, (moves_before + moves).map(line => line.0))
       }
 

@@ -154,8 +154,7 @@ test "a class with an entry can be renamed, but not changed or removed" with sce
     stricter = ClassDetails { ..was, requirement: office.class(trio).details.requirement }
     expect office.secretary.send(Server.classes.update(pair, Edit.of(was, stricter))) fails e
       and e.message.contains("has entries")
-    expect office.secretary.send(Server.classes.remove(Seen.of(office.class(pair)))) fails e
-      and e.message.contains("has entries")
+    expect office.remove(pair) fails e and e.message.contains("has entries")
 
     renamed = ClassDetails { ..was, title: "Shield" }
     _ = office.secretary.send(Server.classes.update(pair, Edit.of(was, renamed)))

@@ -1,7 +1,5 @@
-import calls { Seen }
 import test_tabs { css }
 import server/scenarios
-import ./classes
 import ./helpers/grower { Grower, rank }
 import ./helpers/office { Office }
 import ./helpers/scenes { play }
@@ -74,7 +72,7 @@ test "a draft or a closed class can't be ranked, and a removed one drops out" wi
     expect rank(ann, [ids[2]]) fails e and e.message == "Class 3 has closed."
 
     rank(ann, ids[..2])
-    office.secretary.send(Server.classes.remove(Seen.of(office.class(ids[0]))))
+    office.remove(ids[0])
     expect ranked_numbers(ann) == [2]
   })
 }
@@ -86,7 +84,7 @@ test "a ranking holds 100 classes, and a removed one makes room" with scenarios 
     ids = List.filled_by(101, i => office.publish(i + 1, 1, :bud, :matching))
     ann = Grower("ann", office)
     expect rank(ann, ids) fails e and e.message.contains("up to 100 classes")
-    office.secretary.send(Server.classes.remove(Seen.of(office.class(ids[0]))))
+    office.remove(ids[0])
     rank(ann, [ids[100]])
     expect ranked_numbers(ann).size == 100
   })

@@ -1,10 +1,8 @@
-import calls { Seen }
 import random
 import test_tabs
 import server/scenarios
 import ../share/requirement { Mix }
 import ../share/stem { Quality }
-import ./entries
 import ./filling
 import ./fineness { Fineness, fineness_of }
 import ./ranking
@@ -12,10 +10,11 @@ import ./vases { Morning, Proposal }
 import ./helpers/ann { ann_with, ann_with_graded }
 import ./helpers/benches { Situation }
 import ./helpers/grower {
-  Grower, choose, confirm_notice, enter_vase, keep_vase, let_app_choose, morning_of, moves_for,
-  notice_for, office_of, proposed, withdraw_vase,
+  Grower, confirm_notice, enter_vase, keep_vase, let_app_choose, morning_of, moves_for, notice_for,
+  office_of, proposed, withdraw_vase,
 }
 import ./helpers/scenes { play }
+import ./helpers/steps { Action, Step }
 
 const two_singles: List<(Int, Mix)> = [(1, :matching), (1, :matching)]
 
@@ -81,7 +80,7 @@ test "such a press doesn't confirm the rest, so undoing a regrade still puts its
 
 // ## On drawn benches
 
-type Button = enter | keep | let_go | withdraw | choose
+const buttons: List<Action> = [:enter, :keep, :let_go, :withdraw, :choose]
 
 // Brings about a replan, which she doesn't confirm.
 fn unsettle(ann: Grower, seed: Int) {
@@ -100,37 +99,23 @@ fn unsettle(ann: Grower, seed: Int) {
   }
 }
 
-// Returns the id of the class whose button she pressed, or none if there's no such button.
-fn press(button: Button, ann: Grower, seed: Int) -> Text? {
-  var rng = random.new(seed)
-  morning = morning_of(ann)
+// Returns none if no vase has this button.
+fn drawn_press(button: Action, morning: Morning, seed: Int) -> Step? {
   if button is :withdraw {
-    vase = try morning.entered.first()
-    ann.client.send(Server.entries.withdraw(Seen.of(vase)))
-    return vase.class.id
+    return Step { action: button, class_id: (try morning.entered.first()).class.id }
   }
 
+  var rng = random.new(seed)
   var cards = morning.proposals.filter(card => {
     not card.stems.is_empty() and (card.is_her_choice or button is not :let_go)
   })
 
   rng.shuffle(edit cards)
   class = (try cards.first()).class
-  match button {
-    :enter => enter_vase(ann, class.id)
-    :keep => keep_vase(ann, class.id)
-    :let_go => let_app_choose(ann, class.id)
-    else => {
-      var offered = morning.proposals.flat_map(card => card.stems) + morning.spare
-      rng.shuffle(edit offered)
-      choose(ann, class.id, numbers_of(filling.fill(class.details.requirement, offered))) catch e {
-        expect e.message.contains("ranked it")
-        return none
-      }
-    }
-  }
-
-  class.id
+  var offered = morning.proposals.flat_map(card => card.stems) + morning.spare
+  rng.shuffle(edit offered)
+  chosen = numbers_of(filling.fill(class.details.requirement, offered))
+  Step { action: button, class_id: class.id, chosen }
 }
 
 fn merits_of(cards: [Proposal]) -> List<(Int, Fineness)> {
@@ -176,17 +161,23 @@ test "on up to 30 stems and 8 classes, no button on one vase changes another for
       )
     }
 
+    office = office_of(ann)
     for round in 0..20 {
       if round % 6 == 0 { confirm_notice(ann) }
       unsettle(ann, rng.below(1000))
-      (before, button) = (morning_of(ann), Button.all[rng.below(Button.all.size)])
-      pressed = press(button, ann, rng.below(1000)) else continue
+      (before, button) = (morning_of(ann), buttons[rng.below(buttons.size)])
+      press = drawn_press(button, before, rng.below(1000)) else continue
+      _ = press.carry_out(ann, office) catch e {
+        expect button is :choose and e.message.contains("ranked it")
+        continue
+      }
+
       var had = Map.of(before.proposals, card => (card.class.id, card.stems))
       for vase in before.entered { had[vase.class.id] = vase.stems }
 
       now = morning_of(ann)
       for rank, card in now.proposals {
-        if card.class.id == pressed or card.stems == had[card.class.id] { continue }
+        if card.class.id == press.class_id or card.stems == had[card.class.id] { continue }
         expect button is not :enter | :keep
         expect had[card.class.id].is_empty()
           or not has_changed_for_nothing(rank, had, now, ann.stems())

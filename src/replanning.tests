@@ -4,22 +4,20 @@ import test_tabs { css }
 import server/scenarios { becomes_true, kill, start }
 import ../share/notice { Check }
 import ../share/requirement { Mix, Requirement }
-import ../share/stem { Quality }
-import ./choosing
+import ../share/stem
 import ./classes { ClassDetails, Status }
-import ./entries
-import ./filling
 import ./ranking
 import ./vases { Proposal }
 import ./helpers/ann { ann_with, ann_with_graded, ann_with_two_vases }
 import ./helpers/benches { matching }
 import ./helpers/grower {
   Grower, cards_for, changes_for, confirm_notice, confirming, enter_vase, is_warned, keep_vase,
-  let_app_choose, morning_of, moves_for, notice_for, notice_sent_to, office_of, proposed, rank,
-  remarks_on,
+  morning_of, moves_for, notice_for, notice_sent_to, office_of, proposed, rank, remarks_on,
+  withdraw_vase,
 }
 import ./helpers/office { Office }
 import ./helpers/scenes { each_order, play, race }
+import ./helpers/steps { Action, choose_for, try_action, usual_actions }
 
 test "she's told every stem to move, until she says that she has" with scenarios, test_tabs {
   play(() => {
@@ -112,10 +110,7 @@ test "she's told when the secretary changes what a class calls for" with scenari
     office = Office()
     (ann, _, trio) = ann_with_two_vases(office)
     tab = ann.open("")
-    was = office.class(trio).details
-    var smaller = copy was
-    smaller.requirement.stems = 2
-    _ = office.secretary.send(Server.classes.update(trio, Edit.of(was, smaller)))
+    office.resize(trio, 2)
     expect becomes_true(
       15s,
       () => tab.texts(css(".replanned li")) == ["Class 1: take out Gemini #5."],
@@ -342,7 +337,7 @@ test "two classes that close together are two changes, and so is one that closes
     office = office_of(ann)
     closing = ids[..if is_removed { 1 } else { 2 }].map(id => office.class(id))
     office.secretary.send(Server.classes.set_status(Seen.of(closing), :closed))
-    if is_removed { expect try_removing(ids[0], office) }
+    if is_removed { office.remove(ids[0]) }
     expect is_warned(ann)
   })
 }
@@ -358,7 +353,7 @@ test "a class's changes count if she hadn't entered it at the time" with scenari
     confirm_notice(ann)
     office.close_and_reopen(ids[0])
     expect not is_warned(ann)
-    expect try_event(:withdraw, ids[0], 0, ann, office)
+    withdraw_vase(ann, ids[0])
     expect not is_warned(ann)
   })
 }
@@ -390,7 +385,7 @@ test "a class that was closed when she checked every vase is to be checked once 
     tab = ann.open("")
     tab.click(button)
     expect tab.count(css(".replanned")) == 0
-    _ = try_event(:withdraw, ids[0], 0, ann, office)
+    if button == "Enter class 1" { withdraw_vase(ann, ids[0]) }
     expect notice_for(ann).is_empty()
   })
 }
@@ -403,7 +398,7 @@ test "a requirement that changes and changes back warns her, unless she saved a 
   play(() => {
     (ann, ids) = ann_with_graded("PPP", three_singles[..2])
     office = office_of(ann)
-    expect try_event(:resize, ids[0], 1, ann, office)
+    office.resize(ids[0], 2)
     expect moves_for(ann) == [(1, [], [3])]
     match meanwhile {
       :nothing => {}
@@ -411,7 +406,7 @@ test "a requirement that changes and changes back warns her, unless she saved a 
       :saved_change => ann.cut(1, "Peace", :bud)
     }
 
-    expect try_event(:resize, ids[0], 0, ann, office)
+    office.resize(ids[0], 1)
     expect proposed(ann) == [(1, [1]), (2, [2])]
     expected: List<Text> = if meanwhile is :saved_change {
       ["Class 1: take out Peace #3.", caution]
@@ -506,19 +501,6 @@ fn Trestle.follow(edit self, grower: Grower) {
   }
 }
 
-pub type Event =
-  | cut
-  | regrade
-  | mark
-  | keep
-  | let_go
-  | rank_last
-  | enter
-  | withdraw
-  | close
-  | reopen
-  | resize
-
 // Ann has six stems for five classes, each of which calls for a matching pair.
 fn ann_with_five_classes(office: Office) -> (Grower, List<Text>) {
   ids = [1, 2, 3, 4, 5].map(number => office.publish(number, 2, :perfect, :matching))
@@ -529,7 +511,7 @@ fn ann_with_five_classes(office: Office) -> (Grower, List<Text>) {
 }
 
 // The secretary's changes come up more often, since it's a run of those that's hard to follow.
-const events: List<Event> = Event.all.list() + [:close, :close, :reopen, :resize]
+const weighted_actions: List<Action> = usual_actions + [:close, :close, :reopen, :resize]
 
 test "whoever changes the plan, a grower who follows the notices has the vases on her cards"
     with scenarios {
@@ -542,51 +524,11 @@ test "whoever changes the plan, a grower who follows the notices has the vases o
     trestle.follow(ann)
 
     for _ in 0..25 {
-      (event, id) = (events[rng.below(events.size)], ids[rng.below(ids.size)])
-      _ = try_event(event, id, rng.below(6), ann, office)
+      (action, id) = (weighted_actions[rng.below(weighted_actions.size)], ids[rng.below(ids.size)])
+      _ = try_action(action, id, rng.below(6), ann, office)
       trestle.follow(ann)
     }
   })
-}
-
-// Returns false if the event is refused, or doesn't apply. `pick` is from 0 to 5.
-pub fn try_event(event: Event, class_id: Str, pick: Int, ann: Grower, office: Office) -> Bool {
-  bring_about(event, class_id, pick, ann, office) catch e {
-    expect e.kind is :invalid
-    false
-  }
-}
-
-fn bring_about(event: Event, class_id: Str, pick: Int, ann: Grower, office: Office) -> Bool {
-  morning = morning_of(ann)
-  match event {
-    :cut => ann.cut(1, if pick < 3 { "Elina" } else { "Gemini" })
-    :regrade =>
-      ann.regrade(pick + 1, if ann.stems()[pick].stage is :full { :perfect } else { :full })
-    :mark => ann.mark(pick + 1, Quality.all[(Int(ann.stems()[pick].quality) + 1 + pick % 2) % 3])
-    :keep => keep_vase(ann, (morning.proposals.get(pick % 3) else return false).class.id)
-    :let_go => {
-      card = morning.proposals.first_where(it => it.is_her_choice) else return false
-      let_app_choose(ann, card.class.id)
-    }
-    :rank_last => ann.client.send(Server.ranking.move(class_id, none))
-    :enter => {
-      card = morning.proposals.first_where(it => it.class.id == class_id) else return false
-      ann.client.send(Server.entries.enter(Seen.of(card)))
-    }
-    :withdraw =>
-      ann.client.send(Server.entries.withdraw(Seen.of(morning.entered.first() else return false)))
-    :close => office.set_status(class_id, :closed)
-    :reopen => office.set_status((morning.missed.first() else return false).id, :open)
-    :resize => {
-      was = office.class(class_id).details
-      var resized = copy was
-      resized.requirement.stems = 1 + pick % 3
-      _ = office.secretary.send(Server.classes.update(class_id, Edit.of(was, resized)))
-    }
-  }
-
-  true
 }
 
 // ## A grower who makes some of the moves, and seldom confirms
@@ -612,39 +554,23 @@ fn Trestle.fill(edit self, class_id: Str, stems: [Stem]) {
 }
 
 // She only goes by a card to enter its vase, or when her own change has made a new one appear.
-// `told` has the notices from before and after the event.
+// `told` has the notices from before and after the action.
 fn Trestle.go_by_cards(
   edit self,
-  event: Event,
+  action: Action,
   class_id: Str,
   before: [Proposal],
   after: [Proposal],
   told: [Change],
 ) {
   for card in before {
-    if event is :enter and card.class.id == class_id { @fill(class_id, card.stems) }
+    if action is :enter and card.class.id == class_id { @fill(class_id, card.stems) }
     is_told = told.any(change => change.class.id == card.class.id)
-    if event is :cut | :regrade | :mark | :rank_last and card.stems.is_empty() and not is_told {
+    if action.kind is :bench_change and card.stems.is_empty() and not is_told {
       now = after.first_where(it => it.class == card.class) else panic("it's still open")
       @put_in(card.class.id, now.stems)
     }
   }
-}
-
-// She picks her newest stems that would do, if there are any, and `may_take` them from her other
-// vases. Returns the vase that she chose.
-pub fn choose_for(ann: Grower, class_id: Str, may_take: Bool) -> List<Stem>? {
-  morning = morning_of(ann)
-  card = try morning.proposals.first_where(it => it.class.id == class_id)
-  sources = morning.proposals.filter(it => may_take or it == card)
-  offered = (sources.flat_map(it => it.stems) + morning.spare).sorted_by(stem => -stem.number)
-  chosen = filling.fill(card.class.details.requirement, offered)
-  ann.client.send(Server.choosing.set_stems(class_id, chosen.map(stem => stem.number))) catch e {
-    expect e.kind is :invalid
-    return none
-  }
-
-  chosen
 }
 
 test "whichever moves she has made, the latest notice leaves her with the vases on her cards"
@@ -658,16 +584,16 @@ test "whichever moves she has made, the latest notice leaves her with the vases 
     trestle.follow(ann)
 
     for _ in 0..35 {
-      (event, id) = (Event.all[rng.below(Event.all.size)], ids[rng.below(ids.size)])
+      (action, id) = (usual_actions[rng.below(usual_actions.size)], ids[rng.below(ids.size)])
       (shown, told_before) = (cards_for(ann), changes_for(ann))
-      is_secretary = event is :close | :reopen | :resize
+      is_secretary = action.kind is :class_change
 
       // The plan between two of the secretary's changes only counts if Ann makes one between them.
       if is_secretary and was_secretary { ann.cut(1, "Pascali", :bud) }
-      if not try_event(event, id, rng.below(6), ann, office) { continue }
+      if not try_action(action, id, rng.below(6), ann, office) { continue }
       was_secretary = is_secretary
       (cards, told) = (cards_for(ann), changes_for(ann))
-      trestle.go_by_cards(event, id, shown, cards, told_before + told)
+      trestle.go_by_cards(action, id, shown, cards, told_before + told)
 
       var finished = copy trestle
       finished.make_moves(told, 100, 0)
@@ -700,18 +626,18 @@ test "whatever the secretary changes, the notice has every move or tells her to 
   play(() => {
     var rng = random.new(seed), trestle = Trestle {}
     office = Office()
-    (ann, published) = ann_with_five_classes(office)
-    var ids = published
+    (ann, _) = ann_with_five_classes(office)
     trestle.follow(ann)
 
     for _ in 0..35 {
-      (event, id) = (busy_events[rng.below(busy_events.size)], ids[rng.below(ids.size)])
+      ids = office.class_ids()
+      (action, id) = (busy_actions[rng.below(busy_actions.size)], ids[rng.below(ids.size)])
       (shown, told_before) = (cards_for(ann), changes_for(ann))
-      if not try_busy_event(event, id, edit ids, rng.below(36), ann, office) { continue }
+      if not try_action(action, id, rng.below(6), ann, office) { continue }
       (cards, Notice { changes: told, check }) = (cards_for(ann), notice_sent_to(ann))
       to_check = cards.filter(card => is_to_be_checked(card, check))
       trusted = shown.filter(card => not to_check.any(other => other.class.id == card.class.id))
-      trestle.go_by_cards(event, id, trusted, cards, told_before + told)
+      trestle.go_by_cards(action, id, trusted, cards, told_before + told)
 
       var finished = copy trestle
       finished.make_moves(told, 100, 0)
@@ -737,34 +663,7 @@ fn is_to_be_checked(card: Proposal, check: Check) -> Bool {
   check is :every_vase or (check is :reopened(numbers) and numbers.has(card.class.details.number))
 }
 
-const busy_events: List<Event> = events + [:close, :reopen, :reopen, :resize]
-
-// As `try_event`, but now and then a class is removed in place of being closed. `pick` is under 36.
-fn try_busy_event(
-  event: Event,
-  class_id: Str,
-  edit ids: List<Text>,
-  pick: Int,
-  ann: Grower,
-  office: Office,
-) -> Bool {
-  if event is not :close or pick >= 6 or ids.size <= 3 {
-    return try_event(event, class_id, pick % 6, ann, office)
-  }
-
-  is_removed = try_removing(class_id, office)
-  if is_removed { ids.retain(id => id != class_id) }
-  is_removed
-}
-
-fn try_removing(class_id: Str, office: Office) -> Bool {
-  office.secretary.send(Server.classes.remove(Seen.of(office.class(class_id)))) catch e {
-    expect e.message.contains("has entries")
-    return false
-  }
-
-  true
-}
+const busy_actions: List<Action> = weighted_actions + [:close, :reopen, :reopen, :resize, :remove]
 
 // The status and the requirement of each class that she hasn't entered. She has ranked them all.
 fn unentered_classes(ann: Grower) -> List<(Text, Status, Requirement)> {
@@ -780,15 +679,15 @@ test "she's warned just from the second change in a row until she confirms, if s
   play(() => {
     var rng = random.new(seed), in_a_row = 0, is_due = false
     office = Office()
-    (ann, published) = ann_with_five_classes(office)
-    var ids = published
+    (ann, _) = ann_with_five_classes(office)
 
     for _ in 0..35 {
-      (event, id) = (busy_events[rng.below(busy_events.size)], ids[rng.below(ids.size)])
+      ids = office.class_ids()
+      (action, id) = (busy_actions[rng.below(busy_actions.size)], ids[rng.below(ids.size)])
       before = unentered_classes(ann)
-      if not try_busy_event(event, id, edit ids, rng.below(36), ann, office) { continue }
+      if not try_action(action, id, rng.below(6), ann, office) { continue }
       after = unentered_classes(ann)
-      is_secretary = event is :close | :reopen | :resize
+      is_secretary = action.kind is :class_change
       in_a_row = if is_secretary { in_a_row + before.count(it => not after.has(it)) } else { 0 }
       is_due = is_due or in_a_row >= 2
       expect is_warned(ann) == (is_due and not cards_for(ann).is_empty())
@@ -810,7 +709,7 @@ fn form_of(card: Proposal, step: Int) -> Form {
   Form { numbers: card.stems.map(stem => stem.number), step }
 }
 
-const her_events: List<Event> = [
+const her_actions: List<Action> = [
   :cut, :regrade, :regrade, :mark, :keep, :let_go, :rank_last, :enter, :withdraw,
 ]
 
@@ -827,8 +726,8 @@ test "a notice has just the moves that its vases' forms call for" with scenarios
         for card in cards_for(ann) { forms[card.class.id] = [form_of(card, step)] }
       }
 
-      event = her_events[rng.below(her_events.size)]
-      _ = try_event(event, ids[rng.below(ids.size)], rng.below(6), ann, office)
+      action = her_actions[rng.below(her_actions.size)]
+      _ = try_action(action, ids[rng.below(ids.size)], rng.below(6), ann, office)
       morning = morning_of(ann)
       entered = morning.entered.flat_map(vase => vase.stems.map(stem => stem.number))
       for vase in morning.entered {
@@ -839,7 +738,7 @@ test "a notice has just the moves that its vases' forms call for" with scenarios
       for card in morning.proposals {
         now = form_of(card, step)
         edit had = forms.get_or_insert(card.class.id, [])
-        if event is not :enter | :withdraw | :let_go and had.all(it => it.numbers.is_empty()) {
+        if action is not :enter | :withdraw | :let_go and had.all(it => it.numbers.is_empty()) {
           had.clear()
         }
 

@@ -4,12 +4,12 @@ import server/scenarios { becomes_true, wait }
 import ../share/requirement { Mix }
 import ../share/stem { Variety }
 import ./ranking
-import ./replanning { try_event }
 import ./stems
 import ./helpers/ann { ann_with, ann_with_two_vases }
 import ./helpers/benches { classes_like }
 import ./helpers/grower {
   Grower, asked_of, cards_for, confirm_notice, enter_vase, office_of, proposed, rank, tags_in,
+  withdraw_vase,
 }
 import ./helpers/office { Office }
 import ./helpers/scenes { play }
@@ -178,15 +178,14 @@ fn upset(kind: Upset, ann: Grower, ids: [Text], is_undoing: Bool) {
     :regrade => ann.regrade(3, if is_undoing { :perfect } else { :blown })
     :discard => ann.client.send(Server.stems.set_discarded(ann.show_id, 3, not is_undoing))
     :rename => _ = ann.rename(3, if is_undoing { "Elina" } else { "Gemini" }, :pink)
-    :enter =>
-      _ = try_event(if is_undoing { :withdraw } else { :enter }, ids[1], 0, ann, office_of(ann))
+    :enter => if is_undoing { withdraw_vase(ann, ids[1]) } else { enter_vase(ann, ids[1]) }
     :close => office_of(ann).set_status(ids[1], if is_undoing { :open } else { :closed })
     :drop => if is_undoing {
       rank(ann, ids[1..])
     } else {
       ann.client.send(Server.ranking.remove(ids[1]))
     }
-    :outrank => _ = try_event(:resize, ids[0], if is_undoing { 1 } else { 2 }, ann, office_of(ann))
+    :outrank => office_of(ann).resize(ids[0], if is_undoing { 2 } else { 3 })
   }
 }
 

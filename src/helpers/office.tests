@@ -1,5 +1,5 @@
 // What a secretary does in a scene.
-import calls { Seen }
+import calls { Edit, Seen }
 import time
 import server/scenarios { TestClient }
 import ../../share/requirement { Mix, Requirement }
@@ -44,6 +44,10 @@ pub fn Office.class(self, id: Str) -> ShownClass {
   copy (listed.first_where(class => class.id == id) else panic("it isn't listed"))
 }
 
+pub fn Office.class_ids(self) -> List<Text> {
+  @secretary.send(Server.classes.list(@show_id)).map(class => class.id)
+}
+
 pub fn Office.set_status(self, id: Str, status: Status) {
   @secretary.send(Server.classes.set_status(Seen.of([@class(id)].list()), status))
 }
@@ -52,3 +56,13 @@ pub fn Office.close_and_reopen(self, id: Str) {
   @set_status(id, :closed)
   @set_status(id, :open)
 }
+
+// Has the class call for this many stems.
+pub fn Office.resize(self, id: Str, stems: Int) {
+  was = @class(id).details
+  var resized = copy was
+  resized.requirement.stems = stems
+  _ = @secretary.send(Server.classes.update(id, Edit.of(was, resized)))
+}
+
+pub fn Office.remove(self, id: Str) { @secretary.send(Server.classes.remove(Seen.of(@class(id)))) }
