@@ -42,6 +42,11 @@ fn set_up(
   (ann, ids)
 }
 
+// Ann has six stems for five classes, each of which calls for a matching pair.
+pub fn ann_with_five_classes() -> (Grower, List<Text>) {
+  ann_with([(3, "Peace"), (3, "Elina")], List.filled(5, (2, Mix.matching)))
+}
+
 // Ann has three Peace, an Elina, a Gemini and a Gemini bud. She'd most like to show a matching
 // pair in class 2, and then three different roses in class 1.
 pub fn ann_with_two_vases(office: Office) -> (Grower, Text, Text) {

@@ -160,3 +160,5 @@ pub fn remarks_on(grower: Grower, class_number: Int) -> List<Text> {
 pub fn notice_for(grower: Grower) -> List<Text> {
   grower.open("").texts(css(".replanned li, .replanned p"))
 }
+
+pub const caution = "You may have made some of these moves already."

@@ -72,6 +72,12 @@ pub const usual_actions: List<Action> = [
   :cut, :regrade, :mark, :keep, :let_go, :rank_last, :enter, :withdraw, :close, :reopen, :resize,
 ]
 
+// The secretary's changes come up more often, since it's a run of those that's hard to follow.
+pub const changeable_actions: List<Action> = usual_actions + [:close, :close, :reopen, :resize]
+
+pub const busy_actions: List<Action> =
+  changeable_actions + [:close, :reopen, :reopen, :resize, :remove]
+
 // Returns false if the action is refused, or doesn't apply. `pick` is from 0 to 5.
 pub fn try_action(action: Action, class_id: Str, pick: Int, ann: Grower, office: Office) -> Bool {
   step = aimed(Step { action, class_id }, pick, ann, office) else return false
