@@ -7,7 +7,7 @@ import random
 import time
 import urllib.error
 
-from largest_bench import call, check_plan, confirm_notice, set_up_show, signed_in_to_server
+from helpers import call, check_plan, confirm_notice, set_up_show, signed_in_to_server
 
 QUALITIES = {"o": "outstanding", "g": "good", "f": "fair"}
 MAX_SECONDS = 1
@@ -107,7 +107,8 @@ def check_refusal():
     assert seconds < MAX_SECONDS and cards_in(show_id) == before
 
 
-def set_up_drawn_show(draw, stem_count, class_count, variety_count, different_share, letters):
+def set_up_drawn_qualities(draw, stem_count, class_count, variety_count, different_share, letters):
+    """Draws the classes, and each stem's variety and one of `letters` for its quality."""
     wanted = [
         (draw.randint(2, 12), "different" if draw.random() < different_share else "matching")
         for _ in range(class_count)
@@ -123,7 +124,7 @@ if __name__ == "__main__":
     with signed_in_to_server():
         for variety_count, different_share in [(12, 0), (30, 0.25), (60, 0.5)]:
             draw = random.Random(variety_count)
-            show_id = set_up_drawn_show(draw, 500, 100, variety_count, different_share, "oggf")
+            show_id = set_up_drawn_qualities(draw, 500, 100, variety_count, different_share, "oggf")
             check_changes(show_id, 500, draw)
             check_swaps(show_id, draw, 2)
             check_entry(show_id)
@@ -132,7 +133,7 @@ if __name__ == "__main__":
 
         # On this bench, the searches give up before they find some swaps.
         draw = random.Random(10)
-        check_swaps(set_up_drawn_show(draw, 150, 25, 10, 0.2, "g"), draw, 60)
+        check_swaps(set_up_drawn_qualities(draw, 150, 25, 10, 0.2, "g"), draw, 60)
 
         # A search for the slowest bench of 30 stems and 8 classes found this one.
         wanted = [(3, "different"), (2, "matching"), (3, "different"), (3, "different")]

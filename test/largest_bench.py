@@ -5,60 +5,21 @@ Each has 500 stems and 100 ranked classes that all compete for them. Most of the
 matching ones, which are what the lookahead has to search for. The stems go from being all of one
 variety to being all different.
 """
-import contextlib
-import http.cookiejar
-import json
-import os
 import random
-import subprocess
 import time
 import urllib.error
 import urllib.request
 
-URL = os.environ["URL"]
-EMAIL, PASSWORD = "admin@example.com", "a-long-test-password"
-MAX_SECONDS = 2  # for one plan, with room to spare for a slow machine
-MAX_REGRADE_SECONDS = 1
-
-opener = urllib.request.build_opener(
-    urllib.request.ProxyHandler({}),
-    urllib.request.HTTPCookieProcessor(http.cookiejar.CookieJar()),
+from helpers import (
+    MAX_PLAN_SECONDS, URL, call, check_plan, confirm_notice, in_brief, opener, set_up_show,
+    signed_in_to_server,
 )
 
-
-def call(name, **arguments):
-    headers = {"content-type": "application/json", "origin": URL}
-    request = urllib.request.Request(f"{URL}/_calls/{name}", json.dumps(arguments).encode(), headers)
-    with opener.open(request, timeout=30) as reply:
-        return json.loads(reply.read() or "null")
+MAX_REGRADE_SECONDS = 1
 
 
-def wait_for_server():
-    for _ in range(300):
-        with contextlib.suppress(OSError):
-            return opener.open(f"{URL}/healthz", timeout=5).close()
-        time.sleep(0.1)
-    raise SystemExit("The server didn't start.")
-
-
-def set_up_show(wanted, bunches):
-    """`wanted` has each class's size and mix, and `bunches` has varieties and their counts."""
-    show_id = call("shows/add", details={"title": "Big", "date": "2027-06-19", "venue": ""})
-    for number, (stems, mix) in enumerate(wanted, 1):
-        requirement = {"stems": stems, "stage": "perfect", "mix": mix}
-        details = {"number": number, "title": "Cup", "requirement": requirement}
-        call("classes/add", show_id=show_id, details=details)
-    classes = call("classes/list", show_id=show_id)
-    call("classes/set_status", seen=classes, status="open")
-
-    for name, count in bunches:
-        call("stems/add", show_id=show_id, variety=name, color="red", stage="perfect", count=count)
-    for listed in classes:
-        call("ranking/add", class_id=listed["id"])
-    return show_id
-
-
-def set_up_drawn_show(varieties, is_all_matching):
+def set_up_uneven_show(varieties, is_all_matching):
+    """Draws 100 classes, and how many of 500 Good stems are of each variety."""
     draw = random.Random(varieties)
     wanted = [
         (draw.randint(2, 12), "different" if number % 4 == 0 and not is_all_matching else "matching")
@@ -78,28 +39,6 @@ def set_up_even_show(varieties):
     count = min(50, 500 // varieties)
     bunches = [(names[at % varieties], count) for at in range(500 // count)]
     return set_up_show([(min(2, count), "matching")] * 100, bunches)
-
-
-def check_plan(show_id):
-    started = time.monotonic()
-    morning = call("vases/morning", show_id=show_id)
-    seconds = time.monotonic() - started
-    placed = [stem["number"] for vase in morning["proposals"] for stem in vase["stems"]]
-    spare = [stem["number"] for stem in morning["spare"]]
-    print(f"{len(placed)} stems placed in {seconds * 1000:.0f} ms")
-    assert placed and sorted(placed + spare) == list(range(1, 501))
-    assert seconds < MAX_SECONDS
-    check_cards(morning["proposals"])
-
-
-def check_cards(proposals):
-    """A card asks for at least the stems that its class and the higher vases lack in all."""
-    placed = 0
-    for vase in proposals:
-        if not vase["stems"]:
-            wanted = vase["class"]["details"]["requirement"]["stems"]
-            assert max(1, placed + wanted - 500) <= vase["shortfall"]["missing"] <= wanted
-        placed += len(vase["stems"])
 
 
 def check_regrade(show_id, numbers):
@@ -129,7 +68,7 @@ def check_long_notice():
         started = time.monotonic()
         variety = draw.choice(names)
         call("stems/add", show_id=show_id, variety=variety, color="red", stage="perfect", count=1)
-        assert time.monotonic() - started < MAX_SECONDS
+        assert time.monotonic() - started < MAX_PLAN_SECONDS
     check_plan(show_id)
 
     notice = call("replanning/notice", show_id=show_id)
@@ -162,34 +101,10 @@ def check_body_limit(name):
         assert refusal.code == 413, refusal
 
 
-def in_brief(line):
-    return line | {moves: [stem["number"] for stem in line[moves]] for moves in ["take_out", "put_in"]}
-
-
-def confirm_notice(show_id):
-    notice = call("replanning/notice", show_id=show_id)
-    seen = notice | {"changes": [in_brief(line) for line in notice["changes"]]}
-    call("replanning/confirm", show_id=show_id, seen=seen)
-    assert call("replanning/notice", show_id=show_id) == {"changes": [], "check": "nothing"}
-
-
-@contextlib.contextmanager
-def signed_in_to_server():
-    settings = {"ADMIN_EMAIL": EMAIL, "ADMIN_PASSWORD": PASSWORD, "SMTP": "log"}
-    server = subprocess.Popen([os.environ["PROGRAM"]], env=os.environ | settings, stderr=subprocess.DEVNULL)
-    try:
-        wait_for_server()
-        call("account/sign_in", email=EMAIL, password=PASSWORD)
-        yield
-    finally:
-        server.terminate()
-        server.wait()
-
-
 if __name__ == "__main__":
     with signed_in_to_server():
         for varieties, is_all_matching in [(12, False), (60, False), (500, False), (30, True)]:
-            show_id = set_up_drawn_show(varieties, is_all_matching)
+            show_id = set_up_uneven_show(varieties, is_all_matching)
             check_plan(show_id)
             check_regrade(show_id, [1])
             check_plan(show_id)
