@@ -7,6 +7,7 @@ import ../share/stem { Stage }
 import ./account
 import ./choosing
 import ./classes { ClassDetails }
+import ./main { play }
 import ./people
 import ./ranking
 import ./reset
@@ -17,7 +18,6 @@ import ./helpers/grower {
   Grower, confirm_notice, enter_vase, entering, keep_vase, let_app_choose, rank, withdraw_vase,
 }
 import ./helpers/office { Office }
-import ./helpers/scenes { play }
 
 // This fails if a user can see or change what's another's, or use what's only for staff. It finds
 // each export by itself. What the app is meant to share is listed here.

@@ -6,6 +6,7 @@ import ../share/stem { Quality }
 import ./bench { numbers_of }
 import ./entries
 import ./filling
+import ./main { play }
 import ./ranking
 import ./stems
 import ./helpers/ann { ann_with, ann_with_graded, ann_with_two_vases }
@@ -17,7 +18,7 @@ import ./helpers/grower {
 }
 import ./helpers/models { first_step }
 import ./helpers/office { Office }
-import ./helpers/scenes { each_order, play, race }
+import ./helpers/races { each_order, race }
 import ./helpers/steps { Action, choose_for, try_action, usual_actions }
 
 test "a grower puts her finest pair in place of the proposed one, and a replan respects that"

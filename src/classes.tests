@@ -1,12 +1,12 @@
 import calls { Edit, Seen }
 import test_tabs { css }
 import server/scenarios
+import ./main { play }
 import ./ranking
 import ./helpers/accounts { invited, joined }
 import ./helpers/ann { ann_with_two_vases }
 import ./helpers/grower { enter_vase }
 import ./helpers/office { Office }
-import ./helpers/scenes { play }
 
 test "a secretary drafts, corrects, publishes, closes and removes a class"
     with scenarios, test_tabs {

@@ -4,6 +4,7 @@ import test_tabs { css }
 import server/scenarios { kill, start }
 import ../share/requirement { Mix, Requirement }
 import ./classes { ClassDetails, Status }
+import ./main { play }
 import ./ranking
 import ./helpers/ann { ann_with_five_classes, ann_with_graded }
 import ./helpers/grower {
@@ -11,7 +12,7 @@ import ./helpers/grower {
   morning_of, moves_for, notice_for, notice_sent_to, office_of, proposed, rank, remarks_on,
   withdraw_vase,
 }
-import ./helpers/scenes { each_order, play, race }
+import ./helpers/races { each_order, race }
 import ./helpers/steps { busy_actions, try_action }
 
 const warning = "The classes changed more than once, so check every vase against its card."

@@ -3,12 +3,13 @@ import test_tabs { css }
 import server/scenarios { becomes_true, kill, start, wait }
 import ./choosing
 import ./classes { ClassDetails }
+import ./main { play }
 import ./ranking
 import ./stems { VarietyDetails }
 import ./helpers/ann { ann_with_two_vases }
 import ./helpers/grower { Grower, enter_vase, entering, morning_of, proposed, rank, tags_in }
 import ./helpers/office { Office }
-import ./helpers/scenes { each_order, play, race }
+import ./helpers/races { each_order, race }
 
 fn entered(grower: Grower) -> List<EnteredVase> { morning_of(grower).entered }
 

@@ -5,7 +5,8 @@ import ./classes
 import ./helpers/ann { ann_with_graded, ann_with_two_vases }
 import ./helpers/grower { Grower, enter_vase, entering, morning_of, office_of, proposed, rank }
 import ./helpers/office { Office }
-import ./helpers/scenes { each_order, play, race }
+import ./helpers/races { each_order, race }
+import ./main { play }
 
 test "the secretary sees entries by class as they come in, and closes one"
     with scenarios, test_tabs {

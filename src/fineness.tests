@@ -1,10 +1,10 @@
 import test_tabs { css }
 import server/scenarios { kill, start }
 import ./choosing
+import ./main { play }
 import ./stems
 import ./helpers/ann { ann_with_graded }
 import ./helpers/grower { choices_of, confirm_notice, moves_for, proposed, remarks_on }
-import ./helpers/scenes { play }
 
 const costly = "A finer vase would cost you a lower class."
 

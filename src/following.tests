@@ -1,9 +1,9 @@
 // Drawn mornings on which a grower moves real stems as the notices tell her to.
 import random
 import server/scenarios
+import ./main { play }
 import ./helpers/ann { ann_with_five_classes }
 import ./helpers/grower { cards_for, changes_for, confirm_notice, notice_sent_to, office_of }
-import ./helpers/scenes { play }
 import ./helpers/steps { busy_actions, changeable_actions, choose_for, try_action, usual_actions }
 import ./helpers/trestle { Trestle }
 

@@ -1,10 +1,10 @@
 // Compares the notice with a plain list of each vase's forms.
 import random
 import server/scenarios
+import ./main { play }
 import ./vases { Proposal }
 import ./helpers/ann { ann_with_five_classes }
 import ./helpers/grower { cards_for, changes_for, confirm_notice, morning_of, moves_for, office_of }
-import ./helpers/scenes { play }
 import ./helpers/steps { Action, try_action }
 
 // `step` says which of her changes gave the vase these stems.

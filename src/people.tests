@@ -1,9 +1,9 @@
 import test_tabs
 import server/scenarios { anonymous, checkpoint }
+import ./main { play }
 import ./people
 import ./reset
 import ./helpers/accounts { id_of, invited, mailed_code, signed_in }
-import ./helpers/scenes { play }
 
 test "an admin invites someone as a secretary, demotes them, and disables them"
     with scenarios, test_tabs {

@@ -3,11 +3,11 @@ import test_tabs
 import server/scenarios
 import ../share/requirement { Requirement }
 import ../share/stem { Stage }
+import ./main { play }
 import ./helpers/ann { ann_with }
 import ./helpers/benches { Situation, classes_like }
 import ./helpers/grower { asked_of }
 import ./helpers/models { fewest_possible }
-import ./helpers/scenes { play }
 
 const names: List<Text> = ["Alexander", "Elina", "Gemini", "Just Joey", "Pascali", "Peace"]
 

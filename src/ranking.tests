@@ -1,8 +1,8 @@
 import test_tabs { css }
 import server/scenarios
+import ./main { play }
 import ./helpers/grower { Grower, rank }
 import ./helpers/office { Office }
-import ./helpers/scenes { play }
 
 fn ranked_numbers(grower: Grower) -> List<Int> {
   grower.client.send(Server.ranking.mine(grower.show_id)).ranked.map(class => class.details.number)

@@ -5,6 +5,7 @@ import ../share/requirement { Mix }
 import ../share/stem { Quality }
 import ./filling
 import ./fineness { Fineness, fineness_of }
+import ./main { play }
 import ./ranking
 import ./vases { Morning, Proposal }
 import ./helpers/ann { ann_with, ann_with_graded }
@@ -13,7 +14,6 @@ import ./helpers/grower {
   Grower, confirm_notice, enter_vase, keep_vase, let_app_choose, morning_of, moves_for, notice_for,
   office_of, proposed, withdraw_vase,
 }
-import ./helpers/scenes { play }
 import ./helpers/steps { Action, Step }
 
 const two_singles: List<(Int, Mix)> = [(1, :matching), (1, :matching)]

@@ -1,6 +1,7 @@
 import test_tabs { css }
 import server/scenarios { becomes_true, kill, start }
 import ./classes { ClassDetails }
+import ./main { play }
 import ./helpers/ann { ann_with, ann_with_two_vases }
 import ./helpers/benches { matching }
 import ./helpers/grower {
@@ -8,7 +9,6 @@ import ./helpers/grower {
   proposed, rank,
 }
 import ./helpers/office { Office }
-import ./helpers/scenes { play }
 
 test "she's told every stem to move, until she says that she has" with scenarios, test_tabs {
   play(() => {

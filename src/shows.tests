@@ -1,9 +1,9 @@
 import calls { Edit }
 import test_tabs { css }
 import server/scenarios
+import ./main { play }
 import ./helpers/accounts { joined, signed_in }
 import ./helpers/office { show_details }
-import ./helpers/scenes { play }
 
 test "a secretary adds a show and corrects it, and a grower can do neither"
     with scenarios, test_tabs {

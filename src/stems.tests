@@ -2,10 +2,10 @@ import random
 import test_tabs { css }
 import server/scenarios { kill, start, wait }
 import ../share/requirement { Mix }
+import ./main { play }
 import ./helpers/ann { ann_with }
 import ./helpers/grower { Grower, asked_of, enter_vase, morning_of, office_of, proposed, rank }
 import ./helpers/office { Office }
-import ./helpers/scenes { play }
 
 test "a grower lists stems, and is told which numbers to tag them with" with scenarios, test_tabs {
   play(() => {

@@ -3,6 +3,7 @@ import test_tabs { css }
 import server/scenarios { becomes_true, wait }
 import ../share/requirement { Mix }
 import ../share/stem { Variety }
+import ./main { play }
 import ./ranking
 import ./stems
 import ./helpers/ann { ann_with, ann_with_two_vases }
@@ -12,7 +13,6 @@ import ./helpers/grower {
   withdraw_vase,
 }
 import ./helpers/office { Office }
-import ./helpers/scenes { play }
 
 test "the vases are shown in her order, with their stems and the spare ones"
     with scenarios, test_tabs {

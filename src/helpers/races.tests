@@ -1,20 +1,5 @@
-// Scenes run the real main on a simulated network, disk and clock.
+// Makes several calls at once, in every order.
 import tasks
-import server/scenarios
-import ../main
-
-// Starts the server and runs a scene. Put any settings that the server needs here, as in "LIMIT=5".
-pub fn play(scene: fn()) {
-  settings: [Str] = [
-    "ADMIN_EMAIL=admin@example.com",
-    "ADMIN_PASSWORD=a-password",
-    "SMTP={scenarios.mail_relay_address("smtp")}",
-    "MAIL_FROM=app@example.com",
-    "SITE_URL=https://app.example",
-  ]
-
-  scenarios.run(main.main, settings: settings, scene)
-}
 
 // Has the test run once for each order of the numbers from 0 up to `count`.
 pub fn each_order(count: Int) -> List<Int> {
