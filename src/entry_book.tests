@@ -1,12 +1,13 @@
 import calls { ExportCall, Seen }
-import test_tabs { css }
+import test_tabs { css, open_tab }
 import server/scenarios { TestClient, becomes_true, wait }
 import ./classes
-import ./helpers/ann { ann_with_graded, ann_with_two_vases }
-import ./helpers/grower { Grower, enter_vase, entering, morning_of, office_of, proposed, rank }
+import ./main { play }
+import ./helpers/accounts { join_by_form, sign_in_by_form }
+import ./helpers/ann { ann_with_two_vases }
+import ./helpers/grower { Grower, enter_vase, entering, morning_of, rank, tags_in }
 import ./helpers/office { Office }
 import ./helpers/races { each_order, race }
-import ./main { play }
 
 test "the secretary sees entries by class as they come in, and closes one"
     with scenarios, test_tabs {
@@ -36,12 +37,38 @@ test "the secretary sees entries by class as they come in, and closes one"
   })
 }
 
-test "README.md's morning goes from a blown rose to an entry in the book"
+test "README.md's morning goes as it says, from a new show to an entry in the book"
     with scenarios, test_tabs {
   play(() => {
-    (ann, _) = ann_with_graded("PPPPEG", [(3, :matching), (2, :different)])
-    expect proposed(ann) == [(1, [1, 2, 3]), (2, [4, 5])]
-    tab = ann.open("")
+    tab = open_tab("/")
+    sign_in_by_form(tab, "admin", "a-password")
+    tab.click("New show")
+    tab.type("Title", "Summer Show")
+    tab.type("Date", "2027-06-19")
+    tab.click("Save show")
+    for (title, stems, mix) in [("Trio", "3", "matching"), ("Pair", "2", "different")] {
+      tab.click("Add a class")
+      for (field, typed) in [("Title", title), ("Stems", stems), ("Varieties", mix)] {
+        tab.type(field, typed)
+      }
+
+      tab.click("Save class")
+    }
+
+    tab.click("Publish 2 drafts")
+    tab.click("Sign out")
+
+    join_by_form(tab, "ann")
+    tab.click("Summer Show")
+    tab.click("Roses")
+    for (variety, count) in [("Peace", "4"), ("Elina", "1"), ("Gemini", "1")] {
+      tab.type("Variety", variety)
+      tab.type("How many", count)
+      tab.click("Add stems")
+    }
+
+    for target in ["Classes", "Rank class 1", "Rank class 2", "Vases"] { tab.click(target) }
+    expect tags_in(tab, 1) == ["1", "2", "3"] and tags_in(tab, 2) == ["4", "5"]
     tab.click("Stem 2, Peace")
     tab.click("Grade stem 2 blown")
     expect tab.texts(css(".replanned li")) == [
@@ -49,11 +76,12 @@ test "README.md's morning goes from a blown rose to an entry in the book"
       "Class 2: take out Peace #4, and put in Gemini #6.",
     ]
 
-    tab.click("I've moved them")
-    tab.click("Enter class 1")
-    book = office_of(ann).secretary.open_tab("/shows/{ann.show_id}/entries")
-    expect book.texts(css("[data-class='1'] .grower")) == ["ann"]
-    expect book.texts(css(".exhibit")) == ["Peace × 3"]
+    for target in ["I've moved them", "Enter class 1", "Sign out"] { tab.click(target) }
+    sign_in_by_form(tab, "admin", "a-password")
+    tab.click("Summer Show")
+    tab.click("Entries")
+    expect tab.texts(css("[data-class='1'] .grower")) == ["ann"]
+    expect tab.texts(css(".exhibit")) == ["Peace × 3"]
   })
 }
 
